@@ -1,0 +1,73 @@
+// What the crusher has been fed, and the blend that it reports.
+import ./geology { Grade, Level, layers }
+
+// A truckload of one layer's rock.
+pub data Load { level: Level, tons: Size }
+
+// The copper in a load, in grams.
+fn copper_in(load: Load) -> Int { load.tons * layers[load.level].grade }
+
+// Some loads, mixed. Its totals are whole numbers, so nothing is rounded until it's shown.
+pub data Blend { tons: Int = 0, copper_grams: Int = 0 }
+
+pub fn Blend.of(loads: [Load]) -> Blend {
+  claim result.tons == loads.sum(load => load.tons)
+  claim result.copper_grams == loads.sum(load => load.tons * layers[load.level].grade)
+
+  Blend { tons: loads.sum(load => load.tons), copper_grams: loads.sum(copper_in) }
+}
+
+// The grade of the mix, to the nearest part per million. An empty blend has none.
+pub fn Blend.grade(self) -> Int? {
+  claim (result is none) == (@tons <= 0)
+  claim if result is some(grade) { (grade * @tons - @copper_grams).abs() * 2 <= @tons }
+
+  if @tons <= 0 { return none }
+  (2 * @copper_grams + @tons).floor_div(2 * @tons)
+}
+
+// Mixing can't make rock richer than its richest load, or poorer than its poorest.
+pub proof fn blend_is_between(loads: [Load], poorest: Grade, richest: Grade) {
+  require every load in loads { poorest <= layers[load.level].grade <= richest }
+  claim if Blend.of(loads).grade() is some(grade) { poorest <= grade <= richest }
+
+  copper_is_between(loads, poorest, richest)
+}
+
+proof fn copper_is_between(loads: [Load], poorest: Grade, richest: Grade) {
+  require every load in loads { poorest <= layers[load.level].grade <= richest }
+
+  spec tons = loads.sum(load => load.tons)
+  claim poorest * tons <= loads.sum(load => load.tons * layers[load.level].grade) <= richest * tons
+
+  if loads.size > 0 { copper_is_between(loads[1..], poorest, richest) }
+}
+
+// The crusher's bin holds this many loads, which are mixed as they're fed in.
+pub const bin_loads = 16
+
+pub type Crusher { pub readonly delivered: List<Load> = [], pub readonly total: Blend = Blend {} }
+  claim @total.tons == @delivered.sum(load => load.tons)
+  claim @total.copper_grams == @delivered.sum(load => load.tons * layers[load.level].grade)
+
+pub fn Crusher.new() -> Crusher { Crusher {} }
+
+pub fn Crusher.feed(edit self, load: Load) {
+  claim @delivered == old @delivered + [load]
+
+  @delivered.push(load)
+  @total.tons += load.tons
+  @total.copper_grams += copper_in(load)
+}
+
+// The blend that was in the bin once `count` loads had been delivered.
+pub fn Crusher.bin_after(self, count: Size) -> Blend {
+  require count <= @delivered.size
+  spec in_bin = @delivered[max(count - bin_loads, 0)..count]
+  claim result.tons == in_bin.sum(load => load.tons)
+  claim result.copper_grams == in_bin.sum(load => load.tons * layers[load.level].grade)
+
+  Blend.of(@delivered[max(count - bin_loads, 0)..count])
+}
+
+pub fn Crusher.bin(self) -> Blend { @bin_after(@delivered.size) }

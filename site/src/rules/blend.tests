@@ -1,0 +1,25 @@
+const malachite = 1
+const azurite = 3
+
+test "a blend is weighted by tons, and not by loads" {
+  var crusher = Crusher()
+  expect crusher.total.grade() is none and crusher.bin().grade() is none
+
+  crusher.feed(Load { level: malachite, tons: 300 })
+  crusher.feed(Load { level: azurite, tons: 100 })
+
+  // 300 tons at 0.5% and 100 at 2.4% hold 3.9 tons of copper.
+  expect crusher.total == Blend { tons: 400, copper_grams: 3_900_000 }
+  expect crusher.total.grade() == 9_750 and crusher.bin().grade() == 9_750
+}
+
+test "the bin forgets old loads, and the total doesn't" {
+  var crusher = Crusher()
+  crusher.feed(Load { level: azurite, tons: 100 })
+  for _ in 0..15 { crusher.feed(Load { level: malachite, tons: 100 }) }
+  expect crusher.bin().grade() == 6_188
+
+  crusher.feed(Load { level: malachite, tons: 100 })
+  expect crusher.bin().grade() == 5_000
+  expect crusher.total.grade() == 6_118
+}

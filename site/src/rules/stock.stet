@@ -1,0 +1,93 @@
+// Where all the rock is. Other modules can only move it through these methods, so no ton is ever
+// lost or made up, whatever they do.
+import ./blend { Crusher, Load }
+import ./compass { Sector, sector_count }
+import ./geology { Level, is_ore, layer_count }
+import ./pit { Pit, Radius }
+
+pub const truck_count = 40
+pub const heap_count = 2
+
+pub type TruckId = Int where 0 <= it < truck_count
+pub type HeapId = Int where 0 <= it < heap_count
+
+// The tons of one layer's waste that lie in each sector of the first heap, and then of the second.
+type Tips = List<Size> where it.size == heap_count * sector_count
+
+// `beds` has what each truck carries, which is 0 tons if it's empty. `tips` has a list for each
+// layer.
+pub type Stock {
+  pub readonly pit: Pit,
+  pub readonly beds: List<Load>,
+  tips: List<Tips>,
+  pub readonly crusher: Crusher,
+} where beds.size == truck_count and tips.size == layer_count
+  // Every ton that's missing from a layer is in a truck, a heap or the crusher.
+  claim every level in 0..layer_count {
+    @pit.dug(level)
+      == tons_of(@beds, level) + @tips[level].sum() + tons_of(@crusher.delivered, level)
+  }
+  // No ore is thrown away, and no waste gets into the blend.
+  claim every level in 0..layer_count {
+    if is_ore(level) { @tips[level].sum() == 0 }
+  }
+  claim every load in @crusher.delivered { is_ore(load.level) }
+
+// The tons of one layer's rock in some loads.
+spec fn tons_of(loads: [Load], level: Level) -> Int {
+  loads.sum(load => if load.level == level { load.tons } else { 0 })
+}
+
+pub fn Stock.new() -> Stock {
+  Stock {
+    pit: Pit(),
+    beds: List.filled(truck_count, Load { level: 0, tons: 0 }),
+    tips: List.filled(layer_count, List.filled(heap_count * sector_count, 0)),
+    crusher: Crusher(),
+  }
+}
+
+pub fn Stock.tipped(self, level: Level, heap: HeapId, sector: Sector) -> Size {
+  @tips[level][heap * sector_count + sector]
+}
+
+pub fn Stock.heaped(self, level: Level) -> Int { @tips[level].sum() }
+
+// Cuts a wall back toward `radius`, and puts the rock in a truck. A load is all of one layer, so
+// this does nothing if the truck has another's.
+pub fn Stock.dig(edit self, truck: TruckId, level: Level, sector: Sector, radius: Radius) {
+  claim @beds[truck].tons == old @beds[truck].tons + @pit.dug(level) - old @pit.dug(level)
+
+  bed = @beds[truck]
+  if bed.tons > 0 and bed.level != level { return }
+  tons = @pit.cut(level, sector, radius)
+  @beds[truck] = Load { level, tons: bed.tons + tons }
+}
+
+// Tips some of a truck's waste on a heap, or all that it has if that's less.
+pub fn Stock.tip(edit self, truck: TruckId, heap: HeapId, sector: Sector, tons: Size) {
+  spec before = old @beds[truck]
+  claim @beds[truck].tons
+    == if is_ore(before.level) { before.tons } else { max(before.tons - tons, 0) }
+
+  bed = @beds[truck]
+  if is_ore(bed.level) { return }
+  tipped = min(tons, bed.tons)
+  @beds[truck] = Load { level: bed.level, tons: bed.tons - tipped }
+  @tips[bed.level][heap * sector_count + sector] += tipped
+}
+
+// Empties a truck's ore into the crusher.
+pub fn Stock.crush(edit self, truck: TruckId) {
+  spec before = old @beds[truck]
+  claim if is_ore(before.level) and before.tons > 0 {
+    @beds[truck].tons == 0 and @crusher.delivered == old @crusher.delivered + [before]
+  } else {
+    identical(self, old self)
+  }
+
+  bed = @beds[truck]
+  if not is_ore(bed.level) or bed.tons == 0 { return }
+  @beds[truck] = Load { level: bed.level, tons: 0 }
+  @crusher.feed(bed)
+}
