@@ -1,0 +1,123 @@
+// The ramps that are open, and the ways in and out of the pit by them. A bench can always be driven
+// all the way round, so a route only has to choose a ramp for each wall.
+import ./compass { Sector, steps_between }
+import ./geology { Level }
+import ./pit { Pit }
+import ./ramps { Ramp }
+
+// Trucks come to the rim, and leave it, in this sector.
+pub const gate: Sector = 0
+
+pub type Roads { pub readonly ramps: List<Ramp> = [] }
+
+pub fn Roads.new() -> Roads { Roads {} }
+
+// Returns false if another ramp is in the way.
+pub fn Roads.open(edit self, ramp: Ramp) -> Bool {
+  if @ramps.any(other => other.overlaps(ramp)) { return false }
+  @ramps.push(ramp)
+  true
+}
+
+pub fn Roads.close(edit self, ramp: Ramp) { @ramps.retain(other => not other.overlaps(ramp)) }
+
+// Ramps move back with their walls, so they get longer and gentler as the pit grows.
+pub fn Roads.survey(edit self, pit: Pit) {
+  for edit ramp in @ramps { ramp = Ramp.along(pit, ramp.level, ramp.head, ramp.turn) }
+}
+
+// The ramps to take to the foot of a wall, and those to take back. Both lists begin at the top.
+pub data Route { down: List<Ramp>, up: List<Ramp> }
+
+// The route takes an open ramp down each wall as far as this level, and an open one back up each
+// that a loaded truck can climb.
+pub spec fn Roads.allows(self, route: Route, level: Level) -> Bool {
+  route.down.size == level + 1 and route.up.size == level + 1 and every wall in 0..=level {
+    @ramps.has(route.down[wall])
+      and route.down[wall].level == wall
+      and @ramps.has(route.up[wall])
+      and route.up[wall].level == wall
+      and route.up[wall].meters >= ramps.gentle_meters
+  }
+}
+
+// Whether a truck can get to the foot of a wall, and bring a load out.
+pub fn Roads.serves(self, level: Level) -> Bool {
+  claim result == every wall in 0..=level {
+    any ramp in @ramps { ramp.level == wall and ramp.meters >= ramps.gentle_meters }
+  }
+
+  for wall in 0..=level {
+    if not @ramps.any(ramp => ramp.level == wall and not ramp.is_steep()) { return false }
+  }
+
+  true
+}
+
+// The shortest way to a place at the foot of a wall, and the shortest way back with a load.
+pub fn Roads.route(self, pit: Pit, level: Level, sector: Sector) -> Route? {
+  claim (result is none) == not @serves(level)
+  claim if result is some(route) { @allows(route, level) }
+
+  up = try descend(@ramps.filter(ramp => not ramp.is_steep()), pit, level, sector)
+  down = try descend(@ramps, pit, level, sector)
+  Route { down, up }
+}
+
+// Chooses one of these ramps for each wall. The distances only say which is best, so a mistake in
+// them couldn't make a route unsafe.
+fn descend(usable: [Ramp], pit: Pit, level: Level, goal: Sector) -> List<Ramp>? {
+  claim (result is none) == any wall in 0..=level {
+    every ramp in usable { ramp.level != wall }
+  }
+
+  claim if result is some(way) {
+    way.size == level + 1
+      and every wall in 0..=level { usable.has(way[wall]) and way[wall].level == wall }
+  }
+
+  meters_left = meters_to_goal(usable, pit, level, goal)
+  var way = List<Ramp>(), at = gate
+  for wall in 0..=level {
+    choices = usable.filter(ramp => ramp.level == wall)
+    best = try choices.min_by(
+      ramp => meters_round(pit, wall, at, ramp.head) + meters_left[wall][ramp.head]
+    )
+    way.push(best)
+    at = best.foot()
+  }
+
+  way
+}
+
+// For each wall, and each sector where one of its ramps begins, how far it is from there to the
+// goal.
+fn meters_to_goal(usable: [Ramp], pit: Pit, level: Level, goal: Sector) -> List<List<Int>> {
+  var meters = List.filled(level + 1, List.filled(compass.sector_count, 0))
+  for wall in reverse 0..=level {
+    below = usable.filter(ramp => ramp.level == wall + 1)
+    for ramp in usable.filter(ramp => ramp.level == wall) {
+      rest = if wall == level {
+        meters_round(pit, wall, ramp.foot(), goal)
+      } else {
+        // If there's no ramp below, there's no route, and the distance won't be used.
+        below
+            .map(
+              next => meters_round(pit, next.level, ramp.foot(), next.head)
+                + meters[next.level][next.head]
+            )
+            .min()
+          else 0
+      }
+
+      meters[wall][ramp.head] = ramp.meters + rest
+    }
+  }
+
+  meters
+}
+
+// About how far it is from one sector to another, on a road beside this wall.
+fn meters_round(pit: Pit, level: Level, from: Sector, to: Sector) -> Int {
+  ramps.arc_meters(steps_between(from, to).abs() * max(pit.walls[level][from], ramps.first_cut))
+}

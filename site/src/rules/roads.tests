@@ -1,0 +1,91 @@
+import ./ramps { Turn }
+
+// Its walls are 100, 79 and 58 meters from the middle.
+pub fn round_pit() -> Pit {
+  var dug = Pit()
+  for level in 0..3 {
+    for sector in 0..compass.sector_count { _ = dug.cut(level, sector, 1000) }
+  }
+
+  dug
+}
+
+fn roads_of(pit: Pit, plan: [(Level, Sector, Turn)]) -> Roads {
+  var roads = Roads()
+  for (level, head, turn) in plan { _ = roads.open(Ramp.along(pit, level, head, turn)) }
+  roads
+}
+
+fn heads(way: [Ramp]) -> List<Int> { way.map(ramp => Int(ramp.head)) }
+
+test "a ramp is steep if it's under 60 meters long" {
+  pit = round_pit()
+  expect Ramp.along(pit, 0, 46, 4).meters == 52 and Ramp.along(pit, 0, 46, 4).is_steep()
+  expect Ramp.along(pit, 0, 2, -5).meters == 65 and not Ramp.along(pit, 0, 2, -5).is_steep()
+  expect Ramp.along(pit, 0, 2, -5).sectors() == [2, 1, 0, 47, 46, 45]
+}
+
+test "ramps on one wall can't overlap" {
+  pit = round_pit()
+  var roads = roads_of(pit, [(0, 44, 8)])
+  expect not roads.open(Ramp.along(pit, 0, 10, -6))
+  expect roads.open(Ramp.along(pit, 0, 10, -5))
+  expect roads.open(Ramp.along(pit, 1, 44, 8))
+}
+
+test "a steep ramp is a way in, but not a way out" {
+  pit = round_pit()
+  var roads = roads_of(pit, [(0, 0, 3)])
+  expect roads.route(pit, 0, 4) is none
+
+  _ = roads.open(Ramp.along(pit, 0, 20, -6))
+  route = roads.route(pit, 0, 4) else panic("there's a way out now")
+  expect heads(route.down) == [0] and heads(route.up) == [20]
+}
+
+test "closing a ramp cuts off everything below it" {
+  pit = round_pit()
+  var roads = roads_of(pit, [(0, 0, 8), (1, 9, 8), (2, 18, 9)])
+  expect roads.serves(2)
+
+  roads.close(Ramp.along(pit, 1, 9, 8))
+  expect roads.serves(0) and not roads.serves(1) and not roads.serves(2)
+}
+
+test "a steep ramp eases as its wall is cut back" {
+  var pit = round_pit()
+  var roads = roads_of(pit, [(0, 0, 4)])
+  for sector in 0..4 { _ = pit.cut(0, sector, 1200) }
+  expect not roads.serves(0)
+
+  roads.survey(pit)
+  expect roads.serves(0)
+}
+
+fn length_of(way: [Ramp], pit: Pit, goal: Sector) -> Int {
+  var meters = 0, at = gate
+  for ramp in way {
+    meters += meters_round(pit, ramp.level, at, ramp.head) + ramp.meters
+    at = ramp.foot()
+  }
+
+  meters + meters_round(pit, 1, at, goal)
+}
+
+test "no other pair of ramps is a shorter way down" (
+  upper: [(Sector, Turn)],
+  lower: [(Sector, Turn)],
+  goal: Sector,
+) {
+  pit = round_pit()
+  var roads = roads_of(pit, [(0, 20, 6), (1, 40, -7)])
+  for (head, turn) in upper { _ = roads.open(Ramp.along(pit, 0, head, turn)) }
+  for (head, turn) in lower { _ = roads.open(Ramp.along(pit, 1, head, turn)) }
+
+  route = roads.route(pit, 1, goal) else panic("both walls have a gentle ramp")
+  for first in roads.ramps.filter(ramp => ramp.level == 0) {
+    for second in roads.ramps.filter(ramp => ramp.level == 1) {
+      expect length_of(route.down, pit, goal) <= length_of([first, second], pit, goal)
+    }
+  }
+}
