@@ -1,0 +1,80 @@
+// Which rock a shovel takes, and where a truck's waste comes to rest. The Stock keeps its own
+// rules, so all that's decided here is the shape of the pit and the heaps.
+import ./compass { Sector, sector_count, turned }
+import ./geology { Level }
+import ./pit { Pit, Radius, lease, tons_within }
+import ./stock { HeapId, Stock, TruckId }
+
+// A shovel goes round and round its wall, peeling off a strip this many decimeters deep.
+pub const strip = 90
+
+// Fills a truck to `capacity` tons, or as far as the wall allows, working clockwise from a sector.
+// Returns the sector where the shovel will go on.
+pub fn load(
+  edit stock: Stock,
+  truck: TruckId,
+  capacity: Size,
+  level: Level,
+  from: Sector,
+) -> Sector {
+  var sector = from
+
+  // One load is several laps of a layer that has only just been opened.
+  for _ in 0..4 * sector_count {
+    radius = stock.pit.walls[level][sector]
+    filling = radius_holding(tons_within(radius) + capacity - stock.beds[truck].tons)
+    stock.dig(truck, level, sector, min(filling, peeled(stock.pit, level, sector)))
+    if stock.pit.walls[level][sector] == filling { break }
+    sector = turned(sector, 1)
+  }
+
+  next_face(stock.pit, level, sector)
+}
+
+// Aiming just beyond the wall's mean radius evens out any bays and points.
+fn peeled(pit: Pit, level: Level, sector: Sector) -> Radius {
+  wall = pit.walls[level]
+  min(max(wall.sum() / sector_count + strip / 2, wall[sector] + strip / 6), lease)
+}
+
+// The largest radius that has no more than these tons within it.
+fn radius_holding(tons: Size) -> Radius {
+  F64((tons + 1) * pit.square_decimeters_per_ton - 1).sqrt().floor().to_int_clamped(0, lease)
+}
+
+// The first sector, going clockwise, that has rock to dig. If none has, the shovel stays where it
+// is.
+pub fn next_face(pit: Pit, level: Level, from: Sector) -> Sector {
+  for step in 0..sector_count {
+    sector = turned(from, step)
+    if pit.walls[level][sector] < pit.limit(level, sector) { return sector }
+  }
+
+  from
+}
+
+// Each layer's waste has a tier of its own on each heap. This is where that tier is narrowest.
+pub fn next_tip(stock: Stock, level: Level, heap: HeapId) -> Sector {
+  lowest_near(stock, level, heap, 0, sector_count / 2)
+}
+
+// Empties a truck over the edge of its tier. The rock rolls into the hollows nearby.
+pub fn tip(edit stock: Stock, truck: TruckId, heap: HeapId, sector: Sector) {
+  load = copy stock.beds[truck]
+
+  // On a small tier the sectors are narrow, so a load spreads over more of them.
+  spread = (700 / (stock.tipped(load.level, heap, sector) + 25)).clamp(2, sector_count / 2)
+  for _ in 0..load.tons {
+    stock.tip(truck, heap, lowest_near(stock, load.level, heap, sector, spread), 1)
+  }
+}
+
+fn lowest_near(stock: Stock, level: Level, heap: HeapId, middle: Sector, spread: Size) -> Sector {
+  var lowest = middle
+  for step in -spread..=spread {
+    sector = turned(middle, step)
+    if stock.tipped(level, heap, sector) < stock.tipped(level, heap, lowest) { lowest = sector }
+  }
+
+  lowest
+}
