@@ -53,6 +53,10 @@ pub fn Stock.tipped(self, level: Level, heap: HeapId, sector: Sector) -> Size {
 
 pub fn Stock.heaped(self, level: Level) -> Int { @tips[level].sum() }
 
+pub fn Stock.heaped_on(self, level: Level, heap: HeapId) -> Int {
+  @tips[level][heap * sector_count..(heap + 1) * sector_count].sum()
+}
+
 // Cuts a wall back toward `radius`, and puts the rock in a truck. A load is all of one layer, so
 // this does nothing if the truck has another's.
 pub fn Stock.dig(edit self, truck: TruckId, level: Level, sector: Sector, radius: Radius) {

@@ -1,0 +1,75 @@
+// The foreman, who runs the mine when the player doesn't. He keeps a shovel on every layer that has
+// rock to dig, and carries the ramp on down in a spiral.
+import ../rules/compass { Sector, sector_count, turned }
+import ../rules/geology { Level, layer_count }
+import ../rules/ramps { Ramp, Turn }
+import ./works { Works, most_shovels }
+
+// He digs into the floor of the pit once it's this many decimeters in radius.
+const roomy_floor = 450
+
+pub type Job =
+  | build_ramp(Ramp)
+  | clear_ramp(Ramp)
+  | place_shovel(Level, Sector)
+  | retire_shovel(Int)
+
+// What most needs doing, from the top of the pit down.
+pub fn next_job(works: Works) -> Job? {
+  if works.posts.first_where(post => works.is_worked_out(post.level)) is some(idle) {
+    return :retire_shovel(idle.id)
+  }
+
+  for level in 0..layer_count {
+    if level >= works.depth() and level > 0 and works.mean_radius(level - 1) < roomy_floor { break }
+    if not works.roads.serves(level) { return ramp_job(works, level) }
+    if needs_shovel(works, level) {
+      return :place_shovel(level, turned(ramp_end(works, level), 4))
+    }
+  }
+
+  none
+}
+
+pub fn carry_out(edit works: Works, job: Job) {
+  match job {
+    :build_ramp(ramp) => _ = works.roads.open(ramp)
+    :clear_ramp(ramp) => works.roads.close(ramp)
+    :place_shovel(level, sector) => _ = works.place_shovel(level, sector)
+    :retire_shovel(id) => works.remove_shovel(id)
+  }
+}
+
+fn needs_shovel(works: Works, level: Level) -> Bool {
+  works.posts.size < most_shovels
+    and not works.is_worked_out(level)
+    and works.posts.all(post => post.level != level)
+}
+
+// A new ramp begins just past the foot of the one above. Only steep ones can be in its way.
+fn ramp_job(works: Works, level: Level) -> Job {
+  head = if level == 0 { 2 } else { turned(ramp_end(works, level - 1), 1) }
+  ramp = Ramp.along(works.stock.pit, level, head, 12)
+  if works.roads.ramps.first_where(other => other.overlaps(ramp)) is some(other) {
+    return :clear_ramp(other)
+  }
+
+  :build_ramp(ramp)
+}
+
+// The foot of the oldest gentle ramp down a wall that has one.
+fn ramp_end(works: Works, level: Level) -> Sector {
+  ramp = works.roads.ramps.first_where(ramp => ramp.level == level and not ramp.is_steep())
+    else panic("the walls are looked at from the top down")
+  ramp.foot()
+}
+
+// A mine that the foreman has been running for a while, with four layers open.
+pub fn going_concern() -> Works {
+  var works = Works()
+  while works.mean_radius(3) < roomy_floor - 30 {
+    if next_job(works) is some(job) { carry_out(edit works, job) } else { _ = works.haul_at_once() }
+  }
+
+  works
+}

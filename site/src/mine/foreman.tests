@@ -1,0 +1,38 @@
+import ../rules/geology { is_ore }
+
+fn catch_up(edit works: Works) {
+  while next_job(works) is some(job) { carry_out(edit works, job) }
+}
+
+test "left to himself, the foreman digs out the whole lease, and holds the blend steady" {
+  set_time_limit(2m)
+  var works = going_concern(), loads = 0
+  expect works.depth() == 4
+  loop {
+    catch_up(edit works)
+    if not works.haul_at_once() { break }
+    loads += 1
+
+    // Once the top of the pit reaches the lease, the poor rock runs out before the rich.
+    if works.mean_radius(0) < 2150 {
+      expect 10_000 <= (works.stock.crusher.bin().grade() else 0) <= 14_000
+    }
+  }
+
+  expect loads > 1500 and works.posts.is_empty()
+  for level in 0..layer_count {
+    expect works.is_worked_out(level)
+    expect works.stock.heaped(level) == if is_ore(level) { 0 } else { works.stock.pit.dug(level) }
+  }
+}
+
+test "the foreman replaces a closed ramp, even if a steep one has been put in its place" {
+  var works = going_concern()
+  second = copy works.roads.ramps[1]
+  works.roads.close(second)
+  expect works.roads.open(Ramp.along(works.stock.pit, 1, second.head, 2))
+  expect not works.roads.serves(1)
+
+  catch_up(edit works)
+  expect works.roads.serves(3)
+}

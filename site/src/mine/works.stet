@@ -1,0 +1,126 @@
+// The mine as its office sees it: the rock, the ramps and the shovels, but nothing that moves.
+import ../rules/blend { Load }
+import ../rules/compass { Sector, sector_count }
+import ../rules/dispatch { Errand, Order, Post }
+import ../rules/earthworks { strip }
+import ../rules/geology { Grade, Level, is_ore, layer_count }
+import ../rules/pit { Pit, Radius }
+import ../rules/ramps
+import ../rules/recipe { Bid }
+import ../rules/roads { Roads }
+import ../rules/stock { HeapId, Stock, TruckId }
+
+pub const most_shovels = 14
+
+// `target` is the grade that the crusher asks for.
+pub type Works {
+  pub stock: Stock = Stock(),
+  pub roads: Roads = Roads(),
+  pub readonly posts: List<Post> = [],
+  pub target: Grade = 12_000,
+  next_id: Int = 1,
+}
+
+pub fn Works.new() -> Works { Works {} }
+
+// Returns false if every shovel is already out.
+pub fn Works.place_shovel(edit self, level: Level, sector: Sector) -> Bool {
+  if @posts.size >= most_shovels { return false }
+  @posts.push(Post { id: @next_id, level, sector })
+  @next_id += 1
+  true
+}
+
+pub fn Works.remove_shovel(edit self, id: Int) { @posts.retain(post => post.id != id) }
+
+pub fn Works.post(self, id: Int) -> Post? { @posts.first_where(post => post.id == id) }
+
+// How many layers have been dug into.
+pub fn Works.depth(self) -> Size {
+  @stock.pit.walls.count(wall => wall.any(radius => radius > 0))
+}
+
+pub fn Works.mean_radius(self, level: Level) -> Radius {
+  @stock.pit.walls[level].sum() / sector_count
+}
+
+// Whether a wall has reached the limit of the lease, and can never move again.
+pub fn Works.is_worked_out(self, level: Level) -> Bool {
+  @stock.pit.walls[level].all(radius => radius == pit.lease - level * pit.least_bench)
+}
+
+// Brings the ramps' lengths, the shovels' places and their shares up to date with the pit.
+pub fn Works.replan(edit self, errands: [Errand]) {
+  @roads.survey(@stock.pit)
+  bids = @posts.map(post => Bid { level: post.level, urge: @urge(post.level, errands) })
+  shares = recipe.shares(bids, @target)
+  for at in 0..@posts.size {
+    edit post = @posts[at]
+    post.share = shares[at]
+    post.sector = earthworks.next_face(@stock.pit, post.level, post.sector)
+  }
+}
+
+// A longer wall needs more trucks to move back at the same pace, and one that's catching up with
+// the wall above needs fewer.
+fn Works.urge(self, level: Level, errands: [Errand]) -> F64 {
+  if not @roads.serves(level) { return 0.0 }
+  promised =
+    errands.sum(errand => if @post(errand.shovel)?.level == level { errand.tons } else { 0 })
+  free = F64(max(@stock.pit.room(level) - promised, 0))
+  min(free * 2.0, @lap_tons(level)) * @stripping_need(level)
+}
+
+// Waste is only dug to uncover what's under it, so there's no hurry while plenty of that lies bare.
+fn Works.stripping_need(self, level: Level) -> F64 {
+  below = Level.of(level + 1) else return 1.0
+  if is_ore(level) or below >= @depth() { return 1.0 }
+  laps_bare = F64(@stock.pit.room(below)) / @lap_tons(below)
+  (2.0 - laps_bare * 2.0).clamp(0.1, 1.5)
+}
+
+// About how many tons a shovel digs in one lap of a wall. A new layer counts as a larger one, so
+// that it's opened up quickly.
+fn Works.lap_tons(self, level: Level) -> F64 {
+  radius = max(@mean_radius(level), ramps.first_cut)
+  F64(sector_count * 2 * radius * strip / pit.square_decimeters_per_ton)
+}
+
+pub fn Works.next_order(self, errands: [Errand]) -> Order? {
+  dispatch.choose(@posts, errands, @roads, @stock.pit)
+}
+
+// Has a shovel fill an empty truck.
+pub fn Works.load(edit self, shovel: Int, truck: TruckId, capacity: Size) {
+  at = @posts.find_where(post => post.id == shovel) else return
+  edit loader = @posts[at]
+  loader.sector = earthworks.load(edit @stock, truck, capacity, loader.level, loader.sector)
+  for edit post in @posts { post.note_load(shovel, @stock.beds[truck].tons) }
+}
+
+// Where a load is to go: the crusher, or a place on a heap.
+pub type Outlet = crusher | heap(heap: HeapId, sector: Sector)
+
+// Waste goes to whichever heap has less of its kind.
+pub fn Works.outlet_for(self, level: Level) -> Outlet {
+  if is_ore(level) { return :crusher }
+  heap: HeapId = if @stock.heaped_on(level, 0) <= @stock.heaped_on(level, 1) { 0 } else { 1 }
+  :heap(heap, earthworks.next_tip(@stock, level, heap))
+}
+
+pub fn Works.unload(edit self, truck: TruckId, outlet: Outlet) {
+  match outlet {
+    :crusher => @stock.crush(truck)
+    :heap(heap, sector) => earthworks.tip(edit @stock, truck, heap, sector)
+  }
+}
+
+// Digs and delivers one load with no journey, which is how the mine's past is filled in. Returns
+// false if no shovel can work.
+pub fn Works.haul_at_once(edit self) -> Bool {
+  @replan([])
+  order = @next_order([]) else return false
+  @load(order.post.id, 0, 200)
+  @unload(0, @outlet_for(order.post.level))
+  true
+}

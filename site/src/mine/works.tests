@@ -1,0 +1,35 @@
+import ./foreman { going_concern }
+
+fn shares(works: Works) -> List<Int> { works.posts.map(post => Int(post.share)) }
+
+test "shovels that are cut off give up their shares to the rest" {
+  var works = going_concern()
+  works.replan([])
+  expect shares(works).all(share => share > 0)
+
+  works.roads.close(works.roads.ramps[2])
+  works.replan([])
+  expect shares(works)[2..] == [0, 0] and shares(works).sum() == dispatch.whole
+}
+
+test "a shovel has no share while all of its rock is promised to trucks on their way" {
+  var works = going_concern()
+  works.replan([Errand { shovel: works.posts[3].id, tons: works.stock.pit.room(3) }])
+  expect works.posts[3].share == 0 and works.posts[1].share > 0
+}
+
+test "the crusher gets a different blend when it asks for one" {
+  var works = going_concern()
+  works.target = 7_000
+  for _ in 0..100 { expect works.haul_at_once() }
+  expect 6_000 <= (works.stock.crusher.bin().grade() else 0) <= 8_000
+}
+
+test "there are only so many shovels" {
+  var works = Works()
+  for _ in 0..most_shovels { expect works.place_shovel(0, 0) }
+  expect not works.place_shovel(0, 0)
+
+  works.remove_shovel(3)
+  expect works.post(3) is none and works.place_shovel(0, 0)
+}
