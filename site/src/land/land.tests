@@ -1,0 +1,34 @@
+import ../mine/foreman
+
+fn opening_land() -> Land {
+  works = foreman.going_concern()
+  Land(works.stock, works.roads.ramps)
+}
+
+test "each wall of the pit lies inside and below the one above" {
+  land = opening_land()
+  for level in 1..4 {
+    expect land.wall(level).top == -wall_height * F32(level)
+    for sector in 0..sector_count {
+      expect land.wall(level).crest(F32(sector)) + 19 < land.wall(level - 1).crest(F32(sector))
+    }
+  }
+
+  expect land.wall(4).height == 0
+}
+
+test "a heap has the shallowest waste at the bottom" {
+  land = opening_land()
+  expect tier_levels == [0, 2, 4, 6, 7]
+  for heap in 0..heap_count {
+    (lower, upper) = (land.rings[tier_index(heap, 0)], land.rings[tier_index(heap, 1)])
+    expect lower.color == land.wall(0).color and upper.color == land.wall(2).color
+    expect 0 < lower.top < upper.top and 0 < upper.mean_radius() < lower.mean_radius()
+  }
+}
+
+test "a ramp's road falls evenly from the crest to the bench" {
+  wall = copy opening_land().wall(0)
+  expect [2, 8, 14].map(sector => wall.rib_at(F32(sector)).drop) == [0, 0.5, 1]
+  expect wall.rib_at(8.5).road == 1 and wall.rib_at(20).road == 0
+}
