@@ -1,25 +1,36 @@
-// Where things stand on the plain. The pit and the heaps grow away from the dispatcher's tower,
-// which is at (0, 0), so that they're close to it while they're small and never bury it.
+// Where things stand on the plain. The pit and the heaps grow away from the dispatcher's tower, so
+// that they're close to it while they're small and never bury it.
 import shading { Vec2, vec2 }
 import ../rules/compass { Sector, turned }
 import ../rules/ramps { Ramp }
 import ../rules/stock { HeapId }
 
-pub fn pit_center(radius: F32) -> Vec2 { vec2(-42 - radius * 1.06, 0) }
+// Every truck reports at the crossroads, under the tower.
+pub const crossroads = vec2(0, 0)
+pub const garage = vec2(0, -40)
+
+// The road forks here, for the crusher and the two heaps.
+pub const fork = vec2(24, 0)
+pub const hopper = vec2(70, 0)
+
+pub fn pit_center(radius: F32) -> Vec2 { vec2(-44 - radius * 1.06, 0) }
+
+// Where the road meets a heap, whatever its size.
+pub fn heap_gate(heap: HeapId) -> Vec2 {
+  vec2(52, if heap == 0 { -54 } else { 54 })
+}
 
 pub fn heap_center(heap: HeapId, radius: F32) -> Vec2 {
-  side: F32 = if heap == 0 { -1 } else { 1 }
-  vec2(30, 58 * side) + vec2(0.62, 0.8 * side) * radius
+  heap_gate(heap) + vec2(0.6, if heap == 0 { -0.8 } else { 0.8 }) * radius
 }
 
 // The ramp up a tier of a heap. Each goes on from the one below, so that they make a spiral.
 pub fn heap_ramp(heap: HeapId, tier: Size) -> Ramp {
-  first_foot: Sector = if heap == 0 { 17 } else { 31 }
-  turn = if heap == 0 { 10 } else { -10 }
+  facing_gate: Sector = if heap == 0 { 17 } else { 31 }
   Ramp {
     level: 0,
-    head: turned(first_foot, -turn * (tier + 1) - turn.sign() * tier),
-    turn,
+    head: turned(facing_gate, -10 - tier * 11),
+    turn: 10,
     meters: ramps.gentle_meters,
   }
 }
