@@ -9,7 +9,7 @@ test "the pit shows its stripes" with test_tabs {
   wait(50ms)
 
   (malachite, clay) =
-    (tab.color_at(css("canvas"), 48.0, 65.0), tab.color_at(css("canvas"), 153.0, 85.0))
+    (tab.color_at(css("canvas"), 89.0, 33.0), tab.color_at(css("canvas"), 150.0, 85.0))
   expect Int(malachite.g) > Int(malachite.r) + 50
   expect Int(clay.r) > Int(clay.g) + 50
 }

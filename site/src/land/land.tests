@@ -7,14 +7,14 @@ fn opening_land() -> Land {
 
 test "each wall of the pit lies inside and below the one above" {
   land = opening_land()
-  for level in 1..4 {
+  for level in 1..5 {
     expect land.wall(level).top == -wall_height * F32(level)
     for sector in 0..sector_count {
       expect land.wall(level).crest(F32(sector)) + 19 < land.wall(level - 1).crest(F32(sector))
     }
   }
 
-  expect land.wall(4).height == 0
+  expect land.wall(5).height == 0
 }
 
 test "a heap has the shallowest waste at the bottom" {

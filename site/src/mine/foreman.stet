@@ -64,10 +64,10 @@ fn ramp_end(works: Works, level: Level) -> Sector {
   ramp.foot()
 }
 
-// A mine that the foreman has been running for a while, with four layers open.
+// A mine that the foreman has been running for a while, with five layers open.
 pub fn going_concern() -> Works {
   var works = Works()
-  while works.mean_radius(3) < roomy_floor - 30 {
+  while works.mean_radius(4) < roomy_floor - 70 {
     if next_job(works) is some(job) { carry_out(edit works, job) } else { _ = works.haul_at_once() }
   }
 

@@ -7,7 +7,7 @@ fn catch_up(edit works: Works) {
 test "left to himself, the foreman digs out the whole lease, and holds the blend steady" {
   set_time_limit(2m)
   var works = going_concern(), loads = 0
-  expect works.depth() == 4
+  expect works.depth() == 5
   loop {
     catch_up(edit works)
     if not works.haul_at_once() { break }
@@ -15,11 +15,11 @@ test "left to himself, the foreman digs out the whole lease, and holds the blend
 
     // Once the top of the pit reaches the lease, the poor rock runs out before the rich.
     if works.mean_radius(0) < 2150 {
-      expect 10_000 <= (works.stock.crusher.bin().grade() else 0) <= 14_000
+      expect 9_000 <= (works.stock.crusher.bin().grade() else 0) <= 13_000
     }
   }
 
-  expect loads > 1500 and works.posts.is_empty()
+  expect loads > 700 and works.posts.is_empty()
   for level in 0..layer_count {
     expect works.is_worked_out(level)
     expect works.stock.heaped(level) == if is_ore(level) { 0 } else { works.stock.pit.dug(level) }

@@ -17,7 +17,7 @@ pub type Works {
   pub stock: Stock = Stock(),
   pub roads: Roads = Roads(),
   pub readonly posts: List<Post> = [],
-  pub target: Grade = 12_000,
+  pub target: Grade = 11_000,
   next_id: Int = 1,
 }
 
@@ -68,7 +68,11 @@ fn Works.urge(self, level: Level, errands: [Errand]) -> F64 {
   promised =
     errands.sum(errand => if @post(errand.shovel)?.level == level { errand.tons } else { 0 })
   free = F64(max(@stock.pit.room(level) - promised, 0))
-  min(free * 2.0, @lap_tons(level)) * @stripping_need(level)
+  if free == 0.0 { return 0.0 }
+
+  is_catching_up = level > 0 and not @is_worked_out(level - 1)
+  pace = if is_catching_up { min(free * 2.0, @lap_tons(level)) } else { @lap_tons(level) }
+  pace * @stripping_need(level)
 }
 
 // Waste is only dug to uncover what's under it, so there's no hurry while plenty of that lies bare.

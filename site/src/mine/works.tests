@@ -9,7 +9,7 @@ test "shovels that are cut off give up their shares to the rest" {
 
   works.roads.close(works.roads.ramps[2])
   works.replan([])
-  expect shares(works)[2..] == [0, 0] and shares(works).sum() == dispatch.whole
+  expect shares(works)[2..] == [0, 0, 0] and shares(works).sum() == dispatch.whole
 }
 
 test "a shovel has no share while all of its rock is promised to trucks on their way" {

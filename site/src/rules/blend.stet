@@ -44,7 +44,7 @@ proof fn copper_is_between(loads: [Load], poorest: Grade, richest: Grade) {
 }
 
 // The crusher's bin holds this many loads, which are mixed as they're fed in.
-pub const bin_loads = 16
+pub const bin_loads = 24
 
 pub type Crusher { pub readonly delivered: List<Load> = [], pub readonly total: Blend = Blend {} }
   claim @total.tons == @delivered.sum(load => load.tons)

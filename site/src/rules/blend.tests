@@ -16,10 +16,10 @@ test "a blend is weighted by tons, and not by loads" {
 test "the bin forgets old loads, and the total doesn't" {
   var crusher = Crusher()
   crusher.feed(Load { level: azurite, tons: 100 })
-  for _ in 0..15 { crusher.feed(Load { level: malachite, tons: 100 }) }
-  expect crusher.bin().grade() == 6_188
+  for _ in 0..23 { crusher.feed(Load { level: malachite, tons: 100 }) }
+  expect crusher.bin().grade() == 5_792
 
   crusher.feed(Load { level: malachite, tons: 100 })
   expect crusher.bin().grade() == 5_000
-  expect crusher.total.grade() == 6_118
+  expect crusher.total.grade() == 5_760
 }

@@ -6,7 +6,7 @@ import ./pit { Pit, Radius, lease, tons_within }
 import ./stock { HeapId, Stock, TruckId }
 
 // A shovel goes round and round its wall, peeling off a strip this many decimeters deep.
-pub const strip = 90
+pub const strip = 110
 
 // Fills a truck to `capacity` tons, or as far as the wall allows, working clockwise from a sector.
 // Returns the sector where the shovel will go on.

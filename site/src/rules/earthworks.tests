@@ -17,7 +17,7 @@ test "a shovel goes to the only rock that's been uncovered, and takes what there
   expect next_face(stock.pit, 1, 40) == 30
 
   _ = load(edit stock, 1, 200, 1, 30)
-  expect 0 < stock.beds[1].tons <= 23
+  expect 0 < stock.beds[1].tons <= 11
 }
 
 test "waste lands near where it's tipped, on its own tier and heap" {

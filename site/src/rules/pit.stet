@@ -29,7 +29,7 @@ pub fn Pit.new() -> Pit {
 }
 
 // A sector is a wedge, so the rock in it goes up with the square of its radius.
-pub const square_decimeters_per_ton = 2300
+pub const square_decimeters_per_ton = 4600
 
 pub fn tons_within(radius: Radius) -> Size { radius * radius / square_decimeters_per_ton }
 

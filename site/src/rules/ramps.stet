@@ -43,3 +43,8 @@ pub fn Ramp.overlaps(self, other: Ramp) -> Bool {
   taken = other.sectors()
   @level == other.level and @sectors().any(sector => taken.has(sector))
 }
+
+// Whether these are the same ramp, even if they were measured at different times.
+pub fn Ramp.is_at(self, other: Ramp) -> Bool {
+  @level == other.level and @head == other.head and @turn == other.turn
+}

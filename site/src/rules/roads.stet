@@ -19,7 +19,7 @@ pub fn Roads.open(edit self, ramp: Ramp) -> Bool {
   true
 }
 
-pub fn Roads.close(edit self, ramp: Ramp) { @ramps.retain(other => not other.overlaps(ramp)) }
+pub fn Roads.close(edit self, ramp: Ramp) { @ramps.retain(other => not other.is_at(ramp)) }
 
 // Ramps move back with their walls, so they get longer and gentler as the pit grows.
 pub fn Roads.survey(edit self, pit: Pit) {

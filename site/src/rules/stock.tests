@@ -2,19 +2,19 @@ test "waste goes to a heap and ore to the crusher, and never the other way round
   var stock = Stock()
   stock.dig(0, 0, 5, 920)
   stock.dig(1, 1, 5, 460)
-  expect stock.beds[0] == Load { level: 0, tons: 368 }
-  expect stock.beds[1] == Load { level: 1, tons: 92 }
+  expect stock.beds[0] == Load { level: 0, tons: 184 }
+  expect stock.beds[1] == Load { level: 1, tons: 46 }
 
   stock.crush(0)
   stock.tip(1, 0, 0, 50)
-  expect stock.beds[0].tons == 368 and stock.beds[1].tons == 92
+  expect stock.beds[0].tons == 184 and stock.beds[1].tons == 46
 
-  stock.tip(0, 1, 7, 300)
-  stock.tip(0, 1, 8, 300)
+  stock.tip(0, 1, 7, 150)
+  stock.tip(0, 1, 8, 150)
   stock.crush(1)
-  expect stock.tipped(0, 1, 7) == 300 and stock.tipped(0, 1, 8) == 68
+  expect stock.tipped(0, 1, 7) == 150 and stock.tipped(0, 1, 8) == 34
   expect stock.tipped(0, 0, 7) == 0
-  expect stock.crusher.delivered == [Load { level: 1, tons: 92 }]
+  expect stock.crusher.delivered == [Load { level: 1, tons: 46 }]
   expect stock.beds.all(bed => bed.tons == 0)
 }
 
@@ -22,5 +22,5 @@ test "a truck takes no second kind of rock" {
   var stock = Stock()
   stock.dig(0, 0, 5, 920)
   stock.dig(0, 1, 5, 460)
-  expect stock.beds[0] == Load { level: 0, tons: 368 } and stock.pit.dug(1) == 0
+  expect stock.beds[0] == Load { level: 0, tons: 184 } and stock.pit.dug(1) == 0
 }

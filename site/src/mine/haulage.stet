@@ -1,0 +1,110 @@
+// A truck's round: from the tower to a shovel, back up to the tower, out to the crusher or a heap,
+// and back to the tower again.
+import shading { Vec3 }
+import ../land/land
+import ../land/layout
+import ../land/ring { sector_at }
+import ../rules/compass { steps_between, turned }
+import ../rules/stock { TruckId }
+import ./mine { Mine }
+import ./paths { Waypoint }
+import ./shovel { Shovel }
+import ./truck { Duty, Trip, loading_seconds, tipping_seconds }
+import ./works { Outlet }
+
+// A shovel can load a truck that's this many meters along the wall from it.
+const reach: F32 = 16
+
+// Decides what a truck does next, once it has come to the end of its path.
+pub fn carry_on(edit mine: Mine, id: TruckId, seconds: F32) {
+  waited = mine.trucks[id].seconds
+  match copy mine.trucks[id].duty {
+    :in_garage => if waited > 1 { leave_garage(edit mine, id) }
+    :reporting | :climbing(_) => report(edit mine, id)
+    :fetching(trip) => find_shovel(edit mine, id, trip)
+    :loading(trip) => if waited > loading_seconds { climb_out(edit mine, id, trip) }
+    :delivering(outlet) => {
+      mine.works.unload(id, outlet)
+      mine.trucks[id].begin(:tipping(outlet))
+    }
+    :tipping(outlet) => tip(edit mine, id, outlet, seconds)
+    :going_home => mine.trucks[id].begin(:in_garage)
+  }
+}
+
+fn send(edit mine: Mine, id: TruckId, take duty: Duty, path: [Waypoint]) {
+  mine.trucks[id].begin(duty)
+  mine.trucks[id].drive.follow(path)
+}
+
+// Trucks leave one at a time, and only if there's work for them.
+fn leave_garage(edit mine: Mine, id: TruckId) {
+  is_door_clear = mine.trucks.all(
+    other => other.duty is :in_garage or (other.drive.at.xy() - layout.garage).length() > 34
+  )
+  if id >= mine.fleet or not is_door_clear { return }
+
+  mine.works.replan(mine.errands())
+  if mine.works.next_order(mine.errands()) is none { return mine.trucks[id].begin(:in_garage) }
+  send(edit mine, id, :reporting, [:on_plain(layout.crossroads)])
+}
+
+fn report(edit mine: Mine, id: TruckId) {
+  bed = copy mine.works.stock.beds[id]
+  if bed.tons > 0 {
+    outlet = mine.works.outlet_for(bed.level)
+    return send(edit mine, id, :delivering(outlet), paths.to_outlet(outlet, bed.level))
+  }
+
+  mine.works.replan(mine.errands())
+  if id < mine.fleet and mine.works.next_order(mine.errands()) is some(order) {
+    (level, route) = (order.post.level, order.route)
+    trip = Trip { shovel: order.post.id, level, route, sector: route.down[level].foot() }
+    send(edit mine, id, :fetching(trip), paths.into_pit(route.down))
+  } else {
+    send(edit mine, id, :going_home, [:on_plain(layout.garage)])
+  }
+}
+
+// The shovel has moved since the truck was sent, so the truck follows the bench a sector at a time.
+fn find_shovel(edit mine: Mine, id: TruckId, trip: Trip) {
+  shovel = mine.shovels.first_where(shovel => shovel.id == trip.shovel)
+    else return climb_out(edit mine, id, trip)
+  steps = steps_between(trip.sector, sector_at(shovel.bearing))
+  if steps.abs() > 1 and shovel.meters_to(mine.land, F32(trip.sector)).abs() > reach {
+    sector = turned(trip.sector, steps.sign())
+    send(edit mine, id, :fetching(Trip { ..trip, sector }), [paths.below_wall(trip.level, sector)])
+  } else if is_ready(mine, shovel) {
+    mine.works.load(trip.shovel, id, mine.trucks[id].capacity)
+    mine.trucks[id].begin(:loading(trip))
+  }
+}
+
+fn is_ready(mine: Mine, shovel: Shovel) -> Bool {
+  post = mine.works.post(shovel.id) else return false
+  shovel.meters_to(mine.land, F32(post.sector)).abs() < reach
+    and not mine.trucks.any(truck => truck.is_loading_at(shovel.id))
+}
+
+fn climb_out(edit mine: Mine, id: TruckId, trip: Trip) {
+  send(edit mine, id, :climbing(trip), paths.out_of_pit(trip.route.up, trip.sector))
+}
+
+// A truck turns its back to the edge while it tips, and then goes back the way that it came.
+fn tip(edit mine: Mine, id: TruckId, outlet: Outlet, seconds: F32) {
+  edit drive = mine.trucks[id].drive
+  inland = match outlet {
+    :crusher => layout.fork
+    :heap(heap, _) => mine.land.rings[land.tier_index(heap, 0)].center
+  }
+
+  drive.turn_toward(Vec3.of(inland - drive.at.xy(), 0), seconds)
+  if mine.trucks[id].seconds > tipping_seconds {
+    send(
+      edit mine,
+      id,
+      :reporting,
+      paths.to_outlet(outlet, mine.works.stock.beds[id].level).reversed(),
+    )
+  }
+}

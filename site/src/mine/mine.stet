@@ -1,0 +1,89 @@
+// The whole mine in motion: its books, its ground and its machines.
+import shading { exp }
+import ../land/land { Land }
+import ../rules/dispatch { Errand }
+import ../rules/ramps { Ramp }
+import ../rules/stock { truck_count }
+import ./driving
+import ./haulage
+import ./shovel { Shovel }
+import ./truck { Truck }
+import ./works { Works }
+
+// Only the first `fleet` trucks are called out of the garage.
+pub data Mine {
+  works: Works,
+  land: Land,
+  trucks: List<Truck>,
+  shovels: List<Shovel> = [],
+  fleet: Int = 30,
+}
+
+pub fn Mine.new(take works: Works) -> Mine {
+  Mine {
+    land: Land(works.stock, works.roads.ramps),
+    works,
+    trucks: List.filled_by(truck_count, id => Truck(id)),
+  }
+}
+
+// A step should be no longer than a twentieth of a second.
+pub fn Mine.step(edit self, seconds: F32) {
+  @land.follow(@works.stock, @closing_ramps() + @works.roads.ramps, 1 - exp(-2.5 * seconds))
+  @move_shovels(seconds)
+  for id in 0..truck_count {
+    @trucks[id].seconds += seconds
+    if @trucks[id].duty is not :in_garage { @drive(id, seconds) }
+    if @trucks[id].drive.has_arrived() { haulage.carry_on(edit self, id, seconds) }
+  }
+}
+
+// The trucks that have been sent to a shovel, and haven't been loaded yet.
+pub fn Mine.errands(self) -> List<Errand> {
+  @trucks.filter_map(truck => {
+    :fetching(trip) = truck.duty else return none
+    Errand { shovel: trip.shovel, tons: truck.capacity }
+  })
+}
+
+// A closed ramp is left standing until the last truck that was sent by it has come out.
+pub fn Mine.closing_ramps(self) -> List<Ramp> {
+  var closing = List<Ramp>()
+  for truck in @trucks {
+    for ramp in truck.ramps() {
+      if not @works.roads.ramps.any(open => open.is_at(ramp))
+          and not closing.any(seen => seen.is_at(ramp)) {
+        closing.push(ramp)
+      }
+    }
+  }
+
+  closing
+}
+
+fn Mine.move_shovels(edit self, seconds: F32) {
+  @shovels.retain(shovel => @works.post(shovel.id) is not none)
+  for post in @works.posts {
+    if @shovels.all(shovel => shovel.id != post.id) { @shovels.push(Shovel(post)) }
+  }
+
+  for at, post in @works.posts {
+    edit shovel = @shovels[at]
+    if @trucks.first_where(truck => truck.is_loading_at(post.id)) is some(served) {
+      shovel.swing_toward((served.drive.in_lane() - shovel.place(@land)).xy(), seconds)
+    } else {
+      shovel.crawl(@land, post, seconds)
+    }
+  }
+}
+
+fn Mine.drive(edit self, id: Size, seconds: F32) {
+  var leeway: F32 = 1
+  for other in @trucks {
+    if other.duty is not :in_garage { leeway = min(leeway, @trucks[id].drive.leeway(other.drive)) }
+  }
+
+  is_loaded = @works.stock.beds[id].tons > 0
+  speed = if is_loaded { driving.loaded_speed } else { driving.empty_speed }
+  @trucks[id].drive.advance(@land, speed, leeway, seconds)
+}

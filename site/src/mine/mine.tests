@@ -1,0 +1,95 @@
+import ../rules/compass { Sector }
+import ../rules/geology { Level }
+import ../rules/ramps { Turn }
+import ./foreman
+
+fn Mine.run_for(edit self, seconds: Int) {
+  for _ in 0..seconds * 20 { @step(0.05) }
+}
+
+fn busy_mine() -> Mine {
+  var mine = Mine(foreman.going_concern())
+  mine.run_for(40)
+  mine
+}
+
+fn trucks_below(mine: Mine, height: F32) -> Int {
+  mine.trucks.count(truck => truck.drive.at.z < height)
+}
+
+test "trucks keep the crusher fed with a steady blend, and the heaps grow" {
+  set_time_limit(2m)
+  var mine = busy_mine()
+  before = copy mine.works.stock
+  for _ in 0..18 {
+    mine.run_for(10)
+    expect 9_000 <= (mine.works.stock.crusher.bin().grade() else 0) <= 13_000
+  }
+
+  after = mine.works.stock
+  expect after.crusher.delivered.size > before.crusher.delivered.size + 25
+  expect after.heaped(0) > before.heaped(0) + 2000 and after.heaped(2) > before.heaped(2) + 1000
+  expect mine.trucks.count(truck => truck.duty is not :in_garage) == mine.fleet
+}
+
+test "trucks below a closed ramp come out by it, and no more go down" {
+  set_time_limit(2m)
+  var mine = busy_mine()
+  second = copy mine.works.roads.ramps[1]
+  expect trucks_below(mine, -10) > 0
+
+  mine.works.roads.close(second)
+  expect mine.closing_ramps().any(ramp => ramp.is_at(second))
+  mine.run_for(90)
+  expect mine.closing_ramps().is_empty() and trucks_below(mine, -10) == 0
+  expect trucks_below(mine, -1) > 0
+}
+
+test "empty trucks take a steep shortcut, and loaded ones go round" {
+  set_time_limit(2m)
+  var mine = busy_mine()
+  shortcut = Ramp.along(mine.works.stock.pit, 0, 47, -2)
+  expect shortcut.is_steep() and mine.works.roads.open(shortcut)
+
+  mine.run_for(40)
+  routes = mine.trucks.filter_map(truck => truck.trip()?.route)
+  expect routes.any(route => route.down[0].is_at(shortcut))
+  expect routes.all(route => not route.up[0].is_at(shortcut))
+}
+
+type Meddling =
+  | place(Level, Sector)
+  | remove(u8)
+  | build(Level, Sector, Turn)
+  | close(u8)
+  | call(u8)
+
+type Meddlings = List<Meddling> where it.size <= 10
+
+fn meddle(edit mine: Mine, meddling: Meddling) {
+  edit works = mine.works
+  match meddling {
+    :place(level, sector) => _ = works.place_shovel(level, sector)
+    :remove(id) => works.remove_shovel(id % 7)
+    :build(level, head, turn) =>
+      _ = works.roads.open(Ramp.along(works.stock.pit, level, head, turn))
+    :close(at) => if copy works.roads.ramps.get(at % 5) is some(ramp) { works.roads.close(ramp) }
+    :call(trucks) => mine.fleet = trucks % 41
+  }
+}
+
+test "whatever the player does, every truck delivers its load and gets home" (
+  meddlings: Meddlings,
+) {
+  set_time_limit(2m)
+  var mine = busy_mine()
+  for meddling in meddlings {
+    meddle(edit mine, meddling)
+    mine.run_for(4)
+  }
+
+  mine.fleet = 0
+  mine.run_for(150)
+  expect mine.trucks.all(truck => truck.duty is :in_garage)
+  expect mine.works.stock.beds.all(bed => bed.tons == 0)
+}

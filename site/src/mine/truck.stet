@@ -1,0 +1,56 @@
+// A haul truck, and what it's doing.
+import ../land/layout
+import ../rules/compass { Sector }
+import ../rules/geology { Level }
+import ../rules/ramps { Ramp }
+import ../rules/roads { Route }
+import ../rules/stock { TruckId }
+import ./driving { Drive }
+import ./works { Outlet }
+
+pub const loading_seconds: F32 = 1.3
+pub const tipping_seconds: F32 = 1.4
+
+// A trip into the pit. `sector` is where on the shovel's bench the truck has got to.
+pub data Trip { shovel: Int, level: Level, route: Route, sector: Sector }
+
+// A truck that's reporting is on its way to the tower, which says where it goes next.
+pub type Duty =
+  | in_garage
+  | reporting
+  | fetching(Trip)
+  | loading(Trip)
+  | climbing(Trip)
+  | delivering(Outlet)
+  | tipping(Outlet)
+  | going_home
+
+// `seconds` is how long it has had this duty.
+pub data Truck { capacity: Size, drive: Drive, duty: Duty = :in_garage, seconds: F32 = 0 }
+
+// Every third truck is a big one.
+pub fn Truck.new(id: TruckId) -> Truck {
+  Truck { capacity: if id % 3 == 0 { 260 } else { 180 }, drive: Drive(layout.garage) }
+}
+
+pub fn Truck.begin(edit self, take duty: Duty) { (@duty, @seconds) = (duty, 0) }
+
+pub fn Truck.trip(self) -> Trip? {
+  match @duty {
+    :fetching(trip) | :loading(trip) | :climbing(trip) => trip
+    else => none
+  }
+}
+
+// The ramps that it's counting on, which have to stay until it's out of the pit.
+pub fn Truck.ramps(self) -> List<Ramp> {
+  match @duty {
+    :fetching(trip) => trip.route.down + trip.route.up
+    :loading(trip) | :climbing(trip) => trip.route.up
+    else => []
+  }
+}
+
+pub fn Truck.is_loading_at(self, shovel: Int) -> Bool {
+  @duty is :loading(trip) and trip.shovel == shovel
+}
