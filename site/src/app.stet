@@ -3,11 +3,7 @@ import browser
 import gpu
 import graphics
 import shading { vec2 }
-import ./land/land { Land }
-import ./mine/foreman
-import ./picture/lens { Lens }
-import ./picture/light { Light }
-import ./picture/scene
+import ./world { World }
 
 var screen: HTMLCanvasElement? = none
 var has_gpu: Bool? = none
@@ -25,18 +21,29 @@ task find_gpu {
   }
 }
 
+// The world is kept on the CPU, so it carries on if the GPU is lost.
 task play {
-  run while @has_gpu == true and @screen is some(canvas)
+  run while @screen is some(canvas)
 
-  works = foreman.going_concern()
-  land = Land(works.stock, works.roads.ramps)
+  var world = World(size_of(canvas))
+  var last_frame = await Window.next_frame()
   loop {
     now = await Window.next_frame()
-    graphics.resize_to_display(canvas)
-    window = vec2(F32(canvas.width), F32(canvas.height))
-    camera = Lens.fitting(vec2(-330, -140), vec2(170, 140), window).camera(window)
-    scene.draw(canvas, camera, land, Light.at(F32(now / 1000.0)))
+
+    // A hidden tab gets no frames, so the gap is limited.
+    seconds = F32(min(now - last_frame, 250.0) / 1000.0)
+    last_frame = now
+    world.resize(size_of(canvas))
+    world.advance(seconds)
+    if @has_gpu == true {
+      graphics.resize_to_display(canvas)
+      world.draw(canvas)
+    }
   }
+}
+
+fn size_of(canvas: HTMLCanvasElement) -> shading.Vec2 {
+  vec2(F32(max(canvas.client_width, 1)), F32(max(canvas.client_height, 1)))
 }
 
 view Page() {

@@ -1,15 +1,55 @@
-import test_tabs { css, open_blank_tab, wait }
+import shading { Rgb, srgb, vec3 }
+import test_tabs { css, wait }
+import ./land/land { tier_index, tier_levels }
+import ./picture/machines
+import ./rules/geology { Level, layers }
+import ./visits { Visit, open }
 
-test "the pit shows its stripes" with test_tabs {
-  set_time_limit(2m)
-  tab = open_blank_tab()
-  tab.add_gpu()
-  tab.resize(320, 165)
-  tab.visit("/")
-  wait(50ms)
+with test_tabs
 
-  (malachite, clay) =
-    (tab.color_at(css("canvas"), 89.0, 33.0), tab.color_at(css("canvas"), 150.0, 85.0))
-  expect Int(malachite.g) > Int(malachite.r) + 50
-  expect Int(clay.r) > Int(clay.g) + 50
+fn rock(level: Level) -> Rgb { srgb(layers[level].color) }
+
+test "the pit is striped, and the heaps have its waste upside down" {
+  set_time_limit(3m)
+  visit = open()
+  visit.draw()
+  land = visit.twin.mine.land
+
+  // A truck or a ramp may be in front of any one spot.
+  for level in 0..5 {
+    faces = [F32(31), 34, 38, 41].map(bearing => land.wall(level).point(bearing, 1, 0.2))
+    expect faces.count(face => visit.shows(face, rock(level))) >= 2
+    expect faces.count(face => visit.shows(face, rock(level + 1))) <= 1
+  }
+
+  for heap in 0..2 {
+    for tier in 0..3 {
+      faces = [F32(8), 11, 14, 17].map(
+        bearing => land.rings[tier_index(heap, tier)].point(bearing, 1, 0.2)
+      )
+      expect faces.count(face => visit.shows(face, rock(tier_levels[tier]))) >= 2
+    }
+  }
+}
+
+test "trucks are drawn where they are, with their loads, and so are the shovels" {
+  set_time_limit(3m)
+  visit = open(1400, 800)
+  visit.draw()
+  mine = visit.twin.mine
+
+  var loaded = 0, loads_seen = 0, cabs_seen = 0
+  for id, truck in mine.trucks[..mine.fleet] {
+    (pose, load) = (machines.truck_pose(truck), mine.works.stock.beds[id])
+    if visit.shows(pose.point(vec3(4.2, 0, 5.5)), machines.truck_paint) { cabs_seen += 1 }
+    if load.tons == 0 { continue }
+    loaded += 1
+    if visit.shows(pose.point(vec3(-1.5, 0, 6.5)), rock(load.level)) { loads_seen += 1 }
+  }
+
+  // Some are behind a wall or another truck.
+  expect loaded > 8 and loads_seen * 4 >= loaded * 3 and cabs_seen * 3 >= mine.fleet * 2
+  expect mine.shovels.count(
+    shovel => visit.shows(shovel.place(mine.land) + vec3(0, 0, 6), machines.shovel_paint)
+  ) >= 3
 }

@@ -7,7 +7,7 @@ import ../rules/compass { sector_count }
 import ../rules/dispatch { Post }
 import ../rules/geology { Level }
 
-const crawl_speed: F32 = 17
+const crawl_speed: F32 = 24
 
 // `aim` is the way that its boom points.
 pub data Shovel { id: Int, level: Level, bearing: F32, aim: Vec2 }

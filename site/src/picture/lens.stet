@@ -22,3 +22,13 @@ pub fn Lens.fitting(low: Vec2, high: Vec2, window: Vec2) -> Lens {
   size = high - low
   Lens { center: low.mix(high, 0.5), scale: min(window.x / size.x, window.y / size.y) }
 }
+
+pub fn Lens.approach(edit self, goal: Lens, fraction: F32) {
+  @center = @center.mix(goal.center, fraction)
+  @scale += (goal.scale - @scale) * fraction
+}
+
+// Where a place is drawn, in pixels from the window's top left corner.
+pub fn Lens.to_window(self, at: Vec3, window: Vec2) -> Vec2 {
+  (project(at) - @center) * @scale + window / 2
+}

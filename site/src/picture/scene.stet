@@ -2,19 +2,25 @@
 import browser
 import graphics { Frame }
 import shading { Camera2d, black, transparent }
-import ../land/land { Land }
+import ../mine/mine { Mine }
 import ./ground
 import ./light { Light }
+import ./machines
+import ./sketch { Sketch }
 
-pub fn draw(canvas: HTMLCanvasElement, camera: Camera2d, land: Land, light: Light) {
+pub fn draw(canvas: HTMLCanvasElement, camera: Camera2d, mine: Mine, light: Light) {
+  var sketch = Sketch(light)
+  machines.add_all(edit sketch, mine)
+
   var frame = Frame.new(canvas)
   terrain = frame.render_to_texture(frame.width, frame.height, transparent, (edit pass) => {
     pass.camera = camera
-    ground.draw(edit pass, land, light)
+    ground.draw(edit pass, mine.land, light)
   })
 
   frame.render_to_screen(black, (edit pass) => {
     pass.camera = camera
     pass.fill(pixel => terrain.load(pixel.column(), pixel.row()).rgb())
+    sketch.draw(edit pass, terrain)
   })
 }

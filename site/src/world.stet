@@ -1,0 +1,52 @@
+// The mine, and the view of it. The page calls these methods.
+import browser
+import shading { Camera2d, Vec2, exp, vec2 }
+import ./land/land { Land, plain_index, tier_count, tier_index }
+import ./mine/foreman
+import ./mine/mine { Mine }
+import ./picture/lens { Lens, project }
+import ./picture/light { Light }
+import ./picture/scene
+
+const longest_step: F32 = 0.05
+
+// `window` is the canvas's size in CSS pixels, and `time` is the seconds that it has been watched.
+pub type World { pub readonly mine: Mine, pub readonly lens: Lens, window: Vec2, time: F64 = 0.0 }
+
+// The mine is already at work, with its trucks spread along the roads.
+pub fn World.new(window: Vec2) -> World {
+  var mine = Mine(foreman.going_concern())
+  for _ in 0..1300 { mine.step(longest_step) }
+  World { lens: overview(mine.land, window), mine, window }
+}
+
+pub fn World.resize(edit self, window: Vec2) {
+  if window != @window { (@window, @lens) = (window, overview(@mine.land, window)) }
+}
+
+pub fn World.advance(edit self, seconds: F32) {
+  @time += seconds
+  steps = (seconds / longest_step).ceil().to_int_clamped(0, 100)
+  for _ in 0..steps { @mine.step(seconds / F32(steps)) }
+  @lens.approach(overview(@mine.land, @window), 1 - exp(-2 * seconds))
+}
+
+// A view of the pit and both heaps, which widens as they grow.
+fn overview(land: Land, window: Vec2) -> Lens {
+  var low = vec2(0, 0), high = vec2(150, 0)
+  for index in [plain_index, tier_index(0, 0), tier_index(1, 0)] {
+    ring = land.rings[index]
+    radius = ring.mean_radius() * 1.06 + 20
+    low = low.min(project(shading.Vec3.of(ring.center - radius, ring.top)))
+    high = high.max(project(shading.Vec3.of(ring.center + radius, 0)))
+  }
+
+  Lens.fitting(low, high, window)
+}
+
+pub fn World.draw(self, canvas: HTMLCanvasElement) {
+  scene.draw(canvas, @lens.camera(@window), @mine, Light.at(F32(@time)))
+}
+
+// Where a place is drawn, in pixels from the canvas's top left corner.
+pub fn World.to_window(self, at: shading.Vec3) -> Vec2 { @lens.to_window(at, @window) }
