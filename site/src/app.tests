@@ -1,7 +1,10 @@
-import shading { Rgb, srgb, vec3 }
+import shading { Rgb, Vec3, srgb, vec2, vec3 }
 import test_tabs { css, wait }
 import ./land/land { tier_index, tier_levels }
+import ./land/layout
 import ./picture/machines
+import ./picture/plant
+import ./picture/scenery
 import ./rules/geology { Level, layers }
 import ./visits { Visit, open }
 
@@ -52,4 +55,31 @@ test "trucks are drawn where they are, with their loads, and so are the shovels"
   expect mine.shovels.count(
     shovel => visit.shows(shovel.place(mine.land) + vec3(0, 0, 6), machines.shovel_paint)
   ) >= 3
+}
+
+test "the plain has its buildings, its ore pile and its trees, but none stands in the pit" {
+  set_time_limit(3m)
+  visit = open()
+  visit.draw()
+  mine = visit.twin.mine
+  expect visit.shows(Vec3.of(layout.garage + vec2(8, -4), 11), plant.roofing)
+  expect visit.shows(Vec3.of(layout.hopper + vec2(17, -2), 20), plant.roofing)
+
+  pile = List.filled_by(11, step => plant.pile_center() + vec3(F32(step) * 2 - 10, 0, 8))
+  expect pile.any(at => visit.shows(at, rock(1))) and pile.any(at => visit.shows(at, rock(3)))
+
+  trees = scenery.features.filter(
+    tree => tree.kind == :tree and -300 < tree.at.x < 180 and tree.at.y.abs() < 200
+  )
+  standing = trees.filter(tree => scenery.survival(mine.land, tree.at) == 1)
+  dug_up = trees.filter(tree => mine.land.wall(0).beyond_crest(tree.at) > 0)
+  expect standing.size > 3 and not dug_up.is_empty()
+  expect standing.count(tree => shows_tree(visit, tree)) * 4 >= standing.size * 3
+  expect not dug_up.any(tree => shows_tree(visit, tree))
+}
+
+// A tree has less blue in it than any grass, even the palest tree.
+fn shows_tree(visit: Visit, tree: scenery.Feature) -> Bool {
+  seen = visit.color_at(Vec3.of(tree.at, 9 * tree.size))
+  visits.looks_like(seen, tree.color()) and seen.b < 0.27
 }

@@ -17,11 +17,11 @@ pub fn pit_center(radius: F32) -> Vec2 { vec2(-44 - radius * 1.06, 0) }
 
 // Where the road meets a heap, whatever its size.
 pub fn heap_gate(heap: HeapId) -> Vec2 {
-  vec2(52, if heap == 0 { -54 } else { 54 })
+  vec2(52, if heap == 0 { -57 } else { 57 })
 }
 
 pub fn heap_center(heap: HeapId, radius: F32) -> Vec2 {
-  heap_gate(heap) + vec2(0.6, if heap == 0 { -0.8 } else { 0.8 }) * radius
+  heap_gate(heap) + vec2(0.55, if heap == 0 { -0.84 } else { 0.84 }) * radius
 }
 
 // The ramp up a tier of a heap. Each goes on from the one below, so that they make a spiral.
@@ -33,4 +33,21 @@ pub fn heap_ramp(heap: HeapId, tier: Size) -> Ramp {
     turn: 10,
     meters: ramps.gentle_meters,
   }
+}
+
+// How far a place is from the middle of the nearest road on the plain.
+pub fn distance_to_road(at: Vec2) -> F32 {
+  main_road = distance_to_line(at, vec2(-70, 0), hopper)
+  to_heaps = distance_to_line(vec2(at.x, at.y.abs()), fork, heap_gate(1) - vec2(4, 6))
+  min(main_road, min(to_heaps, distance_to_line(at, crossroads, garage)))
+}
+
+fn distance_to_line(at: Vec2, from: Vec2, to: Vec2) -> F32 {
+  along = shading.saturate((at - from).dot(to - from) / (to - from).length_squared())
+  (at - from.mix(to, along)).length()
+}
+
+// How far a place is outside the cleared ground that the buildings stand on.
+pub fn distance_to_yard(at: Vec2) -> F32 {
+  min(distance_to_line(at, vec2(-10, 0), vec2(135, 0)) - 22, (at - garage).length() - 30)
 }

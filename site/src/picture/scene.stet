@@ -6,11 +6,17 @@ import ../mine/mine { Mine }
 import ./ground
 import ./light { Light }
 import ./machines
+import ./plant
+import ./scenery
 import ./sketch { Sketch }
 
 pub fn draw(canvas: HTMLCanvasElement, camera: Camera2d, mine: Mine, light: Light) {
   var sketch = Sketch(light)
+  scenery.add_all(edit sketch, mine.land, camera)
+  plant.add_tower(edit sketch)
+  plant.add_crusher(edit sketch, mine.works.stock.crusher)
   machines.add_all(edit sketch, mine)
+  plant.add_garage(edit sketch)
 
   var frame = Frame.new(canvas)
   terrain = frame.render_to_texture(frame.width, frame.height, transparent, (edit pass) => {

@@ -1,13 +1,15 @@
 // What each kind of ground looks like, before it's lit.
 import shading { Rgb, Vec2, Vec3, abs, fract, mix, noise, rgb, sin, smoothstep, vec2 }
+import ../land/layout
 
 // A place on the ground. `drop` is how far down its wall it is. `across` is the meters back from
 // the crest on a top, and goes from 0.0 to 1.0 across a ramp.
 pub data Spot { at: Vec3, normal: Vec3, drop: F32, across: F32, road: F32, steep: F32 }
 
 const dust = rgb(0.72, 0.6, 0.44)
-const dry_grass = rgb(0.33, 0.29, 0.13)
-const green_grass = rgb(0.15, 0.2, 0.085)
+const gravel = rgb(0.36, 0.3, 0.22)
+const dry_grass = rgb(0.3, 0.27, 0.095)
+const green_grass = rgb(0.13, 0.2, 0.065)
 const warning = rgb(0.95, 0.55, 0.03)
 
 // Noise at three scales. Rotating by a long vector also scales, and hides the noise's grid.
@@ -57,13 +59,23 @@ fn haul_road(rock: Rgb, spot: Spot, across: F32) -> Rgb {
   rock.mix(dust, 0.78) * (0.88 - ruts * 0.25)
 }
 
-// Dry grassland, which has been scraped down to the first layer near the rim.
+// Dry grassland, which has been scraped down to the first layer near the rim, and has the
+// yard and its roads on it.
 pub fn plain(rock: Rgb, spot: Spot) -> Rgb {
   at = spot.at.xy()
-  patches = mottle(at * 0.011)
+  patches = noise(at * 0.011) * 0.75 + mottle(at * 0.04) * 0.25
   tufts = mottle(at * 0.3)
-  grass = dry_grass.mix(green_grass, smoothstep(0.35, 0.65, patches + (tufts - 0.5) * 0.3))
+  grass = dry_grass.mix(green_grass, smoothstep(0.3, 0.7, patches + (tufts - 0.5) * 0.25))
     * (0.8 + tufts * 0.4)
-  bare = smoothstep(19, 14, spot.across + (mottle(at * 0.07) - 0.5) * 14)
-  grass.mix(bench(rock, spot, 1), bare)
+  ragged = (mottle(at * 0.07) - 0.5) * 14
+  bare = smoothstep(19, 14, spot.across + ragged)
+  yard = smoothstep(4, -4, layout.distance_to_yard(at) + ragged)
+  off_road = layout.distance_to_road(at)
+  grass
+    .mix(gravel * (0.85 + tufts * 0.3), yard)
+    .mix(bench(rock, spot, 1), bare)
+    .mix(
+      haul_road(rock, spot, off_road / 12 + 0.5),
+      smoothstep(8, 6, off_road + ragged * 0.2) * smoothstep(3, 12, spot.across),
+    )
 }

@@ -63,7 +63,7 @@ pub fn tip(edit stock: Stock, truck: TruckId, heap: HeapId, sector: Sector) {
   load = copy stock.beds[truck]
 
   // On a small tier the sectors are narrow, so a load spreads over more of them.
-  spread = (700 / (stock.tipped(load.level, heap, sector) + 25)).clamp(2, sector_count / 2)
+  spread = (1200 / (stock.tipped(load.level, heap, sector) + 25)).clamp(7, sector_count / 2)
   for _ in 0..load.tons {
     stock.tip(truck, heap, lowest_near(stock, load.level, heap, sector, spread), 1)
   }

@@ -32,6 +32,6 @@ test "waste lands near where it's tipped, on its own tier and heap" {
   tip(edit stock, 0, 0, 10)
   for at in 0..sector_count {
     expect stock.tipped(0, 1, at) == 0 and stock.tipped(2, 0, at) == 0
-    expect (stock.tipped(0, 0, at) > before.tipped(0, 0, at)) == (8 <= at <= 12)
+    expect (stock.tipped(0, 0, at) > before.tipped(0, 0, at)) == (3 <= at <= 17)
   }
 }
