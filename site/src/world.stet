@@ -1,8 +1,8 @@
-// The mine, and the view of it. The page calls these methods.
+// The mine, its foreman and the view of it. The page calls these methods.
 import browser
-import shading { Camera2d, Vec2, exp, vec2 }
-import ./land/land { Land, plain_index, tier_count, tier_index }
-import ./mine/foreman
+import shading { Vec2, Vec3, exp, vec2 }
+import ./land/land { Land, plain_index, tier_index }
+import ./mine/foreman { Foreman, Job }
 import ./mine/mine { Mine }
 import ./picture/lens { Lens, project }
 import ./picture/light { Light }
@@ -11,7 +11,13 @@ import ./picture/scene
 const longest_step: F32 = 0.05
 
 // `window` is the canvas's size in CSS pixels, and `time` is the seconds that it has been watched.
-pub type World { pub readonly mine: Mine, pub readonly lens: Lens, window: Vec2, time: F64 = 0.0 }
+pub type World {
+  pub mine: Mine,
+  pub foreman: Foreman = Foreman(),
+  lens: Lens,
+  window: Vec2,
+  time: F64 = 0.0,
+}
 
 // The mine is already at work, with its trucks spread along the roads.
 pub fn World.new(window: Vec2) -> World {
@@ -24,11 +30,22 @@ pub fn World.resize(edit self, window: Vec2) {
   if window != @window { (@window, @lens) = (window, overview(@mine.land, window)) }
 }
 
-pub fn World.advance(edit self, seconds: F32) {
-  @time += seconds
-  steps = (seconds / longest_step).ceil().to_int_clamped(0, 100)
-  for _ in 0..steps { @mine.step(seconds / F32(steps)) }
+// The mine runs `speed` times as fast as the clock. Returns the jobs that the foreman did.
+pub fn World.advance(edit self, seconds: F32, speed: Int) -> List<Job> {
+  if speed > 0 { @time += seconds }
   @lens.approach(overview(@mine.land, @window), 1 - exp(-2 * seconds))
+
+  var jobs = List<Job>()
+  mine_seconds = seconds * F32(speed)
+  steps = (mine_seconds / longest_step).ceil().to_int_clamped(0, 1000)
+  for _ in 0..steps {
+    @mine.step(mine_seconds / F32(steps))
+    if @foreman.work(edit @mine, mine_seconds / F32(steps)) is some(job) { jobs.push(job) }
+  }
+
+  // Shares are worked out for each truck that's sent, but the page shows them in between.
+  @mine.works.replan(@mine.errands())
+  jobs
 }
 
 // A view of the pit and both heaps, which widens as they grow.
@@ -37,8 +54,8 @@ fn overview(land: Land, window: Vec2) -> Lens {
   for index in [plain_index, tier_index(0, 0), tier_index(1, 0)] {
     ring = land.rings[index]
     radius = ring.mean_radius() * 1.06 + 20
-    low = low.min(project(shading.Vec3.of(ring.center - radius, ring.top)))
-    high = high.max(project(shading.Vec3.of(ring.center + radius, 0)))
+    low = low.min(project(Vec3.of(ring.center - radius, ring.top)))
+    high = high.max(project(Vec3.of(ring.center + radius, 0)))
   }
 
   Lens.fitting(low, high, window)
@@ -49,4 +66,4 @@ pub fn World.draw(self, canvas: HTMLCanvasElement) {
 }
 
 // Where a place is drawn, in pixels from the canvas's top left corner.
-pub fn World.to_window(self, at: shading.Vec3) -> Vec2 { @lens.to_window(at, @window) }
+pub fn World.to_window(self, at: Vec3) -> Vec2 { @lens.to_window(at, @window) }

@@ -3,6 +3,8 @@
 import ../rules/compass { Sector, sector_count, turned }
 import ../rules/geology { Level, layer_count }
 import ../rules/ramps { Ramp, Turn }
+import ../rules/stock { truck_count }
+import ./mine { Mine }
 import ./works { Works, most_shovels }
 
 // He digs into the floor of the pit once it's this many decimeters in radius.
@@ -13,6 +15,33 @@ pub type Job =
   | clear_ramp(Ramp)
   | place_shovel(Level, Sector)
   | retire_shovel(Int)
+
+// He takes this many seconds over each job, and longer before he undoes anything of the player's.
+const job_seconds: F32 = 2
+const deference_seconds: F32 = 45
+
+// Each new layer makes the journeys longer, so he calls out this many more trucks.
+const trucks_per_layer = 4
+
+pub type Foreman { pub is_on_duty: Bool = true, rest: F32 = 0 }
+
+pub fn Foreman.new() -> Foreman { Foreman {} }
+
+pub fn Foreman.stand_back(edit self) { @rest = deference_seconds }
+
+// Returns the job that he did in these seconds, if any.
+pub fn Foreman.work(edit self, edit mine: Mine, seconds: F32) -> Job? {
+  @rest -= seconds
+  if @rest > 0 or not @is_on_duty { return none }
+  @rest = job_seconds
+  job = try next_job(mine.works)
+  if job is :place_shovel(level, _) and level >= mine.works.depth() {
+    mine.fleet = min(mine.fleet + trucks_per_layer, truck_count)
+  }
+
+  carry_out(edit mine.works, job)
+  job
+}
 
 // What most needs doing, from the top of the pit down.
 pub fn next_job(works: Works) -> Job? {

@@ -36,3 +36,17 @@ test "the foreman replaces a closed ramp, even if a steep one has been put in it
   catch_up(edit works)
   expect works.roads.serves(3)
 }
+
+test "the foreman waits before he undoes the player's work, and does nothing when he's off duty" {
+  var mine = Mine(going_concern()), foreman = Foreman()
+  mine.works.remove_shovel(1)
+  foreman.stand_back()
+  expect foreman.work(edit mine, 40) is none
+
+  foreman.is_on_duty = false
+  expect foreman.work(edit mine, 40) is none
+
+  foreman.is_on_duty = true
+  expect foreman.work(edit mine, 0.05) is some(:place_shovel(0, _))
+  expect mine.fleet == 30
+}

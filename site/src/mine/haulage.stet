@@ -52,6 +52,7 @@ fn leave_garage(edit mine: Mine, id: TruckId) {
 fn report(edit mine: Mine, id: TruckId) {
   bed = copy mine.works.stock.beds[id]
   if bed.tons > 0 {
+    mine.trip_seconds += (mine.trucks[id].seconds_out - mine.trip_seconds) / 20
     outlet = mine.works.outlet_for(bed.level)
     return send(edit mine, id, :delivering(outlet), paths.to_outlet(outlet, bed.level))
   }
@@ -60,6 +61,7 @@ fn report(edit mine: Mine, id: TruckId) {
   if id < mine.fleet and mine.works.next_order(mine.errands()) is some(order) {
     (level, route) = (order.post.level, order.route)
     trip = Trip { shovel: order.post.id, level, route, sector: route.down[level].foot() }
+    mine.trucks[id].seconds_out = 0
     send(edit mine, id, :fetching(trip), paths.into_pit(route.down))
   } else {
     send(edit mine, id, :going_home, [:on_plain(layout.garage)])

@@ -10,13 +10,15 @@ import ./shovel { Shovel }
 import ./truck { Truck }
 import ./works { Works }
 
-// Only the first `fleet` trucks are called out of the garage.
+// Only the first `fleet` trucks are called out of the garage. `trip_seconds` is a running average
+// of how long they take to go down the pit and back.
 pub data Mine {
   works: Works,
   land: Land,
   trucks: List<Truck>,
   shovels: List<Shovel> = [],
   fleet: Int = 30,
+  trip_seconds: F32 = 40,
 }
 
 pub fn Mine.new(take works: Works) -> Mine {
@@ -33,6 +35,7 @@ pub fn Mine.step(edit self, seconds: F32) {
   @move_shovels(seconds)
   for id in 0..truck_count {
     @trucks[id].seconds += seconds
+    @trucks[id].seconds_out += seconds
     if @trucks[id].duty is not :in_garage { @drive(id, seconds) }
     if @trucks[id].drive.has_arrived() { haulage.carry_on(edit self, id, seconds) }
   }

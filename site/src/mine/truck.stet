@@ -25,8 +25,15 @@ pub type Duty =
   | tipping(Outlet)
   | going_home
 
-// `seconds` is how long it has had this duty.
-pub data Truck { capacity: Size, drive: Drive, duty: Duty = :in_garage, seconds: F32 = 0 }
+// `seconds` is how long it has had this duty, and `seconds_out` is the time since it was last sent
+// to a shovel.
+pub data Truck {
+  capacity: Size,
+  drive: Drive,
+  duty: Duty = :in_garage,
+  seconds: F32 = 0,
+  seconds_out: F32 = 0,
+}
 
 // Every third truck is a big one.
 pub fn Truck.new(id: TruckId) -> Truck {

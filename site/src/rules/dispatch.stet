@@ -33,13 +33,13 @@ pub fn Post.note_load(edit self, loader: Int, tons: Size) {
 pub data Errand { shovel: Int, tons: Size }
 
 // How many kilograms short of its share a shovel will be, once the trucks on their way are loaded.
-spec fn shortfall(post: Post, errands: [Errand]) -> Int {
+pub spec fn shortfall(post: Post, errands: [Errand]) -> Int {
   due = post.due_kg + post.share * errands.sum(errand => errand.tons)
   coming = errands.sum(errand => if errand.shovel == post.id { errand.tons } else { 0 })
   due - (post.loaded_tons + coming) * 1000
 }
 
-fn Post.behind_kg(self, errands: [Errand]) -> Int {
+pub fn Post.behind_kg(self, errands: [Errand]) -> Int {
   claim result == shortfall(self, errands)
 
   var behind = @due_kg - @loaded_tons * whole

@@ -1,0 +1,99 @@
+// The page's state. It runs the world, draws it on each frame, and takes the player's orders.
+import browser
+import gpu
+import graphics
+import shading { Vec2, vec2 }
+import widgets/toasts
+import ../mine/foreman { Job }
+import ../rules/geology { Grade, layers }
+import ../world { World }
+import ./report { Report }
+
+// The figures are brought up to date this often, in milliseconds.
+const report_interval = 250.0
+
+var world = World(vec2(1280, 640))
+var screen: HTMLCanvasElement? = none
+pub var has_gpu: Bool? = none
+pub var figures = Report.of(@world.mine)
+pub var speed = 1
+pub var has_foreman = true
+
+pub fn show_on(canvas: HTMLCanvasElement) { @screen = canvas }
+
+pub fn set_speed(speed: Int) { @speed = speed }
+
+pub fn set_target(target: Grade) {
+  @world.mine.works.target = target
+  refresh()
+}
+
+pub fn set_fleet(trucks: Int) {
+  @world.mine.fleet = trucks
+  refresh()
+}
+
+pub fn set_foreman(is_on_duty: Bool) {
+  (@has_foreman, @world.foreman.is_on_duty) = (is_on_duty, is_on_duty)
+}
+
+pub fn start_over() {
+  @world = World(vec2(1280, 640))
+  set_foreman(true)
+  refresh()
+}
+
+fn refresh() { @figures = Report.of(@world.mine) }
+
+// A browser may take its GPU away, as after a long sleep, and then have none for a while.
+task find_gpu {
+  loop {
+    @has_gpu = await gpu.start()
+    if @has_gpu == true {
+      await gpu.lost()
+      @has_gpu = none
+    }
+
+    await sleep(2s)
+  }
+}
+
+// Nothing of the world is kept on the GPU, so it carries on if that's lost.
+task play {
+  run while @screen is some(canvas)
+
+  var last_frame = await Window.next_frame(), last_report = 0.0
+  loop {
+    now = await Window.next_frame()
+
+    // A hidden tab gets no frames, so the gap is limited.
+    seconds = F32(min(now - last_frame, 250.0) / 1000.0)
+    last_frame = now
+    @world.resize(size_of(canvas))
+    for job in @world.advance(seconds, @speed) { announce(job) }
+
+    if now - last_report >= report_interval {
+      last_report = now
+      refresh()
+    }
+
+    if @has_gpu == true {
+      graphics.resize_to_display(canvas)
+      @world.draw(canvas)
+    }
+  }
+}
+
+fn size_of(canvas: HTMLCanvasElement) -> Vec2 {
+  vec2(F32(max(canvas.client_width, 1)), F32(max(canvas.client_height, 1)))
+}
+
+fn announce(job: Job) {
+  match job {
+    :build_ramp(ramp) =>
+      toasts.show("The foreman has cut a ramp through the {layers[ramp.level].name.lower_ascii()}.")
+    :place_shovel(level, _) =>
+      toasts.show("The foreman has put a shovel on the {layers[level].name.lower_ascii()}.")
+    :clear_ramp(_) | :retire_shovel(_) => {}
+  }
+}

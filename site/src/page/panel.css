@@ -1,0 +1,49 @@
+.panel {
+  display: grid;
+  grid-template-columns: minmax(14rem, 1.1fr) minmax(0, 2.6fr) 11.5rem 11.5rem;
+  gap: 0.75rem 1.6rem;
+  padding: 0.7rem 1.1rem 0.8rem;
+  background: var(--background);
+  font-variant-numeric: tabular-nums;
+}
+
+section { display: flex; flex-direction: column; justify-content: space-between; gap: 0.25rem; min-width: 0; }
+h2 { margin: 0; font-size: 0.7rem; letter-spacing: 0.08em; text-transform: uppercase; color: var(--muted-foreground); }
+small { font-size: 0.72rem; line-height: 1.25; color: var(--muted-foreground); }
+
+.slider { display: flex; align-items: center; gap: 0.6rem; white-space: nowrap; }
+.slider span { flex: none; min-width: 4.2rem; }
+.slider input { width: 100%; min-width: 0; }
+
+.reading { display: flex; align-items: center; gap: 0.6rem; }
+.reading strong { font-size: 1.7rem; line-height: 1; color: var(--primary-text); }
+.chart { width: 100%; height: 2.7rem; border-radius: 4px; background: var(--muted); }
+.chart line, .chart polyline { fill: none; vector-effect: non-scaling-stroke; }
+.chart line { stroke: var(--foreground); stroke-dasharray: 3 4; opacity: 0.6; }
+.chart polyline { stroke: var(--primary-text); stroke-width: 2; stroke-linejoin: round; }
+
+ol { flex: 1; display: grid; grid-template-columns: repeat(9, minmax(0, 1fr)); gap: 0.3rem; margin: 0; padding: 0; list-style: none; }
+li { display: flex; flex-direction: column; margin: 0; text-align: center; font-size: 0.75rem; line-height: 1.3; white-space: nowrap; }
+.bar { flex: 1; display: flex; flex-direction: column; justify-content: end; min-height: 3.6rem; }
+.bar div { flex: none; min-height: 6px; margin: 2px 0 4px; border-radius: 3px; transition: height 0.8s; }
+.name { overflow: hidden; text-overflow: ellipsis; }
+.is-buried, .is-worked_out { opacity: 0.55; }
+.is-cut_off .share { color: #ff7a66; font-weight: 700; }
+
+dl { display: grid; grid-template-columns: 1fr auto; gap: 0; margin: 0; line-height: 1.45; }
+dt, dd { margin: 0; font-size: 0.85rem; }
+dd { text-align: end; }
+.sum { border-top: 1px solid var(--border); font-weight: 700; }
+
+.segmented button { flex: 1; padding-inline: 0; }
+.segmented { display: flex; width: 100%; }
+
+@media (max-width: 62rem) {
+  .panel { grid-template-columns: 1fr 1fr; max-height: 48dvh; overflow-y: auto; }
+  .blend, .strata { grid-column: 1 / -1; }
+}
+
+@media (max-width: 36rem) {
+  li, li small { font-size: 0.55rem; }
+  ol { gap: 0.1rem; }
+}

@@ -1,0 +1,167 @@
+// The figures and the controls under the picture.
+import icons { Icon }
+import ../rules/blend
+import ../rules/geology { Grade, layers }
+import ../rules/stock { truck_count }
+import ./game
+import ./report { LayerReport, Status, Tonnage, charted_loads, percent }
+
+// The chart's top edge, in parts per million.
+const chart_ceiling = 26_000
+
+pub view Panel() {
+  <footer class="panel">
+    <Blend/>
+    <section class="strata" aria-label="Each layer's share of the trucks">
+      <h2>"Share of the trucks"</h2>
+      <ol>
+        for layer in game.figures.layers { <Stratum layer={layer}/> }
+      </ol>
+    </section>
+    <Ledger tonnage={game.figures.tonnage}/>
+    <Controls/>
+  </footer>
+}
+
+view Blend() {
+  <section class="blend">
+    <h2>"Crusher's blend"</h2>
+    <div class="reading">
+      <strong id="grade">
+        {game.figures.bin.grade().map(grade => percent(grade)) else "none"}
+      </strong>
+      <small>
+        "copper in the last {blend.bin_loads} loads"
+        <br/>
+        <span id="total-grade">
+          {game.figures.total.grade().map(grade => percent(grade)) else "none"}
+        </span>
+        " in all that's been crushed"
+      </small>
+    </div>
+    <Chart grades={game.figures.recent_grades} target={game.figures.target}/>
+    <label class="slider">
+      <span>"Target {percent(game.figures.target)}"</span>
+      <input
+        type="range"
+        aria-label="Target grade"
+        min="6000"
+        max="22000"
+        step="500"
+        value={game.figures.target}
+        on.input={game.set_target(value)}
+      />
+    </label>
+  </section>
+}
+
+view Chart(grades: List<Int>, target: Grade) {
+  <svg
+    class="chart"
+    viewBox="0 0 {charted_loads} 100"
+    preserveAspectRatio="none"
+    role="img"
+    aria-label="The blend after each recent load, beside the target"
+  >
+    <line x1="0" x2={charted_loads} y1={chart_y(target)} y2={chart_y(target)}/>
+    <polyline points={chart_points(grades)}/>
+  </svg>
+}
+
+fn chart_y(grade: Int) -> F64 {
+  100.0 - F64(min(grade, chart_ceiling)) * 100.0 / F64(chart_ceiling)
+}
+
+// The latest load is at the right edge.
+fn chart_points(grades: [Int]) -> Text {
+  List
+    .filled_by(
+      grades.size,
+      k => "{charted_loads + 1 - grades.size + k},{chart_y(grades[k]).to_fixed(1)}",
+    )
+    .join(" ")
+}
+
+table status_text(status: Status) -> Str {
+  :buried     => "buried"
+  :no_shovel  => "no shovel"
+  :cut_off    => "cut off"
+  :waiting    => "waiting"
+  :working    => "working"
+  :worked_out => "dug out"
+}
+
+view Stratum(layer: LayerReport) {
+  rock = layers[layer.level]
+
+  <li class="is-{layer.status.name}">
+    <div class="bar">
+      <span class="share">
+        if layer.status == :working {
+          "{(layer.share + 5) / 10}%"
+        } else {
+          {status_text(layer.status)}
+        }
+      </span>
+      <div
+        style.height="{min(layer.share / 6, 64)}%"
+        style.background-color="rgb({rock.color >> 16} {(rock.color >> 8) & 255} {rock.color & 255})"
+      ></div>
+    </div>
+    <span class="name">{rock.name}</span>
+    <small>
+      if rock.grade == 0 { "waste" } else { {percent(rock.grade)} }
+    </small>
+  </li>
+}
+
+view Ledger(tonnage: Tonnage) {
+  <section class="ledger">
+    <h2>"Every ton"</h2>
+    <dl>
+      <dt>"In trucks"</dt><dd>{tonnage.in_trucks.with_commas()}</dd>
+      <dt>"In heaps"</dt><dd>{tonnage.in_heaps.with_commas()}</dd>
+      <dt>"Crushed"</dt><dd>{tonnage.crushed.with_commas()}</dd>
+      <dt class="sum">"Dug"</dt><dd class="sum">{tonnage.dug.with_commas()}</dd>
+    </dl>
+    <small id="depth">
+      "{game.figures.depth_meters} m deep, {game.figures.trip_seconds} s down and up"
+    </small>
+  </section>
+}
+
+view Controls() {
+  <section class="controls" aria-label="Controls">
+    <div class="segmented" role="group" aria-label="Speed">
+      <button aria-label="Pause" aria-pressed={game.speed == 0} on.click={game.set_speed(0)}>
+        <Icon name={icons.pause}/>
+      </button>
+      for speed in [1, 3, 8] {
+        <button aria-pressed={game.speed == speed} on.click={game.set_speed(speed)}>
+          "{speed}×"
+        </button>
+      }
+    </div>
+    <label class="slider">
+      <span>{game.figures.fleet.with_noun("truck", "trucks")}</span>
+      <input
+        type="range"
+        aria-label="Trucks"
+        min="0"
+        max={truck_count}
+        value={game.figures.fleet}
+        on.input={game.set_fleet(value)}
+      />
+    </label>
+    <label data-tip="He places shovels and carries the ramp on down">
+      <input
+        type="checkbox"
+        role="switch"
+        checked={game.has_foreman}
+        on.change={game.set_foreman(checked)}
+      />
+      "Foreman"
+    </label>
+    <button class="small" on.click={game.start_over()}>"Start over"</button>
+  </section>
+}

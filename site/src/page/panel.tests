@@ -1,0 +1,76 @@
+import test_tabs { BrowserTab, css, wait }
+import ../visits { open }
+
+with test_tabs
+
+fn numbers(tab: BrowserTab, target: Str) -> List<Int> {
+  tab.texts(css(target))
+    .filter_map(text => text.replace(",", "").replace("%", "").replace(".", "").to_int())
+}
+
+// Ten frames a second are enough for the figures, and are quicker to test.
+fn hurry(tab: BrowserTab, time: Duration) {
+  tab.set_frame_rate(10)
+  tab.click("8×")
+  wait(time / 8)
+}
+
+test "the figures on the page are those in the mine's books" {
+  set_time_limit(2m)
+  visit = open(1280, 800)
+  (tab, stock) = (visit.tab, visit.twin.mine.works.stock)
+
+  // This works the grades out afresh, from the loads.
+  (all, last) =
+    (stock.crusher.delivered, stock.crusher.delivered[stock.crusher.delivered.size - 24..])
+  for (target, loads) in [("#total-grade", all[..]), ("#grade", last)] {
+    copper = loads.sum(load => F64(load.tons) * (if load.level == 1 { 0.5 } else { 2.4 }))
+    expect tab.texts(css(target)) == ["{(copper / F64(loads.sum(load => load.tons))).to_fixed(2)}%"]
+  }
+
+  [in_trucks, in_heaps, crushed, dug] = numbers(tab, ".ledger dd") else panic("there are four")
+  expect in_trucks == stock.beds.sum(bed => bed.tons) and crushed == all.sum(load => load.tons)
+  expect in_trucks > 0 and in_trucks + in_heaps + crushed == dug
+  expect tab.texts(css(".strata .name"))[..4] == ["Sandstone", "Malachite", "Red clay", "Azurite"]
+  expect tab.texts(css(".strata small"))[..4] == ["waste", "0.50%", "waste", "2.40%"]
+  expect tab.texts(css(".share"))[5..] == ["buried", "buried", "buried", "buried"]
+  expect 98 <= numbers(tab, ".share").sum() <= 102
+  expect tab.has_text(css("#depth"), "45 m deep")
+}
+
+test "the foreman deepens the pit, and the tons still add up" {
+  set_time_limit(2m)
+  tab = open(1280, 800).tab
+  hurry(tab, 4m)
+  expect tab.has_text(css("#depth"), "54 m deep") and tab.is_visible("34 trucks")
+
+  [in_trucks, in_heaps, crushed, dug] = numbers(tab, ".ledger dd") else panic("there are four")
+  expect in_trucks + in_heaps + crushed == dug and dug > 75_000
+
+  tab.click("Start over")
+  expect tab.has_text(css("#depth"), "45 m deep") and tab.is_visible("30 trucks")
+}
+
+test "without the foreman no layer is opened, and the blend follows the target" {
+  set_time_limit(2m)
+  tab = open(1280, 800).tab
+  tab.click("Foreman")
+  tab.type("Target grade", "7000")
+  hurry(tab, 4m)
+  expect tab.is_visible("Target 0.70%") and 60 <= numbers(tab, "#grade")[0] <= 80
+  expect tab.has_text(css("#depth"), "45 m deep")
+}
+
+test "nothing is dug while the mine is paused, or once its trucks are called in" {
+  set_time_limit(2m)
+  tab = open(1280, 800).tab
+  tab.click("Pause")
+  before = numbers(tab, ".ledger dd")
+  wait(3s)
+  expect numbers(tab, ".ledger dd") == before
+
+  tab.type("Trucks", "0")
+  hurry(tab, 2m)
+  after = numbers(tab, ".ledger dd")
+  expect after[0] == 0 and after[3] > before[3]
+}

@@ -1,0 +1,94 @@
+// The figures that the page shows, taken from the mine's books.
+import ../land/land { wall_height }
+import ../mine/mine { Mine }
+import ../mine/works { Works }
+import ../rules/blend { Blend }
+import ../rules/geology { Grade, Level, layer_count }
+
+// The chart of the blend goes back this many loads.
+pub const charted_loads = 90
+
+pub type Status = buried | no_shovel | cut_off | waiting | working | worked_out
+
+pub fn status_of(works: Works, level: Level) -> Status {
+  posts = works.posts.filter(post => post.level == level)
+  if works.is_worked_out(level) { return :worked_out }
+  if posts.is_empty() {
+    return if level < works.depth() { :no_shovel } else { :buried }
+  }
+
+  if not works.roads.serves(level) { return :cut_off }
+  if posts.any(post => post.share > 0) { :working } else { :waiting }
+}
+
+// `share` is in thousandths, for all of the layer's shovels.
+pub data LayerReport { key level: Level, status: Status, share: Int }
+
+// `dug` is measured from the pit, and isn't just the sum of the other three.
+pub data Tonnage { dug: Int, in_trucks: Int, in_heaps: Int, crushed: Int }
+
+pub data Report {
+  target: Grade,
+  bin: Blend,
+  total: Blend,
+  recent_grades: List<Int>,
+  layers: List<LayerReport>,
+  tonnage: Tonnage,
+  fleet: Int,
+  depth_meters: Int,
+  trip_seconds: Int,
+}
+
+pub fn Report.of(mine: Mine) -> Report {
+  (works, crusher) = (mine.works, mine.works.stock.crusher)
+  first_charted = max(crusher.delivered.size - charted_loads, 0) + 1
+  Report {
+    target: works.target,
+    bin: crusher.bin(),
+    total: crusher.total,
+    recent_grades: List
+      .filled_by(
+        crusher.delivered.size + 1 - first_charted,
+        k => crusher.bin_after(first_charted + k),
+      )
+      .filter_map(bin => bin.grade()),
+    layers: List.filled_by(layer_count, level => layer_report(works, level)),
+    tonnage: tonnage(works),
+    fleet: mine.fleet,
+    depth_meters: (-mine.land.rings[0].top).round().to_int_clamped(),
+    trip_seconds: mine.trip_seconds.round().to_int_clamped(),
+  }
+}
+
+fn layer_report(works: Works, level: Level) -> LayerReport {
+  share = works.posts.filter(post => post.level == level).sum(post => post.share)
+  LayerReport { level, status: status_of(works, level), share }
+}
+
+fn tonnage(works: Works) -> Tonnage {
+  stock = works.stock
+  var dug = 0, in_heaps = 0
+  for level in 0..layer_count {
+    dug += stock.pit.dug(level)
+    in_heaps += stock.heaped(level)
+  }
+
+  Tonnage {
+    dug,
+    in_trucks: stock.beds.sum(bed => bed.tons),
+    in_heaps,
+    crushed: stock.crusher.total.tons,
+  }
+}
+
+// A grade in parts per million, as a percentage with two decimals.
+pub fn percent(grade: Int) -> Text {
+  hundredths = (grade + 50) / 100
+  "{hundredths / 100}.{(hundredths % 100).zero_pad(2)}%"
+}
+
+test percent {
+  10_949 => "1.09%"
+  10_950 => "1.10%"
+  5_000  => "0.50%"
+}
