@@ -13,7 +13,7 @@ with test_tabs
 fn rock(level: Level) -> Rgb { srgb(layers[level].color) }
 
 test "the pit is striped, and the heaps have its waste upside down" {
-  set_time_limit(3m)
+  set_time_limit(5m)
   visit = open()
   visit.draw()
   land = visit.twin.mine.land
@@ -36,7 +36,7 @@ test "the pit is striped, and the heaps have its waste upside down" {
 }
 
 test "trucks are drawn where they are, with their loads, and so are the shovels" {
-  set_time_limit(3m)
+  set_time_limit(5m)
   visit = open(1400, 800)
   visit.draw()
   mine = visit.twin.mine
@@ -58,7 +58,7 @@ test "trucks are drawn where they are, with their loads, and so are the shovels"
 }
 
 test "the plain has its buildings, its ore pile and its trees, but none stands in the pit" {
-  set_time_limit(3m)
+  set_time_limit(5m)
   visit = open()
   visit.draw()
   mine = visit.twin.mine

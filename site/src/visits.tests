@@ -1,6 +1,7 @@
 // Helpers for tests that open the page and look at its picture.
 import shading { Rgb, Vec2, Vec3, srgb, vec2 }
 import test_tabs { BrowserTab, css, open_blank_tab, wait }
+import ./rules/geology { Level }
 import ./world { World }
 
 // A tab, and a copy of the world that it opens with, which says where things ought to be drawn.
@@ -41,3 +42,19 @@ fn proportions(color: Rgb) -> Vec3 {
 }
 
 pub fn Visit.shows(self, place: Vec3, paint: Rgb) -> Bool { looks_like(@color_at(place), paint) }
+
+pub fn Visit.point_at(self, place: Vec3) {
+  at = @twin.to_window(place)
+  @tab.point_at(css("canvas"), F64(at.x), F64(at.y))
+}
+
+pub fn Visit.tap(self, place: Vec3) {
+  @point_at(place)
+  @tab.pointer_down()
+  @tab.pointer_up()
+}
+
+// A place halfway down a wall of the pit.
+pub fn Visit.on_wall(self, level: Level, bearing: F32) -> Vec3 {
+  @twin.mine.land.wall(level).point(bearing, 2.5, 0.5)
+}

@@ -7,6 +7,7 @@ import ./mine/mine { Mine }
 import ./picture/lens { Lens, project }
 import ./picture/light { Light }
 import ./picture/scene
+import ./play/hand { Hand, Intent, Outcome }
 
 const longest_step: F32 = 0.05
 
@@ -14,6 +15,7 @@ const longest_step: F32 = 0.05
 pub type World {
   pub mine: Mine,
   pub foreman: Foreman = Foreman(),
+  hand: Hand = Hand(),
   lens: Lens,
   window: Vec2,
   time: F64 = 0.0,
@@ -32,7 +34,7 @@ pub fn World.resize(edit self, window: Vec2) {
 
 // The mine runs `speed` times as fast as the clock. Returns the jobs that the foreman did.
 pub fn World.advance(edit self, seconds: F32, speed: Int) -> List<Job> {
-  if speed > 0 { @time += seconds }
+  if speed > 0 { @time += seconds } else { @mine.settle(seconds) }
   @lens.approach(overview(@mine.land, @window), 1 - exp(-2 * seconds))
 
   var jobs = List<Job>()
@@ -62,8 +64,32 @@ fn overview(land: Land, window: Vec2) -> Lens {
 }
 
 pub fn World.draw(self, canvas: HTMLCanvasElement) {
-  scene.draw(canvas, @lens.camera(@window), @mine, Light.at(F32(@time)))
+  scene.draw(canvas, @lens.camera(@window), @mine, @intent(), Light.at(F32(@time)))
 }
 
 // Where a place is drawn, in pixels from the canvas's top left corner.
 pub fn World.to_window(self, at: Vec3) -> Vec2 { @lens.to_window(at, @window) }
+
+fn World.to_picture(self, place: Vec2) -> Vec2 { @lens.to_picture(place, @window) }
+
+// ## The player's hand
+
+pub fn World.intent(self) -> Intent? { @hand.intent(@mine) }
+
+pub fn World.point_at(edit self, place: Vec2) { @hand.move_to(@mine, @to_picture(place)) }
+
+pub fn World.let_go(edit self) { @hand.leave() }
+
+pub fn World.begin_stroke(edit self, place: Vec2) { @hand.begin_stroke(@mine, @to_picture(place)) }
+
+pub fn World.end_stroke(edit self) -> Outcome? {
+  outcome = try @hand.end_stroke(edit @mine)
+  @foreman.stand_back()
+  outcome
+}
+
+pub fn World.tap(edit self, place: Vec2) -> Outcome? {
+  outcome = try hand.tap(edit @mine, @to_picture(place))
+  @foreman.stand_back()
+  outcome
+}

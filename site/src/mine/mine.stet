@@ -31,13 +31,22 @@ pub fn Mine.new(take works: Works) -> Mine {
 
 // A step should be no longer than a twentieth of a second.
 pub fn Mine.step(edit self, seconds: F32) {
-  @land.follow(@works.stock, @closing_ramps() + @works.roads.ramps, 1 - exp(-2.5 * seconds))
+  @settle(seconds)
   @move_shovels(seconds)
   for id in 0..truck_count {
     @trucks[id].seconds += seconds
     @trucks[id].seconds_out += seconds
     if @trucks[id].duty is not :in_garage { @drive(id, seconds) }
     if @trucks[id].drive.has_arrived() { haulage.carry_on(edit self, id, seconds) }
+  }
+}
+
+// Brings what's seen into line with the books. This goes on even while the mine is paused.
+pub fn Mine.settle(edit self, seconds: F32) {
+  @land.follow(@works.stock, @closing_ramps() + @works.roads.ramps, 1 - exp(-2.5 * seconds))
+  @shovels.retain(shovel => @works.post(shovel.id) is not none)
+  for post in @works.posts {
+    if @shovels.all(shovel => shovel.id != post.id) { @shovels.push(Shovel(post)) }
   }
 }
 
@@ -65,11 +74,6 @@ pub fn Mine.closing_ramps(self) -> List<Ramp> {
 }
 
 fn Mine.move_shovels(edit self, seconds: F32) {
-  @shovels.retain(shovel => @works.post(shovel.id) is not none)
-  for post in @works.posts {
-    if @shovels.all(shovel => shovel.id != post.id) { @shovels.push(Shovel(post)) }
-  }
-
   for at, post in @works.posts {
     edit shovel = @shovels[at]
     if @trucks.first_where(truck => truck.is_loading_at(post.id)) is some(served) {

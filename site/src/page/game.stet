@@ -4,10 +4,11 @@ import gpu
 import graphics
 import shading { Vec2, vec2 }
 import widgets/toasts
-import ../mine/foreman { Job }
-import ../rules/geology { Grade, layers }
+import ../play/hand { Outcome }
+import ../rules/geology { Grade }
 import ../world { World }
 import ./report { Report }
+import ./words
 
 // The figures are brought up to date this often, in milliseconds.
 const report_interval = 250.0
@@ -16,6 +17,7 @@ var world = World(vec2(1280, 640))
 var screen: HTMLCanvasElement? = none
 pub var has_gpu: Bool? = none
 pub var figures = Report.of(@world.mine)
+pub var hint: Text = words.instructions
 pub var speed = 1
 pub var has_foreman = true
 
@@ -43,7 +45,40 @@ pub fn start_over() {
   refresh()
 }
 
-fn refresh() { @figures = Report.of(@world.mine) }
+// Places here are in pixels from the canvas's top left corner.
+pub fn point_at(place: Vec2) {
+  @world.point_at(place)
+  @hint = words.hint(@world.mine, @world.intent())
+}
+
+pub fn let_go() { @world.let_go() }
+
+pub fn begin_stroke(place: Vec2) { @world.begin_stroke(place) }
+
+pub fn end_stroke() {
+  if @world.end_stroke() is some(outcome) { announce(outcome) }
+}
+
+pub fn tap(place: Vec2) {
+  if @world.tap(place) is some(outcome) { announce(outcome) }
+}
+
+// A ramp is easy to close by mistake, so that can be undone.
+action announce(outcome: Outcome) {
+  overlap if running
+
+  refresh()
+  news = words.news_of(@world.mine, outcome) else return
+  :closed(ramp) = outcome else return toasts.show(news)
+  if await toasts.show_with_button(news, "Undo") and not @world.mine.works.roads.open(ramp) {
+    toasts.show(words.in_the_way)
+  }
+}
+
+fn refresh() {
+  @figures = Report.of(@world.mine)
+  @hint = words.hint(@world.mine, @world.intent())
+}
 
 // A browser may take its GPU away, as after a long sleep, and then have none for a while.
 task find_gpu {
@@ -70,7 +105,9 @@ task play {
     seconds = F32(min(now - last_frame, 250.0) / 1000.0)
     last_frame = now
     @world.resize(size_of(canvas))
-    for job in @world.advance(seconds, @speed) { announce(job) }
+    for job in @world.advance(seconds, @speed) {
+      if words.news_of_job(job) is some(news) { toasts.show(news) }
+    }
 
     if now - last_report >= report_interval {
       last_report = now
@@ -86,14 +123,4 @@ task play {
 
 fn size_of(canvas: HTMLCanvasElement) -> Vec2 {
   vec2(F32(max(canvas.client_width, 1)), F32(max(canvas.client_height, 1)))
-}
-
-fn announce(job: Job) {
-  match job {
-    :build_ramp(ramp) =>
-      toasts.show("The foreman has cut a ramp through the {layers[ramp.level].name.lower_ascii()}.")
-    :place_shovel(level, _) =>
-      toasts.show("The foreman has put a shovel on the {layers[level].name.lower_ascii()}.")
-    :clear_ramp(_) | :retire_shovel(_) => {}
-  }
 }

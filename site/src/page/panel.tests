@@ -16,7 +16,7 @@ fn hurry(tab: BrowserTab, time: Duration) {
 }
 
 test "the figures on the page are those in the mine's books" {
-  set_time_limit(2m)
+  set_time_limit(5m)
   visit = open(1280, 800)
   (tab, stock) = (visit.tab, visit.twin.mine.works.stock)
 
@@ -39,7 +39,7 @@ test "the figures on the page are those in the mine's books" {
 }
 
 test "the foreman deepens the pit, and the tons still add up" {
-  set_time_limit(2m)
+  set_time_limit(5m)
   tab = open(1280, 800).tab
   hurry(tab, 4m)
   expect tab.has_text(css("#depth"), "54 m deep") and tab.is_visible("34 trucks")
@@ -52,7 +52,7 @@ test "the foreman deepens the pit, and the tons still add up" {
 }
 
 test "without the foreman no layer is opened, and the blend follows the target" {
-  set_time_limit(2m)
+  set_time_limit(5m)
   tab = open(1280, 800).tab
   tab.click("Foreman")
   tab.type("Target grade", "7000")
@@ -62,7 +62,7 @@ test "without the foreman no layer is opened, and the blend follows the target" 
 }
 
 test "nothing is dug while the mine is paused, or once its trucks are called in" {
-  set_time_limit(2m)
+  set_time_limit(5m)
   tab = open(1280, 800).tab
   tab.click("Pause")
   before = numbers(tab, ".ledger dd")

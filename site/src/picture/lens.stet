@@ -32,3 +32,7 @@ pub fn Lens.approach(edit self, goal: Lens, fraction: F32) {
 pub fn Lens.to_window(self, at: Vec3, window: Vec2) -> Vec2 {
   (project(at) - @center) * @scale + window / 2
 }
+
+pub fn Lens.to_picture(self, place: Vec2, window: Vec2) -> Vec2 {
+  (place - window / 2) / @scale + @center
+}

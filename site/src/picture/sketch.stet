@@ -83,7 +83,7 @@ pub fn Sketch.blob(edit self, cut: Cut, center: Vec3, radii: Vec2, color: Rgba, 
 }
 
 // A straight bar that faces the viewer.
-pub fn Sketch.beam(edit self, from: Vec3, to: Vec3, width: F32, color: Rgb) {
+pub fn Sketch.beam(edit self, from: Vec3, to: Vec3, width: F32, color: Rgb, glow: F32 = 0) {
   side = project(to - from).perpendicular().normalize_or_zero() * (width / 2)
   @add(Piece {
     cut: :square,
@@ -91,6 +91,7 @@ pub fn Sketch.beam(edit self, from: Vec3, to: Vec3, width: F32, color: Rgb) {
     across: (to - from) / 2,
     down: vec3(side.x, 0, -side.y),
     color: color.opaque(),
+    glow,
   })
 }
 

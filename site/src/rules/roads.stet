@@ -12,9 +12,13 @@ pub type Roads { pub readonly ramps: List<Ramp> = [] }
 
 pub fn Roads.new() -> Roads { Roads {} }
 
+pub fn Roads.has_room_for(self, ramp: Ramp) -> Bool {
+  not @ramps.any(other => other.overlaps(ramp))
+}
+
 // Returns false if another ramp is in the way.
 pub fn Roads.open(edit self, ramp: Ramp) -> Bool {
-  if @ramps.any(other => other.overlaps(ramp)) { return false }
+  if not @has_room_for(ramp) { return false }
   @ramps.push(ramp)
   true
 }

@@ -1,0 +1,82 @@
+import shading { Vec3, srgb, vec3 }
+import test_tabs { css, wait }
+import ../picture/machines
+import ../picture/markers
+import ../play/aim { center_line }
+import ../rules/geology { layers }
+import ../rules/ramps { Ramp }
+import ../visits { Visit, open }
+import ./words
+
+with test_tabs
+
+fn paused() -> Visit {
+  visit = open(1100, 700)
+  visit.tab.click("Pause")
+  visit
+}
+
+fn hint(visit: Visit) -> Text { visit.tab.texts(css("#hint")).join("") }
+
+test "a click puts a shovel on the layer under the pointer, and another removes it" {
+  set_time_limit(5m)
+  visit = paused()
+  expect hint(visit) == words.instructions
+  body = visit.twin.mine.land.wall(1).point(38, 11, 1) + vec3(0, 0, 6)
+
+  visit.point_at(visit.on_wall(1, 38))
+  expect hint(visit) == "Malachite, 0.50% copper. Click for a shovel, or drag for a ramp."
+  visit.tap(visit.on_wall(1, 38))
+  visit.draw()
+  expect visit.shows(body, machines.shovel_paint)
+
+  visit.point_at(body)
+  expect hint(visit) == "A shovel on the malachite, with 0 trucks on the way. Click to remove it."
+  visit.tap(body)
+  visit.point_at(Vec3.zero())
+  visit.draw()
+  expect not visit.shows(body, machines.shovel_paint)
+}
+
+test "a drag marks out a ramp, which is built when it's let go" {
+  set_time_limit(5m)
+  visit = paused()
+  mine = visit.twin.mine
+  line = center_line(mine.land, Ramp.along(mine.works.stock.pit, 1, 37, 7))
+
+  visit.point_at(visit.on_wall(1, 37))
+  visit.tab.pointer_down()
+  visit.point_at(visit.on_wall(1, 39))
+  expect hint(visit).ends_with("m ramp, which only leads down. Loaded trucks need 60 m.")
+  visit.point_at(visit.on_wall(1, 44))
+  expect hint(visit).ends_with("m ramp, which loaded trucks can climb.")
+  visit.draw()
+  expect visit.shows(line[28], markers.good)
+    and line[..20].any(at => visit.shows(at, srgb(layers[1].color)))
+
+  visit.tab.pointer_up()
+  visit.point_at(Vec3.zero())
+  wait(2s)
+  visit.draw()
+
+  // The road is the color of dust, which is redder than it's green.
+  expect line[4..20].all(at => visit.color_at(at).r > visit.color_at(at).g)
+}
+
+test "closing a ramp cuts off the shovels below it, until that's undone" {
+  set_time_limit(5m)
+  visit = paused()
+  (tab, mine) = (visit.tab, visit.twin.mine)
+  sign = mine.shovels[3].place(mine.land) + vec3(0, 0, markers.sign_height + 3.2)
+
+  visit.tap(center_line(mine.land, mine.works.roads.ramps[2])[16])
+  wait(300ms)
+  visit.draw()
+  expect tab.texts(css(".share"))[2..6] == ["cut off", "cut off", "cut off", "buried"]
+  expect visit.shows(sign, markers.bad)
+
+  tab.click("Undo")
+  wait(300ms)
+  visit.draw()
+  expect not tab.has_text(css(".strata"), "cut off") and not visit.shows(sign, markers.bad)
+}

@@ -1,0 +1,73 @@
+// What the page says about the things that happen in the mine.
+import ../mine/foreman { Job }
+import ../mine/mine { Mine }
+import ../play/aim { Aim }
+import ../play/hand { Intent, Outcome }
+import ../rules/geology { Level, is_ore, layers }
+import ../rules/ramps { Ramp, gentle_meters }
+import ./report { percent }
+
+pub const instructions =
+  "Click a layer to place a shovel. Drag along a wall to draw a ramp down it."
+
+pub const in_the_way = "Another ramp is in the way."
+
+fn rock(level: Level) -> Text { layers[level].name.lower_ascii() }
+
+pub fn hint(mine: Mine, intent: Intent?) -> Text {
+  match intent {
+    none => instructions
+    some(:begin_drawing) => "Keep going along the wall."
+    some(:draw(_, false)) => in_the_way
+    some(:draw(ramp, true)) => describe(ramp)
+    some(:tap(aim)) => tap_hint(mine, aim)
+  }
+}
+
+fn describe(ramp: Ramp) -> Text {
+  if not ramp.is_steep() {
+    return "A {ramp.meters} m ramp, which loaded trucks can climb."
+  }
+
+  "A {ramp.meters} m ramp, which only leads down. Loaded trucks need {gentle_meters} m."
+}
+
+fn tap_hint(mine: Mine, aim: Aim) -> Text {
+  match aim {
+    :layer(level, _) => {
+      layer = layers[level]
+      worth = if is_ore(level) { "{percent(layer.grade)} copper" } else { "waste" }
+      "{layer.name}, {worth}. Click for a shovel, or drag for a ramp."
+    }
+    :ramp(ramp) => "{describe(ramp)} Click to close it."
+    :shovel(id) => {
+      post = mine.works.post(id) else return instructions
+      coming = mine.errands().count(errand => errand.shovel == id).with_noun("truck", "trucks")
+      "A shovel on the {rock(post.level)}, with {coming} on the way. Click to remove it."
+    }
+  }
+}
+
+// Most of what the player does speaks for itself.
+pub fn news_of(mine: Mine, outcome: Outcome) -> Text? {
+  match outcome {
+    :placed(level) if mine.works.is_worked_out(level) => "The {rock(level)} has all been dug."
+    :placed(level) if not mine.works.roads.serves(level) =>
+      "No truck will come until each wall down to here has a ramp that it can climb."
+    :placed(level) if mine.works.stock.pit.room(level) == 0 =>
+      "The layer above has to be cut back first."
+    :none_left => "Every shovel is out. Click one to remove it."
+    :too_short => "That's too short for a ramp. Drag along the wall, and not across it."
+    :blocked => in_the_way
+    :closed(_) => "The ramp is closed. Trucks that were sent by it can still get out."
+    :placed(_) | :removed | :built(_) => none
+  }
+}
+
+pub fn news_of_job(job: Job) -> Text? {
+  match job {
+    :build_ramp(ramp) => "The foreman has drawn a ramp through the {rock(ramp.level)}."
+    :place_shovel(level, _) => "The foreman has put a shovel on the {rock(level)}."
+    :clear_ramp(_) | :retire_shovel(_) => none
+  }
+}

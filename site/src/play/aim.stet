@@ -1,0 +1,70 @@
+// What's under the pointer. Points here are in the picture's units.
+import shading { Vec2, Vec3, vec3 }
+import ../land/land { Land }
+import ../land/ring { heading_of, ramp_width, sector_at, slope_run }
+import ../mine/mine { Mine }
+import ../picture/lens { project, unproject }
+import ../rules/compass { Sector }
+import ../rules/geology { Level, layer_count }
+import ../rules/ramps { Ramp }
+
+// The first layer shows for this many meters around the rim.
+const bare_rim: F32 = 16
+
+pub type Aim = shovel(id: Int) | ramp(Ramp) | layer(Level, Sector)
+
+pub fn aim_at(mine: Mine, point: Vec2) -> Aim? {
+  for shovel in mine.shovels {
+    if (project(shovel.place(mine.land) + vec3(0, 0, 5)) - point).length() < 9 {
+      return :shovel(shovel.id)
+    }
+  }
+
+  level = try layer_at(mine.land, point)
+  for ramp in mine.works.roads.ramps {
+    is_near = center_line(mine.land, ramp).any(at => (project(at) - point).length() < 4.5)
+    if is_near and ramp.level == level { return :ramp(ramp) }
+  }
+
+  :layer(level, sector_at(bearing_at(mine.land, level, point)))
+}
+
+// The layer whose color is drawn here, on its wall or on the bench above it. Higher ones hide
+// lower.
+pub fn layer_at(land: Land, point: Vec2) -> Level? {
+  if land.wall(0).beyond_crest(unproject(point, 0)) < -bare_rim { return none }
+  for level in 0..layer_count {
+    wall = land.wall(level)
+    toe = unproject(point, wall.top - wall.height)
+    reach = (slope_run + ramp_width * wall.rib_at(wall.bearing_of(toe)).road) * wall.growth
+    if wall.beyond_crest(unproject(point, wall.top)) <= 0 or wall.beyond_crest(toe) <= reach {
+      return level
+    }
+  }
+
+  none
+}
+
+pub fn bearing_at(land: Land, level: Level, point: Vec2) -> F32 {
+  wall = land.wall(level)
+  wall.bearing_of(unproject(point, wall.top - wall.height / 2))
+}
+
+// Whether a layer has enough of a wall yet to show a ramp.
+pub fn has_wall(land: Land, level: Level) -> Bool { land.wall(level).growth > 0.6 }
+
+// Places down the middle of a ramp. Until its wall has been dug, it's marked out on the floor.
+pub fn center_line(land: Land, ramp: Ramp) -> List<Vec3> {
+  wall = land.wall(ramp.level)
+  count = ramp.turn.abs() * 4
+  List.filled_by(count + 1, step => {
+    drop = F32(step) / F32(count)
+    bearing = F32(ramp.head) + F32(ramp.turn) * drop
+    if has_wall(land, ramp.level) {
+      return wall.point(bearing, slope_run * drop + ramp_width / 2, drop)
+    }
+
+    floor_radius = land.wall(max(ramp.level - 1, 0)).crest(bearing)
+    Vec3.of(wall.center + heading_of(bearing) * (floor_radius * 0.45), wall.top)
+  })
+}
