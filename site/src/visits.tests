@@ -25,8 +25,9 @@ pub fn Visit.draw(self) {
 }
 
 // The color where a place was last drawn, with channels from 0.0 to 1.0 as in CSS.
-pub fn Visit.color_at(self, place: Vec3) -> Rgb {
-  at = @twin.to_window(place)
+pub fn Visit.color_at(self, place: Vec3) -> Rgb { @color_at_pixel(@twin.view.to_window(place)) }
+
+pub fn Visit.color_at_pixel(self, at: Vec2) -> Rgb {
   seen = @tab.color_at(css("canvas"), F64(at.x), F64(at.y))
   shading.rgb(F32(seen.r), F32(seen.g), F32(seen.b)) / 255
 }
@@ -44,7 +45,7 @@ fn proportions(color: Rgb) -> Vec3 {
 pub fn Visit.shows(self, place: Vec3, paint: Rgb) -> Bool { looks_like(@color_at(place), paint) }
 
 pub fn Visit.point_at(self, place: Vec3) {
-  at = @twin.to_window(place)
+  at = @twin.view.to_window(place)
   @tab.point_at(css("canvas"), F64(at.x), F64(at.y))
 }
 

@@ -3,8 +3,10 @@ import browser
 import gpu
 import graphics
 import shading { Vec2, vec2 }
+import extra/gestures
 import widgets/toasts
 import ../play/hand { Outcome }
+import ../play/viewpoint { Focus }
 import ../rules/geology { Grade }
 import ../world { World }
 import ./report { Report }
@@ -18,6 +20,7 @@ var screen: HTMLCanvasElement? = none
 pub var has_gpu: Bool? = none
 pub var figures = Report.of(@world.mine)
 pub var hint: Text = words.instructions
+pub var focus = Focus.whole_mine
 pub var speed = 1
 pub var has_foreman = true
 
@@ -48,12 +51,12 @@ pub fn start_over() {
 // Places here are in pixels from the canvas's top left corner.
 pub fn point_at(place: Vec2) {
   @world.point_at(place)
-  @hint = words.hint(@world.mine, @world.intent())
+  @hint = words.hint(@world.mine, @world.intent(), @focus)
 }
 
 pub fn let_go() { @world.let_go() }
 
-pub fn begin_stroke(place: Vec2) { @world.begin_stroke(place) }
+pub fn begin_stroke(place: Vec2) -> Bool { @world.begin_stroke(place) }
 
 pub fn end_stroke() {
   if @world.end_stroke() is some(outcome) { announce(outcome) }
@@ -61,6 +64,28 @@ pub fn end_stroke() {
 
 pub fn tap(place: Vec2) {
   if @world.tap(place) is some(outcome) { announce(outcome) }
+}
+
+pub fn move_view(motion: gestures.Motion) {
+  (place, shift) = (vec2(F32(motion.x), F32(motion.y)), vec2(F32(motion.dx), F32(motion.dy)))
+  @world.move_view(place, shift, F32(motion.scale))
+  refresh()
+}
+
+// The arrows, + and - move the view.
+pub fn move_view_by_key(event: KeyEvent) {
+  window = @world.view.window
+  if gestures.key(event, F64(window.x), F64(window.y)) is some(motion) { move_view(motion) }
+}
+
+pub fn zoom(scale: F64) {
+  middle = @world.view.window / 2
+  move_view(gestures.Motion { x: F64(middle.x), y: F64(middle.y), scale })
+}
+
+pub fn toggle_ride() {
+  if @focus is :truck(_) { @world.view.focus = :whole_mine } else { @world.ride_along() }
+  refresh()
 }
 
 // A ramp is easy to close by mistake, so that can be undone.
@@ -77,7 +102,8 @@ action announce(outcome: Outcome) {
 
 fn refresh() {
   @figures = Report.of(@world.mine)
-  @hint = words.hint(@world.mine, @world.intent())
+  @focus = @world.view.focus
+  @hint = words.hint(@world.mine, @world.intent(), @focus)
 }
 
 // A browser may take its GPU away, as after a long sleep, and then have none for a while.

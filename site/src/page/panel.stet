@@ -36,7 +36,7 @@ view Blend() {
         <span id="total-grade">
           {game.figures.total.grade().map(grade => percent(grade)) else "none"}
         </span>
-        " in all that's been crushed"
+        " since the start"
       </small>
     </div>
     <Chart grades={game.figures.recent_grades} target={game.figures.target}/>

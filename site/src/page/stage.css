@@ -1,5 +1,5 @@
 .stage { position: relative; overflow: hidden; background: #4b4a2c; }
-canvas { position: absolute; inset: 0; width: 100%; height: 100%; touch-action: none; }
+canvas { position: absolute; inset: 0; width: 100%; height: 100%; touch-action: none; outline-offset: -2px; }
 
 /* The words float over the picture, and let the pointer through to it. */
 header {
@@ -16,3 +16,7 @@ header {
 h1 { margin: 0; font-size: 1.05rem; }
 header p { margin: 0.1rem 0 0; font-size: 0.88rem; line-height: 1.35; }
 .notice { position: absolute; inset: 45% 1rem auto; text-align: center; }
+
+.extras { position: absolute; inset: auto auto 0.75rem 0.75rem; display: flex; gap: 0.4rem; }
+.extras button { color: #fff8ea; background: rgb(26 22 18 / 0.85); border-color: transparent; }
+.extras button[aria-pressed="true"] { color: var(--primary-foreground); background: var(--primary); }

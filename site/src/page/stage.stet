@@ -1,7 +1,9 @@
 // The picture, and the pointer's way into it.
 import browser
+import icons { Icon }
 import shading { Vec2, vec2 }
 import extra/gestures
+import extra/zoomable/buttons
 import ./game
 
 fn place_of(event: PointerEvent) -> Vec2 { vec2(F32(event.x), F32(event.y)) }
@@ -11,16 +13,20 @@ pub view Stage() {
 
   // Where the pointer went down, until it has moved far enough to be a drag.
   var pressed_at: Vec2? = none
+  var is_drawing = false
 
   fn press(event: PointerEvent) {
     @pointers.press(event)
     @pressed_at = if @pointers.count() == 1 and event.button == 0 { place_of(event) } else { none }
+    @is_drawing = false
     game.let_go()
   }
 
+  // A drag draws a ramp if it begins in the pit, and otherwise moves the view, as a pinch does.
   fn move(event: PointerEvent) {
-    if @pointers.move(event) is not none and @pressed_at.take() is some(start) {
-      game.begin_stroke(start)
+    if @pointers.move(event) is some(motion) {
+      if @pressed_at.take() is some(start) { @is_drawing = game.begin_stroke(start) }
+      if not @is_drawing { return game.move_view(motion) }
     }
 
     game.point_at(place_of(event))
@@ -40,6 +46,8 @@ pub view Stage() {
     <canvas
       role="img"
       aria-label="An open mine with striped terraces, two waste heaps and a crusher."
+      tabindex="0"
+      on.keydown={game.move_view_by_key(event)}
       on.mount={game.show_on(element)}
       on.pointerdown={press(event)}
       on.pointermove={move(event)}
@@ -49,11 +57,23 @@ pub view Stage() {
         game.let_go()
       }
       on.pointerleave={game.let_go()}
+      on.wheel.prevent={game.move_view(gestures.wheel(event, always_zooms: true))}
+      on.contextmenu.prevent={}
     ></canvas>
     <header>
       <h1>"Trucks in the Striped Pit"</h1>
       <p id="hint">{game.hint}</p>
     </header>
+    <div class="extras">
+      <button class="small" aria-pressed={game.focus is :truck(_)} on.click={game.toggle_ride()}>
+        <Icon name={icons.truck}/>"Ride along"
+      </button>
+    </div>
+    <buttons.Buttons
+      can_zoom_in={true}
+      can_zoom_out={game.focus != :whole_mine}
+      on.zoom={game.zoom(value)}
+    />
     if game.has_gpu == false {
       <p class="notice">"The picture needs a browser that has WebGPU."</p>
     }

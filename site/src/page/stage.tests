@@ -1,5 +1,5 @@
 import shading { Vec3, srgb, vec3 }
-import test_tabs { css, wait }
+import test_tabs { becomes_true, css, wait }
 import ../picture/machines
 import ../picture/markers
 import ../play/aim { center_line }
@@ -79,4 +79,49 @@ test "closing a ramp cuts off the shovels below it, until that's undone" {
   wait(300ms)
   visit.draw()
   expect not tab.has_text(css(".strata"), "cut off") and not visit.shows(sign, markers.bad)
+}
+
+test "keys zoom in and out, and a drag on the plain moves the view" {
+  set_time_limit(5m)
+  visit = paused()
+  (tab, spot) = (visit.tab, visit.on_wall(1, 38))
+  tab.focus(css("canvas"))
+  tab.press("+")
+  tab.press("+")
+  tab.press("+")
+  visit.point_at(spot)
+  expect not hint(visit).starts_with("Malachite")
+
+  tab.press("0")
+  wait(3s)
+  visit.point_at(spot)
+  expect hint(visit).starts_with("Malachite")
+
+  // Dragging the plain brings the malachite to where the pointer is.
+  visit.point_at(Vec3.zero())
+  tab.pointer_down()
+  visit.point_at(vec3(60, 0, 0))
+  tab.pointer_up()
+  visit.point_at(spot + vec3(60, 0, 0))
+  expect hint(visit).starts_with("Malachite")
+}
+
+test "riding along keeps a truck in the middle, and tells of its round" {
+  set_time_limit(5m)
+  visit = open(700, 700)
+  tab = visit.tab
+  tab.set_frame_rate(10)
+  tab.click("Ride along")
+  expect hint(visit).ends_with("which was furthest behind its share.")
+  expect becomes_true(1m, () => hint(visit).contains("is climbing out with"))
+  expect becomes_true(1m, () => hint(visit).contains("is taking"))
+
+  tab.click("Pause")
+  wait(3s)
+  tab.set_frame_rate(60)
+  wait(100ms)
+  visit.draw()
+  middle = visit.twin.view.window / 2
+  around = List.filled_by(25, k => middle + shading.vec2(F32(k % 5 - 2), F32(k / 5 - 3)) * 6)
+  expect around.any(at => visits.looks_like(visit.color_at_pixel(at), machines.truck_paint))
 }

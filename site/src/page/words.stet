@@ -3,8 +3,10 @@ import ../mine/foreman { Job }
 import ../mine/mine { Mine }
 import ../play/aim { Aim }
 import ../play/hand { Intent, Outcome }
+import ../play/viewpoint { Focus }
 import ../rules/geology { Level, is_ore, layers }
 import ../rules/ramps { Ramp, gentle_meters }
+import ../rules/stock { TruckId }
 import ./report { percent }
 
 pub const instructions =
@@ -14,8 +16,9 @@ pub const in_the_way = "Another ramp is in the way."
 
 fn rock(level: Level) -> Text { layers[level].name.lower_ascii() }
 
-pub fn hint(mine: Mine, intent: Intent?) -> Text {
+pub fn hint(mine: Mine, intent: Intent?, focus: Focus) -> Text {
   match intent {
+    none | some(:tap(_)) if focus is :truck(id) => commentary(mine, id)
     none => instructions
     some(:begin_drawing) => "Keep going along the wall."
     some(:draw(_, false)) => in_the_way
@@ -46,6 +49,24 @@ fn tap_hint(mine: Mine, aim: Aim) -> Text {
       "A shovel on the {rock(post.level)}, with {coming} on the way. Click to remove it."
     }
   }
+}
+
+fn commentary(mine: Mine, id: TruckId) -> Text {
+  bed = mine.works.stock.beds[id]
+  load = "{bed.tons} tons of {rock(bed.level)}"
+  doing = match mine.trucks[id].duty {
+    :fetching(trip) => "was sent to the {rock(trip.level)}, which was furthest behind its share"
+    :loading(_) => "is taking on {load}"
+    :climbing(_) if bed.tons == 0 => "is climbing out empty"
+    :climbing(_) => "is climbing out with {load}"
+    :delivering(:crusher) => "is taking {load} to the crusher"
+    :delivering(_) => "is taking {load} to its tier of a heap"
+    :tipping(_) => "is tipping its load"
+    :reporting => "is going to the tower for orders"
+    :going_home | :in_garage => "has no work, and is going home"
+  }
+
+  "Truck {id + 1} {doing}."
 }
 
 // Most of what the player does speaks for itself.

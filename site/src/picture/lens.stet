@@ -1,6 +1,6 @@
 // The picture is flat, like a cut-paper map: north is up, and higher things are shifted up the
 // page.
-import shading { Camera2d, Vec2, Vec3, vec2 }
+import shading { Vec2, Vec3, vec2 }
 
 // Distances from north to south are drawn this much shorter.
 pub const squash: F32 = 0.74
@@ -13,10 +13,6 @@ pub fn unproject(point: Vec2, height: F32) -> Vec2 { vec2(point.x, (point.y + he
 // What the window shows. `scale` is how many of its pixels a meter takes.
 pub data Lens { center: Vec2, scale: F32 }
 
-pub fn Lens.camera(self, window: Vec2) -> Camera2d {
-  Camera2d { top_left: @center - window / (2 * @scale), size: window / @scale }
-}
-
 // Shows all of a rectangle of the picture, as large as it fits.
 pub fn Lens.fitting(low: Vec2, high: Vec2, window: Vec2) -> Lens {
   size = high - low
@@ -26,13 +22,4 @@ pub fn Lens.fitting(low: Vec2, high: Vec2, window: Vec2) -> Lens {
 pub fn Lens.approach(edit self, goal: Lens, fraction: F32) {
   @center = @center.mix(goal.center, fraction)
   @scale += (goal.scale - @scale) * fraction
-}
-
-// Where a place is drawn, in pixels from the window's top left corner.
-pub fn Lens.to_window(self, at: Vec3, window: Vec2) -> Vec2 {
-  (project(at) - @center) * @scale + window / 2
-}
-
-pub fn Lens.to_picture(self, place: Vec2, window: Vec2) -> Vec2 {
-  (place - window / 2) / @scale + @center
 }

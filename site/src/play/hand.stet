@@ -27,8 +27,6 @@ pub type Intent = tap(Aim) | draw(Ramp, is_clear: Bool) | begin_drawing
 
 pub fn Hand.new() -> Hand { Hand {} }
 
-pub fn Hand.is_drawing(self) -> Bool { @stroke is not none }
-
 pub fn Hand.leave(edit self) { (@point, @stroke) = (none, none) }
 
 pub fn Hand.move_to(edit self, mine: Mine, point: Vec2) {
@@ -41,10 +39,12 @@ pub fn Hand.move_to(edit self, mine: Mine, point: Vec2) {
   }
 }
 
-// A stroke keeps to the wall where it begins, so it needn't be drawn neatly.
-pub fn Hand.begin_stroke(edit self, mine: Mine, point: Vec2) {
-  level = layer_at(mine.land, point) else return
+// A stroke keeps to the wall where it begins, so it needn't be drawn neatly. Returns false if
+// there's no wall there.
+pub fn Hand.begin_stroke(edit self, mine: Mine, point: Vec2) -> ignorable Bool {
+  level = layer_at(mine.land, point) else return false
   @stroke = Stroke { level, start: bearing_at(mine.land, level, point) }
+  true
 }
 
 fn Stroke.ramp(self, mine: Mine) -> Ramp? {
