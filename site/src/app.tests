@@ -83,3 +83,21 @@ fn shows_tree(visit: Visit, tree: scenery.Feature) -> Bool {
   seen = visit.color_at(Vec3.of(tree.at, 9 * tree.size))
   visits.looks_like(seen, tree.color()) and seen.b < 0.27
 }
+
+test "at night the plain is dark, and the lamps light the yard" {
+  set_time_limit(5m)
+  visit = open()
+  (yard, plain) = (Vec3.of(layout.hopper + vec2(-8, 16), 0), vec3(-10, 110, 0))
+  visit.draw()
+  day = (visit.color_at(yard).r, visit.color_at(plain).r)
+
+  // With no trucks out, the mine doesn't grow and the view stays as it was.
+  visit.tab.type("Trucks", "0")
+  visit.tab.set_frame_rate(4)
+  wait(150s)
+  visit.tab.set_frame_rate(60)
+  wait(250ms)
+  visit.draw()
+  expect 0.05 < visit.color_at(plain).r < day.1 * 0.45
+  expect visit.color_at(yard).r > day.0 * 0.65
+}

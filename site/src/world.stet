@@ -3,6 +3,7 @@ import browser
 import shading { Vec2 }
 import ./mine/foreman { Foreman, Job }
 import ./mine/mine { Mine }
+import ./picture/dust { Dust }
 import ./picture/light { Light }
 import ./picture/scene
 import ./play/hand { Hand, Intent, Outcome }
@@ -15,6 +16,7 @@ pub type World {
   pub mine: Mine,
   pub foreman: Foreman = Foreman(),
   hand: Hand = Hand(),
+  dust: Dust = Dust(),
   pub view: Viewpoint,
   time: F64 = 0.0,
 }
@@ -36,7 +38,13 @@ pub fn World.ride_along(edit self) { @view.ride_along(@mine) }
 
 // The mine runs `speed` times as fast as the clock. Returns the jobs that the foreman did.
 pub fn World.advance(edit self, seconds: F32, speed: Int) -> List<Job> {
-  if speed > 0 { @time += seconds } else { @mine.settle(seconds) }
+  if speed == 0 {
+    @mine.settle(seconds)
+  } else {
+    // The sky and the dust keep to the clock, or they would flicker at speed.
+    @time += seconds
+    @dust.blow(@mine, seconds)
+  }
 
   var jobs = List<Job>()
   mine_seconds = seconds * F32(speed)
@@ -54,7 +62,7 @@ pub fn World.advance(edit self, seconds: F32, speed: Int) -> List<Job> {
 }
 
 pub fn World.draw(self, canvas: HTMLCanvasElement) {
-  scene.draw(canvas, @view.camera(), @mine, @intent(), Light.at(F32(@time)))
+  scene.draw(canvas, @view.camera(), @mine, @dust, @intent(), Light.at(F32(@time)))
 }
 
 // ## The player's hand

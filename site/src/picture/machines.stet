@@ -52,6 +52,26 @@ fn add_truck(edit sketch: Sketch, truck: Truck, load: Load) {
   if not is_oncoming { add_cab(edit sketch, pose) }
   add_bed(edit sketch, pose, truck, load)
   if is_oncoming { add_cab(edit sketch, pose) }
+  if sketch.light.night > 0 { add_lights(edit sketch, pose, is_oncoming: is_oncoming) }
+}
+
+// Only the lights at the nearer end can be seen.
+fn add_lights(edit sketch: Sketch, pose: Pose, is_oncoming: Bool = true) {
+  (end, color) = if is_oncoming {
+    (F32(5.9), rgb(2, 1.8, 1.3))
+  } else {
+    (F32(-5.6), rgb(1.6, 0.03, 0.01))
+  }
+
+  for side in [F32(-2), 2] {
+    sketch.blob(
+      :smudge,
+      pose.point(vec3(end, side, 3)),
+      vec2(1.2, 1.2),
+      color.with_alpha(sketch.light.night),
+      glow: 1,
+    )
+  }
 }
 
 fn add_wheels(edit sketch: Sketch, pose: Pose, side: F32) {

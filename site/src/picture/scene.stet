@@ -1,10 +1,12 @@
-// Puts a frame together.
+// Puts a frame together: the lamplight, then the ground, and then all that stands on it.
 import browser
 import graphics { Frame }
 import shading { Camera2d, black, transparent }
 import ../mine/mine { Mine }
 import ../play/hand { Intent }
+import ./dust { Dust }
 import ./ground
+import ./lamps
 import ./light { Light }
 import ./machines
 import ./markers
@@ -16,26 +18,49 @@ pub fn draw(
   canvas: HTMLCanvasElement,
   camera: Camera2d,
   mine: Mine,
+  dust: Dust,
   intent: Intent?,
   light: Light,
 ) {
-  var sketch = Sketch(light)
-  scenery.add_all(edit sketch, mine.land, camera)
-  plant.add_tower(edit sketch)
-  plant.add_crusher(edit sketch, mine.works.stock.crusher)
-  machines.add_all(edit sketch, mine)
-  plant.add_garage(edit sketch)
-  markers.add_all(edit sketch, mine, intent)
-
   var frame = Frame.new(canvas)
+
+  // Lamplight is soft, so a third of the pixels each way are enough.
+  lamplight = frame.render_to_texture(
+    frame.width.ceil_div(3),
+    frame.height.ceil_div(3),
+    transparent,
+    (edit pass) => {
+      pass.camera = camera
+      if light.night > 0 { lamps.draw(edit pass, lamps.all_in(mine)) }
+    },
+  )
+
   terrain = frame.render_to_texture(frame.width, frame.height, transparent, (edit pass) => {
     pass.camera = camera
     ground.draw(edit pass, mine.land, light)
   })
 
+  sketch = sketch_of(camera, mine, dust, intent, light)
   frame.render_to_screen(black, (edit pass) => {
     pass.camera = camera
-    pass.fill(pixel => terrain.load(pixel.column(), pixel.row()).rgb())
-    sketch.draw(edit pass, terrain)
+    pass.fill(pixel => {
+      vignette = 1.14 - (pixel.uv - 0.5).length_squared() * 0.6
+      lit = terrain.load(pixel.column(), pixel.row()).rgb()
+      light.with_lamps(lit, lamplight.sample(pixel.uv).rgb()) * vignette
+    })
+
+    sketch.draw(edit pass, terrain, lamplight)
   })
+}
+
+fn sketch_of(camera: Camera2d, mine: Mine, dust: Dust, intent: Intent?, light: Light) -> Sketch {
+  var sketch = Sketch(light)
+  scenery.add_all(edit sketch, mine.land, camera)
+  plant.add_tower(edit sketch)
+  plant.add_crusher(edit sketch, mine.works.stock.crusher)
+  dust.add_to(edit sketch)
+  machines.add_all(edit sketch, mine)
+  plant.add_garage(edit sketch)
+  markers.add_all(edit sketch, mine, intent)
+  sketch
 }

@@ -110,7 +110,7 @@ pub fn Sketch.shadow(edit self, pose: Pose, size: Vec3) {
 const corners: List<u32> = [0, 1, 2, 2, 1, 3]
 
 // `terrain` is the picture of the ground, with its heights as alpha.
-pub fn Sketch.draw(self, edit pass: RenderPass, terrain: Texture) {
+pub fn Sketch.draw(self, edit pass: RenderPass, terrain: Texture, lamplight: Texture) {
   pieces = gpu.Buffer.of(@shadows + @pieces)
   (camera, light) = (pass.camera, @light)
   pass.draw_indexed(
@@ -124,7 +124,10 @@ pub fn Sketch.draw(self, edit pass: RenderPass, terrain: Texture) {
       (camera.project(project(at)), Vec3.of(uv, at.z))
     },
     (pixel, place, index) => {
-      color = pieces.items()[index].color_at(pixel, place.xy(), light)
+      lamps = lamplight.sample(
+        vec2(pixel.x, pixel.y) / vec2(F32(terrain.width), F32(terrain.height))
+      ).rgb()
+      color = pieces.items()[index].color_at(pixel, place.xy(), light, lamps)
 
       // Ground that's higher than the piece is in front of it.
       sunk = terrain.load(pixel.column(), pixel.row()).a - place.z
@@ -134,8 +137,9 @@ pub fn Sketch.draw(self, edit pass: RenderPass, terrain: Texture) {
 }
 
 // `uv` runs from -1.0 to 1.0 each way.
-fn Piece.color_at(self, pixel: Fragment, uv: Vec2, light: Light) -> Rgba {
-  radius = uv.length() + (if @cut == :ball { noise(uv * 2.5 + @across.xy() * 9) * 0.18 } else { 0 })
+fn Piece.color_at(self, pixel: Fragment, uv: Vec2, light: Light, lamps: Rgb) -> Rgba {
+  lumps = if @cut == :ball { noise(uv * 3.2 + vec2(@color.r, @color.g) * 90) - 0.3 } else { 0 }
+  radius = uv.length() + max(lumps, 0) * 0.25
   edge = smoothstep(1, 1 - pixel.width_of(_ => radius) * 1.5, radius)
   coverage: F32 = match @cut {
     :square => 1
@@ -143,13 +147,17 @@ fn Piece.color_at(self, pixel: Fragment, uv: Vec2, light: Light) -> Rgba {
     :smudge => smoothstep(1, 0.35, radius)
   }
 
-  bulge = sqrt(saturate(1 - radius * radius))
-  normal = vec3(uv.x, bulge * 0.7 + uv.y * 0.6, bulge * 0.7 - uv.y * 0.8).normalize_or_zero()
   lit = if @cut == :ball {
-    light.on(@color.rgb() * (0.75 + normal.z * 0.25), light.catch_of(normal))
+    normal = normal_of_ball(uv)
+    light.on(@color.rgb() * (0.72 + normal.z * 0.28 - lumps * 0.5), light.catch_of(normal))
   } else {
     light.on(@color.rgb(), @sunshine)
   }
 
-  lit.mix(@color.rgb(), @glow).with_alpha(@color.a * coverage)
+  light.with_lamps(lit, lamps).mix(@color.rgb(), @glow).with_alpha(@color.a * coverage)
+}
+
+fn normal_of_ball(uv: Vec2) -> Vec3 {
+  bulge = sqrt(saturate(1 - uv.length_squared()))
+  vec3(uv.x, bulge * 0.7 + uv.y * 0.6, bulge * 0.7 - uv.y * 0.8).normalize_or_zero()
 }

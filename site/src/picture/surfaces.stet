@@ -19,6 +19,13 @@ fn mottle(at: Vec2) -> F32 {
     + noise(at.rotate(vec2(3.1, 6.4))) * 0.15
 }
 
+// Scattered stones, each with a light side and a dark one, as a factor for the ground's color.
+fn rubble(at: Vec2) -> F32 {
+  turned = at.rotate(vec2(0.62, 0.41))
+  height = noise(turned)
+  1 + smoothstep(0.6, 0.8, height) * (noise(turned + vec2(-0.15, 0.25)) - height + 0.06) * -1.5
+}
+
 // A cut face, with thin beds running along it and the marks of the shovel running down.
 pub fn cliff(rock: Rgb, spot: Spot) -> Rgb {
   beds = noise(vec2(spot.at.z * 1.1 + noise(spot.at.xy() * 0.03) * 1.5, 0))
@@ -35,7 +42,7 @@ pub fn scree(rock: Rgb, spot: Spot) -> Rgb {
 
 // Trucks keep near the crest, where they've worn a pale road.
 pub fn bench(rock: Rgb, spot: Spot, growth: F32) -> Rgb {
-  ground = rock.mix(dust, 0.07) * (0.55 + mottle(spot.at.xy() * 0.09) * 0.45)
+  ground = rock.mix(dust, 0.07) * (0.55 + mottle(spot.at.xy() * 0.09) * 0.42) * rubble(spot.at.xy())
   worn = ground.mix(
     haul_road(rock, spot, (spot.across - 0.5) / 9),
     0.25 * growth * smoothstep(10.5, 8.5, spot.across),
