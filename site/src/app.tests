@@ -65,7 +65,7 @@ test "the plain has its buildings, its ore pile and its trees, but none stands i
   expect visit.shows(Vec3.of(layout.garage + vec2(8, -4), 11), plant.roofing)
   expect visit.shows(Vec3.of(layout.hopper + vec2(17, -2), 20), plant.roofing)
 
-  pile = List.filled_by(11, step => plant.pile_center() + vec3(F32(step) * 2 - 10, 0, 8))
+  pile = List.filled_by(20, k => plant.pile_center() + vec3(F32(k % 5 - 2) * 5, 0, F32(k / 5) * 5))
   expect pile.any(at => visit.shows(at, rock(1))) and pile.any(at => visit.shows(at, rock(3)))
 
   trees = scenery.features.filter(

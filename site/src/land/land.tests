@@ -29,6 +29,6 @@ test "a heap has the shallowest waste at the bottom" {
 
 test "a ramp's road falls evenly from the crest to the bench" {
   wall = copy opening_land().wall(0)
-  expect [2, 8, 14].map(sector => wall.rib_at(F32(sector)).drop) == [0, 0.5, 1]
-  expect wall.rib_at(8.5).road == 1 and wall.rib_at(20).road == 0
+  expect [46, 40, 34].map(sector => wall.rib_at(F32(sector)).drop) == [0, 0.5, 1]
+  expect wall.rib_at(40.5).road == 1 and wall.rib_at(20).road == 0
 }

@@ -75,10 +75,11 @@ fn needs_shovel(works: Works, level: Level) -> Bool {
     and works.posts.all(post => post.level != level)
 }
 
-// A new ramp begins just past the foot of the one above. Only steep ones can be in its way.
+// A new ramp begins just past the foot of the one above. They wind counterclockwise, which puts the
+// busiest on the far wall, in full view. Only a steep ramp can be in the way.
 fn ramp_job(works: Works, level: Level) -> Job {
-  head = if level == 0 { 2 } else { turned(ramp_end(works, level - 1), 1) }
-  ramp = Ramp.along(works.stock.pit, level, head, 12)
+  head = if level == 0 { 46 } else { turned(ramp_end(works, level - 1), -1) }
+  ramp = Ramp.along(works.stock.pit, level, head, -12)
   if works.roads.ramps.first_where(other => other.overlaps(ramp)) is some(other) {
     return :clear_ramp(other)
   }

@@ -48,7 +48,7 @@ test "trucks below a closed ramp come out by it, and no more go down" {
 test "empty trucks take a steep shortcut, and loaded ones go round" {
   set_time_limit(2m)
   var mine = busy_mine()
-  shortcut = Ramp.along(mine.works.stock.pit, 0, 47, -2)
+  shortcut = Ramp.along(mine.works.stock.pit, 0, 0, 2)
   expect shortcut.is_steep() and mine.works.roads.open(shortcut)
 
   mine.run_for(40)

@@ -20,7 +20,7 @@ pub fn load(
   var sector = from
 
   // One load is several laps of a layer that has only just been opened.
-  for _ in 0..4 * sector_count {
+  for _ in 0..16 * sector_count {
     radius = stock.pit.walls[level][sector]
     filling = radius_holding(tons_within(radius) + capacity - stock.beds[truck].tons)
     stock.dig(truck, level, sector, min(filling, peeled(stock.pit, level, sector)))
@@ -34,7 +34,11 @@ pub fn load(
 // Aiming just beyond the wall's mean radius evens out any bays and points.
 fn peeled(pit: Pit, level: Level, sector: Sector) -> Radius {
   wall = pit.walls[level]
-  min(max(wall.sum() / sector_count + strip / 2, wall[sector] + strip / 6), lease)
+  mean = wall.sum() / sector_count
+
+  // A full strip would leave a small wall jagged.
+  depth = min(strip, mean / 5 + 20)
+  min(max(mean + depth / 2, wall[sector] + strip / 6), lease)
 }
 
 // The largest radius that has no more than these tons within it.
