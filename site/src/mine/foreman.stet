@@ -23,7 +23,8 @@ const deference_seconds: F32 = 45
 // Each new layer makes the journeys longer, so he calls out this many more trucks.
 const trucks_per_layer = 4
 
-pub type Foreman { pub is_on_duty: Bool = true, rest: F32 = 0 }
+// `calls_trucks` is false once the player has chosen how many there are.
+pub type Foreman { pub is_on_duty: Bool = true, pub calls_trucks: Bool = true, rest: F32 = 0 }
 
 pub fn Foreman.new() -> Foreman { Foreman {} }
 
@@ -35,7 +36,7 @@ pub fn Foreman.work(edit self, edit mine: Mine, seconds: F32) -> Job? {
   if @rest > 0 or not @is_on_duty { return none }
   @rest = job_seconds
   job = try next_job(mine.works)
-  if job is :place_shovel(level, _) and level >= mine.works.depth() {
+  if @calls_trucks and job is :place_shovel(level, _) and level >= mine.works.depth() {
     mine.fleet = min(mine.fleet + trucks_per_layer, truck_count)
   }
 

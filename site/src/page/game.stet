@@ -35,6 +35,7 @@ pub fn set_target(target: Grade) {
 
 pub fn set_fleet(trucks: Int) {
   @world.mine.fleet = trucks
+  @world.foreman.calls_trucks = false
   refresh()
 }
 
