@@ -11,3 +11,8 @@ main { display: grid; grid-template: minmax(0, 1fr) auto / minmax(0, 1fr); heigh
 @media (max-width: 62rem) {
   .toasts { --toasts-inset: 5.5rem auto auto 0.25rem; }
 }
+
+/* The mine stays in view behind the board, so that its trucks can be matched with the figures. */
+dialog.board { width: min(36rem, 100vw); font-variant-numeric: tabular-nums; }
+dialog.board::backdrop { background: transparent; backdrop-filter: none; }
+dialog.board .badge { margin-inline-start: 0.5rem; }

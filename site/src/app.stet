@@ -1,13 +1,54 @@
 // The page: a picture of the mine, with its figures and controls underneath.
+import icons { Icon }
+import widgets/shortcuts
 import widgets/toasts
 import widgets/tooltips
+import ./page/board { Board }
+import ./page/game
+import ./page/help { Action, Help }
 import ./page/panel { Panel }
 import ./page/stage { Stage }
 
+var listener = shortcuts.Listener()
+var shows_board = false
+var shows_help = false
+
+fn run(chosen: Action) {
+  match chosen {
+    :pause => game.set_speed(if game.speed == 0 { 1 } else { 0 })
+    :slow => game.set_speed(1)
+    :brisk => game.set_speed(3)
+    :fast => game.set_speed(8)
+    :ride => game.toggle_ride()
+    :board => @shows_board = true
+    :help => @shows_help = true
+  }
+}
+
 view Page() {
-  <main class="dark">
-    <Stage/>
+  <main
+    class="dark"
+    on.keydown={if @listener.press(event, help.commands) is some(chosen) { run(chosen) }}
+  >
+    <Stage>
+      <button class="small" aria-pressed={game.focus is :truck(_)} on.click={run(:ride)}>
+        <Icon name={icons.truck}/>"Ride along"
+      </button>
+      <button class="small" on.click={run(:board)}>
+        <Icon name={icons.tower_control}/>"Dispatch"
+      </button>
+      <button
+        class="small icon"
+        aria-label="How to play"
+        data-tip="How to play"
+        on.click={run(:help)}
+      >
+        <Icon name={icons.circle_question_mark}/>
+      </button>
+    </Stage>
     <Panel/>
+    if @shows_board { <Board on.close={@shows_board = false}/> }
+    if @shows_help { <Help on.close={@shows_help = false}/> }
     <toasts.ToastList/>
     <tooltips.Tooltips/>
   </main>

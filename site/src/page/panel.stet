@@ -4,7 +4,8 @@ import ../rules/blend
 import ../rules/geology { Grade, layers }
 import ../rules/stock { truck_count }
 import ./game
-import ./report { LayerReport, Status, Tonnage, charted_loads, percent }
+import ./report { LayerReport, Tonnage, charted_loads, percent }
+import ./words { status_text }
 
 // The chart's top edge, in parts per million.
 const chart_ceiling = 26_000
@@ -80,15 +81,6 @@ fn chart_points(grades: [Int]) -> Text {
       k => "{charted_loads + 1 - grades.size + k},{chart_y(grades[k]).to_fixed(1)}",
     )
     .join(" ")
-}
-
-table status_text(status: Status) -> Str {
-  :buried     => "buried"
-  :no_shovel  => "no shovel"
-  :cut_off    => "cut off"
-  :waiting    => "waiting"
-  :working    => "working"
-  :worked_out => "dug out"
 }
 
 view Stratum(layer: LayerReport) {

@@ -74,3 +74,26 @@ test "nothing is dug while the mine is paused, or once its trucks are called in"
   after = numbers(tab, ".ledger dd")
   expect after[0] == 0 and after[3] > before[3]
 }
+
+test "the dispatcher's board marks the shovel that's furthest behind" {
+  set_time_limit(5m)
+  visit = open(1280, 800)
+  (tab, mine) = (visit.tab, visit.twin.mine)
+  tab.press("p")
+  tab.press("b")
+  expect numbers(tab, ".board tbody td:nth-child(3)")
+    == mine.works.posts.map(post => post.loaded_tons)
+  expect numbers(tab, ".board tbody td:nth-child(4)").sum()
+    == mine.errands().sum(errand => errand.tons)
+
+  (names, behind) =
+    (tab.texts(css(".board tbody tr > :first-child")), numbers(tab, ".board tbody td:nth-child(5)"))
+  expect names.size == 5 and behind.size == 5 and behind.min() != behind.max()
+  for row, name in names {
+    expect name.ends_with("next") == (behind[row] == behind.max())
+  }
+
+  tab.click("Close")
+  tab.click("How to play")
+  expect tab.is_visible("Ride along with a truck")
+}

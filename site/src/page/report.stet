@@ -1,9 +1,9 @@
 // The figures that the page shows, taken from the mine's books.
-import ../land/land { wall_height }
+import fields
 import ../mine/mine { Mine }
 import ../mine/works { Works }
 import ../rules/blend { Blend }
-import ../rules/geology { Grade, Level, layer_count }
+import ../rules/geology { Grade, Level, layer_count, layers }
 
 // The chart of the blend goes back this many loads.
 pub const charted_loads = 90
@@ -24,6 +24,20 @@ pub fn status_of(works: Works, level: Level) -> Status {
 // `share` is in thousandths, for all of the layer's shovels.
 pub data LayerReport { key level: Level, status: Status, share: Int }
 
+// A row of the dispatcher's board. Its amounts are in tons.
+pub data ShovelReport {
+  id: Int,
+  layer: Text,
+  status: Status,
+  share: Int,
+  loaded: Int,
+  coming: Int,
+  behind: Int,
+  is_next: Bool,
+}
+
+pub ShovelReport is fields.Fields
+
 // `dug` is measured from the pit, and isn't just the sum of the other three.
 pub data Tonnage { dug: Int, in_trucks: Int, in_heaps: Int, crushed: Int }
 
@@ -33,6 +47,7 @@ pub data Report {
   total: Blend,
   recent_grades: List<Int>,
   layers: List<LayerReport>,
+  shovels: List<ShovelReport>,
   tonnage: Tonnage,
   fleet: Int,
   depth_meters: Int,
@@ -53,6 +68,7 @@ pub fn Report.of(mine: Mine) -> Report {
       )
       .filter_map(bin => bin.grade()),
     layers: List.filled_by(layer_count, level => layer_report(works, level)),
+    shovels: shovel_reports(mine),
     tonnage: tonnage(works),
     fleet: mine.fleet,
     depth_meters: (-mine.land.rings[0].top).round().to_int_clamped(),
@@ -63,6 +79,21 @@ pub fn Report.of(mine: Mine) -> Report {
 fn layer_report(works: Works, level: Level) -> LayerReport {
   share = works.posts.filter(post => post.level == level).sum(post => post.share)
   LayerReport { level, status: status_of(works, level), share }
+}
+
+fn shovel_reports(mine: Mine) -> List<ShovelReport> {
+  errands = mine.errands()
+  next = mine.works.next_order(errands)?.post.id
+  mine.works.posts.sorted_by(post => post.level).map(post => ShovelReport {
+    id: post.id,
+    layer: layers[post.level].name,
+    status: status_of(mine.works, post.level),
+    share: post.share,
+    loaded: post.loaded_tons,
+    coming: errands.filter(errand => errand.shovel == post.id).sum(errand => errand.tons),
+    behind: post.behind_kg(errands) / 1000,
+    is_next: next == post.id,
+  })
 }
 
 fn tonnage(works: Works) -> Tonnage {

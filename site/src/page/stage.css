@@ -18,5 +18,5 @@ header p { margin: 0.1rem 0 0; font-size: 0.88rem; line-height: 1.35; }
 .notice { position: absolute; inset: 45% 1rem auto; text-align: center; }
 
 .extras { position: absolute; inset: auto auto 0.75rem 0.75rem; display: flex; gap: 0.4rem; }
-.extras button { color: #fff8ea; background: rgb(26 22 18 / 0.85); border-color: transparent; }
-.extras button[aria-pressed="true"] { color: var(--primary-foreground); background: var(--primary); }
+.extras :global(button) { color: #fff8ea; background: rgb(26 22 18 / 0.85); border-color: transparent; }
+.extras :global(button[aria-pressed="true"]) { color: var(--primary-foreground); background: var(--primary); }

@@ -1,6 +1,5 @@
 // The picture, and the pointer's way into it.
 import browser
-import icons { Icon }
 import shading { Vec2, vec2 }
 import extra/gestures
 import extra/zoomable/buttons
@@ -8,7 +7,8 @@ import ./game
 
 fn place_of(event: PointerEvent) -> Vec2 { vec2(F32(event.x), F32(event.y)) }
 
-pub view Stage() {
+// Its children are the buttons in its corner.
+pub view Stage(children: view()) {
   var pointers = gestures.Pointers.new()
 
   // Where the pointer went down, until it has moved far enough to be a drag.
@@ -64,11 +64,7 @@ pub view Stage() {
       <h1>"Trucks in the Striped Pit"</h1>
       <p id="hint">{game.hint}</p>
     </header>
-    <div class="extras">
-      <button class="small" aria-pressed={game.focus is :truck(_)} on.click={game.toggle_ride()}>
-        <Icon name={icons.truck}/>"Ride along"
-      </button>
-    </div>
+    <div class="extras">children()</div>
     <buttons.Buttons
       can_zoom_in={true}
       can_zoom_out={game.focus != :whole_mine}

@@ -7,7 +7,7 @@ import ../play/viewpoint { Focus }
 import ../rules/geology { Level, is_ore, layers }
 import ../rules/ramps { Ramp, gentle_meters }
 import ../rules/stock { TruckId }
-import ./report { percent }
+import ./report { Status, percent }
 
 pub const instructions =
   "Click a layer to place a shovel. Drag along a wall to draw a ramp down it."
@@ -91,4 +91,13 @@ pub fn news_of_job(job: Job) -> Text? {
     :place_shovel(level, _) => "The foreman has put a shovel on the {rock(level)}."
     :clear_ramp(_) | :retire_shovel(_) => none
   }
+}
+
+pub table status_text(status: Status) -> Str {
+  :buried     => "buried"
+  :no_shovel  => "no shovel"
+  :cut_off    => "cut off"
+  :waiting    => "waiting"
+  :working    => "working"
+  :worked_out => "dug out"
 }

@@ -1,0 +1,37 @@
+// How to play, and the keys.
+import widgets/dialog
+import widgets/shortcuts { Command }
+
+pub type Action = pause | slow | brisk | fast | ride | board | help
+
+pub const commands: List<Command<Action>> = [
+  Command { id: :pause, label: "Pause, or go on", keys: "p" },
+  Command { id: :slow, label: "Run at 1×", keys: "1" },
+  Command { id: :brisk, label: "Run at 3×", keys: "2" },
+  Command { id: :fast, label: "Run at 8×", keys: "3" },
+  Command { id: :ride, label: "Ride along with a truck", keys: "r" },
+  Command { id: :board, label: "Show the dispatcher's board", keys: "b" },
+  Command { id: :help, label: "Show this help", keys: "?" },
+]
+
+pub view Help(on.close) {
+  <dialog.Dialog aria-label="How to play" on.close={on.close()}>
+    <h2>"How to play"</h2>
+    <p>
+      "The crusher wants a steady blend of rich and poor ore. A wall can only be dug back where the "
+      "one above has made room, so waste has to be dug too, and hauled to the heaps."
+    </p>
+    <ul>
+      <li>"Click a layer to place a shovel. Click a shovel or a ramp to take it away."</li>
+      <li>
+        "Drag along a wall to draw a ramp. A short one only leads down. The foreman's spiral is "
+        "long, so see how much you can cut from the trip."
+      </li>
+      <li>"To go deeper, draw a ramp on the pit's floor, and put a shovel there."</li>
+      <li>"Scroll or pinch to zoom, and drag the plain to look around."</li>
+      <li>"Switch off the foreman to run the whole mine yourself."</li>
+    </ul>
+    <shortcuts.Sheet commands={commands}/>
+    <footer><button class="primary" on.click={on.close()}>"Close"</button></footer>
+  </dialog.Dialog>
+}
