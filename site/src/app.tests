@@ -101,3 +101,26 @@ test "at night the plain is dark, and the lamps light the yard" {
   expect 0.05 < visit.color_at(plain).r < day.1 * 0.45
   expect visit.color_at(yard).r > day.0 * 0.65
 }
+
+test "the foreman digs the whole mine, and then it becomes a lake" {
+  set_time_limit(10m)
+  visit = open()
+  tab = visit.tab
+  tab.set_frame_rate(4)
+  tab.click("8×")
+  for _ in 0..30 {
+    if not tab.has_text(css("#hint"), "The mine is dug out") { wait(10s) }
+  }
+
+  expect tab.has_text(css("#hint"), "The mine is dug out")
+    and tab.has_text(css("#depth"), "81 m deep")
+  expect tab.texts(css(".share")).all(status => status == "dug out")
+
+  // The pit is the left two thirds of the picture, and its floor would be the gray of bedrock.
+  wait(10s)
+  tab.set_frame_rate(60)
+  wait(250ms)
+  visit.draw()
+  water = visit.color_at_pixel(visit.twin.view.window * vec2(0.33, 0.6))
+  expect water.b > water.r * 2 and water.g > water.r * 1.5
+}

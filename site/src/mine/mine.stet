@@ -2,6 +2,7 @@
 import shading { exp }
 import ../land/land { Land }
 import ../rules/dispatch { Errand }
+import ../rules/geology { layer_count }
 import ../rules/ramps { Ramp }
 import ../rules/stock { truck_count }
 import ./driving
@@ -11,7 +12,7 @@ import ./truck { Truck }
 import ./works { Works }
 
 // Only the first `fleet` trucks are called out of the garage. `trip_seconds` is a running average
-// of how long they take to go down the pit and back.
+// of how long they take to go down the pit and back. `lake` is the depth of the water in the pit.
 pub data Mine {
   works: Works,
   land: Land,
@@ -19,6 +20,7 @@ pub data Mine {
   shovels: List<Shovel> = [],
   fleet: Int = 30,
   trip_seconds: F32 = 40,
+  lake: F32 = 0,
 }
 
 pub fn Mine.new(take works: Works) -> Mine {
@@ -39,6 +41,19 @@ pub fn Mine.step(edit self, seconds: F32) {
     if @trucks[id].duty is not :in_garage { @drive(id, seconds) }
     if @trucks[id].drive.has_arrived() { haulage.carry_on(edit self, id, seconds) }
   }
+
+  if @is_closed() { @flood(seconds) }
+}
+
+// A mine closes when every layer is dug out, and the last truck is home.
+pub fn Mine.is_closed(self) -> Bool {
+  @trucks.all(truck => truck.duty is :in_garage) and @works.is_worked_out(layer_count - 1)
+}
+
+// The water rises quickly at first, and stops short of the top two benches.
+fn Mine.flood(edit self, seconds: F32) {
+  for shovel in @shovels { @works.remove_shovel(shovel.id) }
+  @lake += (land.wall_height * F32(layer_count - 2) - 2 - @lake) * seconds / 30
 }
 
 // Brings what's seen into line with the books. This goes on even while the mine is paused.

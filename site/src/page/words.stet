@@ -17,6 +17,7 @@ pub const in_the_way = "Another ramp is in the way."
 fn rock(level: Level) -> Text { layers[level].name.lower_ascii() }
 
 pub fn hint(mine: Mine, intent: Intent?, focus: Focus) -> Text {
+  if mine.is_closed() { return epitaph(mine) }
   match intent {
     none | some(:tap(_)) if focus is :truck(id) => commentary(mine, id)
     none => instructions
@@ -25,6 +26,11 @@ pub fn hint(mine: Mine, intent: Intent?, focus: Focus) -> Text {
     some(:draw(ramp, true)) => describe(ramp)
     some(:tap(aim)) => tap_hint(mine, aim)
   }
+}
+
+fn epitaph(mine: Mine) -> Text {
+  copper_tons = mine.works.stock.crusher.total.copper_grams / 1_000_000
+  "The mine is dug out, and rain is filling the pit. It gave {copper_tons.with_commas()} tons of copper. Start over to dig another."
 }
 
 fn describe(ramp: Ramp) -> Text {

@@ -6,6 +6,7 @@ import ../mine/mine { Mine }
 import ../play/hand { Intent }
 import ./dust { Dust }
 import ./ground
+import ./lake
 import ./lamps
 import ./light { Light }
 import ./machines
@@ -40,12 +41,15 @@ pub fn draw(
     ground.draw(edit pass, mine.land, light)
   })
 
+  // The ground's heights are rounded, so a dry pit's water is kept well below its floor.
+  water_height = mine.land.rings[0].top + mine.lake - 0.5
   sketch = sketch_of(camera, mine, dust, intent, light)
   frame.render_to_screen(black, (edit pass) => {
     pass.camera = camera
     pass.fill(pixel => {
       vignette = 1.14 - (pixel.uv - 0.5).length_squared() * 0.6
-      lit = terrain.load(pixel.column(), pixel.row()).rgb()
+      seen = terrain.load(pixel.column(), pixel.row())
+      lit = lake.over(seen.rgb(), water_height - seen.a, pixel.position_2d(), light)
       light.with_lamps(lit, lamplight.sample(pixel.uv).rgb()) * vignette
     })
 

@@ -14,6 +14,7 @@ const bare_rim: F32 = 16
 pub type Aim = shovel(id: Int) | ramp(Ramp) | layer(Level, Sector)
 
 pub fn aim_at(mine: Mine, point: Vec2) -> Aim? {
+  if mine.is_closed() { return none }
   for shovel in mine.shovels {
     if (project(shovel.place(mine.land) + vec3(0, 0, 5)) - point).length() < 9 {
       return :shovel(shovel.id)

@@ -42,6 +42,7 @@ pub fn Hand.move_to(edit self, mine: Mine, point: Vec2) {
 // A stroke keeps to the wall where it begins, so it needn't be drawn neatly. Returns false if
 // there's no wall there.
 pub fn Hand.begin_stroke(edit self, mine: Mine, point: Vec2) -> ignorable Bool {
+  if mine.is_closed() { return false }
   level = layer_at(mine.land, point) else return false
   @stroke = Stroke { level, start: bearing_at(mine.land, level, point) }
   true
