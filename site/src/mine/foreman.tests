@@ -50,3 +50,12 @@ test "the foreman waits before he undoes the player's work, and does nothing whe
   expect foreman.work(edit mine, 0.05) is some(:place_shovel(0, _))
   expect mine.fleet == 30
 }
+
+test "no target that the player can set stops the mine from being finished" (steps: u8) {
+  set_time_limit(2m)
+  var works = going_concern()
+  works.target = 6_000 + Int(steps % 33) * 500
+  catch_up(edit works)
+  while works.haul_at_once() { catch_up(edit works) }
+  expect works.is_worked_out(layer_count - 1)
+}

@@ -93,3 +93,14 @@ test "whatever the player does, every truck delivers its load and gets home" (
   expect mine.trucks.all(truck => truck.duty is :in_garage)
   expect mine.works.stock.beds.all(bed => bed.tons == 0)
 }
+
+test "with trucks on the road, no shovel strays far from its share" {
+  set_time_limit(2m)
+  var mine = busy_mine()
+  for _ in 0..120 {
+    mine.run_for(1)
+    errands = mine.errands()
+    expect errands.size == mine.trucks.count(truck => truck.duty is :fetching(_))
+    expect mine.works.posts.all(post => post.behind_kg(errands).abs() < 600_000)
+  }
+}

@@ -44,9 +44,14 @@ pub fn Works.mean_radius(self, level: Level) -> Radius {
   @stock.pit.walls[level].sum() / sector_count
 }
 
-// Whether a wall has reached the limit of the lease, and can never move again.
+// Whether a layer has no rock left, and none above it has any to uncover more. This goes by tons
+// and not by radius, since no truck is sent for a sliver that weighs nothing.
 pub fn Works.is_worked_out(self, level: Level) -> Bool {
-  @stock.pit.walls[level].all(radius => radius == pit.lease - level * pit.least_bench)
+  for above in 0..=level {
+    if @stock.pit.room(above) > 0 { return false }
+  }
+
+  true
 }
 
 // Brings the ramps' lengths, the shovels' places and their shares up to date with the pit.

@@ -33,3 +33,15 @@ test "there are only so many shovels" {
   works.remove_shovel(3)
   expect works.post(3) is none and works.place_shovel(0, 0)
 }
+
+test "a layer is worked out even if a weightless sliver of it is left" {
+  var works = Works()
+  for level in 0..layer_count {
+    for sector in 0..sector_count {
+      is_sliver = level == 8 and sector == 0
+      works.stock.dig(level, level, sector, if is_sliver { 519 } else { pit.lease })
+    }
+  }
+
+  expect works.stock.pit.walls[8][0] < works.stock.pit.limit(8, 0) and works.is_worked_out(8)
+}

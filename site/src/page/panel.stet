@@ -13,8 +13,8 @@ const chart_ceiling = 26_000
 pub view Panel() {
   <footer class="panel">
     <Blend/>
-    <section class="strata" aria-label="Each layer's share of the trucks">
-      <h2>"Share of the trucks"</h2>
+    <section class="strata" aria-label="Each layer's share of the digging">
+      <h2>"Share of the digging"</h2>
       <ol>
         for layer in game.figures.layers { <Stratum layer={layer}/> }
       </ol>

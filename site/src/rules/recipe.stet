@@ -1,4 +1,4 @@
-// Each shovel's share of the trucks. Rich and poor ore are balanced so that the crusher gets the
+// Each shovel's share of the digging. Rich and poor ore are balanced so that the crusher gets the
 // grade that it asks for.
 import ./dispatch { Share, whole }
 import ./geology { Grade, Level, is_ore, layers }

@@ -61,6 +61,9 @@ pub fn Stock.heaped_on(self, level: Level, heap: HeapId) -> Int {
 // this does nothing if the truck has another's.
 pub fn Stock.dig(edit self, truck: TruckId, level: Level, sector: Sector, radius: Radius) {
   claim @beds[truck].tons == old @beds[truck].tons + @pit.dug(level) - old @pit.dug(level)
+  claim if old @beds[truck].tons == 0 or old @beds[truck].level == level {
+    @pit.walls[level][sector] >= min(radius, old @pit.limit(level, sector))
+  }
 
   bed = @beds[truck]
   if bed.tons > 0 and bed.level != level { return }
