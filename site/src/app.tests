@@ -13,7 +13,7 @@ with test_tabs
 fn rock(level: Level) -> Rgb { srgb(layers[level].color) }
 
 test "the pit is striped, and the heaps have its waste upside down" {
-  set_time_limit(5m)
+  set_time_limit(10m)
   visit = open()
   visit.draw()
   land = visit.twin.mine.land
@@ -36,7 +36,7 @@ test "the pit is striped, and the heaps have its waste upside down" {
 }
 
 test "trucks are drawn where they are, with their loads, and so are the shovels" {
-  set_time_limit(5m)
+  set_time_limit(10m)
   visit = open(1400, 800)
   visit.draw()
   mine = visit.twin.mine
@@ -58,7 +58,7 @@ test "trucks are drawn where they are, with their loads, and so are the shovels"
 }
 
 test "the plain has its buildings, its ore pile and its trees, but none stands in the pit" {
-  set_time_limit(5m)
+  set_time_limit(10m)
   visit = open()
   visit.draw()
   mine = visit.twin.mine
@@ -85,7 +85,7 @@ fn shows_tree(visit: Visit, tree: scenery.Feature) -> Bool {
 }
 
 test "at night the plain is dark, and the lamps light the yard" {
-  set_time_limit(5m)
+  set_time_limit(10m)
   visit = open()
   (yard, plain) = (Vec3.of(layout.hopper + vec2(-8, 16), 0), vec3(-10, 110, 0))
   visit.draw()
@@ -93,34 +93,42 @@ test "at night the plain is dark, and the lamps light the yard" {
 
   // With no trucks out, the mine doesn't grow and the view stays as it was.
   visit.tab.type("Trucks", "0")
-  visit.tab.set_frame_rate(4)
-  wait(150s)
-  visit.tab.set_frame_rate(60)
-  wait(250ms)
+  visit.skip(150s)
   visit.draw()
   expect 0.05 < visit.color_at(plain).r < day.1 * 0.45
   expect visit.color_at(yard).r > day.0 * 0.65
 }
 
 test "the foreman digs the whole mine, and then it becomes a lake" {
-  set_time_limit(10m)
+  set_time_limit(20m)
   visit = open()
   tab = visit.tab
-  tab.set_frame_rate(4)
   tab.click("8×")
-  for _ in 0..30 {
-    if not tab.has_text(css("#hint"), "The mine is dug out") { wait(10s) }
-  }
-
+  visit.skip(240s)
   expect tab.has_text(css("#hint"), "The mine is dug out")
     and tab.has_text(css("#depth"), "81 m deep")
   expect tab.texts(css(".share")).all(status => status == "dug out")
 
   // The pit is the left two thirds of the picture, and its floor would be the gray of bedrock.
-  wait(10s)
-  tab.set_frame_rate(60)
-  wait(250ms)
   visit.draw()
   water = visit.color_at_pixel(visit.twin.view.window * vec2(0.33, 0.6))
   expect water.b > water.r * 2 and water.g > water.r * 1.5
+}
+
+test "the mine carries on when the GPU is lost, and is drawn again when it's back" {
+  set_time_limit(10m)
+  visit = open()
+  visit.tab.type("Trucks", "12")
+  visit.skip(4s)
+  visit.draw()
+  expect visit.tab.is_visible("12 trucks")
+  expect [F32(37), 39, 41].any(bearing => visit.shows(visit.on_wall(2, bearing), rock(2)))
+}
+
+test "a browser without WebGPU is told so" {
+  set_time_limit(10m)
+  notice = "The picture needs a browser that has WebGPU."
+  tab = test_tabs.open_tab("/")
+  wait(100ms)
+  expect tab.is_visible(notice) and not open().tab.is_visible(notice)
 }

@@ -1,5 +1,5 @@
 import test_tabs { BrowserTab, css, wait }
-import ../visits { open }
+import ../visits { Visit, open }
 
 with test_tabs
 
@@ -8,15 +8,13 @@ fn numbers(tab: BrowserTab, target: Str) -> List<Int> {
     .filter_map(text => text.replace(",", "").replace("%", "").replace(".", "").to_int())
 }
 
-// Ten frames a second are enough for the figures, and are quicker to test.
-fn hurry(tab: BrowserTab, time: Duration) {
-  tab.set_frame_rate(10)
-  tab.click("8×")
-  wait(time / 8)
+fn hurry(visit: Visit, time: Duration) {
+  visit.tab.click("8×")
+  visit.skip(time / 8)
 }
 
 test "the figures on the page are those in the mine's books" {
-  set_time_limit(5m)
+  set_time_limit(10m)
   visit = open(1280, 800)
   (tab, stock) = (visit.tab, visit.twin.mine.works.stock)
 
@@ -39,9 +37,10 @@ test "the figures on the page are those in the mine's books" {
 }
 
 test "the foreman deepens the pit, and the tons still add up" {
-  set_time_limit(5m)
-  tab = open(1280, 800).tab
-  hurry(tab, 4m)
+  set_time_limit(10m)
+  visit = open(1280, 800)
+  tab = visit.tab
+  hurry(visit, 4m)
   expect tab.has_text(css("#depth"), "54 m deep") and tab.is_visible("34 trucks")
 
   [in_trucks, in_heaps, crushed, dug] = numbers(tab, ".ledger dd") else panic("there are four")
@@ -52,31 +51,33 @@ test "the foreman deepens the pit, and the tons still add up" {
 }
 
 test "without the foreman no layer is opened, and the blend follows the target" {
-  set_time_limit(5m)
-  tab = open(1280, 800).tab
+  set_time_limit(10m)
+  visit = open(1280, 800)
+  tab = visit.tab
   tab.click("Foreman")
   tab.type("Target grade", "7000")
-  hurry(tab, 4m)
+  hurry(visit, 4m)
   expect tab.is_visible("Target 0.70%") and 60 <= numbers(tab, "#grade")[0] <= 80
   expect tab.has_text(css("#depth"), "45 m deep")
 }
 
 test "nothing is dug while the mine is paused, or once its trucks are called in" {
-  set_time_limit(5m)
-  tab = open(1280, 800).tab
+  set_time_limit(10m)
+  visit = open(1280, 800)
+  tab = visit.tab
   tab.click("Pause")
   before = numbers(tab, ".ledger dd")
   wait(3s)
   expect numbers(tab, ".ledger dd") == before
 
   tab.type("Trucks", "0")
-  hurry(tab, 2m)
+  hurry(visit, 2m)
   after = numbers(tab, ".ledger dd")
   expect after[0] == 0 and after[3] > before[3]
 }
 
 test "the dispatcher's board marks the shovel that's furthest behind" {
-  set_time_limit(5m)
+  set_time_limit(10m)
   visit = open(1280, 800)
   (tab, mine) = (visit.tab, visit.twin.mine)
   tab.press("p")

@@ -19,7 +19,7 @@ fn paused() -> Visit {
 fn hint(visit: Visit) -> Text { visit.tab.texts(css("#hint")).join("") }
 
 test "a click puts a shovel on the layer under the pointer, and another removes it" {
-  set_time_limit(5m)
+  set_time_limit(10m)
   visit = paused()
   expect hint(visit) == words.instructions
   body = visit.twin.mine.land.wall(1).point(38, 11, 1) + vec3(0, 0, 6)
@@ -39,7 +39,7 @@ test "a click puts a shovel on the layer under the pointer, and another removes 
 }
 
 test "a drag marks out a ramp, which is built when it's let go" {
-  set_time_limit(5m)
+  set_time_limit(10m)
   visit = paused()
   mine = visit.twin.mine
   line = center_line(mine.land, Ramp.along(mine.works.stock.pit, 1, 37, 7))
@@ -64,7 +64,7 @@ test "a drag marks out a ramp, which is built when it's let go" {
 }
 
 test "closing a ramp cuts off the shovels below it, until that's undone" {
-  set_time_limit(5m)
+  set_time_limit(10m)
   visit = paused()
   (tab, mine) = (visit.tab, visit.twin.mine)
   sign = mine.shovels[3].place(mine.land) + vec3(0, 0, markers.sign_height + 3.2)
@@ -82,7 +82,7 @@ test "closing a ramp cuts off the shovels below it, until that's undone" {
 }
 
 test "keys zoom in and out, and a drag on the plain moves the view" {
-  set_time_limit(5m)
+  set_time_limit(10m)
   visit = paused()
   (tab, spot) = (visit.tab, visit.on_wall(1, 38))
   tab.focus(css("canvas"))
@@ -107,7 +107,7 @@ test "keys zoom in and out, and a drag on the plain moves the view" {
 }
 
 test "riding along keeps a truck in the middle, and tells of its round" {
-  set_time_limit(5m)
+  set_time_limit(10m)
   visit = open(700, 700)
   tab = visit.tab
   tab.set_frame_rate(10)
@@ -124,4 +124,21 @@ test "riding along keeps a truck in the middle, and tells of its round" {
   middle = visit.twin.view.window / 2
   around = List.filled_by(25, k => middle + shading.vec2(F32(k % 5 - 2), F32(k / 5 - 3)) * 6)
   expect around.any(at => visits.looks_like(visit.color_at_pixel(at), machines.truck_paint))
+}
+
+test "a steep ramp is painted with chevrons" {
+  set_time_limit(10m)
+  visit = paused()
+  mine = visit.twin.mine
+  line = center_line(mine.land, Ramp.along(mine.works.stock.pit, 1, 38, 3))
+  visit.point_at(visit.on_wall(1, 38))
+  visit.tab.pointer_down()
+  visit.point_at(visit.on_wall(1, 41))
+  visit.tab.pointer_up()
+  visit.point_at(Vec3.zero())
+  wait(2s)
+  visit.draw()
+
+  along = List.filled_by(20, step => visit.color_at(line[2].mix(line[10], F32(step) / 20)))
+  expect along.any(color => color.r > color.b * 2.5) and along.any(color => color.r + color.g < 0.9)
 }

@@ -74,10 +74,6 @@ pub fn Viewpoint.to_picture(self, place: Vec2) -> Vec2 {
   (place - @window / 2) / @lens.scale + @lens.center
 }
 
-pub fn Viewpoint.to_window(self, at: Vec3) -> Vec2 {
-  (project(at) - @lens.center) * @lens.scale + @window / 2
-}
-
 fn overview(land: Land, window: Vec2) -> Lens {
   (low, high) = bounds(land)
   Lens.fitting(low, high, window)
