@@ -11,6 +11,9 @@ import ./play/viewpoint { Viewpoint }
 
 const longest_step: F32 = 0.05
 
+// This is long enough for the first trucks to have been all the way round.
+const warm_up_steps = 1300
+
 // `time` is the seconds that it has been watched.
 pub type World {
   pub mine: Mine,
@@ -24,7 +27,7 @@ pub type World {
 // The mine is already at work, with its trucks spread along the roads.
 pub fn World.new(window: Vec2) -> World {
   var mine = Mine(foreman.going_concern())
-  for _ in 0..1300 { mine.step(longest_step) }
+  for _ in 0..warm_up_steps { mine.step(longest_step) }
   World { view: Viewpoint(mine.land, window), mine }
 }
 
@@ -46,15 +49,18 @@ pub fn World.advance(edit self, seconds: F32, speed: Int) -> List<Job> {
     @dust.blow(@mine, seconds)
   }
 
-  var jobs = List<Job>()
-  mine_seconds = seconds * F32(speed)
-  steps = (mine_seconds / longest_step).ceil().to_int_clamped(0, 1000)
-  for _ in 0..steps {
-    @mine.step(mine_seconds / F32(steps))
-    if @foreman.work(edit @mine, mine_seconds / F32(steps)) is some(job) { jobs.push(job) }
-  }
-
+  jobs = @run_mine(seconds * F32(speed))
   @view.follow(@mine, seconds, speed)
+  jobs
+}
+
+fn World.run_mine(edit self, seconds: F32) -> List<Job> {
+  var jobs = List<Job>()
+  steps = (seconds / longest_step).ceil().to_int_clamped(0, 1000)
+  for _ in 0..steps {
+    @mine.step(seconds / F32(steps))
+    if @foreman.work(edit @mine, seconds / F32(steps)) is some(job) { jobs.push(job) }
+  }
 
   // Shares are worked out for each truck that's sent, but the page shows them in between.
   @mine.works.replan(@mine.errands())

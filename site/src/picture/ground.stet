@@ -17,8 +17,15 @@ const pieces = sector_count * 5
 const triangles: List<u32> =
   List.filled_by(pieces * 6, k => u32(k / 6 * 2 + [0, 1, 2, 2, 1, 3][k % 6]))
 
-// What's needed to paint any ring. `own` is the index of the one that's being painted.
-type Painter { rings: gpu.Buffer<Ring>, corners: gpu.Buffer<u32>, light: Light, own: u8 = 0 }
+// What's needed to paint a ring. `own` is its index, and `casters` are those of the two rings whose
+// shadows may fall on it.
+type Painter {
+  rings: gpu.Buffer<Ring>,
+  corners: gpu.Buffer<u32>,
+  light: Light,
+  own: u8 = 0,
+  casters: (u8, u8) = (0, 0),
+}
 
 // The picture's alpha is the height of the ground, which tells what it hides.
 pub fn draw(edit pass: RenderPass, land: Land, light: Light) {
@@ -30,11 +37,13 @@ pub fn draw(edit pass: RenderPass, land: Land, light: Light) {
 
   for index, ring in land.rings {
     painter.own = u8(index)
+    painter.casters = (u8(index), u8(min(index + 1, land.rings.size - 1)))
     if ring.growth > 0 {
       painter.paint_wall(edit pass, ring.color, is_loose: index > plain_index)
     }
 
     if index == plain_index {
+      painter.casters = (u8(tier_index(0, 0)), u8(tier_index(1, 0)))
       painter.paint(edit pass, :top, spot => surfaces.plain(ring.color, spot))
     } else {
       (rock, growth) = (ring.color, ring.growth)
@@ -124,18 +133,10 @@ fn wall_normal(ring: Ring, bearing: F32) -> Vec3 {
   Vec3.of(along.perpendicular().normalize_or_zero() * (-0.8 * ring.outward), 0.6)
 }
 
-// Only the ring's own wall and the next one up can shade it, but the plain lies beside both heaps.
 fn Painter.sunshine(self, spot: Spot) -> F32 {
-  nearest: u8 = if @own == plain_index and spot.drop == 0 { u8(tier_index(1, 0)) } else { @own }
-  next = if @own == plain_index and spot.drop > 0 {
-    @own
-  } else {
-    min(Int(@own) + 1, @rings.size - 1)
-  }
-
   unshaded = min(
-    shadow_of(@rings.items()[nearest], spot.at, @light),
-    shadow_of(@rings.items()[next], spot.at, @light),
+    shadow_of(@rings.items()[@casters.0], spot.at, @light),
+    shadow_of(@rings.items()[@casters.1], spot.at, @light),
   )
   @light.catch_of(spot.normal) * unshaded * @light.clearness(spot.at.xy())
 }
