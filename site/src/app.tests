@@ -5,6 +5,7 @@ import ./land/layout
 import ./picture/machines
 import ./picture/plant
 import ./picture/scenery
+import ./play/aim
 import ./rules/geology { Level, layers }
 import ./visits { Visit, open }
 
@@ -84,19 +85,25 @@ fn shows_tree(visit: Visit, tree: scenery.Feature) -> Bool {
   visits.looks_like(seen, tree.color()) and seen.b < 0.27
 }
 
-test "at night the plain is dark, and the lamps light the yard" {
+test "at night the plain is dark, and lamps light the yard and the top ramp" {
   set_time_limit(10m)
-  visit = open()
+  var visit = open()
   (yard, plain) = (Vec3.of(layout.hopper + vec2(-8, 16), 0), vec3(-10, 110, 0))
   visit.draw()
   day = (visit.color_at(yard).r, visit.color_at(plain).r)
 
-  // With no trucks out, the mine doesn't grow and the view stays as it was.
-  visit.tab.type("Trucks", "0")
   visit.skip(150s)
+  for _ in 0..600 { _ = visit.twin.advance(0.25, 1) }
   visit.draw()
   expect 0.05 < visit.color_at(plain).r < day.1 * 0.45
   expect visit.color_at(yard).r > day.0 * 0.65
+
+  // Between the beams the road's red is about 0.3. A truck is bright too, but has little blue in
+  // it.
+  mine = visit.twin.mine
+  road = aim.center_line(mine.land, mine.works.roads.ramps[0]).map(at => visit.color_at(at))
+  expect road.count(color => color.r > 0.45 and color.b > 0.42) >= 8
+  expect road.count(color => color.r < 0.35) >= 8
 }
 
 test "the foreman digs the whole mine, and then it becomes a lake" {
