@@ -39,10 +39,13 @@ test "trucks below a closed ramp come out by it, and no more go down" {
   expect trucks_below(mine, -10) > 0
 
   mine.works.roads.close(second)
+  mine.run_for(3)
   expect mine.closing_ramps().any(ramp => ramp.is_at(second))
-  mine.run_for(90)
+  expect mine.land.wall(1).ribs[second.head].road == 1
+
+  mine.run_for(87)
   expect mine.closing_ramps().is_empty() and trucks_below(mine, -10) == 0
-  expect trucks_below(mine, -1) > 0
+  expect trucks_below(mine, -1) > 0 and mine.land.wall(1).ribs[second.head].road < 0.01
 }
 
 test "empty trucks take a steep shortcut, and loaded ones go round" {
@@ -55,6 +58,31 @@ test "empty trucks take a steep shortcut, and loaded ones go round" {
   routes = mine.trucks.filter_map(truck => truck.trip()?.route)
   expect routes.any(route => route.down[0].is_at(shortcut))
   expect routes.all(route => not route.up[0].is_at(shortcut))
+
+  // The trucks have to keep to those routes too.
+  var sightings = 0
+  for _ in 0..200 {
+    mine.step(0.05)
+    for id, truck in mine.trucks {
+      at = truck.drive.at
+      if -8 < at.z < -1 and 0 < mine.land.wall(0).bearing_of(at.xy()) < 2 {
+        expect mine.works.stock.beds[id].tons == 0
+        sightings += 1
+      }
+    }
+  }
+
+  expect sightings > 0
+}
+
+test "a loaded truck is slower than an empty one" {
+  set_time_limit(2m)
+  mine = busy_mine()
+  loaded = mine.trucks.filter(truck => truck.duty is :climbing(_) | :delivering(_))
+  expect not loaded.is_empty() and loaded.all(truck => truck.drive.speed <= driving.loaded_speed)
+  expect mine.trucks.any(
+    truck => truck.duty is :fetching(_) and truck.drive.speed > driving.loaded_speed
+  )
 }
 
 type Meddling =
