@@ -65,6 +65,7 @@ test "the plain has its buildings, its ore pile and its trees, but none stands i
   mine = visit.twin.mine
   expect visit.shows(Vec3.of(layout.garage + vec2(8, -4), 11), plant.roofing)
   expect visit.shows(Vec3.of(layout.hopper + vec2(17, -2), 20), plant.roofing)
+  expect visit.shows(Vec3.of(layout.crossroads + vec2(-21, -14), 22), plant.roofing)
 
   pile = List.filled_by(20, k => plant.pile_center() + vec3(F32(k % 5 - 2) * 5, 0, F32(k / 5) * 5))
   expect pile.any(at => visit.shows(at, rock(1))) and pile.any(at => visit.shows(at, rock(3)))
