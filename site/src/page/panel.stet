@@ -4,7 +4,7 @@ import ../rules/blend
 import ../rules/geology { Grade, layers }
 import ../rules/stock { truck_count }
 import ./game
-import ./report { LayerReport, Tonnage, charted_loads, percent }
+import ./report { LayerReport, Tonnage, charted_loads, percent, reading_text }
 import ./words { status_text }
 
 // The chart's top edge, in parts per million.
@@ -28,15 +28,11 @@ view Blend() {
   <section class="blend">
     <h2>"Crusher's blend"</h2>
     <div class="reading">
-      <strong id="grade">
-        {game.figures.bin.grade().map(grade => percent(grade)) else "none"}
-      </strong>
+      <strong id="grade">{reading_text(game.figures.bin_reading)}</strong>
       <small>
         "copper in the last {blend.bin_loads} loads"
         <br/>
-        <span id="total-grade">
-          {game.figures.total.grade().map(grade => percent(grade)) else "none"}
-        </span>
+        <span id="total-grade">{reading_text(game.figures.total_reading)}</span>
         " since the start"
       </small>
     </div>

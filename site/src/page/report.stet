@@ -2,7 +2,7 @@
 import fields
 import ../mine/mine { Mine }
 import ../mine/works { Works }
-import ../rules/blend { Blend }
+import ../rules/blend { is_reading_of }
 import ../rules/geology { Grade, Level, layer_count, layers }
 
 // The chart of the blend goes back this many loads.
@@ -41,10 +41,11 @@ pub ShovelReport is fields.Fields
 // `dug` is measured from the pit, and isn't just the sum of the other three.
 pub data Tonnage { dug: Int, in_trucks: Int, in_heaps: Int, crushed: Int }
 
+// The two readings are in hundredths of a percent, and the other grades in parts per million.
 pub data Report {
   target: Grade,
-  bin: Blend,
-  total: Blend,
+  bin_reading: Int?,
+  total_reading: Int?,
   recent_grades: List<Int>,
   layers: List<LayerReport>,
   shovels: List<ShovelReport>,
@@ -55,12 +56,16 @@ pub data Report {
 }
 
 pub fn Report.of(mine: Mine) -> Report {
+  spec delivered = mine.works.stock.crusher.delivered
+  claim is_reading_of(result.total_reading, delivered)
+  claim is_reading_of(result.bin_reading, delivered[max(delivered.size - 24, 0)..])
+
   (works, crusher) = (mine.works, mine.works.stock.crusher)
   first_charted = max(crusher.delivered.size - charted_loads, 0) + 1
   Report {
     target: works.target,
-    bin: crusher.bin(),
-    total: crusher.total,
+    bin_reading: crusher.bin().reading(),
+    total_reading: crusher.total.reading(),
     recent_grades: List
       .filled_by(
         crusher.delivered.size + 1 - first_charted,
@@ -112,11 +117,13 @@ fn tonnage(works: Works) -> Tonnage {
   }
 }
 
-// A grade in parts per million, as a percentage with two decimals.
-pub fn percent(grade: Int) -> Text {
-  hundredths = (grade + 50) / 100
+pub fn reading_text(reading: Int?) -> Text {
+  hundredths = reading else return "none"
   "{hundredths / 100}.{(hundredths % 100).zero_pad(2)}%"
 }
+
+// A layer's grade or the target, as a percentage with two decimals.
+pub fn percent(grade: Grade) -> Text { reading_text((grade + 50) / 100) }
 
 test percent {
   10_949 => "1.09%"

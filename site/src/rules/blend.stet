@@ -26,6 +26,27 @@ pub fn Blend.grade(self) -> Int? {
   (2 * @copper_grams + @tons).floor_div(2 * @tons)
 }
 
+// The grade as the page shows it, in hundredths of a percent. It's rounded from the totals, since
+// rounding `grade` again would sometimes change the last digit.
+pub fn Blend.reading(self) -> Int? {
+  claim is_reading(result, @tons, @copper_grams)
+
+  if @tons <= 0 { return none }
+  (@copper_grams + 50 * @tons).floor_div(100 * @tons)
+}
+
+// A hundredth of a percent is 100 grams in each ton, and a half is rounded up.
+pub spec fn is_reading(reading: Int?, tons: Int, copper_grams: Int) -> Bool {
+  hundredths = reading else return tons <= 0
+  tons > 0 and -50 * tons <= copper_grams - hundredths * 100 * tons < 50 * tons
+}
+
+// The reading is the exact weighted mix of these loads, to the nearest hundredth of a percent.
+pub spec fn is_reading_of(reading: Int?, loads: [Load]) -> Bool {
+  copper_grams = loads.sum(load => load.tons * layers[load.level].grade)
+  is_reading(reading, loads.sum(load => load.tons), copper_grams)
+}
+
 // Mixing can't make rock richer than its richest load, or poorer than its poorest.
 pub proof fn blend_is_between(loads: [Load], poorest: Grade, richest: Grade) {
   require every load in loads { poorest <= layers[load.level].grade <= richest }

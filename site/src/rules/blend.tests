@@ -23,3 +23,10 @@ test "the bin forgets old loads, and the total doesn't" {
   expect crusher.bin().grade() == 5_000
   expect crusher.total.grade() == 5_760
 }
+
+test "a reading is rounded once, so a mix just under a half is rounded down" {
+  // These come to 10,949.9 parts per million, which is 1.09499%.
+  blend = Blend.of([Load { level: malachite, tons: 329 }, Load { level: azurite, tons: 150 }])
+  expect blend.grade() == 10_950 and blend.reading() == 109
+  expect Blend { tons: 2, copper_grams: 21_900 }.reading() == 110 and Blend {}.reading() is none
+}
