@@ -2,9 +2,9 @@
 import icons { Icon }
 import ../rules/blend
 import ../rules/geology { Grade, layers }
-import ../rules/stock { truck_count }
+import ../rules/stock { Tonnage, truck_count }
 import ./game
-import ./report { LayerReport, Tonnage, charted_loads, percent, reading_text }
+import ./report { LayerReport, charted_loads, percent, reading_text }
 import ./words { status_text }
 
 // The chart's top edge, in parts per million.

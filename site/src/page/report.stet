@@ -4,6 +4,7 @@ import ../mine/mine { Mine }
 import ../mine/works { Works }
 import ../rules/blend { is_reading_of }
 import ../rules/geology { Grade, Level, layer_count, layers }
+import ../rules/stock { Tonnage }
 
 // The chart of the blend goes back this many loads.
 pub const charted_loads = 90
@@ -38,9 +39,6 @@ pub data ShovelReport {
 
 pub ShovelReport is fields.Fields
 
-// `dug` is measured from the pit, and isn't just the sum of the other three.
-pub data Tonnage { dug: Int, in_trucks: Int, in_heaps: Int, crushed: Int }
-
 // The two readings are in hundredths of a percent, and the other grades in parts per million.
 pub data Report {
   target: Grade,
@@ -59,6 +57,7 @@ pub fn Report.of(mine: Mine) -> Report {
   spec delivered = mine.works.stock.crusher.delivered
   claim is_reading_of(result.total_reading, delivered)
   claim is_reading_of(result.bin_reading, delivered[max(delivered.size - 24, 0)..])
+  claim result.tonnage == mine.works.stock.tonnage()
 
   (works, crusher) = (mine.works, mine.works.stock.crusher)
   first_charted = max(crusher.delivered.size - charted_loads, 0) + 1
@@ -74,7 +73,7 @@ pub fn Report.of(mine: Mine) -> Report {
       .filter_map(bin => bin.grade()),
     layers: List.filled_by(layer_count, level => layer_report(works, level)),
     shovels: shovel_reports(mine),
-    tonnage: tonnage(works),
+    tonnage: works.stock.tonnage(),
     fleet: mine.fleet,
     depth_meters: (-mine.land.rings[0].top).round().to_int_clamped(),
     trip_seconds: mine.trip_seconds.round().to_int_clamped(),
@@ -99,22 +98,6 @@ fn shovel_reports(mine: Mine) -> List<ShovelReport> {
     behind: post.behind_kg(errands) / 1000,
     is_next: next == post.id,
   })
-}
-
-fn tonnage(works: Works) -> Tonnage {
-  stock = works.stock
-  var dug = 0, in_heaps = 0
-  for level in 0..layer_count {
-    dug += stock.pit.dug(level)
-    in_heaps += stock.heaped(level)
-  }
-
-  Tonnage {
-    dug,
-    in_trucks: stock.beds.sum(bed => bed.tons),
-    in_heaps,
-    crushed: stock.crusher.total.tons,
-  }
 }
 
 pub fn reading_text(reading: Int?) -> Text {

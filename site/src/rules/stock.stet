@@ -57,6 +57,39 @@ pub fn Stock.heaped_on(self, level: Level, heap: HeapId) -> Int {
   @tips[level][heap * sector_count..(heap + 1) * sector_count].sum()
 }
 
+// `dug` is measured from the pit, and isn't just the sum of the other three.
+pub data Tonnage { dug: Int, in_trucks: Int, in_heaps: Int, crushed: Int }
+
+pub fn Stock.tonnage(self) -> Tonnage {
+  claim result.dug == result.in_trucks + result.in_heaps + result.crushed
+  claim result.dug == range_list(0, layer_count).sum(level => @pit.dug(level))
+  claim result.in_trucks == @beds.sum(bed => bed.tons)
+  claim result.crushed == @crusher.delivered.sum(load => load.tons)
+
+  var dug = 0, in_heaps = 0
+  for level in 0..layer_count {
+    invariant dug == tons_above(@beds, level) + in_heaps + tons_above(@crusher.delivered, level)
+
+    proof one_layer_more(@beds, level)
+    proof one_layer_more(@crusher.delivered, level)
+    dug += @pit.dug(level)
+    in_heaps += @heaped(level)
+  }
+
+  Tonnage { dug, in_trucks: @beds.sum(bed => bed.tons), in_heaps, crushed: @crusher.total.tons }
+}
+
+// The tons in some loads that came from the layers above this one.
+spec fn tons_above(loads: [Load], level: Int) -> Int {
+  loads.sum(load => if load.level < level { load.tons } else { 0 })
+}
+
+proof fn one_layer_more(loads: [Load], level: Level) {
+  claim tons_above(loads, level + 1) == tons_above(loads, level) + tons_of(loads, level)
+
+  if loads.size > 0 { one_layer_more(loads[1..], level) }
+}
+
 // Cuts a wall back toward `radius`, and puts the rock in a truck. A load is all of one layer, so
 // this does nothing if the truck has another's.
 pub fn Stock.dig(edit self, truck: TruckId, level: Level, sector: Sector, radius: Radius) {

@@ -24,3 +24,13 @@ test "a truck takes no second kind of rock" {
   stock.dig(0, 1, 5, 460)
   expect stock.beds[0] == Load { level: 0, tons: 184 } and stock.pit.dug(1) == 0
 }
+
+test "the totals count every layer, wherever its rock has got to" {
+  var stock = Stock()
+  stock.dig(0, 0, 5, 920)
+  stock.dig(1, 1, 5, 690)
+  stock.dig(2, 2, 5, 460)
+  stock.tip(0, 1, 7, 150)
+  stock.crush(1)
+  expect stock.tonnage() == Tonnage { dug: 333, in_trucks: 80, in_heaps: 150, crushed: 103 }
+}
