@@ -77,15 +77,16 @@ fn needs_shovel(works: Works, level: Level) -> Bool {
 }
 
 // A new ramp begins just past the foot of the one above. They wind counterclockwise, which puts the
-// busiest on the far wall, in full view. Only a steep ramp can be in the way.
-fn ramp_job(works: Works, level: Level) -> Job {
+// busiest on the far wall, in full view. He clears a steep ramp that's in the way, and waits for
+// one that's closing.
+fn ramp_job(works: Works, level: Level) -> Job? {
   head = if level == 0 { 46 } else { turned(ramp_end(works, level - 1), -1) }
   ramp = Ramp.along(works.stock.pit, level, head, -12)
   if works.roads.ramps.first_where(other => other.overlaps(ramp)) is some(other) {
     return :clear_ramp(other)
   }
 
-  :build_ramp(ramp)
+  if works.roads.has_room_for(ramp) { :build_ramp(ramp) } else { none }
 }
 
 // The foot of the oldest gentle ramp down a wall that has one.

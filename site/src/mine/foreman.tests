@@ -29,10 +29,18 @@ test "left to himself, the foreman digs out the whole lease, and holds the blend
 test "the foreman replaces a closed ramp, even if a steep one has been put in its place" {
   var works = going_concern()
   second = copy works.roads.ramps[1]
+  steep = Ramp.along(works.stock.pit, 1, second.head, 2)
   works.roads.close(second)
-  expect works.roads.open(Ramp.along(works.stock.pit, 1, second.head, 2))
+  works.roads.demolish(second)
+  expect works.roads.open(steep)
   expect not works.roads.serves(1)
 
+  // He can't build until the steep one is gone, and doesn't say that he has.
+  expect next_job(works) == :clear_ramp(steep)
+  carry_out(edit works, :clear_ramp(steep))
+  expect next_job(works) is none
+
+  works.roads.demolish(steep)
   catch_up(edit works)
   expect works.roads.serves(3)
 }

@@ -3,7 +3,6 @@ import shading { exp }
 import ../land/land { Land }
 import ../rules/dispatch { Errand }
 import ../rules/geology { layer_count }
-import ../rules/ramps { Ramp }
 import ../rules/stock { truck_count }
 import ./driving
 import ./haulage
@@ -58,7 +57,8 @@ fn Mine.flood(edit self, seconds: F32) {
 
 // Brings what's seen into line with the books. This goes on even while the mine is paused.
 pub fn Mine.settle(edit self, seconds: F32) {
-  @land.follow(@works.stock, @closing_ramps() + @works.roads.ramps, 1 - exp(-2.5 * seconds))
+  @demolish_unused_ramps()
+  @land.follow(@works.stock, @works.roads.closing + @works.roads.ramps, 1 - exp(-2.5 * seconds))
   @shovels.retain(shovel => @works.post(shovel.id) is not none)
   for post in @works.posts {
     if @shovels.all(shovel => shovel.id != post.id) { @shovels.push(Shovel(post)) }
@@ -74,18 +74,10 @@ pub fn Mine.errands(self) -> List<Errand> {
 }
 
 // A closed ramp is left standing until the last truck that was sent by it has come out.
-pub fn Mine.closing_ramps(self) -> List<Ramp> {
-  var closing = List<Ramp>()
-  for truck in @trucks {
-    for ramp in truck.ramps() {
-      if not @works.roads.ramps.any(open => open.is_at(ramp))
-          and not closing.any(seen => seen.is_at(ramp)) {
-        closing.push(ramp)
-      }
-    }
+fn Mine.demolish_unused_ramps(edit self) {
+  for ramp in copy @works.roads.closing {
+    if not @trucks.any(truck => truck.needs(ramp)) { @works.roads.demolish(ramp) }
   }
-
-  closing
 }
 
 fn Mine.move_shovels(edit self, seconds: F32) {

@@ -1,6 +1,6 @@
 import ../rules/compass { Sector }
 import ../rules/geology { Level }
-import ../rules/ramps { Turn }
+import ../rules/ramps { Ramp, Turn }
 import ./foreman
 
 fn Mine.run_for(edit self, seconds: Int) {
@@ -40,11 +40,11 @@ test "trucks below a closed ramp come out by it, and no more go down" {
 
   mine.works.roads.close(second)
   mine.run_for(3)
-  expect mine.closing_ramps().any(ramp => ramp.is_at(second))
+  expect mine.works.roads.closing.any(ramp => ramp.is_at(second))
   expect mine.land.wall(1).ribs[second.head].road == 1
 
   mine.run_for(87)
-  expect mine.closing_ramps().is_empty() and trucks_below(mine, -10) == 0
+  expect mine.works.roads.closing.is_empty() and trucks_below(mine, -10) == 0
   expect trucks_below(mine, -1) > 0 and mine.land.wall(1).ribs[second.head].road < 0.01
 }
 
@@ -131,4 +131,17 @@ test "with trucks on the road, no shovel strays far from its share" {
     expect errands.size == mine.trucks.count(truck => truck.duty is :fetching(_))
     expect mine.works.posts.all(post => post.behind_kg(errands).abs() < 600_000)
   }
+}
+
+test "no ramp can be drawn over a closed one until its trucks are out" {
+  set_time_limit(2m)
+  var mine = busy_mine()
+  second = copy mine.works.roads.ramps[1]
+  across = Ramp.along(mine.works.stock.pit, 1, second.foot(), -second.turn)
+  mine.works.roads.close(second)
+  mine.run_for(3)
+  expect not mine.works.roads.open(across)
+
+  mine.run_for(87)
+  expect mine.works.roads.open(across)
 }

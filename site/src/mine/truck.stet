@@ -49,12 +49,12 @@ pub fn Truck.trip(self) -> Trip? {
   }
 }
 
-// The ramps that it's counting on, which have to stay until it's out of the pit.
-pub fn Truck.ramps(self) -> List<Ramp> {
+// Whether it's counting on this ramp, which then has to stay until it's out of the pit.
+pub fn Truck.needs(self, ramp: Ramp) -> Bool {
   match @duty {
-    :fetching(trip) => trip.route.down + trip.route.up
-    :loading(trip) | :climbing(trip) => trip.route.up
-    else => []
+    :fetching(trip) => ramp.is_among(trip.route.down) or ramp.is_among(trip.route.up)
+    :loading(trip) | :climbing(trip) => ramp.is_among(trip.route.up)
+    else => false
   }
 }
 

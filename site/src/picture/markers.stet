@@ -25,7 +25,7 @@ pub fn add_all(edit sketch: Sketch, mine: Mine, intent: Intent?) {
     }
   }
 
-  for ramp in mine.closing_ramps() { add_stakes(edit sketch, mine.land, ramp, bad) }
+  for ramp in mine.works.roads.closing { add_stakes(edit sketch, mine.land, ramp, bad) }
   for shovel in mine.shovels {
     if not mine.works.roads.serves(shovel.level) {
       add_sign(edit sketch, shovel.place(mine.land), bad, is_plus: false)

@@ -48,3 +48,5 @@ pub fn Ramp.overlaps(self, other: Ramp) -> Bool {
 pub fn Ramp.is_at(self, other: Ramp) -> Bool {
   @level == other.level and @head == other.head and @turn == other.turn
 }
+
+pub fn Ramp.is_among(self, others: [Ramp]) -> Bool { others.any(other => other.is_at(self)) }

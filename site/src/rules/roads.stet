@@ -8,22 +8,32 @@ import ./ramps { Ramp }
 // Trucks come to the rim, and leave it, in this sector.
 pub const gate: Sector = 0
 
-pub type Roads { pub readonly ramps: List<Ramp> = [] }
+// `ramps` are open. Those that are `closing` get no new trucks, but haven't been demolished yet.
+pub type Roads { pub readonly ramps: List<Ramp> = [], pub readonly closing: List<Ramp> = [] }
 
 pub fn Roads.new() -> Roads { Roads {} }
 
+// A ramp that's closing is in the way of any other, but can be opened again itself.
 pub fn Roads.has_room_for(self, ramp: Ramp) -> Bool {
   not @ramps.any(other => other.overlaps(ramp))
+    and not @closing.any(other => other.overlaps(ramp) and not other.is_at(ramp))
 }
 
 // Returns false if another ramp is in the way.
 pub fn Roads.open(edit self, ramp: Ramp) -> Bool {
   if not @has_room_for(ramp) { return false }
+  @closing.retain(other => not other.is_at(ramp))
   @ramps.push(ramp)
   true
 }
 
-pub fn Roads.close(edit self, ramp: Ramp) { @ramps.retain(other => not other.is_at(ramp)) }
+pub fn Roads.close(edit self, ramp: Ramp) {
+  @closing += @ramps.filter(other => other.is_at(ramp))
+  @ramps.retain(other => not other.is_at(ramp))
+}
+
+// Takes away a ramp that's closing, and frees its place on the wall.
+pub fn Roads.demolish(edit self, ramp: Ramp) { @closing.retain(other => not other.is_at(ramp)) }
 
 // Ramps move back with their walls, so they get longer and gentler as the pit grows.
 pub fn Roads.survey(edit self, pit: Pit) {

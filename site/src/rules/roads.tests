@@ -33,6 +33,19 @@ test "ramps on one wall can't overlap" {
   expect roads.open(Ramp.along(pit, 1, 44, 8))
 }
 
+test "a closed ramp keeps its place until it's demolished, and can be opened again" {
+  pit = round_pit()
+  var roads = roads_of(pit, [(0, 44, 8)])
+  (first, across) = (Ramp.along(pit, 0, 44, 8), Ramp.along(pit, 0, 10, -6))
+  roads.close(first)
+  expect roads.closing == [first] and not roads.open(across)
+  expect roads.open(first) and roads.closing.is_empty()
+
+  roads.close(first)
+  roads.demolish(first)
+  expect roads.open(across) and not roads.open(first)
+}
+
 test "a steep ramp is a way in, but not a way out" {
   pit = round_pit()
   var roads = roads_of(pit, [(0, 0, 3)])
