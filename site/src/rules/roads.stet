@@ -10,8 +10,17 @@ pub const gate: Sector = 0
 
 // `ramps` are open. Those that are `closing` get no new trucks, but haven't been demolished yet.
 pub type Roads { pub readonly ramps: List<Ramp> = [], pub readonly closing: List<Ramp> = [] }
+  // No ramp is ever built across another, even one that's closing.
+  claim every one in @ramps + @closing {
+    every other in @ramps + @closing { one.is_at(other) or one.is_clear_of(other) }
+  }
 
 pub fn Roads.new() -> Roads { Roads {} }
+
+// Whether a ramp is there to be driven on.
+pub spec fn Roads.has_standing(self, ramp: Ramp) -> Bool {
+  ramp.is_among(@ramps) or ramp.is_among(@closing)
+}
 
 // A ramp that's closing is in the way of any other, but can be opened again itself.
 pub fn Roads.has_room_for(self, ramp: Ramp) -> Bool {
@@ -21,6 +30,14 @@ pub fn Roads.has_room_for(self, ramp: Ramp) -> Bool {
 
 // Returns false if another ramp is in the way.
 pub fn Roads.open(edit self, ramp: Ramp) -> Bool {
+  spec is_free = every other in old @ramps { other.is_clear_of(ramp) }
+    and every other in old @closing { other.is_clear_of(ramp) or other.is_at(ramp) }
+  claim result == is_free
+  claim if result { @ramps == old @ramps + [ramp] } else { identical(self, old self) }
+  claim every other: Ramp {
+    if old @has_standing(other) { @has_standing(other) }
+  }
+
   if not @has_room_for(ramp) { return false }
   @closing.retain(other => not other.is_at(ramp))
   @ramps.push(ramp)
@@ -28,15 +45,29 @@ pub fn Roads.open(edit self, ramp: Ramp) -> Bool {
 }
 
 pub fn Roads.close(edit self, ramp: Ramp) {
+  claim @ramps == (old @ramps).filter(other => not other.is_at(ramp))
+  claim every other: Ramp { @has_standing(other) == old @has_standing(other) }
+
   @closing += @ramps.filter(other => other.is_at(ramp))
   @ramps.retain(other => not other.is_at(ramp))
 }
 
 // Takes away a ramp that's closing, and frees its place on the wall.
-pub fn Roads.demolish(edit self, ramp: Ramp) { @closing.retain(other => not other.is_at(ramp)) }
+pub fn Roads.demolish(edit self, ramp: Ramp) {
+  claim @ramps == old @ramps and not ramp.is_among(@closing)
+  claim every other: Ramp {
+    if old @has_standing(other) and not other.is_at(ramp) { @has_standing(other) }
+  }
+
+  @closing.retain(other => not other.is_at(ramp))
+}
 
 // Ramps move back with their walls, so they get longer and gentler as the pit grows.
 pub fn Roads.survey(edit self, pit: Pit) {
+  claim every ramp in @ramps { ramp.is_measured_on(pit) }
+  claim every ramp: Ramp { ramp.is_among(@ramps) == ramp.is_among(old @ramps) }
+  claim @closing == old @closing
+
   for edit ramp in @ramps { ramp = Ramp.along(pit, ramp.level, ramp.head, ramp.turn) }
 }
 
@@ -51,14 +82,14 @@ pub spec fn Roads.allows(self, route: Route, level: Level) -> Bool {
       and route.down[wall].level == wall
       and @ramps.has(route.up[wall])
       and route.up[wall].level == wall
-      and route.up[wall].meters >= ramps.gentle_meters
+      and route.up[wall].meters >= 60
   }
 }
 
 // Whether a truck can get to the foot of a wall, and bring a load out.
 pub fn Roads.serves(self, level: Level) -> Bool {
   claim result == every wall in 0..=level {
-    any ramp in @ramps { ramp.level == wall and ramp.meters >= ramps.gentle_meters }
+    any ramp in @ramps { ramp.level == wall and ramp.meters >= 60 }
   }
 
   for wall in 0..=level {

@@ -39,6 +39,8 @@ test "a closed ramp keeps its place until it's demolished, and can be opened aga
   (first, across) = (Ramp.along(pit, 0, 44, 8), Ramp.along(pit, 0, 10, -6))
   roads.close(first)
   expect roads.closing == [first] and not roads.open(across)
+  expect not roads.open(Ramp.along(pit, 0, 44, 7)) and not roads.open(Ramp.along(pit, 0, 45, 8))
+  expect roads.open(Ramp.along(pit, 1, 44, 8)) and roads.closing == [first]
   expect roads.open(first) and roads.closing.is_empty()
 
   roads.close(first)
