@@ -20,6 +20,11 @@ pub type Works {
   pub target: Grade = 11_000,
   next_id: Int = 1,
 }
+  // No two shovels have the same id, so a truck or a load is never counted for the wrong one.
+  claim every later in 0..@posts.size {
+    every earlier in 0..later { @posts[earlier].id < @posts[later].id }
+  }
+  claim every post in @posts { post.id < @next_id }
 
 pub fn Works.new() -> Works { Works {} }
 
@@ -56,6 +61,13 @@ pub fn Works.is_worked_out(self, level: Level) -> Bool {
 
 // Brings the ramps' lengths, the shovels' places and their shares up to date with the pit.
 pub fn Works.replan(edit self, errands: [Errand]) {
+  claim every ramp in @roads.ramps { ramp.is_measured_on(@stock.pit) }
+
+  // What each shovel has dug, and what it's owed, is never forgotten.
+  claim @posts.size == old @posts.size and every at, before in old @posts {
+    @posts[at] == Post { ..before, share: @posts[at].share, sector: @posts[at].sector }
+  }
+
   @roads.survey(@stock.pit)
   bids = @posts.map(post => Bid { level: post.level, urge: @urge(post.level, errands) })
   shares = recipe.shares(bids, @target)
@@ -99,12 +111,24 @@ pub fn Works.next_order(self, errands: [Errand]) -> Order? {
   dispatch.choose(@posts, errands, @roads, @stock.pit)
 }
 
-// Has a shovel fill an empty truck.
+// Has a shovel fill a truck.
 pub fn Works.load(edit self, shovel: Int, truck: TruckId, capacity: Size) {
+  // The dispatcher's books get the tons that came out of the wall, which may not fill the truck.
+  claim if old @post(shovel) is some(loader) {
+    dug = @stock.pit.dug(loader.level) - old @stock.pit.dug(loader.level)
+    @posts.size == old @posts.size and every at, before in old @posts {
+      @posts[at].loaded_tons == before.loaded_tons + (if before.id == shovel { dug } else { 0 })
+        and @posts[at].due_kg == before.due_kg + dug * before.share
+    }
+  } else {
+    identical(self, old self)
+  }
+
   at = @posts.find_where(post => post.id == shovel) else return
+  carried = @stock.beds[truck].tons
   edit loader = @posts[at]
   loader.sector = earthworks.load(edit @stock, truck, capacity, loader.level, loader.sector)
-  for edit post in @posts { post.note_load(shovel, @stock.beds[truck].tons) }
+  for edit post in @posts { post.note_load(shovel, @stock.beds[truck].tons - carried) }
 }
 
 // Where a load is to go: the crusher, or a place on a heap.

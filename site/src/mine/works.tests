@@ -45,3 +45,32 @@ test "a layer is worked out even if a weightless sliver of it is left" {
 
   expect works.stock.pit.walls[8][0] < works.stock.pit.limit(8, 0) and works.is_worked_out(8)
 }
+
+test "a load that doesn't fill its truck is booked at what it weighs" {
+  var works = Works()
+  works.stock.dig(0, 0, 5, 440)
+  expect works.place_shovel(1, 5) and works.place_shovel(0, 5)
+  works.posts[0].share = 600
+  works.posts[1].share = 400
+
+  works.load(1, 1, 180)
+  expect works.stock.beds[1].tons == 11
+  expect works.posts.map(post => (post.loaded_tons, post.due_kg)) == [(11, 6_600), (0, 4_400)]
+}
+
+test "a ramp is measured again before a truck is sent by it" {
+  var works = Works()
+  for sector in 0..sector_count { works.stock.dig(0, 0, sector, 1000) }
+  expect works.place_shovel(0, 0) and works.roads.open(ramps.Ramp.along(works.stock.pit, 0, 0, 4))
+  works.replan([])
+  expect works.next_order([]) is none
+
+  // This is the last decimeter at which it's 59 meters long.
+  for sector in 0..4 { works.stock.dig(0, 0, sector, 1146) }
+  works.replan([])
+  expect works.roads.ramps[0].meters == 59 and works.next_order([]) is none
+
+  for sector in 0..4 { works.stock.dig(0, 0, sector, 1147) }
+  works.replan([])
+  expect works.next_order([])?.route.up[0].meters == 60
+}
