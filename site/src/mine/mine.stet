@@ -1,7 +1,7 @@
 // The whole mine in motion: its books, its ground and its machines.
 import shading { exp }
 import ../land/land { Land }
-import ../rules/dispatch { Errand }
+import ../rules/dispatch { Errand, Post }
 import ../rules/geology { layer_count }
 import ../rules/stock { truck_count }
 import ./driving
@@ -65,11 +65,32 @@ pub fn Mine.settle(edit self, seconds: F32) {
   }
 }
 
-// The trucks that have been sent to a shovel, and haven't been loaded yet.
+// The trucks that have been sent to a shovel, and haven't been loaded yet. One whose shovel has
+// been taken away never will be, so it's left out.
 pub fn Mine.errands(self) -> List<Errand> {
+  claim result.sum(errand => errand.tons) == tons_coming_to_any(@trucks, @works.posts)
+  claim every post in @works.posts {
+    result.sum(errand => if errand.shovel == post.id { errand.tons } else { 0 })
+      == tons_coming_to(@trucks, post)
+  }
+
   @trucks.filter_map(truck => {
     :fetching(trip) = truck.duty else return none
+    if @works.posts.all(post => post.id != trip.shovel) { return none }
     Errand { shovel: trip.shovel, tons: truck.capacity }
+  })
+}
+
+// What the trucks on their way to a shovel can carry.
+pub spec fn tons_coming_to(trucks: [Truck], post: Post) -> Int {
+  trucks.sum(truck => if truck.is_bound_for(post.id) { truck.capacity } else { 0 })
+}
+
+pub spec fn tons_coming_to_any(trucks: [Truck], posts: [Post]) -> Int {
+  trucks.sum(truck => if posts.any(post => truck.is_bound_for(post.id)) {
+    truck.capacity
+  } else {
+    0
   })
 }
 

@@ -145,3 +145,14 @@ test "no ramp can be drawn over a closed one until its trucks are out" {
   mine.run_for(87)
   expect mine.works.roads.open(across)
 }
+
+test "the dispatcher counts each truck at its own size, but not one whose shovel has gone" {
+  var mine = Mine(foreman.going_concern())
+  mine.fleet = 2
+  while mine.errands().size < 2 { mine.step(0.05) }
+  [big, small] = mine.errands() else panic("there are two")
+  expect big.tons == 260 and small.tons == 180 and big.shovel != small.shovel
+
+  mine.works.remove_shovel(big.shovel)
+  expect mine.errands() == [small]
+}

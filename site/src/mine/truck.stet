@@ -58,6 +58,10 @@ pub fn Truck.needs(self, ramp: Ramp) -> Bool {
   }
 }
 
+pub spec fn Truck.is_bound_for(self, shovel: Int) -> Bool {
+  @duty is :fetching(trip) and trip.shovel == shovel
+}
+
 pub fn Truck.is_loading_at(self, shovel: Int) -> Bool {
   @duty is :loading(trip) and trip.shovel == shovel
 }
