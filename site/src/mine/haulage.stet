@@ -5,18 +5,28 @@ import ../land/land
 import ../land/layout
 import ../land/ring { sector_at }
 import ../rules/compass { steps_between, turned }
+import ../rules/dispatch { Post }
 import ../rules/stock { TruckId }
-import ./mine { Mine }
+import ./mine { Mine, tons_coming_to, tons_coming_to_any }
 import ./paths { Waypoint }
 import ./shovel { Shovel }
-import ./truck { Duty, Trip, loading_seconds, tipping_seconds }
-import ./works { Outlet }
+import ./truck { Duty, Trip, Truck, loading_seconds, tipping_seconds }
+import ./works { Outlet, Works }
 
 // A shovel can load a truck that's this many meters along the wall from it.
 const reach: F32 = 16
 
 // Decides what a truck does next, once it has come to the end of its path.
 pub fn carry_on(edit mine: Mine, id: TruckId, seconds: F32) {
+  // A trip only begins by the dispatcher's rule, and then keeps its shovel and its route.
+  claim if mine.trucks[id].trip() is some(trip) {
+    if (old mine.trucks[id].duty) is :fetching(before) | :loading(before) {
+      trip == Trip { ..before, sector: trip.sector }
+    } else {
+      is_rightly_sent(trip, mine.works, old mine.trucks)
+    }
+  }
+
   waited = mine.trucks[id].seconds
   match copy mine.trucks[id].duty {
     :in_garage => if waited > 1 { leave_garage(edit mine, id) }
@@ -30,6 +40,33 @@ pub fn carry_on(edit mine: Mine, id: TruckId, seconds: F32) {
     :tipping(outlet) => tip(edit mine, id, outlet, seconds)
     :going_home => mine.trucks[id].begin(:in_garage)
   }
+}
+
+// The trip's route is open and usable, as the walls are now. Of the shovels that can work, its own
+// is the furthest behind, counting these trucks.
+spec fn is_rightly_sent(trip: Trip, works: Works, trucks: [Truck]) -> Bool {
+  works.roads.allows(trip.route, trip.level)
+    and (every ramp in works.roads.ramps { ramp.is_measured_on(works.stock.pit) })
+    and any post in works.posts {
+      post.id == trip.shovel
+        and post.level == trip.level
+        and post.share > 0
+        and every other in works.posts {
+          if can_work(other, works) {
+            shortfall(other, works, trucks) <= shortfall(post, works, trucks)
+          }
+        }
+    }
+}
+
+spec fn can_work(post: Post, works: Works) -> Bool {
+  post.share > 0 and works.roads.serves(post.level)
+}
+
+// How many kilograms short of its share a shovel will be, once the trucks on their way are full.
+spec fn shortfall(post: Post, works: Works, trucks: [Truck]) -> Int {
+  due = post.due_kg + post.share * tons_coming_to_any(trucks, works.posts)
+  due - (post.loaded_tons + tons_coming_to(trucks, post)) * 1000
 }
 
 fn send(edit mine: Mine, id: TruckId, take duty: Duty, path: [Waypoint]) {
@@ -50,6 +87,16 @@ fn leave_garage(edit mine: Mine, id: TruckId) {
 }
 
 fn report(edit mine: Mine, id: TruckId) {
+  claim if mine.trucks[id].trip() is some(trip) {
+    is_rightly_sent(trip, mine.works, old mine.trucks)
+  }
+
+  // An empty truck that's still wanted is sent to a shovel, unless none can work.
+  claim (mine.trucks[id].duty is :fetching(_))
+    == (old mine.works.stock.beds[id].tons == 0
+      and id < mine.fleet
+      and any post in mine.works.posts { can_work(post, mine.works) })
+
   bed = copy mine.works.stock.beds[id]
   if bed.tons > 0 {
     mine.trip_seconds += (mine.trucks[id].seconds_out - mine.trip_seconds) / 20

@@ -17,7 +17,8 @@ pub fn load(
   level: Level,
   from: Sector,
 ) -> Sector {
-  claim stock.beds[truck].tons - old stock.beds[truck].tons == stock.pit.dug(level) - old stock.pit.dug(level)
+  claim stock.beds[truck].tons - old stock.beds[truck].tons
+    == stock.pit.dug(level) - old stock.pit.dug(level)
   claim stock.beds[truck].tons >= old stock.beds[truck].tons
 
   var sector = from
