@@ -8,6 +8,8 @@ import ./picture/light { Light }
 import ./picture/scene
 import ./play/hand { Hand, Intent, Outcome }
 import ./play/viewpoint { Viewpoint }
+import ./rules/geology { Grade }
+import ./rules/ramps { Ramp }
 
 const longest_step: F32 = 0.05
 
@@ -16,13 +18,15 @@ const warm_up_steps = 1300
 
 // `time` is the seconds that it has been watched.
 pub type World {
-  pub mine: Mine,
+  pub readonly mine: Mine,
   pub foreman: Foreman = Foreman(),
   hand: Hand = Hand(),
   dust: Dust = Dust(),
   pub view: Viewpoint,
   time: F64 = 0.0,
 }
+  // No truck loses a ramp that it needs, whatever the player or the foreman does once it's sent.
+  claim @mine.strands_no_truck()
 
 // The mine is already at work, with its trucks spread along the roads.
 pub fn World.new(window: Vec2) -> World {
@@ -72,6 +76,16 @@ pub fn World.draw(self, canvas: HTMLCanvasElement) {
 }
 
 // ## The player's hand
+
+pub fn World.set_target(edit self, target: Grade) { @mine.works.target = target }
+
+pub fn World.set_fleet(edit self, trucks: Int) {
+  @mine.fleet = trucks
+  @foreman.calls_trucks = false
+}
+
+// Returns false if another ramp has taken its place.
+pub fn World.reopen(edit self, ramp: Ramp) -> Bool { @mine.works.roads.open(ramp) }
 
 pub fn World.intent(self) -> Intent? { @hand.intent(@mine) }
 

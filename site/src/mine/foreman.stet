@@ -32,6 +32,8 @@ pub fn Foreman.stand_back(edit self) { @rest = deference_seconds }
 
 // Returns the job that he did in these seconds, if any.
 pub fn Foreman.work(edit self, edit mine: Mine, seconds: F32) -> Job? {
+  claim if old mine.strands_no_truck() { mine.strands_no_truck() }
+
   @rest -= seconds
   if @rest > 0 or not @is_on_duty { return none }
   @rest = job_seconds

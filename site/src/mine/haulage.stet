@@ -27,6 +27,8 @@ pub fn carry_on(edit mine: Mine, id: TruckId, seconds: F32) {
     }
   }
 
+  claim if old mine.strands_no_truck() { mine.strands_no_truck() }
+
   waited = mine.trucks[id].seconds
   match copy mine.trucks[id].duty {
     :in_garage => if waited > 1 { leave_garage(edit mine, id) }
@@ -90,6 +92,8 @@ fn report(edit mine: Mine, id: TruckId) {
   claim if mine.trucks[id].trip() is some(trip) {
     is_rightly_sent(trip, mine.works, old mine.trucks)
   }
+
+  claim if old mine.strands_no_truck() { mine.strands_no_truck() }
 
   // An empty truck that's still wanted is sent to a shovel, unless none can work.
   claim (mine.trucks[id].duty is :fetching(_))

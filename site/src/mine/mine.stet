@@ -22,6 +22,10 @@ pub data Mine {
   lake: F32 = 0,
 }
 
+pub spec fn Mine.strands_no_truck(self) -> Bool {
+  every truck in @trucks { truck.has_its_ramps(@works.roads) }
+}
+
 pub fn Mine.new(take works: Works) -> Mine {
   Mine {
     land: Land(works.stock, works.roads.ramps),
@@ -32,6 +36,8 @@ pub fn Mine.new(take works: Works) -> Mine {
 
 // A step should be no longer than a twentieth of a second.
 pub fn Mine.step(edit self, seconds: F32) {
+  claim if old @strands_no_truck() { @strands_no_truck() }
+
   @settle(seconds)
   @move_shovels(seconds)
   for id in 0..truck_count {
@@ -57,6 +63,8 @@ fn Mine.flood(edit self, seconds: F32) {
 
 // Brings what's seen into line with the books. This goes on even while the mine is paused.
 pub fn Mine.settle(edit self, seconds: F32) {
+  claim if old @strands_no_truck() { @strands_no_truck() }
+
   @demolish_unused_ramps()
   @land.follow(@works.stock, @works.roads.closing + @works.roads.ramps, 1 - exp(-2.5 * seconds))
   @shovels.retain(shovel => @works.post(shovel.id) is not none)
@@ -96,6 +104,8 @@ pub spec fn tons_coming_to_any(trucks: [Truck], posts: [Post]) -> Int {
 
 // A closed ramp is left standing until the last truck that was sent by it has come out.
 fn Mine.demolish_unused_ramps(edit self) {
+  claim if old @strands_no_truck() { @strands_no_truck() }
+
   for ramp in copy @works.roads.closing {
     if not @trucks.any(truck => truck.needs(ramp)) { @works.roads.demolish(ramp) }
   }

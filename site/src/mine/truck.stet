@@ -3,7 +3,7 @@ import ../land/layout
 import ../rules/compass { Sector }
 import ../rules/geology { Level }
 import ../rules/ramps { Ramp }
-import ../rules/roads { Route }
+import ../rules/roads { Roads, Route }
 import ../rules/stock { TruckId }
 import ./driving { Drive }
 import ./works { Outlet }
@@ -56,6 +56,18 @@ pub fn Truck.needs(self, ramp: Ramp) -> Bool {
     :loading(trip) | :climbing(trip) => ramp.is_among(trip.route.up)
     else => false
   }
+}
+
+// On a trip, there's a ramp standing for it on each wall up to the rim, which it can climb with a
+// load. Until it's loaded, its ramps down are standing too.
+pub spec fn Truck.has_its_ramps(self, roads: Roads) -> Bool {
+  trip = @trip() else return true
+  (down, up) = (trip.route.down, trip.route.up)
+  up.size == trip.level + 1
+    and (every wall, ramp in up {
+      ramp.level == wall and ramp.meters >= 60 and roads.has_standing(ramp)
+    })
+    and (@duty is not :fetching(_) or every ramp in down { roads.has_standing(ramp) })
 }
 
 pub spec fn Truck.is_bound_for(self, shovel: Int) -> Bool {

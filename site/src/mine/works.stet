@@ -5,7 +5,7 @@ import ../rules/dispatch { Errand, Order, Post }
 import ../rules/earthworks { strip }
 import ../rules/geology { Grade, Level, is_ore, layer_count }
 import ../rules/pit { Pit, Radius }
-import ../rules/ramps
+import ../rules/ramps { Ramp }
 import ../rules/recipe { Bid }
 import ../rules/roads { Roads }
 import ../rules/stock { HeapId, Stock, TruckId }
@@ -62,6 +62,7 @@ pub fn Works.is_worked_out(self, level: Level) -> Bool {
 // Brings the ramps' lengths, the shovels' places and their shares up to date with the pit.
 pub fn Works.replan(edit self, errands: [Errand]) {
   claim every ramp in @roads.ramps { ramp.is_measured_on(@stock.pit) }
+  claim every ramp: Ramp { @roads.has_standing(ramp) == old @roads.has_standing(ramp) }
 
   // What each shovel has dug, and what it's owed, is never forgotten.
   claim @posts.size == old @posts.size and every at, before in old @posts {

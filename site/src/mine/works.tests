@@ -61,7 +61,7 @@ test "a load that doesn't fill its truck is booked at what it weighs" {
 test "a ramp is measured again before a truck is sent by it" {
   var works = Works()
   for sector in 0..sector_count { works.stock.dig(0, 0, sector, 1000) }
-  expect works.place_shovel(0, 0) and works.roads.open(ramps.Ramp.along(works.stock.pit, 0, 0, 4))
+  expect works.place_shovel(0, 0) and works.roads.open(Ramp.along(works.stock.pit, 0, 0, 4))
   works.replan([])
   expect works.next_order([]) is none
 

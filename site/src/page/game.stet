@@ -29,13 +29,12 @@ pub fn show_on(canvas: HTMLCanvasElement) { @screen = canvas }
 pub fn set_speed(speed: Int) { @speed = speed }
 
 pub fn set_target(target: Grade) {
-  @world.mine.works.target = target
+  @world.set_target(target)
   refresh()
 }
 
 pub fn set_fleet(trucks: Int) {
-  @world.mine.fleet = trucks
-  @world.foreman.calls_trucks = false
+  @world.set_fleet(trucks)
   refresh()
 }
 
@@ -96,7 +95,7 @@ action announce(outcome: Outcome) {
   refresh()
   news = words.news_of(@world.mine, outcome) else return
   :closed(ramp) = outcome else return toasts.show(news)
-  if await toasts.show_with_button(news, "Undo") and not @world.mine.works.roads.open(ramp) {
+  if await toasts.show_with_button(news, "Undo") and not @world.reopen(ramp) {
     toasts.show(words.in_the_way)
   }
 }
