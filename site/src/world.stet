@@ -85,7 +85,10 @@ pub fn World.set_fleet(edit self, trucks: Int) {
 }
 
 // Returns false if another ramp has taken its place.
-pub fn World.reopen(edit self, ramp: Ramp) -> Bool { @mine.works.roads.open(ramp) }
+pub fn World.reopen(edit self, ramp: Ramp) -> Bool {
+  @foreman.stand_back()
+  @mine.works.roads.open(ramp)
+}
 
 pub fn World.intent(self) -> Intent? { @hand.intent(@mine) }
 

@@ -43,6 +43,8 @@ pub fn set_foreman(is_on_duty: Bool) {
 }
 
 pub fn start_over() {
+  // An Undo that was still on offer would build one of the old mine's ramps in the new one.
+  announce.stop()
   @world = World(vec2(1280, 640))
   set_foreman(true)
   refresh()

@@ -81,6 +81,19 @@ test "closing a ramp cuts off the shovels below it, until that's undone" {
   expect not tab.has_text(css(".strata"), "cut off") and not visit.shows(sign, markers.bad)
 }
 
+test "starting over takes away the offer to reopen a ramp of the old mine" {
+  set_time_limit(10m)
+  visit = paused()
+  (tab, mine) = (visit.tab, visit.twin.mine)
+  visit.tap(center_line(mine.land, mine.works.roads.ramps[2])[16])
+  wait(300ms)
+  expect tab.is_visible("Undo")
+
+  tab.click("Start over")
+  wait(1s)
+  expect not tab.is_visible("Undo")
+}
+
 test "keys zoom in and out, and a drag on the plain moves the view" {
   set_time_limit(10m)
   visit = paused()

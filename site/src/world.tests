@@ -1,0 +1,42 @@
+import shading { Vec3, vec2 }
+import ./picture/lens { project }
+import ./play/aim { center_line }
+
+fn pixel_of(world: World, place: Vec3) -> Vec2 {
+  view = world.view
+  (project(place) - view.lens.center) * view.lens.scale + view.window / 2
+}
+
+// How many whole seconds go by before the foreman does a job.
+fn seconds_until_job(edit world: World) -> Int {
+  var seconds = 0
+  while seconds < 100 and world.advance(1, 1).is_empty() { seconds += 1 }
+  seconds
+}
+
+type Order = tap | stroke | undo
+
+test "the foreman waits 45 seconds after each kind of order that the player gives" {
+  set_time_limit(2m)
+  var world = World(vec2(1280, 640))
+  (first, last) = (copy world.mine.works.roads.ramps[0], copy world.mine.works.roads.ramps[4])
+
+  // This gives him something to mend, with no order to hold him back.
+  world.mine.works.remove_shovel(1)
+  match each(Order.tap, :stroke, :undo) {
+    :tap =>
+      expect world.tap(pixel_of(world, center_line(world.mine.land, first)[24])) == :closed(first)
+    :stroke => {
+      wall = copy world.mine.land.wall(0)
+      expect world.begin_stroke(pixel_of(world, wall.point(30, 2.5, 0.5)))
+      world.point_at(pixel_of(world, wall.point(26, 2.5, 0.5)))
+      expect world.end_stroke() is some(:built(_))
+    }
+    :undo => {
+      world.mine.works.roads.close(last)
+      expect world.reopen(last)
+    }
+  }
+
+  expect 44 <= seconds_until_job(edit world) <= 45
+}
