@@ -4,7 +4,10 @@ import ../rules/ramps { Ramp, Turn }
 import ./foreman
 
 fn Mine.run_for(edit self, seconds: Int) {
-  for _ in 0..seconds * 20 { @step(0.05) }
+  for _ in 0..seconds * 4 {
+    for _ in 0..5 { @step(0.05) }
+    haulage.expect_trucks_on_course(self)
+  }
 }
 
 fn busy_mine() -> Mine {
@@ -75,6 +78,17 @@ test "empty trucks take a steep shortcut, and loaded ones go round" {
   expect sightings > 0
 }
 
+test "trucks keep clear of a ramp's bank when they double back, or pass the head of the next" {
+  set_time_limit(2m)
+  var mine = busy_mine()
+  (head, turn) = each((0, 2), (1, -2), (33, -5))
+  expect mine.works.roads.open(Ramp.along(mine.works.stock.pit, 0, head, turn))
+  for _ in 0..800 {
+    mine.step(0.05)
+    haulage.expect_trucks_on_course(mine)
+  }
+}
+
 test "a loaded truck is slower than an empty one" {
   set_time_limit(2m)
   mine = busy_mine()
@@ -90,6 +104,7 @@ type Meddling =
   | remove(u8)
   | build(Level, Sector, Turn)
   | close(u8)
+  | redraw(u8, Turn)
   | call(u8)
 
 type Meddlings = List<Meddling> where it.size <= 10
@@ -102,6 +117,10 @@ fn meddle(edit mine: Mine, meddling: Meddling) {
     :build(level, head, turn) =>
       _ = works.roads.open(Ramp.along(works.stock.pit, level, head, turn))
     :close(at) => if copy works.roads.ramps.get(at % 5) is some(ramp) { works.roads.close(ramp) }
+    :redraw(at, turn) => if copy works.roads.ramps.get(at % 5) is some(ramp) {
+      works.roads.close(ramp)
+      _ = works.roads.open(Ramp.along(works.stock.pit, ramp.level, ramp.foot(), turn))
+    }
     :call(trucks) => mine.fleet = trucks % 41
   }
 }
@@ -119,7 +138,7 @@ test "whatever the player does, every truck delivers its load and gets home" (
   mine.fleet = 0
   mine.run_for(150)
   expect mine.trucks.all(truck => truck.duty is :in_garage)
-  expect mine.works.stock.beds.all(bed => bed.tons == 0)
+  expect mine.works.stock.beds.all(bed => bed.tons == 0) and mine.works.roads.closing.is_empty()
 }
 
 test "with trucks on the road, no shovel strays far from its share" {

@@ -36,7 +36,10 @@ fn down_ramp(ring: Size, ramp: Ramp) -> List<Waypoint> {
   var path = List<Waypoint>()
   for step, sector in ramp.sectors() {
     drop = F32(step) / F32(ramp.turn.abs())
-    path.push(:on_ring(ring, sector, slope_run * drop + ramp_width / 2, drop))
+
+    // Leaving by the outer edge clears the bank of this ramp or the next, whichever way it turns.
+    across = if sector == ramp.foot() { ramp_width } else { ramp_width / 2 }
+    path.push(:on_ring(ring, sector, slope_run * drop + across, drop))
   }
 
   path
