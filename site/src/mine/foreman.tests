@@ -1,4 +1,5 @@
 import ../rules/geology { is_ore }
+import ./haulage
 
 fn catch_up(edit works: Works) {
   while next_job(works) is some(job) { carry_out(edit works, job) }
@@ -6,7 +7,7 @@ fn catch_up(edit works: Works) {
 
 test "left to himself, the foreman digs out the whole lease, and holds the blend steady" {
   set_time_limit(2m)
-  var works = going_concern(), loads = 0
+  var works = going_concern(), loads = 0, steady_loads = 0
   expect works.depth() == 5
   loop {
     catch_up(edit works)
@@ -16,10 +17,11 @@ test "left to himself, the foreman digs out the whole lease, and holds the blend
     // Once the top of the pit reaches the lease, the poor rock runs out before the rich.
     if works.mean_radius(0) < 2150 {
       expect 9_000 <= (works.stock.crusher.bin().grade() else 0) <= 13_000
+      steady_loads += 1
     }
   }
 
-  expect loads > 700 and works.posts.is_empty()
+  expect loads > 700 and steady_loads * 2 > loads and works.posts.is_empty()
   for level in 0..layer_count {
     expect works.is_worked_out(level)
     expect works.stock.heaped(level) == if is_ore(level) { 0 } else { works.stock.pit.dug(level) }
@@ -59,11 +61,61 @@ test "the foreman waits before he undoes the player's work, and does nothing whe
   expect mine.fleet == 30
 }
 
-test "no target that the player can set stops the mine from being finished" (steps: u8) {
+test "no target that the player can set stops the mine from being finished" {
   set_time_limit(2m)
   var works = going_concern()
-  works.target = 6_000 + Int(steps % 33) * 500
+  works.target = 6_000 + each(0..=32) * 500
   catch_up(edit works)
   while works.haul_at_once() { catch_up(edit works) }
   expect works.is_worked_out(layer_count - 1)
+}
+
+// The blend is astray when the last 24 loads are more than 0.2 points from the target.
+data Life { minutes: Int, minutes_until_astray: Int, percent_of_ore_astray: Int, grade: Int? }
+
+// Runs a mine from where the page opens it until it closes, with trucks on the road.
+fn life_at(target: Int) -> Life {
+  var mine = Mine(going_concern()), foreman = Foreman()
+  for _ in 0..1300 { mine.step(0.05) }
+  mine.works.target = target
+
+  var steps = 0, first_astray: Int? = none, ore = 0, ore_astray = 0
+  while not mine.is_closed() {
+    crushed = mine.works.stock.crusher.total.tons
+    mine.step(0.05)
+    _ = foreman.work(edit mine, 0.05)
+    steps += 1
+    expect steps < 40 * 1200
+    if steps % 5 == 0 { haulage.expect_trucks_on_course(mine) }
+
+    crusher = mine.works.stock.crusher
+    ore += crusher.total.tons - crushed
+    if ((crusher.bin().grade() else 0) - target).abs() > 2_000 {
+      ore_astray += crusher.total.tons - crushed
+      first_astray = first_astray else steps
+    }
+  }
+
+  Life {
+    minutes: steps / 1200,
+    minutes_until_astray: (first_astray else steps) / 1200,
+    percent_of_ore_astray: ore_astray * 100 / ore,
+    grade: mine.works.stock.crusher.total.reading(),
+  }
+}
+
+// README.md gives the figures in these two tests. The ranges allow for other frame rates.
+test "with trucks on the road, the usual blend holds for two thirds of the mine's half hour" {
+  set_time_limit(2m)
+  life = life_at(11_000)
+  expect 28 <= life.minutes <= 32 and 19 <= life.minutes_until_astray <= 21
+  expect 21 <= life.percent_of_ore_astray <= 25 and life.grade == 124
+}
+
+test "the further the target is from the mine's own 1.24%, the more ore misses it" {
+  set_time_limit(2m)
+  (target, least, most) = each((6_000, 60, 66), (12_500, 5, 9), (15_000, 50, 68), (22_000, 95, 100))
+  life = life_at(target)
+  expect 28 <= life.minutes <= 32 and life.grade == 124
+  expect least <= life.percent_of_ore_astray <= most
 }
