@@ -77,30 +77,47 @@ test "a steep ramp eases as its wall is cut back" {
   expect roads.serves(0)
 }
 
+// This counts the sectors by itself, so that it doesn't share a slip with the search.
+fn meters_along_wall(pit: Pit, level: Level, from: Sector, to: Sector) -> Int {
+  sectors = min((to - from).abs(), 48 - (to - from).abs())
+  sectors * pit.walls[level][from] * 628 / 48_000
+}
+
 fn length_of(way: [Ramp], pit: Pit, goal: Sector) -> Int {
   var meters = 0, at = gate
   for ramp in way {
-    meters += meters_round(pit, ramp.level, at, ramp.head) + ramp.meters
+    meters += meters_along_wall(pit, ramp.level, at, ramp.head) + ramp.meters
     at = ramp.foot()
   }
 
-  meters + meters_round(pit, 1, at, goal)
+  meters + meters_along_wall(pit, way.size - 1, at, goal)
 }
 
-test "no other pair of ramps is a shorter way down" (
+// The length of the shortest of all the ways that go on from `way` to a level, by these ramps.
+fn shortest(way: [Ramp], usable: [Ramp], pit: Pit, level: Level, goal: Sector) -> Int? {
+  if way.size > level { return length_of(way, pit, goal) }
+  usable
+    .filter(ramp => ramp.level == way.size)
+    .filter_map(ramp => shortest(way + [ramp], usable, pit, level, goal))
+    .min()
+}
+
+test "no other ramps make a shorter way down, or a shorter way up with a load" (
   upper: [(Sector, Turn)],
+  middle: [(Sector, Turn)],
   lower: [(Sector, Turn)],
   goal: Sector,
 ) {
   pit = round_pit()
-  var roads = roads_of(pit, [(0, 20, 6), (1, 40, -7)])
-  for (head, turn) in upper { _ = roads.open(Ramp.along(pit, 0, head, turn)) }
-  for (head, turn) in lower { _ = roads.open(Ramp.along(pit, 1, head, turn)) }
+  var roads = roads_of(pit, [(0, 20, 6), (1, 40, -7), (2, 10, 9)])
+  for level, plan in [upper, middle, lower] {
+    for (head, turn) in plan { _ = roads.open(Ramp.along(pit, level, head, turn)) }
+  }
 
-  route = roads.route(pit, 1, goal) else panic("both walls have a gentle ramp")
-  for first in roads.ramps.filter(ramp => ramp.level == 0) {
-    for second in roads.ramps.filter(ramp => ramp.level == 1) {
-      expect length_of(route.down, pit, goal) <= length_of([first, second], pit, goal)
-    }
+  gentle = roads.ramps.filter(ramp => ramp.meters >= 60)
+  for level in 0..3 {
+    route = roads.route(pit, level, goal) else panic("every wall has a gentle ramp")
+    expect length_of(route.down, pit, goal) == shortest([], roads.ramps, pit, level, goal)
+    expect length_of(route.up, pit, goal) == shortest([], gentle, pit, level, goal)
   }
 }
