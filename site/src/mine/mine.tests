@@ -175,3 +175,26 @@ test "the dispatcher counts each truck at its own size, but not one whose shovel
   mine.works.remove_shovel(big.shovel)
   expect mine.errands() == [small]
 }
+
+test "each truck is filled to its own size" {
+  var mine = Mine(foreman.going_concern())
+  mine.fleet = 2
+  (id, tons) = each((0, 260), (1, 180))
+  while mine.trucks[id].duty is not :loading(_) { mine.step(0.05) }
+  expect tons - 2 <= mine.works.stock.beds[id].tons <= tons
+}
+
+test "only one truck is sent for the last load of a layer" {
+  var works = Works()
+  for sector in 0..48 {
+    works.stock.dig(39, 0, sector, if sector == 40 { 2100 } else { 2200 })
+  }
+
+  works.stock.tip(39, 0, 0, works.stock.beds[39].tons)
+  expect works.roads.open(Ramp.along(works.stock.pit, 0, 46, -12)) and works.place_shovel(0, 40)
+  expect works.stock.pit.room(0) == 94
+
+  var mine = Mine(works)
+  mine.run_for(8)
+  expect mine.errands().size == 1
+}

@@ -61,7 +61,7 @@ pub fn Truck.needs(self, ramp: Ramp) -> Bool {
 // On a trip, there's a ramp standing for it on each wall up to the rim, which it can climb with a
 // load. Until it's loaded, its ramps down are standing too.
 pub spec fn Truck.has_its_ramps(self, roads: Roads) -> Bool {
-  trip = @trip() else return true
+  :fetching(trip) | :loading(trip) | :climbing(trip) = @duty else return true
   (down, up) = (trip.route.down, trip.route.up)
   up.size == trip.level + 1
     and (every wall, ramp in up {

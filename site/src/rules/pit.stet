@@ -18,7 +18,7 @@ pub type Pit { pub readonly walls: List<Wall> } where walls.size == layer_count
   // No wall is ever undercut, and every bench stays wide enough to drive all the way round.
   claim every level in 1..layer_count {
     every sector in 0..sector_count {
-      @walls[level][sector] == 0 or @walls[level][sector] + least_bench <= @walls[level - 1][sector]
+      @walls[level][sector] == 0 or @walls[level][sector] + 210 <= @walls[level - 1][sector]
     }
   }
 

@@ -76,6 +76,8 @@ pub fn Ramp.overlaps(self, other: Ramp) -> Bool {
 
 // Whether these are the same ramp, even if they were measured at different times.
 pub fn Ramp.is_at(self, other: Ramp) -> Bool {
+  claim result == (self == Ramp { ..other, meters: @meters })
+
   @level == other.level and @head == other.head and @turn == other.turn
 }
 
