@@ -10,21 +10,40 @@ An open copper mine in the browser, drawn by WebGPU. Haul trucks spiral in and o
 - **Set the crusher's target,** the number of trucks and the speed, or switch the foreman off.
 - **Zoom in,** ride along with a truck, or open the dispatcher's board to see why each truck goes where it does.
 
-Each shovel's share is set for you, from the target and from how much of its rock lies bare. If only rich or only poor ore can be had, the crusher gets what there is, as it does near the end of every mine. A closed ramp gets no new trucks, but stands until those that were sent by it are out. The foreman waits 45 seconds of the mine's time before he undoes anything of yours. Nothing is saved.
+A closed ramp gets no new trucks, but stands until those that were sent by it are out. Until then you can reopen it, but no other ramp can be drawn across it. The foreman waits 45 seconds of the mine's time before he undoes anything of yours. Nothing is saved.
+
+## How steady the blend is
+Each shovel's share is set for you, from the target and from how much of its rock lies bare. If only rich or only poor ore can be had, the crusher gets what there is. All the ore is crushed in the end, and it averages 1.24%, so no other target can be held for a whole mine.
+
+This is how much of the ore that's still to be crushed when the page opens goes in while the last 24 loads are more than 0.2 points from the target, if the foreman runs the mine:
+
+| Target | Ore that misses it |
+|-|-|
+| 0.60% | Nearly two thirds |
+| 1.10%, the usual | Nearly a quarter. The blend holds for about 20 minutes, and is off for the last third of the time |
+| 1.25% | Under a tenth |
+| 1.50% | From half to two thirds |
+| 2.20% | Nearly all |
 
 ## The rules
-These are **proved,** in site/src/rules:
-- **Every ton dug is in a truck, a heap or the crusher.** That holds for each layer by itself, and the tons dug are measured from the hole. No ore is ever on a heap, and no waste in the crusher. Other modules can only move rock through `Stock`, so they can't break this.
-- **The blend is the exact weighted mix of the delivered loads,** both since the start and over the last 24. Its grade is rounded once, to the nearest part per million, and can't be richer or poorer than every load in it.
-- **The dispatcher never picks a shovel that a truck can't reach and leave.** Its route has an open ramp down each wall, and an open one of at least 60 meters back up each.
-- **Of the shovels that have a share and such a route, it picks one that's furthest behind its share,** counting the trucks on their way. It only picks none if there is none.
+These are **proved.** They're about the mine's books, which are in whole numbers, and not about the picture.
+- **Every ton dug is in a truck, a heap or the crusher.** That holds for each layer by itself, and the tons dug are measured from the hole. No ore is ever on a heap, and no waste in the crusher. Other modules can only move rock through `Stock`, so they can't break this. The four totals that the page is given add up.
+- **The blend is the exact weighted mix of the delivered loads,** both since the start and over the last 24. Each of the two readings that the page is given is rounded once, to the nearest hundredth of a percent.
+- **A truck is only sent to a shovel that it can reach and leave.** Its route has an open ramp down each wall, and an open one of at least 60 meters back up each. They're measured on the walls as they are at that moment, but a wall under 40 meters in radius counts as 40, so that a new layer can be opened. The truck keeps that route for the whole trip.
+- **A truck's ramps stand for as long as its trip needs them,** whatever the player or the foreman does, and no ramp is ever built across another that's open or closing.
+- **Of the shovels that have a share and such a route, it's sent to one that's furthest behind its share.** That counts the tons that really came out of each wall, and a full load for each truck that's on its way to a shovel that's still there. An empty truck at the tower is only sent home if there's no such shovel, or it has been called in.
 - **No wall is undercut.** Each stays 21 meters inside the one above, which leaves room for a road.
 
+The claims about sending a truck are on `haulage.carry_on`, where every trip begins today. Those about tons, standing ramps and walls are on types, so they cover any code that's added.
+
 These are **only tested:**
-- That the dispatcher is told of the right trucks, that ramps are measured correctly, and that a truck drives the route that it was given. After random changes to the ramps and shovels, every truck still delivers its load and gets home.
-- That the shares meet the target, and that the blend stays within 0.2 points of the usual 1.1% for most of a mine's life when loads are delivered at once, and for three minutes with trucks on the road.
-- That routes are the shortest, and that the foreman finishes the mine at any target.
+- That a truck drives the route that it was given, stays out of the rock, and is filled to its own size by the shovel that it was sent to. After random changes to the ramps and shovels, every truck still delivers its load and gets home, and every closed ramp goes.
+- That the shares meet the target when both rich and poor ore can be had, and that no truck is sent for rock that's promised to others. The table above comes from tests that run five whole mines.
+- That routes are the shortest, on up to three walls.
+- That the foreman waits for you, and that he finishes the mine: at all 33 targets if loads are delivered at once, and at those five with trucks on the road.
 - What the page shows. Tests read its figures, and look in its picture for the layers, tiers, ramps, trucks, loads, shovels, signs, buildings, trees, lamps and lake. Nothing checks how shadows and dust look.
+
+No proof says that the code never panics. Indexes and arithmetic that the compiler can't prove safe are checked as it runs.
 
 The gate is `stet prove --thorough`, and then `stet test --thorough --scripts`.
 
