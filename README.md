@@ -28,7 +28,7 @@ This is how much of the ore that's still to be crushed when the page opens goes 
 ## The rules
 These are **proved.** They're about the mine's books, which are in whole numbers, and not about the picture.
 - **Every ton dug is in a truck, a heap or the crusher.** That holds for each layer by itself, and the tons dug are measured from the hole. No ore is ever on a heap, and no waste in the crusher. Other modules can only move rock through `Stock`, so they can't break this. The four totals that the page is given add up.
-- **The blend is the exact weighted mix of the delivered loads,** both since the start and over the last 24. Each of the two readings that the page is given is rounded once, to the nearest hundredth of a percent.
+- **The blend is the exact weighted mix of the delivered loads,** both since the start and over the last 24. Each of the two readings that the page is given is rounded once, to the nearest hundredth of a percent. A mix can't be richer or poorer than every load in it.
 - **A truck is only sent to a shovel that it can reach and leave.** Its route has an open ramp down each wall, and an open one of at least 60 meters back up each. They're measured on the walls as they are at that moment, but a wall under 40 meters in radius counts as 40, so that a new layer can be opened. The truck keeps that route for the whole trip.
 - **A truck's ramps stand for as long as its trip needs them,** whatever the player or the foreman does, and no ramp is ever built across another that's open or closing.
 - **Of the shovels that have a share and such a route, it's sent to one that's furthest behind its share.** That counts the tons that really came out of each wall, and a full load for each truck that's on its way to a shovel that's still there. An empty truck at the tower is only sent home if there's no such shovel, or it has been called in.
@@ -37,7 +37,7 @@ These are **proved.** They're about the mine's books, which are in whole numbers
 The claims about sending a truck are on `haulage.carry_on`, where every trip begins today. Those about tons, standing ramps and walls are on types, so they cover any code that's added.
 
 These are **only tested:**
-- That a truck drives the route that it was given, stays out of the rock, and is filled to its own size by the shovel that it was sent to. After random changes to the ramps and shovels, every truck still delivers its load and gets home, and every closed ramp goes.
+- That a truck drives the route that it was given, stays out of the pit's rock, and is filled to its own size by the shovel that it was sent to. After random changes to the ramps and shovels, every truck still delivers its load and gets home, and every closed ramp goes.
 - That the shares meet the target when both rich and poor ore can be had, and that no truck is sent for rock that's promised to others. The table above comes from tests that run five whole mines.
 - That routes are the shortest, on up to three walls.
 - That the foreman waits for you, and that he finishes the mine: at all 33 targets if loads are delivered at once, and at those five with trucks on the road.
