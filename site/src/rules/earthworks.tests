@@ -35,3 +35,11 @@ test "waste lands near where it's tipped, on its own tier and heap" {
     expect (stock.tipped(0, 0, at) > before.tipped(0, 0, at)) == (3 <= at <= 17)
   }
 }
+
+test "a shovel that reaches the edge of the lease goes on filling its truck from the next sector" {
+  var stock = Stock()
+  for sector in 0..sector_count { stock.dig(0, 0, sector, lease - 10) }
+
+  _ = load(edit stock, 1, 180, 0, 0)
+  expect stock.beds[1].tons == 180
+}
