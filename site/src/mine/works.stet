@@ -112,8 +112,12 @@ pub fn Works.next_order(self, errands: [Errand]) -> Order? {
   dispatch.choose(@posts, errands, @roads, @stock.pit)
 }
 
-// Has a shovel fill a truck.
+// Has a shovel fill an empty truck.
 pub fn Works.load(edit self, shovel: Int, truck: TruckId, capacity: Size) {
+  claim if old @post(shovel) is some(loader) {
+    earthworks.is_filled(@stock, truck, capacity, loader.level)
+  }
+
   // The dispatcher's books get the tons that came out of the wall, which may not fill the truck.
   claim if old @post(shovel) is some(loader) {
     dug = @stock.pit.dug(loader.level) - old @stock.pit.dug(loader.level)

@@ -8,8 +8,8 @@ import ./stock { HeapId, Stock, TruckId }
 // A shovel goes round and round its wall, peeling off a strip this many decimeters deep.
 pub const strip = 110
 
-// Fills a truck to `capacity` tons, or as far as the wall allows, working clockwise from a sector.
-// Returns the sector where the shovel will go on.
+// Fills an empty truck, working clockwise from a sector. Returns the sector where the shovel will
+// go on.
 pub fn load(
   edit stock: Stock,
   truck: TruckId,
@@ -17,9 +17,9 @@ pub fn load(
   level: Level,
   from: Sector,
 ) -> Sector {
-  claim stock.beds[truck].tons - old stock.beds[truck].tons
-    == stock.pit.dug(level) - old stock.pit.dug(level)
-  claim stock.beds[truck].tons >= old stock.beds[truck].tons
+  require stock.beds[truck].tons == 0
+  claim stock.beds[truck].tons == stock.pit.dug(level) - old stock.pit.dug(level)
+  claim is_filled(stock, truck, capacity, level)
 
   var sector = from
 
@@ -33,6 +33,15 @@ pub fn load(
   }
 
   next_face(stock.pit, level, sector)
+}
+
+// The truck isn't overloaded, and it's only short if its layer has no more that may be dug.
+pub spec fn is_filled(stock: Stock, truck: TruckId, capacity: Size, level: Level) -> Bool {
+  tons = stock.beds[truck].tons
+  tons == capacity
+    or tons < capacity and every sector in 0..sector_count {
+      stock.pit.walls[level][sector] >= stock.pit.limit(level, sector)
+    }
 }
 
 // Aiming just beyond the wall's mean radius evens out any bays and points.
