@@ -20,7 +20,7 @@ This is how much of the ore that's still to be crushed when the page opens goes 
 | Target | Ore that misses it |
 |-|-|
 | 0.60% | Nearly two thirds |
-| 1.10%, the usual | Nearly a quarter. The blend holds for about 20 minutes, and is off for the last third of the time |
+| 1.10%, the usual | Nearly a quarter. The blend holds for about 18 minutes, and is off for the last third of the time |
 | 1.25% | Under a tenth |
 | 1.50% | From half to two thirds |
 | 2.20% | Nearly all |
@@ -32,12 +32,13 @@ These are **proved.** They're about the mine's books, which are in whole numbers
 - **A truck is only sent to a shovel that it can reach and leave.** Its route has an open ramp down each wall, and an open one of at least 60 meters back up each. They're measured on the walls as they are at that moment, but a wall under 40 meters in radius counts as 40, so that a new layer can be opened. The truck keeps that route for the whole trip.
 - **A truck's ramps stand for as long as its trip needs them,** whatever the player or the foreman does, and no ramp is ever built across another that's open or closing.
 - **Of the shovels that have a share and such a route, it's sent to one that's furthest behind its share.** That counts the tons that really came out of each wall, and a full load for each truck that's on its way to a shovel that's still there. An empty truck at the tower is only sent home if there's no such shovel, or it has been called in.
+- **A shovel fills a truck to the size that it's told,** and only leaves it short when its layer has no more rock that may be dug.
 - **No wall is undercut.** Each stays 21 meters inside the one above, which leaves room for a road.
 
 The claims about sending a truck are on `haulage.carry_on`, where every trip begins today. Those about tons, standing ramps and walls are on types, so they cover any code that's added.
 
 These are **only tested:**
-- That a truck drives the route that it was given, stays out of the pit's rock, and is filled to its own size by the shovel that it was sent to. After random changes to the ramps and shovels, every truck still delivers its load and gets home, and every closed ramp goes.
+- That a truck drives the route that it was given, stays out of the pit's rock, and is loaded by the shovel that it was sent to, which is told its right size. After random changes to the ramps and shovels, every truck still delivers its load and gets home, and every closed ramp goes.
 - That the shares meet the target when both rich and poor ore can be had, and that no truck is sent for rock that's promised to others. The table above comes from tests that run five whole mines.
 - That routes are the shortest, on up to three walls.
 - That the foreman waits for you, and that he finishes the mine: at all 33 targets if loads are delivered at once, and at those five with trucks on the road.

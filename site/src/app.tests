@@ -2,6 +2,7 @@ import shading { Rgb, Vec3, srgb, vec2, vec3 }
 import test_tabs { css, wait }
 import ./land/land { tier_index, tier_levels }
 import ./land/layout
+import ./picture/lens
 import ./picture/machines
 import ./picture/plant
 import ./picture/scenery
@@ -99,12 +100,18 @@ test "at night the plain is dark, and lamps light the yard and the top ramp" {
   expect 0.05 < visit.color_at(plain).r < day.1 * 0.45
   expect visit.color_at(yard).r > day.0 * 0.65
 
-  // Between the beams the road's red is about 0.3. A truck is bright too, but has little blue in
-  // it.
+  // A truck is bright too, but has little blue in it.
   mine = visit.twin.mine
   road = aim.center_line(mine.land, mine.works.roads.ramps[0]).map(at => visit.color_at(at))
   expect road.count(color => color.r > 0.45 and color.b > 0.42) >= 8
-  expect road.count(color => color.r < 0.35) >= 8
+
+  // Beyond the reach of any machine's lamps, the road's red is about 0.3.
+  lit = mine.trucks.map(truck => truck.drive.at)
+    + mine.shovels.map(shovel => shovel.place(mine.land))
+  unlit = mine.works.roads.ramps
+    .flat_map(ramp => aim.center_line(mine.land, ramp))
+    .filter(at => lit.all(lamp => lens.project(at - lamp).length() > 50))
+  expect unlit.size >= 8 and unlit.all(at => visit.color_at(at).r < 0.35)
 }
 
 test "the foreman digs the whole mine, and then it becomes a lake" {

@@ -108,7 +108,7 @@ fn life_at(target: Int) -> Life {
 test "with trucks on the road, the usual blend holds for two thirds of the mine's half hour" {
   set_time_limit(2m)
   life = life_at(11_000)
-  expect 28 <= life.minutes <= 32 and 19 <= life.minutes_until_astray <= 21
+  expect 27 <= life.minutes <= 31 and 17 <= life.minutes_until_astray <= 19
   expect 21 <= life.percent_of_ore_astray <= 25 and life.grade == 124
 }
 
@@ -116,6 +116,6 @@ test "the further the target is from the mine's own 1.24%, the more ore misses i
   set_time_limit(2m)
   (target, least, most) = each((6_000, 60, 66), (12_500, 5, 9), (15_000, 50, 68), (22_000, 95, 100))
   life = life_at(target)
-  expect 28 <= life.minutes <= 32 and life.grade == 124
+  expect 27 <= life.minutes <= 31 and life.grade == 124
   expect least <= life.percent_of_ore_astray <= most
 }

@@ -20,19 +20,27 @@ pub fn load(
   require stock.beds[truck].tons == 0
   claim stock.beds[truck].tons == stock.pit.dug(level) - old stock.pit.dug(level)
   claim is_filled(stock, truck, capacity, level)
+  claim terminates
 
-  var sector = from
+  var sector = next_face(stock.pit, level, from)
+  while stock.beds[truck].tons < capacity and stock.pit.can_cut(level, sector) {
+    invariant stock.beds[truck].tons <= capacity
+    invariant is_face(stock.pit, level, sector)
+    decreases sector_count * lease - stock.pit.walls[level].sum()
 
-  // One load is several laps of a layer that has only just been opened.
-  for _ in 0..16 * sector_count {
     radius = stock.pit.walls[level][sector]
     filling = radius_holding(tons_within(radius) + capacity - stock.beds[truck].tons)
+    spec before = stock.pit.walls[level]
+    prove filling > radius
     stock.dig(truck, level, sector, min(filling, peeled(stock.pit, level, sector)))
-    if stock.pit.walls[level][sector] == filling { break }
-    sector = turned(sector, 1)
+    prove stock.pit.walls[level][sector] > radius
+    prove stock.pit.walls[level].sum() > before.sum()
+    prove stock.pit.walls[level].sum() <= sector_count * lease
+    is_full = stock.beds[truck].tons == capacity
+    sector = next_face(stock.pit, level, if is_full { sector } else { turned(sector, 1) })
   }
 
-  next_face(stock.pit, level, sector)
+  sector
 }
 
 // The truck isn't overloaded, and it's only short if its layer has no more that may be dug.
@@ -56,18 +64,27 @@ fn peeled(pit: Pit, level: Level, sector: Sector) -> Radius {
 
 // The largest radius that has no more than these tons within it.
 fn radius_holding(tons: Size) -> Radius {
-  F64((tons + 1) * pit.square_decimeters_per_ton - 1).sqrt().floor().to_int_clamped(0, lease)
+  claim tons_within(result) <= tons
+  claim result == lease or tons_within(result + 1) > tons
+
+  min(((tons + 1) * pit.square_decimeters_per_ton - 1).isqrt(), lease)
 }
 
 // The first sector, going clockwise, that has rock to dig. If none has, the shovel stays where it
 // is.
 pub fn next_face(pit: Pit, level: Level, from: Sector) -> Sector {
+  claim is_face(pit, level, result)
+
   for step in 0..sector_count {
     sector = turned(from, step)
-    if pit.walls[level][sector] < pit.limit(level, sector) { return sector }
+    if pit.can_cut(level, sector) { return sector }
   }
 
   from
+}
+
+spec fn is_face(pit: Pit, level: Level, sector: Sector) -> Bool {
+  pit.can_cut(level, sector) or every other in 0..sector_count { not pit.can_cut(level, other) }
 }
 
 // Each layer's waste has a tier of its own on each heap. This is where that tier is narrowest.

@@ -41,6 +41,10 @@ pub fn Pit.limit(self, level: Level, sector: Sector) -> Radius {
   if level == 0 { lease } else { max(@walls[level - 1][sector] - least_bench, 0) }
 }
 
+pub fn Pit.can_cut(self, level: Level, sector: Sector) -> Bool {
+  @walls[level][sector] < @limit(level, sector)
+}
+
 // The tons that could be dug from a layer now.
 pub fn Pit.room(self, level: Level) -> Int {
   var tons = -@dug(level)
