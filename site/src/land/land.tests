@@ -32,3 +32,17 @@ test "a ramp's road falls evenly from the crest to the bench" {
   expect [46, 40, 34].map(sector => wall.rib_at(F32(sector)).drop) == [0, 0.5, 1]
   expect wall.rib_at(40.5).road == 1 and wall.rib_at(20).road == 0
 }
+
+// The meters that a ramp rises for each one along its crest, as it's drawn.
+fn slope_of(ramp: Ramp, land: Land) -> F32 {
+  wall = land.wall(ramp.level)
+  crest = ramp.sectors().map(sector => wall.point(F32(sector), 0, 0))
+  wall.height / List.filled_by(crest.size - 1, at => (crest[at + 1] - crest[at]).length()).sum()
+}
+
+test "the ramp into a layer that has only just been opened is gentle enough for a loaded truck" {
+  var stock = Stock()
+  for sector in 0..sector_count { stock.dig(0, 0, sector, 230) }
+  ramp = Ramp.along(stock.pit, 0, 46, -12)
+  expect not ramp.is_steep() and slope_of(ramp, Land(stock, [ramp])) <= 9.0 / 60
+}
