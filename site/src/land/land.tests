@@ -46,3 +46,22 @@ test "the ramp into a layer that has only just been opened is gentle enough for 
   ramp = Ramp.along(stock.pit, 0, 46, -12)
   expect not ramp.is_steep() and slope_of(ramp, Land(stock, [ramp])) <= 9.0 / 60
 }
+
+type Bays = List<(Sector, u8)> where it.size <= 8
+
+test "any ramp that a loaded truck may climb is drawn gentle, however young or uneven its wall" (
+  radius: u8,
+  bays: Bays,
+  head: Sector,
+  turn: ramps.Turn,
+) {
+  var stock = Stock()
+  for sector in 0..sector_count { stock.dig(0, 0, sector, Int(radius) * 4 + 10) }
+  for (sector, depth) in bays { stock.dig(0, 0, sector, (Int(radius) + depth) * 4) }
+  ramp = Ramp.along(stock.pit, 0, head, turn)
+
+  // The pit's outline is up to 4% smaller than the books' circle.
+  if not ramp.is_steep() {
+    expect slope_of(ramp, Land(stock, [ramp])) <= 9.0 / 60 / 0.96
+  }
+}
