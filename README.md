@@ -39,6 +39,7 @@ The claims about sending a truck are on `haulage.carry_on`, where every trip beg
 
 These are **only tested:**
 - That a truck drives the route that it was given, stays out of the pit's rock, and is loaded by the shovel that it was sent to, which is told its right size. After random changes to the ramps and shovels, every truck still delivers its load and gets home, and every closed ramp goes.
+- That a ramp that trucks may climb is drawn no steeper than 9 meters in 60, give or take 4% for the pit's outline. A new layer's cut only gets its full depth at 40 meters in radius.
 - That the shares meet the target when both rich and poor ore can be had, and that no truck is sent for rock that's promised to others. The table above comes from tests that run five whole mines.
 - That routes are the shortest, on up to three walls.
 - That the foreman waits for you, and that he finishes the mine: at all 33 targets if loads are delivered at once, and at those five with trucks on the road.

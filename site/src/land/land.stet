@@ -5,7 +5,7 @@ import shading { saturate, sin, srgb }
 import ../rules/compass { Sector, sector_count, turned }
 import ../rules/geology { Level, is_ore, layer_count, layers }
 import ../rules/pit
-import ../rules/ramps { Ramp }
+import ../rules/ramps { Ramp, first_cut }
 import ../rules/stock { HeapId, Stock, heap_count }
 import ./layout
 import ./ring { Rib, Ring }
@@ -55,7 +55,10 @@ pub fn Land.follow(edit self, stock: Stock, ramps: [Ramp], fraction: F32) {
   var top: F32 = 0
   for level in 0..layer_count {
     edit wall = @rings[wall_index(level)]
-    wall.approach(wall_ribs(stock, level, ramps), wall_height, fraction)
+    wall.approach(wall_ribs(stock, level, ramps), fraction)
+
+    // A ramp into a new layer is shorter than the books say, so the cut is as much shallower.
+    wall.height = wall_height * saturate(wall.least_radius() / (F32(first_cut) / 10))
     wall.top = top
     top -= wall.height
   }
@@ -82,7 +85,8 @@ fn Land.follow_heap(edit self, stock: Stock, heap: HeapId, fraction: F32) {
     lay_ramp(edit ribs, layout.heap_ramp(heap, tier))
     center = layout.heap_center(heap, @rings[tier_index(heap, 0)].mean_radius())
     edit ring = @rings[tier_index(heap, tier)]
-    ring.approach(ribs, tier_height, fraction)
+    ring.approach(ribs, fraction)
+    ring.height = tier_height * ring.growth
     base += ring.height
     (ring.top, ring.center) = (base, center)
   }

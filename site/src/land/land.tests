@@ -1,4 +1,5 @@
 import ../mine/foreman
+import ../rules/ramps { Turn }
 
 fn opening_land() -> Land {
   works = foreman.going_concern()
@@ -53,7 +54,7 @@ test "any ramp that a loaded truck may climb is drawn gentle, however young or u
   radius: u8,
   bays: Bays,
   head: Sector,
-  turn: ramps.Turn,
+  turn: Turn,
 ) {
   var stock = Stock()
   for sector in 0..sector_count { stock.dig(0, 0, sector, Int(radius) * 4 + 10) }

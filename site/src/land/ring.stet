@@ -14,8 +14,8 @@ pub data Rib { radius: F32 = 0, road: F32 = 0, drop: F32 = 0, steep: F32 = 0 }
 pub Rib is vector
 
 // A flat top, and the wall that falls from it. `outward` is 1.0 if the wall faces away from the
-// center, as on a heap, and -1.0 in the pit. `growth` is under 1.0 while it's too small to have its
-// full height.
+// center, as on a heap, and -1.0 in the pit. `growth` is under 1.0 while it's too small for its
+// slope and its roads to have their full width.
 pub data Ring {
   outward: F32,
   color: Rgb,
@@ -61,11 +61,16 @@ pub fn Ring.point(self, bearing: F32, beyond: F32, drop: F32) -> Vec3 {
   Vec3.of(@center + heading_of(bearing) * radius, @top - @height * drop)
 }
 
-// Moves the ribs this fraction of the way to `goal`, and sets the height to suit their size.
-pub fn Ring.approach(edit self, goal: [Rib; sector_count], full_height: F32, fraction: F32) {
+// Moves the ribs this fraction of the way to `goal`.
+pub fn Ring.approach(edit self, goal: [Rib; sector_count], fraction: F32) {
   for sector in 0..sector_count { @ribs[sector] += (goal[sector] - @ribs[sector]) * fraction }
   @growth = saturate(@mean_radius() / 24)
-  @height = full_height * @growth
 }
 
 pub fn Ring.mean_radius(self) -> F32 { @ribs.sum(rib => rib.radius) / F32(sector_count) }
+
+pub fn Ring.least_radius(self) -> F32 {
+  var least = @ribs[0].radius
+  for rib in @ribs { least = min(least, rib.radius) }
+  least
+}

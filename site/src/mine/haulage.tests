@@ -37,7 +37,7 @@ pub fn expect_trucks_on_course(mine: Mine) {
       wall = mine.land.wall(ramp.level)
 
       // A new layer's floor is still sinking under the trucks that stand on it.
-      if wall.top - wall.height + 1 < at.z < wall.top - 1 and wall.mean_radius() > 30 {
+      if wall.top - wall.height + 1 < at.z < wall.top - 1 and wall.height == land.wall_height {
         expect ramp.sectors().has(sector_at(wall.bearing_of(at.xy())))
       }
     }

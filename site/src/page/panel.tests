@@ -41,7 +41,7 @@ test "the foreman deepens the pit, and the tons still add up" {
   visit = open(1280, 800)
   tab = visit.tab
   hurry(visit, 4m)
-  expect tab.has_text(css("#depth"), "54 m deep") and tab.is_visible("34 trucks")
+  expect tab.has_text(css("#depth"), "53 m deep") and tab.is_visible("34 trucks")
 
   [in_trucks, in_heaps, crushed, dug] = numbers(tab, ".ledger dd") else panic("there are four")
   expect in_trucks + in_heaps + crushed == dug and dug > 75_000
