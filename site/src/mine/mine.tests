@@ -198,3 +198,16 @@ test "only one truck is sent for the last load of a layer" {
   mine.run_for(8)
   expect mine.errands().size == 1
 }
+
+test "the first truck into a new layer goes down with the floor that's dug from under it" {
+  var works = Works()
+  expect works.roads.open(Ramp.along(works.stock.pit, 0, 46, -12)) and works.place_shovel(0, 30)
+  var mine = Mine(works)
+  mine.fleet = 1
+  while mine.trucks[0].duty is not :loading(_) { mine.step(0.05) }
+
+  // This is what a pause does.
+  for _ in 0..100 { mine.settle(0.05) }
+  floor = mine.land.wall(1).top
+  expect floor < -2 and (mine.trucks[0].drive.at.z - floor).abs() < 0.01
+}
