@@ -20,7 +20,7 @@ This is how much of the ore that's still to be crushed when the page opens goes 
 | Target | Ore that misses it |
 |-|-|
 | 0.60% | Nearly two thirds |
-| 1.10%, the usual | Nearly a quarter. The blend holds for about 18 minutes, and is off for the last third of the time |
+| 1.10%, the usual | Nearly a quarter. The blend holds for about 19 minutes, but for a few seconds, and is off for the last third of the time |
 | 1.25% | Under a tenth |
 | 1.50% | From half to two thirds |
 | 2.20% | Nearly all |
@@ -38,7 +38,7 @@ These are **proved.** They're about the mine's books, which are in whole numbers
 The claims about sending a truck are on `haulage.carry_on`, where every trip begins today. Those about tons, standing ramps and walls are on types, so they cover any code that's added.
 
 These are **only tested:**
-- That a truck drives the route that it was given, stays out of the pit's rock, and is loaded by the shovel that it was sent to, which is told its right size. After random changes to the ramps and shovels, every truck still delivers its load and gets home, and every closed ramp goes.
+- That a truck drives the route that it was given, stays within a meter of the ground, and is loaded by the shovel that it was sent to, which is told its right size. After random changes to the ramps and shovels, every truck still delivers its load and gets home, and every closed ramp goes.
 - That a ramp that trucks may climb is drawn no steeper than 9 meters in 60, give or take 4% for the pit's outline. A new layer's cut only gets its full depth at 40 meters in radius.
 - That the shares meet the target when both rich and poor ore can be had, and that no truck is sent for rock that's promised to others. The table above comes from tests that run five whole mines.
 - That routes are the shortest, on up to three walls.

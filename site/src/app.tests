@@ -108,10 +108,11 @@ test "at night the plain is dark, and lamps light the yard and the top ramp" {
   // Beyond the reach of any machine's lamps, the road's red is about 0.3.
   lit = mine.trucks.map(truck => truck.drive.at)
     + mine.shovels.map(shovel => shovel.place(mine.land))
-  unlit = mine.works.roads.ramps
-    .flat_map(ramp => aim.center_line(mine.land, ramp))
-    .filter(at => lit.all(lamp => lens.project(at - lamp).length() > 50))
-  expect unlit.size >= 8 and unlit.all(at => visit.color_at(at).r < 0.35)
+  rims = List.filled_by(3 * 48, k => mine.land.wall(k / 48).point(F32(k % 48), -5, 0))
+  unlit = (rims + mine.works.roads.ramps.flat_map(ramp => aim.center_line(mine.land, ramp))).filter(
+    at => lit.all(lamp => lens.project(at - lamp).length() > 50)
+  )
+  expect unlit.size >= 20 and unlit.all(at => visit.color_at(at).r < 0.35)
 }
 
 test "the foreman digs the whole mine, and then it becomes a lake" {

@@ -11,21 +11,30 @@ pub const loaded_speed: F32 = 36
 const patience: F32 = 8
 
 // `at` is on the middle of the road. `climb` is the meters that it rises for each one forward.
+// It has come the fraction `progress` of the way from the waypoint `behind` it to the next.
 pub type Drive {
   pub readonly at: Vec3,
   pub readonly heading: Vec2 = shading.vec2(0, 1),
   pub readonly climb: F32 = 0,
   pub readonly speed: F32 = 0,
   held_up: F32 = 0,
+  behind: Waypoint,
+  progress: F32 = 0,
   ahead: Deque<Waypoint> = Deque(),
 }
 
-pub fn Drive.new(at: Vec2) -> Drive { Drive { at: Vec3.of(at, 0) } }
+pub fn Drive.new(at: Vec2) -> Drive { Drive { at: Vec3.of(at, 0), behind: :on_plain(at) } }
 
 pub fn Drive.has_arrived(self) -> Bool { @ahead.is_empty() }
 
 pub fn Drive.follow(edit self, path: [Waypoint]) {
   for waypoint in path { @ahead.push_back(waypoint) }
+}
+
+// The road moves as the pit is dug and the heaps grow, and takes the truck with it.
+pub fn Drive.settle(edit self, land: Land) {
+  next = @ahead.first() else @behind
+  @at = @behind.locate(land).mix(next.locate(land), @progress)
 }
 
 // Where the truck is seen, which is to the right of the road's middle.
@@ -52,12 +61,14 @@ pub fn Drive.advance(edit self, land: Land, top_speed: F32, leeway: F32, seconds
     distance = to_go.length()
     if distance > meters {
       @at += to_go * (meters / distance)
+      @progress += (1 - @progress) * (meters / distance)
       @turn_toward(to_go, seconds)
       break
     }
 
     @at += to_go
     meters -= distance
+    (@behind, @progress) = (waypoint, 0)
     _ = @ahead.pop_front()
   }
 }

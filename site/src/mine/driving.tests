@@ -2,7 +2,7 @@ import shading { vec2 }
 import ../rules/stock { Stock }
 
 fn heading_east(from: F32, to: F32) -> Drive {
-  var drive = Drive { at: shading.vec3(from, 0, 0), heading: vec2(1, 0) }
+  var drive = Drive { ..Drive(vec2(from, 0)), heading: vec2(1, 0) }
   drive.follow([:on_plain(vec2(to, 0))])
   drive
 }

@@ -70,7 +70,8 @@ test "no target that the player can set stops the mine from being finished" {
   expect works.is_worked_out(layer_count - 1)
 }
 
-// The blend is astray when the last 24 loads are more than 0.2 points from the target.
+// The blend is astray when the last 24 loads are more than 0.2 points from the target. It can be
+// for a moment when a layer runs out, so `minutes_until_astray` allows it 20 seconds in all.
 data Life { minutes: Int, minutes_until_astray: Int, percent_of_ore_astray: Int, grade: Int? }
 
 // Runs a mine from where the page opens it until it closes, with trucks on the road.
@@ -79,7 +80,7 @@ fn life_at(target: Int) -> Life {
   for _ in 0..1300 { mine.step(0.05) }
   mine.works.target = target
 
-  var steps = 0, first_astray: Int? = none, ore = 0, ore_astray = 0
+  var steps = 0, steps_astray = 0, first_astray: Int? = none, ore = 0, ore_astray = 0
   while not mine.is_closed() {
     crushed = mine.works.stock.crusher.total.tons
     mine.step(0.05)
@@ -92,7 +93,8 @@ fn life_at(target: Int) -> Life {
     ore += crusher.total.tons - crushed
     if ((crusher.bin().grade() else 0) - target).abs() > 2_000 {
       ore_astray += crusher.total.tons - crushed
-      first_astray = first_astray else steps
+      steps_astray += 1
+      if steps_astray == 400 { first_astray = steps }
     }
   }
 
@@ -108,7 +110,7 @@ fn life_at(target: Int) -> Life {
 test "with trucks on the road, the usual blend holds for two thirds of the mine's half hour" {
   set_time_limit(2m)
   life = life_at(11_000)
-  expect 27 <= life.minutes <= 31 and 17 <= life.minutes_until_astray <= 19
+  expect 27 <= life.minutes <= 31 and 18 <= life.minutes_until_astray <= 20
   expect 21 <= life.percent_of_ore_astray <= 25 and life.grade == 124
 }
 

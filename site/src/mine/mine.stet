@@ -67,6 +67,7 @@ pub fn Mine.settle(edit self, seconds: F32) {
 
   @demolish_unused_ramps()
   @land.follow(@works.stock, @works.roads.closing + @works.roads.ramps, 1 - exp(-2.5 * seconds))
+  for edit truck in @trucks { truck.drive.settle(@land) }
   @shovels.retain(shovel => @works.post(shovel.id) is not none)
   for post in @works.posts {
     if @shovels.all(shovel => shovel.id != post.id) { @shovels.push(Shovel(post)) }

@@ -37,8 +37,16 @@ fn down_ramp(ring: Size, ramp: Ramp) -> List<Waypoint> {
   for step, sector in ramp.sectors() {
     drop = F32(step) / F32(ramp.turn.abs())
 
-    // Leaving by the outer edge clears the bank of this ramp or the next, whichever way it turns.
-    across = if sector == ramp.foot() { ramp_width } else { ramp_width / 2 }
+    // Joining at the crest and leaving by the outer edge keeps a truck off the slope of this ramp
+    // or the next, whichever way it turns.
+    across: F32 = if step == 0 {
+      0
+    } else if sector == ramp.foot() {
+      ramp_width
+    } else {
+      ramp_width / 2
+    }
+
     path.push(:on_ring(ring, sector, slope_run * drop + across, drop))
   }
 
