@@ -70,6 +70,15 @@ test "no target that the player can set stops the mine from being finished" {
   expect works.is_worked_out(layer_count - 1)
 }
 
+test "with every shovel out, the foreman moves a spare one to a layer that has none" {
+  var works = going_concern()
+  works.remove_shovel(1)
+  while works.place_shovel(3, 0) {}
+
+  catch_up(edit works)
+  expect works.posts.map(post => post.level).sorted() == [0, 1, 2] + List.filled(10, Level(3)) + [4]
+}
+
 // The blend is astray when the last 24 loads are more than 0.2 points from the target. It can be
 // for a moment when a layer runs out, so `minutes_until_astray` allows it 20 seconds in all.
 data Life { minutes: Int, minutes_until_astray: Int, percent_of_ore_astray: Int, grade: Int? }
