@@ -79,6 +79,39 @@ test "with every shovel out, the foreman moves a spare one to a layer that has n
   expect works.posts.map(post => post.level).sorted() == [0, 1, 2] + List.filled(10, Level(3)) + [4]
 }
 
+type Drawings = List<(Level, Sector, Turn)> where it.size <= 6
+
+test "however the player has left the shovels and ramps, the foreman finishes the mine" (
+  shovels: [Level; most_shovels],
+  unused: u8,
+  drawings: Drawings,
+) {
+  set_time_limit(2m)
+  var works = going_concern()
+  for post in copy works.posts { works.remove_shovel(post.id) }
+  for level in shovels[unused % 3..] { expect works.place_shovel(level, 0) }
+  for (level, head, turn) in drawings {
+    for ramp in works.roads.ramps.filter(ramp => ramp.level == level) {
+      works.roads.close(ramp)
+      works.roads.demolish(ramp)
+    }
+
+    expect works.roads.open(Ramp.along(works.stock.pit, level, head, turn))
+  }
+
+  loop {
+    // No truck is on the road, so none needs a closed ramp.
+    for ramp in copy works.roads.closing { works.roads.demolish(ramp) }
+    if next_job(works) is some(job) {
+      carry_out(edit works, job)
+    } else if not works.haul_at_once() {
+      break
+    }
+  }
+
+  expect works.is_worked_out(layer_count - 1)
+}
+
 // The blend is astray when the last 24 loads are more than 0.2 points from the target. It can be
 // for a moment when a layer runs out, so `minutes_until_astray` allows it 20 seconds in all.
 data Life { minutes: Int, minutes_until_astray: Int, percent_of_ore_astray: Int, grade: Int? }
