@@ -10,7 +10,7 @@ An open copper mine in the browser, drawn by WebGPU. Haul trucks spiral in and o
 - **Set the crusher's target,** the number of trucks and the speed, or switch the foreman off.
 - **Zoom in,** ride along with a truck, or open the dispatcher's board to see why each truck goes where it does.
 
-A closed ramp gets no new trucks, but stands until those that were sent by it are out. Until then you can reopen it, but no other ramp can be drawn across it. The foreman waits 45 seconds of the mine's time before he undoes anything of yours. Nothing is saved.
+A closed ramp gets no new trucks, but stands until those that were sent by it are out. Until then you can reopen it, but no other ramp can be drawn across it. The foreman waits 45 seconds of the mine's time before he undoes anything of yours. If a layer needs a shovel and all 14 are out, he takes one from a layer that has several. Nothing is saved.
 
 ## How steady the blend is
 Each shovel's share is set for you, from the target and from how much of its rock lies bare. If only rich or only poor ore can be had, the crusher gets what there is. All the ore is crushed in the end, and it averages 1.24%, so no other target can be held for a whole mine.
@@ -42,7 +42,7 @@ These are **only tested:**
 - That a ramp that trucks may climb is drawn no steeper than 9 meters in 60, give or take 4% for the pit's outline. A new layer's cut only gets its full depth at 40 meters in radius.
 - That the shares meet the target when both rich and poor ore can be had, and that no truck is sent for rock that's promised to others. The table above comes from tests that run five whole mines.
 - That routes are the shortest, on up to three walls.
-- That the foreman waits for you, and that he finishes the mine: at all 33 targets if loads are delivered at once, and at those five with trucks on the road.
+- That the foreman waits for you, and that he finishes the mine: at all 33 targets and from random shovels and ramps if loads are delivered at once, and at those five with trucks on the road.
 - What the page shows. Tests read its figures, and look in its picture for the layers, tiers, ramps, trucks, loads, shovels, signs, buildings, trees, lamps and lake. Nothing checks how shadows and dust look.
 
 No proof says that the code never panics. Indexes and arithmetic that the compiler can't prove safe are checked as it runs.

@@ -55,9 +55,7 @@ pub fn next_job(works: Works) -> Job? {
   for level in 0..layer_count {
     if level >= works.depth() and level > 0 and works.mean_radius(level - 1) < roomy_floor { break }
     if not works.roads.serves(level) { return ramp_job(works, level) }
-    if needs_shovel(works, level) {
-      return :place_shovel(level, turned(ramp_end(works, level), 4))
-    }
+    if needs_shovel(works, level) { return shovel_job(works, level) }
   }
 
   none
@@ -73,9 +71,18 @@ pub fn carry_out(edit works: Works, job: Job) {
 }
 
 fn needs_shovel(works: Works, level: Level) -> Bool {
-  works.posts.size < most_shovels
-    and not works.is_worked_out(level)
-    and works.posts.all(post => post.level != level)
+  not works.is_worked_out(level) and works.posts.all(post => post.level != level)
+}
+
+// If every shovel is out, he first takes back the newest one that shares its layer.
+fn shovel_job(works: Works, level: Level) -> Job {
+  if works.posts.size < most_shovels {
+    return :place_shovel(level, turned(ramp_end(works, level), 4))
+  }
+
+  spare = works.posts.last_where(post => works.posts.count(other => other.level == post.level) > 1)
+    else panic("there are more shovels than layers")
+  :retire_shovel(spare.id)
 }
 
 // A new ramp begins just past the foot of the one above. They wind counterclockwise, which puts the
