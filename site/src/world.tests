@@ -40,3 +40,12 @@ test "the foreman waits 45 seconds after each kind of order that the player give
 
   expect 44 <= seconds_until_job(edit world) <= 45
 }
+
+test "an Undo doesn't fail because the foreman has already put the ramp back" {
+  set_time_limit(2m)
+  var world = World(vec2(1280, 640))
+  first = copy world.mine.works.roads.ramps[0]
+  expect world.tap(pixel_of(world, center_line(world.mine.land, first)[24])) == :closed(first)
+  expect seconds_until_job(edit world) <= 45 and first.is_among(world.mine.works.roads.ramps)
+  expect world.reopen(first)
+}
