@@ -86,6 +86,8 @@ pub fn World.set_fleet(edit self, trucks: Int) {
 
 // Returns false if another ramp has taken its place.
 pub fn World.reopen(edit self, ramp: Ramp) -> Bool {
+  claim result == ramp.is_among(@mine.works.roads.ramps)
+
   @foreman.stand_back()
   @mine.works.roads.open(ramp)
 }
