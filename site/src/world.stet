@@ -89,7 +89,7 @@ pub fn World.reopen(edit self, ramp: Ramp) -> Bool {
   claim result == ramp.is_among(@mine.works.roads.ramps)
 
   @foreman.stand_back()
-  @mine.works.roads.open(ramp)
+  ramp.is_among(@mine.works.roads.ramps) or @mine.works.roads.open(ramp)
 }
 
 pub fn World.intent(self) -> Intent? { @hand.intent(@mine) }
