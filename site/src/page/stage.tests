@@ -155,3 +155,15 @@ test "a steep ramp is painted with chevrons" {
   along = List.filled_by(20, step => visit.color_at(line[2].mix(line[10], F32(step) / 20)))
   expect along.any(color => color.r > color.b * 2.5) and along.any(color => color.r + color.g < 0.9)
 }
+
+test "the hint follows what's under the pointer when the view moves beneath it" {
+  set_time_limit(10m)
+  visit = paused()
+  visit.point_at(visit.on_wall(1, 38))
+  expect hint(visit).starts_with("Malachite")
+
+  visit.tab.focus(css("canvas"))
+  visit.tab.press("left")
+  visit.tab.press("left")
+  expect hint(visit).starts_with("Sandstone")
+}
