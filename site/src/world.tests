@@ -49,3 +49,37 @@ test "an Undo doesn't fail because the foreman has already put the ramp back" {
   expect seconds_until_job(edit world) <= 45 and first.is_among(world.mine.works.roads.ramps)
   expect world.reopen(first)
 }
+
+type Glance = pan(right: i8, down: i8) | zoom(tenths: u8) | ride | resize(u8) | wait
+type Glances = List<Glance> where it.size <= 5
+
+test "a click does what was promised, however the view has moved since the pointer did" (
+  level: u8,
+  bearing: u8,
+  glances: Glances,
+) {
+  set_time_limit(2m)
+  var mine = Mine(foreman.going_concern())
+  for _ in 0..20 { mine.step(0.05) }
+  var world = World { view: Viewpoint(mine.land, vec2(1280, 640)), mine }
+  pointer = pixel_of(world, world.mine.land.wall(level % 6).point(F32(bearing), 2.5, 0.5))
+  world.point_at(pointer)
+  for glance in glances {
+    match glance {
+      :pan(right, down) => world.move_view(pointer, vec2(F32(right), F32(down)) * 4, 1)
+      :zoom(tenths) => world.move_view(vec2(640, 320), Vec2.zero(), F32(tenths) / 10)
+      :ride => world.ride_along()
+      :resize(shrink) => world.resize(vec2(1280, 640) - F32(shrink))
+      :wait => _ = world.advance(0.25, 1)
+    }
+  }
+
+  promised: Outcome? = match world.intent() {
+    some(:tap(:layer(rock, _))) => :placed(rock)
+    some(:tap(:shovel(_))) => :removed
+    some(:tap(:ramp(ramp))) => :closed(ramp)
+    else => none
+  }
+
+  expect world.tap(pointer) == promised
+}
