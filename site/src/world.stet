@@ -16,11 +16,13 @@ const longest_step: F32 = 0.05
 // This is long enough for the first trucks to have been all the way round.
 const warm_up_steps = 1300
 
-// `time` is the seconds that it has been watched.
+// `pointer` is a place in the window, since the picture can move beneath it. `time` is the seconds
+// that the mine has been watched.
 pub type World {
   pub readonly mine: Mine,
   pub foreman: Foreman = Foreman(),
   hand: Hand = Hand(),
+  pointer: Vec2? = none,
   dust: Dust = Dust(),
   pub view: Viewpoint,
   time: F64 = 0.0,
@@ -92,11 +94,19 @@ pub fn World.reopen(edit self, ramp: Ramp) -> Bool {
   ramp.is_among(@mine.works.roads.ramps) or @mine.works.roads.open(ramp)
 }
 
-pub fn World.intent(self) -> Intent? { @hand.intent(@mine) }
+pub fn World.intent(self) -> Intent? {
+  @hand.intent(@mine, @pointer.map(place => @view.to_picture(place)))
+}
 
-pub fn World.point_at(edit self, place: Vec2) { @hand.move_to(@mine, @view.to_picture(place)) }
+pub fn World.point_at(edit self, place: Vec2) {
+  @pointer = place
+  @hand.move_to(@mine, @view.to_picture(place))
+}
 
-pub fn World.let_go(edit self) { @hand.leave() }
+pub fn World.let_go(edit self) {
+  @pointer = none
+  @hand.leave()
+}
 
 // Returns false if there's no wall there to draw on.
 pub fn World.begin_stroke(edit self, place: Vec2) -> Bool {

@@ -26,7 +26,10 @@ pub view Stage(children: view()) {
   fn move(event: PointerEvent) {
     if @pointers.move(event) is some(motion) {
       if @pressed_at.take() is some(start) { @is_drawing = game.begin_stroke(start) }
-      if not @is_drawing { return game.move_view(motion) }
+      if not @is_drawing {
+        game.let_go()
+        return game.move_view(motion)
+      }
     }
 
     game.point_at(place_of(event))

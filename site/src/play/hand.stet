@@ -10,8 +10,7 @@ import ./aim { Aim, aim_at, bearing_at, layer_at }
 // A ramp that's being drawn. It has swept this many sectors from the bearing where it began.
 data Stroke { level: Level, start: F32, swept: F32 = 0 }
 
-// `point` is where the pointer is in the picture, if it's there at all.
-pub type Hand { point: Vec2? = none, stroke: Stroke? = none }
+pub type Hand { stroke: Stroke? = none }
 
 pub type Outcome =
   | placed(Level)
@@ -27,10 +26,9 @@ pub type Intent = tap(Aim) | draw(Ramp, is_clear: Bool) | begin_drawing
 
 pub fn Hand.new() -> Hand { Hand {} }
 
-pub fn Hand.leave(edit self) { (@point, @stroke) = (none, none) }
+pub fn Hand.leave(edit self) { @stroke = none }
 
 pub fn Hand.move_to(edit self, mine: Mine, point: Vec2) {
-  @point = point
   if edit @stroke is some(stroke) {
     // Adding up small moves lets a stroke pass due west, where bearings start again.
     half = F32(sector_count / 2)
@@ -53,8 +51,9 @@ fn Stroke.ramp(self, mine: Mine) -> Ramp? {
   Ramp.along(mine.works.stock.pit, @level, sector_at(@start), turn)
 }
 
-pub fn Hand.intent(self, mine: Mine) -> Intent? {
-  stroke = @stroke else return :tap(try aim_at(mine, try @point))
+// `point` is where the pointer is in the picture, if it's there at all.
+pub fn Hand.intent(self, mine: Mine, point: Vec2?) -> Intent? {
+  stroke = @stroke else return :tap(try aim_at(mine, try point))
   ramp = stroke.ramp(mine) else return :begin_drawing
   :draw(ramp, mine.works.roads.has_room_for(ramp))
 }
