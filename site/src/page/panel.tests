@@ -98,3 +98,14 @@ test "the dispatcher's board marks the shovel that's furthest behind" {
   tab.click("How to play")
   expect tab.is_visible("Ride along with a truck")
 }
+
+test "one stray click on Start over doesn't throw the mine away" {
+  set_time_limit(10m)
+  tab = open(1280, 800).tab
+  tab.type("Trucks", "12")
+  tab.click("Start over")
+  expect tab.is_visible("12 trucks")
+
+  tab.click("Keep this one")
+  expect tab.is_visible("12 trucks") and not tab.is_visible("Keep this one")
+}
