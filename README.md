@@ -10,7 +10,7 @@ An open copper mine in the browser, drawn by WebGPU. Haul trucks spiral in and o
 - **Set the crusher's target,** the number of trucks and the speed, or switch the foreman off.
 - **Zoom in,** ride along with a truck, or open the dispatcher's board to see why each truck goes where it does.
 
-A closed ramp gets no new trucks, but stands until those that were sent by it are out. Until then you can reopen it, but no other ramp can be drawn across it. The foreman waits 45 seconds of the mine's time before he undoes anything of yours. If a layer needs a shovel and all 14 are out, he takes one from a layer that has several. Nothing is saved.
+A closed ramp gets no new trucks, but stands until those that were sent by it are out. Until then you can reopen it, but no other ramp can be drawn across it. The foreman waits 45 seconds of the mine's time before he undoes anything of yours. If a layer needs a shovel and all 14 are out, he takes one from a layer that has several. Start over asks first. Nothing is saved, so a reload loses the mine.
 
 ## How steady the blend is
 Each shovel's share is set for you, from the target and from how much of its rock lies bare. If only rich or only poor ore can be had, the crusher gets what there is. All the ore is crushed in the end, and it averages 1.24%, so no other target can be held for a whole mine.

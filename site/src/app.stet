@@ -1,5 +1,6 @@
 // The page: a picture of the mine, with its figures and controls underneath.
 import icons { Icon }
+import widgets/dialog
 import widgets/shortcuts
 import widgets/toasts
 import widgets/tooltips
@@ -49,6 +50,7 @@ view Page() {
     <Panel/>
     if @shows_board { <Board on.close={@shows_board = false}/> }
     if @shows_help { <Help on.close={@shows_help = false}/> }
+    <dialog.ConfirmDialog/>
     <toasts.ToastList/>
     <tooltips.Tooltips/>
   </main>

@@ -4,6 +4,7 @@ import gpu
 import graphics
 import shading { Vec2, vec2 }
 import extra/gestures
+import widgets/dialog
 import widgets/toasts
 import ../play/hand { Outcome }
 import ../play/viewpoint { Focus }
@@ -42,7 +43,18 @@ pub fn set_foreman(is_on_duty: Bool) {
   (@has_foreman, @world.foreman.is_on_duty) = (is_on_duty, is_on_duty)
 }
 
-pub fn start_over() {
+pub action start_over() {
+  skip if running
+
+  is_sure = await dialog.confirm(
+    "Start a new mine?",
+    detail: "This one will be lost, with its ramps and shovels.",
+    accept: "Start a new one",
+    decline: "Keep this one",
+    is_destructive: true,
+  )
+  if not is_sure { return }
+
   // An Undo that was still on offer would build one of the old mine's ramps in the new one.
   announce.stop()
   @world = World(vec2(1280, 640))

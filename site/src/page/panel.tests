@@ -47,6 +47,7 @@ test "the foreman deepens the pit, and the tons still add up" {
   expect in_trucks + in_heaps + crushed == dug and dug > 75_000
 
   tab.click("Start over")
+  tab.click("Start a new one")
   expect tab.has_text(css("#depth"), "45 m deep") and tab.is_visible("30 trucks")
 }
 

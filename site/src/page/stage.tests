@@ -90,6 +90,7 @@ test "starting over takes away the offer to reopen a ramp of the old mine" {
   expect tab.is_visible("Undo")
 
   tab.click("Start over")
+  tab.click("Start a new one")
   wait(1s)
   expect not tab.is_visible("Undo")
 }
