@@ -1,4 +1,5 @@
 import test_tabs { BrowserTab, css, wait }
+import ../play/aim
 import ../visits { Visit, open }
 
 with test_tabs
@@ -110,3 +111,19 @@ test "one stray click on Start over doesn't throw the mine away" {
   tab.click("Keep this one")
   expect tab.is_visible("12 trucks") and not tab.is_visible("Keep this one")
 }
+
+test "the bars of two large shares are in proportion" {
+  set_time_limit(10m)
+  visit = open(1280, 800)
+  (tab, mine) = (visit.tab, visit.twin.mine)
+  tab.click("Pause")
+  visit.tap(aim.center_line(mine.land, mine.works.roads.ramps[2])[16])
+  wait(2s)
+
+  [first, second] = numbers(tab, ".share") else panic("the layers below are cut off")
+  heights = [1, 2].map(nth => tab.bounding_box(css(".strata li:nth-child({nth}) .bar div")).height)
+  expect first > 40 and second > first + 4
+  expect (heights[1] / heights[0] - F64(second) / F64(first)).abs() < 0.05
+}
+
+test "the chart tells a blend of 2.7% from one of 3.0%" { expect chart_y(30_000) < chart_y(27_000) }
