@@ -16,7 +16,9 @@ pub view Panel() {
     <section class="strata" aria-label="Each layer's share of the digging">
       <h2>"Share of the digging"</h2>
       <ol>
-        for layer in game.figures.layers { <Stratum layer={layer}/> }
+        for layer in game.figures.layers {
+          <Stratum layer={layer} height={bar_height(layer, game.figures.layers)}/>
+        }
       </ol>
     </section>
     <Ledger tonnage={game.figures.tonnage}/>
@@ -79,7 +81,10 @@ fn chart_points(grades: [Int]) -> Text {
     .join(" ")
 }
 
-view Stratum(layer: LayerReport) {
+// In percent of its column, which also has to hold its label.
+fn bar_height(layer: LayerReport, all: [LayerReport]) -> F64 { F64(min(layer.share / 6, 64)) }
+
+view Stratum(layer: LayerReport, height: F64) {
   rock = layers[layer.level]
 
   <li class="is-{layer.status.name}">
@@ -92,7 +97,7 @@ view Stratum(layer: LayerReport) {
         }
       </span>
       <div
-        style.height="{min(layer.share / 6, 64)}%"
+        style.height="{height}%"
         style.background-color="rgb({rock.color >> 16} {(rock.color >> 8) & 255} {rock.color & 255})"
       ></div>
     </div>

@@ -1,5 +1,6 @@
 import test_tabs { BrowserTab, css, wait }
 import ../play/aim
+import ../rules/dispatch { Share }
 import ../visits { Visit, open }
 
 with test_tabs
@@ -127,3 +128,15 @@ test "the bars of two large shares are in proportion" {
 }
 
 test "the chart tells a blend of 2.7% from one of 3.0%" { expect chart_y(30_000) < chart_y(27_000) }
+
+test "any two layers' bars are in proportion to their shares, and fit" (shares: [Share; 3]) {
+  all = shares.map(share => LayerReport { level: 0, status: :working, share })
+  (first, second) = (bar_height(all[0], all), bar_height(all[1], all))
+  expect (first * F64(shares[1]) - second * F64(shares[0])).abs() < 0.001
+  expect 0 <= first <= 64 and (first > 0) == (shares[0] > 0)
+}
+
+test "of any two blends that the rock can make, the richer is higher on the chart" {
+  richest = layers.map(layer => layer.grade).max() else 0
+  for grade in 0..richest { expect 100 >= chart_y(grade) > chart_y(grade + 1) >= 0 }
+}
