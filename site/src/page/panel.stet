@@ -7,8 +7,8 @@ import ./game
 import ./report { LayerReport, charted_loads, percent, reading_text }
 import ./words { status_text }
 
-// The chart's top edge, in parts per million.
-const chart_ceiling = 26_000
+// The chart's top edge is the richest rock, since no blend can be richer.
+const chart_ceiling = layers.map(layer => layer.grade).max() else panic("there are layers")
 
 pub view Panel() {
   <footer class="panel">
@@ -67,9 +67,7 @@ view Chart(grades: List<Int>, target: Grade) {
   </svg>
 }
 
-fn chart_y(grade: Int) -> F64 {
-  100.0 - F64(min(grade, chart_ceiling)) * 100.0 / F64(chart_ceiling)
-}
+fn chart_y(grade: Int) -> F64 { 100.0 - F64(grade) * 100.0 / F64(chart_ceiling) }
 
 // The latest load is at the right edge.
 fn chart_points(grades: [Int]) -> Text {
@@ -81,8 +79,13 @@ fn chart_points(grades: [Int]) -> Text {
     .join(" ")
 }
 
-// In percent of its column, which also has to hold its label.
-fn bar_height(layer: LayerReport, all: [LayerReport]) -> F64 { F64(min(layer.share / 6, 64)) }
+// In percent of its column, which also has to hold its label. The scale stays put until a share
+// outgrows it.
+fn bar_height(layer: LayerReport, all: [LayerReport]) -> F64 {
+  var tallest = 384
+  for other in all { tallest = max(tallest, other.share) }
+  F64(layer.share) * 64.0 / F64(tallest)
+}
 
 view Stratum(layer: LayerReport, height: F64) {
   rock = layers[layer.level]
