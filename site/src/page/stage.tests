@@ -168,3 +168,39 @@ test "the hint follows what's under the pointer when the view moves beneath it" 
   visit.tab.press("left")
   expect hint(visit).starts_with("Sandstone")
 }
+
+fn press(visit: Visit, key: Str, times: Int = 1) {
+  for _ in 0..times { visit.tab.press(key) }
+}
+
+test "the keys alone can place and remove a shovel, and draw and close a ramp" {
+  set_time_limit(10m)
+  visit = paused()
+  tab = visit.tab
+
+  // The first press only shows where the cursor is.
+  press(visit, "e")
+  expect hint(visit) == "Sandstone, waste. Press E for a shovel, or Q for a ramp."
+  press(visit, "s")
+  press(visit, "d", times: 7)
+  expect hint(visit) == "Malachite, 0.50% copper. Press E for a shovel, or Q for a ramp."
+
+  press(visit, "e")
+  wait(300ms)
+  expect hint(visit) == "A shovel on the malachite, with 0 trucks on the way. Press E to remove it."
+  press(visit, "e")
+  wait(300ms)
+  expect hint(visit).starts_with("Malachite")
+
+  press(visit, "q")
+  press(visit, "d", times: 7)
+  expect hint(visit).ends_with("m ramp, which loaded trucks can climb. Press Q to build it.")
+  press(visit, "q")
+  expect hint(visit).ends_with("m ramp, which loaded trucks can climb. Press E to close it.")
+  press(visit, "e")
+  expect tab.is_visible("Undo")
+
+  press(visit, "q")
+  press(visit, "escape")
+  expect hint(visit) == words.instructions
+}
