@@ -7,6 +7,7 @@ An open copper mine in the browser, drawn by WebGPU. Haul trucks spiral in and o
 ## What you can do
 - **Click a layer** to place a shovel on it. Click a shovel or a ramp to take it away.
 - **Drag along a wall** to draw a ramp. One under 60 meters is too steep for a loaded truck, and only leads down. A ramp and a shovel on the pit's floor open the next layer.
+- **Or use the keys.** W, A, S and D move a cursor over the walls, E does what a click does, and Q begins and finishes a ramp.
 - **Set the crusher's target,** the number of trucks and the speed, or switch the foreman off.
 - **Zoom in,** ride along with a truck, or open the dispatcher's board to see why each truck goes where it does.
 
@@ -58,7 +59,7 @@ It's all in site/src. Start with world.stet.
 | mine | The trucks' rounds, the shovels and the foreman |
 | land | The shape of the terraces, which follows the books |
 | picture | The drawing. It's flat ribbons and cut-outs, painted from low to high and from far to near |
-| play | What the pointer does, and where the view is |
+| play | What the pointer and the keys do, and where the view is |
 | page | The page's state, its panel and its words |
 
 The page uses Stet's look, icons, dialogs, toasts, tooltips, shortcuts, data table and gestures. Of extra/zoomable it uses just the buttons, since that scales an element, and the canvas has to be redrawn to stay sharp. The layers' shares are a bar chart, and the four totals a list, so they aren't data tables.

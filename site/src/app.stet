@@ -16,6 +16,8 @@ var shows_help = false
 
 fn run(chosen: Action) {
   match chosen {
+    :work(key) => game.press(key)
+    :put_away => game.put_away_cursor()
     :pause => game.set_speed(if game.speed == 0 { 1 } else { 0 })
     :slow => game.set_speed(1)
     :brisk => game.set_speed(3)
@@ -26,11 +28,16 @@ fn run(chosen: Action) {
   }
 }
 
+fn press(event: KeyEvent) {
+  chosen = @listener.press(event, help.commands) else return
+
+  // Holding one of these down would undo what it had just done.
+  if event.repeat and chosen is :work(:tap) | :work(:draw) { return }
+  run(chosen)
+}
+
 view Page() {
-  <main
-    class="dark"
-    on.keydown={if @listener.press(event, help.commands) is some(chosen) { run(chosen) }}
-  >
+  <main class="dark" on.keydown={press(event)}>
     <Stage>
       <button class="small" aria-pressed={game.focus is :truck(_)} on.click={run(:ride)}>
         <Icon name={icons.truck}/>"Ride along"

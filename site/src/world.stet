@@ -6,7 +6,7 @@ import ./mine/mine { Mine }
 import ./picture/dust { Dust }
 import ./picture/light { Light }
 import ./picture/scene
-import ./play/hand { Hand, Intent, Outcome }
+import ./play/hand { Hand, Intent, Key, Outcome }
 import ./play/viewpoint { Viewpoint }
 import ./rules/geology { Grade }
 import ./rules/ramps { Ramp }
@@ -74,7 +74,7 @@ fn World.run_mine(edit self, seconds: F32) -> List<Job> {
 }
 
 pub fn World.draw(self, canvas: HTMLCanvasElement) {
-  scene.draw(canvas, @view.camera(), @mine, @dust, @intent(), Light.at(F32(@time)))
+  scene.draw(canvas, @view.camera(), @mine, @dust, @intent(), @hand.cursor, Light.at(F32(@time)))
 }
 
 // ## The player's hand
@@ -97,6 +97,8 @@ pub fn World.reopen(edit self, ramp: Ramp) -> Bool {
 pub fn World.intent(self) -> Intent? {
   @hand.intent(@mine, @pointer.map(place => @view.to_picture(place)))
 }
+
+pub fn World.is_keyed(self) -> Bool { @hand.cursor is not none }
 
 pub fn World.point_at(edit self, place: Vec2) {
   @pointer = place
@@ -121,6 +123,12 @@ pub fn World.end_stroke(edit self) -> Outcome? {
 
 pub fn World.tap(edit self, place: Vec2) -> Outcome? {
   outcome = try hand.tap(edit @mine, @view.to_picture(place))
+  @foreman.stand_back()
+  outcome
+}
+
+pub fn World.press(edit self, key: Key) -> Outcome? {
+  outcome = try @hand.press(edit @mine, key)
   @foreman.stand_back()
   outcome
 }

@@ -14,7 +14,7 @@ fn seconds_until_job(edit world: World) -> Int {
   seconds
 }
 
-type Order = tap | stroke | undo
+type Order = tap | stroke | undo | key
 
 test "the foreman waits 45 seconds after each kind of order that the player gives" {
   set_time_limit(2m)
@@ -22,8 +22,8 @@ test "the foreman waits 45 seconds after each kind of order that the player give
   (first, last) = (copy world.mine.works.roads.ramps[0], copy world.mine.works.roads.ramps[4])
 
   // This gives him something to mend, with no order to hold him back.
-  world.mine.works.remove_shovel(1)
-  match each(Order.tap, :stroke, :undo) {
+  world.mine.works.remove_shovel(2)
+  match each(Order.tap, :stroke, :undo, :key) {
     :tap =>
       expect world.tap(pixel_of(world, center_line(world.mine.land, first)[24])) == :closed(first)
     :stroke => {
@@ -32,6 +32,7 @@ test "the foreman waits 45 seconds after each kind of order that the player give
       world.point_at(pixel_of(world, wall.point(26, 2.5, 0.5)))
       expect world.end_stroke() is some(:built(_))
     }
+    :key => expect world.press(:tap) is none and world.press(:tap) == :placed(0)
     :undo => {
       world.mine.works.roads.close(last)
       expect world.reopen(last)

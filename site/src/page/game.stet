@@ -6,7 +6,7 @@ import shading { Vec2, vec2 }
 import extra/gestures
 import widgets/dialog
 import widgets/toasts
-import ../play/hand { Outcome }
+import ../play/hand { Key, Outcome }
 import ../play/viewpoint { Focus }
 import ../rules/geology { Grade }
 import ../world { World }
@@ -65,7 +65,7 @@ pub action start_over() {
 // Places here are in pixels from the canvas's top left corner.
 pub fn point_at(place: Vec2) {
   @world.point_at(place)
-  @hint = words.hint(@world.mine, @world.intent(), @focus)
+  @hint = words.hint(@world.mine, @world.intent(), @focus, @world.is_keyed())
 }
 
 pub fn let_go() { @world.let_go() }
@@ -78,6 +78,15 @@ pub fn end_stroke() {
 
 pub fn tap(place: Vec2) {
   if @world.tap(place) is some(outcome) { announce(outcome) }
+}
+
+pub fn press(key: Key) {
+  if @world.press(key) is some(outcome) { announce(outcome) } else { refresh() }
+}
+
+pub fn put_away_cursor() {
+  let_go()
+  refresh()
 }
 
 pub fn move_view(motion: gestures.Motion) {
@@ -117,7 +126,7 @@ action announce(outcome: Outcome) {
 fn refresh() {
   @figures = Report.of(@world.mine)
   @focus = @world.view.focus
-  @hint = words.hint(@world.mine, @world.intent(), @focus)
+  @hint = words.hint(@world.mine, @world.intent(), @focus, @world.is_keyed())
 }
 
 // A browser may take its GPU away, as after a long sleep, and then have none for a while.

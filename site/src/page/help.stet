@@ -1,10 +1,18 @@
 // How to play, and the keys.
 import widgets/dialog
 import widgets/shortcuts { Command }
+import ../play/hand { Key }
 
-pub type Action = pause | slow | brisk | fast | ride | board | help
+pub type Action = work(Key) | put_away | pause | slow | brisk | fast | ride | board | help
 
 pub const commands: List<Command<Action>> = [
+  Command { id: :work(:up), label: "Move the cursor up a layer", keys: "w" },
+  Command { id: :work(:down), label: "Move it down a layer", keys: "s" },
+  Command { id: :work(:counterclockwise), label: "Move it counterclockwise", keys: "a" },
+  Command { id: :work(:clockwise), label: "Move it clockwise", keys: "d" },
+  Command { id: :work(:tap), label: "Place a shovel, or take away what's there", keys: "e" },
+  Command { id: :work(:draw), label: "Begin a ramp, or finish it", keys: "q" },
+  Command { id: :put_away, label: "Put the cursor away", keys: "escape" },
   Command { id: :pause, label: "Pause, or go on", keys: "p" },
   Command { id: :slow, label: "Run at 1×", keys: "1" },
   Command { id: :brisk, label: "Run at 3×", keys: "2" },
@@ -16,7 +24,7 @@ pub const commands: List<Command<Action>> = [
 
 pub view Help(on.close) {
   <dialog.Dialog aria-label="How to play" on.close={on.close()}>
-    <h2>"How to play"</h2>
+    <h2 tabindex="-1" autofocus>"How to play"</h2>
     <p>
       "The crusher wants a steady blend of rich and poor ore. A wall can only be dug back where the "
       "one above has made room, so waste has to be dug too, and hauled to the heaps."

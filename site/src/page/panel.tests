@@ -99,7 +99,7 @@ test "the dispatcher's board marks the shovel that's furthest behind" {
 
   tab.click("Close")
   tab.click("How to play")
-  expect tab.is_visible("Ride along with a truck")
+  expect tab.is_visible("Ride along with a truck") and tab.is_focused(css("dialog h2"))
 }
 
 test "one stray click on Start over doesn't throw the mine away" {

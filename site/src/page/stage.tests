@@ -184,6 +184,8 @@ test "the keys alone can place and remove a shovel, and draw and close a ramp" {
   press(visit, "s")
   press(visit, "d", times: 7)
   expect hint(visit) == "Malachite, 0.50% copper. Press E for a shovel, or Q for a ramp."
+  visit.draw()
+  expect visit.shows(aim.on_ramp(visit.twin.mine.land, 1, 37, 0.5), markers.cursor)
 
   press(visit, "e")
   wait(300ms)

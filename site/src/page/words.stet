@@ -16,15 +16,16 @@ pub const in_the_way = "Another ramp is in the way."
 
 fn rock(level: Level) -> Text { layers[level].name.lower_ascii() }
 
-pub fn hint(mine: Mine, intent: Intent?, focus: Focus) -> Text {
+pub fn hint(mine: Mine, intent: Intent?, focus: Focus, is_keyed: Bool) -> Text {
   if mine.is_closed() { return epitaph(mine) }
   match intent {
-    none | some(:tap(_)) if focus is :truck(id) => commentary(mine, id)
+    none | some(:tap(_)) if focus is :truck(id) and not is_keyed => commentary(mine, id)
     none => instructions
     some(:begin_drawing) => "Keep going along the wall."
     some(:draw(_, false)) => in_the_way
+    some(:draw(ramp, true)) if is_keyed => "{describe(ramp)} Press Q to build it."
     some(:draw(ramp, true)) => describe(ramp)
-    some(:tap(aim)) => tap_hint(mine, aim)
+    some(:tap(aim)) => tap_hint(mine, aim, is_keyed)
   }
 }
 
@@ -41,18 +42,19 @@ fn describe(ramp: Ramp) -> Text {
   "A {ramp.meters} m ramp, which only leads down. Loaded trucks need {gentle_meters} m."
 }
 
-fn tap_hint(mine: Mine, aim: Aim) -> Text {
+fn tap_hint(mine: Mine, aim: Aim, is_keyed: Bool) -> Text {
+  (click, drag) = if is_keyed { ("Press E", "Q") } else { ("Click", "drag") }
   match aim {
     :layer(level, _) => {
       layer = layers[level]
       worth = if is_ore(level) { "{percent(layer.grade)} copper" } else { "waste" }
-      "{layer.name}, {worth}. Click for a shovel, or drag for a ramp."
+      "{layer.name}, {worth}. {click} for a shovel, or {drag} for a ramp."
     }
-    :ramp(ramp) => "{describe(ramp)} Click to close it."
+    :ramp(ramp) => "{describe(ramp)} {click} to close it."
     :shovel(id) => {
       post = mine.works.post(id) else return instructions
       coming = mine.errands().count(errand => errand.shovel == id).with_noun("truck", "trucks")
-      "A shovel on the {rock(post.level)}, with {coming} on the way. Click to remove it."
+      "A shovel on the {rock(post.level)}, with {coming} on the way. {click} to remove it."
     }
   }
 }

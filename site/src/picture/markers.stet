@@ -3,7 +3,7 @@ import shading { Rgb, Vec3, rgb, sin, srgb, vec2, vec3, white }
 import ../land/land { Land }
 import ../mine/mine { Mine }
 import ../mine/shovel { Shovel }
-import ../play/aim { center_line, has_wall }
+import ../play/aim { Cursor, center_line, has_wall, on_ramp }
 import ../play/hand { Intent }
 import ../rules/geology { layers }
 import ../rules/ramps { Ramp }
@@ -13,6 +13,7 @@ import ./sketch { Sketch }
 pub const good = rgb(1, 1, 1)
 pub const caution = rgb(1, 0.5, 0.01)
 pub const bad = rgb(0.95, 0.03, 0.02)
+pub const cursor = rgb(1, 0.02, 0.7)
 const ink = rgb(0.012, 0.01, 0.008)
 
 // A sign floats this far above what it's about.
@@ -51,6 +52,12 @@ fn add_intent(edit sketch: Sketch, mine: Mine, intent: Intent) {
     }
     :begin_drawing => {}
   }
+}
+
+pub fn add_cursor(edit sketch: Sketch, land: Land, place: Cursor) {
+  at = on_ramp(land, place.level, F32(place.sector), 0.5)
+  add_dot(edit sketch, at, 4, white)
+  add_dot(edit sketch, at, 3.2, cursor)
 }
 
 fn color_of(ramp: Ramp) -> Rgb {

@@ -3,6 +3,7 @@ import browser
 import graphics { Frame }
 import shading { Camera2d, black, transparent }
 import ../mine/mine { Mine }
+import ../play/aim { Cursor }
 import ../play/hand { Intent }
 import ./dust { Dust }
 import ./ground
@@ -21,6 +22,7 @@ pub fn draw(
   mine: Mine,
   dust: Dust,
   intent: Intent?,
+  cursor: Cursor?,
   light: Light,
 ) {
   var frame = Frame.new(canvas)
@@ -43,7 +45,8 @@ pub fn draw(
 
   // The ground's heights are rounded, so a dry pit's water is kept well below its floor.
   water_height = mine.land.rings[0].top + mine.lake - 0.5
-  sketch = sketch_of(camera, mine, dust, intent, light)
+  var sketch = sketch_of(camera, mine, dust, intent, light)
+  if cursor is some(place) { markers.add_cursor(edit sketch, mine.land, place) }
   frame.render_to_screen(black, (edit pass) => {
     pass.camera = camera
     pass.fill(pixel => {

@@ -1,4 +1,4 @@
-// What's under the pointer. Points here are in the picture's units.
+// What's under the pointer, or the keys' cursor. Points here are in the picture's units.
 import shading { Vec2, Vec3, vec3 }
 import ../land/land { Land }
 import ../land/ring { heading_of, ramp_width, sector_at, slope_run }
@@ -30,6 +30,22 @@ pub fn aim_at(mine: Mine, point: Vec2) -> Aim? {
   :layer(level, sector_at(bearing_at(mine.land, level, point)))
 }
 
+// A place on a wall, which the keys move about.
+pub data Cursor { level: Level, sector: Sector }
+
+pub fn Cursor.aim(self, mine: Mine) -> Aim? {
+  if mine.is_closed() { return none }
+  for shovel in mine.shovels {
+    if shovel.level == @level and sector_at(shovel.bearing) == @sector { return :shovel(shovel.id) }
+  }
+
+  for ramp in mine.works.roads.ramps {
+    if ramp.level == @level and ramp.sectors().has(@sector) { return :ramp(ramp) }
+  }
+
+  :layer(@level, @sector)
+}
+
 // The layer whose color is drawn here, on its wall or on the bench above it. Higher ones hide
 // lower.
 pub fn layer_at(land: Land, point: Vec2) -> Level? {
@@ -54,18 +70,23 @@ pub fn bearing_at(land: Land, level: Level, point: Vec2) -> F32 {
 // Whether a layer has enough of a wall yet to show a ramp.
 pub fn has_wall(land: Land, level: Level) -> Bool { land.wall(level).growth > 0.6 }
 
-// Places down the middle of a ramp. Until its wall has been dug, it's marked out on the floor.
+// Places down the middle of a ramp.
 pub fn center_line(land: Land, ramp: Ramp) -> List<Vec3> {
-  wall = land.wall(ramp.level)
   count = ramp.turn.abs() * 4
   List.filled_by(count + 1, step => {
     drop = F32(step) / F32(count)
-    bearing = F32(ramp.head) + F32(ramp.turn) * drop
-    if has_wall(land, ramp.level) {
-      return wall.point(bearing, slope_run * drop + ramp_width / 2, drop)
-    }
-
-    floor_radius = land.wall(max(ramp.level - 1, 0)).crest(bearing)
-    Vec3.of(wall.center + heading_of(bearing) * (floor_radius * 0.45), wall.top)
+    on_ramp(land, ramp.level, F32(ramp.head) + F32(ramp.turn) * drop, drop)
   })
+}
+
+// The middle of a ramp that's the fraction `drop` of the way down. Until its wall has been dug,
+// it's marked out on the floor.
+pub fn on_ramp(land: Land, level: Level, bearing: F32, drop: F32) -> Vec3 {
+  wall = land.wall(level)
+  if has_wall(land, level) {
+    return wall.point(bearing, slope_run * drop + ramp_width / 2, drop)
+  }
+
+  floor_radius = land.wall(max(level - 1, 0)).crest(bearing)
+  Vec3.of(wall.center + heading_of(bearing) * (floor_radius * 0.45), wall.top)
 }

@@ -1,16 +1,24 @@
 // What the player does to the mine. A tap places or removes something, and a drag draws a ramp.
+// The keys can do the same, with a cursor.
 import shading { Vec2, modulo }
 import ../land/ring { sector_at }
 import ../mine/mine { Mine }
-import ../rules/compass { sector_count }
-import ../rules/geology { Level }
+import ../rules/compass { sector_count, turned }
+import ../rules/geology { Level, layer_count }
 import ../rules/ramps { Ramp, Turn, longest_turn }
-import ./aim { Aim, aim_at, bearing_at, layer_at }
+import ./aim { Aim, Cursor, aim_at, bearing_at, layer_at }
 
 // A ramp that's being drawn. It has swept this many sectors from the bearing where it began.
 data Stroke { level: Level, start: F32, swept: F32 = 0 }
 
-pub type Hand { stroke: Stroke? = none }
+// There's only a cursor while the keys are in use.
+pub type Hand { stroke: Stroke? = none, pub readonly cursor: Cursor? = none }
+
+// This is on the far wall, in full view.
+const first_cursor = Cursor { level: 0, sector: 30 }
+
+// `draw` begins a ramp, and then finishes it.
+pub type Key = clockwise | counterclockwise | up | down | tap | draw
 
 pub type Outcome =
   | placed(Level)
@@ -26,9 +34,10 @@ pub type Intent = tap(Aim) | draw(Ramp, is_clear: Bool) | begin_drawing
 
 pub fn Hand.new() -> Hand { Hand {} }
 
-pub fn Hand.leave(edit self) { @stroke = none }
+pub fn Hand.leave(edit self) { (@stroke, @cursor) = (none, none) }
 
 pub fn Hand.move_to(edit self, mine: Mine, point: Vec2) {
+  if @cursor is not none { @leave() }
   if edit @stroke is some(stroke) {
     // Adding up small moves lets a stroke pass due west, where bearings start again.
     half = F32(sector_count / 2)
@@ -53,7 +62,11 @@ fn Stroke.ramp(self, mine: Mine) -> Ramp? {
 
 // `point` is where the pointer is in the picture, if it's there at all.
 pub fn Hand.intent(self, mine: Mine, point: Vec2?) -> Intent? {
-  stroke = @stroke else return :tap(try aim_at(mine, try point))
+  stroke = @stroke else {
+    if @cursor is some(cursor) { return :tap(try cursor.aim(mine)) }
+    return :tap(try aim_at(mine, try point))
+  }
+
   ramp = stroke.ramp(mine) else return :begin_drawing
   :draw(ramp, mine.works.roads.has_room_for(ramp))
 }
@@ -64,8 +77,38 @@ pub fn Hand.end_stroke(edit self, edit mine: Mine) -> Outcome? {
   if mine.works.roads.open(ramp) { :built(ramp) } else { :blocked }
 }
 
-pub fn tap(edit mine: Mine, point: Vec2) -> Outcome? {
-  match try aim_at(mine, point) {
+// The first press only shows the cursor, so that nothing is changed unseen.
+pub fn Hand.press(edit self, edit mine: Mine, key: Key) -> Outcome? {
+  if mine.is_closed() { return none }
+  cursor = copy @cursor else {
+    (@stroke, @cursor) = (none, first_cursor)
+    return none
+  }
+
+  floor = min(mine.works.depth(), layer_count - 1)
+  match key {
+    :clockwise => @step_round(cursor, 1)
+    :counterclockwise => @step_round(cursor, -1)
+    :draw | :tap if @stroke is not none => return @end_stroke(edit mine)
+    :up | :down if @stroke is not none => {}
+    :up => @cursor = Cursor { ..cursor, level: max(cursor.level - 1, 0) }
+    :down => @cursor = Cursor { ..cursor, level: min(cursor.level + 1, floor) }
+    :tap => return act_on(edit mine, try cursor.aim(mine))
+    :draw => @stroke = Stroke { level: cursor.level, start: F32(cursor.sector) }
+  }
+
+  none
+}
+
+fn Hand.step_round(edit self, from: Cursor, step: Int) {
+  @cursor = Cursor { ..from, sector: turned(from.sector, step) }
+  if edit @stroke is some(stroke) { stroke.swept += F32(step) }
+}
+
+pub fn tap(edit mine: Mine, point: Vec2) -> Outcome? { act_on(edit mine, try aim_at(mine, point)) }
+
+fn act_on(edit mine: Mine, aim: Aim) -> Outcome {
+  match aim {
     :layer(level, sector) => if mine.works.place_shovel(level, sector) {
       :placed(level)
     } else {

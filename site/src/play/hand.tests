@@ -1,6 +1,7 @@
 import shading { vec2, vec3 }
 import ../mine/foreman
 import ../picture/lens { project }
+import ../rules/compass { Sector, steps_between }
 
 fn opening() -> Mine {
   var mine = Mine(foreman.going_concern())
@@ -65,4 +66,52 @@ test "a tap on a ramp closes it" {
   ramp = copy mine.works.roads.ramps[1]
   expect tap(edit mine, project(aim.center_line(mine.land, ramp)[30])) == :closed(ramp)
   expect not mine.works.roads.serves(1)
+}
+
+// Brings the cursor out, and moves it to a place.
+fn keyed_to(edit mine: Mine, level: Level, sector: Sector) -> Hand {
+  var hand = Hand()
+  for _ in 0..=level { _ = hand.press(edit mine, :down) }
+  for _ in 0..steps_between(30, sector).floor_mod(48) { _ = hand.press(edit mine, :clockwise) }
+  hand
+}
+
+test "the keys draw any ramp that the pointer can" (level: u8, head: Sector, turn: Turn) {
+  var mine = opening()
+  ramp = Ramp.along(mine.works.stock.pit, level % 6, head, turn)
+  expected: Outcome = if mine.works.roads.has_room_for(ramp) { :built(ramp) } else { :blocked }
+
+  var hand = keyed_to(edit mine, ramp.level, head)
+  _ = hand.press(edit mine, :draw)
+  for _ in 0..turn.abs() {
+    _ = hand.press(edit mine, if turn > 0 { :clockwise } else { :counterclockwise })
+  }
+
+  expect hand.press(edit mine, :draw) == expected
+}
+
+test "the keys can take away each shovel and each ramp" {
+  var mine = opening()
+  for shovel in copy mine.shovels {
+    var hand = keyed_to(edit mine, shovel.level, sector_at(shovel.bearing))
+    expect hand.press(edit mine, :tap) == :removed and mine.works.post(shovel.id) is none
+  }
+
+  mine.step(0.05)
+  for ramp in copy mine.works.roads.ramps {
+    var hand = keyed_to(edit mine, ramp.level, ramp.foot())
+    expect hand.press(edit mine, :tap) == :closed(ramp)
+  }
+}
+
+test "the cursor stops at the rim and at the floor, and gives way to the pointer" {
+  var mine = opening()
+  var hand = keyed_to(edit mine, 8, 30)
+  expect hand.cursor == Cursor { level: 5, sector: 30 }
+  for _ in 0..9 { _ = hand.press(edit mine, :up) }
+  expect hand.cursor == Cursor { level: 0, sector: 30 }
+
+  _ = hand.press(edit mine, :draw)
+  hand.move_to(mine, on_wall(mine, 0, 20))
+  expect hand.cursor is none and hand.end_stroke(edit mine) is none
 }
