@@ -27,6 +27,11 @@ pub fn carry_on(edit mine: Mine, id: TruckId, seconds: F32) {
     }
   }
 
+  // A truck only gives up its route by climbing out.
+  claim if (old mine.trucks[id].duty) is :fetching(_) | :loading(_) {
+    mine.trucks[id].duty is :fetching(_) | :loading(_) | :climbing(_)
+  }
+
   claim if old mine.strands_no_truck() { mine.strands_no_truck() }
 
   waited = mine.trucks[id].seconds

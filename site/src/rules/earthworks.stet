@@ -43,12 +43,14 @@ pub fn load(
   sector
 }
 
-// The truck isn't overloaded, and it's only short if its layer has no more that may be dug.
+// The truck isn't overloaded, and it's only short if its whole wall is back to the lease, or as
+// near the wall above as it may go.
 pub spec fn is_filled(stock: Stock, truck: TruckId, capacity: Size, level: Level) -> Bool {
   tons = stock.beds[truck].tons
   tons == capacity
     or tons < capacity and every sector in 0..sector_count {
-      stock.pit.walls[level][sector] >= stock.pit.limit(level, sector)
+      radius = stock.pit.walls[level][sector]
+      if level == 0 { radius == lease } else { radius + 210 >= stock.pit.walls[level - 1][sector] }
     }
 }
 

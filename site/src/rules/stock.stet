@@ -2,7 +2,7 @@
 // lost or made up, whatever they do.
 import ./blend { Crusher, Load }
 import ./compass { Sector, sector_count }
-import ./geology { Level, is_ore, layer_count }
+import ./geology { Level, is_ore, layer_count, layers }
 import ./pit { Pit, Radius }
 
 pub const truck_count = 40
@@ -29,9 +29,9 @@ pub type Stock {
   }
   // No ore is thrown away, and no waste gets into the blend.
   claim every level in 0..layer_count {
-    if is_ore(level) { @tips[level].sum() == 0 }
+    if layers[level].grade > 0 { @tips[level].sum() == 0 }
   }
-  claim every load in @crusher.delivered { is_ore(load.level) }
+  claim every load in @crusher.delivered { layers[load.level].grade > 0 }
 
 // The tons of one layer's rock in some loads.
 spec fn tons_of(loads: [Load], level: Level) -> Int {
