@@ -4,6 +4,10 @@ An open copper mine in the browser, drawn by WebGPU. Haul trucks spiral in and o
 
     stet run    # serves it at http://127.0.0.1:8080, for a browser that has WebGPU
 
+## Questions for the owner
+- **Should the usual target be 1.25%?** It's 1.10%, which can't hold for the last third of the mine (see the table below). At 1.25% under a tenth of the ore misses it.
+- **Should a mine outlast a reload?** Nothing is saved today.
+
 ## What you can do
 - **Click a layer** to place a shovel on it. Click a shovel or a ramp to take it away.
 - **Drag along a wall** to draw a ramp. One under 60 meters is too steep for a loaded truck, and only leads down. A ramp and a shovel on the pit's floor open the next layer.
@@ -11,7 +15,7 @@ An open copper mine in the browser, drawn by WebGPU. Haul trucks spiral in and o
 - **Set the crusher's target,** the number of trucks and the speed, or switch the foreman off.
 - **Zoom in,** ride along with a truck, or open the dispatcher's board to see why each truck goes where it does.
 
-A closed ramp gets no new trucks, but stands until those that were sent by it are out. Until then you can reopen it, but no other ramp can be drawn across it. The foreman waits 45 seconds of the mine's time before he undoes anything of yours. If a layer needs a shovel and all 14 are out, he takes one from a layer that has several. Start over asks first. Nothing is saved, so a reload loses the mine.
+A closed ramp gets no new trucks, but stands until those that were sent by it are out. Until then you can reopen it, by Undo or by drawing just the same ramp, but no other ramp can be drawn across it. The foreman waits 45 seconds of the mine's time before he undoes anything of yours. If a layer needs a shovel and all 14 are out, he takes one from a layer that has several. Start over asks first. Nothing is saved, so a reload loses the mine.
 
 ## How steady the blend is
 Each shovel's share is set for you, from the target and from how much of its rock lies bare. If only rich or only poor ore can be had, the crusher gets what there is. All the ore is crushed in the end, and it averages 1.24%, so no other target can be held for a whole mine.
@@ -36,7 +40,7 @@ These are **proved.** They're about the mine's books, which are in whole numbers
 - **A shovel fills a truck to the size that it's told,** and only leaves it short when its layer has no more rock that may be dug.
 - **No wall is undercut.** Each stays 21 meters inside the one above, which leaves room for a road.
 
-The claims about sending a truck are on `haulage.carry_on`, where every trip begins today. Those about tons, standing ramps and walls are on types, so they cover any code that's added.
+The claims about sending a truck are in haulage.stet, where every trip begins today, and the one about filling it is on `Works.load`. Those about tons, standing ramps and walls are on types, so they cover any code that's added.
 
 These are **only tested:**
 - That a truck drives the route that it was given, stays within a meter of the ground, and is loaded by the shovel that it was sent to, which is told its right size. After random changes to the ramps and shovels, every truck still delivers its load and gets home, and every closed ramp goes.
@@ -44,6 +48,7 @@ These are **only tested:**
 - That the shares meet the target when both rich and poor ore can be had, and that no truck is sent for rock that's promised to others. The table above comes from tests that run five whole mines.
 - That routes are the shortest, on up to three walls.
 - That the foreman waits for you, and that he finishes the mine: at all 33 targets and from random shovels and ramps if loads are delivered at once, and at those five with trucks on the road.
+- That a click does what the hint promised, and that the keys can draw any ramp.
 - What the page shows. Tests read its figures, and look in its picture for the layers, tiers, ramps, trucks, loads, shovels, signs, buildings, trees, lamps and lake. Nothing checks how shadows and dust look.
 
 No proof says that the code never panics. Indexes and arithmetic that the compiler can't prove safe are checked as it runs.
