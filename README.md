@@ -4,18 +4,26 @@ An open copper mine in the browser, drawn by WebGPU. Haul trucks spiral in and o
 
     stet run    # serves it at http://127.0.0.1:8080, for a browser that has WebGPU
 
-## Questions for the owner
-- **Should the usual target be 1.25%?** It's 1.10%, which can't hold for the last third of the mine (see the table below). At 1.25% under a tenth of the ore misses it.
-- **Should a mine outlast a reload?** Nothing is saved today.
-
 ## What you can do
 - **Click a layer** to place a shovel on it. Click a shovel or a ramp to take it away.
 - **Drag along a wall** to draw a ramp. One under 60 meters is too steep for a loaded truck, and only leads down. A ramp and a shovel on the pit's floor open the next layer.
 - **Or use the keys.** W, A, S and D move a cursor over the walls, E does what a click does, and Q begins and finishes a ramp.
-- **Set the crusher's target,** the number of trucks and the speed, or switch the foreman off.
+- **Set the crusher's target,** the number of trucks and the speed, or switch the foreman or the stockpiles off. P pauses, and goes on at the speed before the pause.
+- **Point at a stockpile,** or tap it, for its ore and its tons.
 - **Zoom in,** ride along with a truck, or open the dispatcher's board to see why each truck goes where it does.
 
 A closed ramp gets no new trucks, but stands until those that were sent by it are out. Until then you can reopen it, by Undo or by drawing just the same ramp, but no other ramp can be drawn across it. The foreman waits 45 seconds of the mine's time before he undoes anything of yours. If a layer needs a shovel and all 14 are out, he takes one from a layer that has several. Start over asks first. Nothing is saved, so a reload loses the mine.
+
+## The stockpiles and the score
+Each of the four ores has a pile beyond the crusher, of at most 10,000 tons. A mine opens with them empty, and with the Stockpiles switch on. They count as heaps in the spec's rule about tons, but have their own line in the ledger.
+
+- **The reading** is the page's figure for the last 24 loads, so it's rounded to a hundredth of a percent before it's compared with anything.
+- **A load spoils the blend** if the reading with it would be over 0.10 points above the target and its ore is richer than the target, or over 0.10 below and its ore is poorer.
+- **A truck** is judged at the hopper. If its load would spoil the blend, the switch is on and all of it fits on its ore's pile, it drives on and tips there. Otherwise it's all crushed. No room is kept for a truck on its way, so if another fills the pile first, it goes back to the hopper and is judged again. One that's already on its way isn't called back by the switch.
+- **A belt** feeds one load every 2 seconds of the mine's time, whatever the switch says: 200 tons, or all that the pile has. Of the loads that wouldn't spoil the blend, it takes the one that leaves the reading nearest the target, and the poorest ore on a tie. If all would, nothing is fed that time.
+- **The end** comes when the pit is dug out and no truck carries ore. The belts then choose among all the piles, and the mine only closes once those are empty.
+- **The blend is on target** when the reading is within 0.20 points of the target, ends included. Otherwise the panel says "Too rich" or "Too poor", and names each ore on the other side of the target, with its state.
+- **The score** is the percent, rounded down, of the tons crushed since the mine was first shown whose load left the blend on the target of that moment. The closing message gives it, with how long the mine took. That's in the mine's own time, so the speed doesn't change it.
 
 ## How steady the blend is
 Each shovel's share is set for you, from the target and from how much of its rock lies bare. If only rich or only poor ore can be had, the crusher gets what there is. All the ore is crushed in the end, and it averages 1.24%, so no other target can be held for a whole mine.
