@@ -92,3 +92,47 @@ pub fn Crusher.bin_after(self, count: Size) -> Blend {
 }
 
 pub fn Crusher.bin(self) -> Blend { @bin_after(@delivered.size) }
+
+// What the reading would be if this load were crushed next. The oldest load in a full bin makes way
+// for it.
+pub fn Crusher.reading_with(self, load: Load) -> Int {
+  require load.tons > 0
+  claim result == reading_after(@delivered, load)
+
+  staying = Blend.of(@delivered[max(@delivered.size - (bin_loads - 1), 0)..])
+  mix = Blend {
+    tons: staying.tons + load.tons,
+    copper_grams: staying.copper_grams + copper_in(load),
+  }
+
+  mix.reading() else panic("the load weighs something")
+}
+
+// The page's figure for the last 24 loads, once one more has been added to these.
+pub spec fn reading_after(delivered: [Load], next: Load) -> Int {
+  staying = delivered[max(delivered.size - 23, 0)..]
+  tons = staying.sum(load => load.tons) + next.tons
+  copper_grams =
+    staying.sum(load => load.tons * layers[load.level].grade) + next.tons * layers[next.level].grade
+  if tons <= 0 { 0 } else { (copper_grams + 50 * tons).floor_div(100 * tons) }
+}
+
+// How far a reading is above the target, in parts per million.
+pub fn excess(reading: Int, target: Grade) -> Int { reading * 100 - target }
+
+// A load may take the reading this many parts per million from the target, which is 0.10 points.
+const leeway = 1000
+
+pub fn Crusher.is_spoiled_by(self, load: Load, target: Grade) -> Bool {
+  require load.tons > 0
+  claim result == spoils(@delivered, load, target)
+
+  (over, grade) = (excess(@reading_with(load), target), layers[load.level].grade)
+  if grade > target { over > leeway } else { grade < target and over < -leeway }
+}
+
+// The load would leave the reading over 0.10 points from the target, on its own ore's side of it.
+pub spec fn spoils(delivered: [Load], load: Load, target: Grade) -> Bool {
+  (reading, grade) = (reading_after(delivered, load) * 100, layers[load.level].grade)
+  (reading > target + 1000 and grade > target) or (reading < target - 1000 and grade < target)
+}
