@@ -117,6 +117,7 @@ view Ledger(tonnage: Tonnage) {
     <dl>
       <dt>"In trucks"</dt><dd>{tonnage.in_trucks.with_commas()}</dd>
       <dt>"In heaps"</dt><dd>{tonnage.in_heaps.with_commas()}</dd>
+      <dt>"In stockpiles"</dt><dd>{tonnage.in_piles.with_commas()}</dd>
       <dt>"Crushed"</dt><dd>{tonnage.crushed.with_commas()}</dd>
       <dt class="sum">"Dug"</dt><dd class="sum">{tonnage.dug.with_commas()}</dd>
     </dl>

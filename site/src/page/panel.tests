@@ -28,9 +28,9 @@ test "the figures on the page are those in the mine's books" {
     expect tab.texts(css(target)) == ["{(copper / F64(loads.sum(load => load.tons))).to_fixed(2)}%"]
   }
 
-  [in_trucks, in_heaps, crushed, dug] = numbers(tab, ".ledger dd") else panic("there are four")
+  [in_trucks, in_heaps, in_piles, crushed, dug] = numbers(tab, ".ledger dd") else panic("there are five")
   expect in_trucks == stock.beds.sum(bed => bed.tons) and crushed == all.sum(load => load.tons)
-  expect in_trucks > 0 and in_trucks + in_heaps + crushed == dug
+  expect in_trucks > 0 and in_piles == 0 and in_trucks + in_heaps + crushed == dug
   expect tab.texts(css(".strata .name"))[..4] == ["Sandstone", "Malachite", "Red clay", "Azurite"]
   expect tab.texts(css(".strata small"))[..4] == ["waste", "0.50%", "waste", "2.40%"]
   expect tab.texts(css(".share"))[5..] == ["buried", "buried", "buried", "buried"]
@@ -45,8 +45,8 @@ test "the foreman deepens the pit, and the tons still add up" {
   hurry(visit, 4m)
   expect tab.has_text(css("#depth"), "53 m deep") and tab.is_visible("34 trucks")
 
-  [in_trucks, in_heaps, crushed, dug] = numbers(tab, ".ledger dd") else panic("there are four")
-  expect in_trucks + in_heaps + crushed == dug and dug > 75_000
+  [in_trucks, in_heaps, in_piles, crushed, dug] = numbers(tab, ".ledger dd") else panic("there are five")
+  expect in_trucks + in_heaps + in_piles + crushed == dug and dug > 75_000
 
   tab.click("Start over")
   tab.click("Start a new one")
@@ -76,7 +76,7 @@ test "nothing is dug while the mine is paused, or once its trucks are called in"
   tab.type("Trucks", "0")
   hurry(visit, 2m)
   after = numbers(tab, ".ledger dd")
-  expect after[0] == 0 and after[3] > before[3]
+  expect after[0] == 0 and after[4] > before[4]
 }
 
 test "the dispatcher's board marks the shovel that's furthest behind" {

@@ -1,11 +1,8 @@
-pub const malachite = 1
-pub const azurite = 3
-pub const olivenite = 5
-pub const bornite = 8
+import ./trials { usual_loads }
 
-// These read 1.13%.
-pub const usual_loads: List<Load> =
-  List.filled_by(24, at => Load { level: if at < 16 { malachite } else { azurite }, tons: 200 })
+const malachite = 1
+const azurite = 3
+const olivenite = 5
 
 fn usual_crusher() -> Crusher {
   var crusher = Crusher()

@@ -8,6 +8,9 @@ import ./pit { Pit, Radius }
 pub const truck_count = 40
 pub const heap_count = 2
 
+// The most tons that a stockpile holds.
+pub const pile_capacity = 10_000
+
 pub type TruckId = Int where 0 <= it < truck_count
 pub type HeapId = Int where 0 <= it < heap_count
 
@@ -15,23 +18,31 @@ pub type HeapId = Int where 0 <= it < heap_count
 type Tips = List<Size> where it.size == heap_count * sector_count
 
 // `beds` has what each truck carries, which is 0 tons if it's empty. `tips` has a list for each
-// layer.
+// layer, and `piles` has the tons on each layer's stockpile.
 pub type Stock {
   pub readonly pit: Pit,
   pub readonly beds: List<Load>,
   tips: List<Tips>,
+  pub readonly piles: List<Size>,
   pub readonly crusher: Crusher,
-} where beds.size == truck_count and tips.size == layer_count
-  // Every ton that's missing from a layer is in a truck, a heap or the crusher.
+} where beds.size == truck_count and tips.size == layer_count and piles.size == layer_count
+  // Every ton that's missing from a layer is in a truck, a heap, its own pile or the crusher.
   claim every level in 0..layer_count {
     @pit.dug(level)
-      == tons_of(@beds, level) + @tips[level].sum() + tons_of(@crusher.delivered, level)
+      == tons_of(@beds, level)
+        + @tips[level].sum()
+        + @piles[level]
+        + tons_of(@crusher.delivered, level)
   }
   // No ore is thrown away, and no waste gets into the blend.
   claim every level in 0..layer_count {
     if layers[level].grade > 0 { @tips[level].sum() == 0 }
   }
   claim every load in @crusher.delivered { layers[load.level].grade > 0 }
+  // Only ore has a pile, and none is ever overfilled.
+  claim every level in 0..layer_count {
+    @piles[level] <= if layers[level].grade > 0 { 10_000 } else { 0 }
+  }
 
 // The tons of one layer's rock in some loads.
 spec fn tons_of(loads: [Load], level: Level) -> Int {
@@ -43,6 +54,7 @@ pub fn Stock.new() -> Stock {
     pit: Pit(),
     beds: List.filled(truck_count, Load { level: 0, tons: 0 }),
     tips: List.filled(layer_count, List.filled(heap_count * sector_count, 0)),
+    piles: List.filled(layer_count, 0),
     crusher: Crusher(),
   }
 }
@@ -57,18 +69,23 @@ pub fn Stock.heaped_on(self, level: Level, heap: HeapId) -> Int {
   @tips[level][heap * sector_count..(heap + 1) * sector_count].sum()
 }
 
-// `dug` is measured from the pit, and isn't just the sum of the other three.
-pub data Tonnage { dug: Int, in_trucks: Int, in_heaps: Int, crushed: Int }
+// `dug` is measured from the pit, and isn't just the sum of the other four.
+pub data Tonnage { dug: Int, in_trucks: Int, in_heaps: Int, in_piles: Int, crushed: Int }
 
 pub fn Stock.tonnage(self) -> Tonnage {
-  claim result.dug == result.in_trucks + result.in_heaps + result.crushed
+  claim result.dug == result.in_trucks + result.in_heaps + result.in_piles + result.crushed
   claim result.dug == range_list(0, layer_count).sum(level => @pit.dug(level))
   claim result.in_trucks == @beds.sum(bed => bed.tons)
+  claim result.in_piles == @piles.sum()
   claim result.crushed == @crusher.delivered.sum(load => load.tons)
 
   var dug = 0, in_heaps = 0
   for level in 0..layer_count {
-    invariant dug == tons_above(@beds, level) + in_heaps + tons_above(@crusher.delivered, level)
+    invariant dug
+      == tons_above(@beds, level)
+        + in_heaps
+        + @piles[..level].sum()
+        + tons_above(@crusher.delivered, level)
 
     proof one_layer_more(@beds, level)
     proof one_layer_more(@crusher.delivered, level)
@@ -76,7 +93,13 @@ pub fn Stock.tonnage(self) -> Tonnage {
     in_heaps += @heaped(level)
   }
 
-  Tonnage { dug, in_trucks: @beds.sum(bed => bed.tons), in_heaps, crushed: @crusher.total.tons }
+  Tonnage {
+    dug,
+    in_trucks: @beds.sum(bed => bed.tons),
+    in_heaps,
+    in_piles: @piles.sum(),
+    crushed: @crusher.total.tons,
+  }
 }
 
 // The tons in some loads that came from the layers above this one.
@@ -120,6 +143,7 @@ pub fn Stock.tip(edit self, truck: TruckId, heap: HeapId, sector: Sector, tons: 
 // Empties a truck's ore into the crusher.
 pub fn Stock.crush(edit self, truck: TruckId) {
   spec before = old @beds[truck]
+  claim @piles == old @piles
   claim if is_ore(before.level) and before.tons > 0 {
     @beds[truck].tons == 0 and @crusher.delivered == old @crusher.delivered + [before]
   } else {
@@ -130,4 +154,37 @@ pub fn Stock.crush(edit self, truck: TruckId) {
   if not is_ore(bed.level) or bed.tons == 0 { return }
   @beds[truck] = Load { level: bed.level, tons: 0 }
   @crusher.feed(bed)
+}
+
+// Whether this is ore, and all of it would fit on its pile.
+pub fn Stock.has_room_for(self, load: Load) -> Bool {
+  is_ore(load.level) and load.tons <= pile_capacity - @piles[load.level]
+}
+
+// Empties a truck's ore onto its pile. Returns false, and tips none, if it won't all fit.
+pub fn Stock.pile_up(edit self, truck: TruckId) -> Bool {
+  spec before = old @beds[truck]
+  claim result == (is_ore(before.level) and (old @piles)[before.level] + before.tons <= 10_000)
+  claim identical(@crusher, old @crusher)
+  claim if result {
+    @beds[truck].tons == 0 and @piles[before.level] == (old @piles)[before.level] + before.tons
+  } else {
+    identical(self, old self)
+  }
+
+  bed = @beds[truck]
+  if not @has_room_for(bed) { return false }
+  @beds[truck] = Load { level: bed.level, tons: 0 }
+  @piles[bed.level] += bed.tons
+  true
+}
+
+// Takes a load from its pile, and crushes it.
+pub fn Stock.reclaim(edit self, load: Load) {
+  require 0 < load.tons <= @piles[load.level]
+  claim @piles[load.level] == (old @piles)[load.level] - load.tons
+  claim @crusher.delivered == old @crusher.delivered + [load]
+
+  @piles[load.level] -= load.tons
+  @crusher.feed(load)
 }
