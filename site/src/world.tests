@@ -1,6 +1,8 @@
 import shading { Vec3, vec2 }
+import ./mine/works { usual_works }
 import ./picture/lens { project }
 import ./play/aim { center_line }
+import ./rules/trials { malachite }
 
 fn pixel_of(world: World, place: Vec3) -> Vec2 {
   view = world.view
@@ -83,4 +85,13 @@ test "a click does what was promised, however the view has moved since the point
   }
 
   expect world.tap(pointer) == promised
+}
+
+test "the belts keep to the mine's time, so they feed nothing while it's paused" {
+  mine = Mine(usual_works(piles: [malachite(5000)]))
+  var world = World { view: Viewpoint(mine.land, vec2(1280, 640)), mine }
+  world.set_target(6_000)
+  (speed, tons_left) = each((0, 5000), (1, 4800), (3, 4400), (8, 3200))
+  for _ in 0..9 { _ = world.advance(0.26, speed) }
+  expect world.mine.works.stock.piles[1] == tons_left
 }

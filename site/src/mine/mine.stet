@@ -1,6 +1,7 @@
 // The whole mine in motion: its books, its ground and its machines.
 import shading { exp }
 import ../land/land { Land }
+import ../rules/blend { Load }
 import ../rules/dispatch { Errand, Post }
 import ../rules/geology { layer_count }
 import ../rules/stock { truck_count }
@@ -10,8 +11,12 @@ import ./shovel { Shovel }
 import ./truck { Truck }
 import ./works { Works }
 
+// The belts have a turn this often, in seconds.
+pub const belt_interval: F32 = 2
+
 // Only the first `fleet` trucks are called out of the garage. `trip_seconds` is a running average
 // of how long they take to go down the pit and back. `lake` is the depth of the water in the pit.
+// The belts last had a turn `belt_seconds` ago, and fed the crusher `belt_load`.
 pub data Mine {
   works: Works,
   land: Land,
@@ -20,6 +25,8 @@ pub data Mine {
   fleet: Int = 30,
   trip_seconds: F32 = 40,
   lake: F32 = 0,
+  belt_seconds: F32 = 0,
+  belt_load: Load? = none,
 }
 
 pub spec fn Mine.strands_no_truck(self) -> Bool {
@@ -47,12 +54,24 @@ pub fn Mine.step(edit self, seconds: F32) {
     if @trucks[id].drive.has_arrived() { haulage.carry_on(edit self, id, seconds) }
   }
 
+  @belt_seconds += seconds
+  if @belt_seconds >= belt_interval {
+    @belt_seconds -= belt_interval
+    @belt_load = @works.run_belts()
+  }
+
   if @is_closed() { @flood(seconds) }
 }
 
-// A mine closes when every layer is dug out, and the last truck is home.
+// A mine closes when every layer is dug out, the last truck is home and the piles are empty.
 pub fn Mine.is_closed(self) -> Bool {
-  @trucks.all(truck => truck.duty is :in_garage) and @works.is_worked_out(layer_count - 1)
+  claim if result {
+    every tons in @works.stock.piles { tons == 0 }
+  }
+
+  @trucks.all(truck => truck.duty is :in_garage)
+    and @works.is_worked_out(layer_count - 1)
+    and @works.stock.piles.all(tons => tons == 0)
 }
 
 // The water rises quickly at first, and stops short of the top two benches.

@@ -1,7 +1,9 @@
 import ../rules/compass { Sector }
 import ../rules/geology { Level }
 import ../rules/ramps { Ramp, Turn }
+import ../rules/trials { azurite }
 import ./foreman
+import ./works { usual_works }
 
 fn Mine.run_for(edit self, seconds: Int) {
   for _ in 0..seconds * 4 {
@@ -210,4 +212,23 @@ test "the first truck into a new layer goes down with the floor that's dug from 
   for _ in 0..100 { mine.settle(0.05) }
   floor = mine.land.wall(1).top
   expect floor < -2 and (mine.trucks[0].drive.at.z - floor).abs() < 0.01
+}
+
+test "at the end the belts empty the piles, a load every 2 seconds, and only then does the mine close" {
+  var mine = Mine(usual_works(piles: [azurite(1000)], is_dug_out: true))
+
+  // This puts each look halfway between two steps that the belts' turn could fall on.
+  mine.step(0.025)
+  var last: Int? = 113
+  for reading in [121, 129, 137, 145, 153] {
+    for _ in 0..39 { mine.step(0.05) }
+    expect mine.works.stock.crusher.bin().reading() == last
+      and not mine.is_closed()
+      and mine.lake == 0
+    mine.step(0.05)
+    last = mine.works.stock.crusher.bin().reading()
+    expect last == reading and mine.belt_load == azurite(200)
+  }
+
+  expect mine.is_closed() and mine.lake > 0
 }

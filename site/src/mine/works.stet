@@ -1,9 +1,10 @@
 // The mine as its office sees it: the rock, the ramps and the shovels, but nothing that moves.
+import ../rules/belts
 import ../rules/blend { Load }
 import ../rules/compass { Sector, sector_count }
 import ../rules/dispatch { Errand, Order, Post }
 import ../rules/earthworks { strip }
-import ../rules/geology { Grade, Level, is_ore, layer_count }
+import ../rules/geology { Grade, Level, is_ore, layer_count, layers }
 import ../rules/pit { Pit, Radius }
 import ../rules/ramps { Ramp }
 import ../rules/recipe { Bid }
@@ -57,6 +58,15 @@ pub fn Works.is_worked_out(self, level: Level) -> Bool {
   }
 
   true
+}
+
+// Whether the pit is dug out and no truck carries ore, so that only the piles are left to crush.
+pub fn Works.is_ending(self) -> Bool {
+  claim result
+    == ((every level in 0..layer_count { @stock.pit.room(level) <= 0 })
+      and every bed in @stock.beds { bed.tons == 0 or layers[bed.level].grade == 0 })
+
+  @is_worked_out(layer_count - 1) and @stock.beds.all(bed => bed.tons == 0 or not is_ore(bed.level))
 }
 
 // Brings the ramps' lengths, the shovels' places and their shares up to date with the pit.
@@ -151,6 +161,20 @@ pub fn Works.unload(edit self, truck: TruckId, outlet: Outlet) {
     :crusher => @stock.crush(truck)
     :heap(heap, sector) => earthworks.tip(edit @stock, truck, heap, sector)
   }
+}
+
+// Has a belt feed the crusher, and returns its load. It's none if they all have to wait.
+pub fn Works.run_belts(edit self) -> Load? {
+  claim belts.is_rightly_chosen(result, old @stock, @target, old @is_ending())
+  claim if result is some(load) {
+    @stock.crusher.delivered == old @stock.crusher.delivered + [load]
+  } else {
+    identical(self, old self)
+  }
+
+  load = try belts.choose(@stock, @target, @is_ending())
+  @stock.reclaim(load)
+  load
 }
 
 // Digs and delivers one load with no journey, which is how the mine's past is filled in. Returns

@@ -1,4 +1,9 @@
+import ../rules/trials { azurite, malachite, olivenite, usual_stock }
 import ./foreman { going_concern }
+
+pub fn usual_works(piles: [Load] = [], beds: [Load] = [], is_dug_out: Bool = false) -> Works {
+  Works { stock: usual_stock(piles: piles, beds: beds, is_dug_out: is_dug_out) }
+}
 
 fn shares(works: Works) -> List<Int> { works.posts.map(post => Int(post.share)) }
 
@@ -73,4 +78,24 @@ test "a ramp is measured again before a truck is sent by it" {
   for sector in 0..4 { works.stock.dig(0, 0, sector, 1147) }
   works.replan([])
   expect works.next_order([])?.route.up[0].meters == 60
+}
+
+test "a belt's load leaves its pile, and counts in both readings" {
+  var works = usual_works(piles: [malachite(500), olivenite(90), azurite(1000)])
+  before = copy works.stock.crusher.total
+  expect works.run_belts() == malachite(200)
+  expect works.stock.piles == [0, 300, 0, 1000, 0, 90, 0, 0, 0]
+
+  (bin, total) = (works.stock.crusher.bin(), works.stock.crusher.total)
+  expect bin.reading() == 113 and total.tons == before.tons + 200
+  expect total.copper_grams == before.copper_grams + 1_000_000
+}
+
+test "the belts only spoil the blend once the pit is dug out and no truck carries ore" {
+  (piles, waste) = ([azurite(1000)], Load { level: 7, tons: 180 })
+  var digging = usual_works(piles: piles)
+  var hauling = usual_works(piles: piles, beds: [olivenite(1)], is_dug_out: true)
+  var ending = usual_works(piles: piles, beds: [waste], is_dug_out: true)
+  expect digging.run_belts() is none and hauling.run_belts() is none
+  expect ending.run_belts() == azurite(200)
 }
