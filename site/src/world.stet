@@ -34,6 +34,7 @@ pub type World {
 pub fn World.new(window: Vec2) -> World {
   var mine = Mine(foreman.going_concern())
   for _ in 0..warm_up_steps { mine.step(longest_step) }
+  mine.works.uses_piles = true
   World { view: Viewpoint(mine.land, window), mine }
 }
 
@@ -80,6 +81,8 @@ pub fn World.draw(self, canvas: HTMLCanvasElement) {
 // ## The player's hand
 
 pub fn World.set_target(edit self, target: Grade) { @mine.works.target = target }
+
+pub fn World.set_stockpiles(edit self, is_on: Bool) { @mine.works.uses_piles = is_on }
 
 pub fn World.set_fleet(edit self, trucks: Int) {
   @mine.fleet = trucks

@@ -1,4 +1,7 @@
-import ../rules/geology { is_ore }
+import shading
+import ../rules/blend { Load }
+import ../rules/geology { is_ore, layers }
+import ../world { World }
 import ./haulage
 
 fn catch_up(edit works: Works) {
@@ -112,54 +115,101 @@ test "however the player has left the shovels and ramps, the foreman finishes th
   expect works.is_worked_out(layer_count - 1)
 }
 
-// The blend is astray when the last 24 loads are more than 0.2 points from the target. It can be
-// for a moment when a layer runs out, so `minutes_until_astray` allows it 20 seconds in all.
-data Life { minutes: Int, minutes_until_astray: Int, percent_of_ore_astray: Int, grade: Int? }
+// The reading of the last 24 of some loads, in parts per million. It's worked out afresh, so that
+// it shares no slip with the crusher.
+fn plain_reading(loads: [Load]) -> Int {
+  last = loads[max(loads.size - 24, 0)..]
+  grams = last.sum(load => F64(load.tons) * F64(layers[load.level].grade))
+  (grams / last.sum(load => F64(load.tons)) / 100.0).round().to_int_clamped() * 100
+}
+
+// Whether the last of these loads spoiled the blend.
+fn has_spoiled(loads: [Load], target: Int) -> Bool {
+  (over, grade) = (plain_reading(loads) - target, layers[loads[loads.size - 1].level].grade)
+  (over > 1_000 and grade > target) or (over < -1_000 and grade < target)
+}
+
+// `loads_astray` counts those that left the blend off target before the end. The `score` is a
+// percent of the tons.
+data Life { minutes: Int, loads_astray: Int, score: Int, tallest_pile: Int, grade: Int? }
 
 // Runs a mine from where the page opens it until it closes, with trucks on the road.
-fn life_at(target: Int) -> Life {
-  var mine = Mine(going_concern()), foreman = Foreman()
-  for _ in 0..1300 { mine.step(0.05) }
+fn life_at(target: Int, uses_piles: Bool = true, step: F32 = 0.05) -> Life {
+  var mine = copy World(shading.vec2(1280, 640)).mine, foreman = Foreman()
   mine.works.target = target
+  if not uses_piles { mine.works.uses_piles = false }
 
-  var steps = 0, steps_astray = 0, first_astray: Int? = none, ore = 0, ore_astray = 0
+  var steps = 0, loads_astray = 0, tons = 0, tons_on_target = 0, tallest_pile = 0
   while not mine.is_closed() {
-    crushed = mine.works.stock.crusher.total.tons
-    mine.step(0.05)
-    _ = foreman.work(edit mine, 0.05)
+    (seen, belt_seconds) = (mine.works.stock.crusher.delivered.size, mine.belt_seconds)
+    mine.step(step)
+    _ = foreman.work(edit mine, step)
     steps += 1
-    expect steps < 40 * 1200
+    expect F32(steps) * step < 40 * 60
     if steps % 5 == 0 { haulage.expect_trucks_on_course(mine) }
 
-    crusher = mine.works.stock.crusher
-    ore += crusher.total.tons - crushed
-    if ((crusher.bin().grade() else 0) - target).abs() > 2_000 {
-      ore_astray += crusher.total.tons - crushed
-      steps_astray += 1
-      if steps_astray == 400 { first_astray = steps }
+    (stock, loads) = (mine.works.stock, mine.works.stock.crusher.delivered)
+    tallest_pile = max(tallest_pile, stock.piles.max() else 0)
+
+    // In a step, the belts have their turn after the trucks.
+    fed = if mine.belt_seconds < belt_seconds { mine.belt_load } else { none }
+    for at in seen..loads.size {
+      (load, is_by_belt) = (loads[at], fed is not none and at == loads.size - 1)
+      is_after_end = is_by_belt and mine.works.is_ending()
+      if has_spoiled(loads[..at + 1], target) and not is_after_end {
+        piled =
+          stock.piles[load.level] + (if fed?.level == load.level { fed?.tons else 0 } else { 0 })
+        expect not is_by_belt and (not uses_piles or piled + load.tons > 10_000)
+      }
+
+      tons += load.tons
+      if (plain_reading(loads[..at + 1]) - target).abs() <= 2_000 {
+        tons_on_target += load.tons
+      } else if not is_after_end {
+        loads_astray += 1
+      }
     }
   }
 
+  expect mine.works.stock.tonnage().in_piles == 0 and tallest_pile <= 10_000
   Life {
-    minutes: steps / 1200,
-    minutes_until_astray: (first_astray else steps) / 1200,
-    percent_of_ore_astray: ore_astray * 100 / ore,
+    minutes: (F32(steps) * step / 60).floor().to_int_clamped(),
+    loads_astray,
+    score: tons_on_target * 100 / tons,
+    tallest_pile,
     grade: mine.works.stock.crusher.total.reading(),
   }
 }
 
-// README.md gives the figures in these two tests. The ranges allow for other frame rates.
-test "with trucks on the road, the usual blend holds for two thirds of the mine's half hour" {
+// README.md gives the figures in these tests. The ranges allow for other frame rates.
+test "with trucks on the road, the usual blend is never off target until the end" {
   set_time_limit(2m)
-  life = life_at(11_000)
-  expect 27 <= life.minutes <= 31 and 18 <= life.minutes_until_astray <= 20
-  expect 21 <= life.percent_of_ore_astray <= 25 and life.grade == 124
+
+  // The last two are the steps at 8× and at 3×, on screens of 60 and 120 frames a second.
+  life = life_at(11_000, step: each(F32(0.05), F32(8) / 180, 0.025))
+  expect life.loads_astray == 0 and life.score >= 84
+  expect 27 <= life.minutes <= 31 and life.grade == 124
 }
 
-test "the further the target is from the mine's own 1.24%, the more ore misses it" {
+test "with the switch off from the start, the piles stay empty and a quarter of the ore is astray" {
   set_time_limit(2m)
-  (target, least, most) = each((6_000, 60, 66), (12_500, 5, 9), (15_000, 50, 68), (22_000, 95, 100))
-  life = life_at(target)
+  life = life_at(11_000, uses_piles: false)
+  expect life.tallest_pile == 0 and 74 <= life.score <= 79
   expect 27 <= life.minutes <= 31 and life.grade == 124
-  expect least <= life.percent_of_ore_astray <= most
+}
+
+test "the further the target is from the mine's own 1.24%, the lower the score" {
+  set_time_limit(2m)
+  (target, least, most) = each((6_000, 52, 56), (12_500, 94, 97), (15_000, 72, 88), (22_000, 9, 19))
+  life = life_at(target)
+  expect 27 <= life.minutes <= 35 and life.grade == 124
+  expect least <= life.score <= most
+}
+
+test "without the piles, more ore misses each of those targets" {
+  set_time_limit(2m)
+  (target, least, most) = each((6_000, 33, 39), (12_500, 90, 94), (15_000, 31, 49), (22_000, 0, 4))
+  life = life_at(target, uses_piles: false)
+  expect 27 <= life.minutes <= 31 and life.grade == 124
+  expect least <= life.score <= most
 }

@@ -1,5 +1,5 @@
 // A truck's round: from the tower to a shovel, back up to the tower, out to the crusher or a heap,
-// and back to the tower again.
+// and back to the tower again. The crusher may send it on to a pile.
 import shading { Vec3 }
 import ../land/land
 import ../land/layout
@@ -40,10 +40,7 @@ pub fn carry_on(edit mine: Mine, id: TruckId, seconds: F32) {
     :reporting | :climbing(_) => report(edit mine, id)
     :fetching(trip) => find_shovel(edit mine, id, trip)
     :loading(trip) => if waited > loading_seconds { climb_out(edit mine, id, trip) }
-    :delivering(outlet) => {
-      mine.works.unload(id, outlet)
-      mine.trucks[id].begin(:tipping(outlet))
-    }
+    :delivering(outlet) => deliver(edit mine, id, outlet)
     :tipping(outlet) => tip(edit mine, id, outlet, seconds)
     :going_home => mine.trucks[id].begin(:in_garage)
   }
@@ -148,11 +145,20 @@ fn climb_out(edit mine: Mine, id: TruckId, trip: Trip) {
   send(edit mine, id, :climbing(trip), paths.out_of_pit(trip.route.up, trip.sector))
 }
 
+// A load that can't be tipped here goes from the hopper to its pile, or from a full pile back
+// again.
+fn deliver(edit mine: Mine, id: TruckId, outlet: Outlet) {
+  instead = mine.works.unload(id, outlet) else return mine.trucks[id].begin(:tipping(outlet))
+  road = paths.to_pile(mine.works.stock.beds[id].level)
+  send(edit mine, id, :delivering(instead), if instead == :pile { road } else { road.reversed() })
+}
+
 // A truck turns its back to the edge while it tips, and then goes back the way that it came.
 fn tip(edit mine: Mine, id: TruckId, outlet: Outlet, seconds: F32) {
   edit drive = mine.trucks[id].drive
   inland = match outlet {
     :crusher => layout.fork
+    :pile => drive.at.xy() + shading.vec2(0, 1)
     :heap(heap, _) => mine.land.rings[land.tier_index(heap, 0)].center
   }
 

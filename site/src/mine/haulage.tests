@@ -1,6 +1,8 @@
-import shading { Vec2, clamp }
+import shading { Vec2, clamp, vec2 }
 import ../land/land { Land }
 import ../land/ring { ramp_width, slope_run }
+import ../picture/plant
+import ../rules/geology { ore_levels }
 
 // The height of the ground, from the same ribs that it's drawn from.
 fn ground_height(land: Land, at: Vec2) -> F32 {
@@ -15,15 +17,27 @@ fn ground_height(land: Land, at: Vec2) -> F32 {
   land.rings[0].top
 }
 
-// No truck is overloaded, in the air or inside the rock, and one that's partway down a wall is on
-// the ramp that it was given.
+// Whether a truck here has 3 meters to spare from the crusher, its ore and every full stockpile.
+fn is_clear_of_plant(at: Vec2) -> Bool {
+  from_hopper = at - layout.hopper
+  not (-9 < from_hopper.x < 58 and from_hopper.y.abs() < 13.5)
+    and (at - plant.pile_center().xy()).length() > 15
+    and ore_levels.all(level => (at - layout.pile_center(level)).length() > layout.pile_radius + 3)
+}
+
+// No truck is overloaded, in the air, inside the rock or in the crusher. One that tips on a pile is
+// beside its ore's, and one that's partway down a wall is on the ramp that it was given.
 pub fn expect_trucks_on_course(mine: Mine) {
   for id, truck in mine.trucks {
     at = truck.drive.at
     expect mine.works.stock.beds[id].tons <= truck.capacity
     expect (at.z - ground_height(mine.land, at.xy())).abs() < 1
     trip = truck.trip() else {
-      expect at.z >= 0
+      expect at.z >= 0 and is_clear_of_plant(truck.drive.in_lane().xy())
+      if truck.duty == :tipping(:pile) {
+        expect (at.xy() - layout.pile_center(mine.works.stock.beds[id].level)).length() < 20
+      }
+
       continue
     }
 

@@ -1,7 +1,8 @@
+import ../land/layout
 import ../rules/compass { Sector }
 import ../rules/geology { Level }
 import ../rules/ramps { Ramp, Turn }
-import ../rules/trials { azurite }
+import ../rules/trials { azurite, bornite, malachite, olivenite }
 import ./foreman
 import ./works { usual_works }
 
@@ -14,6 +15,7 @@ fn Mine.run_for(edit self, seconds: Int) {
 
 fn busy_mine() -> Mine {
   var mine = Mine(foreman.going_concern())
+  mine.works.uses_piles = true
   mine.run_for(40)
   mine
 }
@@ -108,6 +110,8 @@ type Meddling =
   | close(u8)
   | redraw(u8, Turn)
   | call(u8)
+  | aim(u8)
+  | switch_piles
 
 type Meddlings = List<Meddling> where it.size <= 10
 
@@ -124,6 +128,8 @@ fn meddle(edit mine: Mine, meddling: Meddling) {
       _ = works.roads.open(Ramp.along(works.stock.pit, ramp.level, ramp.foot(), turn))
     }
     :call(trucks) => mine.fleet = trucks % 41
+    :aim(notch) => works.target = 6_000 + Int(notch % 33) * 500
+    :switch_piles => works.uses_piles = not works.uses_piles
   }
 }
 
@@ -231,4 +237,63 @@ test "at the end the belts empty the piles, a load every 2 seconds, and only the
   }
 
   expect mine.is_closed() and mine.lake > 0
+}
+
+// The first trucks set off from the garage with these loads, and no other is called out.
+fn hauling(take works: Works, count: Size) -> Mine {
+  var mine = Mine(works)
+  mine.fleet = 0
+  for edit truck in mine.trucks[..count] {
+    truck.begin(:reporting)
+    truck.drive.follow([:on_plain(layout.crossroads)])
+  }
+
+  mine
+}
+
+test "a truck that's turned away drives round the crusher to its own pile, tips, and comes home" {
+  (load, target) = each(
+    (malachite(180), 22_000),
+    (olivenite(180), 22_000),
+    (azurite(180), 6_000),
+    (bornite(180), 6_000),
+  )
+  var mine = hauling(usual_works(beds: [load]), 1)
+  mine.works.target = target
+  while mine.trucks[0].duty is not :tipping(_) {
+    expect mine.works.stock.beds[0] == load
+    mine.step(0.05)
+    haulage.expect_trucks_on_course(mine)
+  }
+
+  expect mine.trucks[0].duty == :tipping(:pile) and mine.works.stock.piles[load.level] == 180
+  mine.run_for(15)
+  expect mine.trucks[0].duty is :in_garage
+}
+
+test "of two trucks that are sent to a pile with room for one, the second goes back and is crushed" {
+  var mine = hauling(usual_works(piles: [azurite(9_820)], beds: [azurite(180), azurite(180)]), 2)
+  while mine.trucks[..2].any(truck => truck.duty != :delivering(:pile)) {
+    expect mine.works.stock.piles[3] == 9_820
+    mine.step(0.05)
+  }
+
+  while mine.trucks.all(truck => truck.duty != :tipping(:crusher)) {
+    expect mine.works.stock.crusher.bin().reading() == 113
+    mine.step(0.05)
+    haulage.expect_trucks_on_course(mine)
+  }
+
+  expect mine.trucks.any(truck => truck.duty is :tipping(_) and truck.drive.at.x < layout.hopper.x)
+  expect mine.works.stock.piles[3] == 10_000 and mine.works.stock.crusher.bin().reading() == 121
+}
+
+test "a load is judged at the hopper, and not when it leaves the tower" {
+  var mine = hauling(usual_works(beds: [azurite(180)]), 1)
+  (at_tower, at_hopper, piled) = each((11_000, 15_000, 0), (15_000, 11_000, 180))
+  mine.works.target = at_tower
+  while mine.trucks[0].duty is :reporting { mine.step(0.05) }
+  mine.works.target = at_hopper
+  mine.run_for(15)
+  expect mine.works.stock.beds[0].tons == 0 and mine.works.stock.piles[3] == piled
 }

@@ -73,11 +73,16 @@ pub fn out_of_pit(way: [Ramp], from: Sector) -> List<Waypoint> {
     + into_pit(way).reversed()
 }
 
+// From the hopper to an ore's pile.
+pub fn to_pile(level: Level) -> List<Waypoint> {
+  layout.pile_road(level).map(at => Waypoint.on_plain(at))
+}
+
 // From the crossroads to where a layer's rock is tipped.
 pub fn to_outlet(outlet: Outlet, level: Level) -> List<Waypoint> {
   var path: List<Waypoint> = [:on_plain(layout.crossroads), :on_plain(layout.fork)]
-  :heap(heap, tip) =
-    outlet else return path + [Waypoint.on_plain(layout.hopper - shading.vec2(13, 0))]
+  if outlet == :pile { return path + to_pile(level) }
+  :heap(heap, tip) = outlet else return path + [Waypoint.on_plain(layout.hopper_stop)]
 
   for tier, tier_level in tier_levels {
     (ring, ramp) = (tier_index(heap, tier), layout.heap_ramp(heap, tier))

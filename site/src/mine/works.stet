@@ -13,12 +13,14 @@ import ../rules/stock { HeapId, Stock, TruckId }
 
 pub const most_shovels = 14
 
-// `target` is the grade that the crusher asks for.
+// `target` is the grade that the crusher asks for. It only turns trucks away while it
+// `uses_piles`, which it doesn't until the mine is first shown.
 pub type Works {
   pub stock: Stock = Stock(),
   pub roads: Roads = Roads(),
   pub readonly posts: List<Post> = [],
   pub target: Grade = 11_000,
+  pub uses_piles: Bool = false,
   next_id: Int = 1,
 }
   // No two shovels have the same id, so a truck or a load is never counted for the wrong one.
@@ -146,8 +148,8 @@ pub fn Works.load(edit self, shovel: Int, truck: TruckId, capacity: Size) {
   for edit post in @posts { post.note_load(shovel, @stock.beds[truck].tons - carried) }
 }
 
-// Where a load is to go: the crusher, or a place on a heap.
-pub type Outlet = crusher | heap(heap: HeapId, sector: Sector)
+// Where a load is to go: the crusher, its ore's pile, or a place on a heap.
+pub type Outlet = crusher | pile | heap(heap: HeapId, sector: Sector)
 
 // Waste goes to whichever heap has less of its kind.
 pub fn Works.outlet_for(self, level: Level) -> Outlet {
@@ -156,11 +158,51 @@ pub fn Works.outlet_for(self, level: Level) -> Outlet {
   :heap(heap, earthworks.next_tip(@stock, level, heap))
 }
 
-pub fn Works.unload(edit self, truck: TruckId, outlet: Outlet) {
+// Empties a truck, or else returns where it has to take its load instead.
+pub fn Works.unload(edit self, truck: TruckId, outlet: Outlet) -> Outlet? {
+  spec load = old @stock.beds[truck]
+  spec delivered = old @stock.crusher.delivered
+  spec is_ore_load = load.tons > 0 and layers[load.level].grade > 0
+  spec fits = (old @stock.piles)[load.level] + load.tons <= 10_000
+
+  // The crusher takes a truck's ore, unless it spoils the blend, the switch is on and it would fit.
+  claim if outlet == :crusher and is_ore_load {
+    if @uses_piles and fits and blend.spoils(delivered, load, @target) {
+      result == :pile
+    } else {
+      result is none and @stock.crusher.delivered == delivered + [load]
+    }
+  } else {
+    @stock.crusher.delivered == delivered
+  }
+
+  claim if outlet == :pile and is_ore_load {
+    if fits {
+      result is none and @stock.piles[load.level] == (old @stock.piles)[load.level] + load.tons
+    } else {
+      result == :crusher
+    }
+  }
+
+  claim if result is not none { identical(self, old self) }
+
   match outlet {
-    :crusher => @stock.crush(truck)
+    :crusher => {
+      if @turns_away(@stock.beds[truck]) { return :pile }
+      @stock.crush(truck)
+    }
+    :pile => if not @stock.pile_up(truck) { return :crusher }
     :heap(heap, sector) => earthworks.tip(edit @stock, truck, heap, sector)
   }
+
+  none
+}
+
+fn Works.turns_away(self, load: Load) -> Bool {
+  @uses_piles
+    and load.tons > 0
+    and @stock.has_room_for(load)
+    and @stock.crusher.is_spoiled_by(load, @target)
 }
 
 // Has a belt feed the crusher, and returns its load. It's none if they all have to wait.
@@ -183,6 +225,7 @@ pub fn Works.haul_at_once(edit self) -> Bool {
   @replan([])
   order = @next_order([]) else return false
   @load(order.post.id, 0, 200)
-  @unload(0, @outlet_for(order.post.level))
+  var next: Outlet? = @outlet_for(order.post.level)
+  while next is some(outlet) { next = @unload(0, outlet) }
   true
 }

@@ -2,7 +2,7 @@ import ../rules/trials { azurite, malachite, olivenite, usual_stock }
 import ./foreman { going_concern }
 
 pub fn usual_works(piles: [Load] = [], beds: [Load] = [], is_dug_out: Bool = false) -> Works {
-  Works { stock: usual_stock(piles: piles, beds: beds, is_dug_out: is_dug_out) }
+  Works { stock: usual_stock(piles: piles, beds: beds, is_dug_out: is_dug_out), uses_piles: true }
 }
 
 fn shares(works: Works) -> List<Int> { works.posts.map(post => Int(post.share)) }
@@ -98,4 +98,51 @@ test "the belts only spoil the blend once the pit is dug out and no truck carrie
   var ending = usual_works(piles: piles, beds: [waste], is_dug_out: true)
   expect digging.run_belts() is none and hauling.run_belts() is none
   expect ending.run_belts() == azurite(200)
+}
+
+fn reading(works: Works) -> Int? { works.stock.crusher.bin().reading() }
+
+test "a truck that would spoil the blend is sent to its pile, and nothing is crushed" {
+  (load, target) = each((azurite(180), 11_000), (olivenite(180), 15_000))
+  var works = usual_works(beds: [load])
+  works.target = target
+  before = works.stock.tonnage()
+  expect works.unload(0, :crusher) == :pile and works.unload(0, :pile) is none
+  expect reading(works) == 113 and works.stock.piles[load.level] == 180
+  expect works.stock.tonnage() == stock.Tonnage { ..before, in_trucks: 0, in_piles: 180 }
+}
+
+test "a truck that wouldn't spoil the blend is crushed" {
+  (load, target, expected) = each(
+    (azurite(160), 11_000, 120),
+    (olivenite(180), 11_000, 115),
+    (azurite(180), 15_000, 121),
+    (olivenite(180), 8_000, 115),
+  )
+  var works = usual_works(beds: [load])
+  works.target = target
+  expect works.unload(0, :crusher) is none and reading(works) == expected
+  expect works.stock.tonnage().in_piles == 0 and works.stock.beds[0].tons == 0
+}
+
+test "a load that just fills its pile goes on it" {
+  var works = usual_works(piles: [azurite(9_820)], beds: [azurite(180)])
+  expect works.unload(0, :crusher) == :pile and works.unload(0, :pile) is none
+  expect works.stock.piles[3] == 10_000 and reading(works) == 113
+}
+
+test "a load that spoils the blend is all crushed if it won't all fit, or the switch is off" {
+  (piled, is_on) = each((9_821, true), (0, false))
+  var works =
+    usual_works(piles: [azurite(piled)].filter(pile => pile.tons > 0), beds: [azurite(180)])
+  works.uses_piles = is_on
+  expect works.unload(0, :crusher) is none
+  expect works.stock.crusher.delivered.last() == azurite(180) and reading(works) == 121
+  expect works.stock.piles[3] == piled
+}
+
+test "the belts run while the switch is off" {
+  var works = usual_works(piles: [malachite(500)])
+  works.uses_piles = false
+  expect works.run_belts() == malachite(200)
 }

@@ -34,6 +34,11 @@ pub fn set_target(target: Grade) {
   refresh()
 }
 
+pub fn set_stockpiles(is_on: Bool) {
+  @world.set_stockpiles(is_on)
+  refresh()
+}
+
 pub fn set_fleet(trucks: Int) {
   @world.set_fleet(trucks)
   refresh()

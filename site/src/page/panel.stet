@@ -159,6 +159,15 @@ view Controls() {
       />
       "Foreman"
     </label>
+    <label data-tip="Trucks whose ore would spoil the blend tip it on a pile">
+      <input
+        type="checkbox"
+        role="switch"
+        checked={game.figures.uses_piles}
+        on.change={game.set_stockpiles(checked)}
+      />
+      "Stockpiles"
+    </label>
     <button class="small" on.click={game.start_over()}>"Start over"</button>
   </section>
 }

@@ -42,6 +42,7 @@ pub ShovelReport is fields.Fields
 // The two readings are in hundredths of a percent, and the other grades in parts per million.
 pub data Report {
   target: Grade,
+  uses_piles: Bool,
   bin_reading: Int?,
   total_reading: Int?,
   recent_grades: List<Int>,
@@ -63,6 +64,7 @@ pub fn Report.of(mine: Mine) -> Report {
   first_charted = max(crusher.delivered.size - charted_loads, 0) + 1
   Report {
     target: works.target,
+    uses_piles: works.uses_piles,
     bin_reading: crusher.bin().reading(),
     total_reading: crusher.total.reading(),
     recent_grades: List

@@ -68,7 +68,8 @@ fn commentary(mine: Mine, id: TruckId) -> Text {
     :climbing(_) if bed.tons == 0 => "is climbing out empty"
     :climbing(_) => "is climbing out with {load}"
     :delivering(:crusher) => "is taking {load} to the crusher"
-    :delivering(_) => "is taking {load} to its tier of a heap"
+    :delivering(:pile) => "is taking {load} to its stockpile, since it would spoil the blend"
+    :delivering(:heap(_, _)) => "is taking {load} to its tier of a heap"
     :tipping(_) => "is tipping its load"
     :reporting => "is going to the tower for orders"
     :going_home | :in_garage => "has no work, and is going home"

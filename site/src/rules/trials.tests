@@ -29,7 +29,8 @@ pub fn usual_stock(piles: [Load] = [], beds: [Load] = [], is_dug_out: Bool = fal
       if is_ore(level) {
         stock.crush(spare)
       } else {
-        stock.tip(spare, sector % 2, sector, stock.beds[spare].tons)
+        stock.tip(spare, 0, sector, stock.beds[spare].tons / 2)
+        stock.tip(spare, 1, sector, stock.beds[spare].tons)
       }
     }
   }
