@@ -34,7 +34,7 @@ pub type World {
 pub fn World.new(window: Vec2) -> World {
   var mine = Mine(foreman.going_concern())
   for _ in 0..warm_up_steps { mine.step(longest_step) }
-  mine.works.uses_piles = true
+  mine.hand_over()
   World { view: Viewpoint(mine.land, window), mine }
 }
 

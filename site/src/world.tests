@@ -2,6 +2,7 @@ import shading { Vec3, vec2 }
 import ./mine/works { usual_works }
 import ./picture/lens { project }
 import ./play/aim { center_line }
+import ./rules/stock { Tonnage }
 import ./rules/trials { malachite }
 
 fn pixel_of(world: World, place: Vec3) -> Vec2 {
@@ -94,4 +95,12 @@ test "the belts keep to the mine's time, so they feed nothing while it's paused"
   (speed, tons_left) = each((0, 5000), (1, 4800), (3, 4400), (8, 3200))
   for _ in 0..9 { _ = world.advance(0.26, speed) }
   expect world.mine.works.stock.piles[1] == tons_left
+}
+
+test "a mine opens as it did before it had piles, with them empty and no score" {
+  set_time_limit(2m)
+  mine = copy World(vec2(1280, 640)).mine
+  expect mine.works.stock.tonnage()
+    == Tonnage { dug: 57_000, in_trucks: 3_360, in_heaps: 33_940, in_piles: 0, crushed: 19_700 }
+  expect mine.works.uses_piles and mine.works.score.percent() is none and mine.age == 0.0
 }

@@ -172,10 +172,12 @@ fn life_at(target: Int, uses_piles: Bool = true, step: F32 = 0.05) -> Life {
   }
 
   expect mine.works.stock.tonnage().in_piles == 0 and tallest_pile <= 10_000
+  expect mine.works.score.tons == tons and mine.works.score.tons_on_target == tons_on_target
+  expect (mine.age - F64(steps) * F64(step)).abs() < 0.1
   Life {
     minutes: (F32(steps) * step / 60).floor().to_int_clamped(),
     loads_astray,
-    score: tons_on_target * 100 / tons,
+    score: mine.works.score.percent() else 0,
     tallest_pile,
     grade: mine.works.stock.crusher.total.reading(),
   }

@@ -16,7 +16,8 @@ pub const belt_interval: F32 = 2
 
 // Only the first `fleet` trucks are called out of the garage. `trip_seconds` is a running average
 // of how long they take to go down the pit and back. `lake` is the depth of the water in the pit.
-// The belts last had a turn `belt_seconds` ago, and fed the crusher `belt_load`.
+// The belts last had a turn `belt_seconds` ago, and fed the crusher `belt_load`. `age` is the
+// seconds that it has run since it was handed over, and stops when it closes.
 pub data Mine {
   works: Works,
   land: Land,
@@ -27,6 +28,7 @@ pub data Mine {
   lake: F32 = 0,
   belt_seconds: F32 = 0,
   belt_load: Load? = none,
+  age: F64 = 0.0,
 }
 
 pub spec fn Mine.strands_no_truck(self) -> Bool {
@@ -39,6 +41,11 @@ pub fn Mine.new(take works: Works) -> Mine {
     works,
     trucks: List.filled_by(truck_count, id => Truck(id)),
   }
+}
+
+pub fn Mine.hand_over(edit self) {
+  @works.hand_over()
+  @age = 0.0
 }
 
 // A step should be no longer than a twentieth of a second.
@@ -60,7 +67,7 @@ pub fn Mine.step(edit self, seconds: F32) {
     @belt_load = @works.run_belts()
   }
 
-  if @is_closed() { @flood(seconds) }
+  if @is_closed() { @flood(seconds) } else { @age += seconds }
 }
 
 // A mine closes when every layer is dug out, the last truck is home and the piles are empty.

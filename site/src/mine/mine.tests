@@ -15,7 +15,7 @@ fn Mine.run_for(edit self, seconds: Int) {
 
 fn busy_mine() -> Mine {
   var mine = Mine(foreman.going_concern())
-  mine.works.uses_piles = true
+  mine.hand_over()
   mine.run_for(40)
   mine
 }
@@ -237,6 +237,11 @@ test "at the end the belts empty the piles, a load every 2 seconds, and only the
   }
 
   expect mine.is_closed() and mine.lake > 0
+  expect mine.works.score.tons == 1000 and mine.works.score.tons_on_target == 400
+
+  // Its clock has stopped.
+  mine.run_for(5)
+  expect mine.age.round() == 10.0
 }
 
 // The first trucks set off from the garage with these loads, and no other is called out.

@@ -9,18 +9,20 @@ import ../rules/pit { Pit, Radius }
 import ../rules/ramps { Ramp }
 import ../rules/recipe { Bid }
 import ../rules/roads { Roads }
+import ../rules/score { Score }
 import ../rules/stock { HeapId, Stock, TruckId }
 
 pub const most_shovels = 14
 
 // `target` is the grade that the crusher asks for. It only turns trucks away while it
-// `uses_piles`, which it doesn't until the mine is first shown.
+// `uses_piles`, which it doesn't until the mine is handed over.
 pub type Works {
   pub stock: Stock = Stock(),
   pub roads: Roads = Roads(),
   pub readonly posts: List<Post> = [],
   pub target: Grade = 11_000,
   pub uses_piles: Bool = false,
+  pub readonly score: Score = Score(),
   next_id: Int = 1,
 }
   // No two shovels have the same id, so a truck or a load is never counted for the wrong one.
@@ -30,6 +32,9 @@ pub type Works {
   claim every post in @posts { post.id < @next_id }
 
 pub fn Works.new() -> Works { Works {} }
+
+// Hands the mine to the player, who isn't scored on its past.
+pub fn Works.hand_over(edit self) { (@uses_piles, @score) = (true, Score()) }
 
 // Returns false if every shovel is already out.
 pub fn Works.place_shovel(edit self, level: Level, sector: Sector) -> Bool {
@@ -170,10 +175,10 @@ pub fn Works.unload(edit self, truck: TruckId, outlet: Outlet) -> Outlet? {
     if @uses_piles and fits and blend.spoils(delivered, load, @target) {
       result == :pile
     } else {
-      result is none and @stock.crusher.delivered == delivered + [load]
+      result is none and @has_crushed(old self, load)
     }
   } else {
-    @stock.crusher.delivered == delivered
+    @stock.crusher.delivered == delivered and @score == old @score
   }
 
   claim if outlet == :pile and is_ore_load {
@@ -188,8 +193,11 @@ pub fn Works.unload(edit self, truck: TruckId, outlet: Outlet) -> Outlet? {
 
   match outlet {
     :crusher => {
-      if @turns_away(@stock.beds[truck]) { return :pile }
+      bed = copy @stock.beds[truck]
+      if bed.tons == 0 or not is_ore(bed.level) { return none }
+      if @turns_away(bed) { return :pile }
       @stock.crush(truck)
+      @keep_score(bed)
     }
     :pile => if not @stock.pile_up(truck) { return :crusher }
     :heap(heap, sector) => earthworks.tip(edit @stock, truck, heap, sector)
@@ -199,23 +207,29 @@ pub fn Works.unload(edit self, truck: TruckId, outlet: Outlet) -> Outlet? {
 }
 
 fn Works.turns_away(self, load: Load) -> Bool {
-  @uses_piles
-    and load.tons > 0
-    and @stock.has_room_for(load)
-    and @stock.crusher.is_spoiled_by(load, @target)
+  @uses_piles and @stock.has_room_for(load) and @stock.crusher.is_spoiled_by(load, @target)
+}
+
+fn Works.keep_score(edit self, crushed: Load) {
+  reading = @stock.crusher.bin().reading() else panic("a load has just been crushed")
+  @score.note(crushed.tons, reading, @target)
+}
+
+// Just this load has been crushed since `before`, and it was scored by the reading that it left.
+spec fn Works.has_crushed(self, before: Works, load: Load) -> Bool {
+  delivered = before.stock.crusher.delivered
+  @stock.crusher.delivered == delivered + [load]
+    and @score.has_counted(before.score, load.tons, blend.reading_after(delivered, load), @target)
 }
 
 // Has a belt feed the crusher, and returns its load. It's none if they all have to wait.
 pub fn Works.run_belts(edit self) -> Load? {
   claim belts.is_rightly_chosen(result, old @stock, @target, old @is_ending())
-  claim if result is some(load) {
-    @stock.crusher.delivered == old @stock.crusher.delivered + [load]
-  } else {
-    identical(self, old self)
-  }
+  claim if result is some(load) { @has_crushed(old self, load) } else { identical(self, old self) }
 
   load = try belts.choose(@stock, @target, @is_ending())
   @stock.reclaim(load)
+  @keep_score(load)
   load
 }
 

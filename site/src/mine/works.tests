@@ -109,20 +109,22 @@ test "a truck that would spoil the blend is sent to its pile, and nothing is cru
   before = works.stock.tonnage()
   expect works.unload(0, :crusher) == :pile and works.unload(0, :pile) is none
   expect reading(works) == 113 and works.stock.piles[load.level] == 180
+  expect works.score.percent() is none
   expect works.stock.tonnage() == stock.Tonnage { ..before, in_trucks: 0, in_piles: 180 }
 }
 
 test "a truck that wouldn't spoil the blend is crushed" {
-  (load, target, expected) = each(
-    (azurite(160), 11_000, 120),
-    (olivenite(180), 11_000, 115),
-    (azurite(180), 15_000, 121),
-    (olivenite(180), 8_000, 115),
+  (load, target, expected, percent) = each(
+    (azurite(160), 11_000, 120, 100),
+    (olivenite(180), 11_000, 115, 100),
+    (azurite(180), 15_000, 121, 0),
+    (olivenite(180), 8_000, 115, 0),
   )
   var works = usual_works(beds: [load])
   works.target = target
   expect works.unload(0, :crusher) is none and reading(works) == expected
   expect works.stock.tonnage().in_piles == 0 and works.stock.beds[0].tons == 0
+  expect works.score.tons == load.tons and works.score.percent() == percent
 }
 
 test "a load that just fills its pile goes on it" {
@@ -138,11 +140,19 @@ test "a load that spoils the blend is all crushed if it won't all fit, or the sw
   works.uses_piles = is_on
   expect works.unload(0, :crusher) is none
   expect works.stock.crusher.delivered.last() == azurite(180) and reading(works) == 121
-  expect works.stock.piles[3] == piled
+  expect works.stock.piles[3] == piled and works.score.tons_on_target == 180
 }
 
 test "the belts run while the switch is off" {
   var works = usual_works(piles: [malachite(500)])
   works.uses_piles = false
   expect works.run_belts() == malachite(200)
+}
+
+test "each load is scored by the target of its own moment" {
+  var works = usual_works(beds: [azurite(160), azurite(40)])
+  expect works.unload(0, :crusher) is none
+  works.target = 22_000
+  expect works.score.percent() == 100
+  expect works.unload(1, :crusher) is none and works.score.percent() == 80
 }
