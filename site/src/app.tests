@@ -125,6 +125,11 @@ test "the foreman digs the whole mine, and then it becomes a lake" {
     and tab.has_text(css("#depth"), "81 m deep")
   expect tab.texts(css(".share")).all(status => status == "dug out")
 
+  score = tab.texts(css("#score"))[0]
+  expect 84 <= (score.replace("%", "").to_int() else 0) < 100
+  expect tab.has_text(css("#hint"), "Your score is {score}.")
+  expect tab.texts(css("#total-grade")) == ["1.24%"] and tab.texts(css(".ledger dd"))[2] == "0"
+
   // The pit is the left two thirds of the picture, and its floor would be the gray of bedrock.
   visit.draw()
   water = visit.color_at_pixel(visit.twin.view.window * vec2(0.33, 0.6))

@@ -15,9 +15,17 @@ small { font-size: 0.72rem; line-height: 1.25; color: var(--muted-foreground); }
 .slider span { flex: none; min-width: 4.2rem; }
 .slider input { width: 100%; min-width: 0; }
 
+.heading { display: flex; align-items: baseline; justify-content: space-between; gap: 0.6rem; line-height: 1; }
+
+/* It always has room for two lines, so that a warning doesn't resize the picture. */
+.verdict { min-height: 2rem; margin: 0; line-height: 1rem; }
+.verdict strong { margin-inline-end: 0.2rem; color: #7fd69a; }
+.verdict .is-off { color: #ff7a66; }
+.verdict small { line-height: 1; color: var(--foreground); }
+
 .reading { display: flex; align-items: center; gap: 0.6rem; }
 .reading strong { font-size: 1.7rem; line-height: 1; color: var(--primary-text); }
-.chart { width: 100%; height: 2.7rem; border-radius: 4px; background: var(--muted); }
+.chart { width: 100%; height: 2.2rem; border-radius: 4px; background: var(--muted); }
 .chart line, .chart polyline { fill: none; vector-effect: non-scaling-stroke; }
 .chart line { stroke: var(--foreground); stroke-dasharray: 3 4; opacity: 0.6; }
 .chart polyline { stroke: var(--primary-text); stroke-width: 2; stroke-linejoin: round; }

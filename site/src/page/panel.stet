@@ -5,7 +5,7 @@ import ../rules/geology { Grade, layers }
 import ../rules/stock { Tonnage, truck_count }
 import ./game
 import ./report { LayerReport, charted_loads, percent, reading_text }
-import ./words { status_text }
+import ./words { remedies_text, score_text, status_text, verdict_text }
 
 // The chart's top edge is the richest rock, since no blend can be richer.
 const chart_ceiling = layers.map(layer => layer.grade).max() else panic("there are layers")
@@ -28,7 +28,12 @@ pub view Panel() {
 
 view Blend() {
   <section class="blend">
-    <h2>"Crusher's blend"</h2>
+    <div class="heading">
+      <h2>"Crusher's blend"</h2>
+      <span data-tip="The percent of the tons crushed that left the blend on target">
+        "Score " <strong id="score">{score_text(game.figures.score)}</strong>
+      </span>
+    </div>
     <div class="reading">
       <strong id="grade">{reading_text(game.figures.bin_reading)}</strong>
       <small>
@@ -38,6 +43,15 @@ view Blend() {
         " since the start"
       </small>
     </div>
+    <p class="verdict">
+      if game.figures.verdict is some(verdict) {
+        <strong id="verdict" role="status" class.is-off={verdict != :on_target}>
+          {verdict_text(verdict)}
+        </strong>
+        " "
+        <small id="remedies">{remedies_text(game.figures)}</small>
+      }
+    </p>
     <Chart grades={game.figures.recent_grades} target={game.figures.target}/>
     <label class="slider">
       <span>"Target {percent(game.figures.target)}"</span>

@@ -28,7 +28,8 @@ test "the figures on the page are those in the mine's books" {
     expect tab.texts(css(target)) == ["{(copper / F64(loads.sum(load => load.tons))).to_fixed(2)}%"]
   }
 
-  [in_trucks, in_heaps, in_piles, crushed, dug] = numbers(tab, ".ledger dd") else panic("there are five")
+  [in_trucks, in_heaps, in_piles, crushed, dug] =
+    numbers(tab, ".ledger dd") else panic("there are five")
   expect in_trucks == stock.beds.sum(bed => bed.tons) and crushed == all.sum(load => load.tons)
   expect in_trucks > 0 and in_piles == 0 and in_trucks + in_heaps + crushed == dug
   expect tab.texts(css(".strata .name"))[..4] == ["Sandstone", "Malachite", "Red clay", "Azurite"]
@@ -45,7 +46,8 @@ test "the foreman deepens the pit, and the tons still add up" {
   hurry(visit, 4m)
   expect tab.has_text(css("#depth"), "53 m deep") and tab.is_visible("34 trucks")
 
-  [in_trucks, in_heaps, in_piles, crushed, dug] = numbers(tab, ".ledger dd") else panic("there are five")
+  [in_trucks, in_heaps, in_piles, crushed, dug] =
+    numbers(tab, ".ledger dd") else panic("there are five")
   expect in_trucks + in_heaps + in_piles + crushed == dug and dug > 75_000
 
   tab.click("Start over")
@@ -139,4 +141,44 @@ test "any two layers' bars are in proportion to their shares, and fit" (shares: 
 test "of any two blends that the rock can make, the richer is higher on the chart" {
   richest = layers.map(layer => layer.grade).max() else 0
   for grade in 0..richest { expect 100 >= chart_y(grade) > chart_y(grade + 1) >= 0 }
+}
+
+fn text_of(tab: BrowserTab, target: Str) -> Text { tab.texts(css(target)).join("") }
+
+test "the panel warns of a blend that's off target, and names the ores that would mend it" {
+  set_time_limit(10m)
+  tab = open(1200, 800).tab
+  tab.click("Pause")
+  picture = tab.bounding_box(css("canvas"))
+  expect text_of(tab, "#verdict") == "On target" and text_of(tab, "#remedies") == ""
+
+  tab.type("Target grade", "15000")
+  expect text_of(tab, "#verdict") == "Too poor"
+  expect text_of(tab, "#remedies") == "Azurite working, Bornite buried"
+  expect tab.bounding_box(css("canvas")) == picture
+
+  tab.type("Target grade", "8000")
+  expect text_of(tab, "#verdict") == "Too rich" and text_of(tab, "#remedies") == "Malachite working"
+}
+
+test "the switch keeps the piles empty, and Start over resets it, the piles and the score" {
+  set_time_limit(10m)
+  visit = open(1280, 800)
+  (tab, is_on) = (visit.tab, each(true, false))
+  expect tab.is_checked("Stockpiles") and text_of(tab, "#score") == "none"
+  if not is_on { tab.click("Stockpiles") }
+
+  // The malachite that's already on its way is too poor for this.
+  tab.type("Target grade", "22000")
+  hurry(visit, 40s)
+  [in_trucks, in_heaps, in_piles, crushed, dug] =
+    numbers(tab, ".ledger dd") else panic("there are five")
+  expect (in_piles > 0) == is_on and in_trucks + in_heaps + in_piles + crushed == dug
+  expect tab.is_checked("Stockpiles") == is_on and text_of(tab, "#score") == "0%"
+
+  tab.click("Pause")
+  tab.click("Start over")
+  tab.click("Start a new one")
+  expect tab.is_checked("Stockpiles") and text_of(tab, "#score") == "none"
+  expect numbers(tab, ".ledger dd")[2] == 0
 }

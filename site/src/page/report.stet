@@ -3,7 +3,8 @@ import fields
 import ../mine/mine { Mine }
 import ../mine/works { Works }
 import ../rules/blend { is_reading_of }
-import ../rules/geology { Grade, Level, layer_count, layers }
+import ../rules/geology { Grade, Level, layer_count, layers, ore_levels }
+import ../rules/score { Verdict }
 import ../rules/stock { Tonnage }
 
 // The chart of the blend goes back this many loads.
@@ -39,12 +40,15 @@ pub data ShovelReport {
 
 pub ShovelReport is fields.Fields
 
-// The two readings are in hundredths of a percent, and the other grades in parts per million.
+// The two readings are in hundredths of a percent, and the other grades in parts per million. The
+// `score` is a percent.
 pub data Report {
   target: Grade,
   uses_piles: Bool,
   bin_reading: Int?,
   total_reading: Int?,
+  verdict: Verdict?,
+  score: Int?,
   recent_grades: List<Int>,
   layers: List<LayerReport>,
   shovels: List<ShovelReport>,
@@ -59,6 +63,10 @@ pub fn Report.of(mine: Mine) -> Report {
   claim is_reading_of(result.total_reading, delivered)
   claim is_reading_of(result.bin_reading, delivered[max(delivered.size - 24, 0)..])
   claim result.tonnage == mine.works.stock.tonnage()
+  claim result.score == mine.works.score.percent()
+  claim if result.bin_reading is some(reading) {
+    result.verdict == Verdict.of(reading, mine.works.target)
+  }
 
   (works, crusher) = (mine.works, mine.works.stock.crusher)
   first_charted = max(crusher.delivered.size - charted_loads, 0) + 1
@@ -67,6 +75,8 @@ pub fn Report.of(mine: Mine) -> Report {
     uses_piles: works.uses_piles,
     bin_reading: crusher.bin().reading(),
     total_reading: crusher.total.reading(),
+    verdict: crusher.bin().reading().map(reading => Verdict.of(reading, works.target)),
+    score: works.score.percent(),
     recent_grades: List
       .filled_by(
         crusher.delivered.size + 1 - first_charted,
@@ -80,6 +90,17 @@ pub fn Report.of(mine: Mine) -> Report {
     depth_meters: (-mine.land.rings[0].top).round().to_int_clamped(),
     trip_seconds: mine.trip_seconds.round().to_int_clamped(),
   }
+}
+
+// The ores that would bring the blend back, which are those on the other side of the target.
+pub fn Report.remedies(self) -> List<LayerReport> {
+  ore_levels
+    .filter(level => match @verdict {
+      some(:too_rich) => geology.layers[level].grade < @target
+      some(:too_poor) => geology.layers[level].grade > @target
+      some(:on_target) | none => false
+    })
+    .map(level => @layers[level])
 }
 
 fn layer_report(works: Works, level: Level) -> LayerReport {

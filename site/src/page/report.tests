@@ -1,6 +1,9 @@
 import ../mine/foreman
+import ../mine/works { usual_works }
 import ../rules/dispatch
 import ../rules/ramps { Ramp }
+import ../rules/trials { azurite }
+import ./words
 
 test "a layer's status says why it's getting no trucks" {
   var works = foreman.going_concern()
@@ -43,4 +46,25 @@ test "the chart has the blend in the bin after each of the last 90 loads" {
     end = loads.size - back
     expect blend.Blend.of(loads[max(end - 24, 0)..end]).grade() == grade
   }
+}
+
+test "a blend that's off target names each ore on the other side, with its state" {
+  (target, verdict, remedies) = each(
+    (11_000, Verdict.on_target, ""),
+    (15_000, :too_poor, "Azurite dug out, Bornite buried"),
+    (8_000, :too_rich, "Malachite dug out"),
+    (8_500, :too_rich, "Malachite dug out, Olivenite dug out"),
+  )
+  var mine = Mine(usual_works())
+  mine.works.target = target
+  report = Report.of(mine)
+  expect report.verdict == verdict and words.remedies_text(report) == remedies
+}
+
+test "the closing message has the score, and how long the mine took" {
+  var mine = Mine(usual_works(piles: [azurite(1000)], is_dug_out: true))
+  mine.age = 1795.0
+  for _ in 0..400 { mine.step(0.05) }
+  message = words.hint(mine, none, :whole_mine, false)
+  expect message.contains("It took 30 min 5 s,") and message.contains("Your score is 40%.")
 }

@@ -6,8 +6,9 @@ import ../play/hand { Intent, Outcome }
 import ../play/viewpoint { Focus }
 import ../rules/geology { Level, is_ore, layers }
 import ../rules/ramps { Ramp, gentle_meters }
+import ../rules/score { Verdict }
 import ../rules/stock { TruckId }
-import ./report { Status, percent }
+import ./report { Report, Status, percent }
 
 pub const instructions =
   "Click a layer to place a shovel. Drag along a wall to draw a ramp down it."
@@ -31,7 +32,22 @@ pub fn hint(mine: Mine, intent: Intent?, focus: Focus, is_keyed: Bool) -> Text {
 
 fn epitaph(mine: Mine) -> Text {
   copper_tons = mine.works.stock.crusher.total.copper_grams / 1_000_000
-  "The mine is dug out, and rain is filling the pit. It gave {copper_tons.with_commas()} tons of copper. Start over to dig another."
+  seconds = mine.age.round().to_int_clamped()
+  time = "{seconds / 60} min {seconds % 60} s"
+  score = score_text(mine.works.score.percent())
+  "The mine is dug out, and rain is filling the pit. It took {time}, and gave {copper_tons.with_commas()} tons of copper. Your score is {score}. Start over to dig another."
+}
+
+pub fn score_text(score: Int?) -> Text { score.map(part => "{part}%") else "none" }
+
+pub table verdict_text(verdict: Verdict) -> Str {
+  :on_target => "On target"
+  :too_rich => "Too rich"
+  :too_poor => "Too poor"
+}
+
+pub fn remedies_text(figures: Report) -> Text {
+  figures.remedies().map(ore => "{layers[ore.level].name} {status_text(ore.status)}").join(", ")
 }
 
 fn describe(ramp: Ramp) -> Text {
