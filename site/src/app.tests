@@ -108,7 +108,7 @@ test "at night the plain is dark, and lamps light the yard and the top ramp" {
   // Beyond the reach of any machine's lamps, the road's red is about 0.3.
   lit = mine.trucks.map(truck => truck.drive.at)
     + mine.shovels.map(shovel => shovel.place(mine.land))
-  rims = List.filled_by(3 * 48, k => mine.land.wall(k / 48).point(F32(k % 48), -5, 0))
+  rims = List.filled_by(3 * 96, k => mine.land.wall(k / 96).point(F32(k % 96) / 2, -5, 0))
   unlit = (rims + mine.works.roads.ramps.flat_map(ramp => aim.center_line(mine.land, ramp))).filter(
     at => lit.all(lamp => lens.project(at - lamp).length() > 50)
   )

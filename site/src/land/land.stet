@@ -22,8 +22,11 @@ pub const tier_levels: List<Level> =
 pub const tier_count = tier_levels.size
 
 // The rings are in the order that they're painted: the pit from its bedrock up to the plain, and
-// then each heap from its foot.
-pub type Land { pub readonly rings: List<Ring> }
+// then each heap from its foot. `piles` has the tons that are seen on each layer's stockpile.
+pub type Land {
+  pub readonly rings: List<Ring>,
+  pub readonly piles: [F32; layer_count] = [0; layer_count],
+}
 
 pub const plain_index = layer_count
 
@@ -67,6 +70,7 @@ pub fn Land.follow(edit self, stock: Stock, ramps: [Ramp], fraction: F32) {
   center = layout.pit_center(@wall(0).mean_radius())
   for index in 0..=plain_index { @rings[index].center = center }
   for heap in 0..heap_count { @follow_heap(stock, heap, fraction) }
+  for level, tons in stock.piles { @piles[level] += (F32(tons) - @piles[level]) * fraction }
 }
 
 fn Land.follow_heap(edit self, stock: Stock, heap: HeapId, fraction: F32) {

@@ -28,7 +28,7 @@ pub fn pile_center(level: Level) -> Vec2 {
 
 // The road to the piles goes south of the crusher, and just clears the foot of a full-grown heap.
 const bypass: [Vec2; 4] = [hopper_stop, vec2(57, 19), vec2(144, 19), vec2(156, 26)]
-const last_pile = pile_center(ore_levels[ore_levels.size - 1])
+pub const last_pile = pile_center(ore_levels[ore_levels.size - 1])
 
 // From the hopper to where a truck stands to tip on a pile.
 pub fn pile_road(level: Level) -> List<Vec2> {
@@ -63,7 +63,10 @@ pub fn distance_to_road(at: Vec2) -> F32 {
   main_road = distance_to_line(at, vec2(-70, 0), hopper)
   to_heaps = distance_to_line(vec2(at.x, at.y.abs()), fork, heap_gate(1) - vec2(4, 6))
   var to_piles = distance_to_line(at, bypass[3], vec2(last_pile.x, bypass[3].y))
-  for leg in 0..3 { to_piles = min(to_piles, distance_to_line(at, bypass[leg], bypass[leg + 1])) }
+  for leg in 0..3 {
+    to_piles = min(to_piles, distance_to_line(at, bypass[leg], bypass[leg + 1]))
+  }
+
   min(min(main_road, to_piles), min(to_heaps, distance_to_line(at, crossroads, garage)))
 }
 
@@ -75,5 +78,8 @@ fn distance_to_line(at: Vec2, from: Vec2, to: Vec2) -> F32 {
 // How far a place is outside the cleared ground that the buildings and the piles stand on.
 pub fn distance_to_yard(at: Vec2) -> F32 {
   stockyard = distance_to_line(at, vec2(165, 2), vec2(last_pile.x, 2)) - 30
-  min(stockyard, min(distance_to_line(at, vec2(-10, 0), vec2(135, 0)) - 22, (at - garage).length() - 30))
+  min(
+    stockyard,
+    min(distance_to_line(at, vec2(-10, 0), vec2(135, 0)) - 22, (at - garage).length() - 30),
+  )
 }

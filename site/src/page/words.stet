@@ -42,8 +42,8 @@ pub fn score_text(score: Int?) -> Text { score.map(part => "{part}%") else "none
 
 pub table verdict_text(verdict: Verdict) -> Str {
   :on_target => "On target"
-  :too_rich => "Too rich"
-  :too_poor => "Too poor"
+  :too_rich  => "Too rich"
+  :too_poor  => "Too poor"
 }
 
 pub fn remedies_text(figures: Report) -> Text {

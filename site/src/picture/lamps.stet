@@ -4,6 +4,7 @@ import graphics { RenderPass }
 import shading { Quad, Rgb, Vec2, Vec3, abs, rgb, smoothstep, vec2, vec3 }
 import ../land/layout
 import ../mine/mine { Mine }
+import ../rules/geology { ore_levels }
 import ./lens { project }
 
 const headlight = rgb(1.5, 1.3, 0.85)
@@ -25,6 +26,11 @@ pub fn all_in(mine: Mine) -> List<Lamp> {
     layout.hopper + vec2(52, 0),
   ] {
     lamps.push(pool(Vec3.of(at, 0), 46, sodium))
+  }
+
+  // White light keeps each pile its own color.
+  for level in ore_levels {
+    lamps.push(pool(Vec3.of(layout.pile_center(level), 5), 32, floodlight))
   }
 
   for shovel in mine.shovels {

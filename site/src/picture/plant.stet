@@ -5,10 +5,10 @@ import ../rules/blend { Crusher, Load, bin_loads }
 import ../rules/geology { layers }
 import ./sketch { Piece, Pose, Sketch }
 
-const concrete = rgb(0.6, 0.58, 0.53)
+pub const concrete = rgb(0.6, 0.58, 0.53)
 const cladding = rgb(0.8, 0.82, 0.8)
 pub const roofing = rgb(0.03, 0.17, 0.26)
-const girder = rgb(0.1, 0.1, 0.12)
+pub const girder = rgb(0.1, 0.1, 0.12)
 const lamplight = rgb(1, 0.75, 0.3)
 
 const east = vec2(1, 0)

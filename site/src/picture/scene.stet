@@ -15,6 +15,7 @@ import ./markers
 import ./plant
 import ./scenery
 import ./sketch { Sketch }
+import ./stockyard
 
 pub fn draw(
   canvas: HTMLCanvasElement,
@@ -64,6 +65,7 @@ fn sketch_of(camera: Camera2d, mine: Mine, dust: Dust, intent: Intent?, light: L
   var sketch = Sketch(light)
   scenery.add_all(edit sketch, mine.land, camera)
   plant.add_tower(edit sketch)
+  stockyard.add_all(edit sketch, mine)
   plant.add_crusher(edit sketch, mine.works.stock.crusher)
   dust.add_to(edit sketch)
   machines.add_all(edit sketch, mine)

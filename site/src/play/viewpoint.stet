@@ -1,6 +1,7 @@
 // Which part of the mine the window shows. Places in the window are in CSS pixels.
 import shading { Camera2d, Vec2, Vec3, clamp, exp, vec2 }
 import ../land/land { Land, plain_index, tier_index }
+import ../land/layout
 import ../mine/mine { Mine }
 import ../picture/lens { Lens, project }
 import ../rules/stock { TruckId, truck_count }
@@ -79,9 +80,9 @@ fn overview(land: Land, window: Vec2) -> Lens {
   Lens.fitting(low, high, window)
 }
 
-// The corners of the part of the picture that has the pit and both heaps in it.
+// The corners of the part of the picture that has the pit, both heaps and the piles in it.
 fn bounds(land: Land) -> (Vec2, Vec2) {
-  var low = vec2(0, 0), high = vec2(150, 0)
+  var low = vec2(0, 0), high = vec2(layout.last_pile.x + layout.pile_radius + 10, 0)
   for index in [plain_index, tier_index(0, 0), tier_index(1, 0)] {
     ring = land.rings[index]
     radius = ring.mean_radius() * 1.06 + 20

@@ -25,4 +25,5 @@ pub const layers: [Layer; layer_count] = [
 
 pub fn is_ore(level: Level) -> Bool { layers[level].grade > 0 }
 
-pub const ore_levels: List<Level> = List.filled_by(layer_count, level => Level(level)).filter(is_ore)
+pub const ore_levels: List<Level> =
+  List.filled_by(layer_count, level => Level(level)).filter(is_ore)
