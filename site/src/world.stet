@@ -126,7 +126,7 @@ pub fn World.end_stroke(edit self) -> Outcome? {
 
 pub fn World.tap(edit self, place: Vec2) -> Outcome? {
   outcome = try hand.tap(edit @mine, @view.to_picture(place))
-  @foreman.stand_back()
+  if outcome is not :looked_at_pile(_) { @foreman.stand_back() }
   outcome
 }
 

@@ -1,4 +1,5 @@
 import shading { Vec3, vec2 }
+import ./land/layout
 import ./mine/works { usual_works }
 import ./picture/lens { project }
 import ./play/aim { center_line }
@@ -82,6 +83,7 @@ test "a click does what was promised, however the view has moved since the point
     some(:tap(:layer(rock, _))) => :placed(rock)
     some(:tap(:shovel(_))) => :removed
     some(:tap(:ramp(ramp))) => :closed(ramp)
+    some(:tap(:pile(ore))) => :looked_at_pile(ore)
     else => none
   }
 
@@ -103,4 +105,12 @@ test "a mine opens as it did before it had piles, with them empty and no score" 
   expect mine.works.stock.tonnage()
     == Tonnage { dug: 57_000, in_trucks: 3_360, in_heaps: 33_940, in_piles: 0, crushed: 19_700 }
   expect mine.works.uses_piles and mine.works.score.percent() is none and mine.age == 0.0
+}
+
+test "a tap on a pile is no order, so the foreman doesn't wait" {
+  set_time_limit(2m)
+  var world = World(vec2(1280, 640))
+  world.mine.works.remove_shovel(2)
+  expect world.tap(pixel_of(world, Vec3.of(layout.pile_center(5), 0))) == :looked_at_pile(5)
+  expect seconds_until_job(edit world) == 0
 }

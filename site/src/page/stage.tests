@@ -1,5 +1,6 @@
 import shading { Vec3, srgb, vec3 }
 import test_tabs { becomes_true, css, wait }
+import ../land/layout
 import ../picture/machines
 import ../picture/markers
 import ../play/aim { center_line }
@@ -205,4 +206,29 @@ test "the keys alone can place and remove a shovel, and draw and close a ramp" {
   press(visit, "q")
   press(visit, "escape")
   expect hint(visit) == words.instructions
+}
+
+test "pointing at a pile gives its ore and its tons, and so does a tap" {
+  set_time_limit(10m)
+  visit = open(1100, 700)
+  tab = visit.tab
+  tab.type("Target grade", "22000")
+  visit.skip(25s)
+  tab.click("Pause")
+  wait(300ms)
+  piled = tab.texts(css(".ledger dd"))[2]
+  expect piled.has(',')
+
+  for (level, ore, tons) in [
+    (1, "malachite", piled[..]),
+    (3, "azurite", "0"),
+    (5, "olivenite", "0"),
+    (8, "bornite", "0"),
+  ] {
+    visit.point_at(Vec3.of(layout.pile_center(level), 3))
+    expect hint(visit) == "The {ore} stockpile has {tons} of the 10,000 tons that it can hold."
+  }
+
+  visit.tap(Vec3.of(layout.pile_center(1), 3))
+  expect tab.has_text(css(".toasts"), "The malachite stockpile has {piled} of")
 }

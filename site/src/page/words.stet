@@ -7,7 +7,7 @@ import ../play/viewpoint { Focus }
 import ../rules/geology { Level, is_ore, layers }
 import ../rules/ramps { Ramp, gentle_meters }
 import ../rules/score { Verdict }
-import ../rules/stock { TruckId }
+import ../rules/stock { TruckId, pile_capacity }
 import ./report { Report, Status, percent }
 
 pub const instructions =
@@ -72,7 +72,13 @@ fn tap_hint(mine: Mine, aim: Aim, is_keyed: Bool) -> Text {
       coming = mine.errands().count(errand => errand.shovel == id).with_noun("truck", "trucks")
       "A shovel on the {rock(post.level)}, with {coming} on the way. {click} to remove it."
     }
+    :pile(level) => describe_pile(mine, level)
   }
+}
+
+fn describe_pile(mine: Mine, level: Level) -> Text {
+  tons = mine.works.stock.piles[level]
+  "The {rock(level)} stockpile has {tons.with_commas()} of the {pile_capacity.with_commas()} tons that it can hold."
 }
 
 fn commentary(mine: Mine, id: TruckId) -> Text {
@@ -106,6 +112,9 @@ pub fn news_of(mine: Mine, outcome: Outcome) -> Text? {
     :too_short => "That's too short for a ramp. Drag along the wall, and not across it."
     :blocked => in_the_way
     :closed(_) => "The ramp is closed. Trucks that were sent by it can still get out."
+
+    // A finger can't point without tapping.
+    :looked_at_pile(level) => describe_pile(mine, level)
     :placed(_) | :removed | :built(_) => none
   }
 }

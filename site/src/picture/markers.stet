@@ -50,7 +50,7 @@ fn add_intent(edit sketch: Sketch, mine: Mine, intent: Intent) {
         add_sign(edit sketch, shovel.place(mine.land), ink, is_plus: false)
       }
     }
-    :begin_drawing => {}
+    :tap(:pile(_)) | :begin_drawing => {}
   }
 }
 

@@ -1,17 +1,18 @@
 // What's under the pointer, or the keys' cursor. Points here are in the picture's units.
 import shading { Vec2, Vec3, vec3 }
 import ../land/land { Land }
+import ../land/layout
 import ../land/ring { heading_of, ramp_width, sector_at, slope_run }
 import ../mine/mine { Mine }
 import ../picture/lens { project, unproject }
 import ../rules/compass { Sector }
-import ../rules/geology { Level, layer_count }
+import ../rules/geology { Level, layer_count, ore_levels }
 import ../rules/ramps { Ramp }
 
 // The first layer shows for this many meters around the rim.
 const bare_rim: F32 = 16
 
-pub type Aim = shovel(id: Int) | ramp(Ramp) | layer(Level, Sector)
+pub type Aim = shovel(id: Int) | ramp(Ramp) | layer(Level, Sector) | pile(Level)
 
 pub fn aim_at(mine: Mine, point: Vec2) -> Aim? {
   if mine.is_closed() { return none }
@@ -21,6 +22,7 @@ pub fn aim_at(mine: Mine, point: Vec2) -> Aim? {
     }
   }
 
+  if pile_at(point) is some(ore) { return :pile(ore) }
   level = try layer_at(mine.land, point)
   for ramp in mine.works.roads.ramps {
     is_near = center_line(mine.land, ramp).any(at => (project(at) - point).length() < 4.5)
@@ -28,6 +30,14 @@ pub fn aim_at(mine: Mine, point: Vec2) -> Aim? {
   }
 
   :layer(level, sector_at(bearing_at(mine.land, level, point)))
+}
+
+// However small a pile is, it has all the room that it would take up when full.
+fn pile_at(point: Vec2) -> Level? {
+  ore_levels.first_where(level => {
+    offset = point - project(Vec3.of(layout.pile_center(level), 5))
+    offset.x.abs() < layout.pile_radius + 1 and offset.y.abs() < 16
+  })
 }
 
 // A place on a wall, which the keys move about.

@@ -28,6 +28,7 @@ pub type Outcome =
   | too_short
   | blocked
   | closed(Ramp)
+  | looked_at_pile(Level)
 
 // What the hand is about to do.
 pub type Intent = tap(Aim) | draw(Ramp, is_clear: Bool) | begin_drawing
@@ -122,5 +123,6 @@ fn act_on(edit mine: Mine, aim: Aim) -> Outcome {
       mine.works.roads.close(ramp)
       :closed(ramp)
     }
+    :pile(level) => :looked_at_pile(level)
   }
 }
