@@ -18,7 +18,7 @@ fn run(chosen: Action) {
   match chosen {
     :work(key) => game.press(key)
     :put_away => game.put_away_cursor()
-    :pause => game.set_speed(if game.speed == 0 { 1 } else { 0 })
+    :pause => game.toggle_pause()
     :slow => game.set_speed(1)
     :brisk => game.set_speed(3)
     :fast => game.set_speed(8)

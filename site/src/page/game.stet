@@ -23,11 +23,17 @@ pub var figures = Report.of(@world.mine)
 pub var hint: Text = words.instructions
 pub var focus = Focus.whole_mine
 pub var speed = 1
+var speed_before_pause = 1
 pub var has_foreman = true
 
 pub fn show_on(canvas: HTMLCanvasElement) { @screen = canvas }
 
-pub fn set_speed(speed: Int) { @speed = speed }
+pub fn set_speed(speed: Int) {
+  @speed = speed
+  if speed > 0 { @speed_before_pause = speed }
+}
+
+pub fn toggle_pause() { set_speed(if @speed == 0 { @speed_before_pause } else { 0 }) }
 
 pub fn set_target(target: Grade) {
   @world.set_target(target)

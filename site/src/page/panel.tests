@@ -182,3 +182,23 @@ test "the switch keeps the piles empty, and Start over resets it, the piles and 
   expect tab.is_checked("Stockpiles") and text_of(tab, "#score") == "none"
   expect numbers(tab, ".ledger dd")[2] == 0
 }
+
+fn is_pressed(tab: BrowserTab, button: Str) -> Bool {
+  tab.attribute(button, "aria-pressed") == "true"
+}
+
+test "P goes on at the speed before the pause, however it was paused" {
+  set_time_limit(10m)
+  tab = open(1280, 800).tab
+  tab.click("8×")
+  tab.press("p")
+  expect is_pressed(tab, "Pause")
+  tab.press("p")
+  expect is_pressed(tab, "8×")
+
+  tab.press("2")
+  tab.click("Pause")
+  tab.click("Pause")
+  tab.press("p")
+  expect is_pressed(tab, "3×")
+}
