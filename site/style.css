@@ -12,7 +12,30 @@ main { display: grid; grid-template: minmax(0, 1fr) auto / minmax(0, 1fr); heigh
   .toasts { --toasts-inset: 5.5rem auto auto 0.25rem; }
 }
 
-/* The mine stays in view behind the board, so that its trucks can be matched with the figures. */
-dialog.board { width: min(36rem, 100vw); font-variant-numeric: tabular-nums; }
+/* The mine stays in view beside the board, so that its trucks can be matched with the figures. It's
+   no taller than its rows, and stops short of the panel. */
+dialog.board {
+  inset: 0.75rem auto auto 0.75rem;
+  margin: 0;
+  width: 29rem;
+  max-width: calc(100vw - 1.5rem);
+  max-height: max(100dvh - 12.5rem, 70dvh);
+  padding: 1rem;
+  font-variant-numeric: tabular-nums;
+}
+
+dialog.board :is(th, td) { height: auto; padding: 0.3rem 0.25rem; }
+dialog.board th button { margin-inline: 0; padding-inline: 0; }
 dialog.board::backdrop { background: transparent; backdrop-filter: none; }
 dialog.board .badge { margin-inline-start: 0.5rem; }
+
+/* This keeps the columns still as the badge moves from row to row. */
+dialog.board tr > :first-child { width: 9.5em; }
+
+/* On a phone, the room that's kept for the sorting arrows would push the last column out. */
+@media (max-width: 31rem) {
+  dialog.board :is(table, th, .badge) { font-size: 0.72rem; }
+  dialog.board :is(th, td) { padding-inline: 0.1rem; }
+  dialog.board th:not([aria-sort]) svg { display: none; }
+  dialog.board .badge { margin-inline-start: 0.2rem; padding-inline: 0.2rem; }
+}

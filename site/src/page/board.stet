@@ -2,20 +2,21 @@
 import extra/data_table { column }
 import widgets/dialog
 import ./game
-import ./words { status_text }
+import ./words { share_text, status_text }
 
 pub view Board(on.close) {
   live columns = [
-    column("layer", "Shovel on", width: 150),
-    column("share", "Share", width: 85, numeric: true),
-    column("loaded", "Loaded", width: 90, numeric: true),
-    column("coming", "Coming", width: 90, numeric: true),
-    column("behind", "Behind", width: 90, numeric: true),
+    column("layer", "Shovel on"),
+    column("share", "Share", numeric: true),
+    column("loaded", "Loaded", numeric: true),
+    column("coming", "Coming", numeric: true),
+    column("behind", "Behind", numeric: true),
   ]
-  live table =
-    data_table.table(game.figures.shovels, shovel => "{shovel.id}", @columns, is_paged: false)
 
-  <dialog.Sheet side={:right} class="board" aria-label="Dispatcher's board" on.close={on.close()}>
+  // All the shovels fit on one page, and a paged table's columns fit what's in them.
+  live table = data_table.table(game.figures.shovels, shovel => "{shovel.id}", @columns)
+
+  <dialog.Dialog class="board" aria-label="Dispatcher's board" on.close={on.close()}>
     <h2>"Dispatcher's board"</h2>
     <p>
       "Each empty truck that reaches the tower is sent to the shovel that's furthest behind its "
@@ -35,14 +36,16 @@ pub view Board(on.close) {
             if shovel.is_next { <span class="badge primary">"next"</span> }
           }
           "share" => if shovel.share > 0 {
-            "{(shovel.share + 5) / 10}%"
+            {share_text(shovel.share)}
           } else {
             {status_text(shovel.status)}
           }
-          else => "{@table.cell_text(shovel, field)}"
+          "loaded" => "{shovel.loaded.with_commas()}"
+          "coming" => "{shovel.coming.with_commas()}"
+          else => "{shovel.behind.with_commas()}"
         }
       }
     </data_table.Table>
     <footer><button on.click={on.close()}>"Close"</button></footer>
-  </dialog.Sheet>
+  </dialog.Dialog>
 }

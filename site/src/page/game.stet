@@ -33,7 +33,9 @@ pub fn set_speed(speed: Int) {
   if speed > 0 { @speed_before_pause = speed }
 }
 
-pub fn toggle_pause() { set_speed(if @speed == 0 { @speed_before_pause } else { 0 }) }
+pub fn toggle_pause() {
+  set_speed(if @speed == 0 { @speed_before_pause } else { 0 })
+}
 
 pub fn set_target(target: Grade) {
   @world.set_target(target)

@@ -29,6 +29,18 @@ pub view Help(on.close) {
       "The crusher wants a steady blend of rich and poor ore. A wall can only be dug back where the "
       "one above has made room, so waste has to be dug too, and hauled to the heaps."
     </p>
+    <p>
+      <strong>"Stockpiles. "</strong>
+      "A load spoils the blend if it would push the reading over 0.10 points from the target. Its "
+      "truck tips it on that ore's stockpile instead, unless the Stockpiles switch is off or the pile "
+      "would go over 10,000 tons. Every 2 seconds a belt feeds back up to 200 tons of whichever ore "
+      "suits the blend best, if any does. Once the pit is dug out, all that's left is crushed."
+    </p>
+    <p>
+      <strong>"Your score "</strong>
+      "is the percent of the tons crushed that left the reading within 0.20 points of the "
+      "target. You can move the target at any time."
+    </p>
     <ul>
       <li>"Click a layer to place a shovel. Click a shovel or a ramp to take it away."</li>
       <li>
@@ -36,6 +48,7 @@ pub view Help(on.close) {
         "long, so see how much you can cut from the trip."
       </li>
       <li>"To go deeper, draw a ramp on the pit's floor, and put a shovel there."</li>
+      <li>"Point at a stockpile to see its ore and its tons."</li>
       <li>"Scroll or pinch to zoom, and drag the plain to look around."</li>
       <li>"Switch off the foreman to run the whole mine yourself."</li>
     </ul>

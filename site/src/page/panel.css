@@ -1,7 +1,7 @@
 .panel {
   display: grid;
-  grid-template-columns: minmax(14rem, 1.1fr) minmax(0, 2.6fr) 11.5rem 11.5rem;
-  gap: 0.75rem 1.6rem;
+  grid-template-columns: minmax(14.5rem, 1fr) minmax(0, 2.6fr) 10rem 10.5rem;
+  gap: 0.75rem 1.1rem;
   padding: 0.7rem 1.1rem 0.8rem;
   background: var(--background);
   font-variant-numeric: tabular-nums;
@@ -30,11 +30,11 @@ small { font-size: 0.72rem; line-height: 1.25; color: var(--muted-foreground); }
 .chart line { stroke: var(--foreground); stroke-dasharray: 3 4; opacity: 0.6; }
 .chart polyline { stroke: var(--primary-text); stroke-width: 2; stroke-linejoin: round; }
 
-ol { flex: 1; display: grid; grid-template-columns: repeat(9, minmax(0, 1fr)); gap: 0.3rem; margin: 0; padding: 0; list-style: none; }
-li { display: flex; flex-direction: column; margin: 0; text-align: center; font-size: 0.75rem; line-height: 1.3; white-space: nowrap; }
+/* Each column is wide enough for the longest name, and they wrap if there's no room for nine. */
+ol { flex: 1; display: grid; grid-template-columns: repeat(auto-fit, minmax(5.1em, 1fr)); grid-auto-rows: 1fr; gap: 0.3rem 0.15rem; font-size: 0.72rem; margin: 0; padding: 0; list-style: none; }
+li { display: flex; flex-direction: column; margin: 0; text-align: center; line-height: 1.3; white-space: nowrap; }
 .bar { flex: 1; display: flex; flex-direction: column; justify-content: end; min-height: 3.6rem; }
 .bar div { flex: none; min-height: 6px; margin: 2px 0 4px; border-radius: 3px; transition: height 0.8s; }
-.name { overflow: hidden; text-overflow: ellipsis; }
 .is-buried, .is-worked_out { opacity: 0.55; }
 .is-cut_off .share { color: #ff7a66; font-weight: 700; }
 
@@ -51,7 +51,7 @@ dd { text-align: end; }
   .blend, .strata { grid-column: 1 / -1; }
 }
 
+/* The layers take two rows here, so they go below the controls. */
 @media (max-width: 36rem) {
-  li, li small { font-size: 0.55rem; }
-  ol { gap: 0.1rem; }
+  .strata { order: 1; }
 }

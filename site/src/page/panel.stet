@@ -5,7 +5,7 @@ import ../rules/geology { Grade, layers }
 import ../rules/stock { Tonnage, truck_count }
 import ./game
 import ./report { LayerReport, charted_loads, percent, reading_text }
-import ./words { remedies_text, score_text, status_text, verdict_text }
+import ./words { remedies_text, score_text, share_text, status_text, verdict_text }
 
 // The chart's top edge is the richest rock, since no blend can be richer.
 const chart_ceiling = layers.map(layer => layer.grade).max() else panic("there are layers")
@@ -108,7 +108,7 @@ view Stratum(layer: LayerReport, height: F64) {
     <div class="bar">
       <span class="share">
         if layer.status == :working {
-          "{(layer.share + 5) / 10}%"
+          {share_text(layer.share)}
         } else {
           {status_text(layer.status)}
         }

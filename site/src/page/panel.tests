@@ -1,4 +1,6 @@
+import shading { Vec3 }
 import test_tabs { BrowserTab, css, wait }
+import ../land/layout
 import ../play/aim
 import ../rules/dispatch { Share }
 import ../visits { Visit, open }
@@ -101,6 +103,7 @@ test "the dispatcher's board marks the shovel that's furthest behind" {
 
   tab.click("Close")
   tab.click("How to play")
+  expect tab.has_text(css("dialog"), "Stockpiles.") and tab.has_text(css("dialog"), "Your score")
   expect tab.is_visible("Ride along with a truck") and tab.is_focused(css("dialog h2"))
 }
 
@@ -201,4 +204,58 @@ test "P goes on at the speed before the pause, however it was paused" {
   tab.click("Pause")
   tab.press("p")
   expect is_pressed(tab, "3×")
+}
+
+test "the board has commas, and leaves the crusher, the piles and the score in view" {
+  set_time_limit(10m)
+  visit = open(1280, 800)
+  tab = visit.tab
+  tab.press("p")
+  tab.press("b")
+  wait(1s)
+  expect tab.texts(css(".board tbody td:nth-child(3)"))[0] == "24,280"
+
+  (board, close) = (tab.bounding_box(css(".board")), tab.bounding_box("Close"))
+  expect board.x + board.width < F64(visit.pixel_of(Vec3.of(layout.hopper_stop, 0)).x)
+  expect board.y + board.height < close.y + close.height + 30.0
+
+  // With every shovel out, it has a row for each and still stops short of the panel.
+  tab.click("Close")
+  for bearing in 0..9 { visit.tap(visit.on_wall(1, 36 + F32(bearing))) }
+  tab.press("b")
+  wait(1s)
+  expect tab.count(css(".board tbody tr")) == 14
+  expect not tab.bounding_box(css(".board")).overlaps(tab.bounding_box(css(".panel")))
+}
+
+test "a share that rounds to nothing is shown as under 1%" {
+  set_time_limit(10m)
+  visit = open(1280, 800)
+  tab = visit.tab
+  tab.press("p")
+
+  // At this target the azurite has a share of about 2%, which these shovels have to split.
+  tab.type("Target grade", "6000")
+  for bearing in 0..6 { visit.tap(visit.on_wall(3, 33 + F32(bearing) * 2)) }
+  tab.press("b")
+  wait(1s)
+  shares = tab.texts(css(".board tbody td:nth-child(2)"))
+  expect shares.has("<1%") and not shares.has("0%")
+}
+
+test "no label is cut short at 1200 pixels wide, or on a phone" {
+  set_time_limit(10m)
+  tab = open(each(1200, 390, 320), 800).tab
+  tab.press("p")
+  tab.type("Target grade", "15000")
+  for part in ["html", ".panel", ".panel section", ".strata li", ".strata .name", ".ledger dl"] {
+    expect not tab.overflows_horizontally(css(part))
+  }
+
+  tab.press("b")
+  wait(1s)
+  (board, table) = (tab.bounding_box(css(".board")), tab.bounding_box(css(".board table")))
+  expect table.x >= board.x and table.x + table.width <= board.x + board.width - 10.0
+  expect not tab.overflows_horizontally(css(".board td"))
+    and not tab.overflows_horizontally(css(".board th"))
 }

@@ -38,6 +38,17 @@ fn epitaph(mine: Mine) -> Text {
   "The mine is dug out, and rain is filling the pit. It took {time}, and gave {copper_tons.with_commas()} tons of copper. Your score is {score}. Start over to dig another."
 }
 
+// A share is in thousandths. Even the smallest gets some trucks, so none is called 0%.
+pub fn share_text(share: Int) -> Text {
+  if share < 5 { "<1%" } else { "{(share + 5) / 10}%" }
+}
+
+test share_text {
+  4   => "<1%"
+  5   => "1%"
+  284 => "28%"
+}
+
 pub fn score_text(score: Int?) -> Text { score.map(part => "{part}%") else "none" }
 
 pub table verdict_text(verdict: Verdict) -> Str {
