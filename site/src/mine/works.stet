@@ -189,7 +189,12 @@ pub fn Works.unload(edit self, truck: TruckId, outlet: Outlet) -> Outlet? {
     }
   }
 
-  claim if result is not none { identical(self, old self) }
+  // No ore is left on a truck that has nowhere else to take it, and none of it is tipped in part.
+  claim if result is not none {
+    identical(self, old self)
+  } else if is_ore_load and outlet is :crusher | :pile {
+    @stock.beds[truck].tons == 0
+  }
 
   match outlet {
     :crusher => {
@@ -226,6 +231,11 @@ spec fn Works.has_crushed(self, before: Works, load: Load) -> Bool {
 pub fn Works.run_belts(edit self) -> Load? {
   claim belts.is_rightly_chosen(result, old @stock, @target, old @is_ending())
   claim if result is some(load) { @has_crushed(old self, load) } else { identical(self, old self) }
+
+  // No ore is stranded on a pile at the end, which would keep the mine from ever closing.
+  claim if old @is_ending() and (old @stock.piles).any(tons => tons > 0) {
+    @stock.piles.sum() < old @stock.piles.sum()
+  }
 
   load = try belts.choose(@stock, @target, @is_ending())
   @stock.reclaim(load)

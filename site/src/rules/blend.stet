@@ -76,6 +76,9 @@ pub fn Crusher.new() -> Crusher { Crusher {} }
 pub fn Crusher.feed(edit self, load: Load) {
   claim @delivered == old @delivered + [load]
 
+  // A load is judged by the very reading that it goes on to leave.
+  claim if load.tons > 0 { @bin().reading() == reading_after(old @delivered, load) }
+
   @delivered.push(load)
   @total.tons += load.tons
   @total.copper_grams += copper_in(load)

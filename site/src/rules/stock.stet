@@ -184,6 +184,7 @@ pub fn Stock.reclaim(edit self, load: Load) {
   require 0 < load.tons <= @piles[load.level]
   claim @piles[load.level] == (old @piles)[load.level] - load.tons
   claim @crusher.delivered == old @crusher.delivered + [load]
+  claim @crusher.bin().reading() == blend.reading_after(old @crusher.delivered, load)
 
   @piles[load.level] -= load.tons
   @crusher.feed(load)
