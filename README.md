@@ -1,6 +1,6 @@
 # Trucks in the Striped Pit
 
-An open copper mine in the browser, drawn by WebGPU. Haul trucks spiral in and out of a pit that cuts through nine colored layers. Ore goes to the crusher, which wants a steady blend of rich and poor. Waste goes to two heaps, where each kind has a tier, so they grow into the pit's stripes upside down. A foreman runs the mine if you only watch. In about half an hour he digs it all, and the pit fills with a lake.
+An open copper mine in the browser, drawn by WebGPU. Haul trucks spiral in and out of a pit that cuts through nine colored layers. Ore goes to the crusher, which wants a steady blend of rich and poor. What would spoil that waits on a stockpile, and you're scored on how well the blend holds. Waste goes to two heaps, where each kind has a tier, so they grow into the pit's stripes upside down. A foreman runs the mine if you only watch. In about half an hour he digs it all, and the pit fills with a lake.
 
     stet run    # serves it at http://127.0.0.1:8080, for a browser that has WebGPU
 
@@ -26,38 +26,44 @@ Each of the four ores has a pile beyond the crusher, of at most 10,000 tons. A m
 - **The score** is the percent, rounded down, of the tons crushed since the mine was first shown whose load left the blend on the target of that moment. The closing message gives it, with how long the mine took. That's in the mine's own time, so the speed doesn't change it.
 
 ## How steady the blend is
-Each shovel's share is set for you, from the target and from how much of its rock lies bare. If only rich or only poor ore can be had, the crusher gets what there is. All the ore is crushed in the end, and it averages 1.24%, so no other target can be held for a whole mine.
+Each shovel's share is set for you, from the target and from how much of its rock lies bare. If only rich or only poor ore can be had, the trucks bring what there is, and the piles hold it back until they're full. All the ore is crushed in the end, and it averages 1.24%, so no other target can be held for a whole mine.
 
-This is how much of the ore that's still to be crushed when the page opens goes in while the last 24 loads are more than 0.2 points from the target, if the foreman runs the mine:
+These are the scores if the foreman runs the mine, and the target is set as it opens:
 
-| Target | Ore that misses it |
-|-|-|
-| 0.60% | Nearly two thirds |
-| 1.10%, the usual | Nearly a quarter. The blend holds for about 19 minutes, but for a few seconds, and is off for the last third of the time |
-| 1.25% | Under a tenth |
-| 1.50% | From half to two thirds |
-| 2.20% | Nearly all |
+| Target | With the stockpiles | With the switch off |
+|-|-|-|
+| 0.60% | About 54% | 33 to 39% |
+| 1.10%, the usual | About 87%. The blend is never off target until the end | About 76% |
+| 1.25% | About 96% | About 92% |
+| 1.50% | 80 to 86% | 31 to 49% |
+| 2.20% | 10 to 18% | Under 5% |
 
 ## The rules
 These are **proved.** They're about the mine's books, which are in whole numbers, and not about the picture.
-- **Every ton dug is in a truck, a heap or the crusher.** That holds for each layer by itself, and the tons dug are measured from the hole. No ore is ever on a heap, and no waste in the crusher. Other modules can only move rock through `Stock`, so they can't break this. The four totals that the page is given add up.
-- **The blend is the exact weighted mix of the delivered loads,** both since the start and over the last 24. Each of the two readings that the page is given is rounded once, to the nearest hundredth of a percent. A mix can't be richer or poorer than every load in it.
+- **Every ton dug is in a truck, a heap, a pile or the crusher.** That holds for each layer by itself, and the tons dug are measured from the hole. No ore is ever on a heap, and no waste in the crusher. Other modules can only move rock through `Stock`, so they can't break this. The five totals that the page is given add up.
+- **A pile holds only its own ore, and never over 10,000 tons.**
+- **The blend is the exact weighted mix of the loads crushed,** from trucks and belts alike, both since the start and over the last 24. Each of the two readings that the page is given is rounded once, to the nearest hundredth of a percent. A mix can't be richer or poorer than every load in it.
+- **A truck's ore is crushed whole, unless it would spoil the blend, the switch is on and it all fits on its pile.** Then none of it is, and it's sent to the pile. There it's all tipped if it still fits, and is otherwise sent back.
+- **When the belts have a turn, they feed the load that the rule above picks,** and only wait if there's none. Until the end it never spoils the blend, and after that each turn takes some ore while there's any. The mine isn't closed while a pile has ore.
+- **Each of those loads is scored by the reading that it leaves,** and by the target of that moment. The score that the page is given is rounded down, and its verdict is "on target" just when the reading is within 0.20 points.
 - **A truck is only sent to a shovel that it can reach and leave.** Its route has an open ramp down each wall, and an open one of at least 60 meters back up each. They're measured on the walls as they are at that moment, but a wall under 40 meters in radius counts as 40, so that a new layer can be opened. The truck keeps that route for the whole trip.
 - **A truck's ramps stand for as long as its trip needs them,** whatever the player or the foreman does, and no ramp is ever built across another that's open or closing.
 - **Of the shovels that have a share and such a route, it's sent to one that's furthest behind its share.** That counts the tons that really came out of each wall, and a full load for each truck that's on its way to a shovel that's still there. An empty truck at the tower is only sent home if there's no such shovel, or it has been called in.
 - **A shovel fills a truck to the size that it's told,** and only leaves it short when its layer has no more rock that may be dug.
 - **No wall is undercut.** Each stays 21 meters inside the one above, which leaves room for a road.
 
-The claims about sending a truck are in haulage.stet, where every trip begins today, and the one about filling it is on `Works.load`. Those about tons, standing ramps and walls are on types, so they cover any code that's added.
+The claims about sending a truck are in haulage.stet, where every trip begins today, and the one about filling it is on `Works.load`. Those about what's crushed and scored are on `Works.unload` and `Works.run_belts`, which are the only ways to the crusher today. Those about tons, piles, standing ramps and walls are on types, so they cover any code that's added.
 
 These are **only tested:**
 - That a truck drives the route that it was given, stays within a meter of the ground, and is loaded by the shovel that it was sent to, which is told its right size. After random changes to the ramps and shovels, every truck still delivers its load and gets home, and every closed ramp goes.
 - That a ramp that trucks may climb is drawn no steeper than 9 meters in 60, give or take 4% for the pit's outline. A new layer's cut only gets its full depth at 40 meters in radius.
-- That the shares meet the target when both rich and poor ore can be had, and that no truck is sent for rock that's promised to others. The table above comes from tests that run five whole mines.
+- That the shares meet the target when both rich and poor ore can be had, and that no truck is sent for rock that's promised to others. The table above comes from tests that run whole mines, and check each load against a plain model of the spoiling rule and the score.
+- That the belts have a turn every 2 seconds and none while paused, that a mine opens with empty piles and no score, and how long it took.
+- That a truck that's turned away drives round the crusher to its own pile, and that no heap touches or hides a pile in a mine that the foreman digs.
 - That routes are the shortest, on up to three walls.
 - That the foreman waits for you, and that he finishes the mine: at all 33 targets and from random shovels and ramps if loads are delivered at once, and at those five with trucks on the road.
 - That a click does what the hint promised, and that the keys can draw any ramp.
-- What the page shows. Tests read its figures, and look in its picture for the layers, tiers, ramps, trucks, loads, shovels, signs, buildings, trees, lamps and lake. Nothing checks how shadows and dust look.
+- What the page shows. Tests read its figures, and look in its picture for the layers, tiers, ramps, trucks, loads, shovels, signs, buildings, the malachite's pile and belt, trees, lamps and lake. They check that no label of the panel or the board is cut short at 1200, 390 or 320 pixels wide. Nothing checks how shadows and dust look.
 
 No proof says that the code never panics. Indexes and arithmetic that the compiler can't prove safe are checked as it runs.
 
@@ -68,11 +74,11 @@ It's all in site/src. Start with world.stet.
 
 | Folder | What's in it |
 |-|-|
-| rules | The books, in whole numbers: the pit, the rock, the ramps, the blend and the dispatcher |
+| rules | The books, in whole numbers: the pit, the rock, the ramps, the blend, the belts, the score and the dispatcher |
 | mine | The trucks' rounds, the shovels and the foreman |
 | land | The shape of the terraces, which follows the books |
 | picture | The drawing. It's flat ribbons and cut-outs, painted from low to high and from far to near |
 | play | What the pointer and the keys do, and where the view is |
 | page | The page's state, its panel and its words |
 
-The page uses Stet's look, icons, dialogs, toasts, tooltips, shortcuts, data table and gestures. Of extra/zoomable it uses just the buttons, since that scales an element, and the canvas has to be redrawn to stay sharp. The layers' shares are a bar chart, and the four totals a list, so they aren't data tables.
+The page uses Stet's look, icons, dialogs, toasts, tooltips, shortcuts, data table and gestures. Of extra/zoomable it uses just the buttons, since that scales an element, and the canvas has to be redrawn to stay sharp. The layers' shares are a bar chart, and the five totals a list, so they aren't data tables.

@@ -48,7 +48,7 @@ pub view Stage(children: view()) {
   <div class="stage">
     <canvas
       role="img"
-      aria-label="An open mine with striped terraces, two waste heaps and a crusher."
+      aria-label="An open mine with striped terraces, two waste heaps, a crusher and four stockpiles."
       tabindex="0"
       on.keydown={game.move_view_by_key(event)}
       on.mount={game.show_on(element)}
