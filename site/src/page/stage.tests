@@ -102,11 +102,11 @@ test "keys zoom in and out, and a drag on the plain moves the view" {
   (tab, spot) = (visit.tab, visit.on_wall(1, 38))
   tab.focus(css("canvas"))
   tab.press("+")
-  tab.press("+")
-  tab.press("+")
   visit.point_at(spot)
-  expect not hint(visit).starts_with("Malachite")
+  expect hint(visit).starts_with("Red clay")
 
+  tab.press("+")
+  tab.press("+")
   tab.press("0")
   wait(3s)
   visit.point_at(spot)
