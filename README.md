@@ -6,13 +6,24 @@ An open copper mine in the browser, drawn by WebGPU. Haul trucks spiral in and o
 
 ## What you can do
 - **Click a layer** to place a shovel on it. Click a shovel or a ramp to take it away.
+- **Drag a shovel** to move it, along its own layer or to another.
 - **Drag along a wall** to draw a ramp. One under 60 meters is too steep for a loaded truck, and only leads down. A ramp and a shovel on the pit's floor open the next layer.
-- **Or use the keys.** W, A, S and D move a cursor over the walls, E does what a click does, and Q begins and finishes a ramp.
+- **Or use the keys.** W, A, S and D move a cursor over the walls, E does what a click does, and Q begins and finishes a ramp. M picks up the shovel at the cursor, and M or E puts it down.
 - **Set the crusher's target,** the number of trucks and the speed, or switch the foreman or the stockpiles off. P pauses, and goes on at the speed before the pause.
 - **Point at a stockpile,** or tap it, for its ore and its tons.
 - **Zoom in,** ride along with a truck, or open the dispatcher's board to see why each truck goes where it does.
 
 A closed ramp gets no new trucks, but stands until those that were sent by it are out. Until then you can reopen it, by Undo or by drawing just the same ramp, but no other ramp can be drawn across it. The foreman waits 45 seconds of the mine's time before he undoes anything of yours. If a layer needs a shovel and all 14 are out, he takes one from a layer that has several. Start over asks first. Nothing is saved, so a reload loses the mine.
+
+## Moving a shovel
+A shovel that's picked up works on where it stands, while a marker and the hint show where it would go. A move never changes how many shovels are out, any shovel's Loaded tons, or any ramp.
+
+- **Picking up** goes by what was under the pointer when it was pressed, even if the shovel has crawled on before the drag begins. M does nothing where there's no shovel, or while a ramp is being drawn.
+- **Putting it down** on any layer moves it at once, paused or not, to the layer that the hint named. On a ramp that's the ramp's layer, and on a shovel it's the layer which that one digs. It gets the message that a new shovel would get there, but for "Every shovel is out", and the foreman waits his 45 seconds.
+- **Giving up** changes nothing, and the foreman doesn't wait. That's letting go off the layers or outside the picture, pressing Escape, adding a second finger, or moving the pointer while the keys carry it. So is putting down a shovel that the foreman has retired meanwhile.
+- **While it's carried,** Q does nothing. While it's dragged, nor do W, A, S, D, E and M.
+- **Along its own layer,** its row on the board stays as it was, and the trucks on their way follow it round the bench.
+- **On another layer** it keeps its Loaded tons, and starts level as a new shovel does. The trucks that were on their way no longer count as coming, and climb out empty, as if it had been removed. That's so even if it's moved back before they arrive.
 
 ## The stockpiles and the score
 Each of the four ores has a pile beyond the crusher, of at most 10,000 tons. A mine opens with them empty, and with the Stockpiles switch on. They count as heaps in the spec's rule about tons, but have their own line in the ledger.
