@@ -82,6 +82,12 @@ test "with every shovel out, the foreman moves a spare one to a layer that has n
   expect works.posts.map(post => post.level).sorted() == [0, 1, 2] + List.filled(10, Level(3)) + [4]
 }
 
+test "a shovel that has been moved isn't the newest, so the foreman takes back another" {
+  var works = going_concern()
+  while works.place_shovel(3, 0) {}
+  expect works.move_shovel(1, 3, 0) is not none and next_job(works) == :retire_shovel(14)
+}
+
 type Drawings = List<(Level, Sector, Turn)> where it.size <= 6
 
 test "however the player has left the shovels and ramps, the foreman finishes the mine" (

@@ -53,6 +53,7 @@ spec fn is_rightly_sent(trip: Trip, works: Works, trucks: [Truck]) -> Bool {
     and (every ramp in works.roads.ramps { ramp.is_measured_on(works.stock.pit) })
     and any post in works.posts {
       post.id == trip.shovel
+        and post.stint == trip.stint
         and post.level == trip.level
         and post.share > 0
         and every other in works.posts {
@@ -112,8 +113,8 @@ fn report(edit mine: Mine, id: TruckId) {
 
   mine.works.replan(mine.errands())
   if id < mine.fleet and mine.works.next_order(mine.errands()) is some(order) {
-    (level, route) = (order.post.level, order.route)
-    trip = Trip { shovel: order.post.id, level, route, sector: route.down[level].foot() }
+    (level, stint, route) = (order.post.level, order.post.stint, order.route)
+    trip = Trip { shovel: order.post.id, stint, level, route, sector: route.down[level].foot() }
     mine.trucks[id].seconds_out = 0
     send(edit mine, id, :fetching(trip), paths.into_pit(route.down))
   } else {
@@ -123,6 +124,7 @@ fn report(edit mine: Mine, id: TruckId) {
 
 // The shovel has moved since the truck was sent, so the truck follows the bench a sector at a time.
 fn find_shovel(edit mine: Mine, id: TruckId, trip: Trip) {
+  if not mine.works.posts.any(post => trip.is_to(post)) { return climb_out(edit mine, id, trip) }
   shovel = mine.shovels.first_where(shovel => shovel.id == trip.shovel)
     else return climb_out(edit mine, id, trip)
   steps = steps_between(trip.sector, sector_at(shovel.bearing))

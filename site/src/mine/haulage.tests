@@ -26,7 +26,8 @@ fn is_clear_of_plant(at: Vec2) -> Bool {
 }
 
 // No truck is overloaded, in the air, inside the rock or in the crusher. One that tips on a pile is
-// beside its ore's, and one that's partway down a wall is on the ramp that it was given.
+// beside its ore's, and one that's partway down a wall is on the ramp that it was given. One that's
+// loaded in the pit has the rock of the layer that it was sent to.
 pub fn expect_trucks_on_course(mine: Mine) {
   for id, truck in mine.trucks {
     at = truck.drive.at
@@ -41,6 +42,7 @@ pub fn expect_trucks_on_course(mine: Mine) {
       continue
     }
 
+    expect mine.works.stock.beds[id].tons == 0 or mine.works.stock.beds[id].level == trip.level
     way = if truck.duty is :fetching(_) { trip.route.down } else { trip.route.up }
     for ramp in way {
       wall = mine.land.wall(ramp.level)

@@ -2,8 +2,9 @@
 import shading { exp }
 import ../land/land { Land }
 import ../rules/blend { Load }
+import ../rules/compass { Sector }
 import ../rules/dispatch { Errand, Post }
-import ../rules/geology { layer_count }
+import ../rules/geology { Level, layer_count }
 import ../rules/stock { truck_count }
 import ./driving
 import ./haulage
@@ -53,7 +54,7 @@ pub fn Mine.step(edit self, seconds: F32) {
   claim if old @strands_no_truck() { @strands_no_truck() }
 
   @settle(seconds)
-  @move_shovels(seconds)
+  @crawl_shovels(seconds)
   for id in 0..truck_count {
     @trucks[id].seconds += seconds
     @trucks[id].seconds_out += seconds
@@ -100,8 +101,14 @@ pub fn Mine.settle(edit self, seconds: F32) {
   }
 }
 
+// The shovel is seen there at once, without crawling. Nothing happens if it has been taken away.
+pub fn Mine.move_shovel(edit self, id: Int, level: Level, sector: Sector) {
+  post = @works.move_shovel(id, level, sector) else return
+  if @shovels.find_where(shovel => shovel.id == id) is some(at) { @shovels[at] = Shovel(post) }
+}
+
 // The trucks that have been sent to a shovel, and haven't been loaded yet. One whose shovel has
-// been taken away never will be, so it's left out.
+// been taken away, or off its layer, never will be, so it's left out.
 pub fn Mine.errands(self) -> List<Errand> {
   claim result.sum(errand => errand.tons) == tons_coming_to_any(@trucks, @works.posts)
   claim every post in @works.posts {
@@ -111,22 +118,18 @@ pub fn Mine.errands(self) -> List<Errand> {
 
   @trucks.filter_map(truck => {
     :fetching(trip) = truck.duty else return none
-    if @works.posts.all(post => post.id != trip.shovel) { return none }
+    if not @works.posts.any(post => trip.is_to(post)) { return none }
     Errand { shovel: trip.shovel, tons: truck.capacity }
   })
 }
 
 // What the trucks on their way to a shovel can carry.
 pub spec fn tons_coming_to(trucks: [Truck], post: Post) -> Int {
-  trucks.sum(truck => if truck.is_bound_for(post.id) { truck.capacity } else { 0 })
+  trucks.sum(truck => if truck.is_bound_for(post) { truck.capacity } else { 0 })
 }
 
 pub spec fn tons_coming_to_any(trucks: [Truck], posts: [Post]) -> Int {
-  trucks.sum(truck => if posts.any(post => truck.is_bound_for(post.id)) {
-    truck.capacity
-  } else {
-    0
-  })
+  trucks.sum(truck => if posts.any(post => truck.is_bound_for(post)) { truck.capacity } else { 0 })
 }
 
 // A closed ramp is left standing until the last truck that was sent by it has come out.
@@ -138,7 +141,7 @@ fn Mine.demolish_unused_ramps(edit self) {
   }
 }
 
-fn Mine.move_shovels(edit self, seconds: F32) {
+fn Mine.crawl_shovels(edit self, seconds: F32) {
   for at, post in @works.posts {
     edit shovel = @shovels[at]
     if @trucks.first_where(truck => truck.is_loading_at(post.id)) is some(served) {

@@ -106,6 +106,7 @@ test "a loaded truck is slower than an empty one" {
 type Meddling =
   | place(Level, Sector)
   | remove(u8)
+  | move(u8, Level, Sector)
   | build(Level, Sector, Turn)
   | close(u8)
   | redraw(u8, Turn)
@@ -120,6 +121,7 @@ fn meddle(edit mine: Mine, meddling: Meddling) {
   match meddling {
     :place(level, sector) => _ = works.place_shovel(level, sector)
     :remove(id) => works.remove_shovel(id % 7)
+    :move(id, level, sector) => mine.move_shovel(id % 7, level, sector)
     :build(level, head, turn) =>
       _ = works.roads.open(Ramp.along(works.stock.pit, level, head, turn))
     :close(at) => if copy works.roads.ramps.get(at % 5) is some(ramp) { works.roads.close(ramp) }
@@ -182,6 +184,63 @@ test "the dispatcher counts each truck at its own size, but not one whose shovel
 
   mine.works.remove_shovel(big.shovel)
   expect mine.errands() == [small]
+}
+
+fn trucks_sent_to(mine: Mine, shovel: Int) -> List<Size> {
+  List
+    .filled_by(truck_count, id => Size(id))
+    .filter(id => mine.trucks[id].duty is :fetching(trip) and trip.shovel == shovel)
+}
+
+test "trucks follow a shovel that's moved along its own layer, and are loaded there" {
+  set_time_limit(2m)
+  var mine = busy_mine()
+  (post, errands, sent) = (copy mine.works.posts[0], mine.errands(), trucks_sent_to(mine, 1))
+  opposite = compass.turned(post.sector, 24)
+  mine.move_shovel(post.id, 0, opposite)
+  expect mine.works.posts[0] == Post { ..post, sector: opposite } and mine.errands() == errands
+  expect mine.shovels[0].bearing == F32(opposite) and not sent.is_empty()
+
+  while mine.trucks[sent[0]].duty is :fetching(_) { mine.step(0.05) }
+  expect mine.works.stock.beds[sent[0]].tons > 0
+  expect (mine.trucks[sent[0]].drive.at - mine.shovels[0].place(mine.land)).length() < 30
+}
+
+test "trucks climb out empty if their shovel has left its layer, even if it has come back" {
+  set_time_limit(2m)
+  var mine = busy_mine()
+  (loaded, dug) = (mine.works.posts[1].loaded_tons, mine.works.stock.pit.dug(1))
+  expect not trucks_sent_to(mine, 2).is_empty()
+
+  mine.fleet = 0
+  mine.move_shovel(2, 3, 30)
+  if each(false, true) { mine.move_shovel(2, 1, 30) }
+  expect mine.errands().all(errand => errand.shovel != 2)
+
+  mine.run_for(150)
+  expect mine.trucks.all(truck => truck.duty is :in_garage)
+  expect mine.works.posts[1].loaded_tons == loaded and mine.works.stock.pit.dug(1) == dug
+}
+
+test "on another layer a shovel is dispatched just as a new one would be" {
+  set_time_limit(2m)
+  var moved = busy_mine()
+  var replaced = copy moved
+  loaded = moved.works.posts[4].loaded_tons
+  expect loaded > 0 and moved.works.posts[4].behind_kg([]) != 0
+
+  moved.move_shovel(5, 3, 20)
+  replaced.works.remove_shovel(5)
+  expect replaced.works.place_shovel(3, 20)
+  for _ in 0..60 {
+    moved.run_for(1)
+    replaced.run_for(1)
+    (post, fresh) = (moved.works.posts[4], replaced.works.posts[4])
+    expect post.behind_kg(moved.errands()) == fresh.behind_kg(replaced.errands())
+    expect post.loaded_tons == loaded + fresh.loaded_tons and post.share == fresh.share
+  }
+
+  expect moved.works.posts[4].loaded_tons > loaded
 }
 
 test "each truck is filled to its own size" {

@@ -1,6 +1,7 @@
 // A haul truck, and what it's doing.
 import ../land/layout
 import ../rules/compass { Sector }
+import ../rules/dispatch { Post }
 import ../rules/geology { Level }
 import ../rules/ramps { Ramp }
 import ../rules/roads { Roads, Route }
@@ -12,7 +13,13 @@ pub const loading_seconds: F32 = 1.3
 pub const tipping_seconds: F32 = 1.4
 
 // A trip into the pit. `sector` is where on the shovel's bench the truck has got to.
-pub data Trip { shovel: Int, level: Level, route: Route, sector: Sector }
+pub data Trip { shovel: Int, stint: Int, level: Level, route: Route, sector: Sector }
+
+// A shovel that leaves its layer is as good as gone to the trucks that were sent to it, even if it
+// comes back.
+pub fn Trip.is_to(self, post: Post) -> Bool {
+  @shovel == post.id and @stint == post.stint and @level == post.level
+}
 
 // A truck that's reporting is on its way to the tower, which says where it goes next.
 pub type Duty =
@@ -70,8 +77,8 @@ pub spec fn Truck.has_its_ramps(self, roads: Roads) -> Bool {
     and (@duty is not :fetching(_) or every ramp in down { roads.has_standing(ramp) })
 }
 
-pub spec fn Truck.is_bound_for(self, shovel: Int) -> Bool {
-  @duty is :fetching(trip) and trip.shovel == shovel
+pub spec fn Truck.is_bound_for(self, post: Post) -> Bool {
+  @duty is :fetching(trip) and trip.is_to(post)
 }
 
 pub fn Truck.is_loading_at(self, shovel: Int) -> Bool {

@@ -46,6 +46,13 @@ pub fn Works.place_shovel(edit self, level: Level, sector: Sector) -> Bool {
 
 pub fn Works.remove_shovel(edit self, id: Int) { @posts.retain(post => post.id != id) }
 
+// Returns the shovel's new post, or none if it has been taken away.
+pub fn Works.move_shovel(edit self, id: Int, level: Level, sector: Sector) -> Post? {
+  at = try @posts.find_where(post => post.id == id)
+  @posts[at] = @posts[at].moved_to(level, sector)
+  @posts[at]
+}
+
 pub fn Works.post(self, id: Int) -> Post? { @posts.first_where(post => post.id == id) }
 
 // How many layers have been dug into.

@@ -11,6 +11,7 @@ pub type Share = Int where 0 <= it <= whole
 
 // What the dispatcher knows about a shovel. `due_kg` is its share of each load that any shovel has
 // dug since it was placed, so a shovel that's new or has been idle has nothing to catch up on.
+// It begins a new `stint` each time that it's moved to another layer.
 pub data Post {
   id: Int,
   level: Level,
@@ -18,6 +19,13 @@ pub data Post {
   share: Share = 0,
   due_kg: Int = 0,
   loaded_tons: Int = 0,
+  stint: Int = 0,
+}
+
+// On another layer it starts level, by having been due just what it has loaded.
+pub fn Post.moved_to(self, level: Level, sector: Sector) -> Post {
+  if level == @level { return Post { ..self, sector } }
+  Post { ..self, level, sector, share: 0, due_kg: @loaded_tons * whole, stint: @stint + 1 }
 }
 
 // Call this on every post, whenever any shovel loads a truck.
