@@ -6,6 +6,7 @@ import ./mine/mine { Mine }
 import ./picture/dust { Dust }
 import ./picture/light { Light }
 import ./picture/scene
+import ./play/aim { aim_at }
 import ./play/hand { Hand, Intent, Key, Outcome }
 import ./play/viewpoint { Viewpoint }
 import ./rules/geology { Grade }
@@ -97,9 +98,17 @@ pub fn World.reopen(edit self, ramp: Ramp) -> Bool {
   ramp.is_among(@mine.works.roads.ramps) or @mine.works.roads.open(ramp)
 }
 
-pub fn World.intent(self) -> Intent? {
-  @hand.intent(@mine, @pointer.map(place => @view.to_picture(place)))
+pub fn World.intent(self) -> Intent? { @hand.intent(@mine, @point()) }
+
+// Where the pointer is in the picture. A drag goes on beyond the window, but a shovel isn't put
+// where it can't be seen.
+fn World.point(self) -> Vec2? {
+  place = try @pointer
+  if @is_carrying() and not @view.has_in_window(place) { return none }
+  @view.to_picture(place)
 }
+
+pub fn World.is_carrying(self) -> Bool { @hand.carried is not none }
 
 pub fn World.is_keyed(self) -> Bool { @hand.cursor is not none }
 
@@ -120,6 +129,19 @@ pub fn World.begin_stroke(edit self, place: Vec2) -> Bool {
 
 pub fn World.end_stroke(edit self) -> Outcome? {
   outcome = try @hand.end_stroke(edit @mine)
+  @foreman.stand_back()
+  outcome
+}
+
+pub fn World.shovel_at(self, place: Vec2) -> Int? {
+  :shovel(id) = try aim_at(@mine, @view.to_picture(place)) else return none
+  id
+}
+
+pub fn World.pick_up(edit self, shovel: Int) { @hand.pick_up(shovel) }
+
+pub fn World.put_down(edit self) -> Outcome? {
+  outcome = try @hand.put_down(edit @mine, @point())
   @foreman.stand_back()
   outcome
 }

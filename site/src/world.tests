@@ -1,8 +1,11 @@
 import shading { Vec3, vec2 }
 import ./land/layout
 import ./mine/works { usual_works }
+import ./page/report { Report, status_of }
+import ./page/words
 import ./picture/lens { project }
 import ./play/aim { center_line }
+import ./rules/geology { Level, layers }
 import ./rules/stock { Tonnage }
 import ./rules/trials { malachite }
 
@@ -18,7 +21,17 @@ fn seconds_until_job(edit world: World) -> Int {
   seconds
 }
 
-type Order = tap | stroke | undo | key
+fn on_wall(world: World, level: Level, bearing: F32) -> Vec2 {
+  pixel_of(world, world.mine.land.wall(level).point(bearing, 2.5, 0.5))
+}
+
+fn drag(edit world: World, shovel: Int, to: Vec2) -> Outcome? {
+  world.pick_up(shovel)
+  world.point_at(to)
+  world.put_down()
+}
+
+type Order = tap | stroke | undo | key | move
 
 test "the foreman waits 45 seconds after each kind of order that the player gives" {
   set_time_limit(2m)
@@ -27,7 +40,7 @@ test "the foreman waits 45 seconds after each kind of order that the player give
 
   // This gives him something to mend, with no order to hold him back.
   world.mine.works.remove_shovel(2)
-  match each(Order.tap, :stroke, :undo, :key) {
+  match each(Order.tap, :stroke, :undo, :key, :move) {
     :tap =>
       expect world.tap(pixel_of(world, center_line(world.mine.land, first)[24])) == :closed(first)
     :stroke => {
@@ -37,6 +50,7 @@ test "the foreman waits 45 seconds after each kind of order that the player give
       expect world.end_stroke() is some(:built(_))
     }
     :key => expect world.press(:tap) is none and world.press(:tap) == :placed(0)
+    :move => expect drag(edit world, 1, on_wall(world, 0, 30)) == :moved(0)
     :undo => {
       world.mine.works.roads.close(last)
       expect world.reopen(last)
@@ -58,17 +72,13 @@ test "an Undo doesn't fail because the foreman has already put the ramp back" {
 type Glance = pan(right: i8, down: i8) | zoom(tenths: u8) | ride | resize(u8) | wait
 type Glances = List<Glance> where it.size <= 5
 
-test "a click does what was promised, however the view has moved since the pointer did" (
-  level: u8,
-  bearing: u8,
-  glances: Glances,
-) {
-  set_time_limit(2m)
+fn young_world() -> World {
   var mine = Mine(foreman.going_concern())
   for _ in 0..20 { mine.step(0.05) }
-  var world = World { view: Viewpoint(mine.land, vec2(1280, 640)), mine }
-  pointer = pixel_of(world, world.mine.land.wall(level % 6).point(F32(bearing), 2.5, 0.5))
-  world.point_at(pointer)
+  World { view: Viewpoint(mine.land, vec2(1280, 640)), mine }
+}
+
+fn look_about(edit world: World, pointer: Vec2, glances: Glances) {
   for glance in glances {
     match glance {
       :pan(right, down) => world.move_view(pointer, vec2(F32(right), F32(down)) * 4, 1)
@@ -78,6 +88,18 @@ test "a click does what was promised, however the view has moved since the point
       :wait => _ = world.advance(0.25, 1)
     }
   }
+}
+
+test "a click does what was promised, however the view has moved since the pointer did" (
+  level: u8,
+  bearing: u8,
+  glances: Glances,
+) {
+  set_time_limit(2m)
+  var world = young_world()
+  pointer = on_wall(world, level % 6, F32(bearing))
+  world.point_at(pointer)
+  look_about(edit world, pointer, glances)
 
   promised: Outcome? = match world.intent() {
     some(:tap(:layer(rock, _))) => :placed(rock)
@@ -113,4 +135,107 @@ test "a tap on a pile is no order, so the foreman doesn't wait" {
   world.mine.works.remove_shovel(2)
   expect world.tap(pixel_of(world, Vec3.of(layout.pile_center(5), 0))) == :looked_at_pile(5)
   expect seconds_until_job(edit world) == 0
+}
+
+test "a shovel goes to the layer that the hint named, or else nothing changes" (
+  shovel: u8,
+  level: u8,
+  bearing: u8,
+  glances: Glances,
+) {
+  set_time_limit(2m)
+  var world = young_world()
+  (id, pointer) = (Int(shovel % 5) + 1, on_wall(world, level % 6, F32(bearing)))
+  world.pick_up(id)
+  world.point_at(pointer)
+  look_about(edit world, pointer, glances)
+
+  hint = words.hint(world.mine, world.intent(), world.view.focus, false)
+  before = copy world.mine.works
+  outcome = world.put_down()
+  match layers.find_where(layer => hint.contains(layer.name.lower_ascii())) {
+    some(named) => expect outcome == :moved(named) and world.mine.works.post(id)?.level == named
+    none => expect outcome is none and world.mine.works.posts == before.posts
+  }
+
+  expect not world.is_carrying()
+}
+
+test "a shovel can be put on another, which gives the layer that it digs" {
+  var world = young_world()
+  for other in copy world.mine.shovels {
+    body = pixel_of(world, other.place(world.mine.land) + shading.vec3(0, 0, 5))
+    expect world.shovel_at(body) == other.id
+    var trial = copy world
+    expect drag(edit trial, 1, body) == :moved(other.level)
+  }
+}
+
+test "a shovel isn't put on a layer that's outside the window" {
+  var world = young_world()
+  world.move_view(on_wall(world, 3, 36), Vec2.zero(), 6)
+  below = on_wall(world, 1, 12)
+  expect below.y > 640 and drag(edit world, 4, below) is none
+}
+
+test "a move that's given up is no order, so the foreman doesn't wait" {
+  var world = young_world()
+  world.mine.works.remove_shovel(2)
+  expect drag(edit world, 1, pixel_of(world, Vec3.zero())) is none
+  expect seconds_until_job(edit world) == 0
+}
+
+test "letting go of a shovel that the foreman has retired changes nothing" {
+  var world = young_world()
+  world.mine.works.remove_shovel(1)
+  while world.mine.works.place_shovel(3, 0) {}
+  world.pick_up(15)
+  world.point_at(on_wall(world, 2, 38))
+  expect world.advance(0.05, 1) == [:retire_shovel(15)]
+  expect words.hint(world.mine, world.intent(), :whole_mine, false)
+    == "The foreman has retired that shovel."
+
+  before = copy world.mine.works.posts
+  expect world.put_down() is none and world.mine.works.posts == before
+  expect seconds_until_job(edit world) <= 2
+}
+
+// A mine that has just opened, once its trucks have all been called home.
+fn idle_world(has_foreman: Bool) -> World {
+  var world = World(vec2(1280, 640))
+  world.foreman.is_on_duty = has_foreman
+  world.set_fleet(0)
+  while world.mine.trucks.any(truck => truck.duty is not :in_garage) { _ = world.advance(1, 1) }
+  world
+}
+
+fn row_of(world: World, shovel: Int) -> report.ShovelReport {
+  Report.of(world.mine).shovels.first_where(row => row.id == shovel) else panic("it's out")
+}
+
+test "on another layer a shovel keeps its Loaded tons, isn't behind, and digs only that layer" {
+  set_time_limit(2m)
+  var world = idle_world(false)
+  (before, chalk_dug) = (row_of(world, 5), world.mine.works.stock.pit.dug(4))
+  expect before.layer == "Chalk" and before.loaded > 0 and before.behind != 0
+
+  expect drag(edit world, 5, on_wall(world, 3, 38)) == :moved(3)
+  after = row_of(world, 5)
+  expect status_of(world.mine.works, 4) == :no_shovel
+  expect (after.layer, after.loaded, after.behind) == ("Azurite", before.loaded, 0)
+
+  world.set_fleet(30)
+  for _ in 0..120 { _ = world.advance(1, 1) }
+  expect row_of(world, 5).loaded > before.loaded and world.mine.works.stock.pit.dug(4) == chalk_dug
+}
+
+test "45 seconds after a move, the foreman puts a new shovel on the layer that was left" {
+  set_time_limit(2m)
+  var world = idle_world(true)
+  expect drag(edit world, 5, on_wall(world, 3, 38)) == :moved(3)
+  for _ in 0..179 {
+    expect world.advance(0.25, 1).is_empty() and status_of(world.mine.works, 4) == :no_shovel
+  }
+
+  expect world.advance(0.5, 1) is [:place_shovel(4, _)] and row_of(world, 5).layer == "Azurite"
 }

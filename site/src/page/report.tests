@@ -68,3 +68,20 @@ test "the closing message has the score, and how long the mine took" {
   message = words.hint(mine, none, :whole_mine, false)
   expect message.contains("It took 30 min 5 s,") and message.contains("Your score is 40%.")
 }
+
+test "a shovel that's moved to a layer gets the message that a new one would get there" {
+  var works = foreman.going_concern()
+  expect works.roads.open(Ramp.along(works.stock.pit, 5, 0, 12))
+  for sector in 0..48 { works.stock.dig(0, 5, sector, 2200) }
+
+  var messages = Set<Text?>()
+  for mine in [Mine(works), Mine(usual_works(is_dug_out: true))] {
+    for level in 0..layer_count {
+      expect words.news_of(mine, :moved(level)) == words.news_of(mine, :placed(level))
+      messages.add(words.news_of(mine, :moved(level)))
+    }
+  }
+
+  // Each layer can be dug out, and the others are for no ramp, no bare rock and nothing amiss.
+  expect messages.size == layer_count + 3
+}

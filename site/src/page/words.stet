@@ -26,6 +26,9 @@ pub fn hint(mine: Mine, intent: Intent?, focus: Focus, is_keyed: Bool) -> Text {
     some(:draw(_, false)) => in_the_way
     some(:draw(ramp, true)) if is_keyed => "{describe(ramp)} Press Q to build it."
     some(:draw(ramp, true)) => describe(ramp)
+    some(:carry(_, some(to))) => "Let go to put the shovel on the {rock(to.level)}."
+    some(:carry(_, none)) => "Drag the shovel onto a layer, or let go to leave it where it is."
+    some(:empty_handed) => "The foreman has retired that shovel."
     some(:tap(aim)) => tap_hint(mine, aim, is_keyed)
   }
 }
@@ -114,10 +117,10 @@ fn commentary(mine: Mine, id: TruckId) -> Text {
 // Most of what the player does speaks for itself.
 pub fn news_of(mine: Mine, outcome: Outcome) -> Text? {
   match outcome {
-    :placed(level) if mine.works.is_worked_out(level) => "The {rock(level)} has all been dug."
-    :placed(level) if not mine.works.roads.serves(level) =>
+    :placed(level) | :moved(level) if mine.works.is_worked_out(level) => "The {rock(level)} has all been dug."
+    :placed(level) | :moved(level) if not mine.works.roads.serves(level) =>
       "No truck will come until each wall down to here has a ramp that it can climb."
-    :placed(level) if mine.works.stock.pit.room(level) == 0 =>
+    :placed(level) | :moved(level) if mine.works.stock.pit.room(level) == 0 =>
       "The layer above has to be cut back first."
     :none_left => "Every shovel is out. Click one to remove it."
     :too_short => "That's too short for a ramp. Drag along the wall, and not across it."
@@ -126,7 +129,7 @@ pub fn news_of(mine: Mine, outcome: Outcome) -> Text? {
 
     // A finger can't point without tapping.
     :looked_at_pile(level) => describe_pile(mine, level)
-    :placed(_) | :removed | :built(_) => none
+    :placed(_) | :moved(_) | :removed | :built(_) => none
   }
 }
 

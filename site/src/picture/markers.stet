@@ -14,6 +14,7 @@ pub const good = rgb(1, 1, 1)
 pub const caution = rgb(1, 0.5, 0.01)
 pub const bad = rgb(0.95, 0.03, 0.02)
 pub const cursor = rgb(1, 0.02, 0.7)
+pub const landing = rgb(1, 0.25, 0.01)
 const ink = rgb(0.012, 0.01, 0.008)
 
 // A sign floats this far above what it's about.
@@ -50,8 +51,27 @@ fn add_intent(edit sketch: Sketch, mine: Mine, intent: Intent) {
         add_sign(edit sketch, shovel.place(mine.land), ink, is_plus: false)
       }
     }
-    :tap(:pile(_)) | :begin_drawing => {}
+    :carry(id, some(to)) => for shovel in mine.shovels {
+      if shovel.id == id { add_move(edit sketch, mine.land, shovel, to) }
+    }
+    :tap(:pile(_)) | :begin_drawing | :carry(_, none) | :empty_handed => {}
   }
+}
+
+// A dotted line from a shovel to where it would stand, and a sign over that.
+fn add_move(edit sketch: Sketch, land: Land, shovel: Shovel, to: Cursor) {
+  from = shovel.place(land)
+  place = Shovel { ..shovel, level: to.level, bearing: F32(to.sector) }.place(land)
+  dots = ((place - from).length() / 7).to_int_clamped()
+  for step in 1..dots {
+    at = from.mix(place, F32(step) / F32(dots))
+    add_dot(edit sketch, at, 1.6, ink)
+    add_dot(edit sketch, at, 1, good)
+  }
+
+  add_dot(edit sketch, place, 4, white)
+  add_dot(edit sketch, place, 3.2, landing)
+  add_sign(edit sketch, place, srgb(layers[to.level].color) * 0.6, is_plus: true)
 }
 
 pub fn add_cursor(edit sketch: Sketch, land: Land, place: Cursor) {

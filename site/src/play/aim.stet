@@ -4,6 +4,7 @@ import ../land/land { Land }
 import ../land/layout
 import ../land/ring { heading_of, ramp_width, sector_at, slope_run }
 import ../mine/mine { Mine }
+import ../mine/shovel { Shovel }
 import ../picture/lens { project, unproject }
 import ../rules/compass { Sector }
 import ../rules/geology { Level, layer_count, ore_levels }
@@ -40,13 +41,29 @@ fn pile_at(point: Vec2) -> Level? {
   })
 }
 
-// A place on a wall, which the keys move about.
+// A place on a wall. The keys move one about, and a shovel is carried to one.
 pub data Cursor { level: Level, sector: Sector }
+
+fn Cursor.of(shovel: Shovel) -> Cursor {
+  Cursor { level: shovel.level, sector: sector_at(shovel.bearing) }
+}
+
+// Where a shovel would go if it were let go here. One that's already there stands on the top of the
+// next layer down, so it gives the layer that it digs, and not the color beneath it.
+pub fn landing_at(mine: Mine, point: Vec2) -> Cursor? {
+  match try aim_at(mine, point) {
+    :layer(level, sector) => Cursor { level, sector }
+    :ramp(ramp) =>
+      Cursor { level: ramp.level, sector: sector_at(bearing_at(mine.land, ramp.level, point)) }
+    :shovel(id) => Cursor.of(try mine.shovels.first_where(shovel => shovel.id == id))
+    :pile(_) => none
+  }
+}
 
 pub fn Cursor.aim(self, mine: Mine) -> Aim? {
   if mine.is_closed() { return none }
   for shovel in mine.shovels {
-    if shovel.level == @level and sector_at(shovel.bearing) == @sector { return :shovel(shovel.id) }
+    if Cursor.of(shovel) == self { return :shovel(shovel.id) }
   }
 
   for ramp in mine.works.roads.ramps {

@@ -1,18 +1,23 @@
-// What the player does to the mine. A tap places or removes something, and a drag draws a ramp.
-// The keys can do the same, with a cursor.
+// What the player does to the mine. A tap places or removes something, and a drag draws a ramp or
+// carries a shovel. The keys can do the same, with a cursor.
 import shading { Vec2, modulo }
 import ../land/ring { sector_at }
 import ../mine/mine { Mine }
 import ../rules/compass { sector_count, turned }
 import ../rules/geology { Level, layer_count }
 import ../rules/ramps { Ramp, Turn, longest_turn }
-import ./aim { Aim, Cursor, aim_at, bearing_at, layer_at }
+import ./aim { Aim, Cursor, aim_at, bearing_at, landing_at, layer_at }
 
 // A ramp that's being drawn. It has swept this many sectors from the bearing where it began.
 data Stroke { level: Level, start: F32, swept: F32 = 0 }
 
-// There's only a cursor while the keys are in use.
-pub type Hand { stroke: Stroke? = none, pub readonly cursor: Cursor? = none }
+// There's only a cursor while the keys are in use. `carried` is the id of a shovel that has been
+// picked up, which the mine knows nothing of until it's put down.
+pub type Hand {
+  stroke: Stroke? = none,
+  pub readonly carried: Int? = none,
+  pub readonly cursor: Cursor? = none,
+}
 
 // This is on the far wall, in full view.
 const first_cursor = Cursor { level: 0, sector: 30 }
@@ -24,18 +29,25 @@ pub type Outcome =
   | placed(Level)
   | none_left
   | removed
+  | moved(Level)
   | built(Ramp)
   | too_short
   | blocked
   | closed(Ramp)
   | looked_at_pile(Level)
 
-// What the hand is about to do.
-pub type Intent = tap(Aim) | draw(Ramp, is_clear: Bool) | begin_drawing
+// What the hand is about to do. It's `empty_handed` if the shovel that it picked up has been
+// retired.
+pub type Intent =
+  | tap(Aim)
+  | draw(Ramp, is_clear: Bool)
+  | begin_drawing
+  | carry(shovel: Int, to: Cursor?)
+  | empty_handed
 
 pub fn Hand.new() -> Hand { Hand {} }
 
-pub fn Hand.leave(edit self) { (@stroke, @cursor) = (none, none) }
+pub fn Hand.leave(edit self) { (@stroke, @carried, @cursor) = (none, none, none) }
 
 pub fn Hand.move_to(edit self, mine: Mine, point: Vec2) {
   if @cursor is not none { @leave() }
@@ -63,6 +75,11 @@ fn Stroke.ramp(self, mine: Mine) -> Ramp? {
 
 // `point` is where the pointer is in the picture, if it's there at all.
 pub fn Hand.intent(self, mine: Mine, point: Vec2?) -> Intent? {
+  if @carried is some(id) {
+    if mine.works.post(id) is none { return :empty_handed }
+    return :carry(id, if point is some(at) { landing_at(mine, at) } else { none })
+  }
+
   stroke = @stroke else {
     if @cursor is some(cursor) { return :tap(try cursor.aim(mine)) }
     return :tap(try aim_at(mine, try point))
@@ -76,6 +93,17 @@ pub fn Hand.end_stroke(edit self, edit mine: Mine) -> Outcome? {
   stroke = try @stroke.take()
   ramp = stroke.ramp(mine) else return :too_short
   if mine.works.roads.open(ramp) { :built(ramp) } else { :blocked }
+}
+
+pub fn Hand.pick_up(edit self, shovel: Int) { (@stroke, @carried) = (none, shovel) }
+
+// It goes by the hand's intent, so that it does just what the hint and the marker showed.
+pub fn Hand.put_down(edit self, edit mine: Mine, point: Vec2?) -> Outcome? {
+  intent = @intent(mine, point)
+  @carried = none
+  some(:carry(id, some(to))) = intent else return none
+  mine.move_shovel(id, to.level, to.sector)
+  :moved(to.level)
 }
 
 // The first press only shows the cursor, so that nothing is changed unseen.

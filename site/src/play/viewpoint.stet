@@ -75,6 +75,10 @@ pub fn Viewpoint.to_picture(self, place: Vec2) -> Vec2 {
   (place - @window / 2) / @lens.scale + @lens.center
 }
 
+pub fn Viewpoint.has_in_window(self, place: Vec2) -> Bool {
+  0 <= place.x <= @window.x and 0 <= place.y <= @window.y
+}
+
 fn overview(land: Land, window: Vec2) -> Lens {
   (low, high) = bounds(land)
   Lens.fitting(low, high, window)
