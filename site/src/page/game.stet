@@ -78,7 +78,7 @@ pub action start_over() {
 // Places here are in pixels from the canvas's top left corner.
 pub fn point_at(place: Vec2) {
   @world.point_at(place)
-  @hint = words.hint(@world.mine, @world.intent(), @focus, @world.is_keyed())
+  refresh_hint()
 }
 
 pub fn let_go() { @world.let_go() }
@@ -87,6 +87,14 @@ pub fn begin_stroke(place: Vec2) -> Bool { @world.begin_stroke(place) }
 
 pub fn end_stroke() {
   if @world.end_stroke() is some(outcome) { announce(outcome) }
+}
+
+pub fn shovel_at(place: Vec2) -> Int? { @world.shovel_at(place) }
+
+pub fn pick_up(shovel: Int) { @world.pick_up(shovel) }
+
+pub fn put_down() {
+  if @world.put_down() is some(outcome) { announce(outcome) } else { refresh_hint() }
 }
 
 pub fn tap(place: Vec2) {
@@ -139,6 +147,10 @@ action announce(outcome: Outcome) {
 fn refresh() {
   @figures = Report.of(@world.mine)
   @focus = @world.view.focus
+  refresh_hint()
+}
+
+fn refresh_hint() {
   @hint = words.hint(@world.mine, @world.intent(), @focus, @world.is_keyed())
 }
 
@@ -174,6 +186,9 @@ task play {
     if now - last_report >= report_interval {
       last_report = now
       refresh()
+    } else if @world.is_carrying() {
+      // The picture can move beneath the pointer, and the shovel may be let go after any frame.
+      refresh_hint()
     }
 
     if @has_gpu == true {

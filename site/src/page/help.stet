@@ -43,6 +43,7 @@ pub view Help(on.close) {
     </p>
     <ul>
       <li>"Click a layer to place a shovel. Click a shovel or a ramp to take it away."</li>
+      <li>"Drag a shovel to move it, and it keeps its Loaded tons. Escape gives up the move."</li>
       <li>
         "Drag along a wall to draw a ramp. A short one only leads down. The foreman's spiral is "
         "long, so see how much you can cut from the trip."

@@ -7,26 +7,39 @@ import ./game
 
 fn place_of(event: PointerEvent) -> Vec2 { vec2(F32(event.x), F32(event.y)) }
 
+type Drag = look | draw | carry
+
 // Its children are the buttons in its corner.
 pub view Stage(children: view()) {
   var pointers = gestures.Pointers.new()
 
   // Where the pointer went down, until it has moved far enough to be a drag.
   var pressed_at: Vec2? = none
-  var is_drawing = false
+
+  // The shovel that it went down on, which may have crawled away by the time that it's a drag.
+  var pressed_shovel: Int? = none
+  var drag = Drag.look
 
   fn press(event: PointerEvent) {
     @pointers.press(event)
     @pressed_at = if @pointers.count() == 1 and event.button == 0 { place_of(event) } else { none }
-    @is_drawing = false
+    @pressed_shovel = game.shovel_at(place_of(event))
+    @drag = :look
     game.let_go()
   }
 
-  // A drag draws a ramp if it begins in the pit, and otherwise moves the view, as a pinch does.
+  // A drag carries a shovel that it begins on, and draws a ramp from anywhere else in the pit.
+  // Otherwise it moves the view, as a pinch does.
+  fn begin_drag(start: Vec2) -> Drag {
+    shovel = @pressed_shovel else return if game.begin_stroke(start) { :draw } else { :look }
+    game.pick_up(shovel)
+    :carry
+  }
+
   fn move(event: PointerEvent) {
     if @pointers.move(event) is some(motion) {
-      if @pressed_at.take() is some(start) { @is_drawing = game.begin_stroke(start) }
-      if not @is_drawing {
+      if @pressed_at.take() is some(start) { @drag = begin_drag(start) }
+      if @drag == :look {
         game.let_go()
         return game.move_view(motion)
       }
@@ -38,6 +51,8 @@ pub view Stage(children: view()) {
   fn lift(event: PointerEvent) {
     if @pointers.lift(event) and event.button == 0 {
       game.tap(place_of(event))
+    } else if @drag == :carry {
+      game.put_down()
     } else {
       game.end_stroke()
     }

@@ -32,7 +32,8 @@ test "a click puts a shovel on the layer under the pointer, and another removes 
   expect visit.shows(body, machines.shovel_paint)
 
   visit.point_at(body)
-  expect hint(visit) == "A shovel on the malachite, with 0 trucks on the way. Click to remove it."
+  expect hint(visit)
+    == "A shovel on the malachite, with 0 trucks on the way. Click to remove it, or drag to move it."
   visit.tap(body)
   visit.point_at(Vec3.zero())
   visit.draw()

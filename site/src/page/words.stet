@@ -84,7 +84,8 @@ fn tap_hint(mine: Mine, aim: Aim, is_keyed: Bool) -> Text {
     :shovel(id) => {
       post = mine.works.post(id) else return instructions
       coming = mine.errands().count(errand => errand.shovel == id).with_noun("truck", "trucks")
-      "A shovel on the {rock(post.level)}, with {coming} on the way. {click} to remove it."
+      moving = if is_keyed { "" } else { ", or drag to move it" }
+      "A shovel on the {rock(post.level)}, with {coming} on the way. {click} to remove it{moving}."
     }
     :pile(level) => describe_pile(mine, level)
   }

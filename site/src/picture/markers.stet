@@ -69,9 +69,9 @@ fn add_move(edit sketch: Sketch, land: Land, shovel: Shovel, to: Cursor) {
     add_dot(edit sketch, at, 1, good)
   }
 
+  add_sign(edit sketch, place, srgb(layers[to.level].color) * 0.6, is_plus: true)
   add_dot(edit sketch, place, 4, white)
   add_dot(edit sketch, place, 3.2, landing)
-  add_sign(edit sketch, place, srgb(layers[to.level].color) * 0.6, is_plus: true)
 }
 
 pub fn add_cursor(edit sketch: Sketch, land: Land, place: Cursor) {

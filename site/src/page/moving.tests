@@ -1,0 +1,237 @@
+// Moving a shovel, as the player does it on the page.
+import shading { Vec2, Vec3, vec3 }
+import test_tabs { css, wait }
+import ../land/land { tier_index }
+import ../land/layout
+import ../mine/shovel { Shovel }
+import ../picture/machines
+import ../picture/markers
+import ../play/aim { center_line }
+import ../rules/compass { Sector, turned }
+import ../rules/dispatch { Post }
+import ../rules/geology { Level }
+import ../visits { Visit, open }
+
+with test_tabs
+
+fn paused() -> Visit {
+  visit = open(1280, 800)
+  visit.tab.click("Pause")
+  visit
+}
+
+fn hint(visit: Visit) -> Text { visit.tab.texts(css("#hint")).join("") }
+
+fn toasts(visit: Visit) -> Text { visit.tab.texts(css(".toast")).join("") }
+
+// The cells of each of the board's rows, without the badge on the shovel that's next.
+fn board(visit: Visit) -> List<List<Text>> {
+  wait(300ms)
+  visit.tab.click("Dispatch")
+  cells =
+    visit.tab.texts(css(".board tbody tr > *")).map(cell => Text(cell.replace("next", "").trim()))
+  visit.tab.click("Close")
+  wait(500ms)
+  List.filled_by(cells.size / 5, row => List.filled_by(5, column => cells[row * 5 + column]))
+}
+
+fn shovels_on(visit: Visit, layer: Str) -> Int { board(visit).count(row => row[0] == layer) }
+
+fn standing_at(visit: Visit, level: Level, sector: Sector) -> Vec3 {
+  Shovel(Post { id: 0, level, sector }).place(visit.twin.mine.land)
+}
+
+const up_to_body = vec3(0, 0, 6)
+
+fn body_at(visit: Visit, level: Level, sector: Sector) -> Vec3 {
+  standing_at(visit, level, sector) + up_to_body
+}
+
+// The shovel that a layer has when the mine opens.
+fn body_on(visit: Visit, level: Level) -> Vec3 {
+  visit.twin.mine.shovels[level].place(visit.twin.mine.land) + up_to_body
+}
+
+fn place_on_malachite(visit: Visit, sector: Sector) -> Vec3 {
+  visit.tap(visit.on_wall(1, F32(sector)))
+  wait(50ms)
+  body_at(visit, 1, sector)
+}
+
+fn carry(visit: Visit, from: Vec3, to: Vec3) {
+  visit.point_at(from)
+  visit.tab.pointer_down()
+  visit.point_at(to)
+}
+
+fn drag(visit: Visit, from: Vec3, to: Vec3) {
+  carry(visit, from, to)
+  visit.tab.pointer_up()
+}
+
+fn figures(visit: Visit) -> List<Text> {
+  visit.tab.texts(css(".ledger dd, #grade, #total-grade, #score"))
+}
+
+test "a shovel is dragged to another layer, and stands where it was until it's let go" {
+  set_time_limit(10m)
+  visit = paused()
+  (before, body) = (figures(visit), place_on_malachite(visit, 38))
+  carry(visit, body, visit.on_wall(3, 40))
+  expect hint(visit) == "Let go to put the shovel on the azurite."
+  visit.draw()
+  expect visit.shows(body, machines.shovel_paint)
+  expect not visit.shows(body_at(visit, 3, 40) + vec3(2, 0, 0), machines.shovel_paint)
+  expect visit.shows(standing_at(visit, 3, 40), markers.landing)
+
+  visit.tab.pointer_up()
+  visit.point_at(Vec3.zero())
+  visit.draw()
+  expect visit.shows(body_at(visit, 3, 40) + vec3(2, 0, 0), machines.shovel_paint)
+  expect not visit.shows(body, machines.shovel_paint) and toasts(visit) == ""
+  expect board(visit).map(row => row[0])
+    == ["Sandstone", "Malachite", "Red clay", "Azurite", "Azurite", "Chalk"]
+  expect figures(visit) == before and before.size == 8
+
+  // A ramp would have begun under the shovel, and run this way.
+  for level in [1, 2] {
+    visit.point_at(visit.on_wall(level, 39))
+    expect hint(visit).ends_with("or drag for a ramp.")
+  }
+}
+
+test "a shovel that's dragged along its own layer keeps its row, and goes on loading" {
+  set_time_limit(10m)
+  visit = paused()
+  (before, opposite) = (board(visit), turned(visit.twin.mine.works.posts[0].sector, 24))
+  drag(visit, body_on(visit, 0), visit.twin.mine.land.wall(0).point(F32(opposite), -4, 0))
+  visit.point_at(Vec3.zero())
+  visit.draw()
+
+  // It's seen from the side here, with its cab's glass in front of its roof.
+  expect visit.shows(standing_at(visit, 0, opposite) + vec3(0, 0, 3), machines.shovel_paint)
+  expect board(visit) == before and before[0][2] == "24,280"
+
+  visit.tab.click("1×")
+  visit.skip(30s)
+  expect (board(visit)[0][2].replace(",", "").to_int() else 0) > 24_280
+}
+
+test "a shovel that's dragged to the pit's floor is cut off, and the player is told" {
+  set_time_limit(10m)
+  visit = paused()
+  drag(visit, place_on_malachite(visit, 38), visit.on_wall(5, 0))
+  expect toasts(visit)
+    .starts_with("No truck will come until each wall down to here has a ramp that it can climb.")
+  expect visit.tab.texts(css(".share"))[5] == "cut off"
+}
+
+test "letting go off the layers, or after Escape, changes nothing, and a click still removes" {
+  set_time_limit(10m)
+  visit = paused()
+  (tab, body, before) = (visit.tab, body_on(visit, 3), board(visit))
+  heap = visit.twin.mine.land.rings[tier_index(1, 0)].point(12, 2, 0.5)
+  for place in [vec3(-10, 110, 0), heap, Vec3.of(layout.pile_center(3), 3)] {
+    carry(visit, body, place)
+    expect hint(visit) == "Drag the shovel onto a layer, or let go to leave it where it is."
+    tab.pointer_up()
+    expect toasts(visit) == "" and board(visit) == before
+  }
+
+  for last_place in [visit.on_wall(4, 30), body] {
+    carry(visit, body, visit.on_wall(4, 36))
+    expect hint(visit) == "Let go to put the shovel on the chalk."
+    tab.press("escape")
+    visit.point_at(last_place)
+    tab.pointer_up()
+    expect toasts(visit) == "" and board(visit) == before
+  }
+
+  // Zooming out is only on offer once the view has been moved.
+  expect tab.is_disabled("Zoom out")
+  visit.point_at(body)
+  expect hint(visit).starts_with("A shovel on the azurite")
+  visit.tap(body)
+  expect shovels_on(visit, "Azurite") == 0
+}
+
+test "with every shovel out, one can be dragged onto a ramp, which stays open" {
+  set_time_limit(10m)
+  visit = paused()
+  bodies = List.filled_by(9, nth => place_on_malachite(visit, 36 + nth))
+  ramp = center_line(visit.twin.mine.land, visit.twin.mine.works.roads.ramps[2])
+  expect board(visit).size == 14
+
+  drag(visit, bodies[4], ramp[16])
+  expect toasts(visit) == "" and shovels_on(visit, "Red clay") == 2 and board(visit).size == 14
+  visit.point_at(ramp[32])
+  expect hint(visit).ends_with("Click to close it.")
+}
+
+test "a finger drags a shovel too, unless a second joins it or the touch is interrupted" {
+  set_time_limit(10m)
+  visit = paused()
+  (tab, canvas) = (visit.tab, css("canvas"))
+  (from, to) = (visit.pixel_of(body_on(visit, 3)), visit.pixel_of(visit.on_wall(1, 38)))
+  for ending in ["pinch", "interrupt", "lift"] {
+    tab.finger_down(canvas, F64(from.x), F64(from.y))
+    tab.finger_move(canvas, F64(to.x), F64(to.y))
+    expect hint(visit) == "Let go to put the shovel on the malachite."
+    if ending == "pinch" {
+      tab.finger_down(canvas, F64(from.x), F64(from.y), finger: 2)
+      tab.finger_up(finger: 2)
+    }
+
+    if ending == "interrupt" { tab.cancel_touch() } else { tab.finger_up() }
+    expect shovels_on(visit, "Malachite") == if ending == "lift" { 2 } else { 1 }
+  }
+
+  expect tab.is_disabled("Zoom out")
+}
+
+test "letting go over the panel changes nothing, though the pit goes on behind it" {
+  set_time_limit(10m)
+  visit = paused()
+  (tab, canvas) = (visit.tab, css("canvas"))
+  body = visit.pixel_of(body_on(visit, 4))
+  tab.focus(canvas)
+  for _ in 0..2 { tab.press("up") }
+
+  // Each press moves the picture by a tenth of the window.
+  height = F64(visit.twin.view.window.y)
+  tab.point_at(canvas, F64(body.x), F64(body.y) + height / 5.0)
+  tab.pointer_down()
+  tab.point_at(canvas, F64(body.x), height - 3.0)
+  expect hint(visit) == "Let go to put the shovel on the red clay."
+  tab.point_at(canvas, F64(body.x), height + 3.0)
+  tab.pointer_up()
+  expect shovels_on(visit, "Chalk") == 1
+}
+
+test "a drag picks up the shovel that was pressed, though it has crawled on since" {
+  set_time_limit(10m)
+  visit = paused()
+  visit.point_at(body_on(visit, 0))
+  visit.tab.pointer_down()
+  visit.tab.press("3")
+  visit.skip(5s)
+  visit.tab.press("p")
+  visit.point_at(visit.on_wall(2, 38))
+  expect hint(visit).starts_with("Let go to put the shovel on the")
+  visit.tab.pointer_up()
+  expect shovels_on(visit, "Sandstone") == 0
+}
+
+test "the hint names the layer that's under a carried shovel, even while the view glides" {
+  set_time_limit(10m)
+  visit = paused()
+  carry(visit, body_on(visit, 3), visit.on_wall(4, 0))
+  for key in ["left", "left", "left", "0"] { visit.tab.press(key) }
+  named = Set.of(List.filled_by(12, _ => {
+    wait(17ms)
+    hint(visit)
+  }))
+
+  // That's less time than there is between two reports, so those alone could only name two.
+  expect named.size >= 3
+}
