@@ -32,7 +32,7 @@ fn press(event: KeyEvent) {
   chosen = @listener.press(event, help.commands) else return
 
   // Holding one of these down would undo what it had just done.
-  if event.repeat and chosen is :work(:tap) | :work(:draw) { return }
+  if event.repeat and chosen is :work(:tap) | :work(:draw) | :work(:carry) { return }
   run(chosen)
 }
 

@@ -31,7 +31,7 @@ fn drag(edit world: World, shovel: Int, to: Vec2) -> Outcome? {
   world.put_down()
 }
 
-type Order = tap | stroke | undo | key | move
+type Order = tap | stroke | undo | key | move | keyed_move
 
 test "the foreman waits 45 seconds after each kind of order that the player gives" {
   set_time_limit(2m)
@@ -40,7 +40,7 @@ test "the foreman waits 45 seconds after each kind of order that the player give
 
   // This gives him something to mend, with no order to hold him back.
   world.mine.works.remove_shovel(2)
-  match each(Order.tap, :stroke, :undo, :key, :move) {
+  match each(Order.tap, :stroke, :undo, :key, :move, :keyed_move) {
     :tap =>
       expect world.tap(pixel_of(world, center_line(world.mine.land, first)[24])) == :closed(first)
     :stroke => {
@@ -51,6 +51,11 @@ test "the foreman waits 45 seconds after each kind of order that the player give
     }
     :key => expect world.press(:tap) is none and world.press(:tap) == :placed(0)
     :move => expect drag(edit world, 1, on_wall(world, 0, 30)) == :moved(0)
+    :keyed_move => {
+      world.mine.move_shovel(1, 0, 30)
+      for key in [Key.carry, :carry, :clockwise] { expect world.press(key) is none }
+      expect world.press(:carry) == :moved(0)
+    }
     :undo => {
       world.mine.works.roads.close(last)
       expect world.reopen(last)

@@ -12,7 +12,8 @@ pub const commands: List<Command<Action>> = [
   Command { id: :work(:clockwise), label: "Move it clockwise", keys: "d" },
   Command { id: :work(:tap), label: "Place a shovel, or take away what's there", keys: "e" },
   Command { id: :work(:draw), label: "Begin a ramp, or finish it", keys: "q" },
-  Command { id: :put_away, label: "Put the cursor away", keys: "escape" },
+  Command { id: :work(:carry), label: "Pick up a shovel, or put it down", keys: "m" },
+  Command { id: :put_away, label: "Give up a move, and put the cursor away", keys: "escape" },
   Command { id: :pause, label: "Pause, or go on", keys: "p" },
   Command { id: :slow, label: "Run at 1×", keys: "1" },
   Command { id: :brisk, label: "Run at 3×", keys: "2" },

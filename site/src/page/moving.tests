@@ -235,3 +235,21 @@ test "the hint names the layer that's under a carried shovel, even while the vie
   // That's less time than there is between two reports, so those alone could only name two.
   expect named.size >= 3
 }
+
+test "M picks up the shovel at the cursor, M or E puts it down, and Escape leaves it" {
+  set_time_limit(10m)
+  visit = paused()
+  (tab, (last_key, layer)) =
+    (visit.tab, each(("m", "Azurite"), ("e", "Azurite"), ("escape", "Malachite")))
+  for key in ["e", "s"] + List.filled(7, "d") + ["m"] { tab.press(key) }
+  expect hint(visit) == "Malachite, 0.50% copper. Press E for a shovel, or Q for a ramp."
+
+  tab.press("e")
+  wait(50ms)
+  for key in ["m", "s", "s"] { tab.press(key) }
+  expect hint(visit)
+    == "Press M or E to put the shovel on the azurite, or Escape to leave it where it is."
+  tab.press(last_key)
+  rows = board(visit)
+  expect rows.size == 6 and rows.count(row => row[0] == layer) == 2
+}

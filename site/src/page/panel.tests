@@ -104,6 +104,8 @@ test "the dispatcher's board marks the shovel that's furthest behind" {
   tab.click("Close")
   tab.click("How to play")
   expect tab.has_text(css("dialog"), "Stockpiles.") and tab.has_text(css("dialog"), "Your score")
+  expect tab.has_text(css("dialog"), "Drag a shovel to move it")
+  expect tab.is_visible("Pick up a shovel, or put it down")
   expect tab.is_visible("Ride along with a truck") and tab.is_focused(css("dialog h2"))
 }
 

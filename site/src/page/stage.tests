@@ -191,7 +191,8 @@ test "the keys alone can place and remove a shovel, and draw and close a ramp" {
 
   press(visit, "e")
   wait(300ms)
-  expect hint(visit) == "A shovel on the malachite, with 0 trucks on the way. Press E to remove it."
+  expect hint(visit)
+    == "A shovel on the malachite, with 0 trucks on the way. Press E to remove it, or M to move it."
   press(visit, "e")
   wait(300ms)
   expect hint(visit).starts_with("Malachite")

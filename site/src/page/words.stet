@@ -26,6 +26,8 @@ pub fn hint(mine: Mine, intent: Intent?, focus: Focus, is_keyed: Bool) -> Text {
     some(:draw(_, false)) => in_the_way
     some(:draw(ramp, true)) if is_keyed => "{describe(ramp)} Press Q to build it."
     some(:draw(ramp, true)) => describe(ramp)
+    some(:carry(_, some(to))) if is_keyed =>
+      "Press M or E to put the shovel on the {rock(to.level)}, or Escape to leave it where it is."
     some(:carry(_, some(to))) => "Let go to put the shovel on the {rock(to.level)}."
     some(:carry(_, none)) => "Drag the shovel onto a layer, or let go to leave it where it is."
     some(:empty_handed) => "The foreman has retired that shovel."
@@ -84,8 +86,8 @@ fn tap_hint(mine: Mine, aim: Aim, is_keyed: Bool) -> Text {
     :shovel(id) => {
       post = mine.works.post(id) else return instructions
       coming = mine.errands().count(errand => errand.shovel == id).with_noun("truck", "trucks")
-      moving = if is_keyed { "" } else { ", or drag to move it" }
-      "A shovel on the {rock(post.level)}, with {coming} on the way. {click} to remove it{moving}."
+      carry = if is_keyed { "M" } else { "drag" }
+      "A shovel on the {rock(post.level)}, with {coming} on the way. {click} to remove it, or {carry} to move it."
     }
     :pile(level) => describe_pile(mine, level)
   }
@@ -118,7 +120,8 @@ fn commentary(mine: Mine, id: TruckId) -> Text {
 // Most of what the player does speaks for itself.
 pub fn news_of(mine: Mine, outcome: Outcome) -> Text? {
   match outcome {
-    :placed(level) | :moved(level) if mine.works.is_worked_out(level) => "The {rock(level)} has all been dug."
+    :placed(level) | :moved(level) if mine.works.is_worked_out(level) =>
+      "The {rock(level)} has all been dug."
     :placed(level) | :moved(level) if not mine.works.roads.serves(level) =>
       "No truck will come until each wall down to here has a ramp that it can climb."
     :placed(level) | :moved(level) if mine.works.stock.pit.room(level) == 0 =>

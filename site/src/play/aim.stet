@@ -53,8 +53,10 @@ fn Cursor.of(shovel: Shovel) -> Cursor {
 pub fn landing_at(mine: Mine, point: Vec2) -> Cursor? {
   match try aim_at(mine, point) {
     :layer(level, sector) => Cursor { level, sector }
-    :ramp(ramp) =>
-      Cursor { level: ramp.level, sector: sector_at(bearing_at(mine.land, ramp.level, point)) }
+    :ramp(ramp) => Cursor {
+      level: ramp.level,
+      sector: sector_at(bearing_at(mine.land, ramp.level, point)),
+    }
     :shovel(id) => Cursor.of(try mine.shovels.first_where(shovel => shovel.id == id))
     :pile(_) => none
   }

@@ -22,8 +22,8 @@ pub type Hand {
 // This is on the far wall, in full view.
 const first_cursor = Cursor { level: 0, sector: 30 }
 
-// `draw` begins a ramp, and then finishes it.
-pub type Key = clockwise | counterclockwise | up | down | tap | draw
+// `draw` begins a ramp, and then finishes it. `carry` picks up a shovel, and then puts it down.
+pub type Key = clockwise | counterclockwise | up | down | tap | draw | carry
 
 pub type Outcome =
   | placed(Level)
@@ -77,7 +77,7 @@ fn Stroke.ramp(self, mine: Mine) -> Ramp? {
 pub fn Hand.intent(self, mine: Mine, point: Vec2?) -> Intent? {
   if @carried is some(id) {
     if mine.works.post(id) is none { return :empty_handed }
-    return :carry(id, if point is some(at) { landing_at(mine, at) } else { none })
+    return :carry(id, if point is some(at) { landing_at(mine, at) } else { @cursor })
   }
 
   stroke = @stroke else {
@@ -110,6 +110,8 @@ pub fn Hand.put_down(edit self, edit mine: Mine, point: Vec2?) -> Outcome? {
 pub fn Hand.press(edit self, edit mine: Mine, key: Key) -> Outcome? {
   if mine.is_closed() { return none }
   cursor = copy @cursor else {
+    // The keys don't take over from a pointer that's carrying a shovel.
+    if @carried is not none { return none }
     (@stroke, @cursor) = (none, first_cursor)
     return none
   }
@@ -118,12 +120,15 @@ pub fn Hand.press(edit self, edit mine: Mine, key: Key) -> Outcome? {
   match key {
     :clockwise => @step_round(cursor, 1)
     :counterclockwise => @step_round(cursor, -1)
+    :carry | :tap if @carried is not none => return @put_down(edit mine, none)
+    :draw if @carried is not none => {}
     :draw | :tap if @stroke is not none => return @end_stroke(edit mine)
-    :up | :down if @stroke is not none => {}
+    :up | :down | :carry if @stroke is not none => {}
     :up => @cursor = Cursor { ..cursor, level: max(cursor.level - 1, 0) }
     :down => @cursor = Cursor { ..cursor, level: min(cursor.level + 1, floor) }
     :tap => return act_on(edit mine, try cursor.aim(mine))
     :draw => @stroke = Stroke { level: cursor.level, start: F32(cursor.sector) }
+    :carry => if cursor.aim(mine) is some(:shovel(id)) { @pick_up(id) }
   }
 
   none

@@ -115,3 +115,57 @@ test "the cursor stops at the rim and at the floor, and gives way to the pointer
   hand.move_to(mine, on_wall(mine, 0, 20))
   expect hand.cursor is none and hand.end_stroke(edit mine) is none
 }
+
+test "the keys carry any shovel to any place, and Q does nothing meanwhile" (
+  nth: u8,
+  level: u8,
+  sector: Sector,
+  puts_down_by_tap: Bool,
+) {
+  var mine = opening()
+  (shovel, to) = (copy mine.shovels[nth % 5], Cursor { level: level % 6, sector })
+  (posts, ramps) = (copy mine.works.posts, copy mine.works.roads.ramps)
+  from = sector_at(shovel.bearing)
+  var hand = keyed_to(edit mine, shovel.level, from)
+  keys = [Key.carry, :draw]
+    + List.filled(5, Key.up)
+    + List.filled(to.level, Key.down)
+    + List.filled(steps_between(from, sector).floor_mod(48), Key.clockwise)
+    + [Key.draw]
+  for key in keys { expect hand.press(edit mine, key) is none }
+  expect hand.intent(mine, none) == :carry(shovel.id, to) and mine.works.posts == posts
+
+  expect hand.press(edit mine, if puts_down_by_tap { :tap } else { :carry }) == :moved(to.level)
+  expect mine.works.post(shovel.id).map(post => (post.level, post.sector)) == (to.level, sector)
+  expect mine.works.posts.size == 5 and mine.works.roads.ramps == ramps
+  expect hand.intent(mine, none) is some(:tap(:shovel(_)))
+}
+
+test "M doesn't pick up a shovel while a ramp is being drawn" {
+  var mine = opening()
+  var hand = keyed_to(edit mine, 1, sector_at(mine.shovels[1].bearing))
+  expect hand.press(edit mine, :draw) is none and hand.press(edit mine, :carry) is none
+  expect hand.intent(mine, none) == :begin_drawing
+}
+
+test "E doesn't place a new shovel in place of a carried one that has been retired" {
+  var mine = opening()
+  var hand = keyed_to(edit mine, 1, sector_at(mine.shovels[1].bearing))
+  for key in [Key.carry, :up] { _ = hand.press(edit mine, key) }
+  mine.works.remove_shovel(2)
+  expect hand.press(edit mine, :tap) is none and mine.works.posts.size == 4
+  expect hand.carried is none
+}
+
+test "the pointer ends a move by the keys, but the keys leave a drag alone" {
+  var mine = opening()
+  var hand = keyed_to(edit mine, 1, sector_at(mine.shovels[1].bearing))
+  (point, posts) = (on_wall(mine, 0, 20), copy mine.works.posts)
+  _ = hand.press(edit mine, :carry)
+  hand.move_to(mine, point)
+  expect hand.put_down(edit mine, point) is none and mine.works.posts == posts
+
+  hand.pick_up(2)
+  for key in Key.all { expect hand.press(edit mine, key) is none }
+  expect hand.cursor is none and hand.put_down(edit mine, point) == :moved(0)
+}
