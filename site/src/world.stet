@@ -113,11 +113,15 @@ pub fn World.is_carrying(self) -> Bool { @hand.carried is not none }
 pub fn World.is_keyed(self) -> Bool { @hand.cursor is not none }
 
 pub fn World.point_at(edit self, place: Vec2) {
+  claim @is_untouched_since(old self)
+
   @pointer = place
   @hand.move_to(@mine, @view.to_picture(place))
 }
 
 pub fn World.let_go(edit self) {
+  claim @is_untouched_since(old self) and not @is_carrying()
+
   @pointer = none
   @hand.leave()
 }
@@ -138,12 +142,35 @@ pub fn World.shovel_at(self, place: Vec2) -> Int? {
   id
 }
 
-pub fn World.pick_up(edit self, shovel: Int) { @hand.pick_up(shovel) }
+pub fn World.pick_up(edit self, shovel: Int) {
+  claim @is_untouched_since(old self) and @hand.carried == shovel
+
+  @hand.pick_up(shovel)
+}
 
 pub fn World.put_down(edit self) -> Outcome? {
+  claim @has_put_down(old self, result)
+  claim @mine.works.has_lost_nothing(old @mine.works)
+
   outcome = try @hand.put_down(edit @mine, @point())
   @foreman.stand_back()
   outcome
+}
+
+spec fn World.is_untouched_since(self, before: World) -> Bool {
+  identical(@mine, before.mine) and identical(@foreman, before.foreman)
+}
+
+// The shovel has gone where the hand's intent said. If that named no place, nothing has changed.
+spec fn World.has_put_down(self, before: World, outcome: Outcome?) -> Bool {
+  not @is_carrying()
+    and if before.intent() is some(:carry(id, some(to))) {
+      outcome == :moved(to.level)
+        and @mine.works.posts.any(post => post.id == id and post.level == to.level)
+        and @mine.works.has_only_moved(before.mine.works, id, to.level, to.sector)
+    } else {
+      outcome is none and @is_untouched_since(before)
+    }
 }
 
 pub fn World.tap(edit self, place: Vec2) -> Outcome? {
@@ -153,6 +180,20 @@ pub fn World.tap(edit self, place: Vec2) -> Outcome? {
 }
 
 pub fn World.press(edit self, key: Key) -> Outcome? {
+  // While a shovel is carried, no key changes the mine but by putting it down.
+  claim if old @is_carrying() or key == :carry {
+    if old @is_carrying()
+        and old @is_keyed()
+        and key is :carry | :tap
+        and not old @mine.is_closed() {
+      @has_put_down(old self, result)
+    } else {
+      @is_untouched_since(old self)
+    }
+  }
+
+  claim if old @is_carrying() or key == :carry { @mine.works.has_lost_nothing(old @mine.works) }
+
   outcome = try @hand.press(edit @mine, key)
   @foreman.stand_back()
   outcome

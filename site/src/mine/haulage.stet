@@ -124,6 +124,10 @@ fn report(edit mine: Mine, id: TruckId) {
 
 // The shovel has moved since the truck was sent, so the truck follows the bench a sector at a time.
 fn find_shovel(edit mine: Mine, id: TruckId, trip: Trip) {
+  // No truck is loaded with the rock of a layer that it isn't on, wherever its shovel has been put.
+  claim identical(mine.works, old mine.works)
+    or (old mine.works).post(trip.shovel)?.level == trip.level
+
   if not mine.works.posts.any(post => trip.is_to(post)) { return climb_out(edit mine, id, trip) }
   shovel = mine.shovels.first_where(shovel => shovel.id == trip.shovel)
     else return climb_out(edit mine, id, trip)

@@ -103,6 +103,9 @@ pub fn Mine.settle(edit self, seconds: F32) {
 
 // The shovel is seen there at once, without crawling. Nothing happens if it has been taken away.
 pub fn Mine.move_shovel(edit self, id: Int, level: Level, sector: Sector) {
+  claim @works.has_only_moved(old @works, id, level, sector)
+  claim identical(self, Mine { ..old self, works: @works, shovels: @shovels })
+
   post = @works.move_shovel(id, level, sector) else return
   if @shovels.find_where(shovel => shovel.id == id) is some(at) { @shovels[at] = Shovel(post) }
 }

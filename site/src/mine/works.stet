@@ -48,9 +48,45 @@ pub fn Works.remove_shovel(edit self, id: Int) { @posts.retain(post => post.id !
 
 // Returns the shovel's new post, or none if it has been taken away.
 pub fn Works.move_shovel(edit self, id: Int, level: Level, sector: Sector) -> Post? {
+  claim result == @post(id) and @has_only_moved(old self, id, level, sector)
+
   at = try @posts.find_where(post => post.id == id)
   @posts[at] = @posts[at].moved_to(level, sector)
   @posts[at]
+}
+
+// Nothing has changed since `before` but this shovel's place. On another layer it's also neither
+// ahead nor behind, and in a new stint.
+pub spec fn Works.has_only_moved(
+  self,
+  before: Works,
+  id: Int,
+  level: Level,
+  sector: Sector,
+) -> Bool {
+  identical(self, Works { ..before, posts: @posts })
+    and @posts.size == before.posts.size
+    and every at, was in before.posts {
+      post = @posts[at]
+      if was.id != id {
+        post == was
+      } else if was.level == level {
+        post == Post { ..was, sector }
+      } else {
+        (post.id, post.level, post.sector, post.loaded_tons) == (id, level, sector, was.loaded_tons)
+          and post.due_kg == post.loaded_tons * 1000
+          and post.stint > was.stint
+      }
+    }
+}
+
+// No shovel has come or gone since `before` or lost its Loaded tons, and no ramp has changed.
+pub spec fn Works.has_lost_nothing(self, before: Works) -> Bool {
+  identical(@roads, before.roads)
+    and @posts.size == before.posts.size
+    and every at, was in before.posts {
+      @posts[at].id == was.id and @posts[at].loaded_tons == was.loaded_tons
+    }
 }
 
 pub fn Works.post(self, id: Int) -> Post? { @posts.first_where(post => post.id == id) }

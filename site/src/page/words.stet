@@ -18,6 +18,10 @@ pub const in_the_way = "Another ramp is in the way."
 fn rock(level: Level) -> Text { layers[level].name.lower_ascii() }
 
 pub fn hint(mine: Mine, intent: Intent?, focus: Focus, is_keyed: Bool) -> Text {
+  claim if intent is some(:carry(_, some(to))) and not mine.is_closed() {
+    result.contains("on the {rock(to.level)}")
+  }
+
   if mine.is_closed() { return epitaph(mine) }
   match intent {
     none | some(:tap(_)) if focus is :truck(id) and not is_keyed => commentary(mine, id)

@@ -77,7 +77,8 @@ fn Stroke.ramp(self, mine: Mine) -> Ramp? {
 pub fn Hand.intent(self, mine: Mine, point: Vec2?) -> Intent? {
   if @carried is some(id) {
     if mine.works.post(id) is none { return :empty_handed }
-    return :carry(id, if point is some(at) { landing_at(mine, at) } else { @cursor })
+    if @cursor is some(cursor) { return :carry(id, cursor) }
+    return :carry(id, if point is some(at) { landing_at(mine, at) } else { none })
   }
 
   stroke = @stroke else {
