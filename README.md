@@ -59,11 +59,14 @@ These are **proved.** They're about the mine's books, which are in whole numbers
 - **Each of those loads is scored by the reading that it leaves,** and by the target of that moment. The score that the page is given is rounded down, and its verdict is "on target" just when the reading is within 0.20 points.
 - **A truck is only sent to a shovel that it can reach and leave.** Its route has an open ramp down each wall, and an open one of at least 60 meters back up each. They're measured on the walls as they are at that moment, but a wall under 40 meters in radius counts as 40, so that a new layer can be opened. The truck keeps that route for the whole trip.
 - **A truck's ramps stand for as long as its trip needs them,** whatever the player or the foreman does, and no ramp is ever built across another that's open or closing.
-- **Of the shovels that have a share and such a route, it's sent to one that's furthest behind its share.** That counts the tons that really came out of each wall, and a full load for each truck that's on its way to a shovel that's still there. An empty truck at the tower is only sent home if there's no such shovel, or it has been called in.
+- **Of the shovels that have a share and such a route, it's sent to one that's furthest behind its share.** That counts the tons that really came out of each wall, and a full load for each truck that's on its way to a shovel that's still there and hasn't changed layers since. An empty truck at the tower is only sent home if there's no such shovel, or it has been called in.
 - **A shovel fills a truck to the size that it's told,** and only leaves it short when its layer has no more rock that may be dug.
+- **A move never changes how many shovels are out, any shovel's Loaded tons, or any ramp.** Along its own layer, only the shovel's place changes. On another, it's neither ahead nor behind for any load dug so far.
+- **A shovel that's put down is on the layer that the hint names for that moment,** by the pointer or the keys. If the hint has no layer to name, or the move is given up, the mine and the foreman are just as they were. Picking a shovel up and carrying it don't change them either.
+- **A truck is only loaded by a shovel that's on the layer which it was sent to.**
 - **No wall is undercut.** Each stays 21 meters inside the one above, which leaves room for a road.
 
-The claims about sending a truck are in haulage.stet, where every trip begins today, and the one about filling it is on `Works.load`. Those about what's crushed and scored are on `Works.unload` and `Works.run_belts`, which are the only ways to the crusher today. Those about tons, piles, standing ramps and walls are on types, so they cover any code that's added.
+The claims about sending a truck are in haulage.stet, where every trip begins today, and the one about filling it is on `Works.load`. Those about what's crushed and scored are on `Works.unload` and `Works.run_belts`, which are the only ways to the crusher today. Those about a move are on `World.put_down`, `World.press` and `words.hint`. Those about tons, piles, standing ramps and walls are on types, so they cover any code that's added.
 
 These are **only tested:**
 - That a truck drives the route that it was given, stays within a meter of the ground, and is loaded by the shovel that it was sent to, which is told its right size. After random changes to the ramps and shovels, every truck still delivers its load and gets home, and every closed ramp goes.
@@ -74,7 +77,9 @@ These are **only tested:**
 - That routes are the shortest, on up to three walls.
 - That the foreman waits for you, and that he finishes the mine: at all 33 targets and from random shovels and ramps if loads are delivered at once, and at those five with trucks on the road.
 - That a click does what the hint promised, and that the keys can draw any ramp.
-- What the page shows. Tests read its figures, and look in its picture for the layers, tiers, ramps, trucks, loads, shovels, signs, buildings, the malachite's pile and belt, trees, lamps and lake. They check that no label of the panel or the board is cut short at 1200, 390 or 320 pixels wide. Nothing checks how shadows and dust look.
+- Which shovel a drag picks up and which layer is under the pointer, that the hint on the screen keeps up while the view moves, and that Escape, a second finger and an interrupted touch give up a move.
+- That a moved shovel is drawn at its new place at once, gets the same message as a new one, and on another layer is then dispatched as a new one would be. Trucks follow it along its own layer, and otherwise climb out empty, even if it comes back.
+- What the page shows. Tests read its figures, and look in its picture for the layers, tiers, ramps, trucks, loads, shovels, signs, the marker of a move, buildings, the malachite's pile and belt, trees, lamps and lake. They check that no label of the panel or the board is cut short at 1200, 390 or 320 pixels wide. Nothing checks how shadows and dust look.
 
 No proof says that the code never panics. Indexes and arithmetic that the compiler can't prove safe are checked as it runs.
 
@@ -92,4 +97,4 @@ It's all in site/src. Start with world.stet.
 | play | What the pointer and the keys do, and where the view is |
 | page | The page's state, its panel and its words |
 
-The page uses Stet's look, icons, dialogs, toasts, tooltips, shortcuts, data table and gestures. Of extra/zoomable it uses just the buttons, since that scales an element, and the canvas has to be redrawn to stay sharp. The layers' shares are a bar chart, and the five totals a list, so they aren't data tables.
+The page uses Stet's look, icons, dialogs, toasts, tooltips, shortcuts, data table and gestures. Of extra/zoomable it uses just the buttons, since that scales an element, and the canvas has to be redrawn to stay sharp. A shovel is dragged by gestures and not extra/sortable, which puts elements in order, since it's only drawn on the canvas. The layers' shares are a bar chart, and the five totals a list, so they aren't data tables.

@@ -201,6 +201,9 @@ test "letting go over the panel changes nothing, though the pit goes on behind i
   height = F64(visit.twin.view.window.y)
   tab.point_at(canvas, F64(body.x), F64(body.y) + height / 5.0)
   tab.pointer_down()
+
+  // Only passing over it doesn't drop the shovel.
+  tab.point_at(canvas, F64(body.x), height + 30.0)
   tab.point_at(canvas, F64(body.x), height - 3.0)
   expect hint(visit) == "Let go to put the shovel on the red clay."
   tab.point_at(canvas, F64(body.x), height + 3.0)
