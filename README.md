@@ -50,23 +50,23 @@ These are the scores if the foreman runs the mine, and the target is set as it o
 | 2.20% | 10 to 18% | Under 5% |
 
 ## The rules
-These are **proved.** They're about the mine's books, which are in whole numbers, and not about the picture.
-- **Every ton dug is in a truck, a heap, a pile or the crusher.** That holds for each layer by itself, and the tons dug are measured from the hole. No ore is ever on a heap, and no waste in the crusher. Other modules can only move rock through `Stock`, so they can't break this. The five totals that the page is given add up.
+These are **proved.** They're about the mine's books, which are in whole numbers. They don't cover the picture, the figures as they're printed, or how a click, a touch or a key becomes an order. REVIEWS.md lists bugs in that last part.
+- **Every ton dug is in a truck, a heap, a pile or the crusher.** That holds for each layer by itself, and the tons dug are measured from the hole. No ore is ever on a heap, and no waste in the crusher. The ledger's five totals add up.
 - **A pile holds only its own ore, and never over 10,000 tons.**
-- **The blend is the exact weighted mix of the loads crushed,** from trucks and belts alike, both since the start and over the last 24. Each of the two readings that the page is given is rounded once, to the nearest hundredth of a percent. A mix can't be richer or poorer than every load in it.
-- **A truck's ore is crushed whole, unless it would spoil the blend, the switch is on and it all fits on its pile.** Then none of it is, and it's sent to the pile. There it's all tipped if it still fits, and is otherwise sent back.
-- **When the belts have a turn, they feed the load that the rule above picks,** and only wait if there's none. Until the end it never spoils the blend, and after that each turn takes some ore while there's any. The mine isn't closed while a pile has ore.
-- **Each of those loads is scored by the reading that it leaves,** and by the target of that moment. The score that the page is given is rounded down, and its verdict is "on target" just when the reading is within 0.20 points.
+- **The blend is the exact weighted mix of the loads crushed,** from trucks and belts alike, both since the start and over the last 24. Each of those two readings is rounded once, to the nearest hundredth of a percent. A mix can't be richer or poorer than every load in it.
+- **A truck's ore is crushed whole, unless it would spoil the blend, the switch is on and it all fits on its pile.** In that case the crusher turns the whole load away. At the pile it's all tipped if it still fits, and otherwise none is. The drive between the two is only tested.
+- **When the belts have a turn, they feed the load that leaves the reading nearest the target,** and only wait if there's none that they may feed. Until the end they never spoil the blend. After that, each turn takes some ore while there's any. The mine isn't closed while a pile has ore.
+- **Each load that's crushed, from a truck or a belt, is scored by the reading that it leaves,** against the target of that moment. The score is rounded down, and the blend is "on target" just when the reading is within 0.20 points.
 - **A truck is only sent to a shovel that it can reach and leave.** Its route has an open ramp down each wall, and an open one of at least 60 meters back up each. They're measured on the walls as they are at that moment, but a wall under 40 meters in radius counts as 40, so that a new layer can be opened. The truck keeps that route for the whole trip.
 - **A truck's ramps stand for as long as its trip needs them,** whatever the player or the foreman does, and no ramp is ever built across another that's open or closing.
-- **Of the shovels that have a share and such a route, it's sent to one that's furthest behind its share.** That counts the tons that really came out of each wall, and a full load for each truck that's on its way to a shovel that's still there and hasn't changed layers since. An empty truck at the tower is only sent home if there's no such shovel, or it has been called in.
+- **An empty truck at the tower is sent to the shovel that's furthest behind its share,** of those that have a share and such a route. That counts the tons that each has really dug, and a full load for each truck that's coming, unless its shovel has since been removed or has changed layers. The empty truck is only sent home if there's no such shovel, or it has been called in. The shares themselves are only tested.
 - **A shovel fills a truck to the size that it's told,** and only leaves it short when its layer has no more rock that may be dug.
-- **A move never changes how many shovels are out, any shovel's Loaded tons, or any ramp.** Along its own layer, only the shovel's place changes. On another, it's neither ahead nor behind for any load dug so far.
-- **A shovel that's put down is on the layer that the hint names for that moment,** by the pointer or the keys. If the hint has no layer to name, or the move is given up, the mine and the foreman are just as they were. Picking a shovel up and carrying it don't change them either.
-- **A truck is only loaded by a shovel that's on the layer which it was sent to.**
+- **A move never changes how many shovels are out, any shovel's Loaded tons, or any ramp.** Along its own layer, only the shovel's place changes. On another, it starts level: no load dug before the move counts toward its Behind.
+- **A shovel that's put down, by the pointer or the keys, is on the layer that the hint names at that moment.** If the hint names no layer, or the move is given up, the mine and the foreman are just as they were. Picking a shovel up and carrying it don't change them either.
+- **A truck isn't loaded if its shovel has been removed, or is now on another layer.** That its load then comes from its own shovel's layer is only tested.
 - **No wall is undercut.** Each stays 21 meters inside the one above, which leaves room for a road.
 
-The claims about sending a truck are in haulage.stet, where every trip begins today, and the one about filling it is on `Works.load`. Those about what's crushed and scored are on `Works.unload` and `Works.run_belts`, which are the only ways to the crusher today. Those about a move are on `World.put_down`, `World.press` and `words.hint`. Those about tons, piles, standing ramps and walls are on types, so they cover any code that's added.
+The claims about sending a truck, and about when it may be loaded, are in haulage.stet, where every trip begins today. The one about filling it is on `Works.load`. Those about what's crushed and scored are on `Works.unload` and `Works.run_belts`, which are the only ways to the crusher today. Those about a move are on `World.put_down`, `World.press` and `words.hint`. Those about tons, piles, standing ramps and walls are on types, so they cover any code that's added.
 
 These are **only tested:**
 - That a truck drives the route that it was given, stays within a meter of the ground, and is loaded by the shovel that it was sent to, which is told its right size. After random changes to the ramps and shovels, every truck still delivers its load and gets home, and every closed ramp goes.
@@ -77,7 +77,7 @@ These are **only tested:**
 - That routes are the shortest, on up to three walls.
 - That the foreman waits for you, and that he finishes the mine: at all 33 targets and from random shovels and ramps if loads are delivered at once, and at those five with trucks on the road.
 - That a click does what the hint promised, and that the keys can draw any ramp.
-- Which shovel a drag picks up and which layer is under the pointer, that the hint on the screen keeps up while the view moves, and that Escape, a second finger and an interrupted touch give up a move.
+- Which shovel a click, a drag or M takes and which layer is under the pointer, that the hint on the screen keeps up while the view moves, and that Escape, a second finger and an interrupted touch give up a move.
 - That a moved shovel is drawn at its new place at once, gets the same message as a new one, and on another layer is then dispatched as a new one would be. Trucks follow it along its own layer, and otherwise climb out empty, even if it comes back.
 - What the page shows. Tests read its figures, and look in its picture for the layers, tiers, ramps, trucks, loads, shovels, signs, the marker of a move, buildings, the malachite's pile and belt, trees, lamps and lake. They check that no label of the panel or the board is cut short at 1200, 390 or 320 pixels wide. Nothing checks how shadows and dust look.
 
