@@ -9,9 +9,10 @@ import ./world { World }
 pub data Visit { tab: BrowserTab, twin: World }
 
 // The software GPU is slow, so nothing is drawn until `draw` is called.
-pub fn open(width: Int = 900, height: Int = 600) -> Visit {
+pub fn open(width: Int = 900, height: Int = 600, is_phone: Bool = false) -> Visit {
   tab = open_blank_tab()
   tab.add_gpu()
+  if is_phone { tab.add_touch_screen() }
   tab.resize(width, height)
   tab.set_gpu_drawing(false)
   tab.visit("/")
