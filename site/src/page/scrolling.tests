@@ -49,3 +49,64 @@ test "a slide along a slider sets it as it goes, and so does a tap" {
   tab.finger_up()
   expect sliders(tab) == ["Target 2.20%", "0 trucks", "22000", "0"]
 }
+
+// All that the panel's controls can set or open.
+fn settings(tab: BrowserTab) -> List<Text> {
+  sliders(tab) + tab.texts(css(`.panel [aria-pressed="true"], .panel label:has(:checked), dialog`))
+}
+
+// Each is the places that a finger goes by, from where it lands. There's a straight one, two at
+// just 45 degrees, and two that wander along a track first.
+const swipes: List<List<(F64, F64)>> = [
+  [(0.0, -60.0)],
+  [(-48.0, -48.0)],
+  [(48.0, -48.0)],
+  [(-12.0, 0.0), (-12.0, -60.0)],
+  [(8.0, 2.0), (12.0, -20.0), (-70.0, -60.0)],
+]
+
+test "no touch that scrolls the panel sets anything for a moment, whatever control it begins on" {
+  set_time_limit(10m)
+  (width, height) = each((390, 664), (320, 640), (844, 390))
+  tab = open(width, height, is_phone: true).tab
+  tab.press("p")
+  (before, panel) = (settings(tab), tab.bounding_box(css(".panel")))
+  in_view = tab.bounding_boxes(css(".panel :is(input, button)"))
+    .filter(control => control.y + control.height / 2.0 < F64(height))
+  expect not in_view.is_empty()
+
+  for control in in_view {
+    for nth, swipe in swipes {
+      (x, y) =
+        (control.x + control.width * (0.1 + F64(nth) * 0.2), control.y + control.height / 2.0)
+      tab.finger_down(page, x, y)
+      for (right, down) in swipe {
+        expect settings(tab) == before
+        tab.finger_move(page, x + right, y + down)
+      }
+
+      expect settings(tab) == before
+      tab.finger_up()
+      expect scrolled(tab) > 0.0 and settings(tab) == before
+
+      tab.finger_down(page, 5.0, panel.y + 5.0)
+      tab.finger_move(page, 5.0, panel.y + 150.0)
+      tab.finger_up()
+      expect scrolled(tab) < 0.0
+    }
+  }
+}
+
+test "a second finger that lands on a slider while the panel is scrolling sets nothing" {
+  set_time_limit(10m)
+  tab = open(390, 664, is_phone: true).tab
+  tab.finger_down(page, 60.0, 440.0)
+  tab.finger_move(page, 60.0, 400.0)
+  track = tab.bounding_box("Target grade")
+  tab.finger_down(page, 330.0, track.y + track.height / 2.0, finger: 2)
+  expect scrolled(tab) > 0.0 and sliders(tab) == as_opened
+
+  tab.finger_up(finger: 2)
+  tab.finger_up()
+  expect sliders(tab) == as_opened
+}
