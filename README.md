@@ -9,7 +9,7 @@ An open copper mine in the browser, drawn by WebGPU. Haul trucks spiral in and o
 - **Drag a shovel** to move it, along its own layer or to another.
 - **Drag along a wall** to draw a ramp. One under 60 meters is too steep for a loaded truck, and only leads down. A ramp and a shovel on the pit's floor open the next layer.
 - **Or use the keys.** W, A, S and D move a cursor over the walls, E does what a click does, and Q begins and finishes a ramp. M picks up the shovel at the cursor, and M or E puts it down.
-- **Set the crusher's target,** the number of trucks and the speed, or switch the foreman or the stockpiles off. P pauses, and goes on at the speed before the pause.
+- **Set the crusher's target,** the number of trucks and the speed, or switch the foreman or the stockpiles off. P pauses, and goes on at the speed before the pause. A finger sets a slider when it's lifted, or once it has gone 20 pixels more across than up or down. One that scrolls the panel sets nothing.
 - **Point at a stockpile,** or tap it, for its ore and its tons.
 - **Zoom in,** ride along with a truck, or open the dispatcher's board to see why each truck goes where it does.
 

@@ -13,7 +13,7 @@ small { font-size: 0.72rem; line-height: 1.25; color: var(--muted-foreground); }
 
 .slider { display: flex; align-items: center; gap: 0.6rem; white-space: nowrap; }
 .slider span { flex: none; min-width: 4.2rem; }
-.slider input { width: 100%; min-width: 0; }
+.slider :global(input) { width: 100%; min-width: 0; }
 
 .heading { display: flex; align-items: baseline; justify-content: space-between; gap: 0.6rem; line-height: 1; }
 

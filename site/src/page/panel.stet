@@ -5,6 +5,7 @@ import ../rules/geology { Grade, layers }
 import ../rules/stock { Tonnage, truck_count }
 import ./game
 import ./report { LayerReport, charted_loads, percent, reading_text }
+import ./slider { Slider }
 import ./words { remedies_text, score_text, share_text, status_text, verdict_text }
 
 // The chart's top edge is the richest rock, since no blend can be richer.
@@ -55,14 +56,13 @@ view Blend() {
     <Chart grades={game.figures.recent_grades} target={game.figures.target}/>
     <label class="slider">
       <span>"Target {percent(game.figures.target)}"</span>
-      <input
-        type="range"
+      <Slider
         aria-label="Target grade"
         min="6000"
         max="22000"
         step="500"
-        value={game.figures.target}
-        on.input={game.set_target(value)}
+        setting={game.figures.target}
+        on.set={game.set_target(value)}
       />
     </label>
   </section>
@@ -155,13 +155,12 @@ view Controls() {
     </div>
     <label class="slider">
       <span>{game.figures.fleet.with_noun("truck", "trucks")}</span>
-      <input
-        type="range"
+      <Slider
         aria-label="Trucks"
         min="0"
         max={truck_count}
-        value={game.figures.fleet}
-        on.input={game.set_fleet(value)}
+        setting={game.figures.fleet}
+        on.set={game.set_fleet(value)}
       />
     </label>
     <label data-tip="He places shovels and carries the ramp on down">

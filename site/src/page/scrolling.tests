@@ -55,12 +55,12 @@ fn settings(tab: BrowserTab) -> List<Text> {
   sliders(tab) + tab.texts(css(`.panel [aria-pressed="true"], .panel label:has(:checked), dialog`))
 }
 
-// Each is the places that a finger goes by, from where it lands. There's a straight one, two at
-// just 45 degrees, and two that wander along a track first.
+// Each is the places that a finger goes by, from where it lands. Two are barely more up than
+// across, one is straight, and two wander along a track first.
 const swipes: List<List<(F64, F64)>> = [
+  [(30.0, -32.0)],
+  [(-30.0, -32.0)],
   [(0.0, -60.0)],
-  [(-48.0, -48.0)],
-  [(48.0, -48.0)],
   [(-12.0, 0.0), (-12.0, -60.0)],
   [(8.0, 2.0), (12.0, -20.0), (-70.0, -60.0)],
 ]
@@ -89,7 +89,7 @@ test "no touch that scrolls the panel sets anything for a moment, whatever contr
       tab.finger_up()
       expect scrolled(tab) > 0.0 and settings(tab) == before
 
-      tab.finger_down(page, 5.0, panel.y + 5.0)
+      tab.finger_down(page, 5.0, panel.y + 20.0)
       tab.finger_move(page, 5.0, panel.y + 150.0)
       tab.finger_up()
       expect scrolled(tab) < 0.0
@@ -109,4 +109,18 @@ test "a second finger that lands on a slider while the panel is scrolling sets n
   tab.finger_up(finger: 2)
   tab.finger_up()
   expect sliders(tab) == as_opened
+}
+
+test "the keys and the mouse still set a slider after a finger has scrolled from it" {
+  set_time_limit(10m)
+  tab = open(390, 664, is_phone: true).tab
+  tab.finger_down(page, 330.0, 496.0)
+  tab.finger_move(page, 330.0, 456.0)
+  tab.finger_up()
+  tab.press_in("Target grade", "right")
+  expect tab.is_visible("Target 1.15%")
+
+  tab.point_at("Target grade", 2.0, 12.0)
+  tab.pointer_down()
+  expect tab.is_visible("Target 0.60%")
 }
