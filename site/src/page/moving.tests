@@ -14,18 +14,18 @@ import ../visits { Visit, open }
 
 with test_tabs
 
-fn paused() -> Visit {
+pub fn paused() -> Visit {
   visit = open(1280, 800)
   visit.tab.click("Pause")
   visit
 }
 
-fn hint(visit: Visit) -> Text { visit.tab.texts(css("#hint")).join("") }
+pub fn hint(visit: Visit) -> Text { visit.tab.texts(css("#hint")).join("") }
 
-fn toasts(visit: Visit) -> Text { visit.tab.texts(css(".toast")).join("") }
+pub fn toasts(visit: Visit) -> Text { visit.tab.texts(css(".toast")).join("") }
 
 // The cells of each of the board's rows, without the badge on the shovel that's next.
-fn board(visit: Visit) -> List<List<Text>> {
+pub fn board(visit: Visit) -> List<List<Text>> {
   wait(300ms)
   visit.tab.click("Dispatch")
   cells =
