@@ -9,7 +9,7 @@ import ./rules/geology { Level, layers }
 import ./rules/stock { Tonnage }
 import ./rules/trials { malachite }
 
-fn pixel_of(world: World, place: Vec3) -> Vec2 {
+pub fn pixel_of(world: World, place: Vec3) -> Vec2 {
   view = world.view
   (project(place) - view.lens.center) * view.lens.scale + view.window / 2
 }
@@ -77,10 +77,14 @@ test "an Undo doesn't fail because the foreman has already put the ramp back" {
 type Glance = pan(right: i8, down: i8) | zoom(tenths: u8) | ride | resize(u8) | wait
 type Glances = List<Glance> where it.size <= 5
 
-fn young_world() -> World {
+pub fn world_of(take mine: Mine, time: F32 = 0) -> World {
+  World { view: Viewpoint(mine.land, vec2(1280, 640)), mine, time }
+}
+
+pub fn young_world() -> World {
   var mine = Mine(foreman.going_concern())
   for _ in 0..20 { mine.step(0.05) }
-  World { view: Viewpoint(mine.land, vec2(1280, 640)), mine }
+  world_of(mine)
 }
 
 fn look_about(edit world: World, pointer: Vec2, glances: Glances) {

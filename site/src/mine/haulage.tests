@@ -5,7 +5,7 @@ import ../picture/plant
 import ../rules/geology { ore_levels }
 
 // The height of the ground, from the same ribs that it's drawn from.
-fn ground_height(land: Land, at: Vec2) -> F32 {
+pub fn ground_height(land: Land, at: Vec2) -> F32 {
   for ring in reverse land.rings[1..] {
     beyond = ring.beyond_crest(at) / max(ring.growth, 0.001)
     rib = ring.rib_at(ring.bearing_of(at))

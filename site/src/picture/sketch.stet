@@ -50,7 +50,7 @@ pub fn Pose.hinged(self, hinge: Vec3, angle: F32) -> Pose {
 }
 
 // Shadows are kept apart, so that none falls across the thing next to it.
-pub type Sketch { pub readonly light: Light, shadows: List<Piece> = [], pieces: List<Piece> = [] }
+pub type Sketch { pub readonly light: Light, shadows: List<Piece> = [], pub readonly pieces: List<Piece> = [] }
 
 pub fn Sketch.new(light: Light) -> Sketch { Sketch { light } }
 
