@@ -6,7 +6,7 @@ import ./mine/mine { Mine }
 import ./picture/dust { Dust }
 import ./picture/light { Light }
 import ./picture/scene
-import ./play/aim { aim_at }
+import ./play/aim { Sight, aim_at }
 import ./play/hand { Hand, Intent, Key, Outcome }
 import ./play/viewpoint { Viewpoint }
 import ./rules/geology { Grade }
@@ -98,14 +98,18 @@ pub fn World.reopen(edit self, ramp: Ramp) -> Bool {
   ramp.is_among(@mine.works.roads.ramps) or @mine.works.roads.open(ramp)
 }
 
-pub fn World.intent(self) -> Intent? { @hand.intent(@mine, @point()) }
+pub fn World.intent(self) -> Intent? { @hand.intent(@mine, @sight()) }
 
 // Where the pointer is in the picture. A drag goes on beyond the window, but a shovel isn't put
 // where it can't be seen.
-fn World.point(self) -> Vec2? {
+fn World.sight(self) -> Sight? {
   place = try @pointer
   if @is_carrying() and not @view.has_in_window(place) { return none }
-  @view.to_picture(place)
+  @sight_of(place)
+}
+
+fn World.sight_of(self, place: Vec2) -> Sight {
+  Sight { point: @view.to_picture(place), time: F32(@time), pixel: 1 / @view.lens.scale }
 }
 
 pub fn World.is_carrying(self) -> Bool { @hand.carried is not none }
@@ -138,7 +142,7 @@ pub fn World.end_stroke(edit self) -> Outcome? {
 }
 
 pub fn World.shovel_at(self, place: Vec2) -> Int? {
-  :shovel(id) = try aim_at(@mine, @view.to_picture(place)) else return none
+  :shovel(id) = try aim_at(@mine, @sight_of(place)) else return none
   id
 }
 
@@ -152,7 +156,7 @@ pub fn World.put_down(edit self) -> Outcome? {
   claim @has_put_down(old self, result)
   claim @mine.works.has_lost_nothing(old @mine.works)
 
-  outcome = try @hand.put_down(edit @mine, @point())
+  outcome = try @hand.put_down(edit @mine, @sight())
   @foreman.stand_back()
   outcome
 }
@@ -174,7 +178,7 @@ spec fn World.has_put_down(self, before: World, outcome: Outcome?) -> Bool {
 }
 
 pub fn World.tap(edit self, place: Vec2) -> Outcome? {
-  outcome = try hand.tap(edit @mine, @view.to_picture(place))
+  outcome = try hand.tap(edit @mine, @sight_of(place))
   if outcome is not :looked_at_pile(_) { @foreman.stand_back() }
   outcome
 }

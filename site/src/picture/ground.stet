@@ -5,7 +5,8 @@ import shading { Rgb, Vec2, Vec3, noise, smoothstep, vec2, vec3 }
 import ../land/land { Land, plain_index, tier_index }
 import ../land/ring { Ring, heading_of, ramp_width, slope_run }
 import ../rules/compass { sector_count }
-import ./lens { project }
+import ../rules/geology { layer_count }
+import ./lens { project, unproject }
 import ./light { Light }
 import ./surfaces { Spot }
 
@@ -16,6 +17,9 @@ const pieces = sector_count * 5
 
 const triangles: List<u32> =
   List.filled_by(pieces * 6, k => u32(k / 6 * 2 + [0, 1, 2, 2, 1, 3][k % 6]))
+
+// A wall is drawn up to this many meters in or out from its smooth line.
+const crag_size: F32 = 0.9
 
 // What's needed to paint a ring. `own` is its index, and `casters` are those of the two rings whose
 // shadows may fall on it.
@@ -50,6 +54,24 @@ pub fn draw(edit pass: RenderPass, land: Land, light: Light) {
       painter.paint(edit pass, :top, spot => surfaces.bench(rock, spot, growth))
     }
   }
+}
+
+// Whether the pit's rock that's painted at a point is surely over this height, however its crags lie.
+pub fn is_higher_at(land: Land, point: Vec2, height: F32) -> Bool {
+  for level in 0..layer_count {
+    wall = land.wall(level)
+    for step in 0..10 {
+      drop = F32(step) / 10
+      z = wall.top - wall.height * drop
+      if z <= height { return false }
+      at = unproject(point, z)
+      rib = wall.rib_at(wall.bearing_of(at))
+      face = slope_run * drop + (if drop >= rib.drop { ramp_width * rib.road } else { 0 })
+      if wall.beyond_crest(at) < face * wall.growth - crag_size { return true }
+    }
+  }
+
+  false
 }
 
 fn Painter.paint_wall(self, edit pass: RenderPass, rock: Rgb, is_loose: Bool = false) {
@@ -95,8 +117,8 @@ fn Painter.corner_spot(self, ribbon: Ribbon, corner: u16) -> Spot {
   edge = Int(ribbon) + corner % 2
   drop: F32 = if edge == 0 { 1 } else if edge <= 2 { rib.drop } else { 0 }
   beyond = slope_run * drop + (if edge <= 1 { ramp_width * rib.road } else { 0 })
-  crags = noise(heading_of(bearing) * rib.radius * 0.16 + vec2(ring.top, drop * 1.5)) * 1.8 - 0.9
-  at = if edge == 4 { @back_edge(bearing) } else { ring.point(bearing, beyond + crags, drop) }
+  crags = noise(heading_of(bearing) * rib.radius * 0.16 + vec2(ring.top, drop * 1.5)) * 2 - 1
+  at = if edge == 4 { @back_edge(bearing) } else { ring.point(bearing, beyond + crags * crag_size, drop) }
 
   from_center = (at.xy() - ring.center).length()
   Spot {

@@ -19,14 +19,25 @@ const glass = rgb(0.02, 0.09, 0.14)
 type Machine = truck(Size) | shovel(Size)
 
 // Machines are added from north to south, so that nearer ones cover farther ones.
-pub fn add_all(edit sketch: Sketch, mine: Mine) {
+fn in_order(mine: Mine) -> List<Machine> {
   var machines = List<(F32, Machine)>()
   for id, truck in mine.trucks {
     if truck.duty is not :in_garage { machines.push((truck.drive.in_lane().y, :truck(id))) }
   }
 
   for at, shovel in mine.shovels { machines.push((shovel.place(mine.land).y, :shovel(at))) }
-  for (_, machine) in machines.sorted_by(((y, _)) => y) {
+  machines.sorted_by(((y, _)) => y).map(((_, machine)) => machine)
+}
+
+pub fn shovels_from_front(mine: Mine) -> List<Shovel> {
+  in_order(mine).reversed().filter_map(machine => {
+    :shovel(at) = machine else return none
+    mine.shovels[at]
+  })
+}
+
+pub fn add_all(edit sketch: Sketch, mine: Mine) {
+  for machine in in_order(mine) {
     match machine {
       :truck(id) => add_truck(edit sketch, mine.trucks[id], mine.works.stock.beds[id])
       :shovel(at) => add_shovel(edit sketch, mine.shovels[at], mine)
@@ -132,7 +143,7 @@ fn add_bed(edit sketch: Sketch, pose: Pose, truck: Truck, load: Load) {
   }
 }
 
-fn add_shovel(edit sketch: Sketch, shovel: Shovel, mine: Mine) {
+pub fn add_shovel(edit sketch: Sketch, shovel: Shovel, mine: Mine) {
   at = shovel.place(mine.land)
   tracks = Pose(at, heading_of(shovel.bearing).perpendicular())
   sketch.shadow(tracks, vec3(11, 9, 9))

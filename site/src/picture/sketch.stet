@@ -2,7 +2,7 @@
 // ones.
 import gpu
 import graphics { Fragment, Output, PipelineOptions, RenderPass, Texture }
-import shading { Rgb, Rgba, Vec2, Vec3, black, noise, saturate, smoothstep, sqrt, vec2, vec3 }
+import shading { Rgb, Rgba, Vec2, Vec3, black, clamp, noise, saturate, smoothstep, sqrt, vec2, vec3 }
 import ./lens { project, squash }
 import ./light { Light }
 
@@ -20,6 +20,21 @@ pub data Piece {
   sunshine: F32 = 0.7,
   glow: F32 = 0,
 }
+
+// The place on it that's drawn at a point of the picture, or else a place on its edge near there,
+// and how far off that's drawn. It's none if the piece is seen edge on.
+pub fn Piece.place_near(self, point: Vec2) -> (Vec3, F32)? {
+  (across, down, offset) = (project(@across), project(@down), point - project(@center))
+  area = across.cross(down)
+  if area.abs() < 0.001 { return none }
+  uv = vec2(offset.cross(down), across.cross(offset)) / area
+  inside = if @cut == :square { uv.map(part => clamp(part, -1, 1)) } else { uv / max(uv.length(), 1) }
+  place = @center + @across * inside.x + @down * inside.y
+  (place, if inside == uv { 0 } else { (project(place) - point).length() })
+}
+
+// Nothing of a piece shows where the ground that's drawn there is this much higher.
+pub const buried_depth: F32 = 2.6
 
 // Where a thing is and which way it faces. Its parts are placed in its own meters, as (forward,
 // right, up).
@@ -131,7 +146,7 @@ pub fn Sketch.draw(self, edit pass: RenderPass, terrain: Texture, lamplight: Tex
 
       // Ground that's higher than the piece is in front of it.
       sunk = terrain.load(pixel.column(), pixel.row()).a - place.z
-      Output { color: color.rgb().with_alpha(color.a * smoothstep(2.6, 1.8, sunk)) }
+      Output { color: color.rgb().with_alpha(color.a * smoothstep(buried_depth, 1.8, sunk)) }
     },
   )
 }

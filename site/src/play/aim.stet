@@ -5,7 +5,11 @@ import ../land/layout
 import ../land/ring { heading_of, ramp_width, sector_at, slope_run }
 import ../mine/mine { Mine }
 import ../mine/shovel { Shovel }
+import ../picture/ground
 import ../picture/lens { project, unproject }
+import ../picture/light { Light }
+import ../picture/machines
+import ../picture/sketch { Sketch, buried_depth }
 import ../rules/compass { Sector }
 import ../rules/geology { Level, layer_count, ore_levels }
 import ../rules/ramps { Ramp }
@@ -13,14 +17,23 @@ import ../rules/ramps { Ramp }
 // The first layer shows for this many meters around the rim.
 const bare_rim: F32 = 16
 
+// A pixel that shows the edge of a shovel can be this many pixels from it.
+const edge_pixels: F32 = 1.5
+
+// A shovel also has the ground for this many meters around its middle, since it can be very small.
+const shovel_radius: F32 = 9
+
+// A point of the picture as it's drawn at a `time`, which the shovels' arms swing by. `pixel` is
+// the size there of one of the window's pixels.
+pub data Sight { point: Vec2, time: F32, pixel: F32 }
+
 pub type Aim = shovel(id: Int) | ramp(Ramp) | layer(Level, Sector) | pile(Level)
 
-pub fn aim_at(mine: Mine, point: Vec2) -> Aim? {
+pub fn aim_at(mine: Mine, sight: Sight) -> Aim? {
   if mine.is_closed() { return none }
-  for shovel in mine.shovels {
-    if (project(shovel.place(mine.land) + vec3(0, 0, 5)) - point).length() < 9 {
-      return :shovel(shovel.id)
-    }
+  point = sight.point
+  if (shovel_drawn_at(mine, sight) else shovel_around(mine, point)) is some(id) {
+    return :shovel(id)
   }
 
   if pile_at(point) is some(ore) { return :pile(ore) }
@@ -31,6 +44,32 @@ pub fn aim_at(mine: Mine, point: Vec2) -> Aim? {
   }
 
   :layer(level, sector_at(bearing_at(mine.land, level, point)))
+}
+
+// This goes by the very pieces that are painted. Of the shovels that cover the point it gives the
+// one in front, and if none does, the one whose edge is nearest.
+fn shovel_drawn_at(mine: Mine, sight: Sight) -> Int? {
+  var nearest: Int? = none, least_gap = edge_pixels * sight.pixel
+  for shovel in machines.shovels_from_front(mine) {
+    var drawing = Sketch(Light.at(sight.time))
+    machines.add_shovel(edit drawing, shovel, mine)
+    for piece in drawing.pieces {
+      (place, gap) = piece.place_near(sight.point) else continue
+      if gap < least_gap
+          and not ground.is_higher_at(mine.land, project(place), place.z + buried_depth) {
+        (nearest, least_gap) = (shovel.id, gap)
+      }
+    }
+  }
+
+  nearest
+}
+
+fn shovel_around(mine: Mine, point: Vec2) -> Int? {
+  (id, distance) = try machines.shovels_from_front(mine)
+    .map(shovel => (shovel.id, (project(shovel.place(mine.land) + vec3(0, 0, 5)) - point).length()))
+    .min_by(((_, apart)) => apart)
+  if distance < shovel_radius { id } else { none }
 }
 
 // However small a pile is, it has all the room that it would take up when full.
@@ -50,12 +89,12 @@ fn Cursor.of(shovel: Shovel) -> Cursor {
 
 // Where a shovel would go if it were let go here. One that's already there stands on the top of the
 // next layer down, so it gives the layer that it digs, and not the color beneath it.
-pub fn landing_at(mine: Mine, point: Vec2) -> Cursor? {
-  match try aim_at(mine, point) {
+pub fn landing_at(mine: Mine, sight: Sight) -> Cursor? {
+  match try aim_at(mine, sight) {
     :layer(level, sector) => Cursor { level, sector }
     :ramp(ramp) => Cursor {
       level: ramp.level,
-      sector: sector_at(bearing_at(mine.land, ramp.level, point)),
+      sector: sector_at(bearing_at(mine.land, ramp.level, sight.point)),
     }
     :shovel(id) => Cursor.of(try mine.shovels.first_where(shovel => shovel.id == id))
     :pile(_) => none
@@ -64,7 +103,7 @@ pub fn landing_at(mine: Mine, point: Vec2) -> Cursor? {
 
 pub fn Cursor.aim(self, mine: Mine) -> Aim? {
   if mine.is_closed() { return none }
-  for shovel in mine.shovels {
+  for shovel in machines.shovels_from_front(mine) {
     if Cursor.of(shovel) == self { return :shovel(shovel.id) }
   }
 

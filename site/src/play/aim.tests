@@ -59,10 +59,11 @@ fn scene_of(level: u8, sector: Sector, crowd: [Stand], tenths: u8, zoom: u8) -> 
   Scene { world, parts }
 }
 
+// A piece that's seen edge on paints nothing, so it's left out.
 fn pieces_of(mine: Mine, time: F32) -> List<Piece> {
   var sketch = Sketch(Light.at(time))
   machines.add_all(edit sketch, mine)
-  copy sketch.pieces
+  sketch.pieces.filter(piece => project(piece.across).cross(project(piece.down)).abs() > 0.001)
 }
 
 // Places all over a piece, from edge to edge. There are `count` each way.

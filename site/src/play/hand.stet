@@ -6,7 +6,7 @@ import ../mine/mine { Mine }
 import ../rules/compass { sector_count, turned }
 import ../rules/geology { Level, layer_count }
 import ../rules/ramps { Ramp, Turn, longest_turn }
-import ./aim { Aim, Cursor, aim_at, bearing_at, landing_at, layer_at }
+import ./aim { Aim, Cursor, Sight, aim_at, bearing_at, landing_at, layer_at }
 
 // A ramp that's being drawn. It has swept this many sectors from the bearing where it began.
 data Stroke { level: Level, start: F32, swept: F32 = 0 }
@@ -73,17 +73,17 @@ fn Stroke.ramp(self, mine: Mine) -> Ramp? {
   Ramp.along(mine.works.stock.pit, @level, sector_at(@start), turn)
 }
 
-// `point` is where the pointer is in the picture, if it's there at all.
-pub fn Hand.intent(self, mine: Mine, point: Vec2?) -> Intent? {
+// `sight` is where the pointer is in the picture, if it's there at all.
+pub fn Hand.intent(self, mine: Mine, sight: Sight?) -> Intent? {
   if @carried is some(id) {
     if mine.works.post(id) is none { return :empty_handed }
     if @cursor is some(cursor) { return :carry(id, cursor) }
-    return :carry(id, if point is some(at) { landing_at(mine, at) } else { none })
+    return :carry(id, if sight is some(at) { landing_at(mine, at) } else { none })
   }
 
   stroke = @stroke else {
     if @cursor is some(cursor) { return :tap(try cursor.aim(mine)) }
-    return :tap(try aim_at(mine, try point))
+    return :tap(try aim_at(mine, try sight))
   }
 
   ramp = stroke.ramp(mine) else return :begin_drawing
@@ -99,8 +99,8 @@ pub fn Hand.end_stroke(edit self, edit mine: Mine) -> Outcome? {
 pub fn Hand.pick_up(edit self, shovel: Int) { (@stroke, @carried) = (none, shovel) }
 
 // It goes by the hand's intent, so that it does just what the hint and the marker showed.
-pub fn Hand.put_down(edit self, edit mine: Mine, point: Vec2?) -> Outcome? {
-  intent = @intent(mine, point)
+pub fn Hand.put_down(edit self, edit mine: Mine, sight: Sight?) -> Outcome? {
+  intent = @intent(mine, sight)
   @carried = none
   some(:carry(id, some(to))) = intent else return none
   mine.move_shovel(id, to.level, to.sector)
@@ -140,7 +140,7 @@ fn Hand.step_round(edit self, from: Cursor, step: Int) {
   if edit @stroke is some(stroke) { stroke.swept += F32(step) }
 }
 
-pub fn tap(edit mine: Mine, point: Vec2) -> Outcome? { act_on(edit mine, try aim_at(mine, point)) }
+pub fn tap(edit mine: Mine, sight: Sight) -> Outcome? { act_on(edit mine, try aim_at(mine, sight)) }
 
 fn act_on(edit mine: Mine, aim: Aim) -> Outcome {
   match aim {

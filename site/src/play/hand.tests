@@ -14,6 +14,8 @@ fn on_wall(mine: Mine, level: Level, bearing: F32) -> Vec2 {
   project(mine.land.wall(level).point(bearing, 2.5, 0.5))
 }
 
+fn sight_of(point: Vec2) -> Sight { Sight { point, time: 0, pixel: 0.5 } }
+
 fn drag(edit mine: Mine, level: Level, from: Int, to: Int) -> Outcome? {
   var hand = Hand()
   hand.begin_stroke(mine, on_wall(mine, level, F32(from)))
@@ -41,12 +43,13 @@ test "a tap places a shovel on a layer, and another takes it away" {
   var mine = opening()
   mine.works.remove_shovel(1)
   mine.step(0.05)
-  expect tap(edit mine, on_wall(mine, 0, 30)) == :placed(0)
+  expect tap(edit mine, sight_of(on_wall(mine, 0, 30))) == :placed(0)
   expect mine.works.posts[4].level == 0 and mine.works.posts[4].sector == 30
 
   mine.step(0.05)
-  expect tap(edit mine, project(mine.shovels[4].place(mine.land) + vec3(0, 0, 4))) == :removed
-  expect mine.works.posts.size == 4 and tap(edit mine, vec2(100, 0)) is none
+  expect tap(edit mine, sight_of(project(mine.shovels[4].place(mine.land) + vec3(0, 0, 4))))
+    == :removed
+  expect mine.works.posts.size == 4 and tap(edit mine, sight_of(vec2(100, 0))) is none
 }
 
 test "a drag draws a ramp that descends the way it was drawn" {
@@ -64,7 +67,7 @@ test "a drag draws a ramp that descends the way it was drawn" {
 test "a tap on a ramp closes it" {
   var mine = opening()
   ramp = copy mine.works.roads.ramps[1]
-  expect tap(edit mine, project(aim.center_line(mine.land, ramp)[30])) == :closed(ramp)
+  expect tap(edit mine, sight_of(project(aim.center_line(mine.land, ramp)[30]))) == :closed(ramp)
   expect not mine.works.roads.serves(1)
 }
 
@@ -163,9 +166,9 @@ test "the pointer ends a move by the keys, but the keys leave a drag alone" {
   (point, posts) = (on_wall(mine, 0, 20), copy mine.works.posts)
   _ = hand.press(edit mine, :carry)
   hand.move_to(mine, point)
-  expect hand.put_down(edit mine, point) is none and mine.works.posts == posts
+  expect hand.put_down(edit mine, sight_of(point)) is none and mine.works.posts == posts
 
   hand.pick_up(2)
   for key in Key.all { expect hand.press(edit mine, key) is none }
-  expect hand.cursor is none and hand.put_down(edit mine, point) == :moved(0)
+  expect hand.cursor is none and hand.put_down(edit mine, sight_of(point)) == :moved(0)
 }
