@@ -1,7 +1,7 @@
 // Which shovel a press takes, as the player sees it on the page. Places are in pixels.
-import shading { Vec2, vec2 }
+import shading { Rgb, Vec2, floor, vec2, vec3 }
 import test_tabs { css, wait }
-import ../visits { Visit }
+import ../visits { Visit, open }
 import ./moving { board, hint, paused, toasts }
 
 with test_tabs
@@ -66,4 +66,48 @@ test "a click on a shovel's elbow removes it, and leaves the ramp or the ground 
   rows = board(visit)
   expect rows.size == 4 and loaded_on(rows, layer).is_empty()
   expect toasts(visit) == "" and not visit.tab.has_text(css(".strata"), "cut off")
+}
+
+// A shadow takes at most half of the light, and as much of each color.
+fn is_more_than_shadow(seen: Rgb, ground: Rgb) -> Bool {
+  lights = [seen.r / ground.r, seen.g / ground.g, seen.b / ground.b]
+  (least, most) = (lights.min() else 1, lights.max() else 1)
+  least < 0.6 or most > 1.1 or most - least > 0.15
+}
+
+test "each pixel that a shovel really paints gives that shovel, on a phone too" {
+  set_time_limit(10m)
+  (width, step) = each((390, 1), (1280, 3))
+  var visit = open(width, 800)
+  visit.tab.press("p")
+
+  // The ground and the view settle even while the mine is paused.
+  visit.skip(5s)
+  for _ in 0..20 { _ = visit.twin.advance(0.25, 0) }
+  world = visit.twin
+  middles = world.mine.shovels.map(
+    shovel => visit.pixel_of(shovel.place(world.mine.land) + vec3(0, 0, 6)).map(floor)
+  )
+  pixels = middles
+    .flat_map(
+      middle => List.filled_by(
+        21 * 21,
+        k => middle + vec2(F32(k % 21 - 10), F32(k / 21 - 10)) * F32(step),
+      )
+    )
+    .filter(at => at.x >= 0)
+  visit.draw()
+  with_shovels = pixels.map(at => visit.color_at_pixel(at))
+
+  for middle in middles { press(visit, [middle]) }
+  point_at(visit, vec2(F32(width) - 5, 200))
+  visit.draw()
+  var painted = 0
+  for nth, at in pixels {
+    if not is_more_than_shadow(with_shovels[nth], visit.color_at_pixel(at)) { continue }
+    painted += 1
+    expect world.shovel_at(at) is not none
+  }
+
+  expect painted > 200
 }
