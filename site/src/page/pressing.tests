@@ -111,3 +111,27 @@ test "each pixel that a shovel really paints gives that shovel, on a phone too" 
 
   expect painted > 200
 }
+
+fn paused_phone() -> Visit {
+  visit = open(390, 800, is_phone: true)
+  visit.tab.press("p")
+  visit
+}
+
+// Slides a finger from the middle of the azurite's shovel.
+fn nudge(visit: Visit, right: F64, down: F64) {
+  visit.tab.finger_down(css("canvas"), 75.0, 219.0)
+  visit.tab.finger_move(css("canvas"), 75.0 + right, 219.0 + down)
+  visit.tab.finger_up()
+}
+
+// Each row's layer and its Loaded tons.
+fn shovels(visit: Visit) -> List<(Text, Text)> { board(visit).map(row => (row[0], row[2])) }
+
+test "a finger that slides a few pixels off a shovel has still tapped it" {
+  set_time_limit(10m)
+  visit = paused_phone()
+  (right, down) = each((-6.0, 0.0), (-10.0, 0.0), (0.0, -8.0))
+  nudge(visit, right, down)
+  expect board(visit).map(row => row[0]) == ["Sandstone", "Malachite", "Red clay", "Chalk"]
+}
