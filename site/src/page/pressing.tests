@@ -135,3 +135,55 @@ test "a finger that slides a few pixels off a shovel has still tapped it" {
   nudge(visit, right, down)
   expect board(visit).map(row => row[0]) == ["Sandstone", "Malachite", "Red clay", "Chalk"]
 }
+
+fn start_over(visit: Visit) {
+  visit.tab.click("Start over")
+  visit.tab.click("Start a new one")
+  wait(500ms)
+}
+
+test "a finger on a shovel removes it if it goes up to 10 pixels, and otherwise only moves it" {
+  set_time_limit(10m)
+  visit = paused_phone()
+  before = shovels(visit)
+  others = before.filter(row => row.0 != "Azurite")
+  (right, down) = each((-1.0, 0.0), (1.0, 0.0), (0.0, -1.0), (0.0, 1.0))
+  for pixels in [0.0, 6.0, 10.0, 11.0, 15.0] {
+    nudge(visit, right * pixels, down * pixels)
+    after = shovels(visit)
+    if pixels <= 10.0 {
+      expect after == others
+    } else {
+      expect after.map(row => row.1) == before.map(row => row.1)
+        and others.all(row => after.has(row))
+    }
+
+    expect not visit.tab.has_text(css(".strata"), "cut off") and not visit.tab.is_visible("Undo")
+    start_over(visit)
+  }
+}
+
+type Meanwhile = crawl | pan | escape
+
+test "a click removes the shovel that was pressed, as the hint says, whatever moves meanwhile" {
+  set_time_limit(10m)
+  visit = paused()
+  (tab, body) = (visit.tab, vec2(646, 361))
+  tab.focus(css("canvas"))
+  point_at(visit, body)
+  tab.pointer_down()
+  match each(Meanwhile.crawl, :pan, :escape) {
+    :crawl => {
+      tab.press("3")
+      visit.skip(5s)
+      tab.press("p")
+    }
+    :pan => tab.press("left")
+    :escape => for key in ["escape", "left"] { tab.press(key) }
+  }
+
+  wait(300ms)
+  expect hint(visit).starts_with("A shovel on the sandstone")
+  tab.pointer_up()
+  expect board(visit).map(row => row[0]) == ["Malachite", "Red clay", "Azurite", "Chalk"]
+}
