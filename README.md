@@ -15,10 +15,16 @@ An open copper mine in the browser, drawn by WebGPU. Haul trucks spiral in and o
 
 A closed ramp gets no new trucks, but stands until those that were sent by it are out. Until then you can reopen it, by Undo or by drawing just the same ramp, but no other ramp can be drawn across it. The foreman waits 45 seconds of the mine's time before he undoes anything of yours. If a layer needs a shovel and all 14 are out, he takes one from a layer that has several. Start over asks first. Nothing is saved, so a reload loses the mine.
 
+## Pressing a shovel
+- **A shovel is all that's drawn of it** at that moment, with its arm and bucket, and 1.5 pixels beyond. What rock hides doesn't count, but a truck in front of it makes no difference. Where shovels overlap you get the one in front, and so does the keys' cursor.
+- **Where no shovel is drawn,** the nearest one also has the ground within 9 meters of its middle.
+- **A press on a shovel keeps to it,** even if it crawls on or the view moves, and so do the hint and the sign. If the foreman retires it meanwhile, the press does nothing.
+- **A press is a tap until it has gone more than 10 pixels** from where it began, or 4 with a mouse. After that it's a drag. So a finger that slides up to 10 pixels removes the shovel, and one that slides further moves it.
+
 ## Moving a shovel
 A shovel that's picked up works on where it stands, while a marker and the hint show where it would go. A move never changes how many shovels are out, any shovel's Loaded tons, or any ramp.
 
-- **Picking up** goes by what was under the pointer when it was pressed, even if the shovel has crawled on before the drag begins. M does nothing where there's no shovel, or while a ramp is being drawn.
+- **Picking up** by M does nothing where there's no shovel, or while a ramp is being drawn.
 - **Putting it down** on any layer moves it at once, paused or not, to the layer that the hint named. On a ramp that's the ramp's layer, and on a shovel it's the layer which that one digs. It gets the message that a new shovel would get there, but for "Every shovel is out", and the foreman waits his 45 seconds.
 - **Giving up** changes nothing, and the foreman doesn't wait. That's letting go off the layers or outside the picture, pressing Escape, adding a second finger, or moving the pointer while the keys carry it. So is putting down a shovel that the foreman has retired meanwhile.
 - **While it's carried,** Q does nothing. While it's dragged, nor do W, A, S, D, E and M.

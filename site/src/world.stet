@@ -6,7 +6,7 @@ import ./mine/mine { Mine }
 import ./picture/dust { Dust }
 import ./picture/light { Light }
 import ./picture/scene
-import ./play/aim { Sight, aim_at }
+import ./play/aim { Aim, Sight, aim_at }
 import ./play/hand { Hand, Intent, Key, Outcome }
 import ./play/viewpoint { Viewpoint }
 import ./rules/geology { Grade }
@@ -17,13 +17,20 @@ const longest_step: F32 = 0.05
 // This is long enough for the first trucks to have been all the way round.
 const warm_up_steps = 1300
 
-// `pointer` is a place in the window, since the picture can move beneath it. `time` is the seconds
-// that the mine has been watched.
+// Where in the window the pointer went down, and the shovel that was drawn there then. It keeps to
+// that shovel, whatever is under it later.
+data Press { place: Vec2, shovel: Int? }
+
+pub type Drag = look | draw | carry
+
+// `pressed` lasts until the pointer is lifted or begins a drag. `pointer` is a place in the window,
+// since the picture can move beneath it. `time` is the seconds that the mine has been watched.
 pub type World {
   pub readonly mine: Mine,
   pub foreman: Foreman = Foreman(),
   hand: Hand = Hand(),
   pointer: Vec2? = none,
+  pressed: Press? = none,
   dust: Dust = Dust(),
   pub view: Viewpoint,
   time: F64 = 0.0,
@@ -98,7 +105,13 @@ pub fn World.reopen(edit self, ramp: Ramp) -> Bool {
   ramp.is_among(@mine.works.roads.ramps) or @mine.works.roads.open(ramp)
 }
 
-pub fn World.intent(self) -> Intent? { @hand.intent(@mine, @sight()) }
+pub fn World.intent(self) -> Intent? {
+  if @pressed?.shovel is some(id) and not @is_carrying() and not @is_keyed() {
+    return if @mine.works.post(id) is none { :empty_handed } else { :tap(:shovel(id)) }
+  }
+
+  @hand.intent(@mine, @sight())
+}
 
 // Where the pointer is in the picture. A drag goes on beyond the window, but a shovel isn't put
 // where it can't be seen.
@@ -130,8 +143,28 @@ pub fn World.let_go(edit self) {
   @hand.leave()
 }
 
+pub fn World.press_at(edit self, place: Vec2) {
+  claim @is_untouched_since(old self)
+
+  @pressed = Press { place, shovel: @shovel_at(place) }
+}
+
+pub fn World.release(edit self) { @pressed = none }
+
+// A drag carries a shovel that it begins on, and draws a ramp from anywhere else in the pit.
+// Otherwise it moves the view, as a pinch does. It's none unless a press is waiting to become one.
+pub fn World.begin_drag(edit self) -> Drag? {
+  claim @is_untouched_since(old self) and @pressed is none
+  claim if (old @pressed)?.shovel is some(id) { result == :carry and @hand.carried == id }
+
+  press = try @pressed.take()
+  shovel = press.shovel else return if @begin_stroke(press.place) { :draw } else { :look }
+  @pick_up(shovel)
+  :carry
+}
+
 // Returns false if there's no wall there to draw on.
-pub fn World.begin_stroke(edit self, place: Vec2) -> Bool {
+fn World.begin_stroke(edit self, place: Vec2) -> Bool {
   @hand.begin_stroke(@mine, @view.to_picture(place))
 }
 
@@ -146,7 +179,7 @@ pub fn World.shovel_at(self, place: Vec2) -> Int? {
   id
 }
 
-pub fn World.pick_up(edit self, shovel: Int) {
+fn World.pick_up(edit self, shovel: Int) {
   claim @is_untouched_since(old self) and @hand.carried == shovel
 
   @hand.pick_up(shovel)
@@ -177,8 +210,23 @@ spec fn World.has_put_down(self, before: World, outcome: Outcome?) -> Bool {
     }
 }
 
+// Ends a press that hasn't become a drag. `place` is where the pointer was lifted.
 pub fn World.tap(edit self, place: Vec2) -> Outcome? {
-  outcome = try hand.tap(edit @mine, @sight_of(place))
+  // A press on a shovel removes that one if it's still out, and changes nothing else in the mine.
+  claim if (old @pressed)?.shovel is some(id) {
+    @mine.works.posts == (old @mine.works.posts).filter(post => post.id != id)
+      and identical(@mine, Mine { ..old @mine, works: @mine.works })
+      and @mine.works.differs_only_in_posts(old @mine.works)
+  }
+
+  press = try @pressed.take()
+  target: Aim = match press.shovel {
+    some(id) if @mine.works.post(id) is none => return none
+    some(id) => :shovel(id)
+    none => try aim_at(@mine, @sight_of(place))
+  }
+
+  outcome = hand.act_on(edit @mine, target)
   if outcome is not :looked_at_pile(_) { @foreman.stand_back() }
   outcome
 }

@@ -25,6 +25,11 @@ fn on_wall(world: World, level: Level, bearing: F32) -> Vec2 {
   pixel_of(world, world.mine.land.wall(level).point(bearing, 2.5, 0.5))
 }
 
+fn click(edit world: World, place: Vec2) -> Outcome? {
+  world.press_at(place)
+  world.tap(place)
+}
+
 fn drag(edit world: World, shovel: Int, to: Vec2) -> Outcome? {
   world.pick_up(shovel)
   world.point_at(to)
@@ -41,8 +46,8 @@ test "the foreman waits 45 seconds after each kind of order that the player give
   // This gives him something to mend, with no order to hold him back.
   world.mine.works.remove_shovel(2)
   match each(Order.tap, :stroke, :undo, :key, :move, :keyed_move) {
-    :tap =>
-      expect world.tap(pixel_of(world, center_line(world.mine.land, first)[24])) == :closed(first)
+    :tap => expect click(edit world, pixel_of(world, center_line(world.mine.land, first)[24]))
+      == :closed(first)
     :stroke => {
       wall = copy world.mine.land.wall(0)
       expect world.begin_stroke(pixel_of(world, wall.point(30, 2.5, 0.5)))
@@ -69,7 +74,8 @@ test "an Undo doesn't fail because the foreman has already put the ramp back" {
   set_time_limit(2m)
   var world = World(vec2(1280, 640))
   first = copy world.mine.works.roads.ramps[0]
-  expect world.tap(pixel_of(world, center_line(world.mine.land, first)[24])) == :closed(first)
+  expect click(edit world, pixel_of(world, center_line(world.mine.land, first)[24]))
+    == :closed(first)
   expect seconds_until_job(edit world) <= 45 and first.is_among(world.mine.works.roads.ramps)
   expect world.reopen(first)
 }
@@ -118,7 +124,7 @@ test "a click does what was promised, however the view has moved since the point
     else => none
   }
 
-  expect world.tap(pointer) == promised
+  expect click(edit world, pointer) == promised
 }
 
 test "the belts keep to the mine's time, so they feed nothing while it's paused" {
@@ -142,7 +148,7 @@ test "a tap on a pile is no order, so the foreman doesn't wait" {
   set_time_limit(2m)
   var world = World(vec2(1280, 640))
   world.mine.works.remove_shovel(2)
-  expect world.tap(pixel_of(world, Vec3.of(layout.pile_center(5), 0))) == :looked_at_pile(5)
+  expect click(edit world, pixel_of(world, Vec3.of(layout.pile_center(5), 0))) == :looked_at_pile(5)
   expect seconds_until_job(edit world) == 0
 }
 
@@ -247,4 +253,17 @@ test "45 seconds after a move, the foreman puts a new shovel on the layer that w
   }
 
   expect world.advance(0.5, 1) is [:place_shovel(4, _)] and row_of(world, 5).layer == "Azurite"
+}
+
+test "a press on a shovel that the foreman then retires does nothing, and nor does one on an old mine" {
+  var world = young_world()
+  body = pixel_of(world, world.mine.shovels[1].place(world.mine.land) + shading.vec3(0, 0, 5))
+  expect world.tap(body) is none and world.begin_drag() is none
+
+  world.press_at(body)
+  world.mine.works.remove_shovel(2)
+  _ = world.advance(0.05, 0)
+  expect world.intent() == :empty_handed
+  expect world.tap(body) is none and world.mine.works.posts.size == 4
+  expect seconds_until_job(edit world) == 0
 }

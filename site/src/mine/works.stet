@@ -89,6 +89,10 @@ pub spec fn Works.has_lost_nothing(self, before: Works) -> Bool {
     }
 }
 
+pub spec fn Works.differs_only_in_posts(self, before: Works) -> Bool {
+  identical(self, Works { ..before, posts: @posts })
+}
+
 pub fn Works.post(self, id: Int) -> Post? { @posts.first_where(post => post.id == id) }
 
 // How many layers have been dug into.

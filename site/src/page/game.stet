@@ -9,7 +9,7 @@ import widgets/toasts
 import ../play/hand { Key, Outcome }
 import ../play/viewpoint { Focus }
 import ../rules/geology { Grade }
-import ../world { World }
+import ../world { Drag, World }
 import ./report { Report }
 import ./words
 
@@ -83,15 +83,15 @@ pub fn point_at(place: Vec2) {
 
 pub fn let_go() { @world.let_go() }
 
-pub fn begin_stroke(place: Vec2) -> Bool { @world.begin_stroke(place) }
+pub fn press_at(place: Vec2) { @world.press_at(place) }
+
+pub fn release() { @world.release() }
+
+pub fn begin_drag() -> Drag? { @world.begin_drag() }
 
 pub fn end_stroke() {
   if @world.end_stroke() is some(outcome) { announce(outcome) }
 }
-
-pub fn shovel_at(place: Vec2) -> Int? { @world.shovel_at(place) }
-
-pub fn pick_up(shovel: Int) { @world.pick_up(shovel) }
 
 pub fn put_down() {
   if @world.put_down() is some(outcome) { announce(outcome) } else { refresh_hint() }

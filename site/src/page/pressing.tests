@@ -169,6 +169,7 @@ test "a click removes the shovel that was pressed, as the hint says, whatever mo
   set_time_limit(10m)
   visit = paused()
   (tab, body) = (visit.tab, vec2(646, 361))
+  tab.click("Foreman")
   tab.focus(css("canvas"))
   point_at(visit, body)
   tab.pointer_down()

@@ -3,42 +3,30 @@ import browser
 import shading { Vec2, vec2 }
 import extra/gestures
 import extra/zoomable/buttons
+import ../world { Drag }
 import ./game
 
 fn place_of(event: PointerEvent) -> Vec2 { vec2(F32(event.x), F32(event.y)) }
 
-type Drag = look | draw | carry
-
 // Its children are the buttons in its corner.
 pub view Stage(children: view()) {
   var pointers = gestures.Pointers.new()
-
-  // Where the pointer went down, until it has moved far enough to be a drag.
-  var pressed_at: Vec2? = none
-
-  // The shovel that it went down on, which may have crawled away by the time that it's a drag.
-  var pressed_shovel: Int? = none
   var drag = Drag.look
 
   fn press(event: PointerEvent) {
     @pointers.press(event)
-    @pressed_at = if @pointers.count() == 1 and event.button == 0 { place_of(event) } else { none }
-    @pressed_shovel = game.shovel_at(place_of(event))
     @drag = :look
     game.let_go()
-  }
-
-  // A drag carries a shovel that it begins on, and draws a ramp from anywhere else in the pit.
-  // Otherwise it moves the view, as a pinch does.
-  fn begin_drag(start: Vec2) -> Drag {
-    shovel = @pressed_shovel else return if game.begin_stroke(start) { :draw } else { :look }
-    game.pick_up(shovel)
-    :carry
+    if @pointers.count() == 1 and event.button == 0 {
+      game.press_at(place_of(event))
+    } else {
+      game.release()
+    }
   }
 
   fn move(event: PointerEvent) {
     if @pointers.move(event) is some(motion) {
-      if @pressed_at.take() is some(start) { @drag = begin_drag(start) }
+      if game.begin_drag() is some(begun) { @drag = begun }
       if @drag == :look {
         game.let_go()
         return game.move_view(motion)
@@ -57,6 +45,7 @@ pub view Stage(children: view()) {
       game.end_stroke()
     }
 
+    game.release()
     if event.touch { game.let_go() }
   }
 
@@ -72,6 +61,7 @@ pub view Stage(children: view()) {
       on.pointerup={lift(event)}
       on.pointercancel={
         @pointers.cancel(event)
+        game.release()
         game.let_go()
       }
       on.pointerleave={game.let_go()}

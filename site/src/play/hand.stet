@@ -140,9 +140,7 @@ fn Hand.step_round(edit self, from: Cursor, step: Int) {
   if edit @stroke is some(stroke) { stroke.swept += F32(step) }
 }
 
-pub fn tap(edit mine: Mine, sight: Sight) -> Outcome? { act_on(edit mine, try aim_at(mine, sight)) }
-
-fn act_on(edit mine: Mine, aim: Aim) -> Outcome {
+pub fn act_on(edit mine: Mine, aim: Aim) -> Outcome {
   match aim {
     :layer(level, sector) => if mine.works.place_shovel(level, sector) {
       :placed(level)

@@ -16,6 +16,10 @@ fn on_wall(mine: Mine, level: Level, bearing: F32) -> Vec2 {
 
 fn sight_of(point: Vec2) -> Sight { Sight { point, time: 0, pixel: 0.5 } }
 
+fn tap(edit mine: Mine, point: Vec2) -> Outcome? {
+  act_on(edit mine, try aim_at(mine, sight_of(point)))
+}
+
 fn drag(edit mine: Mine, level: Level, from: Int, to: Int) -> Outcome? {
   var hand = Hand()
   hand.begin_stroke(mine, on_wall(mine, level, F32(from)))
@@ -43,13 +47,12 @@ test "a tap places a shovel on a layer, and another takes it away" {
   var mine = opening()
   mine.works.remove_shovel(1)
   mine.step(0.05)
-  expect tap(edit mine, sight_of(on_wall(mine, 0, 30))) == :placed(0)
+  expect tap(edit mine, on_wall(mine, 0, 30)) == :placed(0)
   expect mine.works.posts[4].level == 0 and mine.works.posts[4].sector == 30
 
   mine.step(0.05)
-  expect tap(edit mine, sight_of(project(mine.shovels[4].place(mine.land) + vec3(0, 0, 4))))
-    == :removed
-  expect mine.works.posts.size == 4 and tap(edit mine, sight_of(vec2(100, 0))) is none
+  expect tap(edit mine, project(mine.shovels[4].place(mine.land) + vec3(0, 0, 4))) == :removed
+  expect mine.works.posts.size == 4 and tap(edit mine, vec2(100, 0)) is none
 }
 
 test "a drag draws a ramp that descends the way it was drawn" {
@@ -67,7 +70,7 @@ test "a drag draws a ramp that descends the way it was drawn" {
 test "a tap on a ramp closes it" {
   var mine = opening()
   ramp = copy mine.works.roads.ramps[1]
-  expect tap(edit mine, sight_of(project(aim.center_line(mine.land, ramp)[30]))) == :closed(ramp)
+  expect tap(edit mine, project(aim.center_line(mine.land, ramp)[30])) == :closed(ramp)
   expect not mine.works.roads.serves(1)
 }
 
