@@ -188,3 +188,18 @@ test "a click removes the shovel that was pressed, as the hint says, whatever mo
   tab.pointer_up()
   expect board(visit).map(row => row[0]) == ["Malachite", "Red clay", "Azurite", "Chalk"]
 }
+
+test "the hint keeps up with the sign on each frame, as the picture moves under a resting pointer" {
+  set_time_limit(10m)
+  visit = paused()
+  visit.tab.focus(css("canvas"))
+  visit.point_at(visit.on_wall(4, 0))
+  for key in ["left", "left", "left", "0"] { visit.tab.press(key) }
+  hints = Set.of(List.filled_by(12, _ => {
+    wait(17ms)
+    hint(visit)
+  }))
+
+  // That's less time than there is between two reports, so those alone could only give two.
+  expect hints.size >= 3
+}
