@@ -125,7 +125,7 @@ fn World.sight_of(self, place: Vec2) -> Sight {
   Sight { point: @view.to_picture(place), time: F32(@time), pixel: 1 / @view.lens.scale }
 }
 
-pub fn World.is_carrying(self) -> Bool { @hand.carried is not none }
+fn World.is_carrying(self) -> Bool { @hand.carried is not none }
 
 pub fn World.is_keyed(self) -> Bool { @hand.cursor is not none }
 

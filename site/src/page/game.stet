@@ -186,8 +186,8 @@ task play {
     if now - last_report >= report_interval {
       last_report = now
       refresh()
-    } else if @world.is_carrying() {
-      // The picture can move beneath the pointer, and the shovel may be let go after any frame.
+    } else {
+      // The picture moves beneath the pointer, which may be pressed or let go after any frame.
       refresh_hint()
     }
 
