@@ -1,6 +1,7 @@
 // Scrolling the panel and setting its sliders, by finger.
 import test_tabs { BrowserTab, css, wait }
 import ../visits { open }
+import ./moving { board, toasts }
 
 with test_tabs
 
@@ -123,4 +124,19 @@ test "the keys and the mouse still set a slider after a finger has scrolled from
   tab.point_at("Target grade", 2.0, 12.0)
   tab.pointer_down()
   expect tab.is_visible("Target 0.60%")
+}
+
+// Chromium gives a touch to the picture if it lands within a few pixels of it.
+test "a touch on the panel's very edge gives no order, though the pit goes on behind it" {
+  set_time_limit(10m)
+  visit = open(390, 664, is_phone: true)
+  tab = visit.tab
+  tab.press("p")
+  tab.click("Zoom in")
+  for _ in 0..3 { tab.press_in(css("canvas"), "up") }
+  edge = tab.bounding_box(css(".panel")).y
+  tab.finger_down(page, 60.0, edge + 3.0)
+  tab.finger_move(page, 60.0, edge + 3.0 - each(0.0, 100.0))
+  tab.finger_up()
+  expect toasts(visit) == "" and board(visit).size == 5
 }
