@@ -17,7 +17,9 @@ pub view Stage(children: view()) {
     @pointers.press(event)
     @drag = :look
     game.let_go()
-    if @pointers.count() == 1 and event.button == 0 {
+
+    // A browser also sends here a touch that lands just inside the panel, where it's no order.
+    if @pointers.count() == 1 and event.button == 0 and event.y < event.height {
       game.press_at(place_of(event))
     } else {
       game.release()
