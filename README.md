@@ -11,7 +11,7 @@ An open copper mine in the browser, drawn by WebGPU. Haul trucks spiral in and o
 - **Or use the keys.** W, A, S and D move a cursor over the walls, E does what a click does, and Q begins and finishes a ramp. M picks up the shovel at the cursor, and M or E puts it down.
 - **Set the crusher's target,** the number of trucks and the speed, or switch the foreman or the stockpiles off. P pauses, and goes on at the speed before the pause. A finger sets a slider when it's lifted, or once it has gone 20 pixels more across than up or down. One that scrolls the panel sets nothing.
 - **Point at a stockpile,** or tap it, for its ore and its tons.
-- **Zoom in,** ride along with a truck, or open the dispatcher's board to see why each truck goes where it does.
+- **Zoom in,** ride along with a truck, or open the dispatcher's board to see why each truck goes where it does. On a narrow phone the zoom buttons go up a row. Messages stop short of the buttons, with the newest on top, and any that don't fit can be scrolled to.
 
 A closed ramp gets no new trucks, but stands until those that were sent by it are out. Until then you can reopen it, by Undo or by drawing just the same ramp, but no other ramp can be drawn across it. The foreman waits 45 seconds of the mine's time before he undoes anything of yours. If a layer needs a shovel and all 14 are out, he takes one from a layer that has several. Start over asks first. Nothing is saved, so a reload loses the mine.
 

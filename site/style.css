@@ -9,7 +9,21 @@ main { display: grid; grid-template: minmax(0, 1fr) auto / minmax(0, 1fr); heigh
 .toasts { --toasts-inset: 0.25rem auto auto 27rem; }
 
 @media (max-width: 62rem) {
-  .toasts { --toasts-inset: 5.5rem auto auto 0.25rem; }
+  /* Messages stop short of the picture's buttons, and any more are scrolled to. The picture is at
+     least 52dvh high here. They begin below the hint, unless that leaves no room for one. */
+  .toasts {
+    --buttons-height: 3.25rem;
+    --end: calc(52dvh - var(--buttons-height));
+    --start: clamp(0rem, var(--end) - 6rem, 5.5rem);
+    --toasts-inset: var(--start) auto auto 0.25rem;
+    max-height: calc(var(--end) - var(--start)) !important;
+    overflow-y: auto;
+  }
+}
+
+/* The buttons may take two rows here. */
+@media (max-width: 26rem) {
+  .toasts { --buttons-height: 5.5rem; }
 }
 
 /* The mine stays in view beside the board, so that its trucks can be matched with the figures. It's

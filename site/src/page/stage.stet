@@ -74,12 +74,14 @@ pub view Stage(children: view()) {
       <h1>"Trucks in the Striped Pit"</h1>
       <p id="hint">{game.hint}</p>
     </header>
-    <div class="extras">children()</div>
-    <buttons.Buttons
-      can_zoom_in={true}
-      can_zoom_out={game.focus != :whole_mine}
-      on.zoom={game.zoom(value)}
-    />
+    <div class="corners">
+      <div class="extras">children()</div>
+      <buttons.Buttons
+        can_zoom_in={true}
+        can_zoom_out={game.focus != :whole_mine}
+        on.zoom={game.zoom(value)}
+      />
+    </div>
     if game.has_gpu == false {
       <p class="notice">"The picture needs a browser that has WebGPU."</p>
     }
