@@ -56,7 +56,7 @@ These are the scores if the foreman runs the mine, and the target is set as it o
 | 2.20% | 10 to 18% | Under 5% |
 
 ## The rules
-These are **proved.** They're about the mine's books, which are in whole numbers. They don't cover the picture, the figures as they're printed, or how a click, a touch or a key becomes an order. REVIEWS.md lists bugs in that last part.
+These are **proved.** They're about the mine's books, which are in whole numbers. They don't cover the picture, the figures as they're printed, or what a click, a touch or a key lands on. REVIEWS.md lists bugs in the keys that are still open.
 - **Every ton dug is in a truck, a heap, a pile or the crusher.** That holds for each layer by itself, and the tons dug are measured from the hole. No ore is ever on a heap, and no waste in the crusher. The ledger's five totals add up.
 - **A pile holds only its own ore, and never over 10,000 tons.**
 - **The blend is the exact weighted mix of the loads crushed,** from trucks and belts alike, both since the start and over the last 24. Each of those two readings is rounded once, to the nearest hundredth of a percent. A mix can't be richer or poorer than every load in it.
@@ -69,10 +69,11 @@ These are **proved.** They're about the mine's books, which are in whole numbers
 - **A shovel fills a truck to the size that it's told,** and only leaves it short when its layer has no more rock that may be dug.
 - **A move never changes how many shovels are out, any shovel's Loaded tons, or any ramp.** Along its own layer, only the shovel's place changes. On another, it starts level: no load dug before the move counts toward its Behind.
 - **A shovel that's put down, by the pointer or the keys, is on the layer that the hint names at that moment.** If the hint names no layer, or the move is given up, the mine and the foreman are just as they were. Picking a shovel up and carrying it don't change them either.
+- **Once a press has landed on a shovel, a tap removes that one and changes nothing else in the mine,** wherever it's lifted. A drag picks that one up. Finding the shovel, and that the press lasts until it's lifted or dragged, are only tested.
 - **A truck isn't loaded if its shovel has been removed, or is now on another layer.** That its load then comes from its own shovel's layer is only tested.
 - **No wall is undercut.** Each stays 21 meters inside the one above, which leaves room for a road.
 
-The claims about sending a truck, and about when it may be loaded, are in haulage.stet, where every trip begins today. The one about filling it is on `Works.load`. Those about what's crushed and scored are on `Works.unload` and `Works.run_belts`, which are the only ways to the crusher today. Those about a move are on `World.put_down`, `World.press` and `words.hint`. Those about tons, piles, standing ramps and walls are on types, so they cover any code that's added.
+The claims about sending a truck, and about when it may be loaded, are in haulage.stet, where every trip begins today. The one about filling it is on `Works.load`. Those about what's crushed and scored are on `Works.unload` and `Works.run_belts`, which are the only ways to the crusher today. Those about a press are on `World.tap` and `World.begin_drag`. Those about a move are on `World.put_down`, `World.press` and `words.hint`. Those about tons, piles, standing ramps and walls are on types, so they cover any code that's added.
 
 These are **only tested:**
 - That a truck drives the route that it was given, stays within a meter of the ground, and is loaded by the shovel that it was sent to, which is told its right size. After random changes to the ramps and shovels, every truck still delivers its load and gets home, and every closed ramp goes.
@@ -83,7 +84,9 @@ These are **only tested:**
 - That routes are the shortest, on up to three walls.
 - That the foreman waits for you, and that he finishes the mine: at all 33 targets and from random shovels and ramps if loads are delivered at once, and at those five with trucks on the road.
 - That a click does what the hint promised, and that the keys can draw any ramp.
-- Which shovel a click, a drag or M takes and which layer is under the pointer, that the hint on the screen keeps up while the view moves, and that Escape, a second finger and an interrupted touch give up a move.
+- Which shovel a click, a drag or M takes. That's checked against the painted pieces of random crowds of shovels, at any swing and zoom, and against the GPU's own pixels for the five that a mine opens with. The 10 pixel limit of a finger's tap is tested too.
+- That scrolling the panel sets nothing, from any control that's in view on three phones, and that neither a button nor a message covers the picture's buttons, in 21 sizes of window. The phones are Chromium's touch emulation.
+- Which layer is under the pointer, that the hint on the screen keeps up while the view moves, and that Escape, a second finger and an interrupted touch give up a move.
 - That a moved shovel is drawn at its new place at once, gets the same message as a new one, and on another layer is then dispatched as a new one would be. Trucks follow it along its own layer, and otherwise climb out empty, even if it comes back.
 - What the page shows. Tests read its figures, and look in its picture for the layers, tiers, ramps, trucks, loads, shovels, signs, the marker of a move, buildings, the malachite's pile and belt, trees, lamps and lake. They check that no label of the panel or the board is cut short at 1200, 390 or 320 pixels wide. Nothing checks how shadows and dust look.
 
@@ -103,4 +106,4 @@ It's all in site/src. Start with world.stet.
 | play | What the pointer and the keys do, and where the view is |
 | page | The page's state, its panel and its words |
 
-The page uses Stet's look, icons, dialogs, toasts, tooltips, shortcuts, data table and gestures. Of extra/zoomable it uses just the buttons, since that scales an element, and the canvas has to be redrawn to stay sharp. A shovel is dragged by gestures and not extra/sortable, which puts elements in order, since it's only drawn on the canvas. The layers' shares are a bar chart, and the five totals a list, so they aren't data tables.
+The page uses Stet's look, icons, dialogs, toasts, tooltips, shortcuts, data table and gestures. Of extra/zoomable it uses just the buttons, since that scales an element, and the canvas has to be redrawn to stay sharp. A shovel is dragged by gestures and not extra/sortable, which puts elements in order, since it's only drawn on the canvas. The sliders are the browser's own, since widgets/range_slider has two thumbs. The layers' shares are a bar chart, and the five totals a list, so they aren't data tables.

@@ -1,5 +1,7 @@
 # Reviews
 
+Bugs 1, 2, 5, 6 and 7 below have been fixed. Bugs 3, 4 and 8 are still open.
+
 ## 2027-01-09, after "Move a shovel by dragging it"
 
 ### What I tried

@@ -56,7 +56,8 @@ pub fn draw(edit pass: RenderPass, land: Land, light: Light) {
   }
 }
 
-// Whether the pit's rock that's painted at a point is surely over this height, however its crags lie.
+// Whether the pit's rock that's painted at a point is surely over this height, however its crags
+// lie.
 pub fn is_higher_at(land: Land, point: Vec2, height: F32) -> Bool {
   for level in 0..layer_count {
     wall = land.wall(level)
@@ -118,7 +119,11 @@ fn Painter.corner_spot(self, ribbon: Ribbon, corner: u16) -> Spot {
   drop: F32 = if edge == 0 { 1 } else if edge <= 2 { rib.drop } else { 0 }
   beyond = slope_run * drop + (if edge <= 1 { ramp_width * rib.road } else { 0 })
   crags = noise(heading_of(bearing) * rib.radius * 0.16 + vec2(ring.top, drop * 1.5)) * 2 - 1
-  at = if edge == 4 { @back_edge(bearing) } else { ring.point(bearing, beyond + crags * crag_size, drop) }
+  at = if edge == 4 {
+    @back_edge(bearing)
+  } else {
+    ring.point(bearing, beyond + crags * crag_size, drop)
+  }
 
   from_center = (at.xy() - ring.center).length()
   Spot {

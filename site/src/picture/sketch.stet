@@ -2,7 +2,9 @@
 // ones.
 import gpu
 import graphics { Fragment, Output, PipelineOptions, RenderPass, Texture }
-import shading { Rgb, Rgba, Vec2, Vec3, black, clamp, noise, saturate, smoothstep, sqrt, vec2, vec3 }
+import shading {
+  Rgb, Rgba, Vec2, Vec3, black, clamp, noise, saturate, smoothstep, sqrt, vec2, vec3,
+}
 import ./lens { project, squash }
 import ./light { Light }
 
@@ -28,7 +30,12 @@ pub fn Piece.place_near(self, point: Vec2) -> (Vec3, F32)? {
   area = across.cross(down)
   if area.abs() < 0.001 { return none }
   uv = vec2(offset.cross(down), across.cross(offset)) / area
-  inside = if @cut == :square { uv.map(part => clamp(part, -1, 1)) } else { uv / max(uv.length(), 1) }
+  inside = if @cut == :square {
+    uv.map(part => clamp(part, -1, 1))
+  } else {
+    uv / max(uv.length(), 1)
+  }
+
   place = @center + @across * inside.x + @down * inside.y
   (place, if inside == uv { 0 } else { (project(place) - point).length() })
 }
@@ -65,7 +72,11 @@ pub fn Pose.hinged(self, hinge: Vec3, angle: F32) -> Pose {
 }
 
 // Shadows are kept apart, so that none falls across the thing next to it.
-pub type Sketch { pub readonly light: Light, shadows: List<Piece> = [], pub readonly pieces: List<Piece> = [] }
+pub type Sketch {
+  pub readonly light: Light,
+  shadows: List<Piece> = [],
+  pub readonly pieces: List<Piece> = [],
+}
 
 pub fn Sketch.new(light: Light) -> Sketch { Sketch { light } }
 
