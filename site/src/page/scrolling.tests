@@ -15,14 +15,14 @@ fn sliders(tab: BrowserTab) -> List<Text> {
 
 const as_opened: List<Text> = ["Target 1.10%", "30 trucks", "11000", "30"]
 
-fn scrolled(tab: BrowserTab) -> F64 {
-  tab.bounding_box(css(".panel")).y - tab.bounding_box(css(".blend")).y
-}
+// The top of what's in the panel, which goes up as it's scrolled.
+fn top(tab: BrowserTab) -> F64 { tab.bounding_box(css(".blend")).y }
 
 test "a swipe up from a slider's track scrolls the panel, and sets nothing" {
   set_time_limit(10m)
   visit = open(390, 664, is_phone: true)
   (tab, (x, y)) = (visit.tab, each((330.0, 496.0), (284.0, 580.0)))
+  at_rest = top(tab)
   tab.finger_down(page, x, y)
   for up in [5.0, 20.0, 100.0] {
     expect sliders(tab) == as_opened
@@ -31,7 +31,7 @@ test "a swipe up from a slider's track scrolls the panel, and sets nothing" {
 
   tab.finger_up()
   wait(300ms)
-  expect scrolled(tab) > 50.0 and sliders(tab) == as_opened
+  expect top(tab) < at_rest - 50.0 and sliders(tab) == as_opened
 
   tab.press("3")
   visit.skip(15s)
@@ -56,11 +56,11 @@ fn settings(tab: BrowserTab) -> List<Text> {
   sliders(tab) + tab.texts(css(`.panel [aria-pressed="true"], .panel label:has(:checked), dialog`))
 }
 
-// Each is the places that a finger goes by, from where it lands. Two are barely more up than
+// Each is the places that a finger goes by, from where it lands. Two begin barely more up than
 // across, one is straight, and two wander along a track first.
 const swipes: List<List<(F64, F64)>> = [
-  [(30.0, -32.0)],
-  [(-30.0, -32.0)],
+  [(30.0, -32.0), (30.0, -60.0)],
+  [(-30.0, -32.0), (-30.0, -60.0)],
   [(0.0, -60.0)],
   [(-12.0, 0.0), (-12.0, -60.0)],
   [(8.0, 2.0), (12.0, -20.0), (-70.0, -60.0)],
@@ -71,7 +71,7 @@ test "no touch that scrolls the panel sets anything for a moment, whatever contr
   (width, height) = each((390, 664), (320, 640), (844, 390))
   tab = open(width, height, is_phone: true).tab
   tab.press("p")
-  (before, panel) = (settings(tab), tab.bounding_box(css(".panel")))
+  (before, at_rest, panel) = (settings(tab), top(tab), tab.bounding_box(css(".panel")))
   in_view = tab.bounding_boxes(css(".panel :is(input, button)"))
     .filter(control => control.y + control.height / 2.0 < F64(height))
   expect not in_view.is_empty()
@@ -88,12 +88,12 @@ test "no touch that scrolls the panel sets anything for a moment, whatever contr
 
       expect settings(tab) == before
       tab.finger_up()
-      expect scrolled(tab) > 0.0 and settings(tab) == before
+      expect top(tab) < at_rest and settings(tab) == before
 
       tab.finger_down(page, 5.0, panel.y + 20.0)
       tab.finger_move(page, 5.0, panel.y + 150.0)
       tab.finger_up()
-      expect scrolled(tab) < 0.0
+      expect top(tab) == at_rest
     }
   }
 }
@@ -101,11 +101,12 @@ test "no touch that scrolls the panel sets anything for a moment, whatever contr
 test "a second finger that lands on a slider while the panel is scrolling sets nothing" {
   set_time_limit(10m)
   tab = open(390, 664, is_phone: true).tab
+  at_rest = top(tab)
   tab.finger_down(page, 60.0, 440.0)
-  tab.finger_move(page, 60.0, 400.0)
+  tab.finger_move(page, 60.0, 380.0)
   track = tab.bounding_box("Target grade")
   tab.finger_down(page, 330.0, track.y + track.height / 2.0, finger: 2)
-  expect scrolled(tab) > 0.0 and sliders(tab) == as_opened
+  expect top(tab) < at_rest and sliders(tab) == as_opened
 
   tab.finger_up(finger: 2)
   tab.finger_up()
