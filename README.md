@@ -24,9 +24,9 @@ A closed ramp gets no new trucks, but stands until those that were sent by it ar
 ## Moving a shovel
 A shovel that's picked up works on where it stands, while a marker and the hint show where it would go. A move never changes how many shovels are out, any shovel's Loaded tons, or any ramp.
 
-- **Picking up** by M does nothing where there's no shovel, or while a ramp is being drawn.
+- **Picking up** by M does nothing where there's no shovel, or while the keys are drawing a ramp.
 - **Putting it down** on any layer moves it at once, paused or not, to the layer that the hint named. On a ramp that's the ramp's layer, and on a shovel it's the layer which that one digs. It gets the message that a new shovel would get there, but for "Every shovel is out", and the foreman waits his 45 seconds.
-- **Giving up** changes nothing, and the foreman doesn't wait. That's letting go off the layers or outside the picture, pressing Escape, adding a second finger, or moving the pointer while the keys carry it. So is putting down a shovel that the foreman has retired meanwhile.
+- **Giving up** changes nothing, and the foreman doesn't wait. That's letting go off the layers or outside the picture, pressing Escape, putting a second finger on the picture, or moving the pointer while the keys carry it. So is putting down a shovel that the foreman has retired meanwhile.
 - **While it's carried,** Q does nothing. While it's dragged, nor do W, A, S, D, E and M.
 - **Along its own layer,** its row on the board stays as it was, and the trucks on their way follow it round the bench.
 - **On another layer** it keeps its Loaded tons, and starts level as a new shovel does. The trucks that were on their way no longer count as coming, and climb out empty, as if it had been removed. That's so even if it's moved back before they arrive.
@@ -53,10 +53,10 @@ These are the scores if the foreman runs the mine, and the target is set as it o
 | 1.10%, the usual | About 87%. The blend is never off target until the end | About 76% |
 | 1.25% | About 96% | About 92% |
 | 1.50% | 80 to 86% | 31 to 49% |
-| 2.20% | 10 to 18% | Under 5% |
+| 2.20% | 9 to 19% | Under 5% |
 
 ## The rules
-These are **proved.** They're about the mine's books, which are in whole numbers. They don't cover the picture, the figures as they're printed, or what a click, a touch or a key lands on. REVIEWS.md lists bugs in the keys that are still open.
+These are **proved.** They're about the mine's books, which are in whole numbers. They don't cover the picture, the figures as they're printed, or what a click, a touch or a key lands on.
 - **Every ton dug is in a truck, a heap, a pile or the crusher.** That holds for each layer by itself, and the tons dug are measured from the hole. No ore is ever on a heap, and no waste in the crusher. The ledger's five totals add up.
 - **A pile holds only its own ore, and never over 10,000 tons.**
 - **The blend is the exact weighted mix of the loads crushed,** from trucks and belts alike, both since the start and over the last 24. Each of those two readings is rounded once, to the nearest hundredth of a percent. A mix can't be richer or poorer than every load in it.
@@ -93,6 +93,13 @@ These are **only tested:**
 No proof says that the code never panics. Indexes and arithmetic that the compiler can't prove safe are checked as it runs.
 
 The gate is `stet prove --thorough`, and then `stet test --thorough --scripts`.
+
+## Known limits
+- A message that appears under a resting mouse cancels what the keys are doing.
+- Pressing M while the mouse is drawing a ramp drops the ramp.
+- Holding P down pauses and goes on over and over, and holding R does the same with Ride along.
+- A press on clear ground acts on what's under it when it's lifted, even a shovel that has crawled there.
+- Phones were only tried in Chromium's emulation.
 
 ## The code
 It's all in site/src. Start with world.stet.
