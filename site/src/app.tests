@@ -7,12 +7,10 @@ import ./picture/machines
 import ./picture/plant
 import ./picture/scenery
 import ./play/aim
-import ./rules/geology { Level, layers }
+import ./samples { body_of, on_wall, rock_color }
 import ./visits { Visit, open }
 
 with test_tabs
-
-fn rock(level: Level) -> Rgb { srgb(layers[level].color) }
 
 test "the pit is striped, and the heaps have its waste upside down" {
   set_time_limit(10m)
@@ -23,8 +21,8 @@ test "the pit is striped, and the heaps have its waste upside down" {
   // A truck or a ramp may be in front of any one spot.
   for level in 0..5 {
     faces = [F32(31), 34, 38, 41].map(bearing => land.wall(level).point(bearing, 1, 0.2))
-    expect faces.count(face => visit.shows(face, rock(level))) >= 2
-    expect faces.count(face => visit.shows(face, rock(level + 1))) <= 1
+    expect faces.count(face => visit.shows(face, rock_color(level))) >= 2
+    expect faces.count(face => visit.shows(face, rock_color(level + 1))) <= 1
   }
 
   for heap in 0..2 {
@@ -32,7 +30,7 @@ test "the pit is striped, and the heaps have its waste upside down" {
       faces = [F32(8), 11, 14, 17].map(
         bearing => land.rings[tier_index(heap, tier)].point(bearing, 1, 0.2)
       )
-      expect faces.count(face => visit.shows(face, rock(tier_levels[tier]))) >= 2
+      expect faces.count(face => visit.shows(face, rock_color(tier_levels[tier]))) >= 2
     }
   }
 }
@@ -49,13 +47,13 @@ test "trucks are drawn where they are, with their loads, and so are the shovels"
     if visit.shows(pose.point(vec3(4.2, 0, 5.5)), machines.truck_paint) { cabs_seen += 1 }
     if load.tons == 0 { continue }
     loaded += 1
-    if visit.shows(pose.point(vec3(-1.5, 0, 6.5)), rock(load.level)) { loads_seen += 1 }
+    if visit.shows(pose.point(vec3(-1.5, 0, 6.5)), rock_color(load.level)) { loads_seen += 1 }
   }
 
   // Some are behind a wall or another truck.
   expect loaded > 8 and loads_seen * 4 >= loaded * 3 and cabs_seen * 3 >= mine.fleet * 2
   expect mine.shovels.count(
-    shovel => visit.shows(shovel.place(mine.land) + vec3(0, 0, 6), machines.shovel_paint)
+    shovel => visit.shows(body_of(visit.twin, shovel), machines.shovel_paint)
   ) >= 3
 }
 
@@ -69,7 +67,8 @@ test "the plain has its buildings, its ore pile and its trees, but none stands i
   expect visit.shows(Vec3.of(layout.crossroads + vec2(-21, -14), 22), plant.roofing)
 
   pile = List.filled_by(20, k => plant.pile_center() + vec3(F32(k % 5 - 2) * 5, 0, F32(k / 5) * 5))
-  expect pile.any(at => visit.shows(at, rock(1))) and pile.any(at => visit.shows(at, rock(3)))
+  expect pile.any(at => visit.shows(at, rock_color(1)))
+    and pile.any(at => visit.shows(at, rock_color(3)))
 
   trees = scenery.features.filter(
     tree => tree.kind == :tree and -300 < tree.at.x < 180 and tree.at.y.abs() < 200
@@ -143,7 +142,9 @@ test "the mine carries on when the GPU is lost, and is drawn again when it's bac
   visit.skip(4s)
   visit.draw()
   expect visit.tab.is_visible("12 trucks")
-  expect [F32(37), 39, 41].any(bearing => visit.shows(visit.on_wall(2, bearing), rock(2)))
+  expect [F32(37), 39, 41].any(
+    bearing => visit.shows(on_wall(visit.twin, 2, bearing), rock_color(2))
+  )
 }
 
 test "a browser without WebGPU is told so" {

@@ -1,8 +1,7 @@
 // Helpers for tests that open the page and look at its picture.
 import shading { Rgb, Vec2, Vec3, srgb, vec2 }
 import test_tabs { BrowserTab, css, open_blank_tab, wait }
-import ./picture/lens { project }
-import ./rules/geology { Level }
+import ./samples { pixel_of }
 import ./world { World }
 
 // A tab, and a copy of the world that it opens with, which says where things ought to be drawn.
@@ -26,14 +25,8 @@ pub fn Visit.draw(self) {
   @tab.set_gpu_drawing(false)
 }
 
-// Where a place ought to be drawn, in pixels from the canvas's top left corner.
-pub fn Visit.pixel_of(self, place: Vec3) -> Vec2 {
-  view = @twin.view
-  (project(place) - view.lens.center) * view.lens.scale + view.window / 2
-}
-
 // The color where a place was last drawn, with channels from 0.0 to 1.0 as in CSS.
-pub fn Visit.color_at(self, place: Vec3) -> Rgb { @color_at_pixel(@pixel_of(place)) }
+pub fn Visit.color_at(self, place: Vec3) -> Rgb { @color_at_pixel(pixel_of(@twin, place)) }
 
 pub fn Visit.color_at_pixel(self, at: Vec2) -> Rgb {
   seen = @tab.color_at(css("canvas"), F64(at.x), F64(at.y))
@@ -53,7 +46,7 @@ fn proportions(color: Rgb) -> Vec3 {
 pub fn Visit.shows(self, place: Vec3, paint: Rgb) -> Bool { looks_like(@color_at(place), paint) }
 
 pub fn Visit.point_at(self, place: Vec3) {
-  at = @pixel_of(place)
+  at = pixel_of(@twin, place)
   @tab.point_at(css("canvas"), F64(at.x), F64(at.y))
 }
 
@@ -61,11 +54,6 @@ pub fn Visit.tap(self, place: Vec3) {
   @point_at(place)
   @tab.pointer_down()
   @tab.pointer_up()
-}
-
-// A place halfway down a wall of the pit.
-pub fn Visit.on_wall(self, level: Level, bearing: F32) -> Vec3 {
-  @twin.mine.land.wall(level).point(bearing, 2.5, 0.5)
 }
 
 // Lets a long time pass cheaply, with few frames and no GPU to send them to.

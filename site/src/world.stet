@@ -28,7 +28,7 @@ pub type Drag = look | draw | carry
 pub type World {
   pub readonly mine: Mine,
   pub foreman: Foreman = Foreman(),
-  hand: Hand = Hand(),
+  pub readonly hand: Hand = Hand(),
   pointer: Vec2? = none,
   pressed: Press? = none,
   dust: Dust = Dust(),
@@ -43,7 +43,11 @@ pub fn World.new(window: Vec2) -> World {
   var mine = Mine(foreman.going_concern())
   for _ in 0..warm_up_steps { mine.step(longest_step) }
   mine.hand_over()
-  World { view: Viewpoint(mine.land, window), mine }
+  World.of(mine, window)
+}
+
+pub fn World.of(take mine: Mine, window: Vec2, time: F64 = 0.0) -> World {
+  World { view: Viewpoint(mine.land, window), mine, time }
 }
 
 pub fn World.resize(edit self, window: Vec2) { @view.resize(@mine.land, window) }

@@ -1,17 +1,13 @@
 import shading { Vec3, vec2 }
 import ./land/layout
-import ./mine/works { usual_works }
 import ./page/report { Report, status_of }
 import ./page/words
-import ./picture/lens { project }
 import ./play/aim { center_line }
 import ./rules/geology { Level, layers }
 import ./rules/stock { Tonnage }
 import ./rules/trials { malachite }
-
-pub fn pixel_of(world: World, place: Vec3) -> Vec2 {
-  view = world.view
-  (project(place) - view.lens.center) * view.lens.scale + view.window / 2
+import ./samples {
+  body_of, body_on, click, drag, hold, on_wall, pixel_of, usual_window, usual_works, young_world,
 }
 
 // How many whole seconds go by before the foreman does a job.
@@ -21,41 +17,21 @@ fn seconds_until_job(edit world: World) -> Int {
   seconds
 }
 
-fn on_wall(world: World, level: Level, bearing: F32) -> Vec2 {
-  pixel_of(world, world.mine.land.wall(level).point(bearing, 2.5, 0.5))
-}
-
-fn click(edit world: World, place: Vec2) -> Outcome? {
-  world.press_at(place)
-  world.tap(place)
-}
-
-fn drag(edit world: World, shovel: Int, to: Vec2) -> Outcome? {
-  world.pick_up(shovel)
-  world.point_at(to)
-  world.put_down()
-}
-
 type Order = tap | stroke | undo | key | move | keyed_move
 
 test "the foreman waits 45 seconds after each kind of order that the player gives" {
   set_time_limit(2m)
-  var world = World(vec2(1280, 640))
+  var world = World(usual_window)
   (first, last) = (copy world.mine.works.roads.ramps[0], copy world.mine.works.roads.ramps[4])
 
   // This gives him something to mend, with no order to hold him back.
   world.mine.works.remove_shovel(2)
   match each(Order.tap, :stroke, :undo, :key, :move, :keyed_move) {
-    :tap => expect click(edit world, pixel_of(world, center_line(world.mine.land, first)[24]))
-      == :closed(first)
-    :stroke => {
-      wall = copy world.mine.land.wall(0)
-      expect world.begin_stroke(pixel_of(world, wall.point(30, 2.5, 0.5)))
-      world.point_at(pixel_of(world, wall.point(26, 2.5, 0.5)))
-      expect world.end_stroke() is some(:built(_))
-    }
+    :tap => expect click(edit world, center_line(world.mine.land, first)[24]) == :closed(first)
+    :stroke =>
+      expect drag(edit world, [on_wall(world, 0, 30), on_wall(world, 0, 26)]) is some(:built(_))
     :key => expect world.press(:tap) is none and world.press(:tap) == :placed(0)
-    :move => expect drag(edit world, 1, on_wall(world, 0, 30)) == :moved(0)
+    :move => expect drag(edit world, [body_on(world, 0), on_wall(world, 0, 30)]) == :moved(0)
     :keyed_move => {
       world.mine.move_shovel(1, 0, 30)
       for key in [Key.carry, :carry, :clockwise] { expect world.press(key) is none }
@@ -72,10 +48,9 @@ test "the foreman waits 45 seconds after each kind of order that the player give
 
 test "an Undo doesn't fail because the foreman has already put the ramp back" {
   set_time_limit(2m)
-  var world = World(vec2(1280, 640))
+  var world = World(usual_window)
   first = copy world.mine.works.roads.ramps[0]
-  expect click(edit world, pixel_of(world, center_line(world.mine.land, first)[24]))
-    == :closed(first)
+  expect click(edit world, center_line(world.mine.land, first)[24]) == :closed(first)
   expect seconds_until_job(edit world) <= 45 and first.is_among(world.mine.works.roads.ramps)
   expect world.reopen(first)
 }
@@ -83,23 +58,13 @@ test "an Undo doesn't fail because the foreman has already put the ramp back" {
 type Glance = pan(right: i8, down: i8) | zoom(tenths: u8) | ride | resize(u8) | wait
 type Glances = List<Glance> where it.size <= 5
 
-pub fn world_of(take mine: Mine, time: F32 = 0) -> World {
-  World { view: Viewpoint(mine.land, vec2(1280, 640)), mine, time }
-}
-
-pub fn young_world() -> World {
-  var mine = Mine(foreman.going_concern())
-  for _ in 0..20 { mine.step(0.05) }
-  world_of(mine)
-}
-
 fn look_about(edit world: World, pointer: Vec2, glances: Glances) {
   for glance in glances {
     match glance {
       :pan(right, down) => world.move_view(pointer, vec2(F32(right), F32(down)) * 4, 1)
       :zoom(tenths) => world.move_view(vec2(640, 320), Vec2.zero(), F32(tenths) / 10)
       :ride => world.ride_along()
-      :resize(shrink) => world.resize(vec2(1280, 640) - F32(shrink))
+      :resize(shrink) => world.resize(usual_window - F32(shrink))
       :wait => _ = world.advance(0.25, 1)
     }
   }
@@ -112,7 +77,7 @@ test "a click does what was promised, however the view has moved since the point
 ) {
   set_time_limit(2m)
   var world = young_world()
-  pointer = on_wall(world, level % 6, F32(bearing))
+  pointer = pixel_of(world, on_wall(world, level % 6, F32(bearing)))
   world.point_at(pointer)
   look_about(edit world, pointer, glances)
 
@@ -124,12 +89,12 @@ test "a click does what was promised, however the view has moved since the point
     else => none
   }
 
-  expect click(edit world, pointer) == promised
+  world.press_at(pointer)
+  expect world.tap(pointer) == promised
 }
 
 test "the belts keep to the mine's time, so they feed nothing while it's paused" {
-  mine = Mine(usual_works(piles: [malachite(5000)]))
-  var world = World { view: Viewpoint(mine.land, vec2(1280, 640)), mine }
+  var world = World.of(Mine(usual_works(piles: [malachite(5000)])), usual_window)
   world.set_target(6_000)
   (speed, tons_left) = each((0, 5000), (1, 4800), (3, 4400), (8, 3200))
   for _ in 0..9 { _ = world.advance(0.26, speed) }
@@ -138,7 +103,7 @@ test "the belts keep to the mine's time, so they feed nothing while it's paused"
 
 test "a mine opens as it did before it had piles, with them empty and no score" {
   set_time_limit(2m)
-  mine = copy World(vec2(1280, 640)).mine
+  mine = copy World(usual_window).mine
   expect mine.works.stock.tonnage()
     == Tonnage { dug: 57_000, in_trucks: 3_360, in_heaps: 33_940, in_piles: 0, crushed: 19_700 }
   expect mine.works.uses_piles and mine.works.score.percent() is none and mine.age == 0.0
@@ -146,9 +111,9 @@ test "a mine opens as it did before it had piles, with them empty and no score" 
 
 test "a tap on a pile is no order, so the foreman doesn't wait" {
   set_time_limit(2m)
-  var world = World(vec2(1280, 640))
+  var world = World(usual_window)
   world.mine.works.remove_shovel(2)
-  expect click(edit world, pixel_of(world, Vec3.of(layout.pile_center(5), 0))) == :looked_at_pile(5)
+  expect click(edit world, Vec3.of(layout.pile_center(5), 0)) == :looked_at_pile(5)
   expect seconds_until_job(edit world) == 0
 }
 
@@ -160,16 +125,16 @@ test "a shovel goes to the layer that the hint named, or else nothing changes" (
 ) {
   set_time_limit(2m)
   var world = young_world()
-  (id, pointer) = (Int(shovel % 5) + 1, on_wall(world, level % 6, F32(bearing)))
-  world.pick_up(id)
-  world.point_at(pointer)
-  look_about(edit world, pointer, glances)
+  (carried, to) = (copy world.mine.shovels[shovel % 5], on_wall(world, level % 6, F32(bearing)))
+  hold(edit world, [body_of(world, carried), to])
+  look_about(edit world, pixel_of(world, to), glances)
 
   hint = words.hint(world.mine, world.intent(), world.view.focus, false)
   before = copy world.mine.works
   outcome = world.put_down()
   match layers.find_where(layer => hint.contains(layer.name.lower_ascii())) {
-    some(named) => expect outcome == :moved(named) and world.mine.works.post(id)?.level == named
+    some(named) =>
+      expect outcome == :moved(named) and world.mine.works.post(carried.id)?.level == named
     none => expect outcome is none and world.mine.works.posts == before.posts
   }
 
@@ -179,24 +144,26 @@ test "a shovel goes to the layer that the hint named, or else nothing changes" (
 test "a shovel can be put on another, which gives the layer that it digs" {
   var world = young_world()
   for other in copy world.mine.shovels {
-    body = pixel_of(world, other.place(world.mine.land) + shading.vec3(0, 0, 5))
-    expect world.shovel_at(body) == other.id
+    body = body_of(world, other)
+    expect world.shovel_at(pixel_of(world, body)) == other.id
     var trial = copy world
-    expect drag(edit trial, 1, body) == :moved(other.level)
+    expect drag(edit trial, [body_on(world, 0), body]) == :moved(other.level)
   }
 }
 
 test "a shovel isn't put on a layer that's outside the window" {
   var world = young_world()
-  world.move_view(on_wall(world, 3, 36), Vec2.zero(), 6)
+  world.move_view(pixel_of(world, on_wall(world, 3, 36)), Vec2.zero(), 6)
   below = on_wall(world, 1, 12)
-  expect below.y > 640 and drag(edit world, 4, below) is none
+  hold(edit world, [body_on(world, 3), below])
+  expect world.intent() == :carry(4, none)
+  expect pixel_of(world, below).y > 640 and world.put_down() is none
 }
 
 test "a move that's given up is no order, so the foreman doesn't wait" {
   var world = young_world()
   world.mine.works.remove_shovel(2)
-  expect drag(edit world, 1, pixel_of(world, Vec3.zero())) is none
+  expect drag(edit world, [body_on(world, 0), Vec3.zero()]) is none
   expect seconds_until_job(edit world) == 0
 }
 
@@ -204,8 +171,8 @@ test "letting go of a shovel that the foreman has retired changes nothing" {
   var world = young_world()
   world.mine.works.remove_shovel(1)
   while world.mine.works.place_shovel(3, 0) {}
-  world.pick_up(15)
-  world.point_at(on_wall(world, 2, 38))
+  world.mine.settle(0)
+  hold(edit world, [body_of(world, world.mine.shovels[13]), on_wall(world, 2, 38)])
   expect world.advance(0.05, 1) == [:retire_shovel(15)]
   expect words.hint(world.mine, world.intent(), :whole_mine, false)
     == "The foreman has retired that shovel."
@@ -217,7 +184,7 @@ test "letting go of a shovel that the foreman has retired changes nothing" {
 
 // A mine that has just opened, once its trucks have all been called home.
 fn idle_world(has_foreman: Bool) -> World {
-  var world = World(vec2(1280, 640))
+  var world = World(usual_window)
   world.foreman.is_on_duty = has_foreman
   world.set_fleet(0)
   while world.mine.trucks.any(truck => truck.duty is not :in_garage) { _ = world.advance(1, 1) }
@@ -234,7 +201,7 @@ test "on another layer a shovel keeps its Loaded tons, isn't behind, and digs on
   (before, chalk_dug) = (row_of(world, 5), world.mine.works.stock.pit.dug(4))
   expect before.layer == "Chalk" and before.loaded > 0 and before.behind != 0
 
-  expect drag(edit world, 5, on_wall(world, 3, 38)) == :moved(3)
+  expect drag(edit world, [body_on(world, 4), on_wall(world, 3, 38)]) == :moved(3)
   after = row_of(world, 5)
   expect status_of(world.mine.works, 4) == :no_shovel
   expect (after.layer, after.loaded, after.behind) == ("Azurite", before.loaded, 0)
@@ -247,7 +214,7 @@ test "on another layer a shovel keeps its Loaded tons, isn't behind, and digs on
 test "45 seconds after a move, the foreman puts a new shovel on the layer that was left" {
   set_time_limit(2m)
   var world = idle_world(true)
-  expect drag(edit world, 5, on_wall(world, 3, 38)) == :moved(3)
+  expect drag(edit world, [body_on(world, 4), on_wall(world, 3, 38)]) == :moved(3)
   for _ in 0..179 {
     expect world.advance(0.25, 1).is_empty() and status_of(world.mine.works, 4) == :no_shovel
   }
@@ -257,7 +224,7 @@ test "45 seconds after a move, the foreman puts a new shovel on the layer that w
 
 test "a press on a shovel that the foreman then retires does nothing, and nor does one on an old mine" {
   var world = young_world()
-  body = pixel_of(world, world.mine.shovels[1].place(world.mine.land) + shading.vec3(0, 0, 5))
+  body = pixel_of(world, body_on(world, 1))
   expect world.tap(body) is none and world.begin_drag() is none
 
   world.press_at(body)

@@ -1,6 +1,6 @@
-import shading
 import ../rules/blend { Load }
 import ../rules/geology { is_ore, layers }
+import ../samples { usual_window }
 import ../world { World }
 import ./haulage
 
@@ -141,7 +141,7 @@ data Life { minutes: Int, loads_astray: Int, score: Int, tallest_pile: Int, grad
 
 // Runs a mine from where the page opens it until it closes, with trucks on the road.
 fn life_at(target: Int, uses_piles: Bool = true, step: F32 = 0.05) -> Life {
-  var mine = copy World(shading.vec2(1280, 640)).mine, foreman = Foreman()
+  var mine = copy World(usual_window).mine, foreman = Foreman()
   mine.works.target = target
   if not uses_piles { mine.works.uses_piles = false }
 

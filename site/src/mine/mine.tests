@@ -3,8 +3,8 @@ import ../rules/compass { Sector }
 import ../rules/geology { Level }
 import ../rules/ramps { Ramp, Turn }
 import ../rules/trials { azurite, bornite, malachite, olivenite }
+import ../samples { usual_works }
 import ./foreman
-import ./works { usual_works }
 
 fn Mine.run_for(edit self, seconds: Int) {
   for _ in 0..seconds * 4 {

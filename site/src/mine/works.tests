@@ -1,9 +1,6 @@
-import ../rules/trials { azurite, malachite, olivenite, usual_stock }
+import ../rules/trials { azurite, malachite, olivenite }
+import ../samples { usual_works }
 import ./foreman { going_concern }
-
-pub fn usual_works(piles: [Load] = [], beds: [Load] = [], is_dug_out: Bool = false) -> Works {
-  Works { stock: usual_stock(piles: piles, beds: beds, is_dug_out: is_dug_out), uses_piles: true }
-}
 
 fn shares(works: Works) -> List<Int> { works.posts.map(post => Int(post.share)) }
 

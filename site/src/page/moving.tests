@@ -10,6 +10,7 @@ import ../play/aim { center_line }
 import ../rules/compass { Sector, turned }
 import ../rules/dispatch { Post }
 import ../rules/geology { Level }
+import ../samples { body_of, body_on, on_wall, pixel_of }
 import ../visits { Visit, open }
 
 with test_tabs
@@ -41,19 +42,12 @@ fn standing_at(visit: Visit, level: Level, sector: Sector) -> Vec3 {
   Shovel(Post { id: 0, level, sector }).place(visit.twin.mine.land)
 }
 
-const up_to_body = vec3(0, 0, 6)
-
 fn body_at(visit: Visit, level: Level, sector: Sector) -> Vec3 {
-  standing_at(visit, level, sector) + up_to_body
-}
-
-// The shovel that a layer has when the mine opens.
-fn body_on(visit: Visit, level: Level) -> Vec3 {
-  visit.twin.mine.shovels[level].place(visit.twin.mine.land) + up_to_body
+  body_of(visit.twin, Shovel(Post { id: 0, level, sector }))
 }
 
 fn place_on_malachite(visit: Visit, sector: Sector) -> Vec3 {
-  visit.tap(visit.on_wall(1, F32(sector)))
+  visit.tap(on_wall(visit.twin, 1, F32(sector)))
   wait(50ms)
   body_at(visit, 1, sector)
 }
@@ -77,7 +71,7 @@ test "a shovel is dragged to another layer, and stands where it was until it's l
   set_time_limit(10m)
   visit = paused()
   (before, body) = (figures(visit), place_on_malachite(visit, 38))
-  carry(visit, body, visit.on_wall(3, 40))
+  carry(visit, body, on_wall(visit.twin, 3, 40))
   expect hint(visit) == "Let go to put the shovel on the azurite."
   visit.draw()
   expect visit.shows(body, machines.shovel_paint)
@@ -95,7 +89,7 @@ test "a shovel is dragged to another layer, and stands where it was until it's l
 
   // A ramp would have begun under the shovel, and run this way.
   for level in [1, 2] {
-    visit.point_at(visit.on_wall(level, 39))
+    visit.point_at(on_wall(visit.twin, level, 39))
     expect hint(visit).ends_with("or drag for a ramp.")
   }
 }
@@ -104,7 +98,7 @@ test "a shovel that's dragged along its own layer keeps its row, and goes on loa
   set_time_limit(10m)
   visit = paused()
   (before, opposite) = (board(visit), turned(visit.twin.mine.works.posts[0].sector, 24))
-  drag(visit, body_on(visit, 0), visit.twin.mine.land.wall(0).point(F32(opposite), -4, 0))
+  drag(visit, body_on(visit.twin, 0), visit.twin.mine.land.wall(0).point(F32(opposite), -4, 0))
   visit.point_at(Vec3.zero())
   visit.draw()
 
@@ -120,7 +114,7 @@ test "a shovel that's dragged along its own layer keeps its row, and goes on loa
 test "a shovel that's dragged to the pit's floor is cut off, and the player is told" {
   set_time_limit(10m)
   visit = paused()
-  drag(visit, place_on_malachite(visit, 38), visit.on_wall(5, 0))
+  drag(visit, place_on_malachite(visit, 38), on_wall(visit.twin, 5, 0))
   expect toasts(visit)
     .starts_with("No truck will come until each wall down to here has a ramp that it can climb.")
   expect visit.tab.texts(css(".share"))[5] == "cut off"
@@ -129,7 +123,7 @@ test "a shovel that's dragged to the pit's floor is cut off, and the player is t
 test "letting go off the layers, or after Escape, changes nothing, and a click still removes" {
   set_time_limit(10m)
   visit = paused()
-  (tab, body, before) = (visit.tab, body_on(visit, 3), board(visit))
+  (tab, body, before) = (visit.tab, body_on(visit.twin, 3), board(visit))
   heap = visit.twin.mine.land.rings[tier_index(1, 0)].point(12, 2, 0.5)
   for place in [vec3(-10, 110, 0), heap, Vec3.of(layout.pile_center(3), 3)] {
     carry(visit, body, place)
@@ -138,8 +132,8 @@ test "letting go off the layers, or after Escape, changes nothing, and a click s
     expect toasts(visit) == "" and board(visit) == before
   }
 
-  for last_place in [visit.on_wall(4, 30), body] {
-    carry(visit, body, visit.on_wall(4, 36))
+  for last_place in [on_wall(visit.twin, 4, 30), body] {
+    carry(visit, body, on_wall(visit.twin, 4, 36))
     expect hint(visit) == "Let go to put the shovel on the chalk."
     tab.press("escape")
     visit.point_at(last_place)
@@ -172,7 +166,8 @@ test "a finger drags a shovel too, unless a second joins it or the touch is inte
   set_time_limit(10m)
   visit = paused()
   (tab, canvas) = (visit.tab, css("canvas"))
-  (from, to) = (visit.pixel_of(body_on(visit, 3)), visit.pixel_of(visit.on_wall(1, 38)))
+  (from, to) =
+    (pixel_of(visit.twin, body_on(visit.twin, 3)), pixel_of(visit.twin, on_wall(visit.twin, 1, 38)))
   for ending in ["pinch", "interrupt", "lift"] {
     tab.finger_down(canvas, F64(from.x), F64(from.y))
     tab.finger_move(canvas, F64(to.x), F64(to.y))
@@ -193,7 +188,7 @@ test "letting go over the panel changes nothing, though the pit goes on behind i
   set_time_limit(10m)
   visit = paused()
   (tab, canvas) = (visit.tab, css("canvas"))
-  body = visit.pixel_of(body_on(visit, 4))
+  body = pixel_of(visit.twin, body_on(visit.twin, 4))
   tab.focus(canvas)
   for _ in 0..2 { tab.press("up") }
 
@@ -214,12 +209,12 @@ test "letting go over the panel changes nothing, though the pit goes on behind i
 test "a drag picks up the shovel that was pressed, though it has crawled on since" {
   set_time_limit(10m)
   visit = paused()
-  visit.point_at(body_on(visit, 0))
+  visit.point_at(body_on(visit.twin, 0))
   visit.tab.pointer_down()
   visit.tab.press("3")
   visit.skip(5s)
   visit.tab.press("p")
-  visit.point_at(visit.on_wall(2, 38))
+  visit.point_at(on_wall(visit.twin, 2, 38))
   expect hint(visit).starts_with("Let go to put the shovel on the")
   visit.tab.pointer_up()
   expect shovels_on(visit, "Sandstone") == 0
@@ -228,7 +223,7 @@ test "a drag picks up the shovel that was pressed, though it has crawled on sinc
 test "the hint names the layer that's under a carried shovel, even while the view glides" {
   set_time_limit(10m)
   visit = paused()
-  carry(visit, body_on(visit, 3), visit.on_wall(4, 0))
+  carry(visit, body_on(visit.twin, 3), on_wall(visit.twin, 4, 0))
   for key in ["left", "left", "left", "0"] { visit.tab.press(key) }
   named = Set.of(List.filled_by(12, _ => {
     wait(17ms)

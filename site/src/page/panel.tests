@@ -3,6 +3,7 @@ import test_tabs { BrowserTab, css, wait }
 import ../land/layout
 import ../play/aim
 import ../rules/dispatch { Share }
+import ../samples { on_wall, pixel_of }
 import ../visits { Visit, open }
 
 with test_tabs
@@ -218,12 +219,12 @@ test "the board has commas, and leaves the crusher, the piles and the score in v
   expect tab.texts(css(".board tbody td:nth-child(3)"))[0] == "24,280"
 
   (board, close) = (tab.bounding_box(css(".board")), tab.bounding_box("Close"))
-  expect board.x + board.width < F64(visit.pixel_of(Vec3.of(layout.hopper_stop, 0)).x)
+  expect board.x + board.width < F64(pixel_of(visit.twin, Vec3.of(layout.hopper_stop, 0)).x)
   expect board.y + board.height < close.y + close.height + 30.0
 
   // With every shovel out, it has a row for each and still stops short of the panel.
   tab.click("Close")
-  for bearing in 0..9 { visit.tap(visit.on_wall(1, 36 + F32(bearing))) }
+  for bearing in 0..9 { visit.tap(on_wall(visit.twin, 1, 36 + F32(bearing))) }
   tab.press("b")
   wait(1s)
   expect tab.count(css(".board tbody tr")) == 14
@@ -238,7 +239,7 @@ test "a share that rounds to nothing is shown as under 1%" {
 
   // At this target the azurite has a share of about 2%, which these shovels have to split.
   tab.type("Target grade", "6000")
-  for bearing in 0..6 { visit.tap(visit.on_wall(3, 33 + F32(bearing) * 2)) }
+  for bearing in 0..6 { visit.tap(on_wall(visit.twin, 3, 33 + F32(bearing) * 2)) }
   tab.press("b")
   wait(1s)
   shares = tab.texts(css(".board tbody td:nth-child(2)"))

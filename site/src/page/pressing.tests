@@ -1,6 +1,7 @@
 // Which shovel a press takes, as the player sees it on the page. Places are in pixels.
 import shading { Rgb, Vec2, floor, vec2, vec3 }
 import test_tabs { css, wait }
+import ../samples { body_of, on_wall, pixel_of }
 import ../visits { Visit, open }
 import ./moving { board, hint, paused, toasts }
 
@@ -53,7 +54,7 @@ test "a shovel is dragged by its arm" {
   expect visit.tab.texts(css(".share"))[3] == "no shovel"
 
   // A ramp would have run this way.
-  point_at(visit, visit.pixel_of(visit.on_wall(3, 31)))
+  point_at(visit, pixel_of(visit.twin, on_wall(visit.twin, 3, 31)))
   expect hint(visit) == "Azurite, 2.40% copper. Click for a shovel, or drag for a ramp."
 }
 
@@ -85,9 +86,7 @@ test "each pixel that a shovel really paints gives that shovel, on a phone too" 
   visit.skip(5s)
   for _ in 0..20 { _ = visit.twin.advance(0.25, 0) }
   world = visit.twin
-  middles = world.mine.shovels.map(
-    shovel => visit.pixel_of(shovel.place(world.mine.land) + vec3(0, 0, 6)).map(floor)
-  )
+  middles = world.mine.shovels.map(shovel => pixel_of(world, body_of(world, shovel)).map(floor))
   pixels = middles
     .flat_map(
       middle => List.filled_by(
@@ -193,7 +192,7 @@ test "the hint keeps up with the sign on each frame, as the picture moves under 
   set_time_limit(10m)
   visit = paused()
   visit.tab.focus(css("canvas"))
-  visit.point_at(visit.on_wall(4, 0))
+  visit.point_at(on_wall(visit.twin, 4, 0))
   for key in ["left", "left", "left", "0"] { visit.tab.press(key) }
   hints = Set.of(List.filled_by(12, _ => {
     wait(17ms)

@@ -1,8 +1,8 @@
 import ../mine/foreman
-import ../mine/works { usual_works }
 import ../rules/dispatch
 import ../rules/ramps { Ramp }
 import ../rules/trials { azurite }
+import ../samples { usual_works }
 import ./words
 
 test "a layer's status says why it's getting no trucks" {

@@ -4,8 +4,8 @@ import ../land/layout
 import ../picture/machines
 import ../picture/markers
 import ../play/aim { center_line }
-import ../rules/geology { layers }
 import ../rules/ramps { Ramp }
+import ../samples { on_wall, rock_color }
 import ../visits { Visit, open }
 import ./words
 
@@ -25,9 +25,9 @@ test "a click puts a shovel on the layer under the pointer, and another removes 
   expect hint(visit) == words.instructions
   body = visit.twin.mine.land.wall(1).point(38, 11, 1) + vec3(0, 0, 6)
 
-  visit.point_at(visit.on_wall(1, 38))
+  visit.point_at(on_wall(visit.twin, 1, 38))
   expect hint(visit) == "Malachite, 0.50% copper. Click for a shovel, or drag for a ramp."
-  visit.tap(visit.on_wall(1, 38))
+  visit.tap(on_wall(visit.twin, 1, 38))
   visit.draw()
   expect visit.shows(body, machines.shovel_paint)
 
@@ -46,15 +46,15 @@ test "a drag marks out a ramp, which is built when it's let go" {
   mine = visit.twin.mine
   line = center_line(mine.land, Ramp.along(mine.works.stock.pit, 1, 37, 7))
 
-  visit.point_at(visit.on_wall(1, 37))
+  visit.point_at(on_wall(visit.twin, 1, 37))
   visit.tab.pointer_down()
-  visit.point_at(visit.on_wall(1, 39))
+  visit.point_at(on_wall(visit.twin, 1, 39))
   expect hint(visit).ends_with("m ramp, which only leads down. Loaded trucks need 60 m.")
-  visit.point_at(visit.on_wall(1, 44))
+  visit.point_at(on_wall(visit.twin, 1, 44))
   expect hint(visit).ends_with("m ramp, which loaded trucks can climb.")
   visit.draw()
   expect visit.shows(line[28], markers.good)
-    and line[..20].any(at => visit.shows(at, srgb(layers[1].color)))
+    and line[..20].any(at => visit.shows(at, rock_color(1)))
 
   visit.tab.pointer_up()
   visit.point_at(Vec3.zero())
@@ -100,7 +100,7 @@ test "starting over takes away the offer to reopen a ramp of the old mine" {
 test "keys zoom in and out, and a drag on the plain moves the view" {
   set_time_limit(10m)
   visit = paused()
-  (tab, spot) = (visit.tab, visit.on_wall(1, 38))
+  (tab, spot) = (visit.tab, on_wall(visit.twin, 1, 38))
   tab.focus(css("canvas"))
   tab.press("+")
   visit.point_at(spot)
@@ -147,9 +147,9 @@ test "a steep ramp is painted with chevrons" {
   visit = paused()
   mine = visit.twin.mine
   line = center_line(mine.land, Ramp.along(mine.works.stock.pit, 1, 38, 3))
-  visit.point_at(visit.on_wall(1, 38))
+  visit.point_at(on_wall(visit.twin, 1, 38))
   visit.tab.pointer_down()
-  visit.point_at(visit.on_wall(1, 41))
+  visit.point_at(on_wall(visit.twin, 1, 41))
   visit.tab.pointer_up()
   visit.point_at(Vec3.zero())
   wait(2s)
@@ -162,7 +162,7 @@ test "a steep ramp is painted with chevrons" {
 test "the hint follows what's under the pointer when the view moves beneath it" {
   set_time_limit(10m)
   visit = paused()
-  visit.point_at(visit.on_wall(1, 38))
+  visit.point_at(on_wall(visit.twin, 1, 38))
   expect hint(visit).starts_with("Malachite")
 
   visit.tab.focus(css("canvas"))

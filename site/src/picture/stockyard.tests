@@ -5,26 +5,25 @@ import ../land/ring { ramp_width, slope_run }
 import ../mine/foreman
 import ../play/viewpoint { Viewpoint }
 import ../rules/trials { usual_stock }
+import ../samples { rock_color }
 import ../visits { Visit, open }
 import ./lens { project, unproject }
 
 const malachite = 1
-
-fn rock(level: Level) -> Rgb { srgb(layers[level].color) }
 
 // How many of 25 places inside a pad's rim have its ore's color.
 fn size_seen(visit: Visit, level: Level) -> Int {
   center = Vec3.of(layout.pile_center(level), 0)
   List
     .filled_by(25, k => center + vec3(F32(k % 5 - 2) * 2.5, 0, F32(k / 5) * 1.7))
-    .count(at => visit.shows(at, rock(level)))
+    .count(at => visit.shows(at, rock_color(level)))
 }
 
 fn is_on_belt(visit: Visit, level: Level) -> Bool {
   [_, from, to, _] = belt_from(level)
   List
       .filled_by(20, k => from.mix(to, 0.5 + F32(k) / 50) + vec3(0, 0, 1.4))
-      .count(at => visit.shows(at, rock(level)))
+      .count(at => visit.shows(at, rock_color(level)))
     >= 10
 }
 

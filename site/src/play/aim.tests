@@ -7,7 +7,8 @@ import ../picture/machines
 import ../picture/sketch { Piece, Sketch }
 import ../rules/compass { turned }
 import ../rules/roads { Route }
-import ../world { World, pixel_of, world_of, young_world }
+import ../samples { pixel_of, usual_window, young_world }
+import ../world { World }
 
 // How far a shovel is from the first of its crowd, and how it has swung.
 data Stand { layers_down: u8, sectors_on: u8, swing: u8, is_loading: Bool }
@@ -54,7 +55,7 @@ fn scene_of(level: u8, sector: Sector, crowd: [Stand], tenths: u8, zoom: u8) -> 
     Part { shovel, piece }
   })
 
-  var world = world_of(mine, time: time)
+  var world = World.of(mine, usual_window, time: time)
   world.move_view(vec2(640, 320), Vec2.zero(), 1 + F32(zoom % 8))
   Scene { world, parts }
 }

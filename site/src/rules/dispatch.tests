@@ -1,5 +1,5 @@
 import ./ramps { Ramp }
-import ./roads { round_pit }
+import ./trials { round_pit }
 
 fn spiral(walls: Int) -> Roads {
   var built = Roads()

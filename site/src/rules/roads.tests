@@ -1,14 +1,5 @@
 import ./ramps { Turn }
-
-// Its walls are 100, 79 and 58 meters from the middle.
-pub fn round_pit() -> Pit {
-  var dug = Pit()
-  for level in 0..3 {
-    for sector in 0..compass.sector_count { _ = dug.cut(level, sector, 1000) }
-  }
-
-  dug
-}
+import ./trials { round_pit }
 
 fn roads_of(pit: Pit, plan: [(Level, Sector, Turn)]) -> Roads {
   var roads = Roads()

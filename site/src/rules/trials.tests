@@ -1,8 +1,8 @@
-// Helpers that set up a trial of the stockpiles. They move real rock, so the books still balance.
+// Helpers that set up the books for a test. They move real rock, so the books still balance.
 import ./blend { Load }
 import ./compass { sector_count }
 import ./geology { is_ore, layer_count }
-import ./pit { lease }
+import ./pit { Pit, lease }
 import ./stock { Stock, TruckId, truck_count }
 
 pub fn malachite(tons: Size) -> Load { Load { level: 1, tons } }
@@ -49,4 +49,14 @@ fn fill(edit stock: Stock, truck: TruckId, load: Load) {
   }
 
   expect stock.beds[truck] == load
+}
+
+// Its walls are 100, 79 and 58 meters from the middle.
+pub fn round_pit() -> Pit {
+  var dug = Pit()
+  for level in 0..3 {
+    for sector in 0..sector_count { _ = dug.cut(level, sector, 1000) }
+  }
+
+  dug
 }
