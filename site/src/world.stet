@@ -47,6 +47,8 @@ pub fn World.new(window: Vec2) -> World {
 }
 
 pub fn World.of(take mine: Mine, window: Vec2, time: F64 = 0.0) -> World {
+  proved require mine.strands_no_truck()
+
   World { view: Viewpoint(mine.land, window), mine, time }
 }
 
