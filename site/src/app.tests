@@ -8,7 +8,7 @@ import ./picture/plant
 import ./picture/scenery
 import ./play/aim
 import ./samples { body_of, on_wall, rock_color }
-import ./visits { Visit, open }
+import ./visits { Visit, number_in, open }
 
 with test_tabs
 
@@ -124,10 +124,10 @@ test "the foreman digs the whole mine, and then it becomes a lake" {
     and tab.has_text(css("#depth"), "81 m deep")
   expect tab.texts(css(".share")).all(status => status == "dug out")
 
-  score = tab.texts(css("#score"))[0]
-  expect 84 <= (score.replace("%", "").to_int() else 0) < 100
+  score = visit.text_of("#score")
+  expect 84 <= (number_in(score) else 0) < 100
   expect tab.has_text(css("#hint"), "Your score is {score}.")
-  expect tab.texts(css("#total-grade")) == ["1.24%"] and tab.texts(css(".ledger dd"))[2] == "0"
+  expect tab.texts(css("#total-grade")) == ["1.24%"] and visit.ledger().in_piles == 0
 
   // The pit is the left two thirds of the picture, and its floor would be the gray of bedrock.
   visit.draw()

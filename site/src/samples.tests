@@ -8,6 +8,8 @@ import ./mine/works { Works }
 import ./picture/lens { project }
 import ./play/hand { Outcome }
 import ./rules/blend { Load }
+import ./rules/compass { Sector }
+import ./rules/dispatch { Post }
 import ./rules/geology { Level, layers }
 import ./rules/trials { usual_stock }
 import ./world { Drag, World }
@@ -27,6 +29,8 @@ pub fn young_world() -> World {
   for _ in 0..20 { mine.step(0.05) }
   World.of(mine, usual_window)
 }
+
+pub fn shovel_on(level: Level, sector: Sector) -> Shovel { Shovel(Post { id: 0, level, sector }) }
 
 pub fn rock_color(level: Level) -> Rgb { srgb(layers[level].color) }
 

@@ -1,6 +1,6 @@
 // The buttons over the picture, in small windows.
 import test_tabs { css, wait }
-import ../visits { open }
+import ../visits { open, open_paused }
 
 with test_tabs
 
@@ -24,12 +24,12 @@ const windows: List<(Int, Int)> = List.filled_by(16, nth => (320 + nth * 8, 568 
 test "in any window from 320 pixels wide, the picture's buttons are whole and nothing covers them" {
   set_time_limit(10m)
   (is_phone, has_messages) = (each(true, false), each(false, true))
-  tab = open(390, 664, is_phone: is_phone).tab
-  tab.press("p")
+  visit = open_paused(390, 664, is_phone: is_phone)
+  tab = visit.tab
 
   // Each shovel that's put on the pit's floor gets a message.
   if has_messages {
-    for key in "esssssededede".chars { tab.press("{key}") }
+    visit.press_keys("esssssededede")
     wait(500ms)
     expect tab.count(css(".toast")) >= 3
   }

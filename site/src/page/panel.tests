@@ -4,14 +4,9 @@ import ../land/layout
 import ../play/aim
 import ../rules/dispatch { Share }
 import ../samples { on_wall, pixel_of }
-import ../visits { Visit, open }
+import ../visits { Visit, open, open_paused }
 
 with test_tabs
-
-fn numbers(tab: BrowserTab, target: Str) -> List<Int> {
-  tab.texts(css(target))
-    .filter_map(text => text.replace(",", "").replace("%", "").replace(".", "").to_int())
-}
 
 fn hurry(visit: Visit, time: Duration) {
   visit.tab.click("8×")
@@ -31,14 +26,13 @@ test "the figures on the page are those in the mine's books" {
     expect tab.texts(css(target)) == ["{(copper / F64(loads.sum(load => load.tons))).to_fixed(2)}%"]
   }
 
-  [in_trucks, in_heaps, in_piles, crushed, dug] =
-    numbers(tab, ".ledger dd") else panic("there are five")
+  Tonnage { in_trucks, in_heaps, in_piles, crushed, dug } = visit.ledger()
   expect in_trucks == stock.beds.sum(bed => bed.tons) and crushed == all.sum(load => load.tons)
   expect in_trucks > 0 and in_piles == 0 and in_trucks + in_heaps + crushed == dug
   expect tab.texts(css(".strata .name"))[..4] == ["Sandstone", "Malachite", "Red clay", "Azurite"]
   expect tab.texts(css(".strata small"))[..4] == ["waste", "0.50%", "waste", "2.40%"]
   expect tab.texts(css(".share"))[5..] == ["buried", "buried", "buried", "buried"]
-  expect 98 <= numbers(tab, ".share").sum() <= 102
+  expect 98 <= visit.numbers(".share").sum() <= 102
   expect tab.has_text(css("#depth"), "45 m deep")
 }
 
@@ -49,12 +43,10 @@ test "the foreman deepens the pit, and the tons still add up" {
   hurry(visit, 4m)
   expect tab.has_text(css("#depth"), "53 m deep") and tab.is_visible("34 trucks")
 
-  [in_trucks, in_heaps, in_piles, crushed, dug] =
-    numbers(tab, ".ledger dd") else panic("there are five")
+  Tonnage { in_trucks, in_heaps, in_piles, crushed, dug } = visit.ledger()
   expect in_trucks + in_heaps + in_piles + crushed == dug and dug > 75_000
 
-  tab.click("Start over")
-  tab.click("Start a new one")
+  visit.start_over()
   expect tab.has_text(css("#depth"), "45 m deep") and tab.is_visible("30 trucks")
 }
 
@@ -65,7 +57,7 @@ test "without the foreman no layer is opened, and the blend follows the target" 
   tab.click("Foreman")
   tab.type("Target grade", "7000")
   hurry(visit, 4m)
-  expect tab.is_visible("Target 0.70%") and 60 <= numbers(tab, "#grade")[0] <= 80
+  expect tab.is_visible("Target 0.70%") and 60 <= visit.numbers("#grade")[0] <= 80
   expect tab.has_text(css("#depth"), "45 m deep")
 }
 
@@ -74,29 +66,30 @@ test "nothing is dug while the mine is paused, or once its trucks are called in"
   visit = open(1280, 800)
   tab = visit.tab
   tab.click("Pause")
-  before = numbers(tab, ".ledger dd")
+  before = visit.ledger()
   wait(3s)
-  expect numbers(tab, ".ledger dd") == before
+  expect visit.ledger() == before
 
   tab.type("Trucks", "0")
   hurry(visit, 2m)
-  after = numbers(tab, ".ledger dd")
-  expect after[0] == 0 and after[4] > before[4]
+  after = visit.ledger()
+  expect after.in_trucks == 0 and after.dug > before.dug
 }
 
 test "the dispatcher's board marks the shovel that's furthest behind" {
   set_time_limit(10m)
-  visit = open(1280, 800)
+  visit = open_paused()
   (tab, mine) = (visit.tab, visit.twin.mine)
-  tab.press("p")
   tab.press("b")
-  expect numbers(tab, ".board tbody td:nth-child(3)")
+  expect visit.numbers(".board tbody td:nth-child(3)")
     == mine.works.posts.map(post => post.loaded_tons)
-  expect numbers(tab, ".board tbody td:nth-child(4)").sum()
+  expect visit.numbers(".board tbody td:nth-child(4)").sum()
     == mine.errands().sum(errand => errand.tons)
 
-  (names, behind) =
-    (tab.texts(css(".board tbody tr > :first-child")), numbers(tab, ".board tbody td:nth-child(5)"))
+  (names, behind) = (
+    tab.texts(css(".board tbody tr > :first-child")),
+    visit.numbers(".board tbody td:nth-child(5)"),
+  )
   expect names.size == 5 and behind.size == 5 and behind.min() != behind.max()
   for row, name in names {
     expect name.ends_with("next") == (behind[row] == behind.max())
@@ -123,13 +116,12 @@ test "one stray click on Start over doesn't throw the mine away" {
 
 test "the bars of two large shares are in proportion" {
   set_time_limit(10m)
-  visit = open(1280, 800)
+  visit = open_paused()
   (tab, mine) = (visit.tab, visit.twin.mine)
-  tab.click("Pause")
-  visit.tap(aim.center_line(mine.land, mine.works.roads.ramps[2])[16])
+  visit.click(aim.center_line(mine.land, mine.works.roads.ramps[2])[16])
   wait(2s)
 
-  [first, second] = numbers(tab, ".share") else panic("the layers below are cut off")
+  [first, second] = visit.numbers(".share") else panic("the layers below are cut off")
   heights = [1, 2].map(nth => tab.bounding_box(css(".strata li:nth-child({nth}) .bar div")).height)
   expect first > 40 and second > first + 4
   expect (heights[1] / heights[0] - F64(second) / F64(first)).abs() < 0.05
@@ -149,44 +141,41 @@ test "of any two blends that the rock can make, the richer is higher on the char
   for grade in 0..richest { expect 100 >= chart_y(grade) > chart_y(grade + 1) >= 0 }
 }
 
-fn text_of(tab: BrowserTab, target: Str) -> Text { tab.texts(css(target)).join("") }
-
 test "the panel warns of a blend that's off target, and names the ores that would mend it" {
   set_time_limit(10m)
-  tab = open(1200, 800).tab
-  tab.click("Pause")
+  visit = open_paused(1200, 800)
+  tab = visit.tab
   picture = tab.bounding_box(css("canvas"))
-  expect text_of(tab, "#verdict") == "On target" and text_of(tab, "#remedies") == ""
+  expect visit.text_of("#verdict") == "On target" and visit.text_of("#remedies") == ""
 
   tab.type("Target grade", "15000")
-  expect text_of(tab, "#verdict") == "Too poor"
-  expect text_of(tab, "#remedies") == "Azurite working, Bornite buried"
+  expect visit.text_of("#verdict") == "Too poor"
+  expect visit.text_of("#remedies") == "Azurite working, Bornite buried"
   expect tab.bounding_box(css("canvas")) == picture
 
   tab.type("Target grade", "8000")
-  expect text_of(tab, "#verdict") == "Too rich" and text_of(tab, "#remedies") == "Malachite working"
+  expect visit.text_of("#verdict") == "Too rich"
+    and visit.text_of("#remedies") == "Malachite working"
 }
 
 test "the switch keeps the piles empty, and Start over resets it, the piles and the score" {
   set_time_limit(10m)
   visit = open(1280, 800)
   (tab, is_on) = (visit.tab, each(true, false))
-  expect tab.is_checked("Stockpiles") and text_of(tab, "#score") == "none"
+  expect tab.is_checked("Stockpiles") and visit.text_of("#score") == "none"
   if not is_on { tab.click("Stockpiles") }
 
   // The malachite that's already on its way is too poor for this.
   tab.type("Target grade", "22000")
   hurry(visit, 40s)
-  [in_trucks, in_heaps, in_piles, crushed, dug] =
-    numbers(tab, ".ledger dd") else panic("there are five")
+  Tonnage { in_trucks, in_heaps, in_piles, crushed, dug } = visit.ledger()
   expect (in_piles > 0) == is_on and in_trucks + in_heaps + in_piles + crushed == dug
-  expect tab.is_checked("Stockpiles") == is_on and text_of(tab, "#score") == "0%"
+  expect tab.is_checked("Stockpiles") == is_on and visit.text_of("#score") == "0%"
 
   tab.click("Pause")
-  tab.click("Start over")
-  tab.click("Start a new one")
-  expect tab.is_checked("Stockpiles") and text_of(tab, "#score") == "none"
-  expect numbers(tab, ".ledger dd")[2] == 0
+  visit.start_over()
+  expect tab.is_checked("Stockpiles") and visit.text_of("#score") == "none"
+  expect visit.ledger().in_piles == 0
 }
 
 fn is_pressed(tab: BrowserTab, button: Str) -> Bool {
@@ -211,9 +200,8 @@ test "P goes on at the speed before the pause, however it was paused" {
 
 test "the board has commas, and leaves the crusher, the piles and the score in view" {
   set_time_limit(10m)
-  visit = open(1280, 800)
+  visit = open_paused()
   tab = visit.tab
-  tab.press("p")
   tab.press("b")
   wait(1s)
   expect tab.texts(css(".board tbody td:nth-child(3)"))[0] == "24,280"
@@ -224,7 +212,7 @@ test "the board has commas, and leaves the crusher, the piles and the score in v
 
   // With every shovel out, it has a row for each and still stops short of the panel.
   tab.click("Close")
-  for bearing in 0..9 { visit.tap(on_wall(visit.twin, 1, 36 + F32(bearing))) }
+  for bearing in 0..9 { visit.click(on_wall(visit.twin, 1, 36 + F32(bearing))) }
   tab.press("b")
   wait(1s)
   expect tab.count(css(".board tbody tr")) == 14
@@ -233,13 +221,12 @@ test "the board has commas, and leaves the crusher, the piles and the score in v
 
 test "a share that rounds to nothing is shown as under 1%" {
   set_time_limit(10m)
-  visit = open(1280, 800)
+  visit = open_paused()
   tab = visit.tab
-  tab.press("p")
 
   // At this target the azurite has a share of about 2%, which these shovels have to split.
   tab.type("Target grade", "6000")
-  for bearing in 0..6 { visit.tap(on_wall(visit.twin, 3, 33 + F32(bearing) * 2)) }
+  for bearing in 0..6 { visit.click(on_wall(visit.twin, 3, 33 + F32(bearing) * 2)) }
   tab.press("b")
   wait(1s)
   shares = tab.texts(css(".board tbody td:nth-child(2)"))
@@ -248,8 +235,7 @@ test "a share that rounds to nothing is shown as under 1%" {
 
 test "no label is cut short at 1200 pixels wide, or on a phone" {
   set_time_limit(10m)
-  tab = open(each(1200, 390, 320), 800).tab
-  tab.press("p")
+  tab = open_paused(each(1200, 390, 320), 800).tab
   tab.type("Target grade", "15000")
   for part in ["html", ".panel", ".panel section", ".strata li", ".strata .name", ".ledger dl"] {
     expect not tab.overflows_horizontally(css(part))

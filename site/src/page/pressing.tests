@@ -2,21 +2,9 @@
 import shading { Rgb, Vec2, floor, vec2, vec3 }
 import test_tabs { css, wait }
 import ../samples { body_of, on_wall, pixel_of }
-import ../visits { Visit, open }
-import ./moving { board, hint, paused, toasts }
+import ../visits { Visit, open_paused }
 
 with test_tabs
-
-fn point_at(visit: Visit, at: Vec2) { visit.tab.point_at(css("canvas"), F64(at.x), F64(at.y)) }
-
-// Presses at the first place, and lets go at the last.
-fn press(visit: Visit, places: [Vec2]) {
-  point_at(visit, places[0])
-  visit.tab.pointer_down()
-  for place in places[1..] { point_at(visit, place) }
-  visit.tab.pointer_up()
-  wait(50ms)
-}
 
 // The Loaded tons of each of a layer's shovels.
 fn loaded_on(rows: [List<Text>], layer: Str) -> List<Text> {
@@ -25,48 +13,50 @@ fn loaded_on(rows: [List<Text>], layer: Str) -> List<Text> {
 
 test "of two shovels that overlap, a click removes the one that shows there" {
   set_time_limit(10m)
-  visit = paused()
+  visit = open_paused()
   (place, tons_left) = each((vec2(235, 358), "4,920"), (vec2(251, 349), "0"))
-  press(visit, [vec2(205, 352)])
-  press(visit, [place])
-  rows = board(visit)
+  visit.click_pixel(vec2(205, 352))
+  wait(50ms)
+  visit.click_pixel(place)
+  rows = visit.board()
   expect rows.size == 5 and loaded_on(rows, "Azurite") == [tons_left]
 }
 
 test "of two shovels that overlap, a drag moves the one in front" {
   set_time_limit(10m)
-  visit = paused()
-  press(visit, [vec2(205, 352)])
-  press(visit, [vec2(235, 358), vec2(400, 160)])
-  rows = board(visit)
+  visit = open_paused()
+  visit.click_pixel(vec2(205, 352))
+  wait(50ms)
+  visit.drag_pixels([vec2(235, 358), vec2(400, 160)])
+  rows = visit.board()
   expect rows.size == 6 and loaded_on(rows, "Azurite") == ["4,920"]
   expect loaded_on(rows, "Malachite") == ["16,200", "0"]
 }
 
 test "a shovel is dragged by its arm" {
   set_time_limit(10m)
-  visit = paused()
-  point_at(visit, vec2(236, 333))
-  expect hint(visit).starts_with("A shovel on the azurite")
+  visit = open_paused()
+  visit.point_at_pixel(vec2(236, 333))
+  expect visit.hint().starts_with("A shovel on the azurite")
 
-  press(visit, [vec2(236, 333), vec2(260, 280), vec2(320, 220), vec2(400, 160)])
-  expect loaded_on(board(visit), "Malachite") == ["16,200", "4,920"]
+  visit.drag_pixels([vec2(236, 333), vec2(260, 280), vec2(320, 220), vec2(400, 160)])
+  expect loaded_on(visit.board(), "Malachite") == ["16,200", "4,920"]
   expect visit.tab.texts(css(".share"))[3] == "no shovel"
 
   // A ramp would have run this way.
-  point_at(visit, pixel_of(visit.twin, on_wall(visit.twin, 3, 31)))
-  expect hint(visit) == "Azurite, 2.40% copper. Click for a shovel, or drag for a ramp."
+  visit.point_at(on_wall(visit.twin, 3, 31))
+  expect visit.hint() == "Azurite, 2.40% copper. Click for a shovel, or drag for a ramp."
 }
 
 test "a click on a shovel's elbow removes it, and leaves the ramp or the ground behind it alone" {
   set_time_limit(10m)
-  visit = paused()
+  visit = open_paused()
   (zooms, elbow, layer) = each((0, vec2(129, 357), "Malachite"), (4, vec2(783, 531), "Sandstone"))
   for _ in 0..zooms { visit.tab.click("Zoom in") }
-  press(visit, [elbow])
-  rows = board(visit)
+  visit.click_pixel(elbow)
+  rows = visit.board()
   expect rows.size == 4 and loaded_on(rows, layer).is_empty()
-  expect toasts(visit) == "" and not visit.tab.has_text(css(".strata"), "cut off")
+  expect visit.messages() == "" and not visit.tab.has_text(css(".strata"), "cut off")
 }
 
 // A shadow takes at most half of the light, and as much of each color.
@@ -79,8 +69,7 @@ fn is_more_than_shadow(seen: Rgb, ground: Rgb) -> Bool {
 test "each pixel that a shovel really paints gives that shovel, on a phone too" {
   set_time_limit(10m)
   (width, step) = each((390, 1), (1280, 3))
-  var visit = open(width, 800)
-  visit.tab.press("p")
+  var visit = open_paused(width, 800)
 
   // The ground and the view settle even while the mine is paused.
   visit.skip(5s)
@@ -98,8 +87,12 @@ test "each pixel that a shovel really paints gives that shovel, on a phone too" 
   visit.draw()
   with_shovels = pixels.map(at => visit.color_at_pixel(at))
 
-  for middle in middles { press(visit, [middle]) }
-  point_at(visit, vec2(F32(width) - 5, 200))
+  for middle in middles {
+    visit.click_pixel(middle)
+    wait(50ms)
+  }
+
+  visit.point_at_pixel(vec2(F32(width) - 5, 200))
   visit.draw()
   var painted = 0
   for nth, at in pixels {
@@ -111,12 +104,6 @@ test "each pixel that a shovel really paints gives that shovel, on a phone too" 
   expect painted > 200
 }
 
-fn paused_phone() -> Visit {
-  visit = open(390, 800, is_phone: true)
-  visit.tab.press("p")
-  visit
-}
-
 // Slides a finger from the middle of the azurite's shovel.
 fn nudge(visit: Visit, right: F64, down: F64) {
   visit.tab.finger_down(css("canvas"), 75.0, 219.0)
@@ -125,31 +112,25 @@ fn nudge(visit: Visit, right: F64, down: F64) {
 }
 
 // Each row's layer and its Loaded tons.
-fn shovels(visit: Visit) -> List<(Text, Text)> { board(visit).map(row => (row[0], row[2])) }
+fn loaded_tons(visit: Visit) -> List<(Text, Text)> { visit.board().map(row => (row[0], row[2])) }
 
 test "a finger that slides a few pixels off a shovel has still tapped it" {
   set_time_limit(10m)
-  visit = paused_phone()
+  visit = open_paused(390, 800, is_phone: true)
   (right, down) = each((-6.0, 0.0), (-10.0, 0.0), (0.0, -8.0))
   nudge(visit, right, down)
-  expect board(visit).map(row => row[0]) == ["Sandstone", "Malachite", "Red clay", "Chalk"]
-}
-
-fn start_over(visit: Visit) {
-  visit.tab.click("Start over")
-  visit.tab.click("Start a new one")
-  wait(500ms)
+  expect visit.shovels() == ["Sandstone", "Malachite", "Red clay", "Chalk"]
 }
 
 test "a finger on a shovel removes it if it goes up to 10 pixels, and otherwise only moves it" {
   set_time_limit(10m)
-  visit = paused_phone()
-  before = shovels(visit)
+  visit = open_paused(390, 800, is_phone: true)
+  before = loaded_tons(visit)
   others = before.filter(row => row.0 != "Azurite")
   (right, down) = each((-1.0, 0.0), (1.0, 0.0), (0.0, -1.0), (0.0, 1.0))
   for pixels in [0.0, 6.0, 10.0, 11.0, 15.0] {
     nudge(visit, right * pixels, down * pixels)
-    after = shovels(visit)
+    after = loaded_tons(visit)
     if pixels <= 10.0 {
       expect after == others
     } else {
@@ -158,7 +139,8 @@ test "a finger on a shovel removes it if it goes up to 10 pixels, and otherwise 
     }
 
     expect not visit.tab.has_text(css(".strata"), "cut off") and not visit.tab.is_visible("Undo")
-    start_over(visit)
+    visit.start_over()
+    wait(500ms)
   }
 }
 
@@ -166,12 +148,11 @@ type Meanwhile = crawl | pan | escape
 
 test "a click removes the shovel that was pressed, as the hint says, whatever moves meanwhile" {
   set_time_limit(10m)
-  visit = paused()
+  visit = open_paused()
   (tab, body) = (visit.tab, vec2(646, 361))
   tab.click("Foreman")
   tab.focus(css("canvas"))
-  point_at(visit, body)
-  tab.pointer_down()
+  visit.hold_pixels([body])
   match each(Meanwhile.crawl, :pan, :escape) {
     :crawl => {
       tab.press("3")
@@ -183,20 +164,20 @@ test "a click removes the shovel that was pressed, as the hint says, whatever mo
   }
 
   wait(300ms)
-  expect hint(visit).starts_with("A shovel on the sandstone")
+  expect visit.hint().starts_with("A shovel on the sandstone")
   tab.pointer_up()
-  expect board(visit).map(row => row[0]) == ["Malachite", "Red clay", "Azurite", "Chalk"]
+  expect visit.shovels() == ["Malachite", "Red clay", "Azurite", "Chalk"]
 }
 
 test "the hint keeps up with the sign on each frame, as the picture moves under a resting pointer" {
   set_time_limit(10m)
-  visit = paused()
+  visit = open_paused()
   visit.tab.focus(css("canvas"))
   visit.point_at(on_wall(visit.twin, 4, 0))
   for key in ["left", "left", "left", "0"] { visit.tab.press(key) }
   hints = Set.of(List.filled_by(12, _ => {
     wait(17ms)
-    hint(visit)
+    visit.hint()
   }))
 
   // That's less time than there is between two reports, so those alone could only give two.

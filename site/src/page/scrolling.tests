@@ -1,7 +1,6 @@
 // Scrolling the panel and setting its sliders, by finger.
 import test_tabs { BrowserTab, css, wait }
-import ../visits { open }
-import ./moving { board, toasts }
+import ../visits { open, open_paused }
 
 with test_tabs
 
@@ -69,8 +68,7 @@ const swipes: List<List<(F64, F64)>> = [
 test "no touch that scrolls the panel sets anything for a moment, whatever control it begins on" {
   set_time_limit(10m)
   (width, height) = each((390, 664), (320, 640), (844, 390))
-  tab = open(width, height, is_phone: true).tab
-  tab.press("p")
+  tab = open_paused(width, height, is_phone: true).tab
   (before, at_rest, panel) = (settings(tab), top(tab), tab.bounding_box(css(".panel")))
   in_view = tab.bounding_boxes(css(".panel :is(input, button)"))
     .filter(control => control.y + control.height / 2.0 < F64(height))
@@ -130,14 +128,13 @@ test "the keys and the mouse still set a slider after a finger has scrolled from
 // Chromium gives a touch to the picture if it lands within a few pixels of it.
 test "a touch on the panel's very edge gives no order, though the pit goes on behind it" {
   set_time_limit(10m)
-  visit = open(390, 664, is_phone: true)
+  visit = open_paused(390, 664, is_phone: true)
   tab = visit.tab
-  tab.press("p")
   tab.click("Zoom in")
   for _ in 0..3 { tab.press_in(css("canvas"), "up") }
   edge = tab.bounding_box(css(".panel")).y
   tab.finger_down(page, 60.0, edge + 3.0)
   tab.finger_move(page, 60.0, edge + 3.0 - each(0.0, 100.0))
   tab.finger_up()
-  expect toasts(visit) == "" and board(visit).size == 5
+  expect visit.messages() == "" and visit.board().size == 5
 }

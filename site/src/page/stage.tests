@@ -5,36 +5,28 @@ import ../picture/machines
 import ../picture/markers
 import ../play/aim { center_line }
 import ../rules/ramps { Ramp }
-import ../samples { on_wall, rock_color }
-import ../visits { Visit, open }
+import ../samples { body_of, on_wall, rock_color, shovel_on }
+import ../visits { open, open_paused }
 import ./words
 
 with test_tabs
 
-fn paused() -> Visit {
-  visit = open(1100, 700)
-  visit.tab.click("Pause")
-  visit
-}
-
-fn hint(visit: Visit) -> Text { visit.tab.texts(css("#hint")).join("") }
-
 test "a click puts a shovel on the layer under the pointer, and another removes it" {
   set_time_limit(10m)
-  visit = paused()
-  expect hint(visit) == words.instructions
-  body = visit.twin.mine.land.wall(1).point(38, 11, 1) + vec3(0, 0, 6)
+  visit = open_paused(1100, 700)
+  expect visit.hint() == words.instructions
+  body = body_of(visit.twin, shovel_on(1, 38))
 
   visit.point_at(on_wall(visit.twin, 1, 38))
-  expect hint(visit) == "Malachite, 0.50% copper. Click for a shovel, or drag for a ramp."
-  visit.tap(on_wall(visit.twin, 1, 38))
+  expect visit.hint() == "Malachite, 0.50% copper. Click for a shovel, or drag for a ramp."
+  visit.click(on_wall(visit.twin, 1, 38))
   visit.draw()
   expect visit.shows(body, machines.shovel_paint)
 
   visit.point_at(body)
-  expect hint(visit)
+  expect visit.hint()
     == "A shovel on the malachite, with 0 trucks on the way. Click to remove it, or drag to move it."
-  visit.tap(body)
+  visit.click(body)
   visit.point_at(Vec3.zero())
   visit.draw()
   expect not visit.shows(body, machines.shovel_paint)
@@ -42,16 +34,14 @@ test "a click puts a shovel on the layer under the pointer, and another removes 
 
 test "a drag marks out a ramp, which is built when it's let go" {
   set_time_limit(10m)
-  visit = paused()
+  visit = open_paused(1100, 700)
   mine = visit.twin.mine
   line = center_line(mine.land, Ramp.along(mine.works.stock.pit, 1, 37, 7))
 
-  visit.point_at(on_wall(visit.twin, 1, 37))
-  visit.tab.pointer_down()
-  visit.point_at(on_wall(visit.twin, 1, 39))
-  expect hint(visit).ends_with("m ramp, which only leads down. Loaded trucks need 60 m.")
+  visit.hold([on_wall(visit.twin, 1, 37), on_wall(visit.twin, 1, 39)])
+  expect visit.hint().ends_with("m ramp, which only leads down. Loaded trucks need 60 m.")
   visit.point_at(on_wall(visit.twin, 1, 44))
-  expect hint(visit).ends_with("m ramp, which loaded trucks can climb.")
+  expect visit.hint().ends_with("m ramp, which loaded trucks can climb.")
   visit.draw()
   expect visit.shows(line[28], markers.good)
     and line[..20].any(at => visit.shows(at, rock_color(1)))
@@ -67,11 +57,11 @@ test "a drag marks out a ramp, which is built when it's let go" {
 
 test "closing a ramp cuts off the shovels below it, until that's undone" {
   set_time_limit(10m)
-  visit = paused()
+  visit = open_paused(1100, 700)
   (tab, mine) = (visit.tab, visit.twin.mine)
   sign = mine.shovels[3].place(mine.land) + vec3(0, 0, markers.sign_height + 3.2)
 
-  visit.tap(center_line(mine.land, mine.works.roads.ramps[2])[16])
+  visit.click(center_line(mine.land, mine.works.roads.ramps[2])[16])
   wait(300ms)
   visit.draw()
   expect tab.texts(css(".share"))[2..6] == ["cut off", "cut off", "cut off", "buried"]
@@ -85,41 +75,37 @@ test "closing a ramp cuts off the shovels below it, until that's undone" {
 
 test "starting over takes away the offer to reopen a ramp of the old mine" {
   set_time_limit(10m)
-  visit = paused()
+  visit = open_paused(1100, 700)
   (tab, mine) = (visit.tab, visit.twin.mine)
-  visit.tap(center_line(mine.land, mine.works.roads.ramps[2])[16])
+  visit.click(center_line(mine.land, mine.works.roads.ramps[2])[16])
   wait(300ms)
   expect tab.is_visible("Undo")
 
-  tab.click("Start over")
-  tab.click("Start a new one")
+  visit.start_over()
   wait(1s)
   expect not tab.is_visible("Undo")
 }
 
 test "keys zoom in and out, and a drag on the plain moves the view" {
   set_time_limit(10m)
-  visit = paused()
+  visit = open_paused(1100, 700)
   (tab, spot) = (visit.tab, on_wall(visit.twin, 1, 38))
   tab.focus(css("canvas"))
   tab.press("+")
   visit.point_at(spot)
-  expect hint(visit).starts_with("Red clay")
+  expect visit.hint().starts_with("Red clay")
 
   tab.press("+")
   tab.press("+")
   tab.press("0")
   wait(3s)
   visit.point_at(spot)
-  expect hint(visit).starts_with("Malachite")
+  expect visit.hint().starts_with("Malachite")
 
   // Dragging the plain brings the malachite to where the pointer is.
-  visit.point_at(Vec3.zero())
-  tab.pointer_down()
-  visit.point_at(vec3(60, 0, 0))
-  tab.pointer_up()
+  visit.drag([Vec3.zero(), vec3(60, 0, 0)])
   visit.point_at(spot + vec3(60, 0, 0))
-  expect hint(visit).starts_with("Malachite")
+  expect visit.hint().starts_with("Malachite")
 }
 
 test "riding along keeps a truck in the middle, and tells of its round" {
@@ -128,9 +114,9 @@ test "riding along keeps a truck in the middle, and tells of its round" {
   tab = visit.tab
   tab.set_frame_rate(10)
   tab.click("Ride along")
-  expect hint(visit).ends_with("which was furthest behind its share.")
-  expect becomes_true(1m, () => hint(visit).contains("is climbing out with"))
-  expect becomes_true(1m, () => hint(visit).contains("is taking"))
+  expect visit.hint().ends_with("which was furthest behind its share.")
+  expect becomes_true(1m, () => visit.hint().contains("is climbing out with"))
+  expect becomes_true(1m, () => visit.hint().contains("is taking"))
 
   tab.click("Pause")
   wait(3s)
@@ -144,13 +130,10 @@ test "riding along keeps a truck in the middle, and tells of its round" {
 
 test "a steep ramp is painted with chevrons" {
   set_time_limit(10m)
-  visit = paused()
+  visit = open_paused(1100, 700)
   mine = visit.twin.mine
   line = center_line(mine.land, Ramp.along(mine.works.stock.pit, 1, 38, 3))
-  visit.point_at(on_wall(visit.twin, 1, 38))
-  visit.tab.pointer_down()
-  visit.point_at(on_wall(visit.twin, 1, 41))
-  visit.tab.pointer_up()
+  visit.drag([on_wall(visit.twin, 1, 38), on_wall(visit.twin, 1, 41)])
   visit.point_at(Vec3.zero())
   wait(2s)
   visit.draw()
@@ -161,53 +144,49 @@ test "a steep ramp is painted with chevrons" {
 
 test "the hint follows what's under the pointer when the view moves beneath it" {
   set_time_limit(10m)
-  visit = paused()
+  visit = open_paused(1100, 700)
   visit.point_at(on_wall(visit.twin, 1, 38))
-  expect hint(visit).starts_with("Malachite")
+  expect visit.hint().starts_with("Malachite")
 
   visit.tab.focus(css("canvas"))
   visit.tab.press("left")
   visit.tab.press("left")
-  expect hint(visit).starts_with("Sandstone")
-}
-
-fn press(visit: Visit, key: Str, times: Int = 1) {
-  for _ in 0..times { visit.tab.press(key) }
+  expect visit.hint().starts_with("Sandstone")
 }
 
 test "the keys alone can place and remove a shovel, and draw and close a ramp" {
   set_time_limit(10m)
-  visit = paused()
+  visit = open_paused(1100, 700)
   tab = visit.tab
 
   // The first press only shows where the cursor is.
-  press(visit, "e")
-  expect hint(visit) == "Sandstone, waste. Press E for a shovel, or Q for a ramp."
-  press(visit, "s")
-  press(visit, "d", times: 7)
-  expect hint(visit) == "Malachite, 0.50% copper. Press E for a shovel, or Q for a ramp."
+  tab.press("e")
+  expect visit.hint() == "Sandstone, waste. Press E for a shovel, or Q for a ramp."
+  tab.press("s")
+  visit.press_keys("ddddddd")
+  expect visit.hint() == "Malachite, 0.50% copper. Press E for a shovel, or Q for a ramp."
   visit.draw()
   expect visit.shows(aim.on_ramp(visit.twin.mine.land, 1, 37, 0.5), markers.cursor)
 
-  press(visit, "e")
+  tab.press("e")
   wait(300ms)
-  expect hint(visit)
+  expect visit.hint()
     == "A shovel on the malachite, with 0 trucks on the way. Press E to remove it, or M to move it."
-  press(visit, "e")
+  tab.press("e")
   wait(300ms)
-  expect hint(visit).starts_with("Malachite")
+  expect visit.hint().starts_with("Malachite")
 
-  press(visit, "q")
-  press(visit, "d", times: 7)
-  expect hint(visit).ends_with("m ramp, which loaded trucks can climb. Press Q to build it.")
-  press(visit, "q")
-  expect hint(visit).ends_with("m ramp, which loaded trucks can climb. Press E to close it.")
-  press(visit, "e")
+  tab.press("q")
+  visit.press_keys("ddddddd")
+  expect visit.hint().ends_with("m ramp, which loaded trucks can climb. Press Q to build it.")
+  tab.press("q")
+  expect visit.hint().ends_with("m ramp, which loaded trucks can climb. Press E to close it.")
+  tab.press("e")
   expect tab.is_visible("Undo")
 
-  press(visit, "q")
-  press(visit, "escape")
-  expect hint(visit) == words.instructions
+  tab.press("q")
+  tab.press("escape")
+  expect visit.hint() == words.instructions
 }
 
 test "pointing at a pile gives its ore and its tons, and so does a tap" {
@@ -228,9 +207,9 @@ test "pointing at a pile gives its ore and its tons, and so does a tap" {
     (8, "bornite", "0"),
   ] {
     visit.point_at(Vec3.of(layout.pile_center(level), 3))
-    expect hint(visit) == "The {ore} stockpile has {tons} of the 10,000 tons that it can hold."
+    expect visit.hint() == "The {ore} stockpile has {tons} of the 10,000 tons that it can hold."
   }
 
-  visit.tap(Vec3.of(layout.pile_center(1), 3))
+  visit.click(Vec3.of(layout.pile_center(1), 3))
   expect tab.has_text(css(".toasts"), "The malachite stockpile has {piled} of")
 }

@@ -27,12 +27,6 @@ fn is_on_belt(visit: Visit, level: Level) -> Bool {
     >= 10
 }
 
-fn tons(visit: Visit, line: Size) -> Int {
-  visit.tab.texts(css(".ledger dd"))[line].replace(",", "").to_int() else panic("it's a number")
-}
-
-fn piled_tons(visit: Visit) -> Int { tons(visit, 2) }
-
 test "at 2.20% a green pile soon grows, and at 0.60% a belt is seen to take it away"
     with test_tabs {
   set_time_limit(10m)
@@ -48,11 +42,11 @@ test "at 2.20% a green pile soon grows, and at 0.60% a belt is seen to take it a
   visit.twin.set_target(22_000)
   for _ in 0..100 { _ = visit.twin.advance(0.25, 1) }
   visit.draw()
-  (piled, seen) = (piled_tons(visit), size_seen(visit, malachite))
+  (piled, seen) = (visit.ledger().in_piles, size_seen(visit, malachite))
   expect piled > 800 and seen >= 8 and size_seen(visit, 3) == 0 and not is_on_belt(visit, malachite)
 
   tab.type("Target grade", "6000")
-  expect becomes_true(3s, () => piled_tons(visit) < piled)
+  expect becomes_true(3s, () => visit.ledger().in_piles < piled)
   visit.draw()
   expect is_on_belt(visit, malachite)
 
@@ -77,7 +71,7 @@ test "the malachite pile is in view by day and by night, when the heaps are full
   visit.draw()
   plain = vec3(-10, 150, 0)
   daylight = visit.color_at(plain).r
-  expect tons(visit, 1) > 114_000 and size_seen(visit, malachite) >= 18
+  expect visit.ledger().in_heaps > 114_000 and size_seen(visit, malachite) >= 18
 
   tab.click("1×")
   visit.skip(130s)
