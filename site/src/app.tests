@@ -1,4 +1,4 @@
-import shading { Rgb, Vec3, srgb, vec2, vec3 }
+import shading { Vec3, vec2, vec3 }
 import test_tabs { css, wait }
 import ./land/land { tier_index, tier_levels }
 import ./land/layout

@@ -1,5 +1,5 @@
 // Helpers for any test that opens the page: to give it orders, read it and look at its picture.
-import shading { Rgb, Vec2, Vec3, srgb, vec2 }
+import shading { Rgb, Vec2, Vec3, vec2 }
 import test_tabs { BrowserTab, css, open_blank_tab, wait }
 import ./rules/stock { Tonnage }
 import ./samples { pixel_of }

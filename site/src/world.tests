@@ -3,7 +3,7 @@ import ./land/layout
 import ./page/report { Report, status_of }
 import ./page/words
 import ./play/aim { center_line }
-import ./rules/geology { Level, layers }
+import ./rules/geology { layers }
 import ./rules/stock { Tonnage }
 import ./rules/trials { malachite }
 import ./samples {

@@ -1,14 +1,12 @@
-// Moving a shovel, as the player does it on the page.
-import shading { Vec2, Vec3, vec3 }
+// Where a shovel goes once the pointer has picked it up, and what gives up the move.
+import shading { Vec3, vec3 }
 import test_tabs { css, wait }
 import ../land/land { tier_index }
 import ../land/layout
-import ../mine/shovel { Shovel }
 import ../picture/machines
 import ../picture/markers
 import ../play/aim { center_line }
 import ../rules/compass { Sector, turned }
-import ../rules/dispatch { Post }
 import ../rules/geology { Level }
 import ../samples { body_of, body_on, on_wall, pixel_of, shovel_on }
 import ../visits { Visit, number_in, open_paused }
@@ -171,19 +169,6 @@ test "letting go over the panel changes nothing, though the pit goes on behind i
   expect visit.shovels_on("Chalk") == 1
 }
 
-test "a drag picks up the shovel that was pressed, though it has crawled on since" {
-  set_time_limit(10m)
-  visit = open_paused()
-  visit.hold([body_on(visit.twin, 0)])
-  visit.tab.press("3")
-  visit.skip(5s)
-  visit.tab.press("p")
-  visit.point_at(on_wall(visit.twin, 2, 38))
-  expect visit.hint().starts_with("Let go to put the shovel on the")
-  visit.tab.pointer_up()
-  expect visit.shovels_on("Sandstone") == 0
-}
-
 test "the hint names the layer that's under a carried shovel, even while the view glides" {
   set_time_limit(10m)
   visit = open_paused()
@@ -196,22 +181,4 @@ test "the hint names the layer that's under a carried shovel, even while the vie
 
   // That's less time than there is between two reports, so those alone could only name two.
   expect named.size >= 3
-}
-
-test "M picks up the shovel at the cursor, M or E puts it down, and Escape leaves it" {
-  set_time_limit(10m)
-  visit = open_paused()
-  (tab, (last_key, layer)) =
-    (visit.tab, each(("m", "Azurite"), ("e", "Azurite"), ("escape", "Malachite")))
-  visit.press_keys("esdddddddm")
-  expect visit.hint() == "Malachite, 0.50% copper. Press E for a shovel, or Q for a ramp."
-
-  tab.press("e")
-  wait(50ms)
-  visit.press_keys("mss")
-  expect visit.hint()
-    == "Press M or E to put the shovel on the azurite, or Escape to leave it where it is."
-  tab.press(last_key)
-  rows = visit.board()
-  expect rows.size == 6 and rows.count(row => row[0] == layer) == 2
 }

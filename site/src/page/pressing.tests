@@ -1,14 +1,38 @@
-// Which shovel a press takes, as the player sees it on the page. Places are in pixels.
-import shading { Rgb, Vec2, floor, vec2, vec3 }
+// A press of the pointer, until it has placed a shovel, removed one or picked one up: which shovel
+// it takes, and whether it's a tap or a drag.
+import shading { Rgb, Vec3, floor, vec2 }
 import test_tabs { css, wait }
-import ../samples { body_of, on_wall, pixel_of }
+import ../picture/machines
+import ../samples { body_of, body_on, on_wall, pixel_of, shovel_on }
 import ../visits { Visit, open_paused }
+import ./words
 
 with test_tabs
 
 // The Loaded tons of each of a layer's shovels.
 fn loaded_on(rows: [List<Text>], layer: Str) -> List<Text> {
   rows.filter(row => row[0] == layer).map(row => row[2])
+}
+
+test "a click puts a shovel on the layer under the pointer, and another removes it" {
+  set_time_limit(10m)
+  visit = open_paused(1100, 700)
+  expect visit.hint() == words.instructions
+  body = body_of(visit.twin, shovel_on(1, 38))
+
+  visit.point_at(on_wall(visit.twin, 1, 38))
+  expect visit.hint() == "Malachite, 0.50% copper. Click for a shovel, or drag for a ramp."
+  visit.click(on_wall(visit.twin, 1, 38))
+  visit.draw()
+  expect visit.shows(body, machines.shovel_paint)
+
+  visit.point_at(body)
+  expect visit.hint()
+    == "A shovel on the malachite, with 0 trucks on the way. Click to remove it, or drag to move it."
+  visit.click(body)
+  visit.point_at(Vec3.zero())
+  visit.draw()
+  expect not visit.shows(body, machines.shovel_paint)
 }
 
 test "of two shovels that overlap, a click removes the one that shows there" {
@@ -169,17 +193,15 @@ test "a click removes the shovel that was pressed, as the hint says, whatever mo
   expect visit.shovels() == ["Malachite", "Red clay", "Azurite", "Chalk"]
 }
 
-test "the hint keeps up with the sign on each frame, as the picture moves under a resting pointer" {
+test "a drag picks up the shovel that was pressed, though it has crawled on since" {
   set_time_limit(10m)
   visit = open_paused()
-  visit.tab.focus(css("canvas"))
-  visit.point_at(on_wall(visit.twin, 4, 0))
-  for key in ["left", "left", "left", "0"] { visit.tab.press(key) }
-  hints = Set.of(List.filled_by(12, _ => {
-    wait(17ms)
-    visit.hint()
-  }))
-
-  // That's less time than there is between two reports, so those alone could only give two.
-  expect hints.size >= 3
+  visit.hold([body_on(visit.twin, 0)])
+  visit.tab.press("3")
+  visit.skip(5s)
+  visit.tab.press("p")
+  visit.point_at(on_wall(visit.twin, 2, 38))
+  expect visit.hint().starts_with("Let go to put the shovel on the")
+  visit.tab.pointer_up()
+  expect visit.shovels_on("Sandstone") == 0
 }

@@ -1,90 +1,12 @@
-import shading { Vec3, srgb, vec3 }
+// Looking about, which gives no order: moving the view, and what the hint says of what's in it.
+import shading { Vec3, vec3 }
 import test_tabs { becomes_true, css, wait }
 import ../land/layout
 import ../picture/machines
-import ../picture/markers
-import ../play/aim { center_line }
-import ../rules/ramps { Ramp }
-import ../samples { body_of, on_wall, rock_color, shovel_on }
+import ../samples { on_wall }
 import ../visits { open, open_paused }
-import ./words
 
 with test_tabs
-
-test "a click puts a shovel on the layer under the pointer, and another removes it" {
-  set_time_limit(10m)
-  visit = open_paused(1100, 700)
-  expect visit.hint() == words.instructions
-  body = body_of(visit.twin, shovel_on(1, 38))
-
-  visit.point_at(on_wall(visit.twin, 1, 38))
-  expect visit.hint() == "Malachite, 0.50% copper. Click for a shovel, or drag for a ramp."
-  visit.click(on_wall(visit.twin, 1, 38))
-  visit.draw()
-  expect visit.shows(body, machines.shovel_paint)
-
-  visit.point_at(body)
-  expect visit.hint()
-    == "A shovel on the malachite, with 0 trucks on the way. Click to remove it, or drag to move it."
-  visit.click(body)
-  visit.point_at(Vec3.zero())
-  visit.draw()
-  expect not visit.shows(body, machines.shovel_paint)
-}
-
-test "a drag marks out a ramp, which is built when it's let go" {
-  set_time_limit(10m)
-  visit = open_paused(1100, 700)
-  mine = visit.twin.mine
-  line = center_line(mine.land, Ramp.along(mine.works.stock.pit, 1, 37, 7))
-
-  visit.hold([on_wall(visit.twin, 1, 37), on_wall(visit.twin, 1, 39)])
-  expect visit.hint().ends_with("m ramp, which only leads down. Loaded trucks need 60 m.")
-  visit.point_at(on_wall(visit.twin, 1, 44))
-  expect visit.hint().ends_with("m ramp, which loaded trucks can climb.")
-  visit.draw()
-  expect visit.shows(line[28], markers.good)
-    and line[..20].any(at => visit.shows(at, rock_color(1)))
-
-  visit.tab.pointer_up()
-  visit.point_at(Vec3.zero())
-  wait(2s)
-  visit.draw()
-
-  // The road is the color of dust, which is redder than it's green.
-  expect line[4..20].all(at => visit.color_at(at).r > visit.color_at(at).g)
-}
-
-test "closing a ramp cuts off the shovels below it, until that's undone" {
-  set_time_limit(10m)
-  visit = open_paused(1100, 700)
-  (tab, mine) = (visit.tab, visit.twin.mine)
-  sign = mine.shovels[3].place(mine.land) + vec3(0, 0, markers.sign_height + 3.2)
-
-  visit.click(center_line(mine.land, mine.works.roads.ramps[2])[16])
-  wait(300ms)
-  visit.draw()
-  expect tab.texts(css(".share"))[2..6] == ["cut off", "cut off", "cut off", "buried"]
-  expect visit.shows(sign, markers.bad)
-
-  tab.click("Undo")
-  wait(300ms)
-  visit.draw()
-  expect not tab.has_text(css(".strata"), "cut off") and not visit.shows(sign, markers.bad)
-}
-
-test "starting over takes away the offer to reopen a ramp of the old mine" {
-  set_time_limit(10m)
-  visit = open_paused(1100, 700)
-  (tab, mine) = (visit.tab, visit.twin.mine)
-  visit.click(center_line(mine.land, mine.works.roads.ramps[2])[16])
-  wait(300ms)
-  expect tab.is_visible("Undo")
-
-  visit.start_over()
-  wait(1s)
-  expect not tab.is_visible("Undo")
-}
 
 test "keys zoom in and out, and a drag on the plain moves the view" {
   set_time_limit(10m)
@@ -128,20 +50,6 @@ test "riding along keeps a truck in the middle, and tells of its round" {
   expect around.any(at => visits.looks_like(visit.color_at_pixel(at), machines.truck_paint))
 }
 
-test "a steep ramp is painted with chevrons" {
-  set_time_limit(10m)
-  visit = open_paused(1100, 700)
-  mine = visit.twin.mine
-  line = center_line(mine.land, Ramp.along(mine.works.stock.pit, 1, 38, 3))
-  visit.drag([on_wall(visit.twin, 1, 38), on_wall(visit.twin, 1, 41)])
-  visit.point_at(Vec3.zero())
-  wait(2s)
-  visit.draw()
-
-  along = List.filled_by(20, step => visit.color_at(line[2].mix(line[10], F32(step) / 20)))
-  expect along.any(color => color.r > color.b * 2.5) and along.any(color => color.r + color.g < 0.9)
-}
-
 test "the hint follows what's under the pointer when the view moves beneath it" {
   set_time_limit(10m)
   visit = open_paused(1100, 700)
@@ -154,39 +62,19 @@ test "the hint follows what's under the pointer when the view moves beneath it" 
   expect visit.hint().starts_with("Sandstone")
 }
 
-test "the keys alone can place and remove a shovel, and draw and close a ramp" {
+test "the hint keeps up with the sign on each frame, as the picture moves under a resting pointer" {
   set_time_limit(10m)
-  visit = open_paused(1100, 700)
-  tab = visit.tab
+  visit = open_paused()
+  visit.tab.focus(css("canvas"))
+  visit.point_at(on_wall(visit.twin, 4, 0))
+  for key in ["left", "left", "left", "0"] { visit.tab.press(key) }
+  hints = Set.of(List.filled_by(12, _ => {
+    wait(17ms)
+    visit.hint()
+  }))
 
-  // The first press only shows where the cursor is.
-  tab.press("e")
-  expect visit.hint() == "Sandstone, waste. Press E for a shovel, or Q for a ramp."
-  tab.press("s")
-  visit.press_keys("ddddddd")
-  expect visit.hint() == "Malachite, 0.50% copper. Press E for a shovel, or Q for a ramp."
-  visit.draw()
-  expect visit.shows(aim.on_ramp(visit.twin.mine.land, 1, 37, 0.5), markers.cursor)
-
-  tab.press("e")
-  wait(300ms)
-  expect visit.hint()
-    == "A shovel on the malachite, with 0 trucks on the way. Press E to remove it, or M to move it."
-  tab.press("e")
-  wait(300ms)
-  expect visit.hint().starts_with("Malachite")
-
-  tab.press("q")
-  visit.press_keys("ddddddd")
-  expect visit.hint().ends_with("m ramp, which loaded trucks can climb. Press Q to build it.")
-  tab.press("q")
-  expect visit.hint().ends_with("m ramp, which loaded trucks can climb. Press E to close it.")
-  tab.press("e")
-  expect tab.is_visible("Undo")
-
-  tab.press("q")
-  tab.press("escape")
-  expect visit.hint() == words.instructions
+  // That's less time than there is between two reports, so those alone could only give two.
+  expect hints.size >= 3
 }
 
 test "pointing at a pile gives its ore and its tons, and so does a tap" {

@@ -1,5 +1,5 @@
-import shading { Rgb, direction }
-import test_tabs { becomes_true, css, wait }
+import shading { direction }
+import test_tabs { becomes_true }
 import ../land/land { Land, plain_index }
 import ../land/ring { ramp_width, slope_run }
 import ../mine/foreman

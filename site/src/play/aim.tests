@@ -5,9 +5,9 @@ import ../mine/truck { Trip }
 import ../picture/light { Light }
 import ../picture/machines
 import ../picture/sketch { Piece, Sketch }
-import ../rules/compass { turned }
+import ../rules/compass { sector_count, turned }
 import ../rules/roads { Route }
-import ../samples { pixel_of, usual_window, young_world }
+import ../samples { on_wall, pixel_of, usual_window, young_world }
 import ../world { World }
 
 // How far a shovel is from the first of its crowd, and how it has swung.
@@ -151,4 +151,18 @@ test "the keys' cursor gives the shovel that's painted last of those at its plac
   there = world.mine.shovels.filter(shovel => Cursor.of(shovel) == cursor).map(shovel => shovel.id)
   front = parts.last_where(part => there.has(part.shovel)) else panic("there are two at least")
   expect cursor.aim(world.mine) == :shovel(front.shovel)
+}
+
+test "a layer is picked by its wall or its bench, all the way round" {
+  world = young_world()
+  land = world.mine.land
+  for level in 0..5 {
+    expect layer_at(land, project(on_wall(world, level, 36))) == level
+    for bearing in 0..sector_count {
+      expect layer_at(land, project(land.wall(level).point(F32(bearing), -3, 0))) == level
+    }
+  }
+
+  expect layer_at(land, project(land.wall(5).point(0, 0, 0))) == 5
+  expect layer_at(land, vec2(0, 0)) is none
 }

@@ -1,7 +1,6 @@
 // What the pointer and the keys do to the mine, with no page.
-import shading { vec2, vec3 }
+import shading { vec3 }
 import ../mine/shovel { Shovel }
-import ../picture/lens { project }
 import ../rules/compass { Sector, steps_between }
 import ../samples { body_of, body_on, click, drag, hold, on_wall, pixel_of, young_world }
 import ../world { World }
@@ -11,20 +10,6 @@ fn drag_along(edit world: World, level: Level, from: Int, to: Int) -> Outcome? {
     edit world,
     List.filled_by(9, step => on_wall(world, level, F32(from) + F32((to - from) * step) / 8)),
   )
-}
-
-test "a layer is picked by its wall or its bench, all the way round" {
-  world = young_world()
-  land = world.mine.land
-  for level in 0..5 {
-    expect layer_at(land, project(on_wall(world, level, 36))) == level
-    for bearing in 0..sector_count {
-      expect layer_at(land, project(land.wall(level).point(F32(bearing), -3, 0))) == level
-    }
-  }
-
-  expect layer_at(land, project(land.wall(5).point(0, 0, 0))) == 5
-  expect layer_at(land, vec2(0, 0)) is none
 }
 
 test "a tap places a shovel on a layer, and another takes it away" {
