@@ -77,7 +77,8 @@ pub fn Visit.text_of(self, selector: Str) -> Text { @tab.texts(css(selector)).jo
 
 pub fn Visit.hint(self) -> Text { @text_of("#hint") }
 
-pub fn Visit.messages(self) -> Text { @text_of(".toast") }
+// This leaves out the buttons that close them.
+pub fn Visit.messages(self) -> Text { @text_of(".toast").replace(" ×", "") }
 
 // The digits of a figure, so that "24,280" is 24280 and "0.70%" is 70. It's none for a word.
 pub fn number_in(figure: Str) -> Int? {

@@ -1,5 +1,5 @@
 // Drawing a ramp with the pointer, closing one, and undoing that.
-import shading { Vec3, vec3 }
+import shading { Vec3, vec2, vec3 }
 import test_tabs { css, wait }
 import ../picture/markers
 import ../play/aim { center_line }
@@ -46,6 +46,57 @@ test "a steep ramp is painted with chevrons" {
   expect along.any(color => color.r > color.b * 2.5) and along.any(color => color.r + color.g < 0.9)
 }
 
+// The ways that a drag along a wall can end.
+type Ending = let_go | escape | m_key | second_finger
+
+test "a ramp that's being drawn is given up by Escape, M or a second finger" {
+  set_time_limit(10m)
+  visit = open_paused()
+  (tab, canvas, ending) =
+    (visit.tab, css("canvas"), each(Ending.let_go, :escape, :m_key, :second_finger))
+  if ending == :second_finger {
+    tab.finger_down(canvas, 330.0, 170.0)
+    tab.finger_move(canvas, 420.0, 160.0)
+    tab.finger_move(canvas, 560.0, 200.0)
+  } else {
+    visit.hold_pixels([vec2(330, 170), vec2(420, 160), vec2(560, 200)])
+  }
+
+  expect visit.hint() == "A 112 m ramp, which loaded trucks can climb."
+  match ending {
+    :let_go => {}
+    :escape => tab.press("escape")
+    :m_key => tab.press("m")
+    :second_finger => {
+      tab.finger_down(canvas, 700.0, 300.0, finger: 2)
+      tab.finger_up()
+    }
+  }
+
+  if ending == :second_finger { tab.finger_up(finger: 2) } else { tab.pointer_up() }
+  expect visit.messages() == ""
+
+  // M has already brought the cursor out.
+  visit.press_keys(if ending == :m_key { "sddddddd" } else { "esddddddd" })
+  expect visit.hint()
+    == if ending == :let_go {
+      "A 112 m ramp, which loaded trucks can climb. Press E to close it."
+    } else {
+      "Malachite, 0.50% copper. Press E for a shovel, or Q for a ramp."
+    }
+}
+
+test "a drag across the wall is too short for a ramp, and places no shovel" {
+  set_time_limit(10m)
+  visit = open_paused()
+  before = visit.board()
+  visit.hold_pixels([vec2(400, 160), vec2(400, 170)])
+  expect visit.hint() == "Keep going along the wall."
+  visit.tab.pointer_up()
+  expect visit.messages() == "That's too short for a ramp. Drag along the wall, and not across it."
+  expect visit.board() == before
+}
+
 test "closing a ramp cuts off the shovels below it, until that's undone" {
   set_time_limit(10m)
   visit = open_paused(1100, 700)
@@ -62,6 +113,23 @@ test "closing a ramp cuts off the shovels below it, until that's undone" {
   wait(300ms)
   visit.draw()
   expect not tab.has_text(css(".strata"), "cut off") and not visit.shows(sign, markers.bad)
+}
+
+test "an Undo comes too late once another ramp has been built in its place" {
+  set_time_limit(10m)
+  visit = open_paused()
+  visit.press_keys("esddddddd")
+  visit.press_keys("qddddddq")
+  expect visit.hint() == "A 96 m ramp, which loaded trucks can climb. Press E to close it."
+
+  // No truck needs it, so it's gone by the next frame.
+  visit.press_keys("e")
+  wait(50ms)
+  visit.press_keys("qaaaaaq")
+  visit.tab.click("Undo")
+  wait(500ms)
+  expect visit.messages() == "Another ramp is in the way."
+  expect visit.hint() == "A 80 m ramp, which loaded trucks can climb. Press E to close it."
 }
 
 test "starting over takes away the offer to reopen a ramp of the old mine" {

@@ -59,3 +59,27 @@ test "M picks up the shovel at the cursor, M or E puts it down, and Escape leave
   rows = visit.board()
   expect rows.size == 6 and rows.count(row => row[0] == layer) == 2
 }
+
+test "a key that's held down places just one shovel" {
+  set_time_limit(10m)
+  visit = open_paused()
+  tab = visit.tab
+  tab.press("e")
+  tab.key_down("e")
+  for _ in 0..3 { tab.key_repeat("e") }
+  tab.key_up("e")
+  shovels = visit.shovels()
+  expect shovels.size == 6 and shovels.count(layer => layer == "Sandstone") == 2
+}
+
+test "a fifteenth shovel is refused, and the player is told" {
+  set_time_limit(10m)
+  visit = open_paused()
+  visit.press_keys("esddddddd" + "ed".repeat(9))
+  expect visit.messages() == ""
+
+  visit.press_keys("e")
+  expect visit.messages() == "Every shovel is out. Click one to remove it."
+  shovels = visit.shovels()
+  expect shovels.size == 14 and shovels.count(layer => layer == "Malachite") == 10
+}

@@ -114,6 +114,21 @@ test "one stray click on Start over doesn't throw the mine away" {
   expect tab.is_visible("12 trucks") and not tab.is_visible("Keep this one")
 }
 
+test "Start over brings back the foreman, the usual target and the whole view, but stays paused" {
+  set_time_limit(10m)
+  visit = open_paused()
+  tab = visit.tab
+  tab.click("Foreman")
+  tab.type("Target grade", "15000")
+  tab.click("Zoom in")
+  expect not tab.is_checked("Foreman") and tab.is_visible("Target 1.50%")
+  expect tab.is_enabled("Zoom out")
+
+  visit.start_over()
+  expect tab.is_checked("Foreman") and tab.is_visible("Target 1.10%")
+  expect tab.is_disabled("Zoom out") and is_pressed(tab, "Pause")
+}
+
 test "the bars of two large shares are in proportion" {
   set_time_limit(10m)
   visit = open_paused()

@@ -168,6 +168,32 @@ test "a finger on a shovel removes it if it goes up to 10 pixels, and otherwise 
   }
 }
 
+test "a mouse on a shovel removes it if it goes up to 4 pixels, and otherwise only moves it" {
+  set_time_limit(10m)
+  visit = open_paused()
+  if each(true, false) {
+    visit.drag_pixels([vec2(249, 350), vec2(253, 350)])
+    expect visit.shovels() == ["Sandstone", "Malachite", "Red clay", "Chalk"]
+  } else {
+    before = visit.board()
+    visit.drag_pixels([vec2(249, 350), vec2(254, 350)])
+    expect visit.board() == before and before.size == 5
+  }
+}
+
+test "the right button neither removes a shovel nor places one" {
+  set_time_limit(10m)
+  visit = open_paused()
+  before = visit.board()
+  for (pixel, aim) in [(vec2(249, 350), "A shovel on the azurite"), (vec2(400, 160), "Malachite")] {
+    visit.point_at_pixel(pixel)
+    expect visit.hint().starts_with(aim)
+    visit.tab.right_click(css("canvas"))
+  }
+
+  expect visit.messages() == "" and visit.board() == before
+}
+
 type Meanwhile = crawl | pan | escape
 
 test "a click removes the shovel that was pressed, as the hint says, whatever moves meanwhile" {
