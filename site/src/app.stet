@@ -17,7 +17,7 @@ var shows_help = false
 fn run(chosen: Action) {
   match chosen {
     :work(key) => game.press(key)
-    :put_away => game.put_away_cursor()
+    :put_away => game.let_go()
     :pause => game.toggle_pause()
     :slow => game.set_speed(1)
     :brisk => game.set_speed(3)

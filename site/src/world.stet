@@ -27,7 +27,7 @@ pub type Drag = look | draw | carry
 // since the picture can move beneath it. `time` is the seconds that the mine has been watched.
 pub type World {
   pub readonly mine: Mine,
-  pub foreman: Foreman = Foreman(),
+  pub readonly foreman: Foreman = Foreman(),
   pub readonly hand: Hand = Hand(),
   pointer: Vec2? = none,
   pressed: Press? = none,
@@ -97,6 +97,8 @@ pub fn World.draw(self, canvas: HTMLCanvasElement) {
 pub fn World.set_target(edit self, target: Grade) { @mine.works.target = target }
 
 pub fn World.set_stockpiles(edit self, is_on: Bool) { @mine.works.uses_piles = is_on }
+
+pub fn World.set_foreman(edit self, is_on_duty: Bool) { @foreman.is_on_duty = is_on_duty }
 
 pub fn World.set_fleet(edit self, trucks: Int) {
   @mine.fleet = trucks

@@ -185,14 +185,15 @@ test "letting go of a shovel that the foreman has retired changes nothing" {
 // A mine that has just opened, once its trucks have all been called home.
 fn idle_world(has_foreman: Bool) -> World {
   var world = World(usual_window)
-  world.foreman.is_on_duty = has_foreman
+  world.set_foreman(has_foreman)
   world.set_fleet(0)
   while world.mine.trucks.any(truck => truck.duty is not :in_garage) { _ = world.advance(1, 1) }
   world
 }
 
 fn row_of(world: World, shovel: Int) -> report.ShovelReport {
-  Report.of(world.mine).shovels.first_where(row => row.id == shovel) else panic("it's out")
+  Report.of(world.mine, world.foreman).shovels.first_where(row => row.id == shovel)
+    else panic("it's out")
 }
 
 test "on another layer a shovel keeps its Loaded tons, isn't behind, and digs only that layer" {

@@ -7,24 +7,29 @@ import extra/gestures
 import widgets/dialog
 import widgets/toasts
 import ../play/hand { Key, Outcome }
-import ../play/viewpoint { Focus }
 import ../rules/geology { Grade }
 import ../world { Drag, World }
 import ./report { Report }
 import ./words
 
-// The figures are brought up to date this often, in milliseconds.
+// In milliseconds.
 const report_interval = 250.0
 
 var world = World(vec2(1280, 640))
 var screen: HTMLCanvasElement? = none
 pub var has_gpu: Bool? = none
-pub var figures = Report.of(@world.mine)
-pub var hint: Text = words.instructions
-pub var focus = Focus.whole_mine
 pub var speed = 1
 var speed_before_pause = 1
-pub var has_foreman = true
+
+pub live focus = @world.view.focus
+pub live hint = words.hint(@world.mine, @world.intent(), @focus, @world.is_keyed())
+
+// These take too long to work out on each frame, so they don't follow the world as the hint does.
+// They're refreshed every `report_interval`, and at once by an order that changes the mine or the
+// foreman.
+pub var figures = Report.of(@world.mine, @world.foreman)
+
+fn refresh_figures() { @figures = Report.of(@world.mine, @world.foreman) }
 
 pub fn show_on(canvas: HTMLCanvasElement) { @screen = canvas }
 
@@ -39,21 +44,22 @@ pub fn toggle_pause() {
 
 pub fn set_target(target: Grade) {
   @world.set_target(target)
-  refresh()
+  refresh_figures()
 }
 
 pub fn set_stockpiles(is_on: Bool) {
   @world.set_stockpiles(is_on)
-  refresh()
+  refresh_figures()
 }
 
 pub fn set_fleet(trucks: Int) {
   @world.set_fleet(trucks)
-  refresh()
+  refresh_figures()
 }
 
 pub fn set_foreman(is_on_duty: Bool) {
-  (@has_foreman, @world.foreman.is_on_duty) = (is_on_duty, is_on_duty)
+  @world.set_foreman(is_on_duty)
+  refresh_figures()
 }
 
 pub action start_over() {
@@ -71,15 +77,11 @@ pub action start_over() {
   // An Undo that was still on offer would build one of the old mine's ramps in the new one.
   announce.stop()
   @world = World(vec2(1280, 640))
-  set_foreman(true)
-  refresh()
+  refresh_figures()
 }
 
 // Places here are in pixels from the canvas's top left corner.
-pub fn point_at(place: Vec2) {
-  @world.point_at(place)
-  refresh_hint()
-}
+pub fn point_at(place: Vec2) { @world.point_at(place) }
 
 pub fn let_go() { @world.let_go() }
 
@@ -94,7 +96,7 @@ pub fn end_stroke() {
 }
 
 pub fn put_down() {
-  if @world.put_down() is some(outcome) { announce(outcome) } else { refresh_hint() }
+  if @world.put_down() is some(outcome) { announce(outcome) }
 }
 
 pub fn tap(place: Vec2) {
@@ -102,18 +104,12 @@ pub fn tap(place: Vec2) {
 }
 
 pub fn press(key: Key) {
-  if @world.press(key) is some(outcome) { announce(outcome) } else { refresh() }
-}
-
-pub fn put_away_cursor() {
-  let_go()
-  refresh()
+  if @world.press(key) is some(outcome) { announce(outcome) }
 }
 
 pub fn move_view(motion: gestures.Motion) {
   (place, shift) = (vec2(F32(motion.x), F32(motion.y)), vec2(F32(motion.dx), F32(motion.dy)))
   @world.move_view(place, shift, F32(motion.scale))
-  refresh()
 }
 
 // The arrows, + and - move the view.
@@ -129,29 +125,17 @@ pub fn zoom(scale: F64) {
 
 pub fn toggle_ride() {
   if @focus is :truck(_) { @world.view.focus = :whole_mine } else { @world.ride_along() }
-  refresh()
 }
 
 // A ramp is easy to close by mistake, so that can be undone.
 action announce(outcome: Outcome) {
   overlap if running
 
-  refresh()
+  refresh_figures()
   news = words.news_of(@world.mine, outcome) else return
   :closed(ramp) = outcome else return toasts.show(news)
-  if await toasts.show_with_button(news, "Undo") and not @world.reopen(ramp) {
-    toasts.show(words.in_the_way)
-  }
-}
-
-fn refresh() {
-  @figures = Report.of(@world.mine)
-  @focus = @world.view.focus
-  refresh_hint()
-}
-
-fn refresh_hint() {
-  @hint = words.hint(@world.mine, @world.intent(), @focus, @world.is_keyed())
+  if not await toasts.show_with_button(news, "Undo") { return }
+  if @world.reopen(ramp) { refresh_figures() } else { toasts.show(words.in_the_way) }
 }
 
 // A browser may take its GPU away, as after a long sleep, and then have none for a while.
@@ -185,10 +169,7 @@ task play {
 
     if now - last_report >= report_interval {
       last_report = now
-      refresh()
-    } else {
-      // The picture moves beneath the pointer, which may be pressed or let go after any frame.
-      refresh_hint()
+      refresh_figures()
     }
 
     if @has_gpu == true {

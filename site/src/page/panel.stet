@@ -167,7 +167,7 @@ view Controls() {
       <input
         type="checkbox"
         role="switch"
-        checked={game.has_foreman}
+        checked={game.figures.has_foreman}
         on.change={game.set_foreman(checked)}
       />
       "Foreman"

@@ -1,5 +1,6 @@
 // The figures that the page shows, taken from the mine's books.
 import fields
+import ../mine/foreman { Foreman }
 import ../mine/mine { Mine }
 import ../mine/works { Works }
 import ../rules/blend { is_reading_of }
@@ -45,6 +46,7 @@ pub ShovelReport is fields.Fields
 pub data Report {
   target: Grade,
   uses_piles: Bool,
+  has_foreman: Bool,
   bin_reading: Int?,
   total_reading: Int?,
   verdict: Verdict?,
@@ -58,7 +60,7 @@ pub data Report {
   trip_seconds: Int,
 }
 
-pub fn Report.of(mine: Mine) -> Report {
+pub fn Report.of(mine: Mine, foreman: Foreman) -> Report {
   spec delivered = mine.works.stock.crusher.delivered
   claim is_reading_of(result.total_reading, delivered)
   claim is_reading_of(result.bin_reading, delivered[max(delivered.size - 24, 0)..])
@@ -73,6 +75,7 @@ pub fn Report.of(mine: Mine) -> Report {
   Report {
     target: works.target,
     uses_piles: works.uses_piles,
+    has_foreman: foreman.is_on_duty,
     bin_reading: crusher.bin().reading(),
     total_reading: crusher.total.reading(),
     verdict: crusher.bin().reading().map(reading => Verdict.of(reading, works.target)),

@@ -1,4 +1,3 @@
-import ../mine/foreman
 import ../rules/dispatch
 import ../rules/ramps { Ramp }
 import ../rules/trials { azurite }
@@ -20,7 +19,7 @@ test "every reading up to the richest rock's is written with its own digits" {
     expect reading_text(hundredths) == "{(F64(hundredths) / 100.0).to_fixed(2)}%"
   }
 
-  expect reading_text(Report.of(Mine(Works())).bin_reading) == "none"
+  expect reading_text(Report.of(Mine(Works()), Foreman()).bin_reading) == "none"
 }
 
 test "the board's row for each shovel counts the trucks that are coming to it" {
@@ -32,7 +31,7 @@ test "the board's row for each shovel counts the trucks that are coming to it" {
   while mine.errands().size < 3 { mine.step(0.05) }
 
   // One truck of 260 tons and two of 180 make 620, so each shovel is due 310.
-  report = Report.of(mine)
+  report = Report.of(mine, Foreman())
   rows = report.shovels.map(row => (row.share, row.loaded, row.coming, row.behind, row.is_next))
   expect rows == [(500, 0, 260, 50, true), (500, 0, 360, -50, false)]
   expect report.layers[0].share == 1000
@@ -40,7 +39,7 @@ test "the board's row for each shovel counts the trucks that are coming to it" {
 
 test "the chart has the blend in the bin after each of the last 90 loads" {
   mine = Mine(foreman.going_concern())
-  (loads, grades) = (mine.works.stock.crusher.delivered, Report.of(mine).recent_grades)
+  (loads, grades) = (mine.works.stock.crusher.delivered, Report.of(mine, Foreman()).recent_grades)
   expect grades.size == min(loads.size, 90) and grades.size > 24
   for back, grade in grades.reversed() {
     end = loads.size - back
@@ -57,7 +56,7 @@ test "a blend that's off target names each ore on the other side, with its state
   )
   var mine = Mine(usual_works())
   mine.works.target = target
-  report = Report.of(mine)
+  report = Report.of(mine, Foreman())
   expect report.verdict == verdict and words.remedies_text(report) == remedies
 }
 
