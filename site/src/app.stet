@@ -16,8 +16,8 @@ var shows_help = false
 
 fn run(chosen: Action) {
   match chosen {
-    :work(key) => game.press(key)
-    :put_away => game.let_go()
+    :work(key) => game.press_key(key)
+    :give_up => game.give_up()
     :pause => game.toggle_pause()
     :slow => game.set_speed(1)
     :brisk => game.set_speed(3)
@@ -28,7 +28,7 @@ fn run(chosen: Action) {
   }
 }
 
-fn press(event: KeyEvent) {
+fn press_key(event: KeyEvent) {
   chosen = @listener.press(event, help.commands) else return
 
   // Holding one of these down would undo what it had just done.
@@ -37,7 +37,7 @@ fn press(event: KeyEvent) {
 }
 
 view Page() {
-  <main class="dark" on.keydown={press(event)}>
+  <main class="dark" on.keydown={press_key(event)}>
     <Stage>
       <button class="small" aria-pressed={game.focus is :truck(_)} on.click={run(:ride)}>
         <Icon name={icons.truck}/>"Ride along"

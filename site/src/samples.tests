@@ -12,7 +12,7 @@ import ./rules/compass { Sector }
 import ./rules/dispatch { Post }
 import ./rules/geology { Level, layers }
 import ./rules/trials { usual_stock }
-import ./world { Drag, World }
+import ./world { World }
 
 pub const usual_window = vec2(1280, 640)
 
@@ -59,18 +59,27 @@ pub fn pixel_of(world: World, place: Vec3) -> Vec2 {
 
 pub fn click(edit world: World, place: Vec3) -> Outcome? {
   pixel = pixel_of(world, place)
-  world.press_at(pixel)
+  world.press_pointer(pixel)
   world.tap(pixel)
 }
 
 // Presses at the first place and drags by the others, but doesn't let go.
-pub fn hold(edit world: World, places: [Vec3]) -> ignorable Drag? {
-  world.press_at(pixel_of(world, places[0]))
-  begun = world.begin_drag()
-  for place in places[1..] { world.point_at(pixel_of(world, place)) }
-  begun
+pub fn hold(edit world: World, places: [Vec3]) {
+  pixels = places.map(place => pixel_of(world, place))
+  world.press_pointer(pixels[0])
+  for step in 1..pixels.size {
+    world.drag_pointer(pixels[step], pixels[step] - pixels[step - 1], 1)
+  }
 }
 
 pub fn drag(edit world: World, places: [Vec3]) -> Outcome? {
-  if hold(edit world, places) == :carry { world.put_down() } else { world.end_stroke() }
+  hold(edit world, places)
+  world.lift_pointer()
+}
+
+// The shovel that a press on this pixel takes.
+pub fn shovel_at(edit world: World, pixel: Vec2) -> Int? {
+  world.press_pointer(pixel)
+  some(:tap(:shovel(id))) = world.intent() else return none
+  id
 }

@@ -6,7 +6,6 @@ import ./mine/mine { Mine }
 import ./picture/dust { Dust }
 import ./picture/light { Light }
 import ./picture/scene
-import ./play/aim { Aim, Sight, aim_at }
 import ./play/hand { Hand, Intent, Key, Outcome }
 import ./play/viewpoint { Viewpoint }
 import ./rules/geology { Grade }
@@ -17,20 +16,11 @@ const longest_step: F32 = 0.05
 // This is long enough for the first trucks to have been all the way round.
 const warm_up_steps = 1300
 
-// Where in the window the pointer went down, and the shovel that was drawn there then. It keeps to
-// that shovel, whatever is under it later.
-data Press { place: Vec2, shovel: Int? }
-
-pub type Drag = look | draw | carry
-
-// `pressed` lasts until the pointer is lifted or begins a drag. `pointer` is a place in the window,
-// since the picture can move beneath it. `time` is the seconds that the mine has been watched.
+// `time` is the seconds that the mine has been watched.
 pub type World {
   pub readonly mine: Mine,
   pub readonly foreman: Foreman = Foreman(),
   pub readonly hand: Hand = Hand(),
-  pointer: Vec2? = none,
-  pressed: Press? = none,
   dust: Dust = Dust(),
   pub view: Viewpoint,
   time: F64 = 0.0,
@@ -92,7 +82,7 @@ pub fn World.draw(self, canvas: HTMLCanvasElement) {
   scene.draw(canvas, @view.camera(), @mine, @dust, @intent(), @hand.cursor, Light.at(F32(@time)))
 }
 
-// ## The player's hand
+// ## The panel's orders
 
 pub fn World.set_target(edit self, target: Grade) { @mine.works.target = target }
 
@@ -113,94 +103,97 @@ pub fn World.reopen(edit self, ramp: Ramp) -> Bool {
   ramp.is_among(@mine.works.roads.ramps) or @mine.works.roads.open(ramp)
 }
 
-pub fn World.intent(self) -> Intent? {
-  if @pressed?.shovel is some(id) and not @is_carrying() and not @is_keyed() {
-    return if @mine.works.post(id) is none { :empty_handed } else { :tap(:shovel(id)) }
-  }
+// ## The hand's orders
 
-  @hand.intent(@mine, @sight())
-}
-
-// Where the pointer is in the picture. A drag goes on beyond the window, but a shovel isn't put
-// where it can't be seen.
-fn World.sight(self) -> Sight? {
-  place = try @pointer
-  if @is_carrying() and not @view.has_in_window(place) { return none }
-  @sight_of(place)
-}
-
-fn World.sight_of(self, place: Vec2) -> Sight {
-  Sight { point: @view.to_picture(place), time: F32(@time), pixel: 1 / @view.lens.scale }
-}
-
-fn World.is_carrying(self) -> Bool { @hand.carried is not none }
+pub fn World.intent(self) -> Intent? { @hand.intent(@mine, @view, F32(@time)) }
 
 pub fn World.is_keyed(self) -> Bool { @hand.cursor is not none }
 
-pub fn World.point_at(edit self, place: Vec2) {
-  claim @is_untouched_since(old self)
-
-  @pointer = place
-  @hand.move_to(@mine, @view.to_picture(place))
-}
-
-pub fn World.let_go(edit self) {
+pub fn World.give_up(edit self) {
   claim @is_untouched_since(old self) and not @is_carrying()
 
-  @pointer = none
-  @hand.leave()
+  @hand.give_up()
 }
 
-pub fn World.press_at(edit self, place: Vec2) {
+pub fn World.press_pointer(edit self, place: Vec2) {
   claim @is_untouched_since(old self)
 
-  @pressed = Press { place, shovel: @shovel_at(place) }
+  @hand.press_pointer(@mine, @view, F32(@time), place)
 }
 
-pub fn World.release(edit self) { @pressed = none }
+pub fn World.cancel_pointer(edit self) {
+  claim @is_untouched_since(old self) and not @is_carrying()
 
-// A drag carries a shovel that it begins on, and draws a ramp from anywhere else in the pit.
-// Otherwise it moves the view, as a pinch does. It's none unless a press is waiting to become one.
-pub fn World.begin_drag(edit self) -> Drag? {
-  claim @is_untouched_since(old self) and @pressed is none
-  claim if (old @pressed)?.shovel is some(id) { result == :carry and @hand.carried == id }
-
-  press = try @pressed.take()
-  shovel = press.shovel else return if @begin_stroke(press.place) { :draw } else { :look }
-  @pick_up(shovel)
-  :carry
+  @hand.cancel_pointer()
 }
 
-// Returns false if there's no wall there to draw on.
-fn World.begin_stroke(edit self, place: Vec2) -> Bool {
-  @hand.begin_stroke(@mine, @view.to_picture(place))
+pub fn World.move_pointer(edit self, place: Vec2) {
+  claim @is_untouched_since(old self)
+
+  @hand.move_pointer(@mine, @view, place)
 }
 
-pub fn World.end_stroke(edit self) -> Outcome? {
-  outcome = try @hand.end_stroke(edit @mine)
-  @foreman.stand_back()
+// A drag or a pinch that's no order moves the view.
+pub fn World.drag_pointer(edit self, place: Vec2, shift: Vec2, zoom: F32) {
+  claim @is_untouched_since(old self) and @hand.grip is not :pressing(_)
+  claim if old @pressed_shovel() is some(id) and not old @is_keyed() { @hand.held == :shovel(id) }
+
+  if not @hand.drag_pointer(@mine, @view, place) { @move_view(place, shift, zoom) }
+}
+
+pub fn World.tap(edit self, place: Vec2) -> Outcome? {
+  // A press on a shovel removes that one if it's still out, and changes nothing else in the mine.
+  claim if old @pressed_shovel() is some(id) {
+    @mine.works.posts == (old @mine.works.posts).filter(post => post.id != id)
+      and identical(@mine, Mine { ..old @mine, works: @mine.works })
+      and @mine.works.differs_only_in_posts(old @mine.works)
+  }
+
+  outcome = @hand.tap(edit @mine, @view, F32(@time), place)
+  @tell_foreman(outcome)
+}
+
+pub fn World.lift_pointer(edit self) -> Outcome? {
+  claim if (old @hand.grip) is :dragging(press) and press.shovel is not none {
+    @has_put_down(old self, result) and @mine.works.has_lost_nothing(old @mine.works)
+  } else if old @is_carrying() {
+    @is_untouched_since(old self)
+  }
+
+  outcome = @hand.lift_pointer(edit @mine, @view, F32(@time))
+  @tell_foreman(outcome)
+}
+
+pub fn World.press_key(edit self, key: Key) -> Outcome? {
+  // While a shovel is carried, no key changes the mine but by putting it down.
+  claim if old @is_carrying() or key == :carry {
+    if old @is_carrying()
+        and old @is_keyed()
+        and key is :carry | :tap
+        and not old @mine.is_closed() {
+      @has_put_down(old self, result)
+    } else {
+      @is_untouched_since(old self)
+    }
+  }
+
+  claim if old @is_carrying() or key == :carry { @mine.works.has_lost_nothing(old @mine.works) }
+
+  outcome = @hand.press_key(edit @mine, key)
+  @tell_foreman(outcome)
+}
+
+// He stands back after any order, but a look at a pile isn't one. Returns the same outcome.
+fn World.tell_foreman(edit self, outcome: Outcome?) -> Outcome? {
+  if outcome is not none | some(:looked_at_pile(_)) { @foreman.stand_back() }
   outcome
 }
 
-pub fn World.shovel_at(self, place: Vec2) -> Int? {
-  :shovel(id) = try aim_at(@mine, @sight_of(place)) else return none
-  id
+spec fn World.pressed_shovel(self) -> Int? {
+  if @hand.grip is :pressing(press) { press.shovel } else { none }
 }
 
-fn World.pick_up(edit self, shovel: Int) {
-  claim @is_untouched_since(old self) and @hand.carried == shovel
-
-  @hand.pick_up(shovel)
-}
-
-pub fn World.put_down(edit self) -> Outcome? {
-  claim @has_put_down(old self, result)
-  claim @mine.works.has_lost_nothing(old @mine.works)
-
-  outcome = try @hand.put_down(edit @mine, @sight())
-  @foreman.stand_back()
-  outcome
-}
+spec fn World.is_carrying(self) -> Bool { @hand.held is :shovel(_) }
 
 spec fn World.is_untouched_since(self, before: World) -> Bool {
   identical(@mine, before.mine) and identical(@foreman, before.foreman)
@@ -216,45 +209,4 @@ spec fn World.has_put_down(self, before: World, outcome: Outcome?) -> Bool {
     } else {
       outcome is none and @is_untouched_since(before)
     }
-}
-
-// Ends a press that hasn't become a drag. `place` is where the pointer was lifted.
-pub fn World.tap(edit self, place: Vec2) -> Outcome? {
-  // A press on a shovel removes that one if it's still out, and changes nothing else in the mine.
-  claim if (old @pressed)?.shovel is some(id) {
-    @mine.works.posts == (old @mine.works.posts).filter(post => post.id != id)
-      and identical(@mine, Mine { ..old @mine, works: @mine.works })
-      and @mine.works.differs_only_in_posts(old @mine.works)
-  }
-
-  press = try @pressed.take()
-  target: Aim = match press.shovel {
-    some(id) if @mine.works.post(id) is none => return none
-    some(id) => :shovel(id)
-    none => try aim_at(@mine, @sight_of(place))
-  }
-
-  outcome = hand.act_on(edit @mine, target)
-  if outcome is not :looked_at_pile(_) { @foreman.stand_back() }
-  outcome
-}
-
-pub fn World.press(edit self, key: Key) -> Outcome? {
-  // While a shovel is carried, no key changes the mine but by putting it down.
-  claim if old @is_carrying() or key == :carry {
-    if old @is_carrying()
-        and old @is_keyed()
-        and key is :carry | :tap
-        and not old @mine.is_closed() {
-      @has_put_down(old self, result)
-    } else {
-      @is_untouched_since(old self)
-    }
-  }
-
-  claim if old @is_carrying() or key == :carry { @mine.works.has_lost_nothing(old @mine.works) }
-
-  outcome = try @hand.press(edit @mine, key)
-  @foreman.stand_back()
-  outcome
 }

@@ -7,7 +7,8 @@ import ./rules/geology { layers }
 import ./rules/stock { Tonnage }
 import ./rules/trials { malachite }
 import ./samples {
-  body_of, body_on, click, drag, hold, on_wall, pixel_of, usual_window, usual_works, young_world,
+  body_of, body_on, click, drag, hold, on_wall, pixel_of, shovel_at, usual_window, usual_works,
+  young_world,
 }
 
 // How many whole seconds go by before the foreman does a job.
@@ -30,12 +31,12 @@ test "the foreman waits 45 seconds after each kind of order that the player give
     :tap => expect click(edit world, center_line(world.mine.land, first)[24]) == :closed(first)
     :stroke =>
       expect drag(edit world, [on_wall(world, 0, 30), on_wall(world, 0, 26)]) is some(:built(_))
-    :key => expect world.press(:tap) is none and world.press(:tap) == :placed(0)
+    :key => expect world.press_key(:tap) is none and world.press_key(:tap) == :placed(0)
     :move => expect drag(edit world, [body_on(world, 0), on_wall(world, 0, 30)]) == :moved(0)
     :keyed_move => {
       world.mine.move_shovel(1, 0, 30)
-      for key in [Key.carry, :carry, :clockwise] { expect world.press(key) is none }
-      expect world.press(:carry) == :moved(0)
+      for key in [Key.carry, :carry, :clockwise] { expect world.press_key(key) is none }
+      expect world.press_key(:carry) == :moved(0)
     }
     :undo => {
       world.mine.works.roads.close(last)
@@ -78,7 +79,7 @@ test "a click does what was promised, however the view has moved since the point
   set_time_limit(2m)
   var world = young_world()
   pointer = pixel_of(world, on_wall(world, level % 6, F32(bearing)))
-  world.point_at(pointer)
+  world.move_pointer(pointer)
   look_about(edit world, pointer, glances)
 
   promised: Outcome? = match world.intent() {
@@ -89,7 +90,7 @@ test "a click does what was promised, however the view has moved since the point
     else => none
   }
 
-  world.press_at(pointer)
+  world.press_pointer(pointer)
   expect world.tap(pointer) == promised
 }
 
@@ -131,21 +132,21 @@ test "a shovel goes to the layer that the hint named, or else nothing changes" (
 
   hint = words.hint(world.mine, world.intent(), world.view.focus, false)
   before = copy world.mine.works
-  outcome = world.put_down()
+  outcome = world.lift_pointer()
   match layers.find_where(layer => hint.contains(layer.name.lower_ascii())) {
     some(named) =>
       expect outcome == :moved(named) and world.mine.works.post(carried.id)?.level == named
     none => expect outcome is none and world.mine.works.posts == before.posts
   }
 
-  expect not world.is_carrying()
+  expect world.hand.held == :nothing
 }
 
 test "a shovel can be put on another, which gives the layer that it digs" {
   var world = young_world()
   for other in copy world.mine.shovels {
     body = body_of(world, other)
-    expect world.shovel_at(pixel_of(world, body)) == other.id
+    expect shovel_at(edit world, pixel_of(world, body)) == other.id
     var trial = copy world
     expect drag(edit trial, [body_on(world, 0), body]) == :moved(other.level)
   }
@@ -157,7 +158,7 @@ test "a shovel isn't put on a layer that's outside the window" {
   below = on_wall(world, 1, 12)
   hold(edit world, [body_on(world, 3), below])
   expect world.intent() == :carry(4, none)
-  expect pixel_of(world, below).y > 640 and world.put_down() is none
+  expect pixel_of(world, below).y > 640 and world.lift_pointer() is none
 }
 
 test "a move that's given up is no order, so the foreman doesn't wait" {
@@ -178,7 +179,7 @@ test "letting go of a shovel that the foreman has retired changes nothing" {
     == "The foreman has retired that shovel."
 
   before = copy world.mine.works.posts
-  expect world.put_down() is none and world.mine.works.posts == before
+  expect world.lift_pointer() is none and world.mine.works.posts == before
   expect seconds_until_job(edit world) <= 2
 }
 
@@ -226,9 +227,11 @@ test "45 seconds after a move, the foreman puts a new shovel on the layer that w
 test "a press on a shovel that the foreman then retires does nothing, and nor does one on an old mine" {
   var world = young_world()
   body = pixel_of(world, body_on(world, 1))
-  expect world.tap(body) is none and world.begin_drag() is none
+  expect world.tap(body) is none
+  world.drag_pointer(body, Vec2.zero(), 1)
+  expect world.hand.held == :nothing
 
-  world.press_at(body)
+  world.press_pointer(body)
   world.mine.works.remove_shovel(2)
   _ = world.advance(0.05, 0)
   expect world.intent() == :empty_handed

@@ -8,7 +8,7 @@ import widgets/dialog
 import widgets/toasts
 import ../play/hand { Key, Outcome }
 import ../rules/geology { Grade }
-import ../world { Drag, World }
+import ../world { World }
 import ./report { Report }
 import ./words
 
@@ -81,35 +81,38 @@ pub action start_over() {
 }
 
 // Places here are in pixels from the canvas's top left corner.
-pub fn point_at(place: Vec2) { @world.point_at(place) }
+pub fn press_pointer(place: Vec2) { @world.press_pointer(place) }
 
-pub fn let_go() { @world.let_go() }
+pub fn cancel_pointer() { @world.cancel_pointer() }
 
-pub fn press_at(place: Vec2) { @world.press_at(place) }
+pub fn move_pointer(place: Vec2) { @world.move_pointer(place) }
 
-pub fn release() { @world.release() }
-
-pub fn begin_drag() -> Drag? { @world.begin_drag() }
-
-pub fn end_stroke() {
-  if @world.end_stroke() is some(outcome) { announce(outcome) }
-}
-
-pub fn put_down() {
-  if @world.put_down() is some(outcome) { announce(outcome) }
+pub fn drag_pointer(motion: gestures.Motion) {
+  (place, shift, scale) = parts_of(motion)
+  @world.drag_pointer(place, shift, scale)
 }
 
 pub fn tap(place: Vec2) {
   if @world.tap(place) is some(outcome) { announce(outcome) }
 }
 
-pub fn press(key: Key) {
-  if @world.press(key) is some(outcome) { announce(outcome) }
+pub fn lift_pointer() {
+  if @world.lift_pointer() is some(outcome) { announce(outcome) }
 }
 
+pub fn press_key(key: Key) {
+  if @world.press_key(key) is some(outcome) { announce(outcome) }
+}
+
+pub fn give_up() { @world.give_up() }
+
 pub fn move_view(motion: gestures.Motion) {
-  (place, shift) = (vec2(F32(motion.x), F32(motion.y)), vec2(F32(motion.dx), F32(motion.dy)))
-  @world.move_view(place, shift, F32(motion.scale))
+  (place, shift, scale) = parts_of(motion)
+  @world.move_view(place, shift, scale)
+}
+
+fn parts_of(motion: gestures.Motion) -> (Vec2, Vec2, F32) {
+  (vec2(F32(motion.x), F32(motion.y)), vec2(F32(motion.dx), F32(motion.dy)), F32(motion.scale))
 }
 
 // The arrows, + and - move the view.

@@ -3,7 +3,7 @@ import widgets/dialog
 import widgets/shortcuts { Command }
 import ../play/hand { Key }
 
-pub type Action = work(Key) | put_away | pause | slow | brisk | fast | ride | board | help
+pub type Action = work(Key) | give_up | pause | slow | brisk | fast | ride | board | help
 
 pub const commands: List<Command<Action>> = [
   Command { id: :work(:up), label: "Move the cursor up a layer", keys: "w" },
@@ -13,7 +13,7 @@ pub const commands: List<Command<Action>> = [
   Command { id: :work(:tap), label: "Place a shovel, or take away what's there", keys: "e" },
   Command { id: :work(:draw), label: "Begin a ramp, or finish it", keys: "q" },
   Command { id: :work(:carry), label: "Pick up a shovel, or put it down", keys: "m" },
-  Command { id: :put_away, label: "Give up a move, and put the cursor away", keys: "escape" },
+  Command { id: :give_up, label: "Give up a move, and put the cursor away", keys: "escape" },
   Command { id: :pause, label: "Pause, or go on", keys: "p" },
   Command { id: :slow, label: "Run at 1×", keys: "1" },
   Command { id: :brisk, label: "Run at 3×", keys: "2" },

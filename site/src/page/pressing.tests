@@ -3,7 +3,7 @@
 import shading { Rgb, Vec3, floor, vec2 }
 import test_tabs { css, wait }
 import ../picture/machines
-import ../samples { body_of, body_on, on_wall, pixel_of, shovel_on }
+import ../samples { body_of, body_on, on_wall, pixel_of, shovel_at, shovel_on }
 import ../visits { Visit, open_paused }
 import ./words
 
@@ -98,7 +98,7 @@ test "each pixel that a shovel really paints gives that shovel, on a phone too" 
   // The ground and the view settle even while the mine is paused.
   visit.skip(5s)
   for _ in 0..20 { _ = visit.twin.advance(0.25, 0) }
-  world = visit.twin
+  var world = copy visit.twin
   middles = world.mine.shovels.map(shovel => pixel_of(world, body_of(world, shovel)).map(floor))
   pixels = middles
     .flat_map(
@@ -122,7 +122,7 @@ test "each pixel that a shovel really paints gives that shovel, on a phone too" 
   for nth, at in pixels {
     if not is_more_than_shadow(with_shovels[nth], visit.color_at_pixel(at)) { continue }
     painted += 1
-    expect world.shovel_at(at) is not none
+    expect shovel_at(edit world, at) is not none
   }
 
   expect painted > 200

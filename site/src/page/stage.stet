@@ -1,9 +1,8 @@
-// The picture, and the pointer's way into it.
+// The picture, and the pointer's way into it. What the pointer then does is all in play/hand.stet.
 import browser
 import shading { Vec2, vec2 }
 import extra/gestures
 import extra/zoomable/buttons
-import ../world { Drag }
 import ./game
 
 fn place_of(event: PointerEvent) -> Vec2 { vec2(F32(event.x), F32(event.y)) }
@@ -11,44 +10,31 @@ fn place_of(event: PointerEvent) -> Vec2 { vec2(F32(event.x), F32(event.y)) }
 // Its children are the buttons in its corner.
 pub view Stage(children: view()) {
   var pointers = gestures.Pointers.new()
-  var drag = Drag.look
 
   fn press(event: PointerEvent) {
     @pointers.press(event)
-    @drag = :look
-    game.let_go()
 
     // A browser also sends here a touch that lands just inside the panel, where it's no order.
     if @pointers.count() == 1 and event.button == 0 and event.y < event.height {
-      game.press_at(place_of(event))
+      game.press_pointer(place_of(event))
     } else {
-      game.release()
+      game.cancel_pointer()
     }
   }
 
   fn move(event: PointerEvent) {
-    if @pointers.move(event) is some(motion) {
-      if game.begin_drag() is some(begun) { @drag = begun }
-      if @drag == :look {
-        game.let_go()
-        return game.move_view(motion)
-      }
+    match @pointers.move(event) {
+      some(motion) => game.drag_pointer(motion)
+      none => game.move_pointer(place_of(event))
     }
-
-    game.point_at(place_of(event))
   }
 
   fn lift(event: PointerEvent) {
-    if @pointers.lift(event) and event.button == 0 {
-      game.tap(place_of(event))
-    } else if @drag == :carry {
-      game.put_down()
-    } else {
-      game.end_stroke()
-    }
+    is_tap = @pointers.lift(event) and event.button == 0
+    if is_tap { game.tap(place_of(event)) } else { game.lift_pointer() }
 
-    game.release()
-    if event.touch { game.let_go() }
+    // A finger points at nothing once it's lifted.
+    if event.touch { game.give_up() }
   }
 
   <div class="stage">
@@ -63,10 +49,9 @@ pub view Stage(children: view()) {
       on.pointerup={lift(event)}
       on.pointercancel={
         @pointers.cancel(event)
-        game.release()
-        game.let_go()
+        game.cancel_pointer()
       }
-      on.pointerleave={game.let_go()}
+      on.pointerleave={game.give_up()}
       on.wheel.prevent={game.move_view(gestures.wheel(event, always_zooms: true))}
       on.contextmenu.prevent={}
     ></canvas>

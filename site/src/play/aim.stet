@@ -13,6 +13,7 @@ import ../picture/sketch { Sketch, buried_depth }
 import ../rules/compass { Sector }
 import ../rules/geology { Level, layer_count, ore_levels }
 import ../rules/ramps { Ramp }
+import ./viewpoint { Viewpoint }
 
 // The first layer shows for this many meters around the rim.
 const bare_rim: F32 = 16
@@ -26,6 +27,11 @@ const shovel_radius: F32 = 9
 // A point of the picture as it's drawn at a `time`, which the shovels' arms swing by. `pixel` is
 // the size there of one of the window's pixels.
 pub data Sight { point: Vec2, time: F32, pixel: F32 }
+
+// What's seen at a place in the window.
+pub fn Sight.of(view: Viewpoint, time: F32, place: Vec2) -> Sight {
+  Sight { point: view.to_picture(place), time, pixel: 1 / view.lens.scale }
+}
 
 pub type Aim = shovel(id: Int) | ramp(Ramp) | layer(Level, Sector) | pile(Level)
 
@@ -44,6 +50,11 @@ pub fn aim_at(mine: Mine, sight: Sight) -> Aim? {
   }
 
   :layer(level, sector_at(bearing_at(mine.land, level, point)))
+}
+
+pub fn shovel_at(mine: Mine, sight: Sight) -> Int? {
+  :shovel(id) = try aim_at(mine, sight) else return none
+  id
 }
 
 // This goes by the very pieces that are painted. Of the shovels that cover the point it gives the

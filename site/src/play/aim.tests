@@ -100,11 +100,13 @@ test "each place that shows on a shovel gives that shovel, however they crowd, s
   zoom: u8,
 ) {
   set_time_limit(5m)
-  Scene { world, parts } = scene_of(level, sector, crowd, tenths, zoom)
+  scene = scene_of(level, sector, crowd, tenths, zoom)
+  parts = scene.parts
+  var world = copy scene.world
   for nth, part in parts {
     in_front = parts[nth..].filter(later => later.shovel != part.shovel)
     for place in places_on(part.piece, 3) {
-      if world.shovel_at(pixel_of(world, place)) == part.shovel { continue }
+      if samples.shovel_at(edit world, pixel_of(world, place)) == part.shovel { continue }
       expect in_front.any(later => may_cover(later.piece, project(place)))
         or ground_at(world.mine.land, project(place)) > place.z + 2
     }
@@ -119,14 +121,16 @@ test "only a place within 9 meters of a shovel's middle, or at a part that shows
   zoom: u8,
 ) {
   set_time_limit(5m)
-  Scene { world, parts } = scene_of(level, sector, crowd, tenths, zoom)
-  land = world.mine.land
-  for shovel in world.mine.shovels {
+  scene = scene_of(level, sector, crowd, tenths, zoom)
+  parts = scene.parts
+  var world = copy scene.world
+  land = scene.world.mine.land
+  for shovel in scene.world.mine.shovels {
     middle = shovel.place(land) + vec3(0, 0, 5)
     own = parts.filter(part => part.shovel == shovel.id).flat_map(part => places_on(part.piece, 12))
     for k in 0..13 * 13 {
       place = middle + vec3(F32(k % 13 - 6), 0, F32(k / 13 - 6)) * 3.1
-      taken = world.shovel_at(pixel_of(world, place))
+      taken = samples.shovel_at(edit world, pixel_of(world, place))
       if (place - middle).length() < 9 {
         expect taken is not none
       } else if taken == shovel.id {

@@ -1,21 +1,36 @@
-// What the player does to the mine. A tap places or removes something, and a drag draws a ramp or
-// carries a shovel. The keys can do the same, with a cursor.
+// All that the pointer and the keys are doing, and what that does to the mine. A tap places or
+// removes something, and a drag draws a ramp or carries a shovel. The keys can do the same, with a
+// cursor. Places here are in the window, since the picture can move beneath them.
 import shading { Vec2, modulo }
 import ../land/ring { sector_at }
 import ../mine/mine { Mine }
 import ../rules/compass { sector_count, turned }
 import ../rules/geology { Level, layer_count }
 import ../rules/ramps { Ramp, Turn, longest_turn }
-import ./aim { Aim, Cursor, Sight, aim_at, bearing_at, landing_at, layer_at }
+import ./aim { Aim, Cursor, Sight, aim_at, bearing_at, landing_at, layer_at, shovel_at }
+import ./viewpoint { Viewpoint }
+
+// Where the pointer went down, and the shovel that was drawn there then. It keeps to that shovel,
+// whatever is under it later.
+pub data Press { place: Vec2, shovel: Int? }
+
+// A press is `pressing` while it may still be a tap. It's then `dragging` until it's lifted, even
+// if what it held has been given up. The hand is `free` of any that's no order, such as a pinch.
+pub type Grip = free | pressing(Press) | dragging(Press)
 
 // A ramp that's being drawn. It has swept this many sectors from the bearing where it began.
-data Stroke { level: Level, start: F32, swept: F32 = 0 }
+pub data Stroke { level: Level, start: F32, swept: F32 = 0 }
 
-// There's only a cursor while the keys are in use. `carried` is the id of a shovel that has been
-// picked up, which the mine knows nothing of until it's put down.
+// What the pointer or the keys have in hand. The mine knows nothing of it until it's built or put
+// down.
+pub type Held = nothing | ramp(Stroke) | shovel(id: Int)
+
+// `pointer` is where the pointer is, if it's over the picture. There's only a cursor while the keys
+// are in use.
 pub type Hand {
-  stroke: Stroke? = none,
-  pub readonly carried: Int? = none,
+  pointer: Vec2? = none,
+  pub readonly grip: Grip = :free,
+  pub readonly held: Held = :nothing,
   pub readonly cursor: Cursor? = none,
 }
 
@@ -36,8 +51,8 @@ pub type Outcome =
   | closed(Ramp)
   | looked_at_pile(Level)
 
-// What the hand is about to do. It's `empty_handed` if the shovel that it picked up has been
-// retired.
+// What the hand is about to do. It's `empty_handed` if the shovel that it pressed or picked up has
+// been retired.
 pub type Intent =
   | tap(Aim)
   | draw(Ramp, is_clear: Bool)
@@ -47,89 +62,134 @@ pub type Intent =
 
 pub fn Hand.new() -> Hand { Hand {} }
 
-pub fn Hand.leave(edit self) { (@stroke, @carried, @cursor) = (none, none, none) }
+// `time` is the picture's, which the shovels' arms swing by.
+pub fn Hand.intent(self, mine: Mine, view: Viewpoint, time: F32) -> Intent? {
+  if @shovel() is some(id) and mine.works.post(id) is none { return :empty_handed }
+  match @held {
+    :nothing => :tap(try @aim(mine, view, time))
+    :ramp(stroke) => {
+      ramp = stroke.ramp(mine) else return :begin_drawing
+      :draw(ramp, mine.works.roads.has_room_for(ramp))
+    }
+    :shovel(id) => :carry(id, @landing(mine, view, time))
+  }
+}
 
-pub fn Hand.move_to(edit self, mine: Mine, point: Vec2) {
-  if @cursor is not none { @leave() }
-  if edit @stroke is some(stroke) {
+// The shovel that it's carrying, or else has pressed, unless the keys have taken over since.
+fn Hand.shovel(self) -> Int? {
+  if @held is :shovel(id) { return id }
+  if @cursor is none and @grip is :pressing(press) { press.shovel } else { none }
+}
+
+fn Hand.aim(self, mine: Mine, view: Viewpoint, time: F32) -> Aim? {
+  if @cursor is some(cursor) { return cursor.aim(mine) }
+  if @shovel() is some(id) { return :shovel(id) }
+  aim_at(mine, Sight.of(view, time, try @pointer))
+}
+
+// A drag goes on beyond the window, but a shovel isn't put where it can't be seen.
+fn Hand.landing(self, mine: Mine, view: Viewpoint, time: F32) -> Cursor? {
+  if @cursor is some(cursor) { return cursor }
+  place = try @pointer
+  if view.has_in_window(place) { landing_at(mine, Sight.of(view, time, place)) } else { none }
+}
+
+// Drops what's in hand, and puts the cursor away. A press that may still be a tap goes on.
+pub fn Hand.give_up(edit self) { (@pointer, @held, @cursor) = (none, :nothing, none) }
+
+// ## The pointer
+
+pub fn Hand.press_pointer(edit self, mine: Mine, view: Viewpoint, time: F32, place: Vec2) {
+  @give_up()
+  @grip = :pressing(Press { place, shovel: shovel_at(mine, Sight.of(view, time, place)) })
+}
+
+pub fn Hand.cancel_pointer(edit self) {
+  @give_up()
+  @grip = :free
+}
+
+// The pointer takes over from the keys as soon as it moves.
+pub fn Hand.move_pointer(edit self, mine: Mine, view: Viewpoint, place: Vec2) {
+  if @cursor is not none { @give_up() }
+  @pointer = place
+  if edit @held is :ramp(stroke) {
     // Adding up small moves lets a stroke pass due west, where bearings start again.
     half = F32(sector_count / 2)
-    moved = bearing_at(mine.land, stroke.level, point) - (stroke.start + stroke.swept)
+    moved =
+      bearing_at(mine.land, stroke.level, view.to_picture(place)) - (stroke.start + stroke.swept)
     stroke.swept += modulo(moved + half, 2 * half) - half
   }
 }
 
-// A stroke keeps to the wall where it begins, so it needn't be drawn neatly. Returns false if
-// there's no wall there.
-pub fn Hand.begin_stroke(edit self, mine: Mine, point: Vec2) -> ignorable Bool {
-  if mine.is_closed() { return false }
-  level = layer_at(mine.land, point) else return false
-  @stroke = Stroke { level, start: bearing_at(mine.land, level, point) }
-  true
+// The pointer has moved while it's down, too far for a tap. Returns false if that's no order.
+pub fn Hand.drag_pointer(edit self, mine: Mine, view: Viewpoint, place: Vec2) -> Bool {
+  if copy @grip is :pressing(press) { @begin_drag(mine, view, press) }
+  if @grip is :free { @give_up() } else { @move_pointer(mine, view, place) }
+  @grip is not :free
 }
 
-fn Stroke.ramp(self, mine: Mine) -> Ramp? {
-  turn = try Turn.of(@swept.round().to_int_clamped(-longest_turn, longest_turn))
-  Ramp.along(mine.works.stock.pit, @level, sector_at(@start), turn)
+// A drag carries a shovel that it begins on, and draws a ramp from anywhere else in the pit.
+fn Hand.begin_drag(edit self, mine: Mine, view: Viewpoint, press: Press) {
+  claim if press.shovel is some(id) { identical(@grip, :dragging(press)) and @held == :shovel(id) }
+
+  if press.shovel is some(id) {
+    (@grip, @held) = (:dragging(press), :shovel(id))
+  } else if Stroke.from(mine, view.to_picture(press.place)) is some(stroke) {
+    (@grip, @held) = (:dragging(press), :ramp(stroke))
+  } else {
+    @grip = :free
+  }
 }
 
-// `sight` is where the pointer is in the picture, if it's there at all.
-pub fn Hand.intent(self, mine: Mine, sight: Sight?) -> Intent? {
-  if @carried is some(id) {
-    if mine.works.post(id) is none { return :empty_handed }
-    if @cursor is some(cursor) { return :carry(id, cursor) }
-    return :carry(id, if sight is some(at) { landing_at(mine, at) } else { none })
+// The pointer has been lifted at `place`, without having been dragged.
+pub fn Hand.tap(edit self, edit mine: Mine, view: Viewpoint, time: F32, place: Vec2) -> Outcome? {
+  :pressing(press) = replace(edit @grip, :free) else return none
+  target: Aim = match press.shovel {
+    some(id) if mine.works.post(id) is none => return none
+    some(id) => :shovel(id)
+    none => try aim_at(mine, Sight.of(view, time, place))
   }
 
-  stroke = @stroke else {
-    if @cursor is some(cursor) { return :tap(try cursor.aim(mine)) }
-    return :tap(try aim_at(mine, try sight))
+  act_on(edit mine, target)
+}
+
+// The pointer has been lifted, and it wasn't a tap.
+pub fn Hand.lift_pointer(edit self, edit mine: Mine, view: Viewpoint, time: F32) -> Outcome? {
+  began_on_shovel = replace(edit @grip, :free) is :dragging(press) and press.shovel is not none
+  match (copy @held, began_on_shovel) {
+    (:shovel(id), true) => @put_down(edit mine, id, @landing(mine, view, time))
+    (:ramp(stroke), false) => @build(edit mine, stroke)
+    else => none
   }
-
-  ramp = stroke.ramp(mine) else return :begin_drawing
-  :draw(ramp, mine.works.roads.has_room_for(ramp))
 }
 
-pub fn Hand.end_stroke(edit self, edit mine: Mine) -> Outcome? {
-  stroke = try @stroke.take()
-  ramp = stroke.ramp(mine) else return :too_short
-  if mine.works.roads.open(ramp) { :built(ramp) } else { :blocked }
-}
+// ## The keys
 
-pub fn Hand.pick_up(edit self, shovel: Int) { (@stroke, @carried) = (none, shovel) }
-
-// It goes by the hand's intent, so that it does just what the hint and the marker showed.
-pub fn Hand.put_down(edit self, edit mine: Mine, sight: Sight?) -> Outcome? {
-  intent = @intent(mine, sight)
-  @carried = none
-  some(:carry(id, some(to))) = intent else return none
-  mine.move_shovel(id, to.level, to.sector)
-  :moved(to.level)
-}
-
-// The first press only shows the cursor, so that nothing is changed unseen.
-pub fn Hand.press(edit self, edit mine: Mine, key: Key) -> Outcome? {
+// The first key only shows the cursor, so that nothing is changed unseen.
+pub fn Hand.press_key(edit self, edit mine: Mine, key: Key) -> Outcome? {
   if mine.is_closed() { return none }
   cursor = copy @cursor else {
     // The keys don't take over from a pointer that's carrying a shovel.
-    if @carried is not none { return none }
-    (@stroke, @cursor) = (none, first_cursor)
+    if @held is not :shovel(_) { (@held, @cursor) = (:nothing, first_cursor) }
     return none
   }
 
   floor = min(mine.works.depth(), layer_count - 1)
-  match key {
-    :clockwise => @step_round(cursor, 1)
-    :counterclockwise => @step_round(cursor, -1)
-    :carry | :tap if @carried is not none => return @put_down(edit mine, none)
-    :draw if @carried is not none => {}
-    :draw | :tap if @stroke is not none => return @end_stroke(edit mine)
-    :up | :down | :carry if @stroke is not none => {}
-    :up => @cursor = Cursor { ..cursor, level: max(cursor.level - 1, 0) }
-    :down => @cursor = Cursor { ..cursor, level: min(cursor.level + 1, floor) }
-    :tap => return act_on(edit mine, try cursor.aim(mine))
-    :draw => @stroke = Stroke { level: cursor.level, start: F32(cursor.sector) }
-    :carry => if cursor.aim(mine) is some(:shovel(id)) { @pick_up(id) }
+  match (key, copy @held) {
+    (:clockwise, _) => @step_round(cursor, 1)
+    (:counterclockwise, _) => @step_round(cursor, -1)
+    (:up, :nothing | :shovel(_)) => @cursor = Cursor { ..cursor, level: max(cursor.level - 1, 0) }
+    (:down, :nothing | :shovel(_)) => @cursor = Cursor {
+      ..cursor,
+      level: min(cursor.level + 1, floor),
+    }
+    (:tap, :nothing) => return act_on(edit mine, try cursor.aim(mine))
+    (:draw, :nothing) => @held = :ramp(Stroke { level: cursor.level, start: F32(cursor.sector) })
+    (:carry, :nothing) => if cursor.aim(mine) is some(:shovel(id)) { @held = :shovel(id) }
+    (:tap | :draw, :ramp(stroke)) => return @build(edit mine, stroke)
+    (:tap | :carry, :shovel(id)) => return @put_down(edit mine, id, cursor)
+    (:up | :down | :carry, :ramp(_)) | (:draw, :shovel(_)) => {}
   }
 
   none
@@ -137,10 +197,39 @@ pub fn Hand.press(edit self, edit mine: Mine, key: Key) -> Outcome? {
 
 fn Hand.step_round(edit self, from: Cursor, step: Int) {
   @cursor = Cursor { ..from, sector: turned(from.sector, step) }
-  if edit @stroke is some(stroke) { stroke.swept += F32(step) }
+  if edit @held is :ramp(stroke) { stroke.swept += F32(step) }
 }
 
-pub fn act_on(edit mine: Mine, aim: Aim) -> Outcome {
+// ## What either does to the mine
+
+// A stroke keeps to the wall where it begins, so it needn't be drawn neatly. It's none if there's
+// no wall at this point of the picture.
+fn Stroke.from(mine: Mine, point: Vec2) -> Stroke? {
+  if mine.is_closed() { return none }
+  level = try layer_at(mine.land, point)
+  Stroke { level, start: bearing_at(mine.land, level, point) }
+}
+
+fn Stroke.ramp(self, mine: Mine) -> Ramp? {
+  turn = try Turn.of(@swept.round().to_int_clamped(-longest_turn, longest_turn))
+  Ramp.along(mine.works.stock.pit, @level, sector_at(@start), turn)
+}
+
+fn Hand.build(edit self, edit mine: Mine, stroke: Stroke) -> Outcome {
+  @held = :nothing
+  ramp = stroke.ramp(mine) else return :too_short
+  if mine.works.roads.open(ramp) { :built(ramp) } else { :blocked }
+}
+
+fn Hand.put_down(edit self, edit mine: Mine, shovel: Int, landing: Cursor?) -> Outcome? {
+  @held = :nothing
+  if mine.works.post(shovel) is none { return none }
+  to = try landing
+  mine.move_shovel(shovel, to.level, to.sector)
+  :moved(to.level)
+}
+
+fn act_on(edit mine: Mine, aim: Aim) -> Outcome {
   match aim {
     :layer(level, sector) => if mine.works.place_shovel(level, sector) {
       :placed(level)

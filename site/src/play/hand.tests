@@ -45,9 +45,9 @@ test "a tap on a ramp closes it" {
 
 // Brings the cursor out afresh, and moves it to a place.
 fn key_to(edit world: World, level: Level, sector: Sector) {
-  world.let_go()
-  for _ in 0..=level { _ = world.press(:down) }
-  for _ in 0..steps_between(30, sector).floor_mod(48) { _ = world.press(:clockwise) }
+  world.give_up()
+  for _ in 0..=level { _ = world.press_key(:down) }
+  for _ in 0..steps_between(30, sector).floor_mod(48) { _ = world.press_key(:clockwise) }
 }
 
 fn key_to_shovel(edit world: World, shovel: Shovel) {
@@ -61,25 +61,25 @@ test "the keys draw any ramp that the pointer can" (level: u8, head: Sector, tur
   expected: Outcome = if works.roads.has_room_for(ramp) { :built(ramp) } else { :blocked }
 
   key_to(edit world, ramp.level, head)
-  _ = world.press(:draw)
+  _ = world.press_key(:draw)
   for _ in 0..turn.abs() {
-    _ = world.press(if turn > 0 { :clockwise } else { :counterclockwise })
+    _ = world.press_key(if turn > 0 { :clockwise } else { :counterclockwise })
   }
 
-  expect world.press(:draw) == expected
+  expect world.press_key(:draw) == expected
 }
 
 test "the keys can take away each shovel and each ramp" {
   var world = young_world()
   for shovel in copy world.mine.shovels {
     key_to_shovel(edit world, shovel)
-    expect world.press(:tap) == :removed and world.mine.works.post(shovel.id) is none
+    expect world.press_key(:tap) == :removed and world.mine.works.post(shovel.id) is none
   }
 
   _ = world.advance(0.05, 1)
   for ramp in copy world.mine.works.roads.ramps {
     key_to(edit world, ramp.level, ramp.foot())
-    expect world.press(:tap) == :closed(ramp)
+    expect world.press_key(:tap) == :closed(ramp)
   }
 }
 
@@ -87,12 +87,12 @@ test "the cursor stops at the rim and at the floor, and gives way to the pointer
   var world = young_world()
   key_to(edit world, 8, 30)
   expect world.hand.cursor == Cursor { level: 5, sector: 30 }
-  for _ in 0..9 { _ = world.press(:up) }
+  for _ in 0..9 { _ = world.press_key(:up) }
   expect world.hand.cursor == Cursor { level: 0, sector: 30 }
 
-  _ = world.press(:draw)
-  world.point_at(pixel_of(world, on_wall(world, 0, 20)))
-  expect world.hand.cursor is none and world.end_stroke() is none
+  _ = world.press_key(:draw)
+  world.move_pointer(pixel_of(world, on_wall(world, 0, 20)))
+  expect world.hand.cursor is none and world.lift_pointer() is none
 }
 
 test "the keys carry any shovel to any place, and Q does nothing meanwhile" (
@@ -110,10 +110,10 @@ test "the keys carry any shovel to any place, and Q does nothing meanwhile" (
     + List.filled(to.level, Key.down)
     + List.filled(steps_between(sector_at(shovel.bearing), sector).floor_mod(48), Key.clockwise)
     + [Key.draw]
-  for key in keys { expect world.press(key) is none }
+  for key in keys { expect world.press_key(key) is none }
   expect world.intent() == :carry(shovel.id, to) and world.mine.works.posts == before.posts
 
-  expect world.press(if puts_down_by_tap { :tap } else { :carry }) == :moved(to.level)
+  expect world.press_key(if puts_down_by_tap { :tap } else { :carry }) == :moved(to.level)
   works = world.mine.works
   expect works.post(shovel.id).map(post => (post.level, post.sector)) == (to.level, sector)
   expect works.posts.size == 5 and works.roads.ramps == before.roads.ramps
@@ -123,30 +123,55 @@ test "the keys carry any shovel to any place, and Q does nothing meanwhile" (
 test "M doesn't pick up a shovel while a ramp is being drawn" {
   var world = young_world()
   key_to_shovel(edit world, world.mine.shovels[1])
-  expect world.press(:draw) is none and world.press(:carry) is none
+  expect world.press_key(:draw) is none and world.press_key(:carry) is none
   expect world.intent() == :begin_drawing
 }
 
 test "E doesn't place a new shovel in place of a carried one that has been retired" {
   var world = young_world()
   key_to_shovel(edit world, world.mine.shovels[1])
-  for key in [Key.carry, :up] { _ = world.press(key) }
+  for key in [Key.carry, :up] { _ = world.press_key(key) }
   var hand = copy world.hand, mine = copy world.mine
   mine.works.remove_shovel(2)
-  expect hand.press(edit mine, :tap) is none and mine.works.posts.size == 4
-  expect hand.carried is none
+  expect hand.press_key(edit mine, :tap) is none and mine.works.posts.size == 4
+  expect hand.held == :nothing
 }
 
 test "the pointer ends a move by the keys, but the keys leave a drag alone" {
   var world = young_world()
   key_to_shovel(edit world, world.mine.shovels[1])
   (place, posts) = (on_wall(world, 0, 20), copy world.mine.works.posts)
-  _ = world.press(:carry)
-  world.point_at(pixel_of(world, place))
-  expect world.hand.carried is none
-  expect world.put_down() is none and world.mine.works.posts == posts
+  _ = world.press_key(:carry)
+  world.move_pointer(pixel_of(world, place))
+  expect world.hand.held == :nothing
+  expect world.lift_pointer() is none and world.mine.works.posts == posts
 
   hold(edit world, [body_on(world, 1), place])
-  for key in Key.all { expect world.press(key) is none }
-  expect world.hand.cursor is none and world.put_down() == :moved(0)
+  for key in Key.all { expect world.press_key(key) is none }
+  expect world.hand.cursor is none and world.lift_pointer() == :moved(0)
+}
+
+test "a drag that has been given up neither moves the view nor does anything when it's lifted" {
+  var world = young_world()
+  (before, to) = (copy world, on_wall(world, 0, 20))
+  hold(edit world, [each(body_on(world, 1), on_wall(world, 0, 30)), to])
+  world.give_up()
+  world.drag_pointer(pixel_of(world, to), shading.vec2(50, 0), 1)
+  expect world.lift_pointer() is none and world.view.lens == before.view.lens
+  expect world.mine.works.posts == before.mine.works.posts
+}
+
+// README.md gives this as a known limit.
+test "lifting a pointer that has moved the view builds the keys' ramp, but leaves their shovel" {
+  var world = young_world()
+  hold(edit world, [vec3(100, 0, 0), vec3(120, 0, 0)])
+  expect world.view.focus == :free
+  key_to_shovel(edit world, world.mine.shovels[0])
+  key = each(Key.draw, :carry)
+  for pressed in [key, :clockwise, :clockwise] { expect world.press_key(pressed) is none }
+  if key == :draw {
+    expect world.lift_pointer() is some(:built(_))
+  } else {
+    expect world.lift_pointer() is none and world.hand.held == :shovel(1)
+  }
 }
