@@ -2,11 +2,11 @@ import shading { Vec3, vec2, vec3 }
 import test_tabs { css, wait }
 import ./land/land { tier_index, tier_levels }
 import ./land/layout
+import ./land/roadway
 import ./picture/lens
 import ./picture/machines
 import ./picture/plant
 import ./picture/scenery
-import ./play/aim
 import ./samples { body_of, on_wall, rock_color }
 import ./visits { Visit, number_in, open }
 
@@ -101,16 +101,16 @@ test "at night the plain is dark, and lamps light the yard and the top ramp" {
 
   // A truck is bright too, but has little blue in it.
   mine = visit.twin.mine
-  road = aim.center_line(mine.land, mine.works.roads.ramps[0]).map(at => visit.color_at(at))
+  road = roadway.center_line(mine.land, mine.works.roads.ramps[0]).map(at => visit.color_at(at))
   expect road.count(color => color.r > 0.45 and color.b > 0.42) >= 8
 
   // Beyond the reach of any machine's lamps, the road's red is about 0.3.
   lit = mine.trucks.map(truck => truck.drive.at)
     + mine.shovels.map(shovel => shovel.place(mine.land))
   rims = List.filled_by(3 * 96, k => mine.land.wall(k / 96).point(F32(k % 96) / 2, -5, 0))
-  unlit = (rims + mine.works.roads.ramps.flat_map(ramp => aim.center_line(mine.land, ramp))).filter(
-    at => lit.all(lamp => lens.project(at - lamp).length() > 50)
-  )
+  unlit = (
+    rims + mine.works.roads.ramps.flat_map(ramp => roadway.center_line(mine.land, ramp))
+  ).filter(at => lit.all(lamp => lens.project(at - lamp).length() > 50))
   expect unlit.size >= 20 and unlit.all(at => visit.color_at(at).r < 0.35)
 }
 

@@ -1,8 +1,8 @@
 import shading { Vec3, vec2 }
 import ./land/layout
+import ./land/roadway { center_line }
 import ./page/report { Report, status_of }
 import ./page/words
-import ./play/aim { center_line }
 import ./rules/geology { layers }
 import ./rules/stock { Tonnage }
 import ./rules/trials { malachite }

@@ -37,6 +37,15 @@ pub fn sector_at(bearing: F32) -> Sector {
   modulo(floor(bearing + 0.5), F32(sector_count)).to_int_clamped(0, sector_count - 1)
 }
 
+// The shorter way round from one bearing to another, which is negative if it's counterclockwise.
+pub fn sectors_between(from: F32, to: F32) -> F32 {
+  half = F32(sector_count / 2)
+  modulo(to - from + half, 2 * half) - half
+}
+
+expect sectors_between(3, 10.5) == 7.5 and sectors_between(10.5, 3) == -7.5
+expect sectors_between(46, 1) == 3 and sectors_between(-23, 23) == -2
+
 // The distance from the center to the crest, which is a smooth curve through the sectors' radii.
 pub fn Ring.crest(self, bearing: F32) -> F32 {
   past = bearing - floor(bearing + 0.5)

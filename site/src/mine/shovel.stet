@@ -2,7 +2,7 @@
 import math { tau }
 import shading { Vec2, Vec3, clamp, direction, modulo, saturate }
 import ../land/land { Land }
-import ../land/ring { heading_of, ramp_width, slope_run }
+import ../land/ring { heading_of, ramp_width, sectors_between, slope_run }
 import ../rules/compass { sector_count }
 import ../rules/dispatch { Post }
 import ../rules/geology { Level }
@@ -29,8 +29,7 @@ pub fn Shovel.place(self, land: Land) -> Vec3 {
 
 // How far round the wall a bearing is, which is negative if it's counterclockwise.
 pub fn Shovel.meters_to(self, land: Land, bearing: F32) -> F32 {
-  half = F32(sector_count / 2)
-  (modulo(bearing - @bearing + half, 2 * half) - half) * @sector_meters(land)
+  sectors_between(@bearing, bearing) * @sector_meters(land)
 }
 
 fn Shovel.sector_meters(self, land: Land) -> F32 {

@@ -1,8 +1,8 @@
 // Drawing a ramp with the pointer, closing one, and undoing that.
 import shading { Vec3, vec2, vec3 }
 import test_tabs { css, wait }
+import ../land/roadway { center_line }
 import ../picture/markers
-import ../play/aim { center_line }
 import ../rules/ramps { Ramp }
 import ../samples { on_wall, rock_color }
 import ../visits { open_paused }

@@ -1,7 +1,7 @@
 // The orders that are given by the keys' cursor.
 import test_tabs { wait }
+import ../land/roadway
 import ../picture/markers
-import ../play/aim
 import ../visits { open_paused }
 import ./words
 
@@ -19,7 +19,7 @@ test "the keys alone can place and remove a shovel, and draw and close a ramp" {
   visit.press_keys("ddddddd")
   expect visit.hint() == "Malachite, 0.50% copper. Press E for a shovel, or Q for a ramp."
   visit.draw()
-  expect visit.shows(aim.on_ramp(visit.twin.mine.land, 1, 37, 0.5), markers.cursor)
+  expect visit.shows(roadway.on_ramp(visit.twin.mine.land, 1, 37, 0.5), markers.cursor)
 
   tab.press("e")
   wait(300ms)

@@ -3,9 +3,9 @@ import shading { Vec3, vec3 }
 import test_tabs { css, wait }
 import ../land/land { tier_index }
 import ../land/layout
+import ../land/roadway { center_line }
 import ../picture/machines
 import ../picture/markers
-import ../play/aim { center_line }
 import ../rules/compass { Sector, turned }
 import ../rules/geology { Level }
 import ../samples { body_of, body_on, on_wall, pixel_of, shovel_on }

@@ -1,7 +1,7 @@
 import shading { Vec3 }
 import test_tabs { BrowserTab, css, wait }
 import ../land/layout
-import ../play/aim
+import ../land/roadway
 import ../rules/dispatch { Share }
 import ../samples { on_wall, pixel_of }
 import ../visits { Visit, open, open_paused }
@@ -133,7 +133,7 @@ test "the bars of two large shares are in proportion" {
   set_time_limit(10m)
   visit = open_paused()
   (tab, mine) = (visit.tab, visit.twin.mine)
-  visit.click(aim.center_line(mine.land, mine.works.roads.ramps[2])[16])
+  visit.click(roadway.center_line(mine.land, mine.works.roads.ramps[2])[16])
   wait(2s)
 
   [first, second] = visit.numbers(".share") else panic("the layers below are cut off")

@@ -1,9 +1,10 @@
 // Signs that are drawn over everything else: what the player is about to do, and what's amiss.
 import shading { Rgb, Vec3, rgb, sin, srgb, vec2, vec3, white }
 import ../land/land { Land }
+import ../land/roadway { center_line, has_wall, on_ramp }
 import ../mine/mine { Mine }
 import ../mine/shovel { Shovel }
-import ../play/aim { Cursor, center_line, has_wall, on_ramp }
+import ../play/aim { Cursor }
 import ../play/hand { Intent }
 import ../rules/geology { layers }
 import ../rules/ramps { Ramp }

@@ -1,8 +1,9 @@
 // What's under the pointer, or the keys' cursor. Points here are in the picture's units.
-import shading { Vec2, Vec3, vec3 }
+import shading { Vec2, Vec3, vec2, vec3 }
 import ../land/land { Land }
 import ../land/layout
-import ../land/ring { heading_of, ramp_width, sector_at, slope_run }
+import ../land/ring { ramp_width, sector_at, slope_run }
+import ../land/roadway { center_line }
 import ../mine/mine { Mine }
 import ../mine/shovel { Shovel }
 import ../picture/ground
@@ -23,6 +24,16 @@ const edge_pixels: F32 = 1.5
 
 // A shovel also has the ground for this many meters around its middle, since it can be very small.
 const shovel_radius: F32 = 9
+
+// The middle of a shovel or a pile is this many meters up.
+const middle_height: F32 = 5
+
+// A ramp has the ground for this many meters on each side of its center line.
+const ramp_reach = ramp_width / 2
+
+// However small a pile is, it has all the room that it would take up when full. That's this many
+// meters of the picture to each side of its middle, and above and below.
+const pile_reach = vec2(layout.pile_radius + 1, 16)
 
 // A point of the picture as it's drawn at a `time`, which the shovels' arms swing by. `pixel` is
 // the size there of one of the window's pixels.
@@ -45,7 +56,7 @@ pub fn aim_at(mine: Mine, sight: Sight) -> Aim? {
   if pile_at(point) is some(ore) { return :pile(ore) }
   level = try layer_at(mine.land, point)
   for ramp in mine.works.roads.ramps {
-    is_near = center_line(mine.land, ramp).any(at => (project(at) - point).length() < 4.5)
+    is_near = center_line(mine.land, ramp).any(at => (project(at) - point).length() < ramp_reach)
     if is_near and ramp.level == level { return :ramp(ramp) }
   }
 
@@ -78,16 +89,20 @@ fn shovel_drawn_at(mine: Mine, sight: Sight) -> Int? {
 
 fn shovel_around(mine: Mine, point: Vec2) -> Int? {
   (id, distance) = try machines.shovels_from_front(mine)
-    .map(shovel => (shovel.id, (project(shovel.place(mine.land) + vec3(0, 0, 5)) - point).length()))
+    .map(
+      shovel => (
+        shovel.id,
+        (project(shovel.place(mine.land) + vec3(0, 0, middle_height)) - point).length(),
+      )
+    )
     .min_by(((_, apart)) => apart)
   if distance < shovel_radius { id } else { none }
 }
 
-// However small a pile is, it has all the room that it would take up when full.
 fn pile_at(point: Vec2) -> Level? {
   ore_levels.first_where(level => {
-    offset = point - project(Vec3.of(layout.pile_center(level), 5))
-    offset.x.abs() < layout.pile_radius + 1 and offset.y.abs() < 16
+    offset = point - project(Vec3.of(layout.pile_center(level), middle_height))
+    offset.x.abs() < pile_reach.x and offset.y.abs() < pile_reach.y
   })
 }
 
@@ -144,28 +159,4 @@ pub fn layer_at(land: Land, point: Vec2) -> Level? {
 pub fn bearing_at(land: Land, level: Level, point: Vec2) -> F32 {
   wall = land.wall(level)
   wall.bearing_of(unproject(point, wall.top - wall.height / 2))
-}
-
-// Whether a layer has enough of a wall yet to show a ramp.
-pub fn has_wall(land: Land, level: Level) -> Bool { land.wall(level).growth > 0.6 }
-
-// Places down the middle of a ramp.
-pub fn center_line(land: Land, ramp: Ramp) -> List<Vec3> {
-  count = ramp.turn.abs() * 4
-  List.filled_by(count + 1, step => {
-    drop = F32(step) / F32(count)
-    on_ramp(land, ramp.level, F32(ramp.head) + F32(ramp.turn) * drop, drop)
-  })
-}
-
-// The middle of a ramp that's the fraction `drop` of the way down. Until its wall has been dug,
-// it's marked out on the floor.
-pub fn on_ramp(land: Land, level: Level, bearing: F32, drop: F32) -> Vec3 {
-  wall = land.wall(level)
-  if has_wall(land, level) {
-    return wall.point(bearing, slope_run * drop + ramp_width / 2, drop)
-  }
-
-  floor_radius = land.wall(max(level - 1, 0)).crest(bearing)
-  Vec3.of(wall.center + heading_of(bearing) * (floor_radius * 0.45), wall.top)
 }

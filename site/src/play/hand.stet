@@ -1,10 +1,10 @@
 // All that the pointer and the keys are doing, and what that does to the mine. A tap places or
 // removes something, and a drag draws a ramp or carries a shovel. The keys can do the same, with a
 // cursor. Places here are in the window, since the picture can move beneath them.
-import shading { Vec2, modulo }
-import ../land/ring { sector_at }
+import shading { Vec2 }
+import ../land/ring { sector_at, sectors_between }
 import ../mine/mine { Mine }
-import ../rules/compass { sector_count, turned }
+import ../rules/compass { turned }
 import ../rules/geology { Level, layer_count }
 import ../rules/ramps { Ramp, Turn, longest_turn }
 import ./aim { Aim, Cursor, Sight, aim_at, bearing_at, landing_at, layer_at, shovel_at }
@@ -115,10 +115,8 @@ pub fn Hand.move_pointer(edit self, mine: Mine, view: Viewpoint, place: Vec2) {
   @pointer = place
   if edit @held is :ramp(stroke) {
     // Adding up small moves lets a stroke pass due west, where bearings start again.
-    half = F32(sector_count / 2)
-    moved =
-      bearing_at(mine.land, stroke.level, view.to_picture(place)) - (stroke.start + stroke.swept)
-    stroke.swept += modulo(moved + half, 2 * half) - half
+    bearing = bearing_at(mine.land, stroke.level, view.to_picture(place))
+    stroke.swept += sectors_between(stroke.start + stroke.swept, bearing)
   }
 }
 

@@ -1,5 +1,6 @@
 // What the pointer and the keys do to the mine, with no page.
 import shading { vec3 }
+import ../land/roadway
 import ../mine/shovel { Shovel }
 import ../rules/compass { Sector, steps_between }
 import ../samples { body_of, body_on, click, drag, hold, on_wall, pixel_of, young_world }
@@ -39,7 +40,7 @@ test "a drag draws a ramp that descends the way it was drawn" {
 test "a tap on a ramp closes it" {
   var world = young_world()
   ramp = copy world.mine.works.roads.ramps[1]
-  expect click(edit world, aim.center_line(world.mine.land, ramp)[30]) == :closed(ramp)
+  expect click(edit world, roadway.center_line(world.mine.land, ramp)[30]) == :closed(ramp)
   expect not world.mine.works.roads.serves(1)
 }
 
