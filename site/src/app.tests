@@ -57,7 +57,7 @@ test "trucks are drawn where they are, with their loads, and so are the shovels"
   ) >= 3
 }
 
-test "the plain has its buildings, its ore pile and its trees, but none stands in the pit" {
+test "the plain has its buildings, the crusher's bin and its trees, but none stands in the pit" {
   set_time_limit(10m)
   visit = open()
   visit.draw()
@@ -66,9 +66,9 @@ test "the plain has its buildings, its ore pile and its trees, but none stands i
   expect visit.shows(Vec3.of(layout.hopper + vec2(17, -2), 20), plant.roofing)
   expect visit.shows(Vec3.of(layout.crossroads + vec2(-21, -14), 22), plant.roofing)
 
-  pile = List.filled_by(20, k => plant.pile_center() + vec3(F32(k % 5 - 2) * 5, 0, F32(k / 5) * 5))
-  expect pile.any(at => visit.shows(at, rock_color(1)))
-    and pile.any(at => visit.shows(at, rock_color(3)))
+  bin = List.filled_by(20, k => plant.bin_center() + vec3(F32(k % 5 - 2) * 5, 0, F32(k / 5) * 5))
+  expect bin.any(at => visit.shows(at, rock_color(1)))
+    and bin.any(at => visit.shows(at, rock_color(3)))
 
   trees = scenery.features.filter(
     tree => tree.kind == :tree and -300 < tree.at.x < 180 and tree.at.y.abs() < 200

@@ -102,7 +102,7 @@ test "the belts keep to the mine's time, so they feed nothing while it's paused"
   expect world.mine.works.stock.piles[1] == tons_left
 }
 
-test "a mine opens as it did before it had piles, with them empty and no score" {
+test "a mine opens with 57,000 tons dug, empty piles and no score" {
   set_time_limit(2m)
   mine = copy World(usual_window).mine
   expect mine.works.stock.tonnage()

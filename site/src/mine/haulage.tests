@@ -1,4 +1,4 @@
-import shading { Vec2, clamp, vec2 }
+import shading { Vec2, clamp }
 import ../land/land { Land }
 import ../land/ring { ramp_width, slope_run }
 import ../picture/plant
@@ -17,11 +17,11 @@ pub fn ground_height(land: Land, at: Vec2) -> F32 {
   land.rings[0].top
 }
 
-// Whether a truck here has 3 meters to spare from the crusher, its ore and every full stockpile.
+// Whether a truck here has 3 meters to spare from the crusher, its bin and every full stockpile.
 fn is_clear_of_plant(at: Vec2) -> Bool {
   from_hopper = at - layout.hopper
   not (-9 < from_hopper.x < 58 and from_hopper.y.abs() < 13.5)
-    and (at - plant.pile_center().xy()).length() > 15
+    and (at - plant.bin_center().xy()).length() > 15
     and ore_levels.all(level => (at - layout.pile_center(level)).length() > layout.pile_radius + 3)
 }
 

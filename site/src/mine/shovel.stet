@@ -2,10 +2,11 @@
 import math { tau }
 import shading { Vec2, Vec3, clamp, direction, modulo, saturate }
 import ../land/land { Land }
-import ../land/ring { heading_of, ramp_width, sectors_between, slope_run }
+import ../land/ring { heading_of, ramp_width, sector_at, sectors_between, slope_run }
 import ../rules/compass { sector_count }
 import ../rules/dispatch { Post }
 import ../rules/geology { Level }
+import ../rules/pit { Spot }
 
 const crawl_speed: F32 = 24
 
@@ -20,6 +21,8 @@ pub fn Shovel.new(post: Post) -> Shovel {
     aim: heading_of(F32(post.sector)),
   }
 }
+
+pub fn Shovel.spot(self) -> Spot { Spot { level: @level, sector: sector_at(@bearing) } }
 
 // It stands at the toe of the wall, or beside the ramp if one runs there.
 pub fn Shovel.place(self, land: Land) -> Vec3 {

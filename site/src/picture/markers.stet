@@ -4,9 +4,9 @@ import ../land/land { Land }
 import ../land/roadway { center_line, has_wall, on_ramp }
 import ../mine/mine { Mine }
 import ../mine/shovel { Shovel }
-import ../play/aim { Cursor }
 import ../play/hand { Intent }
 import ../rules/geology { layers }
+import ../rules/pit { Spot }
 import ../rules/ramps { Ramp }
 import ./lens { squash }
 import ./sketch { Sketch }
@@ -60,7 +60,7 @@ fn add_intent(edit sketch: Sketch, mine: Mine, intent: Intent) {
 }
 
 // A dotted line from a shovel to where it would stand, and a sign over that.
-fn add_move(edit sketch: Sketch, land: Land, shovel: Shovel, to: Cursor) {
+fn add_move(edit sketch: Sketch, land: Land, shovel: Shovel, to: Spot) {
   from = shovel.place(land)
   place = Shovel { ..shovel, level: to.level, bearing: F32(to.sector) }.place(land)
   dots = ((place - from).length() / 7).to_int_clamped()
@@ -75,7 +75,7 @@ fn add_move(edit sketch: Sketch, land: Land, shovel: Shovel, to: Cursor) {
   add_dot(edit sketch, place, 3.2, landing)
 }
 
-pub fn add_cursor(edit sketch: Sketch, land: Land, place: Cursor) {
+pub fn add_cursor(edit sketch: Sketch, land: Land, place: Spot) {
   at = on_ramp(land, place.level, F32(place.sector), 0.5)
   add_dot(edit sketch, at, 4, white)
   add_dot(edit sketch, at, 3.2, cursor)

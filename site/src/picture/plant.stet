@@ -1,5 +1,5 @@
-// The buildings: the dispatcher's tower, the garage, and the crusher with its pile of ore.
-import shading { Rgb, Vec3, direction, fract, rgb, sin, srgb, vec2, vec3 }
+// The buildings: the dispatcher's tower, the garage, and the crusher with its bin of ore.
+import shading { Vec3, direction, fract, rgb, sin, srgb, vec2, vec3 }
 import ../land/layout
 import ../rules/blend { Crusher, Load, bin_loads }
 import ../rules/geology { layers }
@@ -60,7 +60,6 @@ fn add_window(edit sketch: Sketch, center: Vec3, half_width: F32) {
   })
 }
 
-// The pile has a boulder for each load in the crusher's bin, so the blend can be seen.
 pub fn add_crusher(edit sketch: Sketch, crusher: Crusher) {
   pose = Pose(Vec3.of(layout.hopper, 0), east)
   bin = crusher.delivered[max(crusher.delivered.size - bin_loads, 0)..]
@@ -69,8 +68,8 @@ pub fn add_crusher(edit sketch: Sketch, crusher: Crusher) {
   sketch.block(pose, vec3(0, 0, 3.5), vec3(9.5, 14, 0.1), girder * 0.25)
   if bin.last() is some(latest) { add_churn(edit sketch, pose, latest) }
 
-  add_pile(edit sketch, pile_center(), bin)
-  add_conveyor(edit sketch, pose.point(vec3(22, 0, 5)), pile_center() + vec3(-2, 0, 24), bin)
+  add_bin(edit sketch, bin_center(), bin)
+  add_conveyor(edit sketch, pose.point(vec3(22, 0, 5)), bin_center() + vec3(-2, 0, 24), bin)
   sketch.block(pose, vec3(15, 0, 0), vec3(17, 19, 13), cladding)
   sketch.block(pose, vec3(15, 0, 13), vec3(18.5, 20.5, 1), roofing)
   sketch.block(pose, vec3(17, -2, 14), vec3(9, 10, 5), cladding)
@@ -78,7 +77,7 @@ pub fn add_crusher(edit sketch: Sketch, crusher: Crusher) {
   for x in [F32(10), 15, 20] { add_window(edit sketch, pose.point(vec3(x, 9.6, 8.5)), 1.6) }
 }
 
-pub fn pile_center() -> Vec3 { Vec3.of(layout.hopper + vec2(58, 0), 0) }
+pub fn bin_center() -> Vec3 { Vec3.of(layout.hopper + vec2(58, 0), 0) }
 
 fn color_of(load: Load) -> shading.Rgba { srgb(layers[load.level].color).opaque() }
 
@@ -110,8 +109,9 @@ fn add_conveyor(edit sketch: Sketch, from: Vec3, to: Vec3, bin: [Load]) {
   }
 }
 
-// The boulders wind up a cone, with the newest on top.
-fn add_pile(edit sketch: Sketch, center: Vec3, bin: [Load]) {
+// The bin is drawn as a boulder for each of its loads, so the blend can be seen. They wind up a
+// cone, with the newest on top.
+fn add_bin(edit sketch: Sketch, center: Vec3, bin: [Load]) {
   sketch.shadow(Pose(center, east), vec3(26, 22, 12))
   var boulders = List<(Vec3, Load)>()
   for at, load in bin {

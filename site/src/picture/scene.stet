@@ -3,8 +3,8 @@ import browser
 import graphics { Frame }
 import shading { Camera2d, black, transparent }
 import ../mine/mine { Mine }
-import ../play/aim { Cursor }
 import ../play/hand { Intent }
+import ../rules/pit { Spot }
 import ./dust { Dust }
 import ./ground
 import ./lake
@@ -23,7 +23,7 @@ pub fn draw(
   mine: Mine,
   dust: Dust,
   intent: Intent?,
-  cursor: Cursor?,
+  cursor: Spot?,
   light: Light,
 ) {
   var frame = Frame.new(canvas)

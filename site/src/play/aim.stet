@@ -5,7 +5,7 @@ import ../land/layout
 import ../land/ring { ramp_width, sector_at, slope_run }
 import ../land/roadway { center_line }
 import ../mine/mine { Mine }
-import ../mine/shovel { Shovel }
+import ../mine/shovel
 import ../picture/ground
 import ../picture/lens { project, unproject }
 import ../picture/light { Light }
@@ -13,6 +13,7 @@ import ../picture/machines
 import ../picture/sketch { Sketch, buried_depth }
 import ../rules/compass { Sector }
 import ../rules/geology { Level, layer_count, ore_levels }
+import ../rules/pit { Spot }
 import ../rules/ramps { Ramp }
 import ./viewpoint { Viewpoint }
 
@@ -106,38 +107,32 @@ fn pile_at(point: Vec2) -> Level? {
   })
 }
 
-// A place on a wall. The keys move one about, and a shovel is carried to one.
-pub data Cursor { level: Level, sector: Sector }
-
-fn Cursor.of(shovel: Shovel) -> Cursor {
-  Cursor { level: shovel.level, sector: sector_at(shovel.bearing) }
-}
-
 // Where a shovel would go if it were let go here. One that's already there stands on the top of the
 // next layer down, so it gives the layer that it digs, and not the color beneath it.
-pub fn landing_at(mine: Mine, sight: Sight) -> Cursor? {
+pub fn landing_at(mine: Mine, sight: Sight) -> Spot? {
   match try aim_at(mine, sight) {
-    :layer(level, sector) => Cursor { level, sector }
-    :ramp(ramp) => Cursor {
+    :layer(level, sector) => Spot { level, sector }
+    :ramp(ramp) => Spot {
       level: ramp.level,
       sector: sector_at(bearing_at(mine.land, ramp.level, sight.point)),
     }
-    :shovel(id) => Cursor.of(try mine.shovels.first_where(shovel => shovel.id == id))
+    :shovel(id) => mine.shovels.first_where(shovel => shovel.id == id)?.spot()
     :pile(_) => none
   }
 }
 
-pub fn Cursor.aim(self, mine: Mine) -> Aim? {
+// What the keys' cursor is on.
+pub fn aim_at_spot(mine: Mine, spot: Spot) -> Aim? {
   if mine.is_closed() { return none }
   for shovel in machines.shovels_from_front(mine) {
-    if Cursor.of(shovel) == self { return :shovel(shovel.id) }
+    if shovel.spot() == spot { return :shovel(shovel.id) }
   }
 
   for ramp in mine.works.roads.ramps {
-    if ramp.level == @level and ramp.sectors().has(@sector) { return :ramp(ramp) }
+    if ramp.level == spot.level and ramp.sectors().has(spot.sector) { return :ramp(ramp) }
   }
 
-  :layer(@level, @sector)
+  :layer(spot.level, spot.sector)
 }
 
 // The layer whose color is drawn here, on its wall or on the bench above it. Higher ones hide

@@ -151,10 +151,10 @@ test "the keys' cursor gives the shovel that's painted last of those at its plac
 ) {
   set_time_limit(5m)
   Scene { world, parts } = scene_of(level, sector, crowd + [crowd[0]], 0, 0)
-  cursor = Cursor.of(world.mine.shovels[0])
-  there = world.mine.shovels.filter(shovel => Cursor.of(shovel) == cursor).map(shovel => shovel.id)
+  cursor = world.mine.shovels[0].spot()
+  there = world.mine.shovels.filter(shovel => shovel.spot() == cursor).map(shovel => shovel.id)
   front = parts.last_where(part => there.has(part.shovel)) else panic("there are two at least")
-  expect cursor.aim(world.mine) == :shovel(front.shovel)
+  expect aim_at_spot(world.mine, cursor) == :shovel(front.shovel)
 }
 
 test "a layer is picked by its wall or its bench, all the way round" {

@@ -6,8 +6,9 @@ import ../land/ring { sector_at, sectors_between }
 import ../mine/mine { Mine }
 import ../rules/compass { turned }
 import ../rules/geology { Level, layer_count }
+import ../rules/pit { Spot }
 import ../rules/ramps { Ramp, Turn, longest_turn }
-import ./aim { Aim, Cursor, Sight, aim_at, bearing_at, landing_at, layer_at, shovel_at }
+import ./aim { Aim, Sight, aim_at, aim_at_spot, bearing_at, landing_at, layer_at, shovel_at }
 import ./viewpoint { Viewpoint }
 
 // Where the pointer went down, and the shovel that was drawn there then. It keeps to that shovel,
@@ -31,11 +32,11 @@ pub type Hand {
   pointer: Vec2? = none,
   pub readonly grip: Grip = :free,
   pub readonly held: Held = :nothing,
-  pub readonly cursor: Cursor? = none,
+  pub readonly cursor: Spot? = none,
 }
 
 // This is on the far wall, in full view.
-const first_cursor = Cursor { level: 0, sector: 30 }
+const first_cursor = Spot { level: 0, sector: 30 }
 
 // `draw` begins a ramp, and then finishes it. `carry` picks up a shovel, and then puts it down.
 pub type Key = clockwise | counterclockwise | up | down | tap | draw | carry
@@ -57,7 +58,7 @@ pub type Intent =
   | tap(Aim)
   | draw(Ramp, is_clear: Bool)
   | begin_drawing
-  | carry(shovel: Int, to: Cursor?)
+  | carry(shovel: Int, to: Spot?)
   | empty_handed
 
 pub fn Hand.new() -> Hand { Hand {} }
@@ -82,13 +83,13 @@ fn Hand.shovel(self) -> Int? {
 }
 
 fn Hand.aim(self, mine: Mine, view: Viewpoint, time: F32) -> Aim? {
-  if @cursor is some(cursor) { return cursor.aim(mine) }
+  if @cursor is some(cursor) { return aim_at_spot(mine, cursor) }
   if @shovel() is some(id) { return :shovel(id) }
   aim_at(mine, Sight.of(view, time, try @pointer))
 }
 
 // A drag goes on beyond the window, but a shovel isn't put where it can't be seen.
-fn Hand.landing(self, mine: Mine, view: Viewpoint, time: F32) -> Cursor? {
+fn Hand.landing(self, mine: Mine, view: Viewpoint, time: F32) -> Spot? {
   if @cursor is some(cursor) { return cursor }
   place = try @pointer
   if view.has_in_window(place) { landing_at(mine, Sight.of(view, time, place)) } else { none }
@@ -177,14 +178,14 @@ pub fn Hand.press_key(edit self, edit mine: Mine, key: Key) -> Outcome? {
   match (key, copy @held) {
     (:clockwise, _) => @step_round(cursor, 1)
     (:counterclockwise, _) => @step_round(cursor, -1)
-    (:up, :nothing | :shovel(_)) => @cursor = Cursor { ..cursor, level: max(cursor.level - 1, 0) }
-    (:down, :nothing | :shovel(_)) => @cursor = Cursor {
+    (:up, :nothing | :shovel(_)) => @cursor = Spot { ..cursor, level: max(cursor.level - 1, 0) }
+    (:down, :nothing | :shovel(_)) => @cursor = Spot {
       ..cursor,
       level: min(cursor.level + 1, floor),
     }
-    (:tap, :nothing) => return act_on(edit mine, try cursor.aim(mine))
+    (:tap, :nothing) => return act_on(edit mine, try aim_at_spot(mine, cursor))
     (:draw, :nothing) => @held = :ramp(Stroke { level: cursor.level, start: F32(cursor.sector) })
-    (:carry, :nothing) => if cursor.aim(mine) is some(:shovel(id)) { @held = :shovel(id) }
+    (:carry, :nothing) => if aim_at_spot(mine, cursor) is some(:shovel(id)) { @held = :shovel(id) }
     (:tap | :draw, :ramp(stroke)) => return @build(edit mine, stroke)
     (:tap | :carry, :shovel(id)) => return @put_down(edit mine, id, cursor)
     (:up | :down | :carry, :ramp(_)) | (:draw, :shovel(_)) => {}
@@ -193,8 +194,8 @@ pub fn Hand.press_key(edit self, edit mine: Mine, key: Key) -> Outcome? {
   none
 }
 
-fn Hand.step_round(edit self, from: Cursor, step: Int) {
-  @cursor = Cursor { ..from, sector: turned(from.sector, step) }
+fn Hand.step_round(edit self, from: Spot, step: Int) {
+  @cursor = Spot { ..from, sector: turned(from.sector, step) }
   if edit @held is :ramp(stroke) { stroke.swept += F32(step) }
 }
 
@@ -219,7 +220,7 @@ fn Hand.build(edit self, edit mine: Mine, stroke: Stroke) -> Outcome {
   if mine.works.roads.open(ramp) { :built(ramp) } else { :blocked }
 }
 
-fn Hand.put_down(edit self, edit mine: Mine, shovel: Int, landing: Cursor?) -> Outcome? {
+fn Hand.put_down(edit self, edit mine: Mine, shovel: Int, landing: Spot?) -> Outcome? {
   @held = :nothing
   if mine.works.post(shovel) is none { return none }
   to = try landing

@@ -1,7 +1,6 @@
 // What the pointer and the keys do to the mine, with no page.
 import shading { vec3 }
 import ../land/roadway
-import ../mine/shovel { Shovel }
 import ../rules/compass { Sector, steps_between }
 import ../samples { body_of, body_on, click, drag, hold, on_wall, pixel_of, young_world }
 import ../world { World }
@@ -45,14 +44,10 @@ test "a tap on a ramp closes it" {
 }
 
 // Brings the cursor out afresh, and moves it to a place.
-fn key_to(edit world: World, level: Level, sector: Sector) {
+fn key_to(edit world: World, spot: Spot) {
   world.give_up()
-  for _ in 0..=level { _ = world.press_key(:down) }
-  for _ in 0..steps_between(30, sector).floor_mod(48) { _ = world.press_key(:clockwise) }
-}
-
-fn key_to_shovel(edit world: World, shovel: Shovel) {
-  key_to(edit world, shovel.level, sector_at(shovel.bearing))
+  for _ in 0..=spot.level { _ = world.press_key(:down) }
+  for _ in 0..steps_between(30, spot.sector).floor_mod(48) { _ = world.press_key(:clockwise) }
 }
 
 test "the keys draw any ramp that the pointer can" (level: u8, head: Sector, turn: Turn) {
@@ -61,7 +56,7 @@ test "the keys draw any ramp that the pointer can" (level: u8, head: Sector, tur
   ramp = Ramp.along(works.stock.pit, level % 6, head, turn)
   expected: Outcome = if works.roads.has_room_for(ramp) { :built(ramp) } else { :blocked }
 
-  key_to(edit world, ramp.level, head)
+  key_to(edit world, Spot { level: ramp.level, sector: head })
   _ = world.press_key(:draw)
   for _ in 0..turn.abs() {
     _ = world.press_key(if turn > 0 { :clockwise } else { :counterclockwise })
@@ -73,23 +68,23 @@ test "the keys draw any ramp that the pointer can" (level: u8, head: Sector, tur
 test "the keys can take away each shovel and each ramp" {
   var world = young_world()
   for shovel in copy world.mine.shovels {
-    key_to_shovel(edit world, shovel)
+    key_to(edit world, shovel.spot())
     expect world.press_key(:tap) == :removed and world.mine.works.post(shovel.id) is none
   }
 
   _ = world.advance(0.05, 1)
   for ramp in copy world.mine.works.roads.ramps {
-    key_to(edit world, ramp.level, ramp.foot())
+    key_to(edit world, Spot { level: ramp.level, sector: ramp.foot() })
     expect world.press_key(:tap) == :closed(ramp)
   }
 }
 
 test "the cursor stops at the rim and at the floor, and gives way to the pointer" {
   var world = young_world()
-  key_to(edit world, 8, 30)
-  expect world.hand.cursor == Cursor { level: 5, sector: 30 }
+  key_to(edit world, Spot { level: 8, sector: 30 })
+  expect world.hand.cursor == Spot { level: 5, sector: 30 }
   for _ in 0..9 { _ = world.press_key(:up) }
-  expect world.hand.cursor == Cursor { level: 0, sector: 30 }
+  expect world.hand.cursor == Spot { level: 0, sector: 30 }
 
   _ = world.press_key(:draw)
   world.move_pointer(pixel_of(world, on_wall(world, 0, 20)))
@@ -103,13 +98,13 @@ test "the keys carry any shovel to any place, and Q does nothing meanwhile" (
   puts_down_by_tap: Bool,
 ) {
   var world = young_world()
-  (shovel, to) = (copy world.mine.shovels[nth % 5], Cursor { level: level % 6, sector })
+  (shovel, to) = (copy world.mine.shovels[nth % 5], Spot { level: level % 6, sector })
   before = copy world.mine.works
-  key_to_shovel(edit world, shovel)
+  key_to(edit world, shovel.spot())
   keys = [Key.carry, :draw]
     + List.filled(5, Key.up)
     + List.filled(to.level, Key.down)
-    + List.filled(steps_between(sector_at(shovel.bearing), sector).floor_mod(48), Key.clockwise)
+    + List.filled(steps_between(shovel.spot().sector, sector).floor_mod(48), Key.clockwise)
     + [Key.draw]
   for key in keys { expect world.press_key(key) is none }
   expect world.intent() == :carry(shovel.id, to) and world.mine.works.posts == before.posts
@@ -123,14 +118,14 @@ test "the keys carry any shovel to any place, and Q does nothing meanwhile" (
 
 test "M doesn't pick up a shovel while a ramp is being drawn" {
   var world = young_world()
-  key_to_shovel(edit world, world.mine.shovels[1])
+  key_to(edit world, world.mine.shovels[1].spot())
   expect world.press_key(:draw) is none and world.press_key(:carry) is none
   expect world.intent() == :begin_drawing
 }
 
 test "E doesn't place a new shovel in place of a carried one that has been retired" {
   var world = young_world()
-  key_to_shovel(edit world, world.mine.shovels[1])
+  key_to(edit world, world.mine.shovels[1].spot())
   for key in [Key.carry, :up] { _ = world.press_key(key) }
   var hand = copy world.hand, mine = copy world.mine
   mine.works.remove_shovel(2)
@@ -140,7 +135,7 @@ test "E doesn't place a new shovel in place of a carried one that has been retir
 
 test "the pointer ends a move by the keys, but the keys leave a drag alone" {
   var world = young_world()
-  key_to_shovel(edit world, world.mine.shovels[1])
+  key_to(edit world, world.mine.shovels[1].spot())
   (place, posts) = (on_wall(world, 0, 20), copy world.mine.works.posts)
   _ = world.press_key(:carry)
   world.move_pointer(pixel_of(world, place))
@@ -167,7 +162,7 @@ test "lifting a pointer that has moved the view builds the keys' ramp, but leave
   var world = young_world()
   hold(edit world, [vec3(100, 0, 0), vec3(120, 0, 0)])
   expect world.view.focus == :free
-  key_to_shovel(edit world, world.mine.shovels[0])
+  key_to(edit world, world.mine.shovels[0].spot())
   key = each(Key.draw, :carry)
   for pressed in [key, :clockwise, :clockwise] { expect world.press_key(pressed) is none }
   if key == :draw {

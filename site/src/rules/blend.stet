@@ -1,7 +1,7 @@
 // What the crusher has been fed, and the blend that it reports.
 import ./geology { Grade, Level, layers }
 
-// A truckload of one layer's rock.
+// Some tons of one layer's rock, as a truck carries it or a belt feeds it.
 pub data Load { level: Level, tons: Size }
 
 // The copper in a load, in grams.

@@ -11,6 +11,9 @@ pub const least_bench = 210
 
 pub type Radius = Int where 0 <= it <= lease
 
+// A place on a wall.
+pub data Spot { level: Level, sector: Sector }
+
 // How far each sector of a wall has been cut back. It's 0 where the layer hasn't been touched.
 pub type Wall = List<Radius> where it.size == sector_count
 
