@@ -1,8 +1,8 @@
 // The foreman, who runs the mine when the player doesn't. He keeps a shovel on every layer that has
 // rock to dig, and carries the ramp on down in a spiral.
-import ../rules/compass { Sector, sector_count, turned }
+import ../rules/compass { Sector, turned }
 import ../rules/geology { Level, layer_count }
-import ../rules/ramps { Ramp, Turn }
+import ../rules/ramps { Ramp }
 import ../rules/stock { truck_count }
 import ./mine { Mine }
 import ./works { Works, most_shovels }
@@ -38,7 +38,7 @@ pub fn Foreman.work(edit self, edit mine: Mine, seconds: F32) -> Job? {
   if @rest > 0 or not @is_on_duty { return none }
   @rest = job_seconds
   job = try next_job(mine.works)
-  if @calls_trucks and job is :place_shovel(level, _) and level >= mine.works.depth() {
+  if @calls_trucks and job is :place_shovel(level, _) and level >= mine.works.stock.pit.depth() {
     mine.fleet = min(mine.fleet + trucks_per_layer, truck_count)
   }
 
@@ -48,12 +48,17 @@ pub fn Foreman.work(edit self, edit mine: Mine, seconds: F32) -> Job? {
 
 // What most needs doing, from the top of the pit down.
 pub fn next_job(works: Works) -> Job? {
-  if works.posts.first_where(post => works.is_worked_out(post.level)) is some(idle) {
+  if works.posts.first_where(post => works.stock.pit.is_worked_out(post.level)) is some(idle) {
     return :retire_shovel(idle.id)
   }
 
   for level in 0..layer_count {
-    if level >= works.depth() and level > 0 and works.mean_radius(level - 1) < roomy_floor { break }
+    if level >= works.stock.pit.depth()
+        and level > 0
+        and works.stock.pit.mean_radius(level - 1) < roomy_floor {
+      break
+    }
+
     if not works.roads.serves(level) { return ramp_job(works, level) }
     if needs_shovel(works, level) { return shovel_job(works, level) }
   }
@@ -71,7 +76,7 @@ pub fn carry_out(edit works: Works, job: Job) {
 }
 
 fn needs_shovel(works: Works, level: Level) -> Bool {
-  not works.is_worked_out(level) and works.posts.all(post => post.level != level)
+  not works.stock.pit.is_worked_out(level) and works.posts.all(post => post.level != level)
 }
 
 // If every shovel is out, he first takes back the newest one that shares its layer.
@@ -108,7 +113,7 @@ fn ramp_end(works: Works, level: Level) -> Sector {
 // A mine that the foreman has been running for a while, with five layers open.
 pub fn going_concern() -> Works {
   var works = Works()
-  while works.mean_radius(4) < roomy_floor - 70 {
+  while works.stock.pit.mean_radius(4) < roomy_floor - 70 {
     if next_job(works) is some(job) { carry_out(edit works, job) } else { _ = works.haul_at_once() }
   }
 

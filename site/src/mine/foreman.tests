@@ -1,5 +1,6 @@
 import ../rules/blend { Load }
 import ../rules/geology { is_ore, layers }
+import ../rules/ramps { Turn }
 import ../samples { usual_window }
 import ../world { World }
 import ./haulage
@@ -11,14 +12,14 @@ fn catch_up(edit works: Works) {
 test "left to himself, the foreman digs out the whole lease, and holds the blend steady" {
   set_time_limit(2m)
   var works = going_concern(), loads = 0, steady_loads = 0
-  expect works.depth() == 5
+  expect works.stock.pit.depth() == 5
   loop {
     catch_up(edit works)
     if not works.haul_at_once() { break }
     loads += 1
 
     // Once the top of the pit reaches the lease, the poor rock runs out before the rich.
-    if works.mean_radius(0) < 2150 {
+    if works.stock.pit.mean_radius(0) < 2150 {
       expect 9_000 <= (works.stock.crusher.bin().grade() else 0) <= 13_000
       steady_loads += 1
     }
@@ -26,7 +27,7 @@ test "left to himself, the foreman digs out the whole lease, and holds the blend
 
   expect loads > 700 and steady_loads * 2 > loads and works.posts.is_empty()
   for level in 0..layer_count {
-    expect works.is_worked_out(level)
+    expect works.stock.pit.is_worked_out(level)
     expect works.stock.heaped(level) == if is_ore(level) { 0 } else { works.stock.pit.dug(level) }
   }
 }
@@ -70,7 +71,7 @@ test "no target that the player can set stops the mine from being finished" {
   works.target = 6_000 + each(0..=32) * 500
   catch_up(edit works)
   while works.haul_at_once() { catch_up(edit works) }
-  expect works.is_worked_out(layer_count - 1)
+  expect works.stock.pit.is_worked_out(layer_count - 1)
 }
 
 test "with every shovel out, the foreman moves a spare one to a layer that has none" {
@@ -118,7 +119,7 @@ test "however the player has left the shovels and ramps, the foreman finishes th
     }
   }
 
-  expect works.is_worked_out(layer_count - 1)
+  expect works.stock.pit.is_worked_out(layer_count - 1)
 }
 
 // The reading of the last 24 of some loads, in parts per million. It's worked out afresh, so that

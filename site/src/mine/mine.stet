@@ -78,7 +78,7 @@ pub fn Mine.is_closed(self) -> Bool {
   }
 
   @trucks.all(truck => truck.duty is :in_garage)
-    and @works.is_worked_out(layer_count - 1)
+    and @works.stock.pit.is_worked_out(layer_count - 1)
     and @works.stock.piles.all(tons => tons == 0)
 }
 

@@ -1,13 +1,12 @@
 // The mine as its office sees it: the rock, the ramps and the shovels, but nothing that moves.
 import ../rules/belts
 import ../rules/blend { Load }
-import ../rules/compass { Sector, sector_count }
+import ../rules/compass { Sector }
 import ../rules/dispatch { Errand, Order, Post }
-import ../rules/earthworks { strip }
+import ../rules/earthworks
 import ../rules/geology { Grade, Level, is_ore, layer_count, layers }
-import ../rules/pit { Pit, Radius }
 import ../rules/ramps { Ramp }
-import ../rules/recipe { Bid }
+import ../rules/recipe
 import ../rules/roads { Roads }
 import ../rules/score { Score }
 import ../rules/stock { HeapId, Stock, TruckId }
@@ -95,32 +94,14 @@ pub spec fn Works.differs_only_in_posts(self, before: Works) -> Bool {
 
 pub fn Works.post(self, id: Int) -> Post? { @posts.first_where(post => post.id == id) }
 
-// How many layers have been dug into.
-pub fn Works.depth(self) -> Size {
-  @stock.pit.walls.count(wall => wall.any(radius => radius > 0))
-}
-
-pub fn Works.mean_radius(self, level: Level) -> Radius {
-  @stock.pit.walls[level].sum() / sector_count
-}
-
-// Whether a layer has no rock left, and none above it has any to uncover more. This goes by tons
-// and not by radius, since no truck is sent for a sliver that weighs nothing.
-pub fn Works.is_worked_out(self, level: Level) -> Bool {
-  for above in 0..=level {
-    if @stock.pit.room(above) > 0 { return false }
-  }
-
-  true
-}
-
 // Whether the pit is dug out and no truck carries ore, so that only the piles are left to crush.
 pub fn Works.is_ending(self) -> Bool {
   claim result
     == ((every level in 0..layer_count { @stock.pit.room(level) <= 0 })
       and every bed in @stock.beds { bed.tons == 0 or layers[bed.level].grade == 0 })
 
-  @is_worked_out(layer_count - 1) and @stock.beds.all(bed => bed.tons == 0 or not is_ore(bed.level))
+  @stock.pit.is_worked_out(layer_count - 1)
+    and @stock.beds.all(bed => bed.tons == 0 or not is_ore(bed.level))
 }
 
 // Brings the ramps' lengths, the shovels' places and their shares up to date with the pit.
@@ -134,42 +115,12 @@ pub fn Works.replan(edit self, errands: [Errand]) {
   }
 
   @roads.survey(@stock.pit)
-  bids = @posts.map(post => Bid { level: post.level, urge: @urge(post.level, errands) })
-  shares = recipe.shares(bids, @target)
+  shares = recipe.shares(recipe.bids_of(@posts, errands, @roads, @stock.pit), @target)
   for at in 0..@posts.size {
     edit post = @posts[at]
     post.share = shares[at]
     post.sector = earthworks.next_face(@stock.pit, post.level, post.sector)
   }
-}
-
-// A longer wall needs more trucks to move back at the same pace, and one that's catching up with
-// the wall above needs fewer.
-fn Works.urge(self, level: Level, errands: [Errand]) -> F64 {
-  if not @roads.serves(level) { return 0.0 }
-  promised =
-    errands.sum(errand => if @post(errand.shovel)?.level == level { errand.tons } else { 0 })
-  free = F64(max(@stock.pit.room(level) - promised, 0))
-  if free == 0.0 { return 0.0 }
-
-  is_catching_up = level > 0 and not @is_worked_out(level - 1)
-  pace = if is_catching_up { min(free * 2.0, @lap_tons(level)) } else { @lap_tons(level) }
-  pace * @stripping_need(level)
-}
-
-// Waste is only dug to uncover what's under it, so there's no hurry while plenty of that lies bare.
-fn Works.stripping_need(self, level: Level) -> F64 {
-  below = Level.of(level + 1) else return 1.0
-  if is_ore(level) or below >= @depth() { return 1.0 }
-  laps_bare = F64(@stock.pit.room(below)) / @lap_tons(below)
-  (2.0 - laps_bare * 2.0).clamp(0.1, 1.5)
-}
-
-// About how many tons a shovel digs in one lap of a wall. A new layer counts as a larger one, so
-// that it's opened up quickly.
-fn Works.lap_tons(self, level: Level) -> F64 {
-  radius = max(@mean_radius(level), ramps.first_cut)
-  F64(sector_count * 2 * radius * strip / pit.square_decimeters_per_ton)
 }
 
 pub fn Works.next_order(self, errands: [Errand]) -> Order? {

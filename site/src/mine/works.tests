@@ -1,6 +1,8 @@
+import ../rules/compass { sector_count }
 import ../rules/trials { azurite, malachite, olivenite }
 import ../samples { usual_works }
 import ./foreman { going_concern }
+import ../rules/pit
 
 fn shares(works: Works) -> List<Int> { works.posts.map(post => Int(post.share)) }
 
@@ -45,7 +47,8 @@ test "a layer is worked out even if a weightless sliver of it is left" {
     }
   }
 
-  expect works.stock.pit.walls[8][0] < works.stock.pit.limit(8, 0) and works.is_worked_out(8)
+  expect works.stock.pit.walls[8][0] < works.stock.pit.limit(8, 0)
+    and works.stock.pit.is_worked_out(8)
 }
 
 test "a load that doesn't fill its truck is booked at what it weighs" {

@@ -15,9 +15,9 @@ pub type Status = buried | no_shovel | cut_off | waiting | working | worked_out
 
 pub fn status_of(works: Works, level: Level) -> Status {
   posts = works.posts.filter(post => post.level == level)
-  if works.is_worked_out(level) { return :worked_out }
+  if works.stock.pit.is_worked_out(level) { return :worked_out }
   if posts.is_empty() {
-    return if level < works.depth() { :no_shovel } else { :buried }
+    return if level < works.stock.pit.depth() { :no_shovel } else { :buried }
   }
 
   if not works.roads.serves(level) { return :cut_off }

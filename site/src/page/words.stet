@@ -124,7 +124,7 @@ fn commentary(mine: Mine, id: TruckId) -> Text {
 // Most of what the player does speaks for itself.
 pub fn news_of(mine: Mine, outcome: Outcome) -> Text? {
   match outcome {
-    :placed(level) | :moved(level) if mine.works.is_worked_out(level) =>
+    :placed(level) | :moved(level) if mine.works.stock.pit.is_worked_out(level) =>
       "The {rock(level)} has all been dug."
     :placed(level) | :moved(level) if not mine.works.roads.serves(level) =>
       "No truck will come until each wall down to here has a ramp that it can climb."

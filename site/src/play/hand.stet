@@ -174,7 +174,7 @@ pub fn Hand.press_key(edit self, edit mine: Mine, key: Key) -> Outcome? {
     return none
   }
 
-  floor = min(mine.works.depth(), layer_count - 1)
+  floor = min(mine.works.stock.pit.depth(), layer_count - 1)
   match (key, copy @held) {
     (:clockwise, _) => @step_round(cursor, 1)
     (:counterclockwise, _) => @step_round(cursor, -1)

@@ -39,6 +39,11 @@ pub fn tons_within(radius: Radius) -> Size { radius * radius / square_decimeters
 // All that has been taken out of a layer, as measured from the hole that's left.
 pub fn Pit.dug(self, level: Level) -> Int { @walls[level].sum(tons_within) }
 
+// How many layers have been dug into.
+pub fn Pit.depth(self) -> Size { @walls.count(wall => wall.any(radius => radius > 0)) }
+
+pub fn Pit.mean_radius(self, level: Level) -> Radius { @walls[level].sum() / sector_count }
+
 // How far this part of a wall may be cut back, until the wall above it moves.
 pub fn Pit.limit(self, level: Level, sector: Sector) -> Radius {
   if level == 0 { lease } else { max(@walls[level - 1][sector] - least_bench, 0) }
@@ -53,6 +58,16 @@ pub fn Pit.room(self, level: Level) -> Int {
   var tons = -@dug(level)
   for sector in 0..sector_count { tons += tons_within(@limit(level, sector)) }
   tons
+}
+
+// Whether a layer has no rock left, and none above it has any to uncover more. This goes by tons
+// and not by radius, since no truck is sent for a sliver that weighs nothing.
+pub fn Pit.is_worked_out(self, level: Level) -> Bool {
+  for above in 0..=level {
+    if @room(above) > 0 { return false }
+  }
+
+  true
 }
 
 // Cuts a wall back toward `radius`, as far as it may go, and returns the tons that came out.
