@@ -144,7 +144,7 @@ pub fn World.drag_pointer(edit self, place: Vec2, shift: Vec2, zoom: F32) {
 pub fn World.tap(edit self, place: Vec2) -> Outcome? {
   // A press on a shovel removes that one if it's still out, and changes nothing else in the mine.
   claim if old @pressed_shovel() is some(id) {
-    @mine.works.posts == (old @mine.works.posts).filter(post => post.id != id)
+    @mine.works.roster.posts == (old @mine.works.roster.posts).filter(post => post.id != id)
       and identical(@mine, Mine { ..old @mine, works: @mine.works })
       and @mine.works.differs_only_in_posts(old @mine.works)
   }
@@ -204,8 +204,9 @@ spec fn World.has_put_down(self, before: World, outcome: Outcome?) -> Bool {
   not @is_carrying()
     and if before.intent() is some(:carry(id, some(to))) {
       outcome == :moved(to.level)
-        and @mine.works.posts.any(post => post.id == id and post.level == to.level)
-        and @mine.works.has_only_moved(before.mine.works, id, to.level, to.sector)
+        and @mine.works.roster.posts.any(post => post.id == id and post.level == to.level)
+        and @mine.works.roster.has_only_moved(before.mine.works.roster, id, to.level, to.sector)
+        and @mine.works.differs_only_in_posts(before.mine.works)
     } else {
       outcome is none and @is_untouched_since(before)
     }

@@ -26,7 +26,7 @@ test "the foreman waits 45 seconds after each kind of order that the player give
   (first, last) = (copy world.mine.works.roads.ramps[0], copy world.mine.works.roads.ramps[4])
 
   // This gives him something to mend, with no order to hold him back.
-  world.mine.works.remove_shovel(2)
+  world.mine.works.roster.remove(2)
   match each(Order.tap, :stroke, :undo, :key, :move, :keyed_move) {
     :tap => expect click(edit world, center_line(world.mine.land, first)[24]) == :closed(first)
     :stroke =>
@@ -113,7 +113,7 @@ test "a mine opens with 57,000 tons dug, empty piles and no score" {
 test "a tap on a pile is no order, so the foreman doesn't wait" {
   set_time_limit(2m)
   var world = World(usual_window)
-  world.mine.works.remove_shovel(2)
+  world.mine.works.roster.remove(2)
   expect click(edit world, Vec3.of(layout.pile_center(5), 0)) == :looked_at_pile(5)
   expect seconds_until_job(edit world) == 0
 }
@@ -135,8 +135,8 @@ test "a shovel goes to the layer that the hint named, or else nothing changes" (
   outcome = world.lift_pointer()
   match layers.find_where(layer => hint.contains(layer.name.lower_ascii())) {
     some(named) =>
-      expect outcome == :moved(named) and world.mine.works.post(carried.id)?.level == named
-    none => expect outcome is none and world.mine.works.posts == before.posts
+      expect outcome == :moved(named) and world.mine.works.roster.post(carried.id)?.level == named
+    none => expect outcome is none and world.mine.works.roster.posts == before.roster.posts
   }
 
   expect world.hand.held == :nothing
@@ -163,23 +163,23 @@ test "a shovel isn't put on a layer that's outside the window" {
 
 test "a move that's given up is no order, so the foreman doesn't wait" {
   var world = young_world()
-  world.mine.works.remove_shovel(2)
+  world.mine.works.roster.remove(2)
   expect drag(edit world, [body_on(world, 0), Vec3.zero()]) is none
   expect seconds_until_job(edit world) == 0
 }
 
 test "letting go of a shovel that the foreman has retired changes nothing" {
   var world = young_world()
-  world.mine.works.remove_shovel(1)
-  while world.mine.works.place_shovel(3, 0) {}
+  world.mine.works.roster.remove(1)
+  while world.mine.works.roster.place(3, 0) {}
   world.mine.settle(0)
   hold(edit world, [body_of(world, world.mine.shovels[13]), on_wall(world, 2, 38)])
   expect world.advance(0.05, 1) == [:retire_shovel(15)]
   expect words.hint(world.mine, world.intent(), :whole_mine, false)
     == "The foreman has retired that shovel."
 
-  before = copy world.mine.works.posts
-  expect world.lift_pointer() is none and world.mine.works.posts == before
+  before = copy world.mine.works.roster.posts
+  expect world.lift_pointer() is none and world.mine.works.roster.posts == before
   expect seconds_until_job(edit world) <= 2
 }
 
@@ -232,9 +232,9 @@ test "a press on a shovel that the foreman then retires does nothing, and nor do
   expect world.hand.held == :nothing
 
   world.press_pointer(body)
-  world.mine.works.remove_shovel(2)
+  world.mine.works.roster.remove(2)
   _ = world.advance(0.05, 0)
   expect world.intent() == :empty_handed
-  expect world.tap(body) is none and world.mine.works.posts.size == 4
+  expect world.tap(body) is none and world.mine.works.roster.posts.size == 4
   expect seconds_until_job(edit world) == 0
 }

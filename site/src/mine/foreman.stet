@@ -5,7 +5,8 @@ import ../rules/geology { Level, layer_count }
 import ../rules/ramps { Ramp }
 import ../rules/stock { truck_count }
 import ./mine { Mine }
-import ./works { Works, most_shovels }
+import ./roster { most_shovels }
+import ./works { Works }
 
 // He digs into the floor of the pit once it's this many decimeters in radius.
 const roomy_floor = 450
@@ -48,7 +49,8 @@ pub fn Foreman.work(edit self, edit mine: Mine, seconds: F32) -> Job? {
 
 // What most needs doing, from the top of the pit down.
 pub fn next_job(works: Works) -> Job? {
-  if works.posts.first_where(post => works.stock.pit.is_worked_out(post.level)) is some(idle) {
+  if works.roster.posts.first_where(post => works.stock.pit.is_worked_out(post.level))
+      is some(idle) {
     return :retire_shovel(idle.id)
   }
 
@@ -70,23 +72,24 @@ pub fn carry_out(edit works: Works, job: Job) {
   match job {
     :build_ramp(ramp) => _ = works.roads.open(ramp)
     :clear_ramp(ramp) => works.roads.close(ramp)
-    :place_shovel(level, sector) => _ = works.place_shovel(level, sector)
-    :retire_shovel(id) => works.remove_shovel(id)
+    :place_shovel(level, sector) => _ = works.roster.place(level, sector)
+    :retire_shovel(id) => works.roster.remove(id)
   }
 }
 
 fn needs_shovel(works: Works, level: Level) -> Bool {
-  not works.stock.pit.is_worked_out(level) and works.posts.all(post => post.level != level)
+  not works.stock.pit.is_worked_out(level) and works.roster.posts.all(post => post.level != level)
 }
 
 // If every shovel is out, he first takes back the newest one that shares its layer.
 fn shovel_job(works: Works, level: Level) -> Job {
-  if works.posts.size < most_shovels {
+  if works.roster.posts.size < most_shovels {
     return :place_shovel(level, turned(ramp_end(works, level), 4))
   }
 
-  spare = works.posts.last_where(post => works.posts.count(other => other.level == post.level) > 1)
-    else panic("there are more shovels than layers")
+  spare = works.roster.posts.last_where(
+    post => works.roster.posts.count(other => other.level == post.level) > 1
+  ) else panic("there are more shovels than layers")
   :retire_shovel(spare.id)
 }
 

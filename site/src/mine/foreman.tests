@@ -25,7 +25,7 @@ test "left to himself, the foreman digs out the whole lease, and holds the blend
     }
   }
 
-  expect loads > 700 and steady_loads * 2 > loads and works.posts.is_empty()
+  expect loads > 700 and steady_loads * 2 > loads and works.roster.posts.is_empty()
   for level in 0..layer_count {
     expect works.stock.pit.is_worked_out(level)
     expect works.stock.heaped(level) == if is_ore(level) { 0 } else { works.stock.pit.dug(level) }
@@ -53,7 +53,7 @@ test "the foreman replaces a closed ramp, even if a steep one has been put in it
 
 test "the foreman waits before he undoes the player's work, and does nothing when he's off duty" {
   var mine = Mine(going_concern()), foreman = Foreman()
-  mine.works.remove_shovel(1)
+  mine.works.roster.remove(1)
   foreman.stand_back()
   expect foreman.work(edit mine, 40) is none
 
@@ -76,17 +76,18 @@ test "no target that the player can set stops the mine from being finished" {
 
 test "with every shovel out, the foreman moves a spare one to a layer that has none" {
   var works = going_concern()
-  works.remove_shovel(1)
-  while works.place_shovel(3, 0) {}
+  works.roster.remove(1)
+  while works.roster.place(3, 0) {}
 
   catch_up(edit works)
-  expect works.posts.map(post => post.level).sorted() == [0, 1, 2] + List.filled(10, Level(3)) + [4]
+  expect works.roster.posts.map(post => post.level).sorted()
+    == [0, 1, 2] + List.filled(10, Level(3)) + [4]
 }
 
 test "a shovel that has been moved isn't the newest, so the foreman takes back another" {
   var works = going_concern()
-  while works.place_shovel(3, 0) {}
-  expect works.move_shovel(1, 3, 0) is not none and next_job(works) == :retire_shovel(14)
+  while works.roster.place(3, 0) {}
+  expect works.roster.move(1, 3, 0) is not none and next_job(works) == :retire_shovel(14)
 }
 
 type Drawings = List<(Level, Sector, Turn)> where it.size <= 6
@@ -98,8 +99,8 @@ test "however the player has left the shovels and ramps, the foreman finishes th
 ) {
   set_time_limit(2m)
   var works = going_concern()
-  for post in copy works.posts { works.remove_shovel(post.id) }
-  for level in shovels[unused % 3..] { expect works.place_shovel(level, 0) }
+  for post in copy works.roster.posts { works.roster.remove(post.id) }
+  for level in shovels[unused % 3..] { expect works.roster.place(level, 0) }
   for (level, head, turn) in drawings {
     for ramp in works.roads.ramps.filter(ramp => ramp.level == level) {
       works.roads.close(ramp)

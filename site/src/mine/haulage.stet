@@ -51,12 +51,12 @@ pub fn carry_on(edit mine: Mine, id: TruckId, seconds: F32) {
 spec fn is_rightly_sent(trip: Trip, works: Works, trucks: [Truck]) -> Bool {
   works.roads.allows(trip.route, trip.level)
     and (every ramp in works.roads.ramps { ramp.is_measured_on(works.stock.pit) })
-    and any post in works.posts {
+    and any post in works.roster.posts {
       post.id == trip.shovel
         and post.stint == trip.stint
         and post.level == trip.level
         and post.share > 0
-        and every other in works.posts {
+        and every other in works.roster.posts {
           if can_work(other, works) {
             shortfall(other, works, trucks) <= shortfall(post, works, trucks)
           }
@@ -70,7 +70,7 @@ spec fn can_work(post: Post, works: Works) -> Bool {
 
 // How many kilograms short of its share a shovel will be, once the trucks on their way are full.
 spec fn shortfall(post: Post, works: Works, trucks: [Truck]) -> Int {
-  due = post.due_kg + post.share * tons_coming_to_any(trucks, works.posts)
+  due = post.due_kg + post.share * tons_coming_to_any(trucks, works.roster.posts)
   due - (post.loaded_tons + tons_coming_to(trucks, post)) * 1000
 }
 
@@ -102,7 +102,7 @@ fn report(edit mine: Mine, id: TruckId) {
   claim (mine.trucks[id].duty is :fetching(_))
     == (old mine.works.stock.beds[id].tons == 0
       and id < mine.fleet
-      and any post in mine.works.posts { can_work(post, mine.works) })
+      and any post in mine.works.roster.posts { can_work(post, mine.works) })
 
   bed = copy mine.works.stock.beds[id]
   if bed.tons > 0 {
@@ -126,9 +126,12 @@ fn report(edit mine: Mine, id: TruckId) {
 fn find_shovel(edit mine: Mine, id: TruckId, trip: Trip) {
   // No truck is loaded with the rock of a layer that it isn't on, wherever its shovel has been put.
   claim identical(mine.works, old mine.works)
-    or (old mine.works).post(trip.shovel)?.level == trip.level
+    or (old mine.works).roster.post(trip.shovel)?.level == trip.level
 
-  if not mine.works.posts.any(post => trip.is_to(post)) { return climb_out(edit mine, id, trip) }
+  if not mine.works.roster.posts.any(post => trip.is_to(post)) {
+    return climb_out(edit mine, id, trip)
+  }
+
   shovel = mine.shovels.first_where(shovel => shovel.id == trip.shovel)
     else return climb_out(edit mine, id, trip)
   steps = steps_between(trip.sector, sector_at(shovel.bearing))
@@ -142,7 +145,7 @@ fn find_shovel(edit mine: Mine, id: TruckId, trip: Trip) {
 }
 
 fn is_ready(mine: Mine, shovel: Shovel) -> Bool {
-  post = mine.works.post(shovel.id) else return false
+  post = mine.works.roster.post(shovel.id) else return false
   shovel.meters_to(mine.land, F32(post.sector)).abs() < reach
     and not mine.trucks.any(truck => truck.is_loading_at(shovel.id))
 }

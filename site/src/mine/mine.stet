@@ -84,7 +84,7 @@ pub fn Mine.is_closed(self) -> Bool {
 
 // The water rises quickly at first, and stops short of the top two benches.
 fn Mine.flood(edit self, seconds: F32) {
-  for shovel in @shovels { @works.remove_shovel(shovel.id) }
+  for shovel in @shovels { @works.roster.remove(shovel.id) }
   @lake += (land.wall_height * F32(layer_count - 2) - 2 - @lake) * seconds / 30
 }
 
@@ -95,33 +95,34 @@ pub fn Mine.settle(edit self, seconds: F32) {
   @demolish_unused_ramps()
   @land.follow(@works.stock, @works.roads.closing + @works.roads.ramps, 1 - exp(-2.5 * seconds))
   for edit truck in @trucks { truck.drive.settle(@land) }
-  @shovels.retain(shovel => @works.post(shovel.id) is not none)
-  for post in @works.posts {
+  @shovels.retain(shovel => @works.roster.post(shovel.id) is not none)
+  for post in @works.roster.posts {
     if @shovels.all(shovel => shovel.id != post.id) { @shovels.push(Shovel(post)) }
   }
 }
 
 // The shovel is seen there at once, without crawling. Nothing happens if it has been taken away.
 pub fn Mine.move_shovel(edit self, id: Int, level: Level, sector: Sector) {
-  claim @works.has_only_moved(old @works, id, level, sector)
+  claim @works.roster.has_only_moved(old @works.roster, id, level, sector)
+  claim @works.differs_only_in_posts(old @works)
   claim identical(self, Mine { ..old self, works: @works, shovels: @shovels })
 
-  post = @works.move_shovel(id, level, sector) else return
+  post = @works.roster.move(id, level, sector) else return
   if @shovels.find_where(shovel => shovel.id == id) is some(at) { @shovels[at] = Shovel(post) }
 }
 
 // The trucks that have been sent to a shovel, and haven't been loaded yet. One whose shovel has
 // been taken away, or off its layer, never will be, so it's left out.
 pub fn Mine.errands(self) -> List<Errand> {
-  claim result.sum(errand => errand.tons) == tons_coming_to_any(@trucks, @works.posts)
-  claim every post in @works.posts {
+  claim result.sum(errand => errand.tons) == tons_coming_to_any(@trucks, @works.roster.posts)
+  claim every post in @works.roster.posts {
     result.sum(errand => if errand.shovel == post.id { errand.tons } else { 0 })
       == tons_coming_to(@trucks, post)
   }
 
   @trucks.filter_map(truck => {
     :fetching(trip) = truck.duty else return none
-    if not @works.posts.any(post => trip.is_to(post)) { return none }
+    if not @works.roster.posts.any(post => trip.is_to(post)) { return none }
     Errand { shovel: trip.shovel, tons: truck.capacity }
   })
 }
@@ -145,7 +146,7 @@ fn Mine.demolish_unused_ramps(edit self) {
 }
 
 fn Mine.crawl_shovels(edit self, seconds: F32) {
-  for at, post in @works.posts {
+  for at, post in @works.roster.posts {
     edit shovel = @shovels[at]
     if @trucks.first_where(truck => truck.is_loading_at(post.id)) is some(served) {
       shovel.swing_toward((served.drive.in_lane() - shovel.place(@land)).xy(), seconds)

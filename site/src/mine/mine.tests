@@ -119,8 +119,8 @@ type Meddlings = List<Meddling> where it.size <= 10
 fn meddle(edit mine: Mine, meddling: Meddling) {
   edit works = mine.works
   match meddling {
-    :place(level, sector) => _ = works.place_shovel(level, sector)
-    :remove(id) => works.remove_shovel(id % 7)
+    :place(level, sector) => _ = works.roster.place(level, sector)
+    :remove(id) => works.roster.remove(id % 7)
     :move(id, level, sector) => mine.move_shovel(id % 7, level, sector)
     :build(level, head, turn) =>
       _ = works.roads.open(Ramp.along(works.stock.pit, level, head, turn))
@@ -158,7 +158,7 @@ test "with trucks on the road, no shovel strays far from its share" {
     mine.run_for(1)
     errands = mine.errands()
     expect errands.size == mine.trucks.count(truck => truck.duty is :fetching(_))
-    expect mine.works.posts.all(post => post.behind_kg(errands).abs() < 600_000)
+    expect mine.works.roster.posts.all(post => post.behind_kg(errands).abs() < 600_000)
   }
 }
 
@@ -182,7 +182,7 @@ test "the dispatcher counts each truck at its own size, but not one whose shovel
   [big, small] = mine.errands() else panic("there are two")
   expect big.tons == 260 and small.tons == 180 and big.shovel != small.shovel
 
-  mine.works.remove_shovel(big.shovel)
+  mine.works.roster.remove(big.shovel)
   expect mine.errands() == [small]
 }
 
@@ -195,10 +195,11 @@ fn trucks_sent_to(mine: Mine, shovel: Int) -> List<Size> {
 test "trucks follow a shovel that's moved along its own layer, and are loaded there" {
   set_time_limit(2m)
   var mine = busy_mine()
-  (post, errands, sent) = (copy mine.works.posts[0], mine.errands(), trucks_sent_to(mine, 1))
+  (post, errands, sent) = (copy mine.works.roster.posts[0], mine.errands(), trucks_sent_to(mine, 1))
   opposite = compass.turned(post.sector, 24)
   mine.move_shovel(post.id, 0, opposite)
-  expect mine.works.posts[0] == Post { ..post, sector: opposite } and mine.errands() == errands
+  expect mine.works.roster.posts[0] == Post { ..post, sector: opposite }
+    and mine.errands() == errands
   expect mine.shovels[0].bearing == F32(opposite) and not sent.is_empty()
 
   while mine.trucks[sent[0]].duty is :fetching(_) { mine.step(0.05) }
@@ -209,7 +210,7 @@ test "trucks follow a shovel that's moved along its own layer, and are loaded th
 test "trucks climb out empty if their shovel has left its layer, even if it has come back" {
   set_time_limit(2m)
   var mine = busy_mine()
-  (loaded, dug) = (mine.works.posts[1].loaded_tons, mine.works.stock.pit.dug(1))
+  (loaded, dug) = (mine.works.roster.posts[1].loaded_tons, mine.works.stock.pit.dug(1))
   expect not trucks_sent_to(mine, 2).is_empty()
 
   mine.fleet = 0
@@ -219,28 +220,28 @@ test "trucks climb out empty if their shovel has left its layer, even if it has 
 
   mine.run_for(150)
   expect mine.trucks.all(truck => truck.duty is :in_garage)
-  expect mine.works.posts[1].loaded_tons == loaded and mine.works.stock.pit.dug(1) == dug
+  expect mine.works.roster.posts[1].loaded_tons == loaded and mine.works.stock.pit.dug(1) == dug
 }
 
 test "on another layer a shovel is dispatched just as a new one would be" {
   set_time_limit(2m)
   var moved = busy_mine()
   var replaced = copy moved
-  loaded = moved.works.posts[4].loaded_tons
-  expect loaded > 0 and moved.works.posts[4].behind_kg([]) != 0
+  loaded = moved.works.roster.posts[4].loaded_tons
+  expect loaded > 0 and moved.works.roster.posts[4].behind_kg([]) != 0
 
   moved.move_shovel(5, 3, 20)
-  replaced.works.remove_shovel(5)
-  expect replaced.works.place_shovel(3, 20)
+  replaced.works.roster.remove(5)
+  expect replaced.works.roster.place(3, 20)
   for _ in 0..60 {
     moved.run_for(1)
     replaced.run_for(1)
-    (post, fresh) = (moved.works.posts[4], replaced.works.posts[4])
+    (post, fresh) = (moved.works.roster.posts[4], replaced.works.roster.posts[4])
     expect post.behind_kg(moved.errands()) == fresh.behind_kg(replaced.errands())
     expect post.loaded_tons == loaded + fresh.loaded_tons and post.share == fresh.share
   }
 
-  expect moved.works.posts[4].loaded_tons > loaded
+  expect moved.works.roster.posts[4].loaded_tons > loaded
 }
 
 test "each truck is filled to its own size" {
@@ -258,7 +259,7 @@ test "only one truck is sent for the last load of a layer" {
   }
 
   works.stock.tip(39, 0, 0, works.stock.beds[39].tons)
-  expect works.roads.open(Ramp.along(works.stock.pit, 0, 46, -12)) and works.place_shovel(0, 40)
+  expect works.roads.open(Ramp.along(works.stock.pit, 0, 46, -12)) and works.roster.place(0, 40)
   expect works.stock.pit.room(0) == 94
 
   var mine = Mine(works)
@@ -268,7 +269,7 @@ test "only one truck is sent for the last load of a layer" {
 
 test "the first truck into a new layer goes down with the floor that's dug from under it" {
   var works = Works()
-  expect works.roads.open(Ramp.along(works.stock.pit, 0, 46, -12)) and works.place_shovel(0, 30)
+  expect works.roads.open(Ramp.along(works.stock.pit, 0, 46, -12)) and works.roster.place(0, 30)
   var mine = Mine(works)
   mine.fleet = 1
   while mine.trucks[0].duty is not :loading(_) { mine.step(0.05) }

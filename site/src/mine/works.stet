@@ -10,89 +10,33 @@ import ../rules/recipe
 import ../rules/roads { Roads }
 import ../rules/score { Score }
 import ../rules/stock { HeapId, Stock, TruckId }
-
-pub const most_shovels = 14
+import ./roster { Roster }
 
 // `target` is the grade that the crusher asks for. It only turns trucks away while it
 // `uses_piles`, which it doesn't until the mine is handed over.
 pub type Works {
   pub stock: Stock = Stock(),
   pub roads: Roads = Roads(),
-  pub readonly posts: List<Post> = [],
+  pub roster: Roster = Roster(),
   pub target: Grade = 11_000,
   pub uses_piles: Bool = false,
   pub readonly score: Score = Score(),
-  next_id: Int = 1,
 }
-  // No two shovels have the same id, so a truck or a load is never counted for the wrong one.
-  claim every later in 0..@posts.size {
-    every earlier in 0..later { @posts[earlier].id < @posts[later].id }
-  }
-  claim every post in @posts { post.id < @next_id }
 
 pub fn Works.new() -> Works { Works {} }
 
 // Hands the mine to the player, who isn't scored on its past.
 pub fn Works.hand_over(edit self) { (@uses_piles, @score) = (true, Score()) }
 
-// Returns false if every shovel is already out.
-pub fn Works.place_shovel(edit self, level: Level, sector: Sector) -> Bool {
-  if @posts.size >= most_shovels { return false }
-  @posts.push(Post { id: @next_id, level, sector })
-  @next_id += 1
-  true
-}
-
-pub fn Works.remove_shovel(edit self, id: Int) { @posts.retain(post => post.id != id) }
-
-// Returns the shovel's new post, or none if it has been taken away.
-pub fn Works.move_shovel(edit self, id: Int, level: Level, sector: Sector) -> Post? {
-  claim result == @post(id) and @has_only_moved(old self, id, level, sector)
-
-  at = try @posts.find_where(post => post.id == id)
-  @posts[at] = @posts[at].moved_to(level, sector)
-  @posts[at]
-}
-
-// Nothing has changed since `before` but this shovel's place. On another layer it's also neither
-// ahead nor behind, and in a new stint.
-pub spec fn Works.has_only_moved(
-  self,
-  before: Works,
-  id: Int,
-  level: Level,
-  sector: Sector,
-) -> Bool {
-  identical(self, Works { ..before, posts: @posts })
-    and @posts.size == before.posts.size
-    and every at, was in before.posts {
-      post = @posts[at]
-      if was.id != id {
-        post == was
-      } else if was.level == level {
-        post == Post { ..was, sector }
-      } else {
-        (post.id, post.level, post.sector, post.loaded_tons) == (id, level, sector, was.loaded_tons)
-          and post.due_kg == post.loaded_tons * 1000
-          and post.stint > was.stint
-      }
-    }
-}
-
 // No shovel has come or gone since `before` or lost its Loaded tons, and no ramp has changed.
 pub spec fn Works.has_lost_nothing(self, before: Works) -> Bool {
-  identical(@roads, before.roads)
-    and @posts.size == before.posts.size
-    and every at, was in before.posts {
-      @posts[at].id == was.id and @posts[at].loaded_tons == was.loaded_tons
-    }
+  identical(@roads, before.roads) and @roster.has_lost_nothing(before.roster)
 }
 
 pub spec fn Works.differs_only_in_posts(self, before: Works) -> Bool {
-  identical(self, Works { ..before, posts: @posts })
+  identical(self, Works { ..before, roster: @roster })
+    and @roster.differs_only_in_posts(before.roster)
 }
-
-pub fn Works.post(self, id: Int) -> Post? { @posts.first_where(post => post.id == id) }
 
 // Whether the pit is dug out and no truck carries ore, so that only the piles are left to crush.
 pub fn Works.is_ending(self) -> Bool {
@@ -110,45 +54,42 @@ pub fn Works.replan(edit self, errands: [Errand]) {
   claim every ramp: Ramp { @roads.has_standing(ramp) == old @roads.has_standing(ramp) }
 
   // What each shovel has dug, and what it's owed, is never forgotten.
-  claim @posts.size == old @posts.size and every at, before in old @posts {
-    @posts[at] == Post { ..before, share: @posts[at].share, sector: @posts[at].sector }
+  claim @roster.posts.size == old @roster.posts.size and every at, before in old @roster.posts {
+    @roster.posts[at]
+      == Post { ..before, share: @roster.posts[at].share, sector: @roster.posts[at].sector }
   }
 
   @roads.survey(@stock.pit)
-  shares = recipe.shares(recipe.bids_of(@posts, errands, @roads, @stock.pit), @target)
-  for at in 0..@posts.size {
-    edit post = @posts[at]
-    post.share = shares[at]
-    post.sector = earthworks.next_face(@stock.pit, post.level, post.sector)
-  }
+  shares = recipe.shares(recipe.bids_of(@roster.posts, errands, @roads, @stock.pit), @target)
+  @roster.replan(shares, @stock.pit)
 }
 
 pub fn Works.next_order(self, errands: [Errand]) -> Order? {
-  dispatch.choose(@posts, errands, @roads, @stock.pit)
+  dispatch.choose(@roster.posts, errands, @roads, @stock.pit)
 }
 
 // Has a shovel fill an empty truck.
 pub fn Works.load(edit self, shovel: Int, truck: TruckId, capacity: Size) {
-  claim if old @post(shovel) is some(loader) {
+  claim if old @roster.post(shovel) is some(loader) {
     earthworks.is_filled(@stock, truck, capacity, loader.level)
   }
 
   // The dispatcher's books get the tons that came out of the wall, which may not fill the truck.
-  claim if old @post(shovel) is some(loader) {
+  claim if old @roster.post(shovel) is some(loader) {
     dug = @stock.pit.dug(loader.level) - old @stock.pit.dug(loader.level)
-    @posts.size == old @posts.size and every at, before in old @posts {
-      @posts[at].loaded_tons == before.loaded_tons + (if before.id == shovel { dug } else { 0 })
-        and @posts[at].due_kg == before.due_kg + dug * before.share
+    @roster.posts.size == old @roster.posts.size and every at, before in old @roster.posts {
+      @roster.posts[at].loaded_tons
+          == before.loaded_tons + (if before.id == shovel { dug } else { 0 })
+        and @roster.posts[at].due_kg == before.due_kg + dug * before.share
     }
   } else {
     identical(self, old self)
   }
 
-  at = @posts.find_where(post => post.id == shovel) else return
+  post = copy @roster.post(shovel) else return
   carried = @stock.beds[truck].tons
-  edit loader = @posts[at]
-  loader.sector = earthworks.load(edit @stock, truck, capacity, loader.level, loader.sector)
-  for edit post in @posts { post.note_load(shovel, @stock.beds[truck].tons - carried) }
+  sector = earthworks.load(edit @stock, truck, capacity, post.level, post.sector)
+  @roster.note_load(shovel, sector, @stock.beds[truck].tons - carried)
 }
 
 // Where a load is to go: the crusher, its ore's pile, or a place on a heap.

@@ -4,7 +4,7 @@ import ../samples { usual_works }
 import ./foreman { going_concern }
 import ../rules/pit
 
-fn shares(works: Works) -> List<Int> { works.posts.map(post => Int(post.share)) }
+fn shares(works: Works) -> List<Int> { works.roster.posts.map(post => Int(post.share)) }
 
 test "shovels that are cut off give up their shares to the rest" {
   var works = going_concern()
@@ -18,8 +18,8 @@ test "shovels that are cut off give up their shares to the rest" {
 
 test "a shovel has no share while all of its rock is promised to trucks on their way" {
   var works = going_concern()
-  works.replan([Errand { shovel: works.posts[3].id, tons: works.stock.pit.room(3) }])
-  expect works.posts[3].share == 0 and works.posts[1].share > 0
+  works.replan([Errand { shovel: works.roster.posts[3].id, tons: works.stock.pit.room(3) }])
+  expect works.roster.posts[3].share == 0 and works.roster.posts[1].share > 0
 }
 
 test "the crusher gets a different blend when it asks for one" {
@@ -27,15 +27,6 @@ test "the crusher gets a different blend when it asks for one" {
   works.target = 7_000
   for _ in 0..100 { expect works.haul_at_once() }
   expect 6_000 <= (works.stock.crusher.bin().grade() else 0) <= 8_000
-}
-
-test "there are only so many shovels" {
-  var works = Works()
-  for _ in 0..most_shovels { expect works.place_shovel(0, 0) }
-  expect not works.place_shovel(0, 0)
-
-  works.remove_shovel(3)
-  expect works.post(3) is none and works.place_shovel(0, 0)
 }
 
 test "a layer is worked out even if a weightless sliver of it is left" {
@@ -54,19 +45,19 @@ test "a layer is worked out even if a weightless sliver of it is left" {
 test "a load that doesn't fill its truck is booked at what it weighs" {
   var works = Works()
   works.stock.dig(0, 0, 5, 440)
-  expect works.place_shovel(1, 5) and works.place_shovel(0, 5)
-  works.posts[0].share = 600
-  works.posts[1].share = 400
+  expect works.roster.place(1, 5) and works.roster.place(0, 5)
+  works.roster.replan([600, 400], works.stock.pit)
 
   works.load(1, 1, 180)
   expect works.stock.beds[1].tons == 11
-  expect works.posts.map(post => (post.loaded_tons, post.due_kg)) == [(11, 6_600), (0, 4_400)]
+  expect works.roster.posts.map(post => (post.loaded_tons, post.due_kg))
+    == [(11, 6_600), (0, 4_400)]
 }
 
 test "a ramp is measured again before a truck is sent by it" {
   var works = Works()
   for sector in 0..sector_count { works.stock.dig(0, 0, sector, 1000) }
-  expect works.place_shovel(0, 0) and works.roads.open(Ramp.along(works.stock.pit, 0, 0, 4))
+  expect works.roster.place(0, 0) and works.roads.open(Ramp.along(works.stock.pit, 0, 0, 4))
   works.replan([])
   expect works.next_order([]) is none
 

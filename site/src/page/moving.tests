@@ -60,7 +60,7 @@ test "a shovel is dragged to another layer, and stands where it was until it's l
 test "a shovel that's dragged along its own layer keeps its row, and goes on loading" {
   set_time_limit(10m)
   visit = open_paused()
-  (before, opposite) = (visit.board(), turned(visit.twin.mine.works.posts[0].sector, 24))
+  (before, opposite) = (visit.board(), turned(visit.twin.mine.works.roster.posts[0].sector, 24))
   visit.drag([body_on(visit.twin, 0), visit.twin.mine.land.wall(0).point(F32(opposite), -4, 0)])
   visit.point_at(Vec3.zero())
   visit.draw()

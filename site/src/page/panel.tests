@@ -82,7 +82,7 @@ test "the dispatcher's board marks the shovel that's furthest behind" {
   (tab, mine) = (visit.tab, visit.twin.mine)
   tab.press("b")
   expect visit.numbers(".board tbody td:nth-child(3)")
-    == mine.works.posts.map(post => post.loaded_tons)
+    == mine.works.roster.posts.map(post => post.loaded_tons)
   expect visit.numbers(".board tbody td:nth-child(4)").sum()
     == mine.errands().sum(errand => errand.tons)
 

@@ -14,7 +14,7 @@ pub const charted_loads = 90
 pub type Status = buried | no_shovel | cut_off | waiting | working | worked_out
 
 pub fn status_of(works: Works, level: Level) -> Status {
-  posts = works.posts.filter(post => post.level == level)
+  posts = works.roster.posts.filter(post => post.level == level)
   if works.stock.pit.is_worked_out(level) { return :worked_out }
   if posts.is_empty() {
     return if level < works.stock.pit.depth() { :no_shovel } else { :buried }
@@ -107,14 +107,14 @@ pub fn Report.remedies(self) -> List<LayerReport> {
 }
 
 fn layer_report(works: Works, level: Level) -> LayerReport {
-  share = works.posts.filter(post => post.level == level).sum(post => post.share)
+  share = works.roster.posts.filter(post => post.level == level).sum(post => post.share)
   LayerReport { level, status: status_of(works, level), share }
 }
 
 fn shovel_reports(mine: Mine) -> List<ShovelReport> {
   errands = mine.errands()
   next = mine.works.next_order(errands)?.post.id
-  mine.works.posts.sorted_by(post => post.level).map(post => ShovelReport {
+  mine.works.roster.posts.sorted_by(post => post.level).map(post => ShovelReport {
     id: post.id,
     layer: layers[post.level].name,
     status: status_of(mine.works, post.level),

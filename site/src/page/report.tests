@@ -6,9 +6,9 @@ import ./words
 
 test "a layer's status says why it's getting no trucks" {
   var works = foreman.going_concern()
-  works.remove_shovel(works.posts[1].id)
+  works.roster.remove(works.roster.posts[1].id)
   works.roads.close(works.roads.ramps[3])
-  works.replan([dispatch.Errand { shovel: works.posts[1].id, tons: 100_000 }])
+  works.replan([dispatch.Errand { shovel: works.roster.posts[1].id, tons: 100_000 }])
 
   statuses = List.filled_by(6, level => status_of(works, level))
   expect statuses == [:working, :no_shovel, :waiting, :cut_off, :cut_off, :buried]
@@ -26,7 +26,7 @@ test "the board's row for each shovel counts the trucks that are coming to it" {
   var mine = Mine(Works())
   for sector in 0..48 { mine.works.stock.dig(39, 0, sector, 1000) }
   expect mine.works.roads.open(Ramp.along(mine.works.stock.pit, 0, 46, -12))
-  expect mine.works.place_shovel(0, 30) and mine.works.place_shovel(0, 10)
+  expect mine.works.roster.place(0, 30) and mine.works.roster.place(0, 10)
   mine.fleet = 3
   while mine.errands().size < 3 { mine.step(0.05) }
 

@@ -88,7 +88,7 @@ fn tap_hint(mine: Mine, aim: Aim, is_keyed: Bool) -> Text {
     }
     :ramp(ramp) => "{describe(ramp)} {click} to close it."
     :shovel(id) => {
-      post = mine.works.post(id) else return instructions
+      post = mine.works.roster.post(id) else return instructions
       coming = mine.errands().count(errand => errand.shovel == id).with_noun("truck", "trucks")
       carry = if is_keyed { "M" } else { "drag" }
       "A shovel on the {rock(post.level)}, with {coming} on the way. {click} to remove it, or {carry} to move it."

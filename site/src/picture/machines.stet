@@ -1,6 +1,5 @@
 // What the trucks and the shovels look like.
-import shading { Rgb, Vec2, Vec3, rgb, saturate, sin, smoothstep, srgb, vec2, vec3 }
-import ../land/land { Land }
+import shading { Vec3, rgb, saturate, sin, smoothstep, srgb, vec2, vec3 }
 import ../land/ring { heading_of }
 import ../mine/mine { Mine }
 import ../mine/shovel { Shovel }
@@ -164,7 +163,7 @@ pub fn add_shovel(edit sketch: Sketch, shovel: Shovel, mine: Mine) {
 
 // A working shovel scrapes up its wall, and lifts its bucket over each truck. An idle one rests it.
 fn add_arm(edit sketch: Sketch, house: Pose, shovel: Shovel, mine: Mine) {
-  is_working = (mine.works.post(shovel.id)?.share else 0) > 0
+  is_working = (mine.works.roster.post(shovel.id)?.share else 0) > 0
   is_loading = mine.trucks.any(truck => truck.is_loading_at(shovel.id))
   lift: F32 = if is_loading {
     1

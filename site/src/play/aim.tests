@@ -22,9 +22,9 @@ data Scene { world: World, parts: List<Part> }
 
 fn scene_of(level: u8, sector: Sector, crowd: [Stand], tenths: u8, zoom: u8) -> Scene {
   var mine = copy young_world().mine
-  for shovel in copy mine.shovels { mine.works.remove_shovel(shovel.id) }
+  for shovel in copy mine.shovels { mine.works.roster.remove(shovel.id) }
   for stand in crowd {
-    expect mine.works.place_shovel(
+    expect mine.works.roster.place(
       level % 5 + stand.layers_down % 2,
       turned(sector, stand.sectors_on % 3),
     )

@@ -65,7 +65,7 @@ pub fn Hand.new() -> Hand { Hand {} }
 
 // `time` is the picture's, which the shovels' arms swing by.
 pub fn Hand.intent(self, mine: Mine, view: Viewpoint, time: F32) -> Intent? {
-  if @shovel() is some(id) and mine.works.post(id) is none { return :empty_handed }
+  if @shovel() is some(id) and mine.works.roster.post(id) is none { return :empty_handed }
   match @held {
     :nothing => :tap(try @aim(mine, view, time))
     :ramp(stroke) => {
@@ -145,7 +145,7 @@ fn Hand.begin_drag(edit self, mine: Mine, view: Viewpoint, press: Press) {
 pub fn Hand.tap(edit self, edit mine: Mine, view: Viewpoint, time: F32, place: Vec2) -> Outcome? {
   :pressing(press) = replace(edit @grip, :free) else return none
   target: Aim = match press.shovel {
-    some(id) if mine.works.post(id) is none => return none
+    some(id) if mine.works.roster.post(id) is none => return none
     some(id) => :shovel(id)
     none => try aim_at(mine, Sight.of(view, time, place))
   }
@@ -222,7 +222,7 @@ fn Hand.build(edit self, edit mine: Mine, stroke: Stroke) -> Outcome {
 
 fn Hand.put_down(edit self, edit mine: Mine, shovel: Int, landing: Spot?) -> Outcome? {
   @held = :nothing
-  if mine.works.post(shovel) is none { return none }
+  if mine.works.roster.post(shovel) is none { return none }
   to = try landing
   mine.move_shovel(shovel, to.level, to.sector)
   :moved(to.level)
@@ -230,13 +230,13 @@ fn Hand.put_down(edit self, edit mine: Mine, shovel: Int, landing: Spot?) -> Out
 
 fn act_on(edit mine: Mine, aim: Aim) -> Outcome {
   match aim {
-    :layer(level, sector) => if mine.works.place_shovel(level, sector) {
+    :layer(level, sector) => if mine.works.roster.place(level, sector) {
       :placed(level)
     } else {
       :none_left
     }
     :shovel(id) => {
-      mine.works.remove_shovel(id)
+      mine.works.roster.remove(id)
       :removed
     }
     :ramp(ramp) => {

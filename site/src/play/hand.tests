@@ -17,11 +17,12 @@ test "a tap places a shovel on a layer, and another takes it away" {
   expect click(edit world, body_on(world, 0)) == :removed
   _ = world.advance(0.05, 1)
   expect click(edit world, on_wall(world, 0, 30)) == :placed(0)
-  expect world.mine.works.posts[4].level == 0 and world.mine.works.posts[4].sector == 30
+  expect world.mine.works.roster.posts[4].level == 0
+    and world.mine.works.roster.posts[4].sector == 30
 
   _ = world.advance(0.05, 1)
   expect click(edit world, body_of(world, world.mine.shovels[4])) == :removed
-  expect world.mine.works.posts.size == 4 and click(edit world, vec3(100, 0, 0)) is none
+  expect world.mine.works.roster.posts.size == 4 and click(edit world, vec3(100, 0, 0)) is none
 }
 
 test "a drag draws a ramp that descends the way it was drawn" {
@@ -69,7 +70,7 @@ test "the keys can take away each shovel and each ramp" {
   var world = young_world()
   for shovel in copy world.mine.shovels {
     key_to(edit world, shovel.spot())
-    expect world.press_key(:tap) == :removed and world.mine.works.post(shovel.id) is none
+    expect world.press_key(:tap) == :removed and world.mine.works.roster.post(shovel.id) is none
   }
 
   _ = world.advance(0.05, 1)
@@ -107,12 +108,13 @@ test "the keys carry any shovel to any place, and Q does nothing meanwhile" (
     + List.filled(steps_between(shovel.spot().sector, sector).floor_mod(48), Key.clockwise)
     + [Key.draw]
   for key in keys { expect world.press_key(key) is none }
-  expect world.intent() == :carry(shovel.id, to) and world.mine.works.posts == before.posts
+  expect world.intent() == :carry(shovel.id, to)
+    and world.mine.works.roster.posts == before.roster.posts
 
   expect world.press_key(if puts_down_by_tap { :tap } else { :carry }) == :moved(to.level)
   works = world.mine.works
-  expect works.post(shovel.id).map(post => (post.level, post.sector)) == (to.level, sector)
-  expect works.posts.size == 5 and works.roads.ramps == before.roads.ramps
+  expect works.roster.post(shovel.id).map(post => (post.level, post.sector)) == (to.level, sector)
+  expect works.roster.posts.size == 5 and works.roads.ramps == before.roads.ramps
   expect world.intent() is some(:tap(:shovel(_)))
 }
 
@@ -128,19 +130,19 @@ test "E doesn't place a new shovel in place of a carried one that has been retir
   key_to(edit world, world.mine.shovels[1].spot())
   for key in [Key.carry, :up] { _ = world.press_key(key) }
   var hand = copy world.hand, mine = copy world.mine
-  mine.works.remove_shovel(2)
-  expect hand.press_key(edit mine, :tap) is none and mine.works.posts.size == 4
+  mine.works.roster.remove(2)
+  expect hand.press_key(edit mine, :tap) is none and mine.works.roster.posts.size == 4
   expect hand.held == :nothing
 }
 
 test "the pointer ends a move by the keys, but the keys leave a drag alone" {
   var world = young_world()
   key_to(edit world, world.mine.shovels[1].spot())
-  (place, posts) = (on_wall(world, 0, 20), copy world.mine.works.posts)
+  (place, posts) = (on_wall(world, 0, 20), copy world.mine.works.roster.posts)
   _ = world.press_key(:carry)
   world.move_pointer(pixel_of(world, place))
   expect world.hand.held == :nothing
-  expect world.lift_pointer() is none and world.mine.works.posts == posts
+  expect world.lift_pointer() is none and world.mine.works.roster.posts == posts
 
   hold(edit world, [body_on(world, 1), place])
   for key in Key.all { expect world.press_key(key) is none }
@@ -154,7 +156,7 @@ test "a drag that has been given up neither moves the view nor does anything whe
   world.give_up()
   world.drag_pointer(pixel_of(world, to), shading.vec2(50, 0), 1)
   expect world.lift_pointer() is none and world.view.lens == before.view.lens
-  expect world.mine.works.posts == before.mine.works.posts
+  expect world.mine.works.roster.posts == before.mine.works.roster.posts
 }
 
 // README.md gives this as a known limit.
