@@ -73,7 +73,7 @@ These are **proved.** They're about the mine's books, which are in whole numbers
 - **A truck isn't loaded if its shovel has been removed, or is now on another layer.** That its load then comes from its own shovel's layer is only tested.
 - **No wall is undercut.** Each stays 21 meters inside the one above, which leaves room for a road.
 
-The claims about sending a truck, and about when it may be loaded, are in haulage.stet, where every trip begins today. The one about filling it is on `Works.load`. Those about what's crushed and scored are on `Works.unload` and `Works.run_belts`, which are the only ways to the crusher today. Those about a press are on `World.tap` and `World.drag_pointer`. Those about a move are on `World.lift_pointer`, `World.press_key` and `words.hint`. Those about tons, piles, standing ramps and walls are on types, so they cover any code that's added.
+The claims about sending a truck, and about when it may be loaded, are in haulage.stet, where every trip begins today. The one about filling it is on `Works.load`. Those about what's crushed and scored are on `Works.unload` and `Mill.run_belts`, which are the only ways to the crusher today. Those about a press are on `World.tap` and `World.drag_pointer`. Those about a move are on `World.lift_pointer`, `World.press_key` and `words.hint`. Those about tons, piles, standing ramps and walls are on types, so they cover any code that's added.
 
 These are **only tested:**
 - That a truck drives the route that it was given, stays within a meter of the ground, and is loaded by the shovel that it was sent to, which is told its right size. After random changes to the ramps and shovels, every truck still delivers its load and gets home, and every closed ramp goes.

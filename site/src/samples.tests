@@ -17,9 +17,8 @@ import ./world { World }
 pub const usual_window = vec2(1280, 640)
 
 pub fn usual_works(piles: [Load] = [], beds: [Load] = [], is_dug_out: Bool = false) -> Works {
-  var works = Works()
-  works.stock = usual_stock(piles: piles, beds: beds, is_dug_out: is_dug_out)
-  works.uses_piles = true
+  var works = Works { stock: usual_stock(piles: piles, beds: beds, is_dug_out: is_dug_out) }
+  works.mill.uses_piles = true
   works
 }
 

@@ -84,9 +84,9 @@ pub fn World.draw(self, canvas: HTMLCanvasElement) {
 
 // ## The panel's orders
 
-pub fn World.set_target(edit self, target: Grade) { @mine.works.target = target }
+pub fn World.set_target(edit self, target: Grade) { @mine.works.mill.target = target }
 
-pub fn World.set_stockpiles(edit self, is_on: Bool) { @mine.works.uses_piles = is_on }
+pub fn World.set_stockpiles(edit self, is_on: Bool) { @mine.works.mill.uses_piles = is_on }
 
 pub fn World.set_foreman(edit self, is_on_duty: Bool) { @foreman.is_on_duty = is_on_duty }
 

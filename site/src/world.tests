@@ -107,7 +107,7 @@ test "a mine opens with 57,000 tons dug, empty piles and no score" {
   mine = copy World(usual_window).mine
   expect mine.works.stock.tonnage()
     == Tonnage { dug: 57_000, in_trucks: 3_360, in_heaps: 33_940, in_piles: 0, crushed: 19_700 }
-  expect mine.works.uses_piles and mine.works.score.percent() is none and mine.age == 0.0
+  expect mine.works.mill.uses_piles and mine.works.mill.score.percent() is none and mine.age == 0.0
 }
 
 test "a tap on a pile is no order, so the foreman doesn't wait" {

@@ -68,7 +68,7 @@ test "the foreman waits before he undoes the player's work, and does nothing whe
 test "no target that the player can set stops the mine from being finished" {
   set_time_limit(2m)
   var works = going_concern()
-  works.target = 6_000 + each(0..=32) * 500
+  works.mill.target = 6_000 + each(0..=32) * 500
   catch_up(edit works)
   while works.haul_at_once() { catch_up(edit works) }
   expect works.stock.pit.is_worked_out(layer_count - 1)
@@ -144,8 +144,8 @@ data Life { minutes: Int, loads_astray: Int, score: Int, tallest_pile: Int, grad
 // Runs a mine from where the page opens it until it closes, with trucks on the road.
 fn life_at(target: Int, uses_piles: Bool = true, step: F32 = 0.05) -> Life {
   var mine = copy World(usual_window).mine, foreman = Foreman()
-  mine.works.target = target
-  if not uses_piles { mine.works.uses_piles = false }
+  mine.works.mill.target = target
+  if not uses_piles { mine.works.mill.uses_piles = false }
 
   var steps = 0, loads_astray = 0, tons = 0, tons_on_target = 0, tallest_pile = 0
   while not mine.is_closed() {
@@ -163,7 +163,7 @@ fn life_at(target: Int, uses_piles: Bool = true, step: F32 = 0.05) -> Life {
     fed = if mine.belt_seconds < belt_seconds { mine.belt_load } else { none }
     for at in seen..loads.size {
       (load, is_by_belt) = (loads[at], fed is not none and at == loads.size - 1)
-      is_after_end = is_by_belt and mine.works.is_ending()
+      is_after_end = is_by_belt and mine.works.stock.is_ending()
       if has_spoiled(loads[..at + 1], target) and not is_after_end {
         piled =
           stock.piles[load.level] + (if fed?.level == load.level { fed?.tons else 0 } else { 0 })
@@ -180,12 +180,13 @@ fn life_at(target: Int, uses_piles: Bool = true, step: F32 = 0.05) -> Life {
   }
 
   expect mine.works.stock.tonnage().in_piles == 0 and tallest_pile <= 10_000
-  expect mine.works.score.tons == tons and mine.works.score.tons_on_target == tons_on_target
+  expect mine.works.mill.score.tons == tons
+    and mine.works.mill.score.tons_on_target == tons_on_target
   expect (mine.age - F64(steps) * F64(step)).abs() < 0.1
   Life {
     minutes: (F32(steps) * step / 60).floor().to_int_clamped(),
     loads_astray,
-    score: mine.works.score.percent() else 0,
+    score: mine.works.mill.score.percent() else 0,
     tallest_pile,
     grade: mine.works.stock.crusher.total.reading(),
   }

@@ -45,7 +45,7 @@ pub fn Mine.new(take works: Works) -> Mine {
 }
 
 pub fn Mine.hand_over(edit self) {
-  @works.hand_over()
+  @works.mill.hand_over()
   @age = 0.0
 }
 
@@ -65,7 +65,7 @@ pub fn Mine.step(edit self, seconds: F32) {
   @belt_seconds += seconds
   if @belt_seconds >= belt_interval {
     @belt_seconds -= belt_interval
-    @belt_load = @works.run_belts()
+    @belt_load = @works.mill.run_belts(edit @works.stock)
   }
 
   if @is_closed() { @flood(seconds) } else { @age += seconds }

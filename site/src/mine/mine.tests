@@ -130,8 +130,8 @@ fn meddle(edit mine: Mine, meddling: Meddling) {
       _ = works.roads.open(Ramp.along(works.stock.pit, ramp.level, ramp.foot(), turn))
     }
     :call(trucks) => mine.fleet = trucks % 41
-    :aim(notch) => works.target = 6_000 + Int(notch % 33) * 500
-    :switch_piles => works.uses_piles = not works.uses_piles
+    :aim(notch) => works.mill.target = 6_000 + Int(notch % 33) * 500
+    :switch_piles => works.mill.uses_piles = not works.mill.uses_piles
   }
 }
 
@@ -297,7 +297,7 @@ test "at the end the belts empty the piles, a load every 2 seconds, and only the
   }
 
   expect mine.is_closed() and mine.lake > 0
-  expect mine.works.score.tons == 1000 and mine.works.score.tons_on_target == 400
+  expect mine.works.mill.score.tons == 1000 and mine.works.mill.score.tons_on_target == 400
 
   // Its clock has stopped.
   mine.run_for(5)
@@ -324,7 +324,7 @@ test "a truck that's turned away drives round the crusher to its own pile, tips,
     (bornite(180), 6_000),
   )
   var mine = hauling(usual_works(beds: [load]), 1)
-  mine.works.target = target
+  mine.works.mill.target = target
   while mine.trucks[0].duty is not :tipping(_) {
     expect mine.works.stock.beds[0] == load
     mine.step(0.05)
@@ -356,9 +356,9 @@ test "of two trucks that are sent to a pile with room for one, the second goes b
 test "a load is judged at the hopper, and not when it leaves the tower" {
   var mine = hauling(usual_works(beds: [azurite(180)]), 1)
   (at_tower, at_hopper, piled) = each((11_000, 15_000, 0), (15_000, 11_000, 180))
-  mine.works.target = at_tower
+  mine.works.mill.target = at_tower
   while mine.trucks[0].duty is :reporting { mine.step(0.05) }
-  mine.works.target = at_hopper
+  mine.works.mill.target = at_hopper
   mine.run_for(15)
   expect mine.works.stock.beds[0].tons == 0 and mine.works.stock.piles[3] == piled
 }

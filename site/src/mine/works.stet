@@ -1,32 +1,25 @@
-// The mine as its office sees it: the rock, the ramps and the shovels, but nothing that moves.
-import ../rules/belts
-import ../rules/blend { Load }
+// The mine as its office sees it: the rock, the ramps, the shovels and the mill, but nothing that
+// moves. What's here takes a load through them, from the dispatcher's order to where it's tipped.
+import ../rules/blend
 import ../rules/compass { Sector }
 import ../rules/dispatch { Errand, Order, Post }
 import ../rules/earthworks
-import ../rules/geology { Grade, Level, is_ore, layer_count, layers }
+import ../rules/geology { Level, is_ore, layers }
 import ../rules/ramps { Ramp }
 import ../rules/recipe
 import ../rules/roads { Roads }
-import ../rules/score { Score }
 import ../rules/stock { HeapId, Stock, TruckId }
+import ./mill { Mill }
 import ./roster { Roster }
 
-// `target` is the grade that the crusher asks for. It only turns trucks away while it
-// `uses_piles`, which it doesn't until the mine is handed over.
-pub type Works {
-  pub stock: Stock = Stock(),
-  pub roads: Roads = Roads(),
-  pub roster: Roster = Roster(),
-  pub target: Grade = 11_000,
-  pub uses_piles: Bool = false,
-  pub readonly score: Score = Score(),
+pub data Works {
+  stock: Stock = Stock(),
+  roads: Roads = Roads(),
+  roster: Roster = Roster(),
+  mill: Mill = Mill(),
 }
 
 pub fn Works.new() -> Works { Works {} }
-
-// Hands the mine to the player, who isn't scored on its past.
-pub fn Works.hand_over(edit self) { (@uses_piles, @score) = (true, Score()) }
 
 // No shovel has come or gone since `before` or lost its Loaded tons, and no ramp has changed.
 pub spec fn Works.has_lost_nothing(self, before: Works) -> Bool {
@@ -36,16 +29,6 @@ pub spec fn Works.has_lost_nothing(self, before: Works) -> Bool {
 pub spec fn Works.differs_only_in_posts(self, before: Works) -> Bool {
   identical(self, Works { ..before, roster: @roster })
     and @roster.differs_only_in_posts(before.roster)
-}
-
-// Whether the pit is dug out and no truck carries ore, so that only the piles are left to crush.
-pub fn Works.is_ending(self) -> Bool {
-  claim result
-    == ((every level in 0..layer_count { @stock.pit.room(level) <= 0 })
-      and every bed in @stock.beds { bed.tons == 0 or layers[bed.level].grade == 0 })
-
-  @stock.pit.is_worked_out(layer_count - 1)
-    and @stock.beds.all(bed => bed.tons == 0 or not is_ore(bed.level))
 }
 
 // Brings the ramps' lengths, the shovels' places and their shares up to date with the pit.
@@ -60,7 +43,7 @@ pub fn Works.replan(edit self, errands: [Errand]) {
   }
 
   @roads.survey(@stock.pit)
-  shares = recipe.shares(recipe.bids_of(@roster.posts, errands, @roads, @stock.pit), @target)
+  shares = recipe.shares(recipe.bids_of(@roster.posts, errands, @roads, @stock.pit), @mill.target)
   @roster.replan(shares, @stock.pit)
 }
 
@@ -111,13 +94,13 @@ pub fn Works.unload(edit self, truck: TruckId, outlet: Outlet) -> Outlet? {
 
   // The crusher takes a truck's ore, unless it spoils the blend, the switch is on and it would fit.
   claim if outlet == :crusher and is_ore_load {
-    if @uses_piles and fits and blend.spoils(delivered, load, @target) {
+    if @mill.uses_piles and fits and blend.spoils(delivered, load, @mill.target) {
       result == :pile
     } else {
-      result is none and @has_crushed(old self, load)
+      result is none and @mill.has_crushed(@stock, old @mill, old @stock, load)
     }
   } else {
-    @stock.crusher.delivered == delivered and @score == old @score
+    @stock.crusher.delivered == delivered and @mill.score == old @mill.score
   }
 
   claim if outlet == :pile and is_ore_load {
@@ -136,50 +119,12 @@ pub fn Works.unload(edit self, truck: TruckId, outlet: Outlet) -> Outlet? {
   }
 
   match outlet {
-    :crusher => {
-      bed = copy @stock.beds[truck]
-      if bed.tons == 0 or not is_ore(bed.level) { return none }
-      if @turns_away(bed) { return :pile }
-      @stock.crush(truck)
-      @keep_score(bed)
-    }
+    :crusher => if not @mill.admit(edit @stock, truck) { return :pile }
     :pile => if not @stock.pile_up(truck) { return :crusher }
     :heap(heap, sector) => earthworks.tip(edit @stock, truck, heap, sector)
   }
 
   none
-}
-
-fn Works.turns_away(self, load: Load) -> Bool {
-  @uses_piles and @stock.has_room_for(load) and @stock.crusher.is_spoiled_by(load, @target)
-}
-
-fn Works.keep_score(edit self, crushed: Load) {
-  reading = @stock.crusher.bin().reading() else panic("a load has just been crushed")
-  @score.note(crushed.tons, reading, @target)
-}
-
-// Just this load has been crushed since `before`, and it was scored by the reading that it left.
-spec fn Works.has_crushed(self, before: Works, load: Load) -> Bool {
-  delivered = before.stock.crusher.delivered
-  @stock.crusher.delivered == delivered + [load]
-    and @score.has_counted(before.score, load.tons, blend.reading_after(delivered, load), @target)
-}
-
-// Has a belt feed the crusher, and returns its load. It's none if they all have to wait.
-pub fn Works.run_belts(edit self) -> Load? {
-  claim belts.is_rightly_chosen(result, old @stock, @target, old @is_ending())
-  claim if result is some(load) { @has_crushed(old self, load) } else { identical(self, old self) }
-
-  // No ore is stranded on a pile at the end, which would keep the mine from ever closing.
-  claim if old @is_ending() and (old @stock.piles).any(tons => tons > 0) {
-    @stock.piles.sum() < old @stock.piles.sum()
-  }
-
-  load = try belts.choose(@stock, @target, @is_ending())
-  @stock.reclaim(load)
-  @keep_score(load)
-  load
 }
 
 // Digs and delivers one load with no journey, which is how the mine's past is filled in. Returns

@@ -65,21 +65,21 @@ pub fn Report.of(mine: Mine, foreman: Foreman) -> Report {
   claim is_reading_of(result.total_reading, delivered)
   claim is_reading_of(result.bin_reading, delivered[max(delivered.size - 24, 0)..])
   claim result.tonnage == mine.works.stock.tonnage()
-  claim result.score == mine.works.score.percent()
+  claim result.score == mine.works.mill.score.percent()
   claim if result.bin_reading is some(reading) {
-    result.verdict == Verdict.of(reading, mine.works.target)
+    result.verdict == Verdict.of(reading, mine.works.mill.target)
   }
 
   (works, crusher) = (mine.works, mine.works.stock.crusher)
   first_charted = max(crusher.delivered.size - charted_loads, 0) + 1
   Report {
-    target: works.target,
-    uses_piles: works.uses_piles,
+    target: works.mill.target,
+    uses_piles: works.mill.uses_piles,
     has_foreman: foreman.is_on_duty,
     bin_reading: crusher.bin().reading(),
     total_reading: crusher.total.reading(),
-    verdict: crusher.bin().reading().map(reading => Verdict.of(reading, works.target)),
-    score: works.score.percent(),
+    verdict: crusher.bin().reading().map(reading => Verdict.of(reading, works.mill.target)),
+    score: works.mill.score.percent(),
     recent_grades: List
       .filled_by(
         crusher.delivered.size + 1 - first_charted,

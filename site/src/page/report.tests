@@ -55,7 +55,7 @@ test "a blend that's off target names each ore on the other side, with its state
     (8_500, :too_rich, "Malachite dug out, Olivenite dug out"),
   )
   var mine = Mine(usual_works())
-  mine.works.target = target
+  mine.works.mill.target = target
   report = Report.of(mine, Foreman())
   expect report.verdict == verdict and words.remedies_text(report) == remedies
 }

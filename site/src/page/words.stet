@@ -43,7 +43,7 @@ fn epitaph(mine: Mine) -> Text {
   copper_tons = mine.works.stock.crusher.total.copper_grams / 1_000_000
   seconds = mine.age.round().to_int_clamped()
   time = "{seconds / 60} min {seconds % 60} s"
-  score = score_text(mine.works.score.percent())
+  score = score_text(mine.works.mill.score.percent())
   "The mine is dug out, and rain is filling the pit. It took {time}, and gave {copper_tons.with_commas()} tons of copper. Your score is {score}. Start over to dig another."
 }
 

@@ -69,6 +69,15 @@ pub fn Stock.heaped_on(self, level: Level, heap: HeapId) -> Int {
   @tips[level][heap * sector_count..(heap + 1) * sector_count].sum()
 }
 
+// Whether the pit is dug out and no truck carries ore, so that only the piles are left to crush.
+pub fn Stock.is_ending(self) -> Bool {
+  claim result
+    == ((every level in 0..layer_count { @pit.room(level) <= 0 })
+      and every bed in @beds { bed.tons == 0 or layers[bed.level].grade == 0 })
+
+  @pit.is_worked_out(layer_count - 1) and @beds.all(bed => bed.tons == 0 or not is_ore(bed.level))
+}
+
 // `dug` is measured from the pit, and isn't just the sum of the other four.
 pub data Tonnage { dug: Int, in_trucks: Int, in_heaps: Int, in_piles: Int, crushed: Int }
 
