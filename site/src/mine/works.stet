@@ -127,13 +127,21 @@ pub fn Works.unload(edit self, truck: TruckId, outlet: Outlet) -> Outlet? {
   none
 }
 
+// No truck is out while the past is filled in, and each load is tipped at once, so one bed does for
+// them all.
+const past_truck: TruckId = 0
+
+// The past's loads stand for those of the whole fleet, whose trucks of 180 and 260 tons carry about
+// this much on average. The mine that the page opens with depends on it.
+const past_load_tons = 200
+
 // Digs and delivers one load with no journey, which is how the mine's past is filled in. Returns
 // false if no shovel can work.
 pub fn Works.haul_at_once(edit self) -> Bool {
   @replan([])
   order = @next_order([]) else return false
-  @load(order.post.id, 0, 200)
+  @load(order.post.id, past_truck, past_load_tons)
   var next: Outlet? = @outlet_for(order.post.level)
-  while next is some(outlet) { next = @unload(0, outlet) }
+  while next is some(outlet) { next = @unload(past_truck, outlet) }
   true
 }
