@@ -4,9 +4,11 @@ import ../rules/blend
 import ../rules/geology { Grade, layers }
 import ../rules/stock { Tonnage, truck_count }
 import ./game
-import ./report { LayerReport, charted_loads, percent, reading_text }
+import ./report { LayerReport, charted_loads }
 import ./slider { Slider }
-import ./words { remedies_text, score_text, share_text, status_text, verdict_text }
+import ./words {
+  grade_text, reading_text, remedies_text, score_text, share_text, status_text, verdict_text,
+}
 
 // The chart's top edge is the richest rock, since no blend can be richer.
 const chart_ceiling = layers.map(layer => layer.grade).max() else panic("there are layers")
@@ -55,7 +57,7 @@ view Blend() {
     </p>
     <Chart grades={game.figures.recent_grades} target={game.figures.target}/>
     <label class="slider">
-      <span>"Target {percent(game.figures.target)}"</span>
+      <span>"Target {grade_text(game.figures.target)}"</span>
       <Slider
         aria-label="Target grade"
         min="6000"
@@ -120,7 +122,7 @@ view Stratum(layer: LayerReport, height: F64) {
     </div>
     <span class="name">{rock.name}</span>
     <small>
-      if rock.grade == 0 { "waste" } else { {percent(rock.grade)} }
+      if rock.grade == 0 { "waste" } else { {grade_text(rock.grade)} }
     </small>
   </li>
 }

@@ -125,17 +125,3 @@ fn shovel_reports(mine: Mine) -> List<ShovelReport> {
     is_next: next == post.id,
   })
 }
-
-pub fn reading_text(reading: Int?) -> Text {
-  hundredths = reading else return "none"
-  "{hundredths / 100}.{(hundredths % 100).zero_pad(2)}%"
-}
-
-// A layer's grade or the target, as a percentage with two decimals.
-pub fn percent(grade: Grade) -> Text { reading_text((grade + 50) / 100) }
-
-test percent {
-  10_949 => "1.09%"
-  10_950 => "1.10%"
-  5_000  => "0.50%"
-}

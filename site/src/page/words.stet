@@ -1,14 +1,14 @@
-// What the page says about the things that happen in the mine.
+// What the page says about the things that happen in the mine, and how it writes its figures.
 import ../mine/foreman { Job }
 import ../mine/mine { Mine }
 import ../play/aim { Aim }
 import ../play/hand { Intent, Outcome }
 import ../play/viewpoint { Focus }
-import ../rules/geology { Level, is_ore, layers }
+import ../rules/geology { Grade, Level, is_ore, layers }
 import ../rules/ramps { Ramp, gentle_meters }
 import ../rules/score { Verdict }
 import ../rules/stock { TruckId, pile_capacity }
-import ./report { Report, Status, percent }
+import ./report { Report, Status }
 
 pub const instructions =
   "Click a layer to place a shovel. Drag along a wall to draw a ramp down it."
@@ -47,6 +47,21 @@ fn epitaph(mine: Mine) -> Text {
   "The mine is dug out, and rain is filling the pit. It took {time}, and gave {copper_tons.with_commas()} tons of copper. Your score is {score}. Start over to dig another."
 }
 
+// A reading is in hundredths of a percent.
+pub fn reading_text(reading: Int?) -> Text {
+  hundredths = reading else return "none"
+  "{hundredths / 100}.{(hundredths % 100).zero_pad(2)}%"
+}
+
+// A layer's grade or the target, as a percentage with two decimals.
+pub fn grade_text(grade: Grade) -> Text { reading_text((grade + 50) / 100) }
+
+test grade_text {
+  10_949 => "1.09%"
+  10_950 => "1.10%"
+  5_000  => "0.50%"
+}
+
 // A share is in thousandths. Even the smallest gets some trucks, so none is called 0%.
 pub fn share_text(share: Int) -> Text {
   if share < 5 { "<1%" } else { "{(share + 5) / 10}%" }
@@ -83,7 +98,7 @@ fn tap_hint(mine: Mine, aim: Aim, is_keyed: Bool) -> Text {
   match aim {
     :layer(level, _) => {
       layer = layers[level]
-      worth = if is_ore(level) { "{percent(layer.grade)} copper" } else { "waste" }
+      worth = if is_ore(level) { "{grade_text(layer.grade)} copper" } else { "waste" }
       "{layer.name}, {worth}. {click} for a shovel, or {drag} for a ramp."
     }
     :ramp(ramp) => "{describe(ramp)} {click} to close it."
