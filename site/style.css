@@ -2,18 +2,19 @@
 
 @palette { color: #f5b81f; gray: warm }
 
-:root { --font-size: 14px; }
+/* In a narrow window the panel scrolls once it's this high, and the picture has the rest. */
+:root { --font-size: 14px; --panel-max-height: 48dvh; }
 html, body { margin: 0; height: 100%; overflow: hidden; }
 main { display: grid; grid-template: minmax(0, 1fr) auto / minmax(0, 1fr); height: 100dvh; }
 
 .toasts { --toasts-inset: 0.25rem auto auto 27rem; }
 
 @media (max-width: 62rem) {
-  /* Messages stop short of the picture's buttons, and any more are scrolled to. The picture is at
-     least 52dvh high here. They begin below the hint, unless that leaves no room for one. */
+  /* Messages stop short of the picture's buttons, and any more are scrolled to. They begin below
+     the hint, unless that leaves no room for one. */
   .toasts {
     --buttons-height: 3.25rem;
-    --end: calc(52dvh - var(--buttons-height));
+    --end: calc(100dvh - var(--panel-max-height) - var(--buttons-height));
     --start: clamp(0rem, var(--end) - 6rem, 5.5rem);
     --toasts-inset: var(--start) auto auto 0.25rem;
     max-height: calc(var(--end) - var(--start)) !important;

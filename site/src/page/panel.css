@@ -47,7 +47,7 @@ dd { text-align: end; }
 .segmented { display: flex; width: 100%; }
 
 @media (max-width: 62rem) {
-  .panel { grid-template-columns: 1fr 1fr; max-height: 48dvh; overflow-y: auto; }
+  .panel { grid-template-columns: 1fr 1fr; max-height: var(--panel-max-height); overflow-y: auto; }
   .blend, .strata { grid-column: 1 / -1; }
 }
 
