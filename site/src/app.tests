@@ -12,6 +12,31 @@ import ./visits { Visit, number_in, open }
 
 with test_tabs
 
+test "README.md's first try reads as it says" {
+  set_time_limit(10m)
+  visit = open()
+  wait(1s)
+  visit.press_keys("p")
+  visit.start_over()
+  wait(500ms)
+  expect visit.text_of("#grade") == "1.13%" and visit.text_of("#verdict") == "On target"
+
+  visit.press_keys("esddddddd")
+  expect visit.hint() == "Malachite, 0.50% copper. Press E for a shovel, or Q for a ramp."
+  visit.press_keys("e")
+  wait(300ms)
+  expect visit.hint()
+    == "A shovel on the malachite, with 0 trucks on the way. Press E to remove it, or M to move it."
+
+  visit.tab.type("Target grade", "15000")
+  wait(300ms)
+  expect visit.text_of("#verdict") == "Too poor"
+  expect visit.text_of("#remedies") == "Azurite working, Bornite buried"
+
+  visit.press_keys("p")
+  expect visit.tab.attribute("1×", "aria-pressed") == "true"
+}
+
 test "the pit is striped, and the heaps have its waste upside down" {
   set_time_limit(10m)
   visit = open()

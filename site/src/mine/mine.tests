@@ -353,6 +353,14 @@ test "of two trucks that are sent to a pile with room for one, the second goes b
   expect mine.works.stock.piles[3] == 10_000 and mine.works.stock.crusher.bin().reading() == 121
 }
 
+test "the switch doesn't call back a truck that's on its way to a pile" {
+  var mine = hauling(usual_works(beds: [azurite(180)]), 1)
+  while mine.trucks[0].duty != :delivering(:pile) { mine.step(0.05) }
+  mine.works.mill.uses_piles = false
+  mine.run_for(15)
+  expect mine.works.stock.piles[3] == 180
+}
+
 test "a load is judged at the hopper, and not when it leaves the tower" {
   var mine = hauling(usual_works(beds: [azurite(180)]), 1)
   (at_tower, at_hopper, piled) = each((11_000, 15_000, 0), (15_000, 11_000, 180))
