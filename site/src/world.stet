@@ -136,6 +136,7 @@ pub fn World.move_pointer(edit self, place: Vec2) {
 // A drag or a pinch that's no order moves the view.
 pub fn World.drag_pointer(edit self, place: Vec2, shift: Vec2, zoom: F32) {
   claim @is_untouched_since(old self) and @hand.grip is not :pressing(_)
+  claim @dragged_shovel() == (old @pressed_shovel() else old @dragged_shovel())
   claim if old @pressed_shovel() is some(id) and not old @is_keyed() { @hand.held == :shovel(id) }
 
   if not @hand.drag_pointer(@mine, @view, place) { @move_view(place, shift, zoom) }
@@ -154,7 +155,7 @@ pub fn World.tap(edit self, place: Vec2) -> Outcome? {
 }
 
 pub fn World.lift_pointer(edit self) -> Outcome? {
-  claim if (old @hand.grip) is :dragging(press) and press.shovel is not none {
+  claim if old @dragged_shovel() is not none {
     @has_put_down(old self, result) and @mine.works.has_lost_nothing(old @mine.works)
   } else if old @is_carrying() {
     @is_untouched_since(old self)
@@ -191,6 +192,10 @@ fn World.tell_foreman(edit self, outcome: Outcome?) -> Outcome? {
 
 spec fn World.pressed_shovel(self) -> Int? {
   if @hand.grip is :pressing(press) { press.shovel } else { none }
+}
+
+spec fn World.dragged_shovel(self) -> Int? {
+  if @hand.grip is :dragging(press) { press.shovel } else { none }
 }
 
 spec fn World.is_carrying(self) -> Bool { @hand.held is :shovel(_) }

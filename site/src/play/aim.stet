@@ -5,7 +5,6 @@ import ../land/layout
 import ../land/ring { ramp_width, sector_at, slope_run }
 import ../land/roadway { center_line }
 import ../mine/mine { Mine }
-import ../mine/shovel
 import ../picture/ground
 import ../picture/lens { project, unproject }
 import ../picture/light { Light }
